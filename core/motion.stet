@@ -1,0 +1,86 @@
+// Points on the sky, and the steady motion that best fits a few of them.
+
+// A place on the sky, in a flat coordinate system in which the stars stay still.
+pub data Point { x: F64, y: F64 }
+
+pub fn Point.distance_to(self, other: Point) -> F64 {
+  (dx, dy) = (@x - other.x, @y - other.y)
+  (dx * dx + dy * dy).sqrt()
+}
+
+// A point that was pushed. Its frame and index identify it.
+pub data Detection {
+  // How many frames were ended before its own.
+  frame: Int,
+  // How many points were pushed before it in its frame.
+  index: Int,
+  // Its frame's time, in seconds.
+  time: F64,
+  position: Point,
+}
+
+pub data DetectionId { frame: Int, index: Int }
+
+pub fn Detection.id(self) -> DetectionId { DetectionId { frame: @frame, index: @index } }
+
+// Motion in a straight line at a constant speed.
+pub data Motion {
+  // The time, in seconds, at which the object is at `position`.
+  time: F64,
+  position: Point,
+  // The change in x and y per second.
+  vx: F64,
+  vy: F64,
+}
+
+// Returns where the object is at a time, which may be outside its track.
+export fn Motion.position_at(self, time: F64) -> Point {
+  Point { x: @position.x + @vx * (time - @time), y: @position.y + @vy * (time - @time) }
+}
+
+// Returns how far a detection is from where this motion puts it.
+pub fn Motion.residual(self, detection: Detection) -> F64 {
+  detection.position.distance_to(@position_at(detection.time))
+}
+
+pub fn Motion.rms_residual(self, detections: [Detection]) -> F64 {
+  var squares = 0.0
+  for detection in detections { squares += @residual(detection).powi(2) }
+  (squares / F64(detections.size)).sqrt()
+}
+
+// A motion that has overflowed has residuals that are infinite or NaN, so it fits nothing.
+pub fn Motion.fits(self, detections: [Detection], tolerance: F64) -> Bool {
+  detections.all(detection => @residual(detection) <= tolerance)
+}
+
+// Returns the least-squares motion, dated at the mean of the detections' times.
+pub fn fit(detections: [Detection]) -> Motion {
+  require detections.size >= 2
+
+  // Times are summed as offsets from the first, since a Unix time has few digits to spare.
+  start = detections[0].time
+  var sum_t = 0.0, sum_x = 0.0, sum_y = 0.0
+  for detection in detections {
+    sum_t += detection.time - start
+    sum_x += detection.position.x
+    sum_y += detection.position.y
+  }
+
+  count = F64(detections.size)
+  mean_t = sum_t / count
+  mean = Point { x: sum_x / count, y: sum_y / count }
+
+  var sum_tt = 0.0, sum_tx = 0.0, sum_ty = 0.0
+  for detection in detections {
+    dt = detection.time - start - mean_t
+    sum_tt += dt * dt
+    sum_tx += dt * (detection.position.x - mean.x)
+    sum_ty += dt * (detection.position.y - mean.y)
+  }
+
+  // The date is rounded when the start is added back, so the position is given for that date.
+  from_start = Motion { time: mean_t, position: mean, vx: sum_tx / sum_tt, vy: sum_ty / sum_tt }
+  time = start + mean_t
+  Motion { ..from_start, time, position: from_start.position_at(time - start) }
+}
