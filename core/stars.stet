@@ -1,0 +1,76 @@
+// Learns which points stay still.
+
+import ./motion { Point }
+import ./nearby { PointIndex }
+import ./settings { Settings }
+
+// In a cloudy frame, the points that are there count, but those that are missing don't.
+pub type Sky = clear | cloudy
+
+// A place where a point has been seen. It's a star once it has enough sightings.
+type Site {
+  // The mean of its sightings.
+  position: Point,
+  sightings: Int = 1,
+  was_seen_in_clear: Bool,
+  // How many frames have counted against it since its last sighting.
+  misses: Int = 0,
+}
+
+pub type Catalog {
+  settings: Settings,
+  sites: List<Site> = [],
+  // The sites' positions.
+  index: PointIndex = PointIndex([]),
+}
+
+pub fn Catalog.new(settings: Settings) -> Catalog { Catalog { settings } }
+
+// Learns from all the points of one frame.
+pub fn Catalog.observe(edit self, points: [Point], sky: Sky) {
+  if sky is :cloudy and points.is_empty() { return }
+
+  var is_seen = List.filled(@sites.size, false), new_sites = List<Site>()
+  for point in points {
+    if @index.nearest(point, @settings.star_radius, _ => true) is some(at) {
+      // Two points in one frame don't show that anything has stayed still.
+      if not is_seen[at] { @sites[at].add_sighting(point, sky) }
+      is_seen[at] = true
+    } else {
+      new_sites.push(Site { position: point, was_seen_in_clear: sky is :clear })
+    }
+  }
+
+  for at in 0..@sites.size {
+    if not is_seen[at] and @sites[at].ages_under(sky, @settings) { @sites[at].misses += 1 }
+  }
+
+  memory = @settings.star_memory
+  @sites.retain(site => site.misses <= memory)
+  @sites.append(new_sites)
+  @index = PointIndex(@sites.map(site => site.position))
+}
+
+pub fn Catalog.has_star_at(self, point: Point) -> Bool {
+  @index.nearest(point, @settings.star_radius, at => @sites[at].is_star(@settings)) is not none
+}
+
+pub fn Catalog.stars(self) -> List<Point> {
+  @sites.filter(site => site.is_star(@settings)).map(site => site.position)
+}
+
+fn Site.is_star(self, settings: Settings) -> Bool { @sightings >= settings.star_sightings }
+
+fn Site.add_sighting(edit self, point: Point, sky: Sky) {
+  @sightings += 1
+  @position.x += (point.x - @position.x) / F64(@sightings)
+  @position.y += (point.y - @position.y) / F64(@sightings)
+  @misses = 0
+  if sky is :clear { @was_seen_in_clear = true }
+}
+
+// Cloud doesn't count against a site, unless it's only a speck in that cloud. Those would otherwise
+// pile up through a cloudy night, and meet each other by chance.
+fn Site.ages_under(self, sky: Sky, settings: Settings) -> Bool {
+  sky is :clear or not (@was_seen_in_clear or @is_star(settings))
+}
