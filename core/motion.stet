@@ -84,3 +84,35 @@ pub fn fit(detections: [Detection]) -> Motion {
   time = start + mean_t
   Motion { ..from_start, time, position: from_start.position_at(time - start) }
 }
+
+pub spec fn is_in_frame_order(detections: [Detection]) -> Bool {
+  every i in 0..detections.size {
+    every j in 0..i { detections[j].frame < detections[i].frame }
+  }
+}
+
+pub spec fn is_drawn_from(some_of: [Detection], all_of: [Detection]) -> Bool {
+  every a in some_of {
+    any b in all_of { identical(a, b) }
+  }
+}
+
+// Removes the worst detection until the rest fit, and returns their motion. Returns none if fewer
+// than three are left. A track that loses a point needs this, since its fit then shifts a little.
+pub fn trim_to_fit(edit detections: List<Detection>, tolerance: F64) -> Motion? {
+  proved require is_in_frame_order(detections)
+
+  claim is_in_frame_order(detections) and is_drawn_from(detections, old detections)
+  claim if result is some(motion) { detections.size >= 3 and motion.fits(detections, tolerance) }
+
+  while detections.size >= 3 {
+    invariant is_in_frame_order(detections) and is_drawn_from(detections, old detections)
+
+    motion = fit(detections)
+    if motion.fits(detections, tolerance) { return motion }
+    worst = detections.find_max_by(detection => motion.residual(detection)) else panic("not empty")
+    _ = detections.remove(worst)
+  }
+
+  none
+}

@@ -1,0 +1,107 @@
+// Every track is released from here, so this is where the rules about released tracks are kept.
+
+import ./motion { Detection, DetectionId, Motion, is_drawn_from, is_in_frame_order, trim_to_fit }
+import ./settings { Settings }
+
+// A moving object, as seen in a few frames.
+pub data Track {
+  // The least-squares fit to the detections.
+  motion: Motion,
+  // The root mean square of the detections' distances from that motion.
+  rms_residual: F64,
+  // In order of their frames, with at most one from each.
+  detections: List<Detection>,
+}
+
+pub spec fn share_nothing(a: Track, b: Track) -> Bool {
+  every p in a.detections {
+    every q in b.detections { p.frame != q.frame or p.index != q.index }
+  }
+}
+
+// This spells out the arithmetic, so that it doesn't depend on the code's.
+spec fn is_within(tolerance: F64, motion: Motion, detection: Detection) -> Bool {
+  dx = detection.position.x - (motion.position.x + motion.vx * (detection.time - motion.time))
+  dy = detection.position.y - (motion.position.y + motion.vy * (detection.time - motion.time))
+  (dx * dx + dy * dy).sqrt() <= tolerance
+}
+
+pub spec fn is_sound(track: Track, settings: Settings) -> Bool {
+  track.detections.size >= settings.min_length
+    and is_in_frame_order(track.detections)
+    and every detection in track.detections {
+      is_within(settings.fit_tolerance, track.motion, detection)
+    }
+}
+
+pub type Ledger {
+  pub readonly settings: Settings,
+  // The detections in released tracks, apart from those in closed frames.
+  taken: Set<DetectionId> = Set(),
+  // No detection from an earlier frame can be released any more.
+  first_open_frame: Int = 0,
+  // Every track that has been released.
+  pub readonly history: ProofOnly<List<Track>> = proof_only([]),
+}
+  claim every track in @history { is_sound(track, @settings) }
+  claim every track in @history {
+    every detection in track.detections { not @is_free(detection) }
+  }
+  claim every i in 0..@history.size {
+    every j in 0..i { share_nothing(@history[j], @history[i]) }
+  }
+
+pub fn Ledger.new(settings: Settings) -> Ledger {
+  claim identical(result.settings, settings) and result.history.size == 0
+
+  Ledger { settings }
+}
+
+// Returns whether a detection can still be in a released track.
+pub fn Ledger.is_free(self, detection: Detection) -> Bool {
+  detection.frame >= @first_open_frame and not @taken.has(detection.id())
+}
+
+// Makes a track from those of the detections that are still free, and takes them. Returns none, and
+// takes nothing, if they don't make a good enough track.
+pub fn Ledger.release(edit self, claimed: [Detection]) -> Track? {
+  proved require is_in_frame_order(claimed)
+
+  claim identical(@settings, old @settings)
+  claim if result is some(track) {
+    identical(@history, old @history + [track]) and is_drawn_from(track.detections, claimed)
+  } else {
+    identical(self, old self)
+  }
+
+  track = try make_track(claimed.filter(detection => @is_free(detection)), @settings)
+  for detection in track.detections { @taken.add(detection.id()) }
+  @history = proof_only(@history + [track])
+  track
+}
+
+// Gives up the free detections before a frame, so that the taken ones needn't be remembered.
+pub fn Ledger.close_frames_before(edit self, frame: Int) {
+  claim identical(@settings, old @settings) and identical(@history, old @history)
+
+  if frame <= @first_open_frame { return }
+  @first_open_frame = frame
+  @taken.retain(id => id.frame >= frame)
+}
+
+fn make_track(claimed: [Detection], settings: Settings) -> Track? {
+  proved require is_in_frame_order(claimed)
+
+  claim if result is some(track) { is_sound(track, settings) }
+  claim if result is some(track) { is_drawn_from(track.detections, claimed) }
+
+  var detections = copy claimed
+  motion = try trim_to_fit(edit detections, settings.fit_tolerance)
+  if detections.size < settings.min_length { return none }
+
+  // Two sightings of one star can be this far apart.
+  travel = detections[0].position.distance_to(detections[detections.size - 1].position)
+  if travel <= 2.0 * settings.star_radius { return none }
+
+  Track { motion, rms_residual: motion.rms_residual(detections), detections }
+}
