@@ -1,6 +1,8 @@
 // Detections for the other tests to use.
 
+import ./frame { Frame }
 import ./motion { Detection, Point }
+import ./stars { Sky }
 
 // Returns one detection from each frame, of an object that moves 10 along x per frame. Frames are
 // 10 seconds apart.
@@ -13,4 +15,17 @@ pub fn along_line(frames: [Int], index: Int = 0, y: F64 = 0.0) -> List<Detection
 
 pub fn frames_of(detections: [Detection]) -> List<Int> {
   detections.map(detection => detection.frame)
+}
+
+// Returns a frame with a point at each place.
+pub fn frame_with(number: Int, sky: Sky, places: [(F64, F64)]) -> Frame {
+  time = 10.0 * F64(number)
+  Frame(number, time, sky, List.filled_by(places.size, index => {
+    Detection {
+      frame: number,
+      index,
+      time,
+      position: Point { x: places[index].0, y: places[index].1 },
+    }
+  }))
 }

@@ -1,0 +1,114 @@
+// Starts tentative tracks from the points of the last few frames.
+//
+// Any two points could be an object, so a busy frame has tens of thousands of pairs. They are tried
+// and not kept: a track starts only when a third point lines up.
+
+import ./frame { Frame }
+import ./ledger { Ledger }
+import ./motion { Detection, DetectionId, fit }
+import ./stars { Sky }
+import ./tentative { Tentative }
+
+// Where a frame stands among those that the window has been given.
+type Slot { sky: Sky, frames_before: Int, clear_before: Int }
+
+type Recent { frame: Frame, slot: Slot }
+
+// The frames whose points can still start a track, oldest first.
+pub type Window { recent: List<Recent> = [], frame_count: Int = 0, clear_count: Int = 0 }
+
+pub fn Window.new() -> Window { Window {} }
+
+pub fn Window.first_frame(self) -> Int? { @recent.first()?.frame.number }
+
+// Returns the tracks that have their third point in `frame`, apart from those that would only
+// repeat one of the `live` tracks, which have already followed it.
+pub fn Window.starts(self, frame: Frame, live: [Tentative], ledger: Ledger) -> List<Tentative> {
+  var linked = Set<Link>(), started = List<Tentative>()
+  for track in live {
+    if track.last().frame == frame.number { add_links(edit linked, track) }
+  }
+
+  for middle in reverse @recent {
+    if not is_in_reach(middle.slot, @next_slot(frame.sky), ledger.settings.max_misses) { continue }
+
+    reach = ledger.settings.max_speed * (frame.time - middle.frame.time)
+    for third in frame.detections {
+      middle.frame.index.each_within(third.position, reach, (at, _) => {
+        second = middle.frame.detections[at]
+        track = @start_from(middle.slot, second, third, ledger) else return
+        if not ledger.is_free(second) or linked.has((second.id(), third.id())) { return }
+        add_links(edit linked, track)
+        started.push(track)
+      })
+    }
+  }
+
+  started
+}
+
+// Traces a pair back to the latest frame that has a free point in line with it.
+fn Window.start_from(
+  self,
+  middle: Slot,
+  second: Detection,
+  third: Detection,
+  ledger: Ledger,
+) -> Tentative? {
+  settings = ledger.settings
+  motion = fit([second, third])
+  for Recent { frame, slot } in reverse @recent {
+    if not is_in_reach(slot, middle, settings.max_misses) { continue }
+
+    expected = motion.position_at(frame.time)
+    at = frame.index.nearest(
+      expected,
+      settings.search_radius,
+      i => ledger.is_free(frame.detections[i]),
+    ) else continue
+    if Tentative.start(frame.detections[at], second, third, settings) is some(track) {
+      return track
+    }
+  }
+
+  none
+}
+
+// Adds a frame, and drops those that no later track can start from.
+pub fn Window.add(edit self, take frame: Frame, max_misses: Int) {
+  slot = @next_slot(frame.sky)
+  @frame_count += 1
+  if frame.sky is :clear { @clear_count += 1 }
+  @recent.push(Recent { frame, slot })
+
+  // A clear frame reaches at least as far back as a cloudy one.
+  next = @next_slot(:clear)
+  middles = @recent.map(recent => recent.slot).filter(each => is_in_reach(each, next, max_misses))
+  @recent.retain(recent => {
+    middles.any(middle => recent.slot == middle or is_in_reach(recent.slot, middle, max_misses))
+  })
+}
+
+fn Window.next_slot(self, sky: Sky) -> Slot {
+  Slot { sky, frames_before: @frame_count, clear_before: @clear_count }
+}
+
+// Returns whether points from two frames can be neighbors among a track's first three. Clear frames
+// reach each other across any amount of cloud. A cloudy one reaches only the frames around it, or a
+// long cloud's specks would all have to be tried against each other.
+fn is_in_reach(earlier: Slot, later: Slot, max_misses: Int) -> Bool {
+  steps = if earlier.sky is :clear and later.sky is :clear {
+    later.clear_before - earlier.clear_before
+  } else {
+    later.frames_before - earlier.frames_before
+  }
+
+  0 <= steps - 1 <= max_misses
+}
+
+// An earlier detection of a track, and the track's last.
+type Link = (DetectionId, DetectionId)
+
+fn add_links(edit linked: Set<Link>, track: Tentative) {
+  for detection in track.detections { linked.add((detection.id(), track.last().id())) }
+}

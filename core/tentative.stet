@@ -1,0 +1,79 @@
+// A track that is still growing. It may share detections with its rivals until one is released.
+
+import ./frame { Frame }
+import ./ledger { Ledger }
+import ./motion { Detection, Motion, fit, is_in_frame_order, trim_to_fit }
+import ./settings { Settings }
+
+pub type Tentative {
+  pub readonly detections: List<Detection>,
+  motion: Motion,
+  // How many clear frames have passed since it last grew.
+  misses: Int = 0,
+}
+  claim @detections.size >= 3 and is_in_frame_order(@detections)
+
+// Starts a track from three detections, if they fit a steady motion.
+pub fn Tentative.start(a: Detection, b: Detection, c: Detection, settings: Settings) -> Tentative? {
+  require a.frame < b.frame < c.frame
+
+  detections = [a, b, c]
+  motion = fit(detections)
+  if not motion.fits(detections, settings.fit_tolerance) { return none }
+  Tentative { detections, motion }
+}
+
+pub fn Tentative.last(self) -> Detection { @detections[@detections.size - 1] }
+
+// Takes the frame's point that is nearest to the track's prediction, if the track still fits with
+// it.
+pub fn Tentative.follow(edit self, frame: Frame, settings: Settings) {
+  spec before = old self
+
+  claim if @detections.size == before.detections.size {
+    @misses == before.misses + if frame.sky is :clear { 1 } else { 0 }
+  } else {
+    @misses == 0 and identical(@detections, before.detections + [@last()])
+  }
+
+  // A cloudy frame can only finish a track by filling it.
+  claim if frame.sky is :cloudy and settings.max_misses >= 0 and not before.is_finished(settings) {
+    @is_finished(settings) == (@detections.size == settings.max_length)
+  }
+
+  predicted = @motion.position_at(frame.time)
+  if frame.index.nearest(predicted, settings.search_radius, _ => true) is some(at) {
+    if @extended(frame.detections[at], settings) is some(longer) {
+      self = longer
+      return
+    }
+  }
+
+  if frame.sky is :clear { @misses += 1 }
+}
+
+fn Tentative.extended(self, next: Detection, settings: Settings) -> Tentative? {
+  require @last().frame < next.frame
+
+  detections = @detections + [next]
+  motion = fit(detections)
+  if not motion.fits(detections, settings.fit_tolerance) { return none }
+  Tentative { detections, motion }
+}
+
+pub fn Tentative.is_finished(self, settings: Settings) -> Bool {
+  @misses > settings.max_misses or @detections.size >= settings.max_length
+}
+
+// Sorts the better claim first: more points, and then the closer fit.
+pub fn Tentative.rank(self) -> (Int, F64) { (-@detections.size, @motion.rms_residual(@detections)) }
+
+// Returns what is left of it without the detections that have been released, if that's still a
+// track.
+pub fn Tentative.without_released(take self, ledger: Ledger) -> Tentative? {
+  if @detections.all(detection => ledger.is_free(detection)) { return self }
+
+  var detections = @detections.filter(detection => ledger.is_free(detection))
+  motion = try trim_to_fit(edit detections, ledger.settings.fit_tolerance)
+  Tentative { detections, motion, misses: @misses }
+}

@@ -1,0 +1,63 @@
+import ./samples { along_line, frame_with, frames_of }
+
+const limits = Settings { max_length: 7 }
+
+// Returns a track through frames 0 to 2, and then through `more` others.
+fn track(more: Int = 0) -> Tentative {
+  line = along_line([0, 1, 2])
+  var started = Tentative.start(line[0], line[1], line[2], limits) else panic("they're in line")
+  for number in 3..3 + more {
+    started.follow(frame_with(number, :clear, [(10.0 * F64(number), 0.0)]), limits)
+  }
+
+  started
+}
+
+test "three points that turn a corner start nothing" {
+  line = along_line([0, 1])
+  expect Tentative.start(line[0], line[1], along_line([2], y: 5.0)[0], limits) is none
+}
+
+test "a track takes the nearest point, under any sky" {
+  var growing = track()
+  growing.follow(frame_with(3, each(:clear, :cloudy), [(30.0, 1.0), (30.0, -0.5)]), limits)
+  expect (growing.last().frame, growing.last().index) == (3, 1)
+}
+
+test "a nearby point that would spoil the fit is a miss" {
+  var growing = track()
+  growing.follow(frame_with(3, :clear, [(30.0, 6.0)]), limits)
+  expect growing.detections.size == 3 and growing.misses == 1
+}
+
+test "after a long cloud, a point outside the search radius is left, though it would fit" {
+  var growing = track()
+  growing.follow(frame_with(100, :cloudy, [(1000.0, 8.5)]), limits)
+  expect growing.detections.size == 3
+
+  growing.follow(frame_with(101, :clear, [(1010.0, 7.5)]), limits)
+  expect growing.detections.size == 4
+}
+
+test "only misses in clear frames finish a track" {
+  var growing = track()
+  for number in 3..5 { growing.follow(frame_with(number, :clear, []), limits) }
+  for number in 5..50 {
+    growing.follow(frame_with(number, :cloudy, [(0.0, 99.0)]), limits)
+  }
+
+  expect not growing.is_finished(limits)
+
+  growing.follow(frame_with(50, :clear, []), limits)
+  expect growing.is_finished(limits)
+}
+
+expect not track(more: 3).is_finished(limits) and track(more: 4).is_finished(limits)
+
+test "a track goes on without its released points, while it has three" {
+  var ledger = Ledger(limits)
+  _ = ledger.release(along_line([0, 1, 2, 3, 4]))
+  expect track(more: 4).without_released(ledger) is none
+  expect track(more: 5).without_released(ledger).map(left => frames_of(left.detections))
+    == [5, 6, 7]
+}
