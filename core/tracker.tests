@@ -1,0 +1,85 @@
+import ./samples { frame_with, frames_of }
+
+// An object that is in the frames from `first` to `last`, and is at (0, y) in frame `zero`. Its
+// step is per frame, and it zigzags in y by `wobble`.
+data Mover { first: Int, last: Int, zero: Int, step: (F64, F64), y: F64 = 0.0, wobble: F64 = 0.0 }
+
+fn Mover.place(self, frame: Int) -> (F64, F64) {
+  t = F64(frame - @zero)
+  (@step.0 * t, @y + @step.1 * t + @wobble * F64((frame - @zero).floor_mod(2)))
+}
+
+// Returns each track's frames, after the frame that released it, or -1 if `finish` did. Objects
+// that are in the same place are seen as one point.
+fn run(
+  movers: [Mover],
+  frame_count: Int,
+  limits: Settings = Settings {},
+) -> List<(Int, List<Int>)> {
+  var tracker = Tracker(limits), found = List<(Int, List<Int>)>()
+  for number in 0..frame_count {
+    var places = List<(F64, F64)>()
+    for mover in movers {
+      if mover.first <= number <= mover.last { _ = places.push_unique(mover.place(number)) }
+    }
+
+    for track in tracker.link(frame_with(number, :clear, places)) {
+      found.push((number, frames_of(track.detections)))
+    }
+  }
+
+  for track in tracker.finish() { found.push((-1, frames_of(track.detections))) }
+  found
+}
+
+fn east(first: Int, last: Int, zero: Int = 0) -> Mover {
+  Mover { first, last, zero, step: (20.0, 0.0) }
+}
+
+fn north(first: Int, last: Int, zero: Int) -> Mover {
+  Mover { first, last, zero, step: (0.0, 30.0) }
+}
+
+test "a track is released at its third miss, or at the end" {
+  expect run([east(0, 4)], 10) == [(7, [0, 1, 2, 3, 4])]
+  expect run([east(0, 4)], 7) == [(-1, [0, 1, 2, 3, 4])]
+  expect run([east(0, 3)], 10) == []
+}
+
+test "two misses are bridged, and three split a track" {
+  expect run([east(0, 4), east(7, 8)], 9) == [(-1, [0, 1, 2, 3, 4, 7, 8])]
+  expect run([east(0, 4), east(8, 12)], 13) == [(7, [0, 1, 2, 3, 4]), (-1, [8, 9, 10, 11, 12])]
+}
+
+test "a long pass is cut into tracks that follow on from each other" {
+  expect run([east(0, 16)], 17, Settings { max_length: 6 })
+    == [(5, [0, 1, 2, 3, 4, 5]), (11, [6, 7, 8, 9, 10, 11]), (-1, [12, 13, 14, 15, 16])]
+  expect run([east(0, 6)], 7, Settings { min_length: 3, max_length: 3 })
+    == [(2, [0, 1, 2]), (5, [3, 4, 5])]
+}
+
+test "a longer rival that is still growing keeps the point where two tracks cross" {
+  expect run([north(0, 5, zero: 3), east(0, 9, zero: 3)], 10)
+    == [(8, [0, 1, 2, 4, 5]), (-1, [0, 1, 2, 3, 4, 5, 6, 7, 8, 9])]
+}
+
+test "a shorter rival gives up that point, and goes on" {
+  expect run([north(0, 7, zero: 6), east(5, 12, zero: 6)], 13)
+    == [(10, [0, 1, 2, 3, 4, 5, 6, 7]), (-1, [5, 7, 8, 9, 10, 11, 12])]
+}
+
+test "between rivals of one length, the closer fit wins" {
+  rough = Mover { ..east(0, 5, zero: 3), wobble: 0.5 }
+  smooth = north(1, 6, zero: 3)
+  expect run(each([rough, smooth], [smooth, rough]), 7)
+    == [(-1, [1, 2, 3, 4, 5, 6]), (-1, [0, 1, 2, 4, 5])]
+}
+
+test "a loser that is left too short isn't released" {
+  expect run([north(1, 5, zero: 3), east(0, 5, zero: 3)], 6) == [(-1, [0, 1, 2, 3, 4, 5])]
+}
+
+test "objects that fly side by side each get a track" {
+  all = [0, 1, 2, 3, 4, 5, 6, 7]
+  expect run([east(0, 7), Mover { ..east(0, 7), y: 4.0 }], 8) == [(-1, all), (-1, all)]
+}
