@@ -3,6 +3,8 @@
 // A place on the sky, in a flat coordinate system in which the stars stay still.
 pub data Point { x: F64, y: F64 }
 
+pub fn Point.is_finite(self) -> Bool { @x.is_finite() and @y.is_finite() }
+
 pub fn Point.distance_to(self, other: Point) -> F64 {
   (dx, dy) = (@x - other.x, @y - other.y)
   (dx * dx + dy * dy).sqrt()
