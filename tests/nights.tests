@@ -1,0 +1,168 @@
+// Whole nights, judged only by what goes into the linker and what comes out.
+
+import random
+import ../core/ledger { Track }
+import ../core/motion { Point }
+import ../core/settings { Settings }
+import ../core/stars { Sky }
+import ../skylink { Linker }
+
+data Exposure { time: F64, sky: Sky, points: List<Point> }
+
+fn link(night: [Exposure], limits: Settings) -> List<Track> {
+  var linker = Linker(limits), tracks = List<Track>()
+  for exposure in night {
+    linker.push(exposure.points)
+    tracks += linker.end_frame(exposure.time, exposure.sky)
+  }
+
+  tracks + linker.finish()
+}
+
+// SPEC.md's rules, and that each detection is one that was pushed.
+fn expect_rules(night: [Exposure], limits: Settings, tracks: [Track]) {
+  var used = Set<(Int, Int)>()
+  for track in tracks {
+    expect limits.min_length <= track.detections.size <= limits.max_length
+    expect Set.of(track.detections.map(seen => seen.frame)).size == track.detections.size
+
+    for seen in track.detections {
+      expect used.add((seen.frame, seen.index))
+      expect seen.time == night[seen.frame].time
+      expect seen.position == night[seen.frame].points[seen.index]
+
+      motion = track.motion
+      dx = seen.position.x - (motion.position.x + motion.vx * (seen.time - motion.time))
+      dy = seen.position.y - (motion.position.y + motion.vy * (seen.time - motion.time))
+      expect (dx * dx + dy * dy).sqrt() <= limits.fit_tolerance
+    }
+  }
+}
+
+// Returns a field so crowded that chance tracks fight over most of its points.
+fn crowded_night(edit rng: random.Rng) -> (List<Exposure>, Settings) {
+  var night = List<Exposure>(), time = 0.0
+  for _ in 0..25 {
+    time += 0.5 + rng.float()
+    points =
+      List.filled_by(rng.below(9), _ => Point { x: 25.0 * rng.float(), y: 25.0 * rng.float() })
+    night.push(Exposure { time, sky: if rng.chance(0.2) { :cloudy } else { :clear }, points })
+  }
+
+  min_length = 3 + rng.below(3)
+  limits = Settings {
+    star_radius: 0.3,
+    star_wait: 2 + rng.below(3),
+    max_misses: rng.below(3),
+    min_length,
+    max_length: min_length + rng.below(4),
+  }
+
+  (night, limits)
+}
+
+test "the rules hold in a crowded field" {
+  var total = 0
+  for seed in 0..100 {
+    var rng = random.new(seed)
+    (night, limits) = crowded_night(edit rng)
+    tracks = link(night, limits)
+    expect_rules(night, limits, tracks)
+    total += tracks.size
+  }
+
+  expect total > 500
+}
+
+test "empty cloudy frames change no track, wherever they come" {
+  for seed in 0..50 {
+    var rng = random.new(seed)
+    (night, limits) = crowded_night(edit rng)
+
+    var clouded = List<Exposure>()
+    for exposure in night {
+      for early in reverse 1..=rng.below(8) {
+        clouded.push(Exposure { time: exposure.time - 0.01 * F64(early), sky: :cloudy, points: [] })
+      }
+
+      clouded.push(exposure)
+    }
+
+    expect without_frames(link(clouded, limits)) == without_frames(link(night, limits))
+  }
+}
+
+fn without_frames(tracks: [Track]) -> List<List<(F64, Int)>> {
+  tracks.map(track => track.detections.map(seen => (seen.time, seen.index)))
+}
+
+test "steady movers among stars are reported whole, and nothing else is" {
+  for seed in 0..50 {
+    var rng = random.new(seed)
+
+    // Movers and stars have lanes of their own, so there's one right answer.
+    stars =
+      List.filled_by(40, _ => Point { x: 500.0 * rng.float(), y: -500.0 - 500.0 * rng.float() })
+    speeds =
+      List.filled_by(4, _ => (0.5 + 9.0 * rng.float()) * if rng.chance(0.5) { 1.0 } else { -1.0 })
+    var night = List<Exposure>(), truth = List.filled(4, List<Int>()), misses = [0; 4]
+    for frame in 0..20 {
+      time = 10.0 * F64(frame) + rng.float()
+      sky: Sky = if 8 <= frame < 11 { :cloudy } else { :clear }
+      var points = List<Point>()
+      for star in stars {
+        if rng.chance(0.9) { points.push(jittered(edit rng, star.x, star.y)) }
+      }
+
+      for lane, speed in speeds {
+        if sky is :cloudy {
+          if rng.chance(0.5) { continue }
+        } else if misses[lane] < 2 and frame >= 3 and rng.chance(0.25) {
+          misses[lane] += 1
+          continue
+        }
+
+        misses[lane] = 0
+        truth[lane].push(frame)
+        points.push(jittered(edit rng, speed * time, 1000.0 * F64(lane)))
+      }
+
+      rng.shuffle(edit points)
+      night.push(Exposure { time: 1.8e9 + time, sky, points })
+    }
+
+    tracks = link(night, Settings {}).sorted_by(track => track.motion.position.y)
+    expect_rules(night, Settings {}, tracks)
+    expect tracks.map(track => track.detections.map(seen => seen.frame)) == truth
+    for lane, track in tracks {
+      expect (track.motion.vx - speeds[lane]).abs() < 0.02 and track.motion.vy.abs() < 0.02
+    }
+  }
+}
+
+fn jittered(edit rng: random.Rng, x: F64, y: F64) -> Point {
+  Point { x: x + 0.6 * (rng.float() - 0.5), y: y + 0.6 * (rng.float() - 0.5) }
+}
+
+test "the rules hold for numbers at the ends of their ranges" {
+  scales = [5e-324, 1e-160, 1.0, 1e160, 1e307]
+  (space, pace, limit) = (each(scales), each(scales), each(scales))
+  night = List.filled_by(8, frame => {
+    x = F64(frame) * space
+    points = [Point { x, y: 0.0 }, Point { x: -x, y: x }, Point { x, y: 0.0 }]
+    Exposure { time: F64(frame - 4) * pace, sky: :clear, points }
+  })
+
+  limits = Settings {
+    star_radius: 1e-200,
+    star_wait: Int.max_value(),
+    star_memory: Int.max_value(),
+    max_speed: limit,
+    search_radius: limit,
+    fit_tolerance: limit,
+    max_misses: Int.max_value(),
+    max_length: Int.max_value(),
+  }
+
+  expect_rules(night, limits, link(night, limits))
+}
