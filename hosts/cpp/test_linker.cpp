@@ -1,0 +1,110 @@
+// Tests the library as C++ sees it: values, errors, memory and threads.
+#include <cmath>
+#include <cstdio>
+#include <cstdlib>
+#include <thread>
+
+#include "skylink.hpp"
+
+#define EXPECT(condition) expect(condition, #condition, __LINE__)
+
+namespace {
+
+using namespace skylink;
+
+void expect(bool is_true, const char *what, int line) {
+  if (is_true) return;
+  std::fprintf(stderr, "test_linker.cpp:%d: failed: %s\n", line, what);
+  std::exit(1);
+}
+
+template <class Error, class Call>
+std::string thrown_by(Call call) {
+  try {
+    call();
+  } catch (const Error &error) {
+    return error.what();
+  }
+  return "";
+}
+
+// Shows the linker two stars and a mover, with cloud in frames 3 to 9.
+std::vector<Track> cloudy_pass(Linker &linker) {
+  for (int frame = 0; frame < 12; frame++) {
+    const bool is_cloudy = frame >= 3 && frame < 10;
+    if (!is_cloudy) {
+      linker.push({{500, 500}, {700, 100}});
+      linker.push(30.0 * frame, 100 - 5.0 * frame);
+    }
+    EXPECT(linker.end_frame(10.0 * frame, is_cloudy ? Sky::cloudy : Sky::clear).empty());
+  }
+  EXPECT(linker.stars().size() == 2 && linker.stars()[1].x == 700);
+  return linker.finish();
+}
+
+void a_track_outlives_its_linker() {
+  std::vector<Track> tracks;
+  {
+    Linker linker;
+    tracks = cloudy_pass(linker);
+  }
+  EXPECT(tracks.size() == 1 && tracks[0].detections.size() == 5);
+
+  const Track &track = tracks[0];
+  EXPECT(track.motion.time == 48 && track.motion.vx == 3 && track.motion.vy == -0.5);
+  EXPECT(track.rms_residual == 0);
+  EXPECT(track.position_at(200).x == 600 && track.position_at(200).y == 0);
+
+  const Detection &last = track.detections[4];
+  EXPECT(last.frame == 11 && last.index == 2 && last.time == 110);
+  EXPECT(last.position.x == 330 && last.position.y == 45);
+}
+
+void refusals_say_why_and_change_nothing() {
+  Settings settings = default_settings();
+  settings.min_length = 2;
+  EXPECT(thrown_by<Refused>([&] { Linker bad(settings); }) == "min_length is out of range");
+
+  Linker linker;
+  linker.push(nullptr, 0);
+  EXPECT(linker.end_frame(-5).empty());
+  linker.push(1, 1);
+  EXPECT(thrown_by<Refused>([&] { linker.push({{0, 0}, {NAN, 0}}); }) ==
+         "point 1 of the batch isn't finite");
+  EXPECT(thrown_by<Refused>([&] { (void)linker.end_frame(NAN); }) == "the frame's time isn't finite");
+  EXPECT(thrown_by<Refused>([&] { (void)linker.end_frame(-5); }) ==
+         "the frame's time isn't later than the one before");
+  EXPECT(thrown_by<Refused>([&] { (void)linker.finish(); }) ==
+         "points were pushed, but their frame wasn't ended");
+
+  linker.discard_frame();
+  const auto tracks = cloudy_pass(linker);
+  EXPECT(tracks.size() == 1 && tracks[0].detections[0].frame == 1 && tracks[0].detections[0].index == 2);
+}
+
+void running_out_of_memory_stops_only_that_linker() {
+  Linker small(default_settings(), 1 << 20), other;
+  EXPECT(thrown_by<Stopped>([&] { small.push(std::vector<Point>(1 << 20)); }) != "");
+  EXPECT(thrown_by<Stopped>([&] { (void)small.finish(); }) == "an earlier call stopped this linker");
+  EXPECT(cloudy_pass(other).size() == 1);
+}
+
+void linkers_run_side_by_side_and_leak_nothing() {
+  std::vector<std::thread> threads;
+  for (int i = 0; i < 4; i++) {
+    threads.emplace_back([] {
+      Linker linker(default_settings(), 1 << 20);
+      for (int pass = 0; pass < 10000; pass++) EXPECT(cloudy_pass(linker).size() == 1);
+    });
+  }
+  for (auto &thread : threads) thread.join();
+}
+
+}  // namespace
+
+int main() {
+  a_track_outlives_its_linker();
+  refusals_say_why_and_change_nothing();
+  running_out_of_memory_stops_only_that_linker();
+  linkers_run_side_by_side_and_leak_nothing();
+}
