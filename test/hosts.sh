@@ -7,3 +7,23 @@ stet build --lib c skylink.stet -o $built
 hosts/cpp/build.sh $built
 
 $built/test_linker
+
+# These fits were checked against Python's statistics.linear_regression.
+$built/link_points < hosts/cpp/sample.txt > $built/tracks.txt
+diff - $built/tracks.txt <<END
+track t=40.000 x=340.08 y=300.03 vx=5.9986 vy=2.5034 rms=0.13 points 0:2 1:2 2:2 6:2 7:2 8:2
+track t=40.000 x=892.00 y=644.02 vx=-0.1976 vy=0.1019 rms=0.20 points 0:3 1:3 2:3 6:3 7:3 8:3
+END
+
+expect_refusal() {
+  status=0
+  message=$(printf "$1" | $built/link_points 2>&1) || status=$?
+  [ "$status: $message" = "1: $2" ] || { echo "for $1, got $status: $message"; exit 1; }
+}
+
+usage='expected `point X Y` or `end TIME clear|cloudy`'
+expect_refusal 'point 1\n' "line 1: $usage"
+expect_refusal 'point 1 2 3\n' "line 1: $usage"
+expect_refusal '\nend 5 foggy\n' "line 2: $usage"
+expect_refusal 'end 5 clear\nend 5 clear\n' "line 2: the frame's time isn't later than the one before"
+expect_refusal 'point 1 2\n' "line 1: points were pushed, but their frame wasn't ended"
