@@ -19,6 +19,9 @@ pub data Settings {
   fit_tolerance: F64 = 1.5,
   // How many clear frames in a row a track can miss and still go on. At least 0.
   max_misses: Int = 2,
+  // A track that has looked in vain among this many cloudy frames' points waits for a clear frame.
+  // It isn't finished. With no limit, it would meet a speck sooner or later. At least 1.
+  max_cloudy_looks: Int = 10,
   // The fewest points that a released track has. At least 3, since any two points fit a line.
   min_length: Int = 5,
   // A track is finished when it has this many points. At least `min_length`.
@@ -38,6 +41,7 @@ pub type BadSetting =
   | search_radius
   | fit_tolerance
   | max_misses
+  | max_cloudy_looks
   | min_length
   | max_length
 
@@ -47,6 +51,7 @@ pub fn Settings.first_bad(self) -> BadSetting? {
   if not is_positive(@search_radius) { return :search_radius }
   if not is_positive(@fit_tolerance) { return :fit_tolerance }
   if @max_misses < 0 { return :max_misses }
+  if @max_cloudy_looks < 1 { return :max_cloudy_looks }
   if @min_length < 3 { return :min_length }
   if @max_length < @min_length { return :max_length }
 

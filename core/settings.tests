@@ -6,6 +6,7 @@ test "the smallest counts are accepted" {
     star_wait: 1,
     star_memory: 1,
     max_misses: 0,
+    max_cloudy_looks: 1,
     min_length: 3,
     max_length: 3,
   }
@@ -23,6 +24,7 @@ test "a distance or a speed has to be finite and above zero" {
 
 test "a count that is just out of range is named" {
   expect Settings { max_misses: -1 }.first_bad() == :max_misses
+  expect Settings { max_cloudy_looks: 0 }.first_bad() == :max_cloudy_looks
   expect Settings { min_length: 2 }.first_bad() == :min_length
   expect Settings { max_length: 4 }.first_bad() == :max_length
   expect Settings { star_sightings: each(1, 6) }.first_bad() == :star_sightings

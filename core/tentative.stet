@@ -10,6 +10,8 @@ pub type Tentative {
   motion: Motion,
   // How many clear frames have passed since it last grew.
   misses: Int = 0,
+  // How many cloudy frames it has searched since then.
+  cloudy_looks: Int = 0,
 }
   claim @detections.size >= 3 and is_in_frame_order(@detections)
 
@@ -41,6 +43,8 @@ pub fn Tentative.follow(edit self, frame: Frame, settings: Settings) {
     @is_finished(settings) == (@detections.size == settings.max_length)
   }
 
+  if frame.sky is :cloudy and @cloudy_looks >= settings.max_cloudy_looks { return }
+
   predicted = @motion.position_at(frame.time)
   if frame.index.nearest(predicted, settings.search_radius, _ => true) is some(at) {
     if @extended(frame.detections[at], settings) is some(longer) {
@@ -49,7 +53,7 @@ pub fn Tentative.follow(edit self, frame: Frame, settings: Settings) {
     }
   }
 
-  if frame.sky is :clear { @misses += 1 }
+  if frame.sky is :clear { @misses += 1 } else { @cloudy_looks += 1 }
 }
 
 fn Tentative.extended(self, next: Detection, settings: Settings) -> Tentative? {
@@ -75,5 +79,5 @@ pub fn Tentative.without_released(take self, ledger: Ledger) -> Tentative? {
 
   var detections = @detections.filter(detection => ledger.is_free(detection))
   motion = try trim_to_fit(edit detections, ledger.settings.fit_tolerance)
-  Tentative { detections, motion, misses: @misses }
+  Tentative { detections, motion, misses: @misses, cloudy_looks: @cloudy_looks }
 }

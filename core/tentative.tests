@@ -39,6 +39,19 @@ test "after a long cloud, a point outside the search radius is left, though it w
   expect growing.detections.size == 4
 }
 
+test "deep in a cloud a track stops looking, and goes on when it clears" {
+  vain_looks = each(9, 10)
+  var growing = track()
+  for number in 3..3 + vain_looks {
+    growing.follow(frame_with(number, :cloudy, [(0.0, 99.0)]), limits)
+  }
+
+  growing.follow(frame_with(20, :cloudy, [(200.0, 0.0)]), limits)
+  growing.follow(frame_with(21, :clear, [(210.0, 0.0)]), limits)
+  growing.follow(frame_with(22, :cloudy, [(220.0, 0.0)]), limits)
+  expect frames_of(growing.detections[3..]) == if vain_looks == 9 { [20, 21, 22] } else { [21, 22] }
+}
+
 test "only misses in clear frames finish a track" {
   var growing = track()
   for number in 3..5 { growing.follow(frame_with(number, :clear, []), limits) }
