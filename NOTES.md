@@ -6,8 +6,10 @@ SPEC.md is a short brief, so these are decided here until the lab says otherwise
 - **Are the frames registered to the stars?** We assume so: points come in one flat coordinate
   system in which stars stay put. A mount that lets the stars trail needs its points converted first.
 - **Is "fit tolerance" a limit on each point, or on their RMS?** On each point, which is stricter.
-- **Do points in a cloudy frame count?** Yes. Only their absence doesn't.
+- **Do points in a cloudy frame count?** Yes, within the two limits under Cloud, below.
 - **Who gets a detection that two tracks claim?** The longer track, and then the one that fits better.
+- **How slow is the slowest asteroid?** The defaults need about a pixel per frame. README.md says
+  how to go slower.
 
 ## Rules that must always hold
 1. No detection appears in two released tracks.
@@ -18,3 +20,35 @@ SPEC.md is a short brief, so these are decided here until the lab says otherwise
 5. A fixed star is never reported as a moving object.
 6. An object that moves steadily, in plain view, is reported with the points that were pushed for it.
 7. A call that is refused changes nothing.
+
+## Other rules
+
+### Stars
+- Every point within `star_radius` of a star is set aside, so a mover that crosses a star misses that frame.
+- Stars are learned from cloudy frames too, but forgotten only in clear ones.
+- `finish` forgets the stars and the last time. Frame numbers carry on.
+
+### Tracks
+- Motion is a straight line at a constant speed. A curving pass comes out as several tracks, if its
+  pieces are long enough.
+- A track starts from three points that fit. `max_speed` applies to the step from the second to the third.
+- In each frame a track tries only the point nearest to its prediction.
+- A track is released `star_wait` clear frames after the frame that finishes it, or by `finish`.
+- A long pass is cut into tracks of `max_length`. A last piece under `min_length` isn't reported.
+- A track whose ends are within 2 × `star_radius` of each other isn't reported.
+- Two points pushed at the same place are two detections.
+
+### Rivals
+- A rival that is still growing is judged by the points that it has when the other finishes.
+- The loser gives up only the contested points, and is fitted again, without any point that then
+  doesn't fit. So its gaps may be longer than `max_misses`. It's released if it's still long enough.
+
+### Cloud
+- No length of cloud ends a track. Afterward, the object has to be within `search_radius` of the
+  prediction, or it starts a new track.
+- A cloudy frame with nothing but stars in it is invisible to tracks. The two limits below count only
+  the others, and keep a long cloud's specks from being linked by chance.
+- After `max_cloudy_looks` cloudy frames without a point, a track takes none until a clear frame gives
+  it one.
+- Among a track's first three points, one from a cloudy frame has at most `max_misses` frames between
+  it and its neighbor.
