@@ -176,12 +176,7 @@ fn link_held(edit run: Run, edit tracker: Tracker, wait: Int) -> List<Track> {
   claim identical(tracker.ledger.history, old tracker.ledger.history + result)
 
   var released = List<Track>()
-  while run.next_frame(wait) is some(frame) {
-    invariant identical(tracker.ledger.settings, old tracker.ledger.settings)
-    invariant identical(tracker.ledger.history, old tracker.ledger.history + released)
-
-    released.append(tracker.link(frame))
-  }
+  while run.next_frame(wait) is some(frame) { released.append(tracker.link(frame)) }
 
   released
 }

@@ -108,8 +108,6 @@ pub fn trim_to_fit(edit detections: List<Detection>, tolerance: F64) -> Motion? 
   claim if result is some(motion) { detections.size >= 3 and motion.fits(detections, tolerance) }
 
   while detections.size >= 3 {
-    invariant is_in_frame_order(detections) and is_drawn_from(detections, old detections)
-
     motion = fit(detections)
     if motion.fits(detections, tolerance) { return motion }
     worst = detections.find_max_by(detection => motion.residual(detection)) else panic("not empty")

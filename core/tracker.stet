@@ -73,9 +73,6 @@ fn settle(edit ledger: Ledger, tracks: [Tentative], is_last: Bool) -> List<Track
 
   var released = List<Track>(), reserved = Set<DetectionId>()
   for track in contenders {
-    invariant identical(ledger.settings, old ledger.settings)
-    invariant identical(ledger.history, old ledger.history + released)
-
     claimed = track.detections.filter(detection => not reserved.has(detection.id()))
     if is_last or track.is_finished(settings) {
       if ledger.release(claimed) is some(winner) { released.push(winner) }
