@@ -18,7 +18,8 @@ SPEC.md is a short brief, so these are decided here until the lab says otherwise
    tolerance of the motion that is released with it.
 4. A frame marked cloudy doesn't count as a miss.
 5. A fixed star is never reported as a moving object.
-6. An object that moves steadily, in plain view, is reported with the points that were pushed for it.
+6. An object that moves steadily, in plain view and within the settings, is reported with the points
+   that were pushed for it.
 7. A call that is refused changes nothing.
 
 ## Other rules

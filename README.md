@@ -78,10 +78,12 @@ For every sequence of calls on a linker:
   runs each time a track starts or grows.
 - A released track has the minimum length, and each point is within the tolerance of the track's
   motion. Each track is checked for both before it's released.
-- A cloudy frame adds nothing to a track's misses, and can only finish a track by filling it to
-  `max_length`. That a track can *start* across cloud is only tested.
 - `push`, `end_frame` and `finish` refuse just a point or time that isn't finite, a time that isn't
   later than the last, or an unended frame. A refused call changes nothing.
+
+Of the step that extends a track, it's proved that a cloudy frame adds nothing to its misses, and can
+only finish it by filling it to `max_length`. That your mark reaches that step, and that a track can
+*start* across cloud, are only tested.
 
 ## What's only tested
 

@@ -103,6 +103,7 @@ export fn Linker.push(edit self, points: [Point]) fails Refusal {
 // ended again or discarded.
 export fn Linker.end_frame(edit self, time: F64, sky: Sky) -> List<Track> fails Refusal {
   claim succeeds == (time.is_finite() and not (old @run.last_time is some(last) and time <= last))
+  claim if succeeds { @run.last_time == time }
   claim if fails {
     identical(self, old self)
   } else {
