@@ -60,11 +60,14 @@ pub fn Motion.fits(self, detections: [Detection], tolerance: F64) -> Bool {
 pub fn fit(detections: [Detection]) -> Motion {
   require detections.size >= 2
 
-  // Times are summed as offsets from the first, since a Unix time has few digits to spare.
+  // Times are counted from the first, since a Unix time has few digits to spare. Their unit is near
+  // the whole span, or a time squared could overflow and give a speed of zero. Being a power of
+  // two, it adds no rounding.
   start = detections[0].time
+  unit = power_of_two_near(detections[detections.size - 1].time - start)
   var sum_t = 0.0, sum_x = 0.0, sum_y = 0.0
   for detection in detections {
-    sum_t += detection.time - start
+    sum_t += (detection.time - start) / unit
     sum_x += detection.position.x
     sum_y += detection.position.y
   }
@@ -75,16 +78,21 @@ pub fn fit(detections: [Detection]) -> Motion {
 
   var sum_tt = 0.0, sum_tx = 0.0, sum_ty = 0.0
   for detection in detections {
-    dt = detection.time - start - mean_t
+    dt = (detection.time - start) / unit - mean_t
     sum_tt += dt * dt
     sum_tx += dt * (detection.position.x - mean.x)
     sum_ty += dt * (detection.position.y - mean.y)
   }
 
-  // The date is rounded when the start is added back, so the position is given for that date.
-  from_start = Motion { time: mean_t, position: mean, vx: sum_tx / sum_tt, vy: sum_ty / sum_tt }
-  time = start + mean_t
-  Motion { ..from_start, time, position: from_start.position_at(time - start) }
+  // The date is rounded when it's turned back to seconds, so the position is given for that date.
+  in_units = Motion { time: mean_t, position: mean, vx: sum_tx / sum_tt, vy: sum_ty / sum_tt }
+  time = start + mean_t * unit
+  position = in_units.position_at((time - start) / unit)
+  Motion { time, position, vx: in_units.vx / unit, vy: in_units.vy / unit }
+}
+
+fn power_of_two_near(number: F64) -> F64 {
+  max(F64.from_bits(number.bits() & 0x7ff0_0000_0000_0000), F64.smallest_normal())
 }
 
 pub spec fn is_in_frame_order(detections: [Detection]) -> Bool {

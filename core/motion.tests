@@ -36,3 +36,9 @@ test "a fit that overflows fits nothing" {
   detections = [seen(0.0, 1e308, 0.0), seen(1.0, 1.2e308, 0.0), seen(2.0, 1.4e308, 0.0)]
   expect not fit(detections).fits(detections, F64.max_value())
 }
+
+test "the speed is right when a time squared would overflow or vanish" {
+  step = each(1e160, 1e-160)
+  detections = [0.0, 1.0, 2.0].map(n => seen(n * step, n, 0.0))
+  expect (fit(detections).vx * step - 1.0).abs() < 1e-15
+}

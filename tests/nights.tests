@@ -5,39 +5,7 @@ import ../core/ledger { Track }
 import ../core/motion { Point }
 import ../core/settings { Settings }
 import ../core/stars { Sky }
-import ../skylink { Linker }
-
-data Exposure { time: F64, sky: Sky, points: List<Point> }
-
-fn link(night: [Exposure], limits: Settings) -> List<Track> {
-  var linker = Linker(limits), tracks = List<Track>()
-  for exposure in night {
-    linker.push(exposure.points)
-    tracks += linker.end_frame(exposure.time, exposure.sky)
-  }
-
-  tracks + linker.finish()
-}
-
-// SPEC.md's rules, and that each detection is one that was pushed.
-fn expect_rules(night: [Exposure], limits: Settings, tracks: [Track]) {
-  var used = Set<(Int, Int)>()
-  for track in tracks {
-    expect limits.min_length <= track.detections.size <= limits.max_length
-    expect Set.of(track.detections.map(seen => seen.frame)).size == track.detections.size
-
-    for seen in track.detections {
-      expect used.add((seen.frame, seen.index))
-      expect seen.time == night[seen.frame].time
-      expect seen.position == night[seen.frame].points[seen.index]
-
-      motion = track.motion
-      dx = seen.position.x - (motion.position.x + motion.vx * (seen.time - motion.time))
-      dy = seen.position.y - (motion.position.y + motion.vy * (seen.time - motion.time))
-      expect (dx * dx + dy * dy).sqrt() <= limits.fit_tolerance
-    }
-  }
-}
+import ./judge { Exposure, expect_rules, link }
 
 // Returns a field so crowded that chance tracks fight over most of its points.
 fn crowded_night(edit rng: random.Rng) -> (List<Exposure>, Settings) {
@@ -142,6 +110,32 @@ test "steady movers among stars are reported whole, and nothing else is" {
 
 fn jittered(edit rng: random.Rng, x: F64, y: F64) -> Point {
   Point { x: x + 0.6 * (rng.float() - 0.5), y: y + 0.6 * (rng.float() - 0.5) }
+}
+
+test "a track that loses a point to a rival is fitted to the points that it keeps" {
+  // The loser ends before the winner, or is still growing when the winner is released.
+  (first, last) = each((1, 6), (5, 12))
+  night = List.filled_by(13, frame => {
+    var points = List<Point>()
+    if frame <= 8 {
+      points.push(Point { x: 1.0 + 20.0 * F64(frame - 6), y: 0.0 })
+    }
+
+    // In frame 6 the loser takes the winner's point, which is a pixel off its own line.
+    if first <= frame <= last and frame != 6 {
+      points.push(Point { x: 0.0, y: 30.0 * F64(frame - 6) })
+    }
+
+    Exposure { time: 10.0 * F64(frame), sky: :clear, points }
+  })
+
+  [winner, loser] = link(night, Settings {}).sorted_by(track => -track.detections.size) else {
+    panic("expected two tracks")
+  }
+
+  expect_rules(night, Settings {}, [winner, loser])
+  expect (winner.detections.size, loser.detections.size) == (9, last - first)
+  expect (loser.motion.position.x, loser.motion.vx) == (0.0, 0.0) and loser.rms_residual < 1e-12
 }
 
 test "the rules hold for numbers at the ends of their ranges" {

@@ -91,6 +91,25 @@ void expect(bool is_true, const char *what) {
   std::exit(1);
 }
 
+// The offsets from a least-squares fit add up to zero, both as they are and weighted by time.
+void check_fit(const Track &track) {
+  double x = 0, y = 0, tx = 0, ty = 0, squares = 0;
+  const double span = track.detections.back().time - track.detections.front().time;
+  for (const Detection &seen : track.detections) {
+    const Point fitted = track.position_at(seen.time);
+    const double dx = seen.position.x - fitted.x, dy = seen.position.y - fitted.y;
+    const double weight = (seen.time - track.motion.time) / span;
+    x += dx;
+    y += dy;
+    tx += weight * dx;
+    ty += weight * dy;
+    squares += dx * dx + dy * dy;
+  }
+  for (const double sum : {x, y, tx, ty}) expect(std::abs(sum) < 1e-9, "the motion is the least-squares fit");
+  expect(std::abs(track.rms_residual - std::sqrt(squares / track.detections.size())) < 1e-12,
+         "rms_residual is that of the track's points");
+}
+
 void check_rules(const std::vector<Track> &tracks, const Settings &settings) {
   std::set<std::pair<int64_t, int64_t>> used;
   for (const Track &track : tracks) {
@@ -103,6 +122,7 @@ void check_rules(const std::vector<Track> &tracks, const Settings &settings) {
       expect(std::hypot(seen.position.x - fitted.x, seen.position.y - fitted.y) <= settings.fit_tolerance,
              "each point is within the tolerance");
     }
+    check_fit(track);
   }
 }
 
