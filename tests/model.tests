@@ -1,0 +1,212 @@
+// A slow, plain linker, for the real one to be compared with. It sees the whole night at once,
+// looks at every point, and never forgets a frame or a released detection. It calls none of the
+// real one's code, so that one slip can't change both.
+
+import ../core/motion { Detection, Point }
+import ../core/settings { Settings }
+import ../core/stars { Sky }
+import ./judge { Exposure }
+
+data Place { position: Point, sightings: List<Int>, misses: Int }
+data View { time: F64, sky: Sky, points: List<Detection> }
+data Guess { points: List<Detection>, misses: Int = 0, cloudy_looks: Int = 0 }
+
+type Model {
+  limits: Settings,
+  views: List<View> = [],
+  guesses: List<Guess> = [],
+  released: Set<(Int, Int)> = Set(),
+}
+
+// Returns each track's points, after the number of the frame whose end releases it. `finish` counts
+// as one more frame.
+pub fn plain_tracks(night: [Exposure], limits: Settings) -> List<(Int, List<Detection>)> {
+  stars_after = learn_stars(night, limits)
+  var model = Model { limits }, tracks = List<(Int, List<Detection>)>()
+  for frame, Exposure { time, sky, points } in night {
+    var due = frame
+    while due < night.size
+        and night[frame + 1..=due].count(later => later.sky is :clear) < limits.star_wait {
+      due += 1
+    }
+
+    stars = stars_after[frame] + stars_after[min(due, night.size - 1)]
+    moving = List
+      .filled_by(points.size, index => Detection { frame, index, time, position: points[index] })
+      .filter(seen => stars.all(star => distance(star, seen.position) > limits.star_radius))
+    if sky is :cloudy and moving.is_empty() { continue }
+
+    model.views.push(View { time, sky, points: moving })
+    model.extend()
+    model.start()
+    tracks += model.settle(is_last: false).map(track => (due, track))
+  }
+
+  tracks + model.settle(is_last: true).map(track => (night.size, track))
+}
+
+// Returns the stars that are known after each frame.
+fn learn_stars(night: [Exposure], limits: Settings) -> List<List<Point>> {
+  var places = List<Place>(), stars_after = List<List<Point>>()
+  for frame, exposure in night {
+    before = places.map(place => place.position)
+    for point in exposure.points {
+      if nearest(before, point, limits.star_radius) is some(at) {
+        edit place = places[at]
+        if place.sightings.has(frame) { continue }
+        place.sightings.push(frame)
+        place.position.x += (point.x - place.position.x) / F64(place.sightings.size)
+        place.position.y += (point.y - place.position.y) / F64(place.sightings.size)
+        place.misses = 0
+      } else {
+        places.push(Place { position: point, sightings: [frame], misses: 0 })
+      }
+    }
+
+    for edit place in places {
+      is_speck = place.sightings.size < limits.star_sightings
+        and place.sightings.all(seen => night[seen].sky is :cloudy)
+      counts = exposure.sky is :clear or (is_speck and not exposure.points.is_empty())
+      if counts and not place.sightings.has(frame) { place.misses += 1 }
+    }
+
+    places.retain(place => place.misses <= limits.star_memory)
+    stars = places.filter(place => place.sightings.size >= limits.star_sightings)
+    stars_after.push(stars.map(star => star.position))
+  }
+
+  stars_after
+}
+
+fn Model.extend(edit self) {
+  (view, limits) = (@views[@views.size - 1], @limits)
+  for edit guess in @guesses {
+    if view.sky is :cloudy and guess.cloudy_looks >= limits.max_cloudy_looks { continue }
+
+    next = in_line(guess.points, view.points, limits)
+    if next is some(point) and fits(guess.points + [point], limits) {
+      guess = Guess { points: guess.points + [point] }
+    } else if view.sky is :clear {
+      guess.misses += 1
+    } else {
+      guess.cloudy_looks += 1
+    }
+  }
+}
+
+fn Model.start(edit self) {
+  last = @views.size - 1
+  for middle in @neighbors_before(last) {
+    for third in copy @views[last].points {
+      for second in @free(@views[middle].points) {
+        is_slow_enough = distance(second.position, third.position)
+          <= @limits.max_speed * (third.time - second.time)
+        is_known = @guesses.any(guess => guess.points.has(second) and guess.points.has(third))
+        if is_slow_enough and not is_known and @traced_back(middle, second, third) is some(points) {
+          @guesses.push(Guess { points })
+        }
+      }
+    }
+  }
+}
+
+fn Model.traced_back(self, middle: Int, second: Detection, third: Detection) -> List<Detection>? {
+  for earlier in @neighbors_before(middle) {
+    first = in_line([second, third], @free(@views[earlier].points), @limits) else continue
+    if fits([first, second, third], @limits) { return [first, second, third] }
+  }
+
+  none
+}
+
+// Returns the views that can come just before this one in a track's first three, latest first.
+fn Model.neighbors_before(self, later: Int) -> List<Int> {
+  List.filled_by(later, back => later - 1 - back).filter(earlier => {
+    both_clear = @views[earlier].sky is :clear and @views[later].sky is :clear
+    gap = @views[earlier + 1..later].count(view => view.sky is :clear or not both_clear)
+    gap <= @limits.max_misses
+  })
+}
+
+fn Model.settle(edit self, is_last: Bool) -> List<List<Detection>> {
+  limits = @limits
+  var tracks = List<List<Detection>>(), reserved = List<Detection>()
+  for guess in @guesses.sorted_by(
+    each => (-each.points.size, errors(each.points).sum(e => e * e))
+  ) {
+    points = @free(guess.points).filter(point => not reserved.has(point))
+    if points.size < limits.min_length { continue }
+    if not (is_last or guess.is_over(limits)) {
+      reserved += points
+      continue
+    }
+
+    kept = trimmed(points, limits)
+    if kept.size >= limits.min_length
+        and distance(kept[0].position, kept[kept.size - 1].position) > 2.0 * limits.star_radius {
+      @released.extend(kept.map(point => (point.frame, point.index)))
+      tracks.push(kept)
+    }
+  }
+
+  @guesses = @guesses
+    .filter(guess => not guess.is_over(limits))
+    .map(guess => Guess { ..guess, points: trimmed(@free(guess.points), limits) })
+    .filter(guess => guess.points.size >= 3)
+  tracks
+}
+
+fn Model.free(self, points: [Detection]) -> List<Detection> {
+  points.filter(point => not @released.has((point.frame, point.index)))
+}
+
+fn Guess.is_over(self, limits: Settings) -> Bool {
+  @misses > limits.max_misses or @points.size == limits.max_length
+}
+
+// Returns the one of a frame's points that is nearest to a line, if it's near enough.
+fn in_line(line: [Detection], points: [Detection], limits: Settings) -> Detection? {
+  expected = on_line(line, (try points.first()).time)
+  points[try nearest(points.map(point => point.position), expected, limits.search_radius)]
+}
+
+fn trimmed(points: [Detection], limits: Settings) -> List<Detection> {
+  var kept = copy points
+  while kept.size >= 3 and not fits(kept, limits) {
+    _ = kept.remove(errors(kept).find_max_by(error => error) else panic("not empty"))
+  }
+
+  kept
+}
+
+fn fits(points: [Detection], limits: Settings) -> Bool {
+  errors(points).all(error => error <= limits.fit_tolerance)
+}
+
+fn errors(points: [Detection]) -> List<F64> {
+  points.map(point => distance(point.position, on_line(points, point.time)))
+}
+
+// The textbook intercept of a least-squares line, with times counted from `time`.
+fn on_line(points: [Detection], time: F64) -> Point {
+  var t = 0.0, tt = 0.0, x = 0.0, y = 0.0, tx = 0.0, ty = 0.0
+  for point in points {
+    dt = point.time - time
+    t += dt
+    tt += dt * dt
+    x += point.position.x
+    y += point.position.y
+    tx += dt * point.position.x
+    ty += dt * point.position.y
+  }
+
+  determinant = F64(points.size) * tt - t * t
+  Point { x: (tt * x - t * tx) / determinant, y: (tt * y - t * ty) / determinant }
+}
+
+fn nearest(points: [Point], center: Point, radius: F64) -> Int? {
+  at = try points.find_min_by(point => distance(point, center))
+  if distance(points[at], center) <= radius { at } else { none }
+}
+
+fn distance(a: Point, b: Point) -> F64 { ((a.x - b.x).powi(2) + (a.y - b.y).powi(2)).sqrt() }
