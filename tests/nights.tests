@@ -60,6 +60,26 @@ test "empty cloudy frames change no track, wherever they come" {
   }
 }
 
+test "cloudy frames with far specks in them change no track of a clear night" {
+  for seed in 0..50 {
+    var rng = random.new(seed)
+    (mixed, limits) = crowded_night(edit rng)
+    night = mixed.map(exposure => Exposure { ..exposure, sky: :clear })
+
+    var clouded = List<Exposure>()
+    for exposure in night {
+      for early in reverse 1..=rng.below(15) {
+        points: List<Point> = [Point { x: 1e6 * (1.0 + rng.float()), y: 1e6 * rng.float() }]
+        clouded.push(Exposure { time: exposure.time - 0.01 * F64(early), sky: :cloudy, points })
+      }
+
+      clouded.push(exposure)
+    }
+
+    expect without_frames(link(clouded, limits)) == without_frames(link(night, limits))
+  }
+}
+
 fn without_frames(tracks: [Track]) -> List<List<(F64, Int)>> {
   tracks.map(track => track.detections.map(seen => (seen.time, seen.index)))
 }
