@@ -3,6 +3,9 @@
 // For each frame, call `push` with its points and then `end_frame`, which returns the tracks that
 // are ready. Call `finish` at the end of the night, or before the telescope turns to another field.
 
+// A panic would lose the night's linker.
+must only panic explicitly
+
 import ./core/frame { Frame }
 import ./core/ledger { Track, is_sound, share_nothing }
 import ./core/motion { Detection, Point }
@@ -36,14 +39,15 @@ type HeldFrame {
   sky: Sky,
   detections: List<Detection>,
   // The clear frames in its run, up to and including itself.
-  clear_count: Int,
+  clear_count: Size,
 }
+  claim every detection in @detections { detection.frame == @number }
 
 // What is known of the frames since the last `finish`.
 type Run {
   catalog: Catalog,
   held: Deque<HeldFrame> = Deque(),
-  clear_count: Int = 0,
+  clear_count: Size = 0,
   frames_with_points: Int = 0,
   last_time: F64? = none,
 }
@@ -55,8 +59,18 @@ pub type Linker {
   run: Run,
   tracker: Tracker,
 }
+  claim are_in_order(@tracker.linked, @run.held.items(), @frame_number)
   claim every method { identical(@settings(), (old self).settings()) }
-  claim every method except [end_frame, finish] { identical(@released(), (old self).released()) }
+  claim every method except [end_frame, finish, link_held] {
+    identical(@released(), (old self).released())
+  }
+
+// The held frames are the last ones that were ended, and all of the linked ones came before them.
+spec fn are_in_order(linked: [Frame], held: [HeldFrame], frame_count: Int) -> Bool {
+  first_held = frame_count - held.size
+  (every frame in linked { frame.number < first_held })
+    and every at, frame in held { frame.number == first_held + at }
+}
 
 fn Linker.settings(self) -> Settings { @tracker.ledger.settings }
 
@@ -116,7 +130,7 @@ export fn Linker.end_frame(edit self, time: F64, sky: Sky) -> List<Track> fails 
   @run.hold(@frame_number, time, sky, @open_points)
   @open_points.clear()
   @frame_number += 1
-  link_held(edit @run, edit @tracker, @settings().star_wait)
+  @link_held(@settings().star_wait)
 }
 
 // Drops the points that were pushed since the last frame ended. No frame number is used up.
@@ -138,7 +152,7 @@ export fn Linker.finish(edit self) -> List<Track> fails Refusal {
   settings = @settings()
   if @run.frames_with_points < settings.min_length { @run.held.clear() }
 
-  from_held = link_held(edit @run, edit @tracker, wait: 0)
+  from_held = @link_held(wait: 0)
   @run = Run { catalog: Catalog(settings) }
   from_held + @tracker.finish()
 }
@@ -172,12 +186,11 @@ fn Run.next_frame(edit self, wait: Int) -> Frame? {
   Frame(held.number, held.time, held.sky, moving)
 }
 
-fn link_held(edit run: Run, edit tracker: Tracker, wait: Int) -> List<Track> {
-  claim identical(tracker.ledger.settings, old tracker.ledger.settings)
-  claim identical(tracker.ledger.history, old tracker.ledger.history + result)
+fn Linker.link_held(edit self, wait: Int) -> List<Track> {
+  claim identical(@released(), (old self).released() + result)
 
   var released = List<Track>()
-  while run.next_frame(wait) is some(frame) { released.append(tracker.link(frame)) }
+  while @run.next_frame(wait) is some(frame) { released.append(@tracker.link(frame)) }
 
   released
 }

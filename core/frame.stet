@@ -13,8 +13,16 @@ pub type Frame {
   // The detections' positions.
   pub readonly index: PointIndex,
 }
+  claim every detection in @detections { detection.frame == @number }
+  claim @index.points.size == @detections.size
 
 pub fn Frame.new(number: Int, time: F64, sky: Sky, take detections: List<Detection>) -> Frame {
+  proved require every detection in detections { detection.frame == number }
+
   index = PointIndex(detections.map(detection => detection.position))
   Frame { number, time, sky, detections, index }
+}
+
+pub spec fn Frame.has(self, detection: Detection) -> Bool {
+  any own in @detections { identical(detection, own) }
 }

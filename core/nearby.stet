@@ -9,10 +9,15 @@ type Strip { min_y: F64, max_y: F64, entries: List<Entry> }
 
 // Strips hold equal numbers of points, so unlike a grid they need no cell size, and one point far
 // from the rest does no harm. They are in order of y.
-pub type PointIndex { strips: List<Strip> }
+pub type PointIndex { strips: List<Strip>, pub readonly points: ProofOnly<List<Point>> }
+  claim every strip in @strips {
+    every entry in strip.entries { entry.index < @points.size }
+  }
 
 // The points have to be finite. Searches give their positions in this list.
 pub fn PointIndex.new(points: [Point]) -> PointIndex {
+  claim identical(result.points, points)
+
   var entries = List.filled_by(points.size, index => Entry { point: points[index], index })
   entries.sort_by(entry => entry.point.y)
 
@@ -25,7 +30,7 @@ pub fn PointIndex.new(points: [Point]) -> PointIndex {
     })
   }
 
-  PointIndex { strips }
+  PointIndex { strips, points: proof_only(points) }
 }
 
 // Calls `visit` with the index and distance of each point that is at most `radius` from `center`.
@@ -45,6 +50,8 @@ pub fn PointIndex.each_within(self, center: Point, radius: F64, visit: fn(Size, 
 
 // Returns the nearest point within `radius` that is allowed. A tie goes to the lowest index.
 pub fn PointIndex.nearest(self, center: Point, radius: F64, is_allowed: fn(Size) -> Bool) -> Size? {
+  claim if result is some(at) { at < @points.size }
+
   var best: (F64, Size)? = none
   @each_within(center, radius, (index, distance) => {
     is_nearer = if best is some(so_far) { (distance, index) < so_far } else { true }

@@ -23,6 +23,7 @@ pub type Catalog {
   // The sites' positions.
   index: PointIndex = PointIndex([]),
 }
+  claim @index.points.size == @sites.size
 
 pub fn Catalog.new(settings: Settings) -> Catalog { Catalog { settings } }
 

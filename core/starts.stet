@@ -10,12 +10,35 @@ import ./stars { Sky }
 import ./tentative { Tentative }
 
 // Where a frame stands among those that the window has been given.
-type Slot { sky: Sky, frames_before: Int, clear_before: Int }
+type Slot { sky: Sky, frames_before: Size, clear_before: Size }
 
-type Recent { frame: Frame, slot: Slot }
+pub type Recent { pub readonly frame: Frame, slot: Slot }
 
 // The frames whose points can still start a track, oldest first.
-pub type Window { recent: List<Recent> = [], frame_count: Int = 0, clear_count: Int = 0 }
+pub type Window {
+  pub readonly recent: List<Recent> = [],
+  frame_count: Size = 0,
+  clear_count: Size = 0,
+}
+  claim every recent in @recent {
+    recent.slot.frames_before < @frame_count and recent.slot.clear_before <= @clear_count
+  }
+  // So a frame that is in reach of a later slot has a lower number.
+  claim every a in @recent {
+    every b in @recent {
+      if a.frame.number <= b.frame.number {
+        a.slot.frames_before <= b.slot.frames_before and a.slot.clear_before <= b.slot.clear_before
+      }
+    }
+  }
+
+pub spec fn Window.is_before(self, frame: Frame) -> Bool {
+  every recent in @recent { recent.frame.number < frame.number }
+}
+
+pub spec fn Window.has(self, detection: Detection) -> Bool {
+  any recent in @recent { recent.frame.has(detection) }
+}
 
 pub fn Window.new() -> Window { Window {} }
 
@@ -24,6 +47,12 @@ pub fn Window.first_frame(self) -> Int? { @recent.first()?.frame.number }
 // Returns the tracks that have their third point in `frame`, apart from those that would only
 // repeat one of the `live` tracks, which have already followed it.
 pub fn Window.starts(self, frame: Frame, live: [Tentative], ledger: Ledger) -> List<Tentative> {
+  proved require @is_before(frame)
+
+  claim every track in result {
+    track.detections is [first, second, third] and @has(first) and @has(second) and frame.has(third)
+  }
+
   var linked = Set<Link>(), started = List<Tentative>()
   for track in live {
     if track.last().frame == frame.number { add_links(edit linked, track) }
@@ -36,7 +65,7 @@ pub fn Window.starts(self, frame: Frame, live: [Tentative], ledger: Ledger) -> L
     for third in frame.detections {
       middle.frame.index.each_within(third.position, reach, (at, _) => {
         second = middle.frame.detections[at]
-        track = @start_from(middle.slot, second, third, ledger) else return
+        track = @start_from(middle, second, third, ledger) else return
         if not ledger.is_free(second) or linked.has((second.id(), third.id())) { return }
         add_links(edit linked, track)
         started.push(track)
@@ -50,15 +79,22 @@ pub fn Window.starts(self, frame: Frame, live: [Tentative], ledger: Ledger) -> L
 // Traces a pair back to the latest frame that has a free point in line with it.
 fn Window.start_from(
   self,
-  middle: Slot,
+  middle: Recent,
   second: Detection,
   third: Detection,
   ledger: Ledger,
 ) -> Tentative? {
+  proved require any recent in @recent { identical(recent, middle) }
+  proved require middle.frame.number == second.frame and second.frame < third.frame
+
+  claim if result is some(track) {
+    identical(track.detections, [track.detections[0], second, third]) and @has(track.detections[0])
+  }
+
   settings = ledger.settings
   motion = fit([second, third])
   for Recent { frame, slot } in reverse @recent {
-    if not is_in_reach(slot, middle, settings.max_misses) { continue }
+    if not is_in_reach(slot, middle.slot, settings.max_misses) { continue }
 
     expected = motion.position_at(frame.time)
     at = frame.index.nearest(
@@ -76,6 +112,12 @@ fn Window.start_from(
 
 // Adds a frame, and drops those that no later track can start from.
 pub fn Window.add(edit self, take frame: Frame, max_misses: Int) {
+  proved require @is_before(frame)
+
+  claim every kept in @recent {
+    identical(kept.frame, old frame) or any recent in old @recent { identical(kept, recent) }
+  }
+
   slot = @next_slot(frame.sky)
   @frame_count += 1
   if frame.sky is :clear { @clear_count += 1 }

@@ -2,7 +2,7 @@
 
 import ./frame { Frame }
 import ./ledger { Ledger }
-import ./motion { Detection, Motion, fit, is_in_frame_order, trim_to_fit }
+import ./motion { Detection, Motion, fit, is_drawn_from, is_in_frame_order, trim_to_fit }
 import ./settings { Settings }
 
 pub type Tentative {
@@ -17,7 +17,7 @@ pub type Tentative {
 
 // Starts a track from three detections, if they fit a steady motion.
 pub fn Tentative.start(a: Detection, b: Detection, c: Detection, settings: Settings) -> Tentative? {
-  require a.frame < b.frame < c.frame
+  proved require a.frame < b.frame < c.frame
 
   detections = [a, b, c]
   motion = fit(detections)
@@ -30,12 +30,14 @@ pub fn Tentative.last(self) -> Detection { @detections[@detections.size - 1] }
 // Takes the frame's point that is nearest to the track's prediction, if the track still fits with
 // it.
 pub fn Tentative.follow(edit self, frame: Frame, settings: Settings) {
+  proved require @last().frame < frame.number
+
   spec before = old self
 
   claim if @detections.size == before.detections.size {
     @misses == before.misses + if frame.sky is :clear { 1 } else { 0 }
   } else {
-    @misses == 0 and identical(@detections, before.detections + [@last()])
+    @misses == 0 and identical(@detections, before.detections + [@last()]) and frame.has(@last())
   }
 
   // A cloudy frame can only finish a track by filling it.
@@ -57,7 +59,7 @@ pub fn Tentative.follow(edit self, frame: Frame, settings: Settings) {
 }
 
 fn Tentative.extended(self, next: Detection, settings: Settings) -> Tentative? {
-  require @last().frame < next.frame
+  proved require @last().frame < next.frame
 
   detections = @detections + [next]
   motion = fit(detections)
@@ -75,6 +77,8 @@ pub fn Tentative.rank(self) -> (Int, F64) { (-@detections.size, @motion.rms_resi
 // Returns what is left of it without the detections that have been released, if that's still a
 // track.
 pub fn Tentative.without_released(take self, ledger: Ledger) -> Tentative? {
+  claim if result is some(left) { is_drawn_from(left.detections, old @detections) }
+
   if @detections.all(detection => ledger.is_free(detection)) { return self }
 
   var detections = @detections.filter(detection => ledger.is_free(detection))

@@ -2,7 +2,7 @@
 
 import ./frame { Frame }
 import ./ledger { Ledger, Track }
-import ./motion { DetectionId }
+import ./motion { Detection, DetectionId }
 import ./settings { Settings }
 import ./starts { Window }
 import ./tentative { Tentative }
@@ -11,20 +11,36 @@ pub type Tracker {
   pub readonly ledger: Ledger,
   window: Window = Window(),
   live: List<Tentative> = [],
+  // Every frame that it has been given.
+  pub readonly linked: ProofOnly<List<Frame>> = proof_only([]),
+}
+  claim every recent in @window.recent {
+    any frame in @linked { identical(recent.frame, frame) }
+  }
+  claim every track in @live { are_from(track.detections, @linked) }
+
+pub spec fn are_from(detections: [Detection], frames: [Frame]) -> Bool {
+  every detection in detections {
+    any frame in frames { frame.has(detection) }
+  }
 }
 
 pub fn Tracker.new(settings: Settings) -> Tracker { Tracker { ledger: Ledger(settings) } }
 
 // Links the next frame, and returns the tracks that it finishes.
 pub fn Tracker.link(edit self, take frame: Frame) -> List<Track> {
+  proved require every earlier in @linked { earlier.number < frame.number }
+
+  claim identical(@linked, old @linked + [frame])
   claim identical(@ledger.settings, old @ledger.settings)
   claim identical(@ledger.history, old @ledger.history + result)
 
   // Skipping an empty cloudy frame leaves no way for it to count.
   claim if frame.sky is :cloudy and frame.detections.is_empty() {
-    result.is_empty() and identical(self, old self)
+    result.is_empty() and identical(self, Tracker { ..old self, linked: @linked })
   }
 
+  @linked = proof_only(@linked + [frame])
   if frame.sky is :cloudy and frame.detections.is_empty() { return [] }
 
   settings = @ledger.settings
@@ -44,6 +60,7 @@ pub fn Tracker.link(edit self, take frame: Frame) -> List<Track> {
 
 // Finishes every track, and returns those that are good enough. Later frames start afresh.
 pub fn Tracker.finish(edit self) -> List<Track> {
+  claim identical(@linked, old @linked)
   claim identical(@ledger.settings, old @ledger.settings)
   claim identical(@ledger.history, old @ledger.history + result)
 
