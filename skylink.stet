@@ -6,6 +6,7 @@
 // A panic would lose the night's linker.
 must only panic explicitly
 
+import ./core/exposure { Exposure, was_ended, was_pushed }
 import ./core/frame { Frame }
 import ./core/ledger { Track, is_sound, share_nothing }
 import ./core/motion { Detection, Point }
@@ -58,9 +59,22 @@ pub type Linker {
   frame_number: Int = 0,
   run: Run,
   tracker: Tracker,
+  // Every frame that has been ended.
+  night: ProofOnly<List<Exposure>> = proof_only([]),
 }
+  claim @night.size == @frame_number
+  // Each frame keeps its own time, mark and points while it's held, and when it's linked.
+  claim every frame in @run.held.items() {
+    was_ended(frame.number, frame.time, frame.sky, @night)
+      and every detection in frame.detections { was_pushed(detection, @night) }
+  }
+  claim every frame in @tracker.linked {
+    was_ended(frame.number, frame.time, frame.sky, @night)
+      and every detection in frame.detections { was_pushed(detection, @night) }
+  }
   claim are_in_order(@tracker.linked, @run.held.items(), @frame_number)
   claim every method { identical(@settings(), (old self).settings()) }
+  claim every method except [end_frame] { identical(@night, old @night) }
   claim every method except [end_frame, finish, link_held] {
     identical(@released(), (old self).released())
   }
@@ -85,11 +99,18 @@ pub proof fn released_tracks_keep_the_rules(linker: Linker) {
   claim every i in 0..tracks.size {
     every j in 0..i { share_nothing(tracks[j], tracks[i]) }
   }
+
+  claim every track in tracks {
+    every detection in track.detections { was_pushed(detection, linker.night) }
+  }
 }
 
 export fn Linker.new(settings: Settings) -> Linker fails BadSetting {
   claim if succeeds {
-    identical(result.settings(), settings) and result.released().size == 0
+    identical(result.settings(), settings)
+      and result.released().size == 0
+      and result.night.size == 0
+      and result.open_points.is_empty()
   }
 
   if settings.first_bad() is some(setting) { fail setting }
@@ -117,7 +138,11 @@ export fn Linker.push(edit self, points: [Point]) fails Refusal {
 // ended again or discarded.
 export fn Linker.end_frame(edit self, time: F64, sky: Sky) -> List<Track> fails Refusal {
   claim succeeds == (time.is_finite() and not (old @run.last_time is some(last) and time <= last))
-  claim if succeeds { @run.last_time == time }
+  claim if succeeds { @run.last_time == time and @open_points.is_empty() }
+  claim if succeeds {
+    identical(@night, old @night + [Exposure { time, sky, points: old @open_points }])
+  }
+
   claim if fails {
     identical(self, old self)
   } else {
@@ -127,6 +152,7 @@ export fn Linker.end_frame(edit self, time: F64, sky: Sky) -> List<Track> fails 
   if not time.is_finite() { fail :time_not_finite }
   if @run.last_time is some(last) and time <= last { fail :time_not_later }
 
+  @night = proof_only(@night + [Exposure { time, sky, points: @open_points }])
   @run.hold(@frame_number, time, sky, @open_points)
   @open_points.clear()
   @frame_number += 1
@@ -134,7 +160,11 @@ export fn Linker.end_frame(edit self, time: F64, sky: Sky) -> List<Track> fails 
 }
 
 // Drops the points that were pushed since the last frame ended. No frame number is used up.
-export fn Linker.discard_frame(edit self) { @open_points.clear() }
+export fn Linker.discard_frame(edit self) {
+  claim identical(self, Linker { ..old self, open_points: [] })
+
+  @open_points.clear()
+}
 
 // Finishes every track, and returns those that are good enough. The linker then forgets the stars
 // and the time, and can be used for another field. Frame numbers carry on.

@@ -27,6 +27,10 @@ pub fn Tentative.start(a: Detection, b: Detection, c: Detection, settings: Setti
 
 pub fn Tentative.last(self) -> Detection { @detections[@detections.size - 1] }
 
+pub spec fn Tentative.has(self, detection: Detection) -> Bool {
+  any own in @detections { identical(detection, own) }
+}
+
 // Takes the frame's point that is nearest to the track's prediction, if the track still fits with
 // it.
 pub fn Tentative.follow(edit self, frame: Frame, settings: Settings) {

@@ -18,6 +18,7 @@ pub type Tracker {
     any frame in @linked { identical(recent.frame, frame) }
   }
   claim every track in @live { are_from(track.detections, @linked) }
+  claim every track in @ledger.history { are_from(track.detections, @linked) }
 
 pub spec fn are_from(detections: [Detection], frames: [Frame]) -> Bool {
   every detection in detections {
@@ -83,13 +84,17 @@ fn Tracker.first_frame_in_use(self) -> Int? {
 fn settle(edit ledger: Ledger, tracks: [Tentative], is_last: Bool) -> List<Track> {
   claim identical(ledger.settings, old ledger.settings)
   claim identical(ledger.history, old ledger.history + result)
+  claim every winner in result { are_claimed(winner.detections, tracks) }
 
   settings = ledger.settings
   var contenders = tracks.filter(track => track.detections.size >= settings.min_length)
   contenders.sort_by(track => track.rank())
 
   var released = List<Track>(), reserved = Set<DetectionId>()
+  prove every track in contenders { are_claimed(track.detections, tracks) }
   for track in contenders {
+    invariant every winner in released { are_claimed(winner.detections, tracks) }
+
     claimed = track.detections.filter(detection => not reserved.has(detection.id()))
     if is_last or track.is_finished(settings) {
       if ledger.release(claimed) is some(winner) { released.push(winner) }
@@ -99,4 +104,10 @@ fn settle(edit ledger: Ledger, tracks: [Tentative], is_last: Bool) -> List<Track
   }
 
   released
+}
+
+spec fn are_claimed(detections: [Detection], tracks: [Tentative]) -> Bool {
+  every detection in detections {
+    any track in tracks { track.has(detection) }
+  }
 }
