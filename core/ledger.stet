@@ -1,6 +1,8 @@
 // Every track is released from here, so this is where the rules about released tracks are kept.
 
-import ./motion { Detection, DetectionId, Motion, is_drawn_from, is_in_frame_order, trim_to_fit }
+import ./motion {
+  Detection, DetectionId, Motion, fit, is_drawn_from, is_in_frame_order, is_steady, trim_to_fit,
+}
 import ./settings { Settings }
 
 // A moving object, as seen in a few frames.
@@ -19,6 +21,12 @@ pub spec fn share_nothing(a: Track, b: Track) -> Bool {
   }
 }
 
+pub spec fn has_id_of(detections: [Detection], wanted: Detection) -> Bool {
+  any detection in detections {
+    detection.frame == wanted.frame and detection.index == wanted.index
+  }
+}
+
 // This spells out the arithmetic, so that it doesn't depend on the code's.
 spec fn is_within(tolerance: F64, motion: Motion, detection: Detection) -> Bool {
   dx = detection.position.x - (motion.position.x + motion.vx * (detection.time - motion.time))
@@ -26,12 +34,27 @@ spec fn is_within(tolerance: F64, motion: Motion, detection: Detection) -> Bool 
   (dx * dx + dy * dy).sqrt() <= tolerance
 }
 
+spec fn is_fitted_to_its_points(track: Track) -> Bool {
+  track.detections.size >= 3
+    and identical(track.motion, fit(track.detections))
+    and identical(track.rms_residual, track.motion.rms_residual(track.detections))
+}
+
 pub spec fn is_sound(track: Track, settings: Settings) -> Bool {
   track.detections.size >= settings.min_length
     and is_in_frame_order(track.detections)
+    and is_fitted_to_its_points(track)
     and every detection in track.detections {
       is_within(settings.fit_tolerance, track.motion, detection)
     }
+}
+
+// Detections that have to be released as a track, unless a rival wants one of them.
+pub spec fn is_good_enough(detections: [Detection], settings: Settings) -> Bool {
+  is_steady(detections, settings.fit_tolerance)
+    and detections.size >= settings.min_length
+    and detections[0].position.distance_to(detections[detections.size - 1].position)
+      > 2.0 * settings.star_radius
 }
 
 pub type Ledger {
@@ -62,6 +85,10 @@ pub fn Ledger.is_free(self, detection: Detection) -> Bool {
   detection.frame >= @first_open_frame and not @taken.has(detection.id())
 }
 
+pub spec fn Ledger.are_free(self, detections: [Detection]) -> Bool {
+  every detection in detections { @is_free(detection) }
+}
+
 // Makes a track from those of the detections that are still free, and takes them. Returns none, and
 // takes nothing, if they don't make a good enough track.
 pub fn Ledger.release(edit self, claimed: [Detection]) -> Track? {
@@ -72,6 +99,17 @@ pub fn Ledger.release(edit self, claimed: [Detection]) -> Track? {
     identical(@history, old @history + [track]) and is_drawn_from(track.detections, claimed)
   } else {
     identical(self, old self)
+  }
+
+  claim if is_good_enough(claimed, @settings) and (old self).are_free(claimed) {
+    result is some(track) and identical(track.detections, claimed)
+  }
+
+  // It takes no other detection.
+  claim every detection: Detection {
+    @is_free(detection)
+      == ((old self).is_free(detection)
+        and not (result is some(track) and has_id_of(track.detections, detection)))
   }
 
   track = try make_track(claimed.filter(detection => @is_free(detection)), @settings)
@@ -94,6 +132,9 @@ fn make_track(claimed: [Detection], settings: Settings) -> Track? {
 
   claim if result is some(track) { is_sound(track, settings) }
   claim if result is some(track) { is_drawn_from(track.detections, claimed) }
+  claim if is_good_enough(claimed, settings) {
+    result is some(track) and identical(track.detections, claimed)
+  }
 
   var detections = copy claimed
   motion = try trim_to_fit(edit detections, settings.fit_tolerance)

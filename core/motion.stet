@@ -107,6 +107,10 @@ pub spec fn is_drawn_from(some_of: [Detection], all_of: [Detection]) -> Bool {
   }
 }
 
+pub spec fn is_steady(detections: [Detection], tolerance: F64) -> Bool {
+  detections.size >= 3 and fit(detections).fits(detections, tolerance)
+}
+
 // Removes the worst detection until the rest fit, and returns their motion. Returns none if fewer
 // than three are left. A track that loses a point needs this, since its fit then shifts a little.
 pub fn trim_to_fit(edit detections: List<Detection>, tolerance: F64) -> Motion? {
@@ -114,6 +118,10 @@ pub fn trim_to_fit(edit detections: List<Detection>, tolerance: F64) -> Motion? 
 
   claim is_in_frame_order(detections) and is_drawn_from(detections, old detections)
   claim if result is some(motion) { detections.size >= 3 and motion.fits(detections, tolerance) }
+  claim if result is some(motion) { identical(motion, fit(detections)) }
+  claim if is_steady(old detections, tolerance) {
+    result is not none and identical(detections, old detections)
+  }
 
   while detections.size >= 3 {
     motion = fit(detections)
