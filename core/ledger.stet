@@ -27,6 +27,10 @@ pub spec fn has_id_of(detections: [Detection], wanted: Detection) -> Bool {
   }
 }
 
+pub spec fn is_in_any(tracks: [Track], detection: Detection) -> Bool {
+  any track in tracks { has_id_of(track.detections, detection) }
+}
+
 // This spells out the arithmetic, so that it doesn't depend on the code's.
 spec fn is_within(tolerance: F64, motion: Motion, detection: Detection) -> Bool {
   dx = detection.position.x - (motion.position.x + motion.vx * (detection.time - motion.time))
@@ -62,13 +66,17 @@ pub type Ledger {
   // The detections in released tracks, apart from those in closed frames.
   taken: Set<DetectionId> = Set(),
   // No detection from an earlier frame can be released any more.
-  first_open_frame: Int = 0,
+  pub readonly first_open_frame: Int = 0,
   // Every track that has been released.
   pub readonly history: ProofOnly<List<Track>> = proof_only([]),
 }
   claim every track in @history { is_sound(track, @settings) }
   claim every track in @history {
     every detection in track.detections { not @is_free(detection) }
+  }
+  // In an open frame, only the released detections are taken.
+  claim every detection: Detection {
+    @is_free(detection) or detection.frame < @first_open_frame or is_in_any(@history, detection)
   }
   claim every i in 0..@history.size {
     every j in 0..i { share_nothing(@history[j], @history[i]) }
@@ -94,7 +102,7 @@ pub spec fn Ledger.are_free(self, detections: [Detection]) -> Bool {
 pub fn Ledger.release(edit self, claimed: [Detection]) -> Track? {
   proved require is_in_frame_order(claimed)
 
-  claim identical(@settings, old @settings)
+  claim identical(@settings, old @settings) and @first_open_frame == old @first_open_frame
   claim if result is some(track) {
     identical(@history, old @history + [track]) and is_drawn_from(track.detections, claimed)
   } else {
@@ -121,6 +129,10 @@ pub fn Ledger.release(edit self, claimed: [Detection]) -> Track? {
 // Gives up the free detections before a frame, so that the taken ones needn't be remembered.
 pub fn Ledger.close_frames_before(edit self, frame: Int) {
   claim identical(@settings, old @settings) and identical(@history, old @history)
+  claim @first_open_frame == max(old @first_open_frame, frame)
+  claim every detection: Detection {
+    @is_free(detection) == ((old self).is_free(detection) and detection.frame >= frame)
+  }
 
   if frame <= @first_open_frame { return }
   @first_open_frame = frame

@@ -50,7 +50,7 @@ pub fn PointIndex.each_within(self, center: Point, radius: F64, visit: fn(Size, 
 
 // Returns the nearest point within `radius` that is allowed. A tie goes to the lowest index.
 pub fn PointIndex.nearest(self, center: Point, radius: F64, is_allowed: fn(Size) -> Bool) -> Size? {
-  claim if result is some(at) { at < @points.size }
+  claim if result is some(at) { at < @points.size and is_allowed(at) }
 
   var best: (F64, Size)? = none
   @each_within(center, radius, (index, distance) => {

@@ -23,6 +23,9 @@ pub type Window {
   claim every recent in @recent {
     recent.slot.frames_before < @frame_count and recent.slot.clear_before <= @clear_count
   }
+  claim every i in 0..@recent.size {
+    every j in 0..i { @recent[j].frame.number < @recent[i].frame.number }
+  }
   // So a frame that is in reach of a later slot has a lower number.
   claim every a in @recent {
     every b in @recent {
@@ -49,9 +52,7 @@ pub fn Window.first_frame(self) -> Int? { @recent.first()?.frame.number }
 pub fn Window.starts(self, frame: Frame, live: [Tentative], ledger: Ledger) -> List<Tentative> {
   proved require @is_before(frame)
 
-  claim every track in result {
-    track.detections is [first, second, third] and @has(first) and @has(second) and frame.has(third)
-  }
+  claim every track in result { @is_start(track, frame, ledger) }
 
   var linked = Set<Link>(), started = List<Tentative>()
   for track in live {
@@ -59,11 +60,17 @@ pub fn Window.starts(self, frame: Frame, live: [Tentative], ledger: Ledger) -> L
   }
 
   for middle in reverse @recent {
+    invariant every track in started { @is_start(track, frame, ledger) }
+
     if not is_in_reach(middle.slot, @next_slot(frame.sky), ledger.settings.max_misses) { continue }
 
     reach = ledger.settings.max_speed * (frame.time - middle.frame.time)
     for third in frame.detections {
+      invariant every track in started { @is_start(track, frame, ledger) }
+
       middle.frame.index.each_within(third.position, reach, (at, _) => {
+        invariant every track in started { @is_start(track, frame, ledger) }
+
         second = middle.frame.detections[at]
         track = @start_from(middle, second, third, ledger) else return
         if not ledger.is_free(second) or linked.has((second.id(), third.id())) { return }
@@ -74,6 +81,15 @@ pub fn Window.starts(self, frame: Frame, live: [Tentative], ledger: Ledger) -> L
   }
 
   started
+}
+
+pub spec fn Window.is_start(self, track: Tentative, frame: Frame, ledger: Ledger) -> Bool {
+  track.detections is [first, second, third]
+    and @has(first)
+    and ledger.is_free(first)
+    and @has(second)
+    and ledger.is_free(second)
+    and frame.has(third)
 }
 
 // Traces a pair back to the latest frame that has a free point in line with it.
@@ -88,7 +104,9 @@ fn Window.start_from(
   proved require middle.frame.number == second.frame and second.frame < third.frame
 
   claim if result is some(track) {
-    identical(track.detections, [track.detections[0], second, third]) and @has(track.detections[0])
+    identical(track.detections, [track.detections[0], second, third])
+      and @has(track.detections[0])
+      and ledger.is_free(track.detections[0])
   }
 
   settings = ledger.settings

@@ -38,11 +38,7 @@ pub fn Tentative.follow(edit self, frame: Frame, settings: Settings) {
 
   spec before = old self
 
-  claim if @detections.size == before.detections.size {
-    @misses == before.misses + if frame.sky is :clear { 1 } else { 0 }
-  } else {
-    @misses == 0 and identical(@detections, before.detections + [@last()]) and frame.has(@last())
-  }
+  claim @follows(before, frame)
 
   // A cloudy frame can only finish a track by filling it.
   claim if frame.sky is :cloudy and settings.max_misses >= 0 and not before.is_finished(settings) {
@@ -60,6 +56,16 @@ pub fn Tentative.follow(edit self, frame: Frame, settings: Settings) {
   }
 
   if frame.sky is :clear { @misses += 1 } else { @cloudy_looks += 1 }
+}
+
+// It has gained one of the frame's points, or else a miss just if the frame is clear.
+pub spec fn Tentative.follows(self, before: Tentative, frame: Frame) -> Bool {
+  if @detections.size == before.detections.size {
+    identical(@detections, before.detections)
+      and @misses == before.misses + if frame.sky is :clear { 1 } else { 0 }
+  } else {
+    @misses == 0 and identical(@detections, before.detections + [@last()]) and frame.has(@last())
+  }
 }
 
 fn Tentative.extended(self, next: Detection, settings: Settings) -> Tentative? {
@@ -81,7 +87,9 @@ pub fn Tentative.rank(self) -> (Int, F64) { (-@detections.size, @motion.rms_resi
 // Returns what is left of it without the detections that have been released, if that's still a
 // track.
 pub fn Tentative.without_released(take self, ledger: Ledger) -> Tentative? {
-  claim if result is some(left) { is_drawn_from(left.detections, old @detections) }
+  claim if result is some(left) {
+    is_drawn_from(left.detections, old @detections) and ledger.are_free(left.detections)
+  }
 
   if @detections.all(detection => ledger.is_free(detection)) { return self }
 

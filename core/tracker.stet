@@ -1,7 +1,7 @@
 // Follows the tentative tracks from frame to frame, and settles their rival claims.
 
 import ./frame { Frame }
-import ./ledger { Ledger, Track }
+import ./ledger { Ledger, Track, is_in_any }
 import ./motion { Detection, DetectionId }
 import ./settings { Settings }
 import ./starts { Window }
@@ -19,6 +19,12 @@ pub type Tracker {
   }
   claim every track in @live { are_from(track.detections, @linked) }
   claim every track in @ledger.history { are_from(track.detections, @linked) }
+  // No frame is closed that a live track has a point in, that a track could still start from, or
+  // that is yet to come.
+  claim every track in @live { @ledger.are_free(track.detections) }
+  claim every recent in @window.recent { recent.frame.number >= @ledger.first_open_frame }
+  claim @ledger.first_open_frame == 0
+    or any frame in @linked { frame.number >= @ledger.first_open_frame }
 
 pub spec fn are_from(detections: [Detection], frames: [Frame]) -> Bool {
   every detection in detections {
@@ -30,6 +36,7 @@ pub fn Tracker.new(settings: Settings) -> Tracker { Tracker { ledger: Ledger(set
 
 // Links the next frame, and returns the tracks that it finishes.
 pub fn Tracker.link(edit self, take frame: Frame) -> List<Track> {
+  proved require frame.number >= 0
   proved require every earlier in @linked { earlier.number < frame.number }
 
   claim identical(@linked, old @linked + [frame])
@@ -45,8 +52,8 @@ pub fn Tracker.link(edit self, take frame: Frame) -> List<Track> {
   if frame.sky is :cloudy and frame.detections.is_empty() { return [] }
 
   settings = @ledger.settings
-  for edit track in @live { track.follow(frame, settings) }
-  @live.append(@window.starts(frame, @live, @ledger))
+  @live = grown(replace(edit @live, []), @window, frame, @ledger)
+  prove every track in @live { are_from(track.detections, @linked) }
   @window.add(frame, settings.max_misses)
 
   released = settle(edit @ledger, @live, is_last: false)
@@ -55,6 +62,7 @@ pub fn Tracker.link(edit self, take frame: Frame) -> List<Track> {
     @live = @live.filter_map(track => track.without_released(@ledger))
   }
 
+  prove every track in @live { @ledger.are_free(track.detections) }
   if @first_frame_in_use() is some(first) { @ledger.close_frames_before(first) }
   released
 }
@@ -71,9 +79,48 @@ pub fn Tracker.finish(edit self) -> List<Track> {
   released
 }
 
+// Returns the tracks after they have followed a frame, and then those that start in it.
+fn grown(
+  take tracks: List<Tentative>,
+  window: Window,
+  frame: Frame,
+  ledger: Ledger,
+) -> List<Tentative> {
+  proved require window.is_before(frame) and ledger.are_free(frame.detections)
+  proved require every track in tracks {
+    track.last().frame < frame.number and ledger.are_free(track.detections)
+  }
+
+  claim result.size >= old tracks.size
+  claim every at, track in result {
+    if at < old tracks.size {
+      track.follows((old tracks)[at], frame)
+    } else {
+      window.is_start(track, frame, ledger)
+    }
+  }
+
+  claim every track in result { ledger.are_free(track.detections) }
+
+  for edit track in tracks { track.follow(frame, ledger.settings) }
+  tracks.append(window.starts(frame, tracks, ledger))
+  tracks
+}
+
 fn Tracker.first_frame_in_use(self) -> Int? {
+  claim if result is some(frame) {
+    every track in @live {
+      every detection in track.detections { frame <= detection.frame }
+    }
+  }
+
   var first = try @window.first_frame()
-  for track in @live { first = min(first, track.detections[0].frame) }
+  for at, track in @live {
+    invariant every done in @live[..at] { first <= done.detections[0].frame }
+
+    first = min(first, track.detections[0].frame)
+  }
+
   first
 }
 
@@ -85,6 +132,11 @@ fn settle(edit ledger: Ledger, tracks: [Tentative], is_last: Bool) -> List<Track
   claim identical(ledger.settings, old ledger.settings)
   claim identical(ledger.history, old ledger.history + result)
   claim every winner in result { are_claimed(winner.detections, tracks) }
+  claim ledger.first_open_frame == old ledger.first_open_frame
+  claim every detection: Detection {
+    ledger.is_free(detection)
+      == ((old ledger).is_free(detection) and not is_in_any(result, detection))
+  }
 
   settings = ledger.settings
   var contenders = tracks.filter(track => track.detections.size >= settings.min_length)
