@@ -81,8 +81,11 @@ pub fn Tentative.is_finished(self, settings: Settings) -> Bool {
   @misses > settings.max_misses or @detections.size >= settings.max_length
 }
 
-// Sorts the better claim first: more points, and then the closer fit.
-pub fn Tentative.rank(self) -> (Int, F64) { (-@detections.size, @motion.rms_residual(@detections)) }
+// Sorts the better claim first: more points, and then the closer fit. A residual's bits are in the
+// same order as its value, and unlike a NaN in a sort key, they can't override the length.
+pub fn Tentative.rank(self) -> (Int, u64) {
+  (-@detections.size, @motion.rms_residual(@detections).bits())
+}
 
 // Returns what is left of it without the detections that have been released, if that's still a
 // track.

@@ -1,8 +1,9 @@
 // Follows the tentative tracks from frame to frame, and settles their rival claims.
 
 import ./frame { Frame }
-import ./ledger { Ledger, Track, is_in_any }
-import ./motion { Detection, DetectionId }
+import ./ledger { Ledger, Track }
+import ./motion { Detection }
+import ./rivals { has_winners, settle }
 import ./settings { Settings }
 import ./starts { Window }
 import ./tentative { Tentative }
@@ -43,6 +44,16 @@ pub fn Tracker.link(edit self, take frame: Frame) -> List<Track> {
   claim identical(@ledger.settings, old @ledger.settings)
   claim identical(@ledger.history, old @ledger.history + result)
 
+  // No good track is held back when it's finished.
+  claim if frame.sky is :clear or not frame.detections.is_empty() {
+    has_winners(
+      result,
+      grown(old @live, old @window, frame, old @ledger),
+      @ledger.settings,
+      is_last: false,
+    )
+  }
+
   // Skipping an empty cloudy frame leaves no way for it to count.
   claim if frame.sky is :cloudy and frame.detections.is_empty() {
     result.is_empty() and identical(self, Tracker { ..old self, linked: @linked })
@@ -72,6 +83,7 @@ pub fn Tracker.finish(edit self) -> List<Track> {
   claim identical(@linked, old @linked)
   claim identical(@ledger.settings, old @ledger.settings)
   claim identical(@ledger.history, old @ledger.history + result)
+  claim has_winners(result, old @live, @ledger.settings, is_last: true)
 
   released = settle(edit @ledger, @live, is_last: true)
   @live.clear()
@@ -114,6 +126,11 @@ fn Tracker.first_frame_in_use(self) -> Int? {
     }
   }
 
+  claim if result is some(frame) {
+    not @window.recent.is_empty()
+      and every recent in @window.recent { frame <= recent.frame.number }
+  }
+
   var first = try @window.first_frame()
   for at, track in @live {
     invariant every done in @live[..at] { first <= done.detections[0].frame }
@@ -122,44 +139,4 @@ fn Tracker.first_frame_in_use(self) -> Int? {
   }
 
   first
-}
-
-// Releases the finished tracks, best first, each without the detections that a better one claims.
-//
-// A rival that is still growing is judged as it stands. Waiting for it would hold a track up for as
-// long as that rival's own rivals lasted.
-fn settle(edit ledger: Ledger, tracks: [Tentative], is_last: Bool) -> List<Track> {
-  claim identical(ledger.settings, old ledger.settings)
-  claim identical(ledger.history, old ledger.history + result)
-  claim every winner in result { are_claimed(winner.detections, tracks) }
-  claim ledger.first_open_frame == old ledger.first_open_frame
-  claim every detection: Detection {
-    ledger.is_free(detection)
-      == ((old ledger).is_free(detection) and not is_in_any(result, detection))
-  }
-
-  settings = ledger.settings
-  var contenders = tracks.filter(track => track.detections.size >= settings.min_length)
-  contenders.sort_by(track => track.rank())
-
-  var released = List<Track>(), reserved = Set<DetectionId>()
-  prove every track in contenders { are_claimed(track.detections, tracks) }
-  for track in contenders {
-    invariant every winner in released { are_claimed(winner.detections, tracks) }
-
-    claimed = track.detections.filter(detection => not reserved.has(detection.id()))
-    if is_last or track.is_finished(settings) {
-      if ledger.release(claimed) is some(winner) { released.push(winner) }
-    } else if claimed.count(detection => ledger.is_free(detection)) >= settings.min_length {
-      for detection in claimed { reserved.add(detection.id()) }
-    }
-  }
-
-  released
-}
-
-spec fn are_claimed(detections: [Detection], tracks: [Tentative]) -> Bool {
-  every detection in detections {
-    any track in tracks { track.has(detection) }
-  }
 }
