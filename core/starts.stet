@@ -5,7 +5,7 @@
 
 import ./frame { Frame }
 import ./ledger { Ledger }
-import ./motion { Detection, DetectionId, fit }
+import ./motion { Detection, DetectionId, fit, is_steady }
 import ./stars { Sky }
 import ./tentative { Tentative }
 
@@ -90,6 +90,8 @@ pub spec fn Window.is_start(self, track: Tentative, frame: Frame, ledger: Ledger
     and @has(second)
     and ledger.is_free(second)
     and frame.has(third)
+    and is_steady(track.detections, ledger.settings.fit_tolerance)
+    and track.misses == 0
 }
 
 // Traces a pair back to the latest frame that has a free point in line with it.
@@ -107,6 +109,8 @@ fn Window.start_from(
     identical(track.detections, [track.detections[0], second, third])
       and @has(track.detections[0])
       and ledger.is_free(track.detections[0])
+      and is_steady(track.detections, ledger.settings.fit_tolerance)
+      and track.misses == 0
   }
 
   settings = ledger.settings

@@ -2,14 +2,14 @@
 
 import ./frame { Frame }
 import ./ledger { Ledger }
-import ./motion { Detection, Motion, fit, is_drawn_from, is_in_frame_order, trim_to_fit }
+import ./motion { Detection, Motion, fit, is_drawn_from, is_in_frame_order, is_steady, trim_to_fit }
 import ./settings { Settings }
 
 pub type Tentative {
   pub readonly detections: List<Detection>,
   motion: Motion,
   // How many clear frames have passed since it last grew.
-  misses: Int = 0,
+  pub readonly misses: Size = 0,
   // How many cloudy frames it has searched since then.
   cloudy_looks: Int = 0,
 }
@@ -39,6 +39,9 @@ pub fn Tentative.follow(edit self, frame: Frame, settings: Settings) {
   spec before = old self
 
   claim @follows(before, frame)
+  claim if is_steady(before.detections, settings.fit_tolerance) {
+    is_steady(@detections, settings.fit_tolerance)
+  }
 
   // A cloudy frame can only finish a track by filling it.
   claim if frame.sky is :cloudy and settings.max_misses >= 0 and not before.is_finished(settings) {
@@ -90,9 +93,17 @@ pub fn Tentative.rank(self) -> (Int, u64) {
 // Returns what is left of it without the detections that have been released, if that's still a
 // track.
 pub fn Tentative.without_released(take self, ledger: Ledger) -> Tentative? {
+  proved require is_steady(@detections, ledger.settings.fit_tolerance)
+
   claim if result is some(left) {
-    is_drawn_from(left.detections, old @detections) and ledger.are_free(left.detections)
+    is_drawn_from(left.detections, old @detections)
+      and ledger.are_free(left.detections)
+      and is_steady(left.detections, ledger.settings.fit_tolerance)
+      and left.misses == old @misses
+      and left.detections.size <= old @detections.size
   }
+
+  claim if ledger.are_free(old @detections) { identical(result, some(old self)) }
 
   if @detections.all(detection => ledger.is_free(detection)) { return self }
 

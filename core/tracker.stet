@@ -1,8 +1,8 @@
 // Follows the tentative tracks from frame to frame, and settles their rival claims.
 
 import ./frame { Frame }
-import ./ledger { Ledger, Track }
-import ./motion { Detection }
+import ./ledger { Ledger, Track, is_in_any }
+import ./motion { Detection, is_drawn_from, is_steady }
 import ./rivals { has_winners, settle }
 import ./settings { Settings }
 import ./starts { Window }
@@ -20,6 +20,11 @@ pub type Tracker {
   }
   claim every track in @live { are_from(track.detections, @linked) }
   claim every track in @ledger.history { are_from(track.detections, @linked) }
+  claim every track in @live {
+    is_steady(track.detections, @ledger.settings.fit_tolerance)
+      and not track.is_finished(@ledger.settings)
+  }
+  claim every track in @live { has_only_clear_misses(track, @linked) }
   // No frame is closed that a live track has a point in, that a track could still start from, or
   // that is yet to come.
   claim every track in @live { @ledger.are_free(track.detections) }
@@ -33,6 +38,17 @@ pub spec fn are_from(detections: [Detection], frames: [Frame]) -> Bool {
   }
 }
 
+// A track has no more misses than there have been clear frames since any of its points.
+pub spec fn has_only_clear_misses(track: Tentative, frames: [Frame]) -> Bool {
+  every detection in track.detections {
+    track.misses <= frames.count(frame => frame.sky is :clear and frame.number > detection.frame)
+  }
+}
+
+spec fn is_untouched_by(released: [Track], track: Tentative) -> Bool {
+  every detection in track.detections { not is_in_any(released, detection) }
+}
+
 pub fn Tracker.new(settings: Settings) -> Tracker { Tracker { ledger: Ledger(settings) } }
 
 // Links the next frame, and returns the tracks that it finishes.
@@ -40,22 +56,30 @@ pub fn Tracker.link(edit self, take frame: Frame) -> List<Track> {
   proved require frame.number >= 0
   proved require every earlier in @linked { earlier.number < frame.number }
 
+  spec is_blank = (old frame).sky is :cloudy and (old frame).detections.is_empty()
+  spec candidates = grown(old @live, old @window, old frame, old @ledger)
+
   claim identical(@linked, old @linked + [frame])
   claim identical(@ledger.settings, old @ledger.settings)
   claim identical(@ledger.history, old @ledger.history + result)
 
   // No good track is held back when it's finished.
-  claim if frame.sky is :clear or not frame.detections.is_empty() {
-    has_winners(
-      result,
-      grown(old @live, old @window, frame, old @ledger),
-      @ledger.settings,
-      is_last: false,
-    )
+  claim is_blank or has_winners(result, candidates, @ledger.settings, is_last: false)
+
+  // A track outlasts any cloudy frame, and a clear one if it has a miss to spare, unless that frame
+  // fills it or a rival is released with one of its points.
+  claim every at, before in old @live {
+    after = candidates[at]
+    if (frame.sky is :cloudy or before.misses < @ledger.settings.max_misses)
+        and not is_blank
+        and after.detections.size < @ledger.settings.max_length
+        and is_untouched_by(result, after) {
+      after.follows(before, frame) and any track in @live { identical(track, after) }
+    }
   }
 
   // Skipping an empty cloudy frame leaves no way for it to count.
-  claim if frame.sky is :cloudy and frame.detections.is_empty() {
+  claim if is_blank {
     result.is_empty() and identical(self, Tracker { ..old self, linked: @linked })
   }
 
@@ -65,15 +89,23 @@ pub fn Tracker.link(edit self, take frame: Frame) -> List<Track> {
   settings = @ledger.settings
   @live = grown(replace(edit @live, []), @window, frame, @ledger)
   prove every track in @live { are_from(track.detections, @linked) }
+  prove every track in @live { has_only_clear_misses(track, @linked) }
   @window.add(frame, settings.max_misses)
 
   released = settle(edit @ledger, @live, is_last: false)
-  @live.retain(track => not track.is_finished(settings))
-  if not released.is_empty() {
-    @live = @live.filter_map(track => track.without_released(@ledger))
+  prove identical(@live, candidates)
+  prove every at, before in old @live {
+    if ((old frame).sky is :cloudy or before.misses < settings.max_misses)
+        and candidates[at].detections.size < settings.max_length {
+      not candidates[at].is_finished(settings)
+    }
   }
 
-  prove every track in @live { @ledger.are_free(track.detections) }
+  prove every track in candidates {
+    if is_untouched_by(released, track) { @ledger.are_free(track.detections) }
+  }
+
+  @live = survivors(replace(edit @live, []), @ledger, has_released: not released.is_empty())
   if @first_frame_in_use() is some(first) { @ledger.close_frames_before(first) }
   released
 }
@@ -100,7 +132,9 @@ fn grown(
 ) -> List<Tentative> {
   proved require window.is_before(frame) and ledger.are_free(frame.detections)
   proved require every track in tracks {
-    track.last().frame < frame.number and ledger.are_free(track.detections)
+    track.last().frame < frame.number
+      and ledger.are_free(track.detections)
+      and is_steady(track.detections, ledger.settings.fit_tolerance)
   }
 
   claim result.size >= old tracks.size
@@ -112,11 +146,39 @@ fn grown(
     }
   }
 
-  claim every track in result { ledger.are_free(track.detections) }
+  claim every track in result {
+    ledger.are_free(track.detections) and is_steady(track.detections, ledger.settings.fit_tolerance)
+  }
 
   for edit track in tracks { track.follow(frame, ledger.settings) }
   tracks.append(window.starts(frame, tracks, ledger))
   tracks
+}
+
+// Returns the tracks that go on, without the detections that have just been released.
+fn survivors(take tracks: List<Tentative>, ledger: Ledger, has_released: Bool) -> List<Tentative> {
+  proved require every track in tracks {
+    is_steady(track.detections, ledger.settings.fit_tolerance)
+      and (has_released or ledger.are_free(track.detections))
+  }
+
+  claim every track in old tracks {
+    if ledger.are_free(track.detections) and not track.is_finished(ledger.settings) {
+      any left in result { identical(left, track) }
+    }
+  }
+
+  claim every left in result {
+    ledger.are_free(left.detections)
+      and is_steady(left.detections, ledger.settings.fit_tolerance)
+      and not left.is_finished(ledger.settings)
+      and any track in old tracks {
+        left.misses == track.misses and is_drawn_from(left.detections, track.detections)
+      }
+  }
+
+  tracks.retain(track => not track.is_finished(ledger.settings))
+  if has_released { tracks.filter_map(track => track.without_released(ledger)) } else { tracks }
 }
 
 fn Tracker.first_frame_in_use(self) -> Int? {
