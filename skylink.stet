@@ -6,7 +6,7 @@
 // A panic would lose the night's linker.
 must only panic explicitly
 
-import ./core/exposure { Exposure, was_ended, was_pushed }
+import ./core/exposure { Exposure, clear_after, no_clear_frame_is_made_up, was_ended, was_pushed }
 import ./core/frame { Frame }
 import ./core/ledger { Track, is_sound, share_nothing }
 import ./core/motion { Detection, Point }
@@ -72,11 +72,14 @@ pub type Linker {
     was_ended(frame.number, frame.time, frame.sky, @night)
       and every detection in frame.detections { was_pushed(detection, @night) }
   }
+  claim every frame in @run.held.items() {
+    @run.clear_count - frame.clear_count == clear_after(frame.number, @night)
+  }
   claim are_in_order(@tracker.linked, @run.held.items(), @frame_number)
   claim every method { identical(@settings(), (old self).settings()) }
   claim every method except [end_frame] { identical(@night, old @night) }
   claim every method except [end_frame, finish, link_held] {
-    identical(@released(), (old self).released())
+    identical(@tracker, old @tracker) and identical(@run, old @run)
   }
 
 // The held frames are the last ones that were ended, and all of the linked ones came before them.
@@ -90,6 +93,8 @@ fn Linker.settings(self) -> Settings { @tracker.ledger.settings }
 
 // Every track that this linker has returned.
 spec fn Linker.released(self) -> [Track] { @tracker.ledger.history }
+
+spec fn Linker.frames_kept(self) -> Int { @tracker.linked.size + @run.held.items().size }
 
 // Whatever calls were made, the tracks that they returned keep the rules.
 pub proof fn released_tracks_keep_the_rules(linker: Linker) {
@@ -105,6 +110,15 @@ pub proof fn released_tracks_keep_the_rules(linker: Linker) {
   }
 }
 
+// A track has no more misses than `end_frame` has had clear marks since the track's last point.
+pub proof fn cloud_is_never_a_miss(linker: Linker) {
+  claim every track in linker.tracker.live {
+    track.misses <= clear_after(track.last().frame, linker.night)
+  } by {
+    no_clear_frame_is_made_up(linker.tracker.linked, linker.night, track.last().frame)
+  }
+}
+
 export fn Linker.new(settings: Settings) -> Linker fails BadSetting {
   claim if succeeds {
     identical(result.settings(), settings)
@@ -112,6 +126,8 @@ export fn Linker.new(settings: Settings) -> Linker fails BadSetting {
       and result.night.size == 0
       and result.open_points.is_empty()
   }
+
+  claim succeeds == (settings.first_bad() is none)
 
   if settings.first_bad() is some(setting) { fail setting }
   Linker { run: Run { catalog: Catalog(settings) }, tracker: Tracker(settings) }
@@ -149,6 +165,14 @@ export fn Linker.end_frame(edit self, time: F64, sky: Sky) -> List<Track> fails 
     identical(@released(), (old self).released() + result)
   }
 
+  // No frame is lost, none is held for longer than `star_wait`, and no track is cut short.
+  claim if succeeds { @frames_kept() == (old self).frames_kept() + 1 }
+  claim if succeeds {
+    every frame in @run.held.items() { clear_after(frame.number, @night) < @settings().star_wait }
+  }
+
+  claim Tracker.finish never called
+
   if not time.is_finite() { fail :time_not_finite }
   if @run.last_time is some(last) and time <= last { fail :time_not_later }
 
@@ -176,6 +200,11 @@ export fn Linker.finish(edit self) -> List<Track> fails Refusal {
     identical(@released(), (old self).released() + result)
   }
 
+  claim if succeeds { @run.held.is_empty() and @tracker.live.is_empty() }
+  claim if old @run.frames_with_points >= @settings().min_length {
+    @frames_kept() == (old self).frames_kept()
+  }
+
   if not @open_points.is_empty() { fail :frame_not_ended }
 
   // So short a run has no track in it, and trying all its unlearned stars could take minutes.
@@ -191,6 +220,8 @@ export fn Linker.finish(edit self) -> List<Track> fails Refusal {
 export fn Linker.stars(self) -> List<Point> { @run.catalog.stars() }
 
 fn Run.hold(edit self, number: Int, time: F64, sky: Sky, points: [Point]) {
+  claim @frames_with_points == old @frames_with_points + if points.is_empty() { 0 } else { 1 }
+
   @catalog.observe(points, sky)
   @last_time = time
   if sky is :clear { @clear_count += 1 }
@@ -218,6 +249,8 @@ fn Run.next_frame(edit self, wait: Int) -> Frame? {
 
 fn Linker.link_held(edit self, wait: Int) -> List<Track> {
   claim identical(@released(), (old self).released() + result)
+  claim @frames_kept() == (old self).frames_kept()
+  claim every frame in @run.held.items() { clear_after(frame.number, @night) < wait }
 
   var released = List<Track>()
   while @run.next_frame(wait) is some(frame) { released.append(@tracker.link(frame)) }

@@ -26,3 +26,9 @@ pub fn Frame.new(number: Int, time: F64, sky: Sky, take detections: List<Detecti
 pub spec fn Frame.has(self, detection: Detection) -> Bool {
   any own in @detections { identical(detection, own) }
 }
+
+pub spec fn are_in_number_order(frames: [Frame]) -> Bool {
+  every i in 0..frames.size {
+    every j in 0..i { frames[j].number < frames[i].number }
+  }
+}

@@ -1,6 +1,6 @@
 // Follows the tentative tracks from frame to frame, and settles their rival claims.
 
-import ./frame { Frame }
+import ./frame { Frame, are_in_number_order }
 import ./ledger { Ledger, Track, is_in_any }
 import ./motion { Detection, is_drawn_from, is_steady }
 import ./rivals { has_winners, settle }
@@ -11,10 +11,11 @@ import ./tentative { Tentative }
 pub type Tracker {
   pub readonly ledger: Ledger,
   window: Window = Window(),
-  live: List<Tentative> = [],
+  pub readonly live: List<Tentative> = [],
   // Every frame that it has been given.
   pub readonly linked: ProofOnly<List<Frame>> = proof_only([]),
 }
+  claim are_in_number_order(@linked)
   claim every recent in @window.recent {
     any frame in @linked { identical(recent.frame, frame) }
   }
