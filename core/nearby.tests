@@ -12,9 +12,7 @@ test "searches agree with looking at every point" (
   inside = List.filled_by(places.size, i => i).filter(i => squared[i] <= radius * radius)
   index = PointIndex(places.map(place => at(place)))
 
-  var found = List<Int>()
-  index.each_within(at(center), F64(radius.abs()), (i, _) => found.push(i))
-  expect found.sorted() == inside
+  expect index.within(at(center), F64(radius.abs())).sorted().map(i => Int(i)) == inside
 
   nearest_odd = inside.filter(i => i % 2 == 1).min_by(i => (squared[i], i))
   expect index.nearest(at(center), F64(radius.abs()), i => i % 2 == 1) == nearest_odd
@@ -22,8 +20,7 @@ test "searches agree with looking at every point" (
 
 test "a search across many strips finds the whole circle" {
   index = PointIndex(List.filled_by(10_000, i => Point { x: F64(i % 100), y: F64(i / 100) }))
-  var count = 0
-  index.each_within(Point { x: 50.0, y: 50.0 }, 10.0, (_, _) => { count += 1 })
+  count = index.within(Point { x: 50.0, y: 50.0 }, 10.0).size
   expect count == 317  // Gauss's circle problem, for a radius of 10.
 }
 

@@ -68,15 +68,15 @@ pub fn Window.starts(self, frame: Frame, live: [Tentative], ledger: Ledger) -> L
     for third in frame.detections {
       invariant every track in started { @is_start(track, frame, ledger) }
 
-      middle.frame.index.each_within(third.position, reach, (at, _) => {
+      for at in middle.frame.index.within(third.position, reach) {
         invariant every track in started { @is_start(track, frame, ledger) }
 
         second = middle.frame.detections[at]
-        track = @start_from(middle, second, third, ledger) else return
-        if not ledger.is_free(second) or linked.has((second.id(), third.id())) { return }
+        track = @start_from(middle, second, third, ledger) else continue
+        if not ledger.is_free(second) or linked.has((second.id(), third.id())) { continue }
         add_links(edit linked, track)
         started.push(track)
-      })
+      }
     }
   }
 
