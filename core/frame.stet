@@ -1,7 +1,7 @@
 // A frame that is ready to be linked.
 
-import ./motion { Detection }
-import ./nearby { PointIndex }
+import ./motion { Detection, Point }
+import ./nearby { PointIndex, is_near }
 import ./stars { Sky }
 
 pub type Frame {
@@ -14,13 +14,25 @@ pub type Frame {
   pub readonly index: PointIndex,
 }
   claim every detection in @detections { detection.frame == @number }
-  claim @index.points.size == @detections.size
+  claim identical(@index.points, @detections.map(detection => detection.position))
 
 pub fn Frame.new(number: Int, time: F64, sky: Sky, take detections: List<Detection>) -> Frame {
   proved require every detection in detections { detection.frame == number }
 
   index = PointIndex(detections.map(detection => detection.position))
   Frame { number, time, sky, detections, index }
+}
+
+pub fn Frame.nearest(self, place: Point, radius: F64) -> Detection? {
+  claim if result is some(found) { @has(found) and found.position.distance_to(place) <= radius }
+  claim every other in @detections {
+    if is_near(other.position, place, radius) {
+      result is some(found)
+        and found.position.distance_to(place) <= other.position.distance_to(place)
+    }
+  }
+
+  @detections[try @index.nearest(place, radius, _ => true)]
 }
 
 pub spec fn Frame.has(self, detection: Detection) -> Bool {

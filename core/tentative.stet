@@ -13,11 +13,15 @@ pub type Tentative {
   // How many cloudy frames it has searched since then.
   cloudy_looks: Int = 0,
 }
-  claim @detections.size >= 3 and is_in_frame_order(@detections)
+  claim @detections.size >= 3
+    and is_in_frame_order(@detections)
+    and identical(@motion, fit(@detections))
 
 // Starts a track from three detections, if they fit a steady motion.
 pub fn Tentative.start(a: Detection, b: Detection, c: Detection, settings: Settings) -> Tentative? {
   proved require a.frame < b.frame < c.frame
+
+  claim (result is not none) == is_steady([a, b, c], settings.fit_tolerance)
 
   detections = [a, b, c]
   motion = fit(detections)
@@ -43,6 +47,8 @@ pub fn Tentative.follow(edit self, frame: Frame, settings: Settings) {
     is_steady(@detections, settings.fit_tolerance)
   }
 
+  claim if before.has_to_grow(frame, settings) { @detections.size > before.detections.size }
+
   // A cloudy frame can only finish a track by filling it.
   claim if frame.sky is :cloudy and settings.max_misses >= 0 and not before.is_finished(settings) {
     @is_finished(settings) == (@detections.size == settings.max_length)
@@ -51,14 +57,23 @@ pub fn Tentative.follow(edit self, frame: Frame, settings: Settings) {
   if frame.sky is :cloudy and @cloudy_looks >= settings.max_cloudy_looks { return }
 
   predicted = @motion.position_at(frame.time)
-  if frame.index.nearest(predicted, settings.search_radius, _ => true) is some(at) {
-    if @extended(frame.detections[at], settings) is some(longer) {
+  if frame.nearest(predicted, settings.search_radius) is some(next) {
+    if @extended(next, settings) is some(longer) {
       self = longer
       return
     }
   }
 
   if frame.sky is :clear { @misses += 1 } else { @cloudy_looks += 1 }
+}
+
+// It's still looking, and the nearest point to its prediction is near enough and fits.
+pub spec fn Tentative.has_to_grow(self, frame: Frame, settings: Settings) -> Bool {
+  predicted = fit(@detections).position_at(frame.time)
+  (frame.sky is :clear or @cloudy_looks < settings.max_cloudy_looks)
+    and frame.nearest(predicted, settings.search_radius) is some(next)
+    and @detections.size < Size.max_items()
+    and is_steady(@detections + [next], settings.fit_tolerance)
 }
 
 // It has gained one of the frame's points, or else a miss just if the frame is clear.

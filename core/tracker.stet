@@ -107,7 +107,7 @@ pub fn Tracker.link(edit self, take frame: Frame) -> List<Track> {
   }
 
   @live = survivors(replace(edit @live, []), @ledger, has_released: not released.is_empty())
-  if @first_frame_in_use() is some(first) { @ledger.close_frames_before(first) }
+  @close_unused_frames()
   released
 }
 
@@ -141,7 +141,9 @@ fn grown(
   claim result.size >= old tracks.size
   claim every at, track in result {
     if at < old tracks.size {
-      track.follows((old tracks)[at], frame)
+      before = (old tracks)[at]
+      track.follows(before, frame)
+        and if before.has_to_grow(frame, ledger.settings) { frame.has(track.last()) }
     } else {
       window.is_start(track, frame, ledger)
     }
@@ -182,24 +184,20 @@ fn survivors(take tracks: List<Tentative>, ledger: Ledger, has_released: Bool) -
   if has_released { tracks.filter_map(track => track.without_released(ledger)) } else { tracks }
 }
 
-fn Tracker.first_frame_in_use(self) -> Int? {
-  claim if result is some(frame) {
-    every track in @live {
-      every detection in track.detections { frame <= detection.frame }
-    }
-  }
+fn Tracker.close_unused_frames(edit self) {
+  claim identical(self, Tracker { ..old self, ledger: @ledger })
+  claim identical(@ledger.settings, old @ledger.settings)
+  claim identical(@ledger.history, old @ledger.history)
 
-  claim if result is some(frame) {
-    not @window.recent.is_empty()
-      and every recent in @window.recent { frame <= recent.frame.number }
-  }
-
-  var first = try @window.first_frame()
+  var first = @window.first_frame() else return
   for at, track in @live {
-    invariant every done in @live[..at] { first <= done.detections[0].frame }
+    invariant first <= @window.recent[0].frame.number
+    invariant every done in @live[..at] {
+      every detection in done.detections { first <= detection.frame }
+    }
 
     first = min(first, track.detections[0].frame)
   }
 
-  first
+  @ledger.close_frames_before(first)
 }
