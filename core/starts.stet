@@ -5,7 +5,8 @@
 
 import ./frame { Frame }
 import ./ledger { Ledger }
-import ./motion { Detection, DetectionId, fit, is_steady }
+import ./motion { Detection, DetectionId, Motion, fit, is_steady }
+import ./nearby { is_near }
 import ./stars { Sky }
 import ./tentative { Tentative }
 
@@ -53,34 +54,102 @@ pub fn Window.starts(self, frame: Frame, live: [Tentative], ledger: Ledger) -> L
   proved require @is_before(frame)
 
   claim every track in result { @is_start(track, frame, ledger) }
-
-  var linked = Set<Link>(), started = List<Tentative>()
-  for track in live {
-    if track.last().frame == frame.number { add_links(edit linked, track) }
-  }
-
-  for middle in reverse @recent {
-    invariant every track in started { @is_start(track, frame, ledger) }
-
-    if not is_in_reach(middle.slot, @next_slot(frame.sky), ledger.settings.max_misses) { continue }
-
-    reach = ledger.settings.max_speed * (frame.time - middle.frame.time)
-    for third in frame.detections {
-      invariant every track in started { @is_start(track, frame, ledger) }
-
-      for at in middle.frame.index.within(third.position, reach) {
-        invariant every track in started { @is_start(track, frame, ledger) }
-
-        second = middle.frame.detections[at]
-        track = @start_from(middle, second, third, ledger) else continue
-        if not ledger.is_free(second) or linked.has((second.id(), third.id())) { continue }
-        add_links(edit linked, track)
-        started.push(track)
-      }
+  claim every link: Link {
+    if @is_due(link, frame, ledger) {
+      any track in live + result { has_link(track, link) }
     }
   }
 
-  started
+  var found = List<Tentative>()
+  for at, middle in reverse @recent {
+    invariant every track in found { @is_start(track, frame, ledger) }
+    invariant every done in @recent[at..] {
+      every link: Link {
+        if @is_due_from(done, link, frame, ledger) { ends_any(found, link) }
+      }
+    }
+
+    found.append(@starts_through(middle, frame, ledger))
+  }
+
+  without_repeats(found, live, frame)
+}
+
+// Returns the tracks that have their second point in `middle`, and their third in `frame`.
+fn Window.starts_through(self, middle: Recent, frame: Frame, ledger: Ledger) -> List<Tentative> {
+  proved require @is_before(frame) and any recent in @recent { identical(recent, middle) }
+
+  claim every track in result { @is_start(track, frame, ledger) }
+  claim every link: Link {
+    if @is_due_from(middle, link, frame, ledger) { ends_any(result, link) }
+  }
+
+  if not is_in_reach(middle.slot, @next_slot(frame.sky), ledger.settings.max_misses) { return [] }
+
+  var found = List<Tentative>()
+  reach = ledger.settings.max_speed * (frame.time - middle.frame.time)
+  for index, third in frame.detections {
+    invariant every track in found { @is_start(track, frame, ledger) }
+    invariant every done in frame.detections[..index] {
+      every second in middle.frame.detections {
+        if is_near(second.position, done.position, reach)
+            and @can_start(middle, second, done, ledger) {
+          ends_any(found, (second.id(), done.id()))
+        }
+      }
+    }
+
+    spec before = found
+    near = middle.frame.within(third.position, reach)
+    for at, second in near {
+      invariant before.size <= found.size and identical(found[..before.size], before)
+      invariant every track in found { @is_start(track, frame, ledger) }
+      invariant every done in near[..at] {
+        if @can_start(middle, done, third, ledger) { ends_any(found, (done.id(), third.id())) }
+      }
+
+      if @start_from(middle, second, third, ledger) is some(track) { found.push(track) }
+    }
+  }
+
+  found
+}
+
+// The link's two points can be the second and third of a track that starts in this frame.
+pub spec fn Window.is_due(self, link: Link, frame: Frame, ledger: Ledger) -> Bool {
+  any middle in @recent { @is_due_from(middle, link, frame, ledger) }
+}
+
+spec fn Window.is_due_from(self, middle: Recent, link: Link, frame: Frame, ledger: Ledger) -> Bool {
+  reach = ledger.settings.max_speed * (frame.time - middle.frame.time)
+  is_in_reach(middle.slot, @next_slot(frame.sky), ledger.settings.max_misses)
+    and any third in frame.detections {
+      any second in middle.frame.detections {
+        link == (second.id(), third.id())
+          and is_near(second.position, third.position, reach)
+          and @can_start(middle, second, third, ledger)
+      }
+    }
+}
+
+spec fn ends_any(tracks: [Tentative], link: Link) -> Bool {
+  any track in tracks { last_link(track) == link }
+}
+
+// An earlier frame has a point that makes the pair a track.
+spec fn Window.can_start(
+  self,
+  middle: Recent,
+  second: Detection,
+  third: Detection,
+  ledger: Ledger,
+) -> Bool {
+  opaque
+  ledger.is_free(second) and any earlier in @recent {
+    is_in_reach(earlier.slot, middle.slot, ledger.settings.max_misses)
+      and nearest_free(earlier.frame, fit([second, third]), ledger) is some(first)
+      and is_steady([first, second, third], ledger.settings.fit_tolerance)
+  }
 }
 
 pub spec fn Window.is_start(self, track: Tentative, frame: Frame, ledger: Ledger) -> Bool {
@@ -109,27 +178,44 @@ fn Window.start_from(
     identical(track.detections, [track.detections[0], second, third])
       and @has(track.detections[0])
       and ledger.is_free(track.detections[0])
+      and ledger.is_free(second)
       and is_steady(track.detections, ledger.settings.fit_tolerance)
       and track.misses == 0
   }
+
+  claim if @can_start(middle, second, third, ledger) { result is not none }
 
   settings = ledger.settings
   motion = fit([second, third])
   for Recent { frame, slot } in reverse @recent {
     if not is_in_reach(slot, middle.slot, settings.max_misses) { continue }
 
-    expected = motion.position_at(frame.time)
-    at = frame.index.nearest(
-      expected,
-      settings.search_radius,
-      i => ledger.is_free(frame.detections[i]),
-    ) else continue
-    if Tentative.start(frame.detections[at], second, third, settings) is some(track) {
+    first = nearest_free(frame, motion, ledger) else continue
+    if Tentative.start(first, second, third, settings) is some(track) and ledger.is_free(second) {
       return track
     }
   }
 
   none
+}
+
+// Returns the frame's free point that is nearest to a motion, if it's within the search radius.
+fn nearest_free(frame: Frame, motion: Motion, ledger: Ledger) -> Detection? {
+  spec place = motion.position_at(frame.time)
+
+  claim if result is some(found) { frame.has(found) and ledger.is_free(found) }
+  claim every other in frame.detections {
+    if ledger.is_free(other) and is_near(other.position, place, ledger.settings.search_radius) {
+      result is some(found)
+        and found.position.distance_to(place) <= other.position.distance_to(place)
+    }
+  }
+
+  expected = motion.position_at(frame.time)
+  radius = ledger.settings.search_radius
+  frame.detections[
+    try frame.index.nearest(expected, radius, at => ledger.is_free(frame.detections[at]))
+  ]
 }
 
 // Adds a frame, and drops those that no later track can start from.
@@ -171,8 +257,54 @@ fn is_in_reach(earlier: Slot, later: Slot, max_misses: Int) -> Bool {
 }
 
 // An earlier detection of a track, and the track's last.
-type Link = (DetectionId, DetectionId)
+pub type Link = (DetectionId, DetectionId)
+
+pub spec fn has_link(track: Tentative, link: Link) -> Bool {
+  track.last().id() == link.1 and any detection in track.detections { detection.id() == link.0 }
+}
+
+// Leaves out each new track whose last two points are in a live track, or in an earlier new one.
+fn without_repeats(found: [Tentative], live: [Tentative], frame: Frame) -> List<Tentative> {
+  claim every kept in result {
+    any track in found { identical(kept, track) }
+  }
+
+  claim every track in found {
+    any kept in live + result { has_link(kept, last_link(track)) }
+  }
+
+  var linked = Set<Link>(), started = List<Tentative>()
+  for track in live {
+    invariant every link in linked {
+      any kept in live { has_link(kept, link) }
+    }
+
+    if track.last().frame == frame.number { add_links(edit linked, track) }
+  }
+
+  for at, track in found {
+    invariant every link in linked {
+      any kept in live + started { has_link(kept, link) }
+    }
+
+    invariant every done in found[..at] { linked.has(last_link(done)) }
+
+    if linked.has(last_link(track)) { continue }
+    add_links(edit linked, track)
+    started.push(track)
+  }
+
+  started
+}
+
+fn last_link(track: Tentative) -> Link {
+  (track.detections[track.detections.size - 2].id(), track.last().id())
+}
 
 fn add_links(edit linked: Set<Link>, track: Tentative) {
+  claim every link: Link {
+    linked.has(link) == ((old linked).has(link) or has_link(track, link))
+  }
+
   for detection in track.detections { linked.add((detection.id(), track.last().id())) }
 }

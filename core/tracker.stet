@@ -5,7 +5,7 @@ import ./ledger { Ledger, Track, is_in_any }
 import ./motion { Detection, is_drawn_from, is_steady }
 import ./rivals { has_winners, settle }
 import ./settings { Settings }
-import ./starts { Window }
+import ./starts { Link, Window, has_link }
 import ./tentative { Tentative }
 
 pub type Tracker {
@@ -136,6 +136,12 @@ fn grown(
     track.last().frame < frame.number
       and ledger.are_free(track.detections)
       and is_steady(track.detections, ledger.settings.fit_tolerance)
+  }
+
+  claim every link: Link {
+    if window.is_due(link, frame, ledger) {
+      any track in result { has_link(track, link) }
+    }
   }
 
   claim result.size >= old tracks.size
