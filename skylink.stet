@@ -62,7 +62,7 @@ pub type Linker {
   // Every frame that has been ended.
   night: ProofOnly<List<Exposure>> = proof_only([]),
 }
-  claim @night.size == @frame_number
+  claim @night.size == @frame_number and identical(@run.catalog.settings, @tracker.ledger.settings)
   // Each frame keeps its own time, mark and points while it's held, and when it's linked.
   claim every frame in @run.held.items() {
     was_ended(frame.number, frame.time, frame.sky, @night)
@@ -222,6 +222,11 @@ export fn Linker.stars(self) -> List<Point> { @run.catalog.stars() }
 fn Run.hold(edit self, number: Int, time: F64, sky: Sky, points: [Point]) {
   claim @frames_with_points == old @frames_with_points + if points.is_empty() { 0 } else { 1 }
 
+  // Just the points that are at a known star are set aside.
+  claim @held.items().last() is some(frame) and every index, point in points {
+    @catalog.has_star_at(point) != any detection in frame.detections { detection.index == index }
+  }
+
   @catalog.observe(points, sky)
   @last_time = time
   if sky is :clear { @clear_count += 1 }
@@ -240,6 +245,14 @@ fn Run.hold(edit self, number: Int, time: F64, sky: Sky, points: [Point]) {
 
 // Takes the oldest held frame, without its stars, if `wait` clear frames have followed it.
 fn Run.next_frame(edit self, wait: Int) -> Frame? {
+  claim if result is some(frame) {
+    (old @held).items().first() is some(held)
+      and @clear_count - held.clear_count >= wait
+      and every detection in held.detections {
+        frame.has(detection) == not @catalog.has_star_at(detection.position)
+      }
+  }
+
   if @clear_count - (try @held.first()).clear_count < wait { return none }
 
   held = try @held.pop_front()

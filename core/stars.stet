@@ -1,7 +1,7 @@
 // Learns which points stay still.
 
 import ./motion { Point }
-import ./nearby { PointIndex }
+import ./nearby { PointIndex, is_near }
 import ./settings { Settings }
 
 // In a cloudy frame, the points that are there count, but those that are missing don't.
@@ -18,12 +18,12 @@ type Site {
 }
 
 pub type Catalog {
-  settings: Settings,
+  pub readonly settings: Settings,
   sites: List<Site> = [],
   // The sites' positions.
   index: PointIndex = PointIndex([]),
 }
-  claim @index.points.size == @sites.size
+  claim identical(@index.points, @sites.map(site => site.position))
 
 pub fn Catalog.new(settings: Settings) -> Catalog { Catalog { settings } }
 
@@ -53,6 +53,16 @@ pub fn Catalog.observe(edit self, points: [Point], sky: Sky) {
 }
 
 pub fn Catalog.has_star_at(self, point: Point) -> Bool {
+  claim if result {
+    any site in @sites {
+      site.is_star(@settings) and site.position.distance_to(point) <= @settings.star_radius
+    }
+  } else {
+    every site in @sites {
+      not (site.is_star(@settings) and is_near(site.position, point, @settings.star_radius))
+    }
+  }
+
   @index.nearest(point, @settings.star_radius, at => @sites[at].is_star(@settings)) is not none
 }
 

@@ -22,7 +22,9 @@ pub type Window {
   clear_count: Size = 0,
 }
   claim every recent in @recent {
-    recent.slot.frames_before < @frame_count and recent.slot.clear_before <= @clear_count
+    Slot { sky, frames_before, clear_before } = recent.slot
+    clear_since = @clear_count - clear_before - if sky is :clear { 1 } else { 0 }
+    0 <= clear_since < @frame_count - frames_before
   }
   claim every i in 0..@recent.size {
     every j in 0..i { @recent[j].frame.number < @recent[i].frame.number }
@@ -226,6 +228,8 @@ pub fn Window.add(edit self, take frame: Frame, max_misses: Int) {
     identical(kept.frame, old frame) or any recent in old @recent { identical(kept, recent) }
   }
 
+  claim @has_added(old frame, old self, max_misses)
+
   slot = @next_slot(frame.sky)
   @frame_count += 1
   if frame.sky is :clear { @clear_count += 1 }
@@ -237,6 +241,30 @@ pub fn Window.add(edit self, take frame: Frame, max_misses: Int) {
   @recent.retain(recent => {
     middles.any(middle => recent.slot == middle or is_in_reach(recent.slot, middle, max_misses))
   })
+}
+
+// It has counted the frame, and still has every frame that a later track could start from.
+pub spec fn Window.has_added(self, frame: Frame, before: Window, max_misses: Int) -> Bool {
+  all = before.recent + [Recent { frame, slot: before.next_slot(frame.sky) }]
+  @frame_count == before.frame_count + 1
+    and @clear_count == before.clear_count + (if frame.sky is :clear { 1 } else { 0 })
+    and every recent in all {
+      if @could_need(recent.slot, all, max_misses) {
+        any kept in @recent { identical(kept, recent) }
+      }
+    }
+}
+
+spec fn Window.could_need(self, slot: Slot, all: [Recent], max_misses: Int) -> Bool {
+  any middle in all {
+    (slot == middle.slot or is_in_reach(slot, middle.slot, max_misses)) and any later: Slot {
+      @is_to_come(later) and is_in_reach(middle.slot, later, max_misses)
+    }
+  }
+}
+
+spec fn Window.is_to_come(self, slot: Slot) -> Bool {
+  0 <= slot.clear_before - @clear_count <= slot.frames_before - @frame_count
 }
 
 fn Window.next_slot(self, sky: Sky) -> Slot {

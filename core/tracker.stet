@@ -64,6 +64,8 @@ pub fn Tracker.link(edit self, take frame: Frame) -> List<Track> {
   claim identical(@ledger.settings, old @ledger.settings)
   claim identical(@ledger.history, old @ledger.history + result)
 
+  claim is_blank or @window.has_added(old frame, old @window, @ledger.settings.max_misses)
+
   // No good track is held back when it's finished.
   claim is_blank or has_winners(result, candidates, @ledger.settings, is_last: false)
 
