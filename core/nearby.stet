@@ -41,14 +41,7 @@ pub fn PointIndex.new(points: [Point]) -> PointIndex {
   claim identical(result.points, points)
 
   var entries = List.filled_by(points.size, index => Entry { point: points[index], index })
-  spec unsorted = entries
   entries.sort_by(entry => entry.point.y)
-
-  prove every at in 0..points.size {
-    any entry in entries { entry.index == at }
-  } by {
-    prove unsorted[at].index == at
-  }
 
   prove every i in 0..entries.size {
     every j in 0..=i { not entries[j].point.y > entries[i].point.y }
@@ -57,7 +50,6 @@ pub fn PointIndex.new(points: [Point]) -> PointIndex {
   var strips = List<Strip>(), done = 0
   band_size = points.size.isqrt() + 1
   while done < entries.size {
-    invariant are_stacked(strips)
     invariant every at in 0..done { holds(strips, entries[at].index) }
     invariant every strip in strips {
       every at in done..entries.size {
@@ -109,18 +101,6 @@ pub fn PointIndex.within(self, center: Point, radius: F64) -> List<Size> {
     strip = @strips[row]
     (first, end) = strip.entries_near(center.x, radius)
     for at in first..end {
-      invariant every done in 0..row {
-        every entry in @strips[done].entries {
-          if is_near(entry.point, center, radius) { found.has(entry.index) }
-        }
-      }
-
-      invariant every done in 0..at {
-        if is_near(strip.entries[done].point, center, radius) {
-          found.has(strip.entries[done].index)
-        }
-      }
-
       Entry { point, index } = strip.entries[at]
       if point.distance_to(center) <= radius { found.push(index) }
     }

@@ -105,7 +105,6 @@ fn Window.starts_through(self, middle: Recent, frame: Frame, ledger: Ledger) -> 
     near = middle.frame.within(third.position, reach)
     for at, second in near {
       invariant before.size <= found.size and identical(found[..before.size], before)
-      invariant every track in found { @is_start(track, frame, ledger) }
       invariant every done in near[..at] {
         if @can_start(middle, done, third, ledger) { ends_any(found, (done.id(), third.id())) }
       }

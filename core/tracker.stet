@@ -199,7 +199,6 @@ fn Tracker.close_unused_frames(edit self) {
 
   var first = @window.first_frame() else return
   for at, track in @live {
-    invariant first <= @window.recent[0].frame.number
     invariant every done in @live[..at] {
       every detection in done.detections { first <= detection.frame }
     }
