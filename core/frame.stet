@@ -23,17 +23,6 @@ pub fn Frame.new(number: Int, time: F64, sky: Sky, take detections: List<Detecti
   Frame { number, time, sky, detections, index }
 }
 
-pub fn Frame.within(self, place: Point, radius: F64) -> List<Detection> {
-  claim every found in result { @has(found) }
-  claim every detection in @detections {
-    if is_near(detection.position, place, radius) {
-      any found in result { identical(found, detection) }
-    }
-  }
-
-  @index.within(place, radius).map(at => @detections[at])
-}
-
 pub fn Frame.nearest(self, place: Point, radius: F64) -> Detection? {
   claim if result is some(found) { @has(found) and found.position.distance_to(place) <= radius }
   claim every other in @detections {

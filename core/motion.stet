@@ -65,9 +65,10 @@ pub fn fit(detections: [Detection]) -> Motion {
   // two, it adds no rounding.
   start = detections[0].time
   unit = power_of_two_near(detections[detections.size - 1].time - start)
+  per_second = 1.0 / unit
   var sum_t = 0.0, sum_x = 0.0, sum_y = 0.0
   for detection in detections {
-    sum_t += (detection.time - start) / unit
+    sum_t += (detection.time - start) * per_second
     sum_x += detection.position.x
     sum_y += detection.position.y
   }
@@ -78,7 +79,7 @@ pub fn fit(detections: [Detection]) -> Motion {
 
   var sum_tt = 0.0, sum_tx = 0.0, sum_ty = 0.0
   for detection in detections {
-    dt = (detection.time - start) / unit - mean_t
+    dt = (detection.time - start) * per_second - mean_t
     sum_tt += dt * dt
     sum_tx += dt * (detection.position.x - mean.x)
     sum_ty += dt * (detection.position.y - mean.y)
@@ -87,12 +88,12 @@ pub fn fit(detections: [Detection]) -> Motion {
   // The date is rounded when it's turned back to seconds, so the position is given for that date.
   in_units = Motion { time: mean_t, position: mean, vx: sum_tx / sum_tt, vy: sum_ty / sum_tt }
   time = start + mean_t * unit
-  position = in_units.position_at((time - start) / unit)
-  Motion { time, position, vx: in_units.vx / unit, vy: in_units.vy / unit }
+  position = in_units.position_at((time - start) * per_second)
+  Motion { time, position, vx: in_units.vx * per_second, vy: in_units.vy * per_second }
 }
 
 fn power_of_two_near(number: F64) -> F64 {
-  max(F64.from_bits(number.bits() & 0x7ff0_0000_0000_0000), F64.smallest_normal())
+  F64.from_bits(max(number.bits() & 0x7ff0_0000_0000_0000, F64.smallest_normal().bits()))
 }
 
 pub spec fn is_in_frame_order(detections: [Detection]) -> Bool {

@@ -99,9 +99,13 @@ pub fn PointIndex.within(self, center: Point, radius: F64) -> List<Size> {
     }
 
     strip = @strips[row]
-    (first, end) = strip.entries_near(center.x, radius)
-    for at in first..end {
+    for at in strip.first_near(center.x, radius)..strip.entries.size {
       Entry { point, index } = strip.entries[at]
+      if point.x - center.x > radius {
+        proof rest_are_not_close(strip, at, center.x, radius)
+        break
+      }
+
       if point.distance_to(center) <= radius { found.push(index) }
     }
   }
@@ -116,7 +120,7 @@ pub fn PointIndex.nearest(self, center: Point, radius: F64, is_allowed: fn(Size)
   }
 
   claim every other, point in @points {
-    if is_near(point, center, radius) and is_allowed(other) {
+    if is_near(point, center, radius) and is_allowed(other) returns true {
       result is some(at) and @points[at].distance_to(center) <= point.distance_to(center)
     }
   }
@@ -132,8 +136,7 @@ pub fn PointIndex.nearest(self, center: Point, radius: F64, is_allowed: fn(Size)
     }
 
     strip = @strips[row]
-    (first, end) = strip.entries_near(center.x, radius)
-    for at in first..end {
+    for at in strip.first_near(center.x, radius)..strip.entries.size {
       invariant every done in 0..row {
         every entry in @strips[done].entries {
           if is_allowed(entry.index) { is_no_farther(best, entry.point, center, radius) }
@@ -149,6 +152,11 @@ pub fn PointIndex.nearest(self, center: Point, radius: F64, is_allowed: fn(Size)
       invariant @is_measured(best, center, radius)
 
       Entry { point, index } = strip.entries[at]
+      if point.x - center.x > radius {
+        proof rest_are_not_close(strip, at, center.x, radius)
+        break
+      }
+
       distance = point.distance_to(center)
       if distance <= radius {
         is_nearer = if best is some(so_far) { (distance, index) < so_far } else { true }
@@ -197,20 +205,23 @@ fn PointIndex.strips_near(self, y: F64, radius: F64) -> (Size, Size) {
   (first, end)
 }
 
-// Returns the start and end of the entries that are close to `x`.
-fn Strip.entries_near(self, x: F64, radius: F64) -> (Size, Size) {
-  claim result.0 <= result.1 <= @entries.size
-  claim every at, entry in @entries {
-    if is_close(entry.point.x, x, radius) { result.0 <= at < result.1 }
-  }
+// Returns where the entries that are close to `x` start.
+fn Strip.first_near(self, x: F64, radius: F64) -> Size {
+  claim result <= @entries.size
+  claim every entry in @entries[..result] { not is_close(entry.point.x, x, radius) }
 
-  first = @entries.partition_point(entry => x - entry.point.x > radius)
-  var end = first
-  while end < @entries.size and not @entries[end].point.x - x > radius { end += 1 }
-  (first, end)
+  @entries.partition_point(entry => x - entry.point.x > radius)
 }
 
 proof fn beyond_is_not_close(value: F64, edge: F64, center: F64, radius: F64) {
   claim if center - edge > radius and not value > edge { not is_close(value, center, radius) }
   claim if edge - center > radius and not edge > value { not is_close(value, center, radius) }
+}
+
+proof fn rest_are_not_close(strip: Strip, at: Size, x: F64, radius: F64) {
+  require at < strip.entries.size and strip.entries[at].point.x - x > radius
+
+  claim every later in at..strip.entries.size {
+    not is_close(strip.entries[later].point.x, x, radius)
+  }
 }

@@ -102,14 +102,21 @@ fn Window.starts_through(self, middle: Recent, frame: Frame, ledger: Ledger) -> 
     }
 
     spec before = found
-    near = middle.frame.within(third.position, reach)
-    for at, second in near {
+    seconds = middle.frame.detections
+    near = middle.frame.index.within(third.position, reach)
+    prove every at, second in seconds {
+      if is_near(second.position, third.position, reach) { near.has(at) }
+    }
+
+    for count, at in near {
       invariant before.size <= found.size and identical(found[..before.size], before)
-      invariant every done in near[..at] {
-        if @can_start(middle, done, third, ledger) { ends_any(found, (done.id(), third.id())) }
+      invariant every done in near[..count] {
+        if @can_start(middle, seconds[done], third, ledger) {
+          ends_any(found, (seconds[done].id(), third.id()))
+        }
       }
 
-      if @start_from(middle, second, third, ledger) is some(track) { found.push(track) }
+      if @start_from(middle, seconds[at], third, ledger) is some(track) { found.push(track) }
     }
   }
 
