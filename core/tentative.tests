@@ -74,3 +74,11 @@ test "a track goes on without its released points, while it has three" {
   expect track(more: 5).without_released(ledger).map(left => frames_of(left.detections))
     == [5, 6, 7]
 }
+
+test "losing points to a rival gives a track no more misses or looks to spend" {
+  var ledger = Ledger(limits), growing = track(more: 5)
+  _ = ledger.release(along_line([0, 1, 2, 3, 4]))
+  growing.follow(frame_with(8, :clear, []), limits)
+  growing.follow(frame_with(9, :cloudy, [(0.0, 99.0)]), limits)
+  expect growing.without_released(ledger).map(left => (left.misses, left.cloudy_looks)) == (1, 1)
+}

@@ -83,3 +83,12 @@ test "objects that fly side by side each get a track" {
   all = [0, 1, 2, 3, 4, 5, 6, 7]
   expect run([east(0, 7), Mover { ..east(0, 7), y: 4.0 }], 8) == [(-1, all), (-1, all)]
 }
+
+test "a long pass leaves one live track, and only its last frames open" {
+  var tracker = Tracker(Settings {})
+  for number in 0..210 {
+    _ = tracker.link(frame_with(number, :clear, [east(0, 209).place(number)]))
+  }
+
+  expect tracker.live.size == 1 and tracker.ledger.first_open_frame == 200
+}

@@ -158,6 +158,21 @@ test "a track that loses a point to a rival is fitted to the points that it keep
   expect (loser.motion.position.x, loser.motion.vx) == (0.0, 0.0) and loser.rms_residual < 1e-12
 }
 
+test "a loser also drops a point that fitted only beside the one that it lost" {
+  night = List.filled_by(10, frame => {
+    var points: List<Point> = [Point { x: 1.9 + 20.0 * F64(frame - 3), y: 0.0 }]
+    if frame <= 7 and frame != 3 {
+      points.push(Point { x: if frame == 4 { 1.9 } else { 0.0 }, y: 30.0 * F64(frame - 3) })
+    }
+
+    Exposure { time: 10.0 * F64(frame), sky: :clear, points }
+  })
+
+  [winner, loser] = link(night, Settings {}) else panic("expected two tracks")
+  expect_rules(night, Settings {}, [winner, loser])
+  expect loser.detections.map(seen => seen.frame) == [0, 1, 2, 5, 6, 7]
+}
+
 test "the rules hold for numbers at the ends of their ranges" {
   scales = [5e-324, 1e-160, 1.0, 1e160, 1e307]
   (space, pace, limit) = (each(scales), each(scales), each(scales))
