@@ -172,6 +172,9 @@ export fn Linker.end_frame(edit self, time: F64, sky: Sky) -> List<Track> fails 
   }
 
   claim Tracker.finish never called
+  claim if succeeds {
+    @run.frames_with_points == old @run.frames_with_points + min(old @open_points.size, 1)
+  }
 
   if not time.is_finite() { fail :time_not_finite }
   if @run.last_time is some(last) and time <= last { fail :time_not_later }
@@ -200,7 +203,10 @@ export fn Linker.finish(edit self) -> List<Track> fails Refusal {
     identical(@released(), (old self).released() + result)
   }
 
-  claim if succeeds { @run.held.is_empty() and @tracker.live.is_empty() }
+  claim if succeeds {
+    @open_points.is_empty() and @run.held.is_empty() and @tracker.live.is_empty()
+  }
+
   claim if old @run.frames_with_points >= @settings().min_length {
     @frames_kept() == (old self).frames_kept()
   }
@@ -220,8 +226,6 @@ export fn Linker.finish(edit self) -> List<Track> fails Refusal {
 export fn Linker.stars(self) -> List<Point> { @run.catalog.stars() }
 
 fn Run.hold(edit self, number: Int, time: F64, sky: Sky, points: [Point]) {
-  claim @frames_with_points == old @frames_with_points + if points.is_empty() { 0 } else { 1 }
-
   // Just the points that are at a known star are set aside.
   claim @held.items().last() is some(frame) and every index, point in points {
     @catalog.has_star_at(point) != any detection in frame.detections { detection.index == index }

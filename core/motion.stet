@@ -127,7 +127,7 @@ pub fn trim_to_fit(edit detections: List<Detection>, tolerance: F64) -> Motion? 
   while detections.size >= 3 {
     motion = fit(detections)
     if motion.fits(detections, tolerance) { return motion }
-    worst = detections.find_max_by(detection => motion.residual(detection)) else panic("not empty")
+    worst = detections.find_max_by(detection => motion.residual(detection)) else never
     _ = detections.remove(worst)
   }
 
