@@ -8,14 +8,18 @@ SPEC.md is a short brief, so these are decided here until the lab says otherwise
 - **Is "fit tolerance" a limit on each point, or on their RMS?** On each point, which is stricter.
 - **Do points in a cloudy frame count?** Yes, within the two limits under Cloud, below.
 - **Who gets a detection that two tracks claim?** The longer track, and then the one that fits better.
+- **Can two movers that pass close together swap a point?** Yes, if the other's point fits, which is
+  likelier across a long cloud. Rule 6 is for a mover whose points no rival can use.
 - **How slow is the slowest asteroid?** The defaults need about a pixel per frame. README.md says
   how to go slower.
 
 ## Rules that must always hold
-1. No detection appears in two released tracks.
+1. No detection appears in two released tracks. Each is one point that was pushed, with that point's
+   position and its frame's time.
 2. A track has at most one point per frame.
 3. Every released track has at least the minimum length, and each of its points is within the fit
-   tolerance of the motion that is released with it.
+   tolerance of the motion that is released with it. That motion is the least-squares fit to just
+   those points, and `rms_residual` is theirs.
 4. A frame marked cloudy doesn't count as a miss.
 5. A fixed star is never reported as a moving object.
 6. An object that moves steadily, in plain view and within the settings, is reported with the points

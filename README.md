@@ -73,23 +73,51 @@ slower asteroids, raise `star_sightings`, with `star_wait`, `min_length` and `ma
 ## What's proved
 
 For every sequence of calls on a linker:
-- No detection is in two released tracks.
-- A released track has at most one point per frame. This rests on a check of the frames' order, which
-  runs each time a track starts or grows.
+- No detection is in two released tracks. Each is a point that you pushed and didn't discard, with that
+  point's frame, index and position, and its frame's time.
+- A released track has at most one point per frame.
 - A released track has the minimum length, and each point is within the tolerance of the track's
   motion. Each track is checked for both before it's released.
+- Its motion and `rms_residual` are worked out from just the points that are released with it, whatever
+  a rival took. That those two formulas are right is only tested.
+- A track never has more misses than you have marked frames clear since its last point.
+- Frames are linked in order, each with your time and mark, and none is held past `star_wait` clear
+  frames. None is dropped, except by `finish` if fewer than `min_length` frames had points.
+- No frame is closed while a track has a point in it, or could still start from it.
 - `push`, `end_frame` and `finish` refuse just a point or time that isn't finite, a time that isn't
   later than the last, or an unended frame. A refused call changes nothing.
+- No index is out of range. Counts, such as that of frames, are checked for overflow at run time, but
+  hold 2^56 or more. Memory can still run out.
 
-Of the step that extends a track, it's proved that a cloudy frame adds nothing to its misses, and can
-only finish it by filling it to `max_length`. That your mark reaches that step, and that a track can
-*start* across cloud, are only tested.
+Of each step from a point to a track:
+- A point is set aside just if it's within `star_radius` of a known star.
+- Two unreleased points start a track if the nearest one in line with them in an earlier frame fits,
+  within the limits on speed, search radius and gaps. They needn't if a track already joins them.
+- A track grows if the nearest point to its prediction is within `search_radius` and fits, unless it's
+  waiting out a long cloud.
+- A track outlasts a cloudy frame, with or without specks, and a clear one if it has a miss to spare.
+  The exceptions are that the frame fills it to `max_length`, or that a rival is released with one of
+  its points.
+- A finished track is released whole if it has the minimum length, has moved more than 2 × `star_radius`,
+  and is longer than any rival for its points.
+
+Those steps aren't joined into one proof that a mover is reported. Their claims share the code's
+formulas for a fit, a distance, and the gap allowed among a track's first three points, and they say
+nothing of distances too small to square (about 1e-154).
 
 ## What's only tested
 
-That movers are found and stars aren't, that the motion is the least-squares fit, which rival wins,
-that a detection has the frame, index and position that were pushed, that no call panics, and all of
-the C++.
+- That a steady mover comes out with its own points, and that stars are learned and don't.
+  [passes.tests](tests/passes.tests) knows the right tracks for 150 nights of 250 frames or more, each with
+  its own settings. Their movers pass close to each other, cross stars and go behind speckled cloud.
+- That the fit is least squares, and `rms_residual` the root mean square. The whole-night tests check
+  both by the normal equations, in Stet and in C++.
+- Which of two equally long rivals wins, what a loser keeps, how a track starts across cloud, when it
+  stops looking in one, and that no frame is linked early.
+  [agreement.tests](tests/agreement.tests) compares each call's tracks with a
+  [plain model](tests/model.tests)'s, in crowded fields. The model has the same rules, so it can't show
+  that they're the best ones.
+- That every call ends, its time and memory, and all of the C++.
 
 `out/test_night 3600 20` simulates ten hours of a field 4,096 pixels square, with 20,000 stars, 300
 specks in each frame and passing clouds. It found all 3,256 movers that were in 8 or more clear frames,
