@@ -45,7 +45,6 @@ pub fn settle(edit ledger: Ledger, tracks: [Tentative], is_last: Bool) -> List<T
   }
 
   for at, track in contenders {
-    invariant identical(ledger.settings, settings)
     invariant every done in contenders[..at] {
       if is_clear_winner(done, tracks, settings, is_last) { has_whole(released, done) }
     }

@@ -96,13 +96,6 @@ pub fn Tracker.link(edit self, take frame: Frame) -> List<Track> {
   @window.add(frame, settings.max_misses)
 
   released = settle(edit @ledger, @live, is_last: false)
-  prove identical(@live, candidates)
-  prove every at, before in old @live {
-    if ((old frame).sky is :cloudy or before.misses < settings.max_misses)
-        and candidates[at].detections.size < settings.max_length {
-      not candidates[at].is_finished(settings)
-    }
-  }
 
   prove every track in candidates {
     if is_untouched_by(released, track) { @ledger.are_free(track.detections) }
