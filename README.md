@@ -102,8 +102,8 @@ Of each step from a point to a track:
   and is longer than any rival for its points.
 
 Those steps aren't joined into one proof that a mover is reported. Their claims share the code's
-formulas for a fit, a distance, and the gap allowed among a track's first three points, and they say
-nothing of distances too small to square (about 1e-154).
+formulas for a fit, a distance, being a star, being finished, and the gap allowed among a track's first
+three points, which are only tested. They leave out distances too small to square (about 1e-154).
 
 ## What's only tested
 
