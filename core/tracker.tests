@@ -79,6 +79,15 @@ test "a loser that is left too short isn't released" {
   expect run([north(1, 5, zero: 3), east(0, 5, zero: 3)], 6) == [(-1, [0, 1, 2, 3, 4, 5])]
 }
 
+test "a loser is released after all, if the rival that beat it isn't" {
+  loser = Mover { ..east(0, 4, zero: 3), wobble: 0.5 }
+  rival = north(3, 7, zero: 3)
+  rivals_rival = Mover { ..east(4, 12, zero: 6), y: 90.0 }
+  expect run([loser, rival], 13) == [(10, [3, 4, 5, 6, 7])]
+  expect run([loser, rival, rivals_rival], 13)
+    == [(10, [0, 1, 2, 3, 4]), (-1, [4, 5, 6, 7, 8, 9, 10, 11, 12])]
+}
+
 test "objects that fly side by side each get a track" {
   all = [0, 1, 2, 3, 4, 5, 6, 7]
   expect run([east(0, 7), Mover { ..east(0, 7), y: 4.0 }], 8) == [(-1, all), (-1, all)]

@@ -173,6 +173,21 @@ test "a loser also drops a point that fitted only beside the one that it lost" {
   expect loser.detections.map(seen => seen.frame) == [0, 1, 2, 5, 6, 7]
 }
 
+test "a curving pass comes out in pieces, though each piece fits better than the last" {
+  // Any five points in a row fit a line, and no six do.
+  night = List.filled_by(40, frame => {
+    t = F64(frame)
+    point = Point { x: 30.0 * t, y: 0.6 * t.powi(2) - 0.0003 * t.powi(3) }
+    Exposure { time: 10.0 * t, sky: :clear, points: [point] }
+  })
+
+  tracks = link(night, Settings {})
+  expect_rules(night, Settings {}, tracks)
+
+  reported = tracks.flat_map(track => track.detections.map(seen => seen.frame))
+  for first in 0..=35 { expect reported.any(frame => first <= frame < first + 5) }
+}
+
 test "the rules hold for numbers at the ends of their ranges" {
   scales = [5e-324, 1e-160, 1.0, 1e160, 1e307]
   (space, pace, limit) = (each(scales), each(scales), each(scales))
