@@ -1,7 +1,7 @@
 // Follows the tentative tracks from frame to frame, and settles their rival claims.
 
 import ./frame { Frame, are_in_number_order }
-import ./ledger { Ledger, Track, is_in_any }
+import ./ledger { Ledger, Track, is_good_enough, is_in_any }
 import ./motion { Detection, is_drawn_from, is_steady }
 import ./rivals { has_winners, settle }
 import ./settings { Settings }
@@ -68,6 +68,13 @@ pub fn Tracker.link(edit self, take frame: Frame) -> List<Track> {
 
   // No good track is held back when it's finished.
   claim is_blank or has_winners(result, candidates, @ledger.settings, is_last: false)
+
+  // No good track is given up, unless a track is released with one of its points.
+  claim is_blank or every track in candidates {
+    if is_good_enough(track.detections, @ledger.settings) and is_untouched_by(result, track) {
+      any kept in @live { identical(kept, track) }
+    }
+  }
 
   // A track outlasts any cloudy frame, and a clear one if it has a miss to spare, unless that frame
   // fills it or a rival is released with one of its points.
