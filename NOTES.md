@@ -24,7 +24,8 @@ SPEC.md is a short brief, so these are decided here until the lab says otherwise
 5. A fixed star is never reported as a moving object.
 6. An object that moves steadily, in plain view and within the settings, is reported with the points
    that were pushed for it.
-7. A call that is refused changes nothing.
+7. A track that is good enough to release is given up only if one of its points is released in another.
+8. A call that is refused changes nothing.
 
 ## Other rules
 
@@ -47,6 +48,8 @@ SPEC.md is a short brief, so these are decided here until the lab says otherwise
 - A rival that is still growing is judged by the points that it has when the other finishes.
 - The loser gives up only the contested points, and is fitted again, without any point that then
   doesn't fit. So its gaps may be longer than `max_misses`. It's released if it's still long enough.
+- A finished track that a growing rival leaves too short waits, and is tried again in each clear frame.
+  So it's released late if that rival loses in its turn.
 
 ### Cloud
 - No length of cloud ends a track. Afterward, the object has to be within `search_radius` of the

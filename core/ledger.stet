@@ -97,6 +97,16 @@ pub spec fn Ledger.are_free(self, detections: [Detection]) -> Bool {
   every detection in detections { @is_free(detection) }
 }
 
+// Returns whether `release` would make a track from these detections.
+pub fn Ledger.could_release(self, claimed: [Detection]) -> Bool {
+  proved require is_in_frame_order(claimed)
+
+  claim if is_good_enough(claimed, @settings) and @are_free(claimed) { result }
+
+  claimed.size >= @settings.min_length
+    and make_track(claimed.filter(detection => @is_free(detection)), @settings) is not none
+}
+
 // Makes a track from those of the detections that are still free, and takes them. Returns none, and
 // takes nothing, if they don't make a good enough track.
 pub fn Ledger.release(edit self, claimed: [Detection]) -> Track? {

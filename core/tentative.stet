@@ -1,4 +1,4 @@
-// A track that is still growing. It may share detections with its rivals until one is released.
+// A track that isn't released yet. It may share detections with its rivals until one of them is.
 
 import ./frame { Frame }
 import ./ledger { Ledger }

@@ -5,12 +5,14 @@ import ./ledger { Ledger, Track, is_good_enough, is_in_any }
 import ./motion { Detection, is_drawn_from, is_steady }
 import ./rivals { has_winners, settle }
 import ./settings { Settings }
+import ./stars { Sky }
 import ./starts { Link, Window, has_link }
 import ./tentative { Tentative }
 
 pub type Tracker {
   pub readonly ledger: Ledger,
   window: Window = Window(),
+  // The tracks that are growing, and the finished ones that wait for a rival.
   pub readonly live: List<Tentative> = [],
   // Every frame that it has been given.
   pub readonly linked: ProofOnly<List<Frame>> = proof_only([]),
@@ -21,10 +23,7 @@ pub type Tracker {
   }
   claim every track in @live { are_from(track.detections, @linked) }
   claim every track in @ledger.history { are_from(track.detections, @linked) }
-  claim every track in @live {
-    is_steady(track.detections, @ledger.settings.fit_tolerance)
-      and not track.is_finished(@ledger.settings)
-  }
+  claim every track in @live { is_steady(track.detections, @ledger.settings.fit_tolerance) }
   claim every track in @live { has_only_clear_misses(track, @linked) }
   // No frame is closed that a live track has a point in, that a track could still start from, or
   // that is yet to come.
@@ -59,6 +58,7 @@ pub fn Tracker.link(edit self, take frame: Frame) -> List<Track> {
 
   spec is_blank = (old frame).sky is :cloudy and (old frame).detections.is_empty()
   spec candidates = grown(old @live, old @window, old frame, old @ledger)
+  spec in_play = contenders(candidates, (old frame).sky, old @ledger.settings)
 
   claim identical(@linked, old @linked + [frame])
   claim identical(@ledger.settings, old @ledger.settings)
@@ -67,7 +67,7 @@ pub fn Tracker.link(edit self, take frame: Frame) -> List<Track> {
   claim is_blank or @window.has_added(old frame, old @window, @ledger.settings.max_misses)
 
   // No good track is held back when it's finished.
-  claim is_blank or has_winners(result, candidates, @ledger.settings, is_last: false)
+  claim is_blank or has_winners(result, in_play, @ledger.settings, is_last: false)
 
   // No good track is given up, unless a track is released with one of its points.
   claim is_blank or every track in candidates {
@@ -82,6 +82,7 @@ pub fn Tracker.link(edit self, take frame: Frame) -> List<Track> {
     after = candidates[at]
     if (frame.sky is :cloudy or before.misses < @ledger.settings.max_misses)
         and not is_blank
+        and not before.is_finished(@ledger.settings)
         and after.detections.size < @ledger.settings.max_length
         and is_untouched_by(result, after) {
       after.follows(before, frame) and any track in @live { identical(track, after) }
@@ -102,7 +103,7 @@ pub fn Tracker.link(edit self, take frame: Frame) -> List<Track> {
   prove every track in @live { has_only_clear_misses(track, @linked) }
   @window.add(frame, settings.max_misses)
 
-  released = settle(edit @ledger, @live, is_last: false)
+  released = settle(edit @ledger, contenders(@live, frame.sky, settings), is_last: false)
 
   prove every track in candidates {
     if is_untouched_by(released, track) { @ledger.are_free(track.detections) }
@@ -150,8 +151,12 @@ fn grown(
   claim every at, track in result {
     if at < old tracks.size {
       before = (old tracks)[at]
-      track.follows(before, frame)
-        and if before.has_to_grow(frame, ledger.settings) { frame.has(track.last()) }
+      if before.is_finished(ledger.settings) {
+        identical(track, before)
+      } else {
+        track.follows(before, frame)
+          and if before.has_to_grow(frame, ledger.settings) { frame.has(track.last()) }
+      }
     } else {
       window.is_start(track, frame, ledger)
     }
@@ -161,12 +166,35 @@ fn grown(
     ledger.are_free(track.detections) and is_steady(track.detections, ledger.settings.fit_tolerance)
   }
 
-  for edit track in tracks { track.follow(frame, ledger.settings) }
+  for edit track in tracks {
+    if not track.is_finished(ledger.settings) { track.follow(frame, ledger.settings) }
+  }
+
   tracks.append(window.starts(frame, tracks, ledger))
   tracks
 }
 
-// Returns the tracks that go on, without the detections that have just been released.
+// Returns the tracks that can claim points in a frame. One that waits for a rival is left out of
+// cloudy frames, or a speck anywhere in the field would give it an extra turn.
+fn contenders(tracks: [Tentative], sky: Sky, settings: Settings) -> List<Tentative> {
+  claim every kept in result {
+    any track in tracks { identical(kept, track) }
+  }
+
+  claim every track in tracks {
+    track.detections.size < settings.min_length
+      or (sky is :cloudy and track.misses > settings.max_misses)
+      or any kept in result { identical(kept, track) }
+  }
+
+  tracks.filter(track => {
+    track.detections.size >= settings.min_length
+      and (sky is :clear or track.misses <= settings.max_misses)
+  })
+}
+
+// Returns the tracks that go on, without the detections that have just been released. A finished
+// one that lost to a growing rival is kept, since that rival may never be released.
 fn survivors(take tracks: List<Tentative>, ledger: Ledger, has_released: Bool) -> List<Tentative> {
   proved require every track in tracks {
     is_steady(track.detections, ledger.settings.fit_tolerance)
@@ -174,7 +202,9 @@ fn survivors(take tracks: List<Tentative>, ledger: Ledger, has_released: Bool) -
   }
 
   claim every track in old tracks {
-    if ledger.are_free(track.detections) and not track.is_finished(ledger.settings) {
+    is_wanted =
+      not track.is_finished(ledger.settings) or is_good_enough(track.detections, ledger.settings)
+    if is_wanted and ledger.are_free(track.detections) {
       any left in result { identical(left, track) }
     }
   }
@@ -182,13 +212,17 @@ fn survivors(take tracks: List<Tentative>, ledger: Ledger, has_released: Bool) -
   claim every left in result {
     ledger.are_free(left.detections)
       and is_steady(left.detections, ledger.settings.fit_tolerance)
-      and not left.is_finished(ledger.settings)
       and any track in old tracks {
-        left.misses == track.misses and is_drawn_from(left.detections, track.detections)
+        left.misses == track.misses
+          and is_drawn_from(left.detections, track.detections)
+          and (not track.is_finished(ledger.settings) or ledger.could_release(track.detections))
       }
   }
 
-  tracks.retain(track => not track.is_finished(ledger.settings))
+  tracks.retain(track => {
+    not track.is_finished(ledger.settings) or ledger.could_release(track.detections)
+  })
+
   if has_released { tracks.filter_map(track => track.without_released(ledger)) } else { tracks }
 }
 

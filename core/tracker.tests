@@ -85,7 +85,7 @@ test "a loser is released after all, if the rival that beat it isn't" {
   rivals_rival = Mover { ..east(4, 12, zero: 6), y: 90.0 }
   expect run([loser, rival], 13) == [(10, [3, 4, 5, 6, 7])]
   expect run([loser, rival, rivals_rival], 13)
-    == [(10, [0, 1, 2, 3, 4]), (-1, [4, 5, 6, 7, 8, 9, 10, 11, 12])]
+    == [(9, [0, 1, 2, 3, 4]), (-1, [4, 5, 6, 7, 8, 9, 10, 11, 12])]
 }
 
 test "objects that fly side by side each get a track" {

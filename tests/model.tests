@@ -81,6 +81,7 @@ fn learn_stars(night: [Exposure], limits: Settings) -> List<List<Point>> {
 fn Model.extend(edit self) {
   (view, limits) = (@views[@views.size - 1], @limits)
   for edit guess in @guesses {
+    if guess.is_over(limits) { continue }
     if view.sky is :cloudy and guess.cloudy_looks >= limits.max_cloudy_looks { continue }
 
     next = in_line(guess.points, view.points, limits)
@@ -134,6 +135,10 @@ fn Model.settle(edit self, is_last: Bool) -> List<List<Detection>> {
   for guess in @guesses.sorted_by(
     each => (-each.points.size, errors(each.points).sum(e => e * e))
   ) {
+    if guess.misses > limits.max_misses and not is_last and @views.last()?.sky == :cloudy {
+      continue
+    }
+
     points = @free(guess.points).filter(point => not reserved.has(point))
     if points.size < limits.min_length { continue }
     if not (is_last or guess.is_over(limits)) {
@@ -142,15 +147,16 @@ fn Model.settle(edit self, is_last: Bool) -> List<List<Detection>> {
     }
 
     kept = trimmed(points, limits)
-    if kept.size >= limits.min_length
-        and distance(kept[0].position, kept[kept.size - 1].position) > 2.0 * limits.star_radius {
+    if is_reportable(kept, limits) {
       @released.extend(kept.map(point => (point.frame, point.index)))
       tracks.push(kept)
     }
   }
 
   @guesses = @guesses
-    .filter(guess => not guess.is_over(limits))
+    .filter(guess => {
+      not guess.is_over(limits) or is_reportable(trimmed(@free(guess.points), limits), limits)
+    })
     .map(guess => Guess { ..guess, points: trimmed(@free(guess.points), limits) })
     .filter(guess => guess.points.size >= 3)
   tracks
@@ -158,6 +164,11 @@ fn Model.settle(edit self, is_last: Bool) -> List<List<Detection>> {
 
 fn Model.free(self, points: [Detection]) -> List<Detection> {
   points.filter(point => not @released.has((point.frame, point.index)))
+}
+
+fn is_reportable(points: [Detection], limits: Settings) -> Bool {
+  points.size >= limits.min_length
+    and distance(points[0].position, points[points.size - 1].position) > 2.0 * limits.star_radius
 }
 
 fn Guess.is_over(self, limits: Settings) -> Bool {

@@ -61,7 +61,7 @@ test "empty cloudy frames change no track, wherever they come" {
 }
 
 test "cloudy frames with far specks in them change no track of a clear night" {
-  for seed in 0..50 {
+  for seed in 0..300 {
     var rng = random.new(seed)
     (mixed, limits) = crowded_night(edit rng)
     night = mixed.map(exposure => Exposure { ..exposure, sky: :clear })
