@@ -22,6 +22,10 @@ pub fn settle(edit ledger: Ledger, tracks: [Tentative], is_last: Bool) -> List<T
       == ((old ledger).is_free(detection) and not is_in_any(result, detection))
   }
 
+  claim every track in tracks {
+    if is_last { not is_left_over(track, ledger) }
+  }
+
   settings = ledger.settings
   var contenders = tracks.filter(track => track.detections.size >= settings.min_length)
   contenders.sort_by(track => track.rank())
@@ -47,6 +51,11 @@ pub fn settle(edit ledger: Ledger, tracks: [Tentative], is_last: Bool) -> List<T
   for at, track in contenders {
     invariant every done in contenders[..at] {
       if is_clear_winner(done, tracks, settings, is_last) { has_whole(released, done) }
+    }
+
+    invariant if is_last { reserved.is_empty() }
+    invariant every done in contenders[..at] {
+      if is_last { not is_left_over(done, ledger) }
     }
 
     invariant every detection: Detection {
@@ -76,6 +85,9 @@ pub fn settle(edit ledger: Ledger, tracks: [Tentative], is_last: Bool) -> List<T
       }
     }
 
+    prove if is_last { identical(claimed, track.detections) }
+    spec before = ledger
+
     if is_last or track.is_finished(settings) {
       if ledger.release(claimed) is some(winner) { released.push(winner) }
     } else if claimed.count(detection => ledger.is_free(detection)) >= settings.min_length {
@@ -83,9 +95,17 @@ pub fn settle(edit ledger: Ledger, tracks: [Tentative], is_last: Bool) -> List<T
     }
 
     prove if must_win { has_whole(released, track) }
+    prove if is_last { not is_left_over(track, ledger) }
+    prove every done in contenders[..at] {
+      if ledger.are_free(done.detections) { before.are_free(done.detections) }
+    }
   }
 
   released
+}
+
+spec fn is_left_over(track: Tentative, ledger: Ledger) -> Bool {
+  is_good_enough(track.detections, ledger.settings) and ledger.are_free(track.detections)
 }
 
 spec fn are_claimed(detections: [Detection], tracks: [Tentative]) -> Bool {

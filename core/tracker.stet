@@ -121,6 +121,11 @@ pub fn Tracker.finish(edit self) -> List<Track> {
   claim identical(@ledger.history, old @ledger.history + result)
   claim has_winners(result, old @live, @ledger.settings, is_last: true)
 
+  // No good track is given up, unless a track is released with one of its points.
+  claim every track in old @live {
+    not (is_good_enough(track.detections, @ledger.settings) and is_untouched_by(result, track))
+  }
+
   released = settle(edit @ledger, @live, is_last: true)
   @live.clear()
   @window = Window()
