@@ -188,6 +188,22 @@ test "a curving pass comes out in pieces, though each piece fits better than the
   for first in 0..=35 { expect reported.any(frame => first <= frame < first + 5) }
 }
 
+test "one faint star before a cloud and another after it aren't a mover" {
+  limits = each(Settings { star_sightings: 5 }, Settings { min_length: 4 })
+  night = List.filled_by(90, frame => {
+    var points = List<Point>()
+    if frame < limits.min_length - 2 or frame >= 80 { points.push(Point { x: 100.0, y: 50.0 }) }
+    if frame is 65 | 67 or frame >= 80 { points.push(Point { x: 106.0, y: 50.0 }) }
+    Exposure {
+      time: 10.0 * F64(frame),
+      sky: if 4 <= frame < 65 { :cloudy } else { :clear },
+      points,
+    }
+  })
+
+  expect link(night, limits) == []
+}
+
 test "the rules hold for numbers at the ends of their ranges" {
   scales = [5e-324, 1e-160, 1.0, 1e160, 1e307]
   (space, pace, limit) = (each(scales), each(scales), each(scales))
