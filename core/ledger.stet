@@ -44,10 +44,25 @@ spec fn is_fitted_to_its_points(track: Track) -> Bool {
     and identical(track.rms_residual, track.motion.rms_residual(track.detections))
 }
 
+// Any two stars fit a slow, steady motion, if one is seen long enough after the other.
+spec fn could_be_two_stars(detections: [Detection], star_radius: F64) -> Bool {
+  any cut in 1..detections.size {
+    stay_put(detections[..cut], star_radius) and stay_put(detections[cut..], star_radius)
+  }
+}
+
+spec fn stay_put(detections: [Detection], radius: F64) -> Bool {
+  every a in detections {
+    every b in detections { a.position.distance_to(b.position) <= radius }
+  }
+}
+
 pub spec fn is_sound(track: Track, settings: Settings) -> Bool {
   track.detections.size >= settings.min_length
     and is_in_frame_order(track.detections)
     and is_fitted_to_its_points(track)
+    and not stay_put(track.detections, 2.0 * settings.star_radius)
+    and not could_be_two_stars(track.detections, settings.star_radius)
     and every detection in track.detections {
       is_within(settings.fit_tolerance, track.motion, detection)
     }
