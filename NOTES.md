@@ -41,7 +41,8 @@ SPEC.md is a short brief, so these are decided here until the lab says otherwise
 - In each frame a track tries only the point nearest to its prediction.
 - A track is released `star_wait` clear frames after the frame that finishes it, or by `finish`.
 - A long pass is cut into tracks of `max_length`. A last piece under `min_length` isn't reported.
-- A track whose ends are within 2 × `star_radius` of each other isn't reported.
+- A track whose ends are within 2 × `star_radius` of each other isn't reported. Nor is one that can be cut
+  into two parts that each move `star_radius` or less, since those could be two stars.
 - Two points pushed at the same place are two detections.
 
 ### Rivals

@@ -44,9 +44,11 @@ spec fn is_fitted_to_its_points(track: Track) -> Bool {
     and identical(track.rms_residual, track.motion.rms_residual(track.detections))
 }
 
-// Any two stars fit a slow, steady motion, if one is seen long enough after the other.
-spec fn could_be_two_stars(detections: [Detection], star_radius: F64) -> Bool {
-  any cut in 1..detections.size {
+// They stay at one place, or at one and then another. Any two stars fit a slow, steady motion, if
+// one is seen long enough after the other.
+spec fn could_be_stars(detections: [Detection], star_radius: F64) -> Bool {
+  opaque
+  stay_put(detections, 2.0 * star_radius) or any cut in 1..detections.size {
     stay_put(detections[..cut], star_radius) and stay_put(detections[cut..], star_radius)
   }
 }
@@ -61,8 +63,7 @@ pub spec fn is_sound(track: Track, settings: Settings) -> Bool {
   track.detections.size >= settings.min_length
     and is_in_frame_order(track.detections)
     and is_fitted_to_its_points(track)
-    and not stay_put(track.detections, 2.0 * settings.star_radius)
-    and not could_be_two_stars(track.detections, settings.star_radius)
+    and not could_be_stars(track.detections, settings.star_radius)
     and every detection in track.detections {
       is_within(settings.fit_tolerance, track.motion, detection)
     }
@@ -72,8 +73,19 @@ pub spec fn is_sound(track: Track, settings: Settings) -> Bool {
 pub spec fn is_good_enough(detections: [Detection], settings: Settings) -> Bool {
   is_steady(detections, settings.fit_tolerance)
     and detections.size >= settings.min_length
-    and detections[0].position.distance_to(detections[detections.size - 1].position)
-      > 2.0 * settings.star_radius
+    and has_moved(detections, settings.star_radius)
+}
+
+// Its ends are well apart, and wherever it's cut in two, one of the parts has moved too.
+spec fn has_moved(detections: [Detection], star_radius: F64) -> Bool {
+  opaque
+  detections.first() is some(first)
+    and detections.last() is some(last)
+    and first.position.distance_to(last.position) > 2.0 * star_radius
+    and every cut in 1..detections.size {
+      first.position.distance_to(detections[cut - 1].position) > star_radius
+        or detections[cut].position.distance_to(last.position) > star_radius
+    }
 }
 
 pub type Ledger {
@@ -176,10 +188,29 @@ fn make_track(claimed: [Detection], settings: Settings) -> Track? {
   var detections = copy claimed
   motion = try trim_to_fit(edit detections, settings.fit_tolerance)
   if detections.size < settings.min_length { return none }
-
-  // Two sightings of one star can be this far apart.
-  travel = detections[0].position.distance_to(detections[detections.size - 1].position)
-  if travel <= 2.0 * settings.star_radius { return none }
+  if not is_moving(detections, settings.star_radius) { return none }
 
   Track { motion, rms_residual: motion.rms_residual(detections), detections }
+}
+
+// Returns false for detections that could be one star, or one star and then another.
+fn is_moving(detections: [Detection], star_radius: F64) -> Bool {
+  proved require detections.size >= 1
+
+  claim if has_moved(detections, star_radius) { result }
+  claim if could_be_stars(detections, star_radius) { not result }
+
+  // Two sightings of one star can be this far apart.
+  (start, end) = (detections[0].position, detections[detections.size - 1].position)
+  if start.distance_to(end) <= 2.0 * star_radius { return false }
+
+  // Each part is allowed half of that, so that little is lost but a track with a jump in it.
+  for cut in 1..detections.size {
+    if start.distance_to(detections[cut - 1].position) <= star_radius
+        and detections[cut].position.distance_to(end) <= star_radius {
+      return false
+    }
+  }
+
+  true
 }

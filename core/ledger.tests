@@ -41,6 +41,14 @@ test "points that could all be one star aren't a track" {
   expect narrow.release(detections) is not none
 }
 
+test "points that could be two stars aren't a track, but it's enough for either part to move" {
+  frames: [[Int]] = [[0, 1, 2, 50, 51], [0, 1, 50, 51, 52]]
+  detections = along_line(frames[each(0, 1)])
+  var wide = Ledger(Settings { star_radius: 20.0 }), narrow = Ledger(Settings { star_radius: 19.9 })
+  expect wide.release(detections) is none
+  expect narrow.release(detections) is not none
+}
+
 test "closing frames forgets their detections without freeing them" {
   var ledger = Ledger(Settings {})
   detections = along_line([0, 1, 2, 3, 4])

@@ -168,7 +168,14 @@ fn Model.free(self, points: [Detection]) -> List<Detection> {
 
 fn is_reportable(points: [Detection], limits: Settings) -> Bool {
   points.size >= limits.min_length
-    and distance(points[0].position, points[points.size - 1].position) > 2.0 * limits.star_radius
+    and travel(points) > 2.0 * limits.star_radius
+    and List
+      .filled_by(points.size - 1, at => max(travel(points[..=at]), travel(points[at + 1..])))
+      .all(part => part > limits.star_radius)
+}
+
+fn travel(points: [Detection]) -> F64 {
+  distance(points[0].position, points[points.size - 1].position)
 }
 
 fn Guess.is_over(self, limits: Settings) -> Bool {
