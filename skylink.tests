@@ -44,6 +44,16 @@ test "stars that are new, at the start or later, never make a track" {
   expect linker.finish() == []
 }
 
+test "the stars of a field with just two clear frames don't make specks into a track" {
+  var linker = Linker(Settings {})
+  for _ in 0..2 { expect linker.frame(star_row()) == [] }
+  for step in 1..=3 {
+    expect linker.frame([Point { x: -20.0 * F64(step), y: 500.0 }], :cloudy) == []
+  }
+
+  expect linker.finish() == []
+}
+
 test "a track crosses frames that are marked cloudy, but not the same frames marked clear" {
   gap = each(Sky.all)
   var linker = Linker(Settings {}), tracks = List<Track>()

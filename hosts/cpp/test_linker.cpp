@@ -89,6 +89,22 @@ void running_out_of_memory_stops_only_that_linker() {
   EXPECT(cloudy_pass(other).size() == 1);
 }
 
+// There are too few clear frames for `star_sightings`, and every star can reach every other.
+void a_field_that_is_mostly_cloudy_takes_little_memory() {
+  Settings settings = default_settings();
+  settings.star_sightings = 5;
+  std::vector<Point> stars;
+  for (int i = 0; i < 20000; i++) stars.push_back({0.2 * i, std::fmod(M_SQRT2 * i * i, 4096)});
+
+  Linker linker(settings, 32 << 20);
+  for (int frame = 0; frame < 104; frame++) {
+    const bool is_cloudy = frame >= 2 && frame < 102;
+    linker.push(is_cloudy ? std::vector<Point>{{-1e4 * frame, 0}} : stars);
+    EXPECT(linker.end_frame(10.0 * frame, is_cloudy ? Sky::cloudy : Sky::clear).empty());
+  }
+  EXPECT(thrown_by<Stopped>([&] { EXPECT(linker.finish().empty()); }) == "");
+}
+
 void linkers_run_side_by_side_and_leak_nothing() {
   std::vector<std::thread> threads;
   for (int i = 0; i < 4; i++) {
@@ -106,5 +122,6 @@ int main() {
   a_track_outlives_its_linker();
   refusals_say_why_and_change_nothing();
   running_out_of_memory_stops_only_that_linker();
+  a_field_that_is_mostly_cloudy_takes_little_memory();
   linkers_run_side_by_side_and_leak_nothing();
 }
