@@ -32,6 +32,7 @@ SPEC.md is a short brief, so these are decided here until the lab says otherwise
 ### Stars
 - Every point within `star_radius` of a star is set aside, so a mover that crosses a star misses that frame.
 - Stars are learned from cloudy frames too, but forgotten only in clear ones.
+- At `finish`, a place that was in every clear frame is a star too, if there were two or more.
 - `finish` forgets the stars and the last time. Frame numbers carry on.
 
 ### Tracks

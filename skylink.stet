@@ -217,6 +217,7 @@ export fn Linker.finish(edit self) -> List<Track> fails Refusal {
   settings = @settings()
   if @run.frames_with_points < settings.min_length { @run.held.clear() }
 
+  @run.catalog.finish(@run.clear_count)
   from_held = @link_held(wait: 0)
   @run = Run { catalog: Catalog(settings) }
   from_held + @tracker.finish()

@@ -64,6 +64,16 @@ test "a star is learned from clear frames with long clouds between them" {
   expect stars.has_star_at(here)
 }
 
+test "at the end, a place that was in every clear frame is a star, if there were two" {
+  (seen, missed, is_star) = each((1, 0, false), (2, 0, true), (2, 1, false))
+  var stars = catalog()
+  stars.repeat(seen, [here], :clear)
+  stars.repeat(missed, [], :clear)
+  stars.repeat(2, [elsewhere], :cloudy)
+  stars.finish(seen + missed)
+  expect stars.stars() == if is_star { [here] } else { [] }
+}
+
 test "specks in a long cloud don't pile up" {
   var stars = catalog()
   for frame in 0..100 {

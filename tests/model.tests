@@ -30,7 +30,7 @@ pub fn plain_tracks(night: [Exposure], limits: Settings) -> List<(Int, List<Dete
       due += 1
     }
 
-    stars = stars_after[frame] + stars_after[min(due, night.size - 1)]
+    stars = stars_after[frame] + stars_after[due]
     moving = List
       .filled_by(points.size, index => Detection { frame, index, time, position: points[index] })
       .filter(seen => stars.all(star => distance(star, seen.position) > limits.star_radius))
@@ -45,7 +45,7 @@ pub fn plain_tracks(night: [Exposure], limits: Settings) -> List<(Int, List<Dete
   tracks + model.settle(is_last: true).map(track => (night.size, track))
 }
 
-// Returns the stars that are known after each frame.
+// Returns the stars that are known after each frame, and then at `finish`.
 fn learn_stars(night: [Exposure], limits: Settings) -> List<List<Point>> {
   var places = List<Place>(), stars_after = List<List<Point>>()
   for frame, exposure in night {
@@ -75,7 +75,13 @@ fn learn_stars(night: [Exposure], limits: Settings) -> List<List<Point>> {
     stars_after.push(stars.map(star => star.position))
   }
 
-  stars_after
+  clear_count = night.count(exposure => exposure.sky is :clear)
+  last_stars = places.filter(place => {
+    in_clear = place.sightings.count(seen => night[seen].sky is :clear)
+    place.sightings.size >= limits.star_sightings or in_clear >= max(clear_count, 2)
+  })
+
+  stars_after + [last_stars.map(star => star.position)]
 }
 
 fn Model.extend(edit self) {
