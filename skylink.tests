@@ -54,6 +54,18 @@ test "the stars of a field with just two clear frames don't make specks into a t
   expect linker.finish() == []
 }
 
+test "stars that were glimpsed early in a long cloud are learned in time" {
+  // A wait that is too short for this has to be refused.
+  var linker = Linker(Settings { star_wait: each(0..=10) }) catch BadSetting.star_wait { return }
+  for star in star_row() { expect linker.frame([star], :cloudy) == [] }
+  for frame in 0..110 {
+    expect linker.frame([Point { x: 1e4 * F64(frame), y: 0.0 }], :cloudy) == []
+  }
+
+  for _ in 0..5 { expect linker.frame(star_row()) == [] }
+  expect linker.finish() == []
+}
+
 test "a track crosses frames that are marked cloudy, but not the same frames marked clear" {
   gap = each(Sky.all)
   var linker = Linker(Settings {}), tracks = List<Track>()
