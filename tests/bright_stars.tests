@@ -28,7 +28,14 @@ test "a bright star is in no track, if there are two clear frames" (seed: u32) {
 fn any_settings(edit rng: random.Rng) -> Settings {
   min_length = rng.between(3, 7)
   star_sightings = rng.between(2, min_length)
-  Settings { star_sightings, min_length }
+  var limits = Settings { star_sightings, min_length, star_wait: rng.below(10) }
+
+  // Often the least that is accepted.
+  while limits.first_bad() is not none { limits.star_wait += 1 }
+  Settings {
+    ..limits,
+    star_memory: limits.star_wait + rng.below(if rng.chance(0.7) { 2 } else { 100 }),
+  }
 }
 
 fn any_weather(edit rng: random.Rng) -> List<Sky> {
