@@ -35,7 +35,7 @@ test "a mover among stars is released after its misses and the stars' wait" {
 }
 
 test "stars that are new, at the start or later, never make a track" {
-  var linker = Linker(each(Settings {}, Settings { star_wait: 2, star_memory: 2, min_length: 3 }))
+  var linker = Linker(each(Settings {}, Settings { star_wait: 3, star_memory: 3, min_length: 3 }))
   sky = each(Sky.all)
   for frame in 0..40 {
     expect linker.frame(star_row(y: 500.0 * F64(frame / 10)), sky) == []

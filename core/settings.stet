@@ -6,7 +6,7 @@ pub data Settings {
   // A place is a star once it has been seen in this many frames. From 2 to `min_length`.
   star_sightings: Int = 3,
   // A frame is linked after this many more clear frames, so that a star which is new in it has been
-  // learned by then. At least `star_sightings` - 1.
+  // learned by then. At least `star_sightings`.
   star_wait: Int = 10,
   // A star is forgotten when it's missing from more clear frames in a row than this. At least
   // `star_wait`.
@@ -59,8 +59,8 @@ pub fn Settings.first_bad(self) -> BadSetting? {
   if not 2 <= @star_sightings <= @min_length { return :star_sightings }
 
   // Otherwise a star could be learned too late for its first frame, or forgotten before it's
-  // linked.
-  if @star_wait < @star_sightings - 1 { return :star_wait }
+  // linked. That frame's own sighting may not count, since a long cloud can forget it.
+  if @star_wait < @star_sightings { return :star_wait }
   if @star_memory < @star_wait { return :star_memory }
   none
 }

@@ -3,8 +3,8 @@ expect default_settings().first_bad() is none
 test "the smallest counts are accepted" {
   smallest = Settings {
     star_sightings: 2,
-    star_wait: 1,
-    star_memory: 1,
+    star_wait: 2,
+    star_memory: 2,
     max_misses: 0,
     max_cloudy_looks: 1,
     min_length: 3,
@@ -28,6 +28,6 @@ test "a count that is just out of range is named" {
   expect Settings { min_length: 2 }.first_bad() == :min_length
   expect Settings { max_length: 4 }.first_bad() == :max_length
   expect Settings { star_sightings: each(1, 6) }.first_bad() == :star_sightings
-  expect Settings { star_wait: 1 }.first_bad() == :star_wait
+  expect Settings { star_wait: 2 }.first_bad() == :star_wait
   expect Settings { star_memory: 9 }.first_bad() == :star_memory
 }

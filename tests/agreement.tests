@@ -62,7 +62,7 @@ fn link_untidily(
 fn any_settings(edit rng: random.Rng) -> Settings {
   min_length = rng.between(3, 6)
   star_sightings = rng.between(2, min_length)
-  star_wait = star_sightings - 1 + rng.below(4)
+  star_wait = star_sightings + rng.below(4)
   Settings {
     star_radius: 0.2 + rng.float(),
     star_sightings,

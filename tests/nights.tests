@@ -20,7 +20,7 @@ fn crowded_night(edit rng: random.Rng) -> (List<Exposure>, Settings) {
   min_length = 3 + rng.below(3)
   limits = Settings {
     star_radius: 0.3,
-    star_wait: 2 + rng.below(3),
+    star_wait: 3 + rng.below(3),
     max_misses: rng.below(3),
     min_length,
     max_length: min_length + rng.below(4),

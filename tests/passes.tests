@@ -61,7 +61,7 @@ fn Night.new(seed: Int) -> Night {
 fn any_settings(edit rng: random.Rng) -> Settings {
   min_length = rng.between(3, 8)
   star_sightings = rng.between(2, min_length)
-  star_wait = star_sightings - 1 + rng.below(12)
+  star_wait = star_sightings + rng.below(12)
   fit_tolerance = 0.1 + rng.float()
   Settings {
     star_radius: 0.1 + rng.float(),
