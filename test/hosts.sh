@@ -26,6 +26,7 @@ expect_refusal 'point 1\n' "line 1: $usage"
 expect_refusal 'point 1 2 3\n' "line 1: $usage"
 expect_refusal 'point  512.251300.75\n' "line 1: $usage"
 expect_refusal '\nend 5 foggy\n' "line 2: $usage"
+expect_refusal 'end 5clear\n' "line 1: $usage"
 expect_refusal 'end 5 clear\nend 5 clear\n' "line 2: the frame's time isn't later than the one before"
 expect_refusal 'point 1 2\n' "line 1: points were pushed, but their frame wasn't ended"
 

@@ -30,16 +30,24 @@ bool is_at_end(std::istream &words) {
   return !(words >> extra);
 }
 
+// Reads a whole word, since `>>` alone would take 1.5.5 for two numbers.
+bool read_number(std::istream &words, double &number) {
+  std::string word;
+  words >> word;
+  std::istringstream digits(word);
+  return digits >> number && digits.eof();
+}
+
 void handle(skylink::Linker &linker, const std::string &line) {
   std::istringstream words(line);
   std::string command, sky;
   double x, y, time;
   if (!(words >> command) || command[0] == '#') return;
 
-  if (command == "point" && words >> x >> y && is_at_end(words)) {
+  if (command == "point" && read_number(words, x) && read_number(words, y) && is_at_end(words)) {
     linker.push(x, y);
-  } else if (command == "end" && words >> time >> sky && (sky == "clear" || sky == "cloudy") &&
-             is_at_end(words)) {
+  } else if (command == "end" && read_number(words, time) && words >> sky &&
+             (sky == "clear" || sky == "cloudy") && is_at_end(words)) {
     print(linker.end_frame(time, sky == "clear" ? skylink::Sky::clear : skylink::Sky::cloudy));
   } else {
     throw std::invalid_argument("expected `point X Y` or `end TIME clear|cloudy`");
