@@ -5,13 +5,33 @@ SPEC.md is a short brief, so these are decided here until the lab says otherwise
 
 - **Are the frames registered to the stars?** We assume so: points come in one flat coordinate
   system in which stars stay put. A mount that lets the stars trail needs its points converted first.
+  A drift of 0.1 pixel per frame does no harm, but 0.5 makes tracks of a few stars in a hundred.
 - **Is "fit tolerance" a limit on each point, or on their RMS?** On each point, which is stricter.
-- **Do points in a cloudy frame count?** Yes, within the two limits under Cloud, below.
+- **Do points in a cloudy frame count?** Yes, within the two limits under Cloud, below. Those limits
+  treat speckled cloud much like misses, which SPEC.md may not allow:
+  - A mover seen in two clear frames, once in the middle of seven cloudy ones, and in two more clear
+    ones isn't reported. Letting a start skip nine cloudy frames would cost about 3 false tracks in an
+    hour of cloud at 300 specks a frame, and nine times the time.
+  - Nor is one seen four times, hidden for ten cloudy frames, and then seen four times through cloud.
+    A `max_cloudy_looks` of 100 would cost about 8 false tracks in that hour.
+- **Should a track look farther after a long cloud?** It doesn't. With 0.3 pixel of noise, a mover with
+  three points before 60 cloudy frames and two after is lost four times in five. A `search_radius` of 30
+  finds 94% of those, but lets a track take a speck from that far off.
 - **Who gets a detection that two tracks claim?** The longer track, and then the one that fits better.
 - **Can two movers that pass close together swap a point?** Yes, if the other's point fits, which is
-  likelier across a long cloud. Rule 6 is for a mover whose points no rival can use.
-- **How slow is the slowest asteroid?** The defaults need about a pixel per frame. README.md says
-  how to go slower.
+  likelier across a long cloud. Side by side and 3 pixels apart, a quarter of pairs mix across 60 cloudy
+  frames. Rule 6 is for a mover whose points no rival can use.
+- **Should a track give back a speck that it took?** It doesn't, so a speck 2 to 4 pixels from a mover's
+  path can bend the track until the mover's own points don't fit. Up to 0.2% of five-point movers are
+  lost that way at 300 specks a frame, and 1.3% at 2,000. The cure is to follow both choices.
+- **Do several movers share one path, as a train of satellites does?** We assume not. A place where three
+  are seen within `star_memory` frames of each other becomes a star, so the third can be lost, and the
+  second if they're slow. A lower `star_memory` helps, but forgets faint stars sooner.
+- **How faint is the faintest star?** Rule 5 is for one that is learned before its frame is linked. Until
+  then it's a speck, and three such can line up by chance. A field with just one clear frame may have no
+  star learned at all.
+- **How slow is the slowest asteroid?** The defaults need about a pixel per frame, or 1.5 with
+  0.3 pixel of noise. README.md says how to go slower.
 
 ## Rules that must always hold
 1. No detection appears in two released tracks. Each is one point that was pushed, with that point's
@@ -24,7 +44,7 @@ SPEC.md is a short brief, so these are decided here until the lab says otherwise
 5. A fixed star is never reported as a moving object.
 6. An object that moves steadily, in plain view and within the settings, is reported with the points
    that were pushed for it.
-7. A track that is good enough to release is given up only if one of its points is released in another.
+7. A finished track that is good enough to release is given up only if one of its points is released.
 8. A call that is refused changes nothing.
 
 ## Other rules

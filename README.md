@@ -66,8 +66,11 @@ int main() {
 | `min_length`, `max_length` | 5, 20 | Points in a track |
 
 out/skylink.h gives their ranges. An object that moves less than about
-2 × `star_radius` / `star_sightings` per frame is taken for a star, which by default is a pixel. For
-slower asteroids, raise `star_sightings`, with `star_wait`, `min_length` and `max_length`.
+2 × `star_radius` / `star_sightings` per frame is taken for a star, which by default is a pixel. With
+noise, one loses points up to about 1.5 times that. For slower asteroids, raise `star_sightings`, with
+`min_length` and `max_length`. Keep `star_wait` about three times `star_sightings`, and stay on each field
+for that many clear frames, or faint stars aren't learned in time. They then make chance tracks, and
+across a cloud can take half a minute and a gigabyte.
 [NOTES.md](NOTES.md) has the open questions and the finer rules.
 
 ## What's proved
@@ -77,10 +80,14 @@ For every sequence of calls on a linker:
   point's frame, index and position, and its frame's time.
 - A released track has at most one point per frame.
 - A released track has the minimum length, and each point is within the tolerance of the track's
-  motion. Each track is checked for both before it's released.
+  motion. Its points aren't all within 2 × `star_radius` of each other, nor in two runs that each stay
+  within `star_radius`, as two stars' would. Each track is checked for these before it's released.
+- A finished track that is good enough to release is given up only if a track is released with one of
+  its points.
 - Its motion and `rms_residual` are worked out from just the points that are released with it, whatever
   a rival took. That those two formulas are right is only tested.
-- A track never has more misses than you have marked frames clear since its last point.
+- A track never has more misses than you have marked frames clear since its last point. Cloud can
+  still cost a mover in other ways, which NOTES.md lists.
 - Frames are linked in order, each with your time and mark, and none is held past `star_wait` clear
   frames. None is dropped, except by `finish` if fewer than `min_length` frames had points.
 - No frame is closed while a track has a point in it, or could still start from it.
@@ -93,13 +100,14 @@ Of each step from a point to a track:
 - A point is set aside just if it's within `star_radius` of a known star.
 - Two unreleased points start a track if the nearest one in line with them in an earlier frame fits,
   within the limits on speed, search radius and gaps. They needn't if a track already joins them.
-- A track grows if the nearest point to its prediction is within `search_radius` and fits, unless it's
-  waiting out a long cloud.
-- A track outlasts a cloudy frame, with or without specks, and a clear one if it has a miss to spare.
+- An unfinished track grows if the nearest point to its prediction is within `search_radius` and fits,
+  unless it's waiting out a long cloud.
+- It outlasts a cloudy frame, with or without specks, and a clear one if it has a miss to spare.
   The exceptions are that the frame fills it to `max_length`, or that a rival is released with one of
   its points.
-- A finished track is released whole if it has the minimum length, has moved more than 2 × `star_radius`,
-  and is longer than any rival for its points.
+- A finished track is released whole if it has the minimum length, has moved too much to be one star
+  or two, and is longer than any rival for its points. If it has had to wait for a rival, that happens
+  in a clear frame or at `finish`.
 
 Those steps aren't joined into one proof that a mover is reported. Their claims share the code's
 formulas for a fit, a distance, being a star, being finished, and the gap allowed among a track's first
@@ -110,6 +118,7 @@ three points, which are only tested. They leave out distances too small to squar
 - That a steady mover comes out with its own points, and that stars are learned and don't.
   [passes.tests](tests/passes.tests) knows the right tracks for 150 nights of 250 frames or more, each with
   its own settings. Their movers pass close to each other, cross stars and go behind speckled cloud.
+  [bright_stars.tests](tests/bright_stars.tests) draws the weather and the stars' settings.
 - That the fit is least squares, and `rms_residual` the root mean square. The whole-night tests check
   both by the normal equations, in Stet and in C++.
 - Which of two equally long rivals wins, what a loser keeps, how a track starts across cloud, when it
@@ -117,10 +126,11 @@ three points, which are only tested. They leave out distances too small to squar
   [agreement.tests](tests/agreement.tests) compares each call's tracks with a
   [plain model](tests/model.tests)'s, in crowded fields. The model has the same rules, so it can't show
   that they're the best ones.
-- That every call ends, its time and memory, and all of the C++.
+- Which settings are refused, that every call ends, its time and memory, and all of the C++.
 
 `out/test_night 3600 20` simulates ten hours of a field 4,096 pixels square, with 20,000 stars, 300
 specks in each frame and passing clouds. It found all 3,256 movers that were in 8 or more clear frames,
 with no false track, in about 13 ms a frame and 6 MB. Chance tracks grow quickly with the specks: at
-2,000 a frame there was about one in 13 frames, so raise `min_length` for such data. Frames are held
-through cloud, so after a nine-hour cloud one call took 4 seconds, and the linker held 75 MB.
+2,000 a frame there was about one in 13 frames, and under cloud 1,000 a frame gave one in 7. So raise
+`min_length` for such data. Frames are held through cloud, so after a nine-hour cloud one call took
+4 seconds, and the linker held 76 MB.
