@@ -73,20 +73,12 @@ pub fn settle(edit ledger: Ledger, tracks: [Tentative], is_last: Bool) -> List<T
     prove if must_win {
       identical(claimed, track.detections) and ledger.are_free(claimed)
     } by {
-      prove every done in 0..at {
-        every detection in track.detections {
-          not has_id_of(contenders[done].detections, detection)
-        }
-      }
-
-      prove (old ledger).are_free(track.detections)
       prove every detection in track.detections {
         ledger.is_free(detection) and not reserved.has(detection.id())
       }
     }
 
     prove if is_last { identical(claimed, track.detections) }
-    spec before = ledger
 
     if is_last or track.is_finished(settings) {
       if ledger.release(claimed) is some(winner) { released.push(winner) }
@@ -94,11 +86,7 @@ pub fn settle(edit ledger: Ledger, tracks: [Tentative], is_last: Bool) -> List<T
       for detection in claimed { reserved.add(detection.id()) }
     }
 
-    prove if must_win { has_whole(released, track) }
     prove if is_last { not is_left_over(track, ledger) }
-    prove every done in contenders[..at] {
-      if ledger.are_free(done.detections) { before.are_free(done.detections) }
-    }
   }
 
   released

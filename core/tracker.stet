@@ -207,9 +207,13 @@ fn survivors(take tracks: List<Tentative>, ledger: Ledger, has_released: Bool) -
   }
 
   claim every track in old tracks {
-    is_wanted =
-      not track.is_finished(ledger.settings) or is_good_enough(track.detections, ledger.settings)
-    if is_wanted and ledger.are_free(track.detections) {
+    if ledger.are_free(track.detections) and not track.is_finished(ledger.settings) {
+      any left in result { identical(left, track) }
+    }
+  }
+
+  claim every track in old tracks {
+    if ledger.are_free(track.detections) and is_good_enough(track.detections, ledger.settings) {
       any left in result { identical(left, track) }
     }
   }
