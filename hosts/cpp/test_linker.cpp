@@ -60,6 +60,16 @@ void a_track_outlives_its_linker() {
   EXPECT(last.position.x == 330 && last.position.y == 45);
 }
 
+void a_literal_zero_is_a_coordinate() {
+  Linker linker;
+  for (int frame = 0; frame < 3; frame++) {
+    linker.push(0, 40);
+    EXPECT(linker.end_frame(10.0 * frame).empty());
+  }
+  const auto stars = linker.stars();
+  EXPECT(stars.size() == 1 && stars[0].x == 0 && stars[0].y == 40);
+}
+
 void refusals_say_why_and_change_nothing() {
   Settings settings = default_settings();
   settings.min_length = 2;
@@ -120,6 +130,7 @@ void linkers_run_side_by_side_and_leak_nothing() {
 
 int main() {
   a_track_outlives_its_linker();
+  a_literal_zero_is_a_coordinate();
   refusals_say_why_and_change_nothing();
   running_out_of_memory_stops_only_that_linker();
   a_field_that_is_mostly_cloudy_takes_little_memory();
