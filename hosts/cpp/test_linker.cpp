@@ -60,14 +60,49 @@ void a_track_outlives_its_linker() {
   EXPECT(last.position.x == 330 && last.position.y == 45);
 }
 
-void a_literal_zero_is_a_coordinate() {
+// Makes the same call in three frames, so that whatever it pushes becomes a star.
+template <class Push>
+std::vector<Point> stars_after(Push push) {
   Linker linker;
   for (int frame = 0; frame < 3; frame++) {
-    linker.push(0, 40);
+    push(linker);
     EXPECT(linker.end_frame(10.0 * frame).empty());
   }
-  const auto stars = linker.stars();
-  EXPECT(stars.size() == 1 && stars[0].x == 0 && stars[0].y == 40);
+  return linker.stars();
+}
+
+// It's a macro because a 0 that is passed on is no longer a null pointer.
+#define PUSHED(...) stars_after([&](Linker &linker) { linker.push(__VA_ARGS__); })
+
+bool is_just(const std::vector<Point> &points, double x, double y) {
+  return points.size() == 1 && points[0].x == x && points[0].y == y;
+}
+
+void a_literal_zero_is_a_coordinate() { EXPECT(is_just(PUSHED(0, 40), 0, 40)); }
+
+template <class... Number>
+void any_two_numbers_are_a_point() {
+  const auto expect_points = [](auto forty) {
+    EXPECT(is_just(PUSHED(0, forty), 0, 40));
+    EXPECT(is_just(PUSHED(0u, forty), 0, 40));
+    EXPECT(is_just(PUSHED(0LL, forty), 0, 40));
+    EXPECT(is_just(PUSHED(0.5, forty), 0.5, 40));
+    EXPECT(is_just(PUSHED(forty, 0), 40, 0));
+    EXPECT(is_just(PUSHED(forty, -0.5), 40, -0.5));
+  };
+  (expect_points(Number(40)), ...);
+  EXPECT(is_just(PUSHED(0, 0), 0, 0));
+  EXPECT(is_just(PUSHED(0L, -40L), 0, -40));
+}
+
+void a_pointer_or_a_vector_is_a_batch() {
+  Point points[] = {{0, 40}, {7, 7}};
+  const std::vector<Point> batch{{0, 40}};
+  EXPECT(is_just(PUSHED(points, 1), 0, 40));
+  EXPECT(is_just(PUSHED(batch.data(), batch.size()), 0, 40));
+  EXPECT(is_just(PUSHED(batch), 0, 40));
+  EXPECT(PUSHED(nullptr, 0).empty());
+  EXPECT(PUSHED(NULL, size_t{0}).empty());
 }
 
 void refusals_say_why_and_change_nothing() {
@@ -131,6 +166,8 @@ void linkers_run_side_by_side_and_leak_nothing() {
 int main() {
   a_track_outlives_its_linker();
   a_literal_zero_is_a_coordinate();
+  any_two_numbers_are_a_point<short, int, unsigned, long, size_t, float, double>();
+  a_pointer_or_a_vector_is_a_batch();
   refusals_say_why_and_change_nothing();
   running_out_of_memory_stops_only_that_linker();
   a_field_that_is_mostly_cloudy_takes_little_memory();
