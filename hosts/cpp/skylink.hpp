@@ -4,6 +4,7 @@
 
 #include <stdexcept>
 #include <string>
+#include <type_traits>
 #include <vector>
 
 // Otherwise the C types are hidden, and g++ warns about every class that holds one.
@@ -72,6 +73,16 @@ class Linker {
   void push(double x, double y) {
     const Point point{x, y};
     push(&point, 1);
+  }
+
+  // Takes a literal 0 for a coordinate, and not for a null pointer. `push(NULL, size)` is still a
+  // batch. C++ can't tell that from 0L with a size_t.
+  template <class X, class Y,
+            std::enable_if_t<std::is_integral_v<X> && std::is_arithmetic_v<Y> &&
+                                 !(std::is_same_v<X, decltype(NULL)> && std::is_same_v<Y, size_t>),
+                             bool> = true>
+  void push(X x, Y y) {
+    push(double(x), double(y));
   }
 
   [[nodiscard]] std::vector<Track> end_frame(double time, Sky sky = Sky::clear) {
