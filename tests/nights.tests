@@ -80,6 +80,33 @@ test "cloudy frames with far specks in them change no track of a clear night" {
   }
 }
 
+test "after four clear points, far specks in cloud don't change a track" (seed: u32) {
+  var rng = random.new(seed)
+  limits = Settings { max_misses: rng.below(4), max_cloudy_looks: rng.between(1, 12) }
+
+  var plain = List<Exposure>(), speckled = List<Exposure>(), sightings = List<Sky>()
+  while sightings.size < limits.max_length {
+    time = 10.0 * F64(plain.size)
+    is_well_seen = sightings.count(sky => sky is :clear) >= 4
+    is_hidden = is_well_seen and rng.chance(0.9)
+    sky: Sky = if is_hidden or rng.chance(0.5) { :cloudy } else { :clear }
+
+    var points = List<Point>()
+    if not is_hidden {
+      points.push(Point { x: 5.0 * time, y: 0.0 })
+      sightings.push(sky)
+    }
+
+    plain.push(Exposure { time, sky, points })
+    if is_well_seen and sky is :cloudy { points.push(Point { x: 500.0 * time, y: 9000.0 }) }
+    speckled.push(Exposure { time, sky, points })
+  }
+
+  tracks = link(speckled, limits)
+  expect tracks.map(track => track.detections.size) == [sightings.size]
+  expect tracks == link(plain, limits)
+}
+
 fn without_frames(tracks: [Track]) -> List<List<(F64, Int)>> {
   tracks.map(track => track.detections.map(seen => (seen.time, seen.index)))
 }

@@ -103,7 +103,9 @@ fn Night.add_mover(edit self, meeting: Int, place: Point, heading: F64) {
     point = moved(place, heading, speed * (@frames[frame].time - @frames[meeting].time))
     if @frames[frame].sky is :cloudy {
       // It shows through cloud only where NOTES.md promises that the point is taken.
-      if track.size < 3 or cloudy_looks >= @limits.max_cloudy_looks or @rng.chance(0.7) {
+      is_looking = cloudy_looks < @limits.max_cloudy_looks
+        or track.count(((seen, _)) => @frames[seen].sky is :clear) >= 4
+      if track.size < 3 or not is_looking or @rng.chance(0.7) {
         cloudy_looks += 1
         continue
       }
