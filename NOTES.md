@@ -12,8 +12,6 @@ SPEC.md is a short brief, so these are decided here until the lab says otherwise
   - A mover seen in two clear frames, once in the middle of seven cloudy ones, and in two more clear
     ones isn't reported. Letting a start skip nine cloudy frames would cost about 3 false tracks in an
     hour of cloud at 300 specks a frame, and nine times the time.
-  - Nor is one seen four times, hidden for ten cloudy frames, and then seen four times through cloud.
-    A `max_cloudy_looks` of 100 would cost about 8 false tracks in that hour.
 - **Should a track look farther after a long cloud?** It doesn't. With 0.3 pixel of noise, a mover with
   three points before 60 cloudy frames and two after is lost four times in five. A `search_radius` of 30
   finds 94% of those, but lets a track take a speck from that far off.
@@ -46,6 +44,8 @@ SPEC.md is a short brief, so these are decided here until the lab says otherwise
    that were pushed for it.
 7. A finished track that is good enough to release is given up only if one of its points is released.
 8. A call that is refused changes nothing.
+9. Once a track has four points from clear frames, far specks in cloudy frames don't change which
+   points it takes.
 
 ## Other rules
 
@@ -78,7 +78,9 @@ SPEC.md is a short brief, so these are decided here until the lab says otherwise
   prediction, or it starts a new track.
 - A cloudy frame with nothing but stars in it is invisible to tracks. The two limits below count only
   the others, and keep a long cloud's specks from being linked by chance.
-- After `max_cloudy_looks` cloudy frames without a point, a track takes none until a clear frame gives
-  it one.
+- A track with four or more points from clear frames looks in every cloudy frame. Points that a rival
+  has taken don't count, and nor do those in earlier tracks of the same pass.
+- After `max_cloudy_looks` cloudy frames without a point, any other track takes none until a clear frame
+  gives it one.
 - Among a track's first three points, one from a cloudy frame has at most `max_misses` frames between
   it and its neighbor.

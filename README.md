@@ -62,7 +62,7 @@ int main() {
 | `search_radius` | 8 | How far from its prediction a track looks |
 | `fit_tolerance` | 1.5 | How far each point may be from the fitted motion |
 | `max_misses` | 2 | Clear frames in a row that a track can miss |
-| `max_cloudy_looks` | 10 | Cloudy frames that a track searches in vain before it waits for a clear one |
+| `max_cloudy_looks` | 10 | Cloudy frames that a track searches in vain before it waits for a clear one, unless it has four points from clear frames |
 | `min_length`, `max_length` | 5, 20 | Points in a track |
 
 out/skylink.h gives their ranges. An object that moves less than about

@@ -19,8 +19,9 @@ pub data Settings {
   fit_tolerance: F64 = 1.5,
   // How many clear frames in a row a track can miss and still go on. At least 0.
   max_misses: Int = 2,
-  // A track that has looked in vain among this many cloudy frames' points waits for a clear frame.
-  // It isn't finished. With no limit, it would meet a speck sooner or later. At least 1.
+  // A track that has looked in vain among this many cloudy frames' points waits for a clear frame,
+  // unless it has four points from clear frames. It isn't finished. With no limit, a chance track
+  // would meet a speck sooner or later. At least 1.
   max_cloudy_looks: Int = 10,
   // The fewest points that a released track has. At least 3, since any two points fit a line.
   min_length: Int = 5,

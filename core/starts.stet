@@ -118,7 +118,9 @@ fn Window.starts_through(self, middle: Recent, frame: Frame, ledger: Ledger) -> 
         }
       }
 
-      if @start_from(middle, seconds[at], third, ledger) is some(track) { found.push(track) }
+      if @start_from(middle, seconds[at], third, frame.sky, ledger) is some(track) {
+        found.push(track)
+      }
     }
   }
 
@@ -131,6 +133,7 @@ fn Window.start_from(
   middle: Recent,
   second: Detection,
   third: Detection,
+  third_sky: Sky,
   ledger: Ledger,
 ) -> Tentative? {
   proved require any recent in @recent { identical(recent, middle) }
@@ -153,7 +156,9 @@ fn Window.start_from(
     if not is_in_reach(slot, middle.slot, settings.max_misses) { continue }
 
     first = nearest_free(frame, motion, ledger) else continue
-    if Tentative.start(first, second, third, settings) is some(track) and ledger.is_free(second) {
+    skies = [frame.sky, middle.frame.sky, third_sky]
+    if Tentative.start(first, second, third, skies, settings) is some(track)
+        and ledger.is_free(second) {
       return track
     }
   }

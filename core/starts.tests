@@ -47,7 +47,8 @@ test "nothing starts above the speed limit" {
 
 test "a live track isn't started again" {
   line = along_line([1, 2, 3])
-  live = Tentative.start(line[0], line[1], line[2], Settings {}) else panic("they're in line")
+  live = Tentative.start(line[0], line[1], line[2], [Sky.clear; 3], Settings {})
+    else panic("they're in line")
   expect starts_after("oooo") == [[1, 2, 3]]
   expect starts_after("-ooo", live: [live]) == []
 }

@@ -4,6 +4,10 @@ import ./frame { Frame }
 import ./ledger { Ledger }
 import ./motion { Detection, Motion, fit, is_drawn_from, is_in_frame_order, is_steady, trim_to_fit }
 import ./settings { Settings }
+import ./stars { Sky }
+
+// A track with this many points from clear frames is unlikely to be chance.
+const well_seen_length = 4
 
 pub type Tentative {
   pub readonly detections: List<Detection>,
@@ -12,13 +16,21 @@ pub type Tentative {
   pub readonly misses: Size = 0,
   // How many cloudy frames it has searched since then.
   cloudy_looks: Int = 0,
+  // The clear frames that have given it a point, even one that it has since lost to a rival.
+  clear_frames: Set<Int>,
 }
   claim @detections.size >= 3
     and is_in_frame_order(@detections)
     and identical(@motion, fit(@detections))
 
-// Starts a track from three detections, if they fit a steady motion.
-pub fn Tentative.start(a: Detection, b: Detection, c: Detection, settings: Settings) -> Tentative? {
+// Starts a track from three detections, if they fit a steady motion. The skies are their frames'.
+pub fn Tentative.start(
+  a: Detection,
+  b: Detection,
+  c: Detection,
+  skies: [Sky; 3],
+  settings: Settings,
+) -> Tentative? {
   proved require a.frame < b.frame < c.frame
 
   claim (result is not none) == is_steady([a, b, c], settings.fit_tolerance)
@@ -26,7 +38,13 @@ pub fn Tentative.start(a: Detection, b: Detection, c: Detection, settings: Setti
   detections = [a, b, c]
   motion = fit(detections)
   if not motion.fits(detections, settings.fit_tolerance) { return none }
-  Tentative { detections, motion }
+
+  var clear_frames = Set<Int>()
+  for at, sky in skies {
+    if sky is :clear { clear_frames.add(detections[at].frame) }
+  }
+
+  Tentative { detections, motion, clear_frames }
 }
 
 pub fn Tentative.last(self) -> Detection { @detections[@detections.size - 1] }
@@ -54,12 +72,13 @@ pub fn Tentative.follow(edit self, frame: Frame, settings: Settings) {
     @is_finished(settings) == (@detections.size == settings.max_length)
   }
 
-  if frame.sky is :cloudy and @cloudy_looks >= settings.max_cloudy_looks { return }
+  if frame.sky is :cloudy and not @looks_through_cloud(settings) { return }
 
   predicted = @motion.position_at(frame.time)
   if frame.nearest(predicted, settings.search_radius) is some(next) {
     if @extended(next, settings) is some(longer) {
       self = longer
+      if frame.sky is :clear { @clear_frames.add(frame.number) }
       return
     }
   }
@@ -67,10 +86,18 @@ pub fn Tentative.follow(edit self, frame: Frame, settings: Settings) {
   if frame.sky is :clear { @misses += 1 } else { @cloudy_looks += 1 }
 }
 
+fn Tentative.looks_through_cloud(self, settings: Settings) -> Bool {
+  @cloudy_looks < settings.max_cloudy_looks or @clear_points() >= well_seen_length
+}
+
+fn Tentative.clear_points(self) -> Int {
+  @detections.count(detection => @clear_frames.has(detection.frame))
+}
+
 // It's still looking, and the nearest point to its prediction is near enough and fits.
 pub spec fn Tentative.has_to_grow(self, frame: Frame, settings: Settings) -> Bool {
   predicted = fit(@detections).position_at(frame.time)
-  (frame.sky is :clear or @cloudy_looks < settings.max_cloudy_looks)
+  (frame.sky is :clear or @clear_points() >= 4 or @cloudy_looks < settings.max_cloudy_looks)
     and frame.nearest(predicted, settings.search_radius) is some(next)
     and @detections.size < Size.max_items()
     and is_steady(@detections + [next], settings.fit_tolerance)
@@ -92,7 +119,7 @@ fn Tentative.extended(self, next: Detection, settings: Settings) -> Tentative? {
   detections = @detections + [next]
   motion = fit(detections)
   if not motion.fits(detections, settings.fit_tolerance) { return none }
-  Tentative { detections, motion }
+  Tentative { detections, motion, clear_frames: @clear_frames }
 }
 
 pub fn Tentative.is_finished(self, settings: Settings) -> Bool {
@@ -124,5 +151,5 @@ pub fn Tentative.without_released(take self, ledger: Ledger) -> Tentative? {
 
   var detections = @detections.filter(detection => ledger.is_free(detection))
   motion = try trim_to_fit(edit detections, ledger.settings.fit_tolerance)
-  Tentative { detections, motion, misses: @misses, cloudy_looks: @cloudy_looks }
+  Tentative { ..self, detections, motion }
 }

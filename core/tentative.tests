@@ -1,11 +1,13 @@
 import ./samples { along_line, frame_with, frames_of }
 
 const limits = Settings { max_length: 7 }
+const all_clear = [Sky.clear; 3]
 
 // Returns a track through frames 0 to 2, and then through `more` others.
 fn track(more: Int = 0) -> Tentative {
   line = along_line([0, 1, 2])
-  var started = Tentative.start(line[0], line[1], line[2], limits) else panic("they're in line")
+  var started =
+    Tentative.start(line[0], line[1], line[2], all_clear, limits) else panic("they're in line")
   for number in 3..3 + more {
     started.follow(frame_with(number, :clear, [(10.0 * F64(number), 0.0)]), limits)
   }
@@ -15,7 +17,7 @@ fn track(more: Int = 0) -> Tentative {
 
 test "three points that turn a corner start nothing" {
   line = along_line([0, 1])
-  expect Tentative.start(line[0], line[1], along_line([2], y: 5.0)[0], limits) is none
+  expect Tentative.start(line[0], line[1], along_line([2], y: 5.0)[0], all_clear, limits) is none
 }
 
 test "a track takes the nearest point, under any sky" {
@@ -81,4 +83,16 @@ test "losing points to a rival gives a track no more misses or looks to spend" {
   growing.follow(frame_with(8, :clear, []), limits)
   growing.follow(frame_with(9, :cloudy, [(0.0, 99.0)]), limits)
   expect growing.without_released(ledger).map(left => (left.misses, left.cloudy_looks)) == (1, 1)
+}
+
+test "clear points that a rival took don't count toward looking through cloud" {
+  kept = each(3, 4)
+  var ledger = Ledger(limits)
+  _ = ledger.release(along_line([0, 1, 2, 3, 4]))
+  var left = track(more: 2 + kept).without_released(ledger) else panic("it keeps three")
+  for number in 10..20 {
+    left.follow(frame_with(number, :cloudy, [(0.0, 99.0)]), limits)
+  }
+
+  expect left.looks_through_cloud(limits) == (kept == 4)
 }

@@ -37,7 +37,7 @@ pub fn plain_tracks(night: [Exposure], limits: Settings) -> List<(Int, List<Dete
     if sky is :cloudy and moving.is_empty() { continue }
 
     model.views.push(View { time, sky, points: moving })
-    model.extend()
+    model.extend(night)
     model.start()
     tracks += model.settle(is_last: false).map(track => (due, track))
   }
@@ -84,11 +84,14 @@ fn learn_stars(night: [Exposure], limits: Settings) -> List<List<Point>> {
   stars_after + [last_stars.map(star => star.position)]
 }
 
-fn Model.extend(edit self) {
+fn Model.extend(edit self, night: [Exposure]) {
   (view, limits) = (@views[@views.size - 1], @limits)
   for edit guess in @guesses {
     if guess.is_over(limits) { continue }
-    if view.sky is :cloudy and guess.cloudy_looks >= limits.max_cloudy_looks { continue }
+
+    in_clear = guess.points.count(point => night[point.frame].sky is :clear)
+    is_waiting = in_clear < 4 and guess.cloudy_looks >= limits.max_cloudy_looks
+    if view.sky is :cloudy and is_waiting { continue }
 
     next = in_line(guess.points, view.points, limits)
     if next is some(point) and fits(guess.points + [point], limits) {
