@@ -3,18 +3,24 @@
 import ../core/motion { Point }
 import ../core/settings { Settings }
 import ../core/stars { Sky }
+import ../skylink { Linker }
 import ./judge { Exposure, expect_rules, link }
 
 // What a frame shows. The mover is at (50 × frame, 0), and a speck is far from it.
 table View | sky: Sky {
   seen     | :clear
+  aside    | :clear
+  missed   | :clear
   glimpsed | :cloudy
+  hidden   | :cloudy
   speckled | :cloudy
 }
 
 fn View.points(self, frame: Int) -> List<Point> {
   match self {
     :seen | :glimpsed => [Point { x: 50.0 * F64(frame), y: 0.0 }]
+    :aside => [Point { x: 50.0 * F64(frame), y: 30.0 }]
+    :missed | :hidden => []
     :speckled => [Point { x: 5000.0 * F64(frame), y: 9000.0 }]
   }
 }
@@ -46,4 +52,41 @@ test "a track with four clear points sees through any length of speckled cloud" 
 test "a track with three clear points stops looking after max_cloudy_looks" {
   expect tracks_of([(:seen, 3), (:glimpsed, 1), (:speckled, 10), (:glimpsed, 4)]) == []
   expect tracks_of([(:seen, 3), (:speckled, 9), (:glimpsed, 4)]) == [span(0, 2) + span(12, 15)]
+}
+
+test "the last cut moves, so that the end of a pass is long enough" {
+  expect tracks_of([(:seen, 20)]) == [span(0, 19)]
+  expect tracks_of([(:seen, 21)]) == [span(0, 15), span(16, 20)]
+  expect tracks_of([(:seen, 24)]) == [span(0, 18), span(19, 23)]
+  expect tracks_of([(:seen, 25)]) == [span(0, 19), span(20, 24)]
+  expect tracks_of([(:seen, 41)]) == [span(0, 19), span(20, 35), span(36, 40)]
+}
+
+test "the end of a pass can come after two misses or any cloud, but not three misses" {
+  expect tracks_of([(:seen, 20), (:missed, 2), (:seen, 2)]) == [span(0, 16), [17, 18, 19, 22, 23]]
+  expect tracks_of([(:seen, 20), (:missed, 3), (:seen, 2)]) == [span(0, 19)]
+  expect tracks_of([(:seen, 20), (each(:hidden, :speckled), 30), (each(:seen, :glimpsed), 2)])
+    == [span(0, 16), [17, 18, 19, 50, 51]]
+}
+
+test "the cut stays if the first piece would be too short, or the points are off the path" {
+  expect tracks_of([(:seen, 10)], Settings { max_length: 6 }) == [span(0, 4), span(5, 9)]
+  expect tracks_of([(:seen, 9)], Settings { max_length: 6 }) == [span(0, 5)]
+  expect tracks_of([(:seen, 20), (:aside, 2)]) == [span(0, 19)]
+}
+
+test "a full track is held only until its mover has ended, or has five more points" {
+  expect release_frames([(:seen, 60)]) == [34, 54]
+  expect release_frames([(:seen, 24), (:missed, 30)]) == [36, 36]
+}
+
+// Returns the frame at whose end each track is returned, without calling `finish`.
+fn release_frames(spells: [(View, Int)]) -> List<Int> {
+  var linker = Linker(Settings {}), frames = List<Int>()
+  for frame, Exposure { time, sky, points } in night_of(spells) {
+    linker.push(points)
+    frames += linker.end_frame(time, sky).map(_ => frame)
+  }
+
+  frames
 }
