@@ -155,6 +155,35 @@ test "steady movers among stars are reported whole, and nothing else is" {
   }
 }
 
+test "a lone mover loses no point, if tracks of the allowed lengths can hold them all" (seed: u32) {
+  var rng = random.new(seed)
+  min_length = rng.between(3, 8)
+  limits = Settings {
+    min_length,
+    max_length: 2 * min_length - 1 + rng.below(10),
+    max_misses: rng.below(3),
+  }
+
+  var night = List<Exposure>(), sightings = List<Int>()
+  for _ in 0..rng.between(min_length, 3 * limits.max_length) {
+    time = 10.0 * F64(night.size)
+    sightings.push(night.size)
+    night.push(Exposure { time, sky: :clear, points: [jittered(edit rng, 5.0 * time, 0.0)] })
+    for _ in 0..rng.between(0, limits.max_misses) {
+      night.push(Exposure { time: 10.0 * F64(night.size), sky: :clear, points: [] })
+    }
+  }
+
+  // The pass ends by its misses, or by `finish`.
+  for _ in 0..rng.below(4) {
+    night.push(Exposure { time: 10.0 * F64(night.size), sky: :clear, points: [] })
+  }
+
+  tracks = link(night, limits)
+  expect_rules(night, limits, tracks)
+  expect tracks.flat_map(track => track.detections.map(seen => seen.frame)) == sightings
+}
+
 fn jittered(edit rng: random.Rng, x: F64, y: F64) -> Point {
   Point { x: x + 0.6 * (rng.float() - 0.5), y: y + 0.6 * (rng.float() - 0.5) }
 }

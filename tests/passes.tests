@@ -98,6 +98,9 @@ fn Night.add_pair(edit self, meeting: Int) {
 
 fn Night.add_mover(edit self, meeting: Int, place: Point, heading: F64) {
   speed = @limits.max_speed * (0.2 + 0.799 * @rng.float())
+  Settings { min_length, max_length, .. } = @limits
+
+  // A full track stays at the front of this, for as long as its cut could still move.
   var track = Sightings(), misses = 0, cloudy_looks = 0
   for frame in max(meeting - @rng.below(70), 0)..min(meeting + 1 + @rng.below(70), @frames.size) {
     point = moved(place, heading, speed * (@frames[frame].time - @frames[meeting].time))
@@ -119,10 +122,17 @@ fn Night.add_mover(edit self, meeting: Int, place: Point, heading: F64) {
     track.push((frame, point))
     misses = 0
     cloudy_looks = 0
-    if track.size == @limits.max_length { @truth.push(replace(edit track, [])) }
+    if track.size == max_length + if max_length > min_length { min_length } else { 0 } {
+      @truth.push(track[..max_length])
+      track.remove_range(0, max_length)
+    }
   }
 
-  if track.size >= @limits.min_length { @truth.push(track) }
+  if track.size > max_length and track.size >= 2 * min_length {
+    @truth.push(track.split_off(track.size - min_length))
+  }
+
+  if track.size >= min_length { @truth.push(track.first_items(max_length)) }
 }
 
 fn Night.hide_on_star(edit self, frame: Int, point: Point) {
