@@ -42,10 +42,13 @@ SPEC.md is a short brief, so these are decided here until the lab says otherwise
 5. A fixed star is never reported as a moving object.
 6. An object that moves steadily, in plain view and within the settings, is reported with the points
    that were pushed for it.
-7. A finished track that is good enough to release is given up only if one of its points is released.
+7. A finished track that is good enough to release is given up only if another wins one of its points.
 8. A call that is refused changes nothing.
 9. Once a track has four points from clear frames, far specks in cloudy frames don't change which
    points it takes.
+10. A lone, steady mover in plain view loses no point to the `max_length` cut, where both pieces of a
+    moved cut can be released.
+11. Moving a cut never loses a point of the full track. No track exceeds `max_length`.
 
 ## Other rules
 
@@ -60,11 +63,23 @@ SPEC.md is a short brief, so these are decided here until the lab says otherwise
   pieces are long enough.
 - A track starts from three points that fit. `max_speed` applies to the step from the second to the third.
 - In each frame a track tries only the point nearest to its prediction.
-- A track is released `star_wait` clear frames after the frame that finishes it, or by `finish`.
-- A long pass is cut into tracks of `max_length`. A last piece under `min_length` isn't reported.
+- A track is released `star_wait` clear frames after the frame that finishes it or ends its hold, or by
+  `finish`.
 - A track whose ends are within 2 × `star_radius` of each other isn't reported. Nor is one that can be cut
   into two parts that each move `star_radius` or less, since those could be two stars.
 - Two points pushed at the same place are two detections.
+
+### The end of a pass
+- A track that reaches `max_length` wins its points in that frame. It's then held until its mover has
+  ended, by misses or by `finish`, or has given `min_length` further points. One that won just
+  `min_length` points can't be cut, and isn't held.
+- A held track looks for further points as any track does, with all its points counted. Each has to fit
+  one line with the points just before it, `max_length` in all.
+- `min_length` further points are the next track, even if they couldn't have started one.
+- With fewer, the cut moves earlier, so that the last piece has exactly `min_length` points. If either
+  piece couldn't be released whole, the full track is released as it is. Earlier cuts stay.
+- Against rivals, further points count as that last piece, and not as the whole pass. The cut is moved for
+  those that it keeps.
 
 ### Rivals
 - A rival that is still growing is judged by the points that it has when the other finishes.

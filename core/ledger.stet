@@ -1,9 +1,12 @@
 // Every track is released from here, so this is where the rules about released tracks are kept.
 
+import ./frame { Frame }
+import ./held { Held }
 import ./motion {
   Detection, DetectionId, Motion, fit, is_drawn_from, is_in_frame_order, is_steady, trim_to_fit,
 }
 import ./settings { Settings }
+import ./tentative { Tentative }
 
 // A moving object, as seen in a few frames.
 pub data Track {
@@ -90,10 +93,12 @@ spec fn has_moved(detections: [Detection], star_radius: F64) -> Bool {
 
 pub type Ledger {
   pub readonly settings: Settings,
-  // The detections in released tracks, apart from those in closed frames.
+  // The detections in released and held tracks, apart from those in closed frames.
   taken: Set<DetectionId> = Set(),
   // No detection from an earlier frame can be released any more.
   pub readonly first_open_frame: Int = 0,
+  // The full tracks that have won their points, but whose cuts could still move.
+  pub readonly held: List<Held> = [],
   // Every track that has been released.
   pub readonly history: ProofOnly<List<Track>> = proof_only([]),
 }
@@ -115,7 +120,7 @@ pub fn Ledger.new(settings: Settings) -> Ledger {
   Ledger { settings }
 }
 
-// Returns whether a detection can still be in a released track.
+// Returns whether a track can still win a detection.
 pub fn Ledger.is_free(self, detection: Detection) -> Bool {
   detection.frame >= @first_open_frame and not @taken.has(detection.id())
 }
@@ -163,6 +168,38 @@ pub fn Ledger.release(edit self, claimed: [Detection]) -> Track? {
   track
 }
 
+// Takes the detections that `release` would, but holds their track. `claimed` are some of a full
+// track's. One with no point to spare can't be cut, so it's released at once, and returned.
+pub fn Ledger.hold(edit self, track: Tentative, claimed: [Detection]) -> Track? {
+  full = try make_track(claimed.filter(detection => @is_free(detection)), @settings)
+  if full.detections.size == @settings.min_length { return @release(claimed) }
+
+  for detection in full.detections { @taken.add(detection.id()) }
+  @held.push(Held(full, track))
+  none
+}
+
+pub fn Ledger.follow_held(edit self, frame: Frame) {
+  @held = @held.map(held => held.followed(frame, self))
+}
+
+// Releases a held track. Its cut moves to make a last piece with the further points that are free,
+// if both pieces can be released whole.
+pub fn Ledger.release_held(edit self, at: Int, further: [Detection]) -> List<Track> {
+  full = @held[at].full
+  free = further.filter(detection => @is_free(detection))
+  if move_cut(full, free, @settings) is some((first, last)) {
+    for detection in free { @taken.add(detection.id()) }
+    _ = @held.remove(at)
+    @history = proof_only(@history + [first, last])
+    return [first, last]
+  }
+
+  _ = @held.remove(at)
+  @history = proof_only(@history + [full])
+  [full]
+}
+
 // Gives up the free detections before a frame, so that the taken ones needn't be remembered.
 pub fn Ledger.close_frames_before(edit self, frame: Int) {
   claim identical(@settings, old @settings) and identical(@history, old @history)
@@ -174,6 +211,20 @@ pub fn Ledger.close_frames_before(edit self, frame: Int) {
   if frame <= @first_open_frame { return }
   @first_open_frame = frame
   @taken.retain(id => id.frame >= frame)
+}
+
+// Cuts a full track and a few further points in two, so that the last piece has `min_length`.
+fn move_cut(full: Track, further: [Detection], settings: Settings) -> (Track, Track)? {
+  if not 0 < further.size < settings.min_length { return none }
+
+  all = full.detections + further
+  cut = all.size - settings.min_length
+  (try make_whole_track(all[..cut], settings), try make_whole_track(all[cut..], settings))
+}
+
+fn make_whole_track(detections: [Detection], settings: Settings) -> Track? {
+  track = try make_track(detections, settings)
+  if track.detections.size == detections.size { track } else { none }
 }
 
 fn make_track(claimed: [Detection], settings: Settings) -> Track? {

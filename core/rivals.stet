@@ -5,21 +5,26 @@ import ./motion { Detection, DetectionId }
 import ./settings { Settings }
 import ./tentative { Tentative }
 
-// Releases the finished tracks, best first, each without the detections that a better one claims.
+// Releases the finished tracks, best first, each without the detections that a better one claims. A
+// full one goes to the ledger to be held. Also returns the detections that growing tracks reserved.
 //
 // A rival that is still growing is judged as it stands. Waiting for it would hold a track up for as
 // long as that rival's own rivals lasted.
-pub fn settle(edit ledger: Ledger, tracks: [Tentative], is_last: Bool) -> List<Track> {
+pub fn settle(
+  edit ledger: Ledger,
+  tracks: [Tentative],
+  is_last: Bool,
+) -> (List<Track>, Set<DetectionId>) {
   proved require every track in tracks { ledger.are_free(track.detections) }
 
-  claim has_winners(result, tracks, ledger.settings, is_last)
+  claim has_winners(result.0, tracks, ledger.settings, is_last)
   claim identical(ledger.settings, old ledger.settings)
-  claim identical(ledger.history, old ledger.history + result)
-  claim every winner in result { are_claimed(winner.detections, tracks) }
+  claim identical(ledger.history, old ledger.history + result.0)
+  claim every winner in result.0 { are_claimed(winner.detections, tracks) }
   claim ledger.first_open_frame == old ledger.first_open_frame
   claim every detection: Detection {
     ledger.is_free(detection)
-      == ((old ledger).is_free(detection) and not is_in_any(result, detection))
+      == ((old ledger).is_free(detection) and not is_in_any(result.0, detection))
   }
 
   claim every track in tracks {
@@ -80,8 +85,10 @@ pub fn settle(edit ledger: Ledger, tracks: [Tentative], is_last: Bool) -> List<T
 
     prove if is_last { identical(claimed, track.detections) }
 
-    if is_last or track.is_finished(settings) {
+    if is_last or track.misses > settings.max_misses {
       if ledger.release(claimed) is some(winner) { released.push(winner) }
+    } else if track.detections.size >= settings.max_length {
+      if ledger.hold(track, claimed) is some(winner) { released.push(winner) }
     } else if claimed.count(detection => ledger.is_free(detection)) >= settings.min_length {
       for detection in claimed { reserved.add(detection.id()) }
     }
@@ -89,7 +96,7 @@ pub fn settle(edit ledger: Ledger, tracks: [Tentative], is_last: Bool) -> List<T
     prove if is_last { not is_left_over(track, ledger) }
   }
 
-  released
+  (released, reserved)
 }
 
 spec fn is_left_over(track: Tentative, ledger: Ledger) -> Bool {

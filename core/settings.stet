@@ -25,7 +25,8 @@ pub data Settings {
   max_cloudy_looks: Int = 10,
   // The fewest points that a released track has. At least 3, since any two points fit a line.
   min_length: Int = 5,
-  // A track is finished when it has this many points. At least `min_length`.
+  // A pass is cut into tracks of this many points. The last cut moves earlier if that gives the
+  // last piece `min_length`. At least `min_length`.
   max_length: Int = 20,
 }
 

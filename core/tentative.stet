@@ -113,13 +113,14 @@ pub spec fn Tentative.follows(self, before: Tentative, frame: Frame) -> Bool {
   }
 }
 
+// A held track goes on past `max_length`, but no more points than that ever have to fit one line.
 fn Tentative.extended(self, next: Detection, settings: Settings) -> Tentative? {
   proved require @last().frame < next.frame
 
   detections = @detections + [next]
-  motion = fit(detections)
-  if not motion.fits(detections, settings.fit_tolerance) { return none }
-  Tentative { detections, motion, clear_frames: @clear_frames }
+  latest = detections.last_items(settings.max_length)
+  if not fit(latest).fits(latest, settings.fit_tolerance) { return none }
+  Tentative { motion: fit(detections), detections, clear_frames: @clear_frames }
 }
 
 pub fn Tentative.is_finished(self, settings: Settings) -> Bool {
@@ -130,6 +131,13 @@ pub fn Tentative.is_finished(self, settings: Settings) -> Bool {
 // same order as its value, and unlike a NaN in a sort key, they can't override the length.
 pub fn Tentative.rank(self) -> (Int, u64) {
   (-@detections.size, @motion.rms_residual(@detections).bits())
+}
+
+// Returns it with just some of its points.
+pub fn Tentative.with_only(self, take detections: List<Detection>) -> Tentative {
+  proved require detections.size >= 3 and is_in_frame_order(detections)
+
+  Tentative { ..self, motion: fit(detections), detections }
 }
 
 // Returns what is left of it without the detections that have been released, if that's still a

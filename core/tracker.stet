@@ -1,5 +1,6 @@
 // Follows the tentative tracks from frame to frame, and settles their rival claims.
 
+import ./cuts { release_continued, release_ended }
 import ./frame { Frame, are_in_number_order }
 import ./ledger { Ledger, Track, is_good_enough, is_in_any }
 import ./motion { Detection, is_drawn_from, is_steady }
@@ -101,15 +102,21 @@ pub fn Tracker.link(edit self, take frame: Frame) -> List<Track> {
   @live = grown(replace(edit @live, []), @window, frame, @ledger)
   prove every track in @live { are_from(track.detections, @linked) }
   prove every track in @live { has_only_clear_misses(track, @linked) }
+  @ledger.follow_held(frame)
   @window.add(frame, settings.max_misses)
 
-  released = settle(edit @ledger, contenders(@live, frame.sky, settings), is_last: false)
+  var released = release_continued(edit @ledger, edit @live)
+  held_count = @ledger.held.size
+  (winners, reserved) = settle(edit @ledger, contenders(@live, frame.sky, settings), is_last: false)
+  released.append(winners)
+  released.append(release_ended(edit @ledger, reserved, is_last: false))
 
   prove every track in candidates {
     if is_untouched_by(released, track) { @ledger.are_free(track.detections) }
   }
 
-  @live = survivors(replace(edit @live, []), @ledger, has_released: not released.is_empty())
+  has_taken = not released.is_empty() or @ledger.held.size > held_count
+  @live = survivors(replace(edit @live, []), @ledger, has_taken)
   @close_unused_frames()
   released
 }
@@ -126,7 +133,8 @@ pub fn Tracker.finish(edit self) -> List<Track> {
     not (is_good_enough(track.detections, @ledger.settings) and is_untouched_by(result, track))
   }
 
-  released = settle(edit @ledger, @live, is_last: true)
+  (winners, reserved) = settle(edit @ledger, @live, is_last: true)
+  released = winners + release_ended(edit @ledger, reserved, is_last: true)
   @live.clear()
   @window = Window()
   released
@@ -198,12 +206,12 @@ fn contenders(tracks: [Tentative], sky: Sky, settings: Settings) -> List<Tentati
   })
 }
 
-// Returns the tracks that go on, without the detections that have just been released. A finished
+// Returns the tracks that go on, without the detections that have just been taken. A finished
 // one that lost to a growing rival is kept, since that rival may never be released.
-fn survivors(take tracks: List<Tentative>, ledger: Ledger, has_released: Bool) -> List<Tentative> {
+fn survivors(take tracks: List<Tentative>, ledger: Ledger, has_taken: Bool) -> List<Tentative> {
   proved require every track in tracks {
     is_steady(track.detections, ledger.settings.fit_tolerance)
-      and (has_released or ledger.are_free(track.detections))
+      and (has_taken or ledger.are_free(track.detections))
   }
 
   claim every track in old tracks {
@@ -232,7 +240,7 @@ fn survivors(take tracks: List<Tentative>, ledger: Ledger, has_released: Bool) -
     not track.is_finished(ledger.settings) or ledger.could_release(track.detections)
   })
 
-  if has_released { tracks.filter_map(track => track.without_released(ledger)) } else { tracks }
+  if has_taken { tracks.filter_map(track => track.without_released(ledger)) } else { tracks }
 }
 
 fn Tracker.close_unused_frames(edit self) {
@@ -248,6 +256,8 @@ fn Tracker.close_unused_frames(edit self) {
 
     first = min(first, track.detections[0].frame)
   }
+
+  for held in @ledger.held { first = min(first, held.pass.detections[0].frame) }
 
   @ledger.close_frames_before(first)
 }

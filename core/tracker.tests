@@ -53,7 +53,7 @@ test "two misses are bridged, and three split a track" {
 
 test "a long pass is cut into tracks that follow on from each other" {
   expect run([east(0, 16)], 17, Settings { max_length: 6 })
-    == [(5, [0, 1, 2, 3, 4, 5]), (11, [6, 7, 8, 9, 10, 11]), (-1, [12, 13, 14, 15, 16])]
+    == [(10, [0, 1, 2, 3, 4, 5]), (16, [6, 7, 8, 9, 10, 11]), (-1, [12, 13, 14, 15, 16])]
   expect run([east(0, 6)], 7, Settings { min_length: 3, max_length: 3 })
     == [(2, [0, 1, 2]), (5, [3, 4, 5])]
 }
@@ -86,6 +86,33 @@ test "a loser is released after all, if the rival that beat it isn't" {
   expect run([loser, rival], 13) == [(10, [3, 4, 5, 6, 7])]
   expect run([loser, rival, rivals_rival], 13)
     == [(9, [0, 1, 2, 3, 4]), (-1, [4, 5, 6, 7, 8, 9, 10, 11, 12])]
+}
+
+const short = Settings { max_length: 10 }
+
+test "a held track keeps the points that it won, though its rival fills up and fits better" {
+  rough = Mover { ..east(0, 11, zero: 8), wobble: 0.5 }
+  expect run([rough, north(1, 10, zero: 8)], 20, short)
+    == [(13, [1, 2, 3, 4, 5, 6, 7, 9, 10]), (14, [0, 1, 2, 3, 4, 5, 6]), (14, [7, 8, 9, 10, 11])]
+}
+
+test "a full track that loses a point to another full one still keeps its end" {
+  rough = Mover { ..east(0, 11, zero: 8), wobble: 0.5 }
+  expect run([rough, north(0, 9, zero: 8)], 20, short)[1..]
+    == [(14, [0, 1, 2, 3, 4, 5]), (14, [6, 7, 9, 10, 11])]
+}
+
+test "a longer rival gets a further point, and the cut moves for the others" {
+  // The rival ends first, or with the mover, or is still growing then.
+  last = each(11, 12, 14)
+  tracks = run([east(0, 12, zero: 11), north(6, last, zero: 11)], 20, short).map(found => found.1)
+  expect tracks.sorted()
+    == [[0, 1, 2, 3, 4, 5, 6], List.filled_by(last - 5, at => 6 + at), [7, 8, 9, 10, 12]]
+}
+
+test "the cut stays if a rival gets the only further point" {
+  expect run([east(0, 10, zero: 10), north(7, 14, zero: 10)], 20, short)
+    == [(13, [0, 1, 2, 3, 4, 5, 6, 7, 8, 9]), (17, [7, 8, 9, 10, 11, 12, 13, 14])]
 }
 
 test "objects that fly side by side each get a track" {

@@ -35,7 +35,10 @@ fn night_of(spells: [(View, Int)]) -> List<Exposure> {
 
 // Returns the frames of each track.
 fn tracks_of(spells: [(View, Int)], limits: Settings = Settings {}) -> List<List<Int>> {
-  night = night_of(spells)
+  tracks_in(night_of(spells), limits)
+}
+
+fn tracks_in(night: [Exposure], limits: Settings) -> List<List<Int>> {
   tracks = link(night, limits)
   expect_rules(night, limits, tracks)
   tracks.map(track => track.detections.map(seen => seen.frame))
@@ -89,4 +92,38 @@ fn release_frames(spells: [(View, Int)]) -> List<Int> {
   }
 
   frames
+}
+
+test "five further points are the next track, though they're too far apart in cloud to start one" {
+  glimpses = List.filled(6, 0).flat_map(_ => [(View.speckled, 4), (View.glimpsed, 1)])
+  expect tracks_of([(View.seen, 20)] + glimpses) == [span(0, 19), [24, 29, 34, 39, 44, 49]]
+}
+
+// Returns the frames of each track, for a mover that is seen in every frame, at these places.
+fn tracks_along(frame_count: Int, place: fn(F64) -> (F64, F64)) -> List<List<Int>> {
+  night = List.filled_by(frame_count, frame => {
+    (x, y) = place(F64(frame))
+    Exposure { time: 10.0 * F64(frame), sky: :clear, points: [Point { x, y }] }
+  })
+
+  tracks_in(night, Settings {})
+}
+
+test "a further point has to fit, and not just be within the search radius" {
+  expect tracks_along(21, t => (50.0 * t, if t < 20.0 { 0.0 } else { 3.0 })) == [span(0, 19)]
+}
+
+test "a pass that curves so that only 20 points in a row fit a line keeps its end" {
+  expect tracks_along(24, t => (50.0 * t, 0.025 * t * t)) == [span(0, 18), span(19, 23)]
+}
+
+test "the cut stays if the last piece would lose a point to its own fit" {
+  zigzag = [0.8, 0.8, -1.2, 0.8, 0.8]
+  expect tracks_along(21, t => (50.0 * t, zigzag.get(t.to_int_clamped(0, 20) - 16) else 0.0))
+    == [span(0, 19)]
+}
+
+test "the cut stays if the last piece moves too little to be told from a star" {
+  limits = Settings { star_radius: 110.0, star_sightings: 5 }
+  expect tracks_of([(:seen, 22)], limits) == [span(0, 19)]
 }

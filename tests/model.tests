@@ -11,11 +11,15 @@ data Place { position: Point, sightings: List<Int>, misses: Int }
 data View { time: F64, sky: Sky, points: List<Detection> }
 data Guess { points: List<Detection>, misses: Int = 0, cloudy_looks: Int = 0 }
 
+// A full track's points, and a guess that goes on from them.
+data Pass { full: List<Detection>, guess: Guess }
+
 type Model {
   limits: Settings,
   views: List<View> = [],
   guesses: List<Guess> = [],
-  released: Set<(Int, Int)> = Set(),
+  passes: List<Pass> = [],
+  taken: Set<(Int, Int)> = Set(),
 }
 
 // Returns each track's points, after the number of the frame whose end releases it. `finish` counts
@@ -39,6 +43,7 @@ pub fn plain_tracks(night: [Exposure], limits: Settings) -> List<(Int, List<Dete
     model.views.push(View { time, sky, points: moving })
     model.extend(night)
     model.start()
+    tracks += model.continue_passes().map(track => (due, track))
     tracks += model.settle(is_last: false).map(track => (due, track))
   }
 
@@ -87,20 +92,27 @@ fn learn_stars(night: [Exposure], limits: Settings) -> List<List<Point>> {
 fn Model.extend(edit self, night: [Exposure]) {
   (view, limits) = (@views[@views.size - 1], @limits)
   for edit guess in @guesses {
-    if guess.is_over(limits) { continue }
+    if not guess.is_over(limits) { guess.look(view, night, limits) }
+  }
 
-    in_clear = guess.points.count(point => night[point.frame].sky is :clear)
-    is_waiting = in_clear < 4 and guess.cloudy_looks >= limits.max_cloudy_looks
-    if view.sky is :cloudy and is_waiting { continue }
+  @passes = @passes.map(pass => {
+    var guess = Guess { ..pass.guess, points: pass.full + @free(pass.guess.points) }
+    guess.look(view, night, limits)
+    Pass { full: pass.full, guess }
+  })
+}
 
-    next = in_line(guess.points, view.points, limits)
-    if next is some(point) and fits(guess.points + [point], limits) {
-      guess = Guess { points: guess.points + [point] }
-    } else if view.sky is :clear {
-      guess.misses += 1
-    } else {
-      guess.cloudy_looks += 1
-    }
+fn Guess.look(edit self, view: View, night: [Exposure], limits: Settings) {
+  in_clear = @points.count(point => night[point.frame].sky is :clear)
+  if view.sky is :cloudy and in_clear < 4 and @cloudy_looks >= limits.max_cloudy_looks { return }
+
+  next = in_line(@points, view.points, limits)
+  if next is some(point) and fits(@points.last_items(limits.max_length - 1) + [point], limits) {
+    self = Guess { points: @points + [point] }
+  } else if view.sky is :clear {
+    @misses += 1
+  } else {
+    @cloudy_looks += 1
   }
 }
 
@@ -157,10 +169,16 @@ fn Model.settle(edit self, is_last: Bool) -> List<List<Detection>> {
 
     kept = trimmed(points, limits)
     if is_reportable(kept, limits) {
-      @released.extend(kept.map(point => (point.frame, point.index)))
-      tracks.push(kept)
+      @take_all(kept)
+      if not is_last and guess.points.size == limits.max_length and kept.size > limits.min_length {
+        @passes.push(Pass { full: kept, guess: Guess { points: kept } })
+      } else {
+        tracks.push(kept)
+      }
     }
   }
+
+  tracks += @end_passes(reserved, is_last)
 
   @guesses = @guesses
     .filter(guess => {
@@ -171,8 +189,65 @@ fn Model.settle(edit self, is_last: Bool) -> List<List<Detection>> {
   tracks
 }
 
+fn Model.continue_passes(edit self) -> List<List<Detection>> {
+  var tracks = List<List<Detection>>(), started = List<Guess>()
+  for pass in replace(edit @passes, []) {
+    further = @free(pass.guess.points)
+    if further.size < @limits.min_length {
+      @passes.push(pass)
+      continue
+    }
+
+    tracks.push(pass.full)
+    points = trimmed(further, @limits)
+    if @successors(pass).is_empty() and points.size >= 3 { started.push(Guess { points }) }
+  }
+
+  @guesses += started
+  tracks
+}
+
+fn Model.successors(self, pass: Pass) -> List<Guess> {
+  further = @free(pass.guess.points)
+  @guesses.filter(guess => {
+    guess.points[0].frame > pass.full[pass.full.size - 1].frame
+      and 0 < further.size
+      and further.all(point => guess.points.has(point))
+  })
+}
+
+fn Model.end_passes(edit self, reserved: [Detection], is_last: Bool) -> List<List<Detection>> {
+  var tracks = List<List<Detection>>()
+  for pass in replace(edit @passes, []) {
+    if not is_last and pass.guess.misses <= @limits.max_misses {
+      @passes.push(pass)
+      continue
+    }
+
+    further = @free(pass.guess.points).filter(point => not reserved.has(point))
+    for piece in pieces(pass.full, further, @limits) {
+      @take_all(piece)
+      tracks.push(piece)
+    }
+  }
+
+  tracks
+}
+
+fn pieces(full: [Detection], further: [Detection], limits: Settings) -> List<List<Detection>> {
+  var first = copy full, last = copy further
+  while last.size < limits.min_length { last.insert(0, first.pop() else panic("it's full")) }
+
+  are_whole = [first, last].all(piece => is_reportable(piece, limits) and fits(piece, limits))
+  if are_whole and not further.is_empty() { [first, last] } else { [full] }
+}
+
+fn Model.take_all(edit self, points: [Detection]) {
+  @taken.extend(points.map(point => (point.frame, point.index)))
+}
+
 fn Model.free(self, points: [Detection]) -> List<Detection> {
-  points.filter(point => not @released.has((point.frame, point.index)))
+  points.filter(point => not @taken.has((point.frame, point.index)))
 }
 
 fn is_reportable(points: [Detection], limits: Settings) -> Bool {
