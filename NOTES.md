@@ -76,7 +76,9 @@ SPEC.md is a short brief, so these are decided here until the lab says otherwise
 - A held track looks for further points as any track does, with all its points counted. Each has to fit
   one line with the points just before it, `max_length` in all.
 - `min_length` further points are the next track, even if they couldn't have started one.
-- With fewer, the cut moves earlier, so that the last piece has exactly `min_length` points. If either
+- A track that begins after the held one, and has all its further points, is taken for the same mover. The
+  hold lasts until that track ends or has `min_length` points. So a mover that turns keeps its next track.
+- With fewer than `min_length`, the cut moves earlier, so that the last piece has exactly `min_length` points. If either
   piece couldn't be released whole, the full track is released as it is. Earlier cuts stay.
 - Against rivals, further points count as that last piece, and not as the whole pass. The cut is moved for
   those that it keeps.

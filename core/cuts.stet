@@ -1,5 +1,6 @@
 // Decides when each held track is released, and which further points go with it.
 
+import ./frame { Frame }
 import ./held { Held }
 import ./ledger { Ledger, Track }
 import ./motion { Detection, DetectionId }
@@ -10,11 +11,20 @@ type Decision = hold | release_with(List<Detection>)
 
 // Releases the held tracks whose movers have given enough points for another track. That track is
 // added to the live ones if it couldn't start by itself, as in a cloud.
-pub fn release_continued(edit ledger: Ledger, edit live: List<Tentative>) -> List<Track> {
+pub fn release_continued(
+  edit ledger: Ledger,
+  edit live: List<Tentative>,
+  frame: Frame,
+) -> List<Track> {
+  min_length = ledger.settings.min_length
   var decisions = List<Decision>()
   for at, next in successors(ledger, live) {
     held = ledger.held[at]
-    if held.further(ledger).size < ledger.settings.min_length {
+    has_continued = held.further(ledger).size >= min_length
+      or next.any(
+        track => track.detections.size >= min_length and track.last().frame == frame.number
+      )
+    if not has_continued {
       decisions.push(:hold)
       continue
     }
@@ -27,16 +37,27 @@ pub fn release_continued(edit ledger: Ledger, edit live: List<Tentative>) -> Lis
 }
 
 // Releases the held tracks whose movers have ended, with the further points that growing rivals
-// haven't reserved.
+// haven't reserved. A mover hasn't ended while a successor grows. It may just have turned, and a
+// last piece would then leave its next track too short.
 pub fn release_ended(
   edit ledger: Ledger,
+  live: [Tentative],
   reserved: Set<DetectionId>,
   is_last: Bool,
 ) -> List<Track> {
-  decisions = ledger.held.map(held => {
-    if not is_last and held.pass.misses <= ledger.settings.max_misses { return Decision.hold }
-    :release_with(held.further(ledger).filter(detection => not reserved.has(detection.id())))
-  })
+  var decisions = List<Decision>()
+  for at, next in successors(ledger, live) {
+    held = ledger.held[at]
+    has_ended =
+      held.has_lost_mover(ledger.settings) and next.all(track => track.is_finished(ledger.settings))
+    if not (is_last or has_ended) {
+      decisions.push(:hold)
+      continue
+    }
+
+    won = held.further(ledger).filter(detection => not reserved.has(detection.id()))
+    decisions.push(:release_with(won))
+  }
 
   carry_out(edit ledger, decisions)
 }

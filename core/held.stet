@@ -23,8 +23,11 @@ pub fn Held.further(self, ledger: Ledger) -> List<Detection> {
   @pass.detections[@full.detections.size..].filter(detection => ledger.is_free(detection))
 }
 
+pub fn Held.has_lost_mover(self, settings: Settings) -> Bool { @pass.misses > settings.max_misses }
+
+// Returns it without the further points that rivals have won, and after it has searched a frame.
 pub fn Held.followed(self, frame: Frame, ledger: Ledger) -> Held {
   var pass = @pass.with_only(@full.detections + @further(ledger))
-  pass.follow(frame, ledger.settings)
+  if not @has_lost_mover(ledger.settings) { pass.follow(frame, ledger.settings) }
   Held { full: @full, pass }
 }

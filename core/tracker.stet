@@ -103,13 +103,13 @@ pub fn Tracker.link(edit self, take frame: Frame) -> List<Track> {
   prove every track in @live { are_from(track.detections, @linked) }
   prove every track in @live { has_only_clear_misses(track, @linked) }
   @ledger.follow_held(frame)
+  var released = release_continued(edit @ledger, edit @live, frame)
   @window.add(frame, settings.max_misses)
 
-  var released = release_continued(edit @ledger, edit @live)
   held_count = @ledger.held.size
   (winners, reserved) = settle(edit @ledger, contenders(@live, frame.sky, settings), is_last: false)
   released.append(winners)
-  released.append(release_ended(edit @ledger, reserved, is_last: false))
+  released.append(release_ended(edit @ledger, @live, reserved, is_last: false))
 
   prove every track in candidates {
     if is_untouched_by(released, track) { @ledger.are_free(track.detections) }
@@ -134,7 +134,7 @@ pub fn Tracker.finish(edit self) -> List<Track> {
   }
 
   (winners, reserved) = settle(edit @ledger, @live, is_last: true)
-  released = winners + release_ended(edit @ledger, reserved, is_last: true)
+  released = winners + release_ended(edit @ledger, @live, reserved, is_last: true)
   @live.clear()
   @window = Window()
   released

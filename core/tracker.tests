@@ -115,6 +115,13 @@ test "the cut stays if a rival gets the only further point" {
     == [(13, [0, 1, 2, 3, 4, 5, 6, 7, 8, 9]), (17, [7, 8, 9, 10, 11, 12, 13, 14])]
 }
 
+test "a mover that turns holds its full track until the next is long enough, or has ended" {
+  expect run([east(0, 10, zero: 10), north(10, 15, zero: 10)], 20, short)
+    == [(14, [0, 1, 2, 3, 4, 5, 6, 7, 8, 9]), (18, [10, 11, 12, 13, 14, 15])]
+  expect run([east(0, 10, zero: 10), north(10, 13, zero: 10)], 20, short)
+    == [(16, [0, 1, 2, 3, 4, 5]), (16, [6, 7, 8, 9, 10])]
+}
+
 test "objects that fly side by side each get a track" {
   all = [0, 1, 2, 3, 4, 5, 6, 7]
   expect run([east(0, 7), Mover { ..east(0, 7), y: 4.0 }], 8) == [(-1, all), (-1, all)]

@@ -127,3 +127,8 @@ test "the cut stays if the last piece moves too little to be told from a star" {
   limits = Settings { star_radius: 110.0, star_sightings: 5 }
   expect tracks_of([(:seen, 22)], limits) == [span(0, 19)]
 }
+
+test "a mover that turns just after the cut doesn't lose its next track to the last piece" {
+  expect tracks_along(25, t => (50.0 * t, 5.0 * max(t - 20.0, 0.0))) == [span(0, 19), span(20, 24)]
+  expect tracks_along(24, t => (50.0 * t, 5.0 * max(t - 20.0, 0.0))) == [span(0, 15), span(16, 20)]
+}

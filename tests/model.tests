@@ -43,7 +43,7 @@ pub fn plain_tracks(night: [Exposure], limits: Settings) -> List<(Int, List<Dete
     model.views.push(View { time, sky, points: moving })
     model.extend(night)
     model.start()
-    tracks += model.continue_passes().map(track => (due, track))
+    tracks += model.continue_passes(frame).map(track => (due, track))
     tracks += model.settle(is_last: false).map(track => (due, track))
   }
 
@@ -97,7 +97,7 @@ fn Model.extend(edit self, night: [Exposure]) {
 
   @passes = @passes.map(pass => {
     var guess = Guess { ..pass.guess, points: pass.full + @free(pass.guess.points) }
-    guess.look(view, night, limits)
+    if guess.misses <= limits.max_misses { guess.look(view, night, limits) }
     Pass { full: pass.full, guess }
   })
 }
@@ -189,11 +189,13 @@ fn Model.settle(edit self, is_last: Bool) -> List<List<Detection>> {
   tracks
 }
 
-fn Model.continue_passes(edit self) -> List<List<Detection>> {
+fn Model.continue_passes(edit self, frame: Int) -> List<List<Detection>> {
   var tracks = List<List<Detection>>(), started = List<Guess>()
   for pass in replace(edit @passes, []) {
     further = @free(pass.guess.points)
-    if further.size < @limits.min_length {
+    just_grown = @successors(pass).filter(next => next.points.last()?.frame == frame)
+    if further.size < @limits.min_length
+        and just_grown.all(next => next.points.size < @limits.min_length) {
       @passes.push(pass)
       continue
     }
@@ -217,9 +219,12 @@ fn Model.successors(self, pass: Pass) -> List<Guess> {
 }
 
 fn Model.end_passes(edit self, reserved: [Detection], is_last: Bool) -> List<List<Detection>> {
+  before = self
   var tracks = List<List<Detection>>()
   for pass in replace(edit @passes, []) {
-    if not is_last and pass.guess.misses <= @limits.max_misses {
+    is_growing = pass.guess.misses <= @limits.max_misses
+      or before.successors(pass).any(next => not next.is_over(@limits))
+    if is_growing and not is_last {
       @passes.push(pass)
       continue
     }
