@@ -9,6 +9,37 @@ import ./tentative { Tentative }
 // A track that is released with no further points keeps its cut where it is.
 type Decision = hold | release_with(List<Detection>)
 
+// For each further point, the `rms_residual` of the best last piece that wants it.
+type Bids { best: Map<DetectionId, F64> }
+
+fn Bids.new(ledger: Ledger) -> Bids {
+  var bids = Bids { best: Map() }
+  for held in ledger.held {
+    piece = ledger.last_piece(held) else continue
+    for detection in held.further(ledger) {
+      if not bids.beat(detection, piece.rms_residual) {
+        bids.best[detection.id()] = piece.rms_residual
+      }
+    }
+  }
+
+  bids
+}
+
+fn Bids.beat(self, detection: Detection, rms_residual: F64) -> Bool {
+  @best.get(detection.id()) is some(best) and best < rms_residual
+}
+
+// Leaves out each track that loses a point to a last piece. A piece has just `min_length` points,
+// so it only beats a track of that length, which is then too short.
+pub fn unbeaten(tracks: [Tentative], ledger: Ledger) -> List<Tentative> {
+  bids = Bids(ledger)
+  tracks.filter(track => {
+    track.detections.size > ledger.settings.min_length
+      or not track.detections.any(detection => bids.beat(detection, track.rms_residual()))
+  })
+}
+
 // Releases the held tracks whose movers have given enough points for another track. That track is
 // added to the live ones if it couldn't start by itself, as in a cloud.
 pub fn release_continued(
@@ -36,15 +67,16 @@ pub fn release_continued(
   carry_out(edit ledger, decisions)
 }
 
-// Releases the held tracks whose movers have ended, with the further points that growing rivals
-// haven't reserved. A mover hasn't ended while a successor grows. It may just have turned, and a
-// last piece would then leave its next track too short.
+// Releases the held tracks whose movers have ended, with the further points that no better rival
+// wants. A mover hasn't ended while a successor grows. It may just have turned, and a last piece
+// would then leave its next track too short.
 pub fn release_ended(
   edit ledger: Ledger,
   live: [Tentative],
   reserved: Set<DetectionId>,
   is_last: Bool,
 ) -> List<Track> {
+  bids = Bids(ledger)
   var decisions = List<Decision>()
   for at, next in successors(ledger, live) {
     held = ledger.held[at]
@@ -55,7 +87,11 @@ pub fn release_ended(
       continue
     }
 
-    won = held.further(ledger).filter(detection => not reserved.has(detection.id()))
+    rms_residual = ledger.last_piece(held)?.rms_residual else F64.infinity()
+    won = held.further(ledger).filter(detection => {
+      not reserved.has(detection.id()) and not bids.beat(detection, rms_residual)
+    })
+
     decisions.push(:release_with(won))
   }
 

@@ -183,6 +183,11 @@ pub fn Ledger.follow_held(edit self, frame: Frame) {
   @held = @held.map(held => held.followed(frame, self))
 }
 
+// Returns the last piece that a held track would have if its mover ended now, with no rival.
+pub fn Ledger.last_piece(self, held: Held) -> Track? {
+  (try move_cut(held.full, held.further(self), @settings)).1
+}
+
 // Releases a held track. Its cut moves to make a last piece with the further points that are free,
 // if both pieces can be released whole.
 pub fn Ledger.release_held(edit self, at: Int, further: [Detection]) -> List<Track> {

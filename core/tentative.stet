@@ -129,9 +129,9 @@ pub fn Tentative.is_finished(self, settings: Settings) -> Bool {
 
 // Sorts the better claim first: more points, and then the closer fit. A residual's bits are in the
 // same order as its value, and unlike a NaN in a sort key, they can't override the length.
-pub fn Tentative.rank(self) -> (Int, u64) {
-  (-@detections.size, @motion.rms_residual(@detections).bits())
-}
+pub fn Tentative.rank(self) -> (Int, u64) { (-@detections.size, @rms_residual().bits()) }
+
+pub fn Tentative.rms_residual(self) -> F64 { @motion.rms_residual(@detections) }
 
 // Returns it with just some of its points.
 pub fn Tentative.with_only(self, take detections: List<Detection>) -> Tentative {

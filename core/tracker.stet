@@ -1,6 +1,6 @@
 // Follows the tentative tracks from frame to frame, and settles their rival claims.
 
-import ./cuts { release_continued, release_ended }
+import ./cuts { release_continued, release_ended, unbeaten }
 import ./frame { Frame, are_in_number_order }
 import ./ledger { Ledger, Track, is_good_enough, is_in_any }
 import ./motion { Detection, is_drawn_from, is_steady }
@@ -107,7 +107,8 @@ pub fn Tracker.link(edit self, take frame: Frame) -> List<Track> {
   @window.add(frame, settings.max_misses)
 
   held_count = @ledger.held.size
-  (winners, reserved) = settle(edit @ledger, contenders(@live, frame.sky, settings), is_last: false)
+  rivals = unbeaten(contenders(@live, frame.sky, settings), @ledger)
+  (winners, reserved) = settle(edit @ledger, rivals, is_last: false)
   released.append(winners)
   released.append(release_ended(edit @ledger, @live, reserved, is_last: false))
 
@@ -133,11 +134,16 @@ pub fn Tracker.finish(edit self) -> List<Track> {
     not (is_good_enough(track.detections, @ledger.settings) and is_untouched_by(result, track))
   }
 
-  (winners, reserved) = settle(edit @ledger, @live, is_last: true)
-  released = winners + release_ended(edit @ledger, @live, reserved, is_last: true)
+  (winners, reserved) = settle(edit @ledger, unbeaten(@live, @ledger), is_last: true)
+  ended = release_ended(edit @ledger, @live, reserved, is_last: true)
+
+  // A track may have lost to a last piece that wasn't released after all.
+  untouched = @live.filter(track => track.detections.all(detection => @ledger.is_free(detection)))
+  (late, _) = settle(edit @ledger, untouched, is_last: true)
+
   @live.clear()
   @window = Window()
-  released
+  winners + ended + late
 }
 
 // Returns the tracks after they have followed a frame, and then those that start in it.

@@ -115,6 +115,34 @@ test "the cut stays if a rival gets the only further point" {
     == [(13, [0, 1, 2, 3, 4, 5, 6, 7, 8, 9]), (17, [7, 8, 9, 10, 11, 12, 13, 14])]
 }
 
+test "between a last piece and a rival of its length, the closer fit gets a further point" {
+  // The rival ends first, or with the mover, or later. Their misses settle it, or `finish` does.
+  (first, frame_count) = (each(7, 8, 9), each(14, 20))
+  (mover, rival) = (east(0, 12, zero: 11), north(first, first + 4, zero: 11))
+  rough_rival = run([mover, Mover { ..rival, wobble: 0.5 }], frame_count, short)
+  expect rough_rival.map(found => found.1) == [[0, 1, 2, 3, 4, 5, 6, 7], [8, 9, 10, 11, 12]]
+
+  rough_mover = run([Mover { ..mover, wobble: 0.5 }, rival], frame_count, short)
+  expect Set.of(rough_mover.map(found => found.1))
+    == Set.of([List.filled_by(5, at => first + at), [0, 1, 2, 3, 4, 5, 6], [7, 8, 9, 10, 12]])
+}
+
+test "a rival is released after all, if the last piece that beat it isn't" {
+  // The cut needs all three further points, and a longer rival takes the last.
+  mover = east(0, 9, zero: 9)
+  longer = north(5, 10, zero: 9)
+  beaten = Mover { first: 5, last: 9, zero: 9, step: (20.0, 30.0), y: 29.5, wobble: 0.5 }
+  tracks = run([mover, longer, beaten], each(11, 20), Settings { max_length: 7 })
+  expect tracks.map(found => found.1).sorted()
+    == [[0, 1, 2, 3, 4, 5, 6], [5, 6, 7, 8, 9], [5, 6, 7, 8, 9, 10]]
+}
+
+test "between two last pieces, the closer fit gets a further point" {
+  rough = Mover { ..east(0, 12, zero: 11), wobble: 0.5 }
+  expect run([rough, north(0, 13, zero: 11)], each(14, 20), short).map(found => found.1).sorted()
+    == [[0, 1, 2, 3, 4, 5, 6], [0, 1, 2, 3, 4, 5, 6, 7, 8], [7, 8, 9, 10, 12], [9, 10, 11, 12, 13]]
+}
+
 test "a mover that turns holds its full track until the next is long enough, or has ended" {
   expect run([east(0, 10, zero: 10), north(10, 15, zero: 10)], 20, short)
     == [(14, [0, 1, 2, 3, 4, 5, 6, 7, 8, 9]), (18, [10, 11, 12, 13, 14, 15])]

@@ -47,7 +47,11 @@ pub fn plain_tracks(night: [Exposure], limits: Settings) -> List<(Int, List<Dete
     tracks += model.settle(is_last: false).map(track => (due, track))
   }
 
-  tracks + model.settle(is_last: true).map(track => (night.size, track))
+  guesses = model.guesses
+  var last = model.settle(is_last: true)
+  model.guesses = guesses.filter(guess => model.free(guess.points) == guess.points)
+  last += model.settle(is_last: true)
+  tracks + last.map(track => (night.size, track))
 }
 
 // Returns the stars that are known after each frame, and then at `finish`.
@@ -152,15 +156,15 @@ fn Model.neighbors_before(self, later: Int) -> List<Int> {
 
 fn Model.settle(edit self, is_last: Bool) -> List<List<Detection>> {
   limits = @limits
+  last_pieces = @passes.filter_map(pass => @last_piece(pass))
   var tracks = List<List<Detection>>(), reserved = List<Detection>()
-  for guess in @guesses.sorted_by(
-    each => (-each.points.size, errors(each.points).sum(e => e * e))
-  ) {
+  for guess in @guesses.sorted_by(each => rank(each.points)) {
     if guess.misses > limits.max_misses and not is_last and @views.last()?.sky == :cloudy {
       continue
     }
 
-    points = @free(guess.points).filter(point => not reserved.has(point))
+    better = last_pieces.filter(piece => rank(piece) < rank(guess.points))
+    points = without(@free(guess.points), better + [reserved])
     if points.size < limits.min_length { continue }
     if not (is_last or guess.is_over(limits)) {
       reserved += points
@@ -229,7 +233,11 @@ fn Model.end_passes(edit self, reserved: [Detection], is_last: Bool) -> List<Lis
       continue
     }
 
-    further = @free(pass.guess.points).filter(point => not reserved.has(point))
+    own = before.last_piece(pass)
+    better = before.passes
+      .filter_map(other => before.last_piece(other))
+      .filter(piece => not (own is some(points) and rank(points) <= rank(piece)))
+    further = without(@free(pass.guess.points), better + [reserved])
     for piece in pieces(pass.full, further, @limits) {
       @take_all(piece)
       tracks.push(piece)
@@ -237,6 +245,16 @@ fn Model.end_passes(edit self, reserved: [Detection], is_last: Bool) -> List<Lis
   }
 
   tracks
+}
+
+fn Model.last_piece(self, pass: Pass) -> List<Detection>? {
+  pieces(pass.full, @free(pass.guess.points), @limits).get(1)
+}
+
+fn rank(points: [Detection]) -> (Int, F64) { (-points.size, errors(points).sum(e => e * e)) }
+
+fn without(points: [Detection], rivals: [List<Detection>]) -> List<Detection> {
+  points.filter(point => not rivals.any(rival => rival.has(point)))
 }
 
 fn pieces(full: [Detection], further: [Detection], limits: Settings) -> List<List<Detection>> {
