@@ -110,7 +110,11 @@ pub fn Tracker.link(edit self, take frame: Frame) -> List<Track> {
   rivals = unbeaten(contenders(@live, frame.sky, settings), @ledger)
   (winners, reserved) = settle(edit @ledger, rivals, is_last: false)
   released.append(winners)
-  released.append(release_ended(edit @ledger, @live, reserved, is_last: false))
+
+  // Only a clear frame can end a pass, or a far speck would change when its rivals are judged.
+  if frame.sky is :clear {
+    released.append(release_ended(edit @ledger, @live, reserved, is_last: false))
+  }
 
   prove every track in candidates {
     if is_untouched_by(released, track) { @ledger.are_free(track.detections) }

@@ -182,7 +182,7 @@ fn Model.settle(edit self, is_last: Bool) -> List<List<Detection>> {
     }
   }
 
-  tracks += @end_passes(reserved, is_last)
+  if is_last or @views.last()?.sky == :clear { tracks += @end_passes(reserved, is_last) }
 
   @guesses = @guesses
     .filter(guess => {

@@ -61,7 +61,8 @@ test "empty cloudy frames change no track, wherever they come" {
 }
 
 test "cloudy frames with far specks in them change no track of a clear night" {
-  for seed in 0..300 {
+  // In the last of these nights, a held track's successor loses its points just before a cloud.
+  for seed in List.filled_by(300, at => at) + [1282] {
     var rng = random.new(seed)
     (mixed, limits) = crowded_night(edit rng)
     night = mixed.map(exposure => Exposure { ..exposure, sky: :clear })
