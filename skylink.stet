@@ -8,7 +8,7 @@ must only panic explicitly
 
 import ./core/exposure { Exposure, clear_after, no_clear_frame_is_made_up, was_ended, was_pushed }
 import ./core/frame { Frame }
-import ./core/ledger { Track, is_sound, share_nothing }
+import ./core/ledger { Track, is_in_any, is_sound, share_nothing }
 import ./core/motion { Detection, Point }
 import ./core/settings { BadSetting, Settings }
 import ./core/stars { Catalog, Sky }
@@ -77,6 +77,12 @@ pub type Linker {
   }
   claim are_in_order(@tracker.linked, @run.held.items(), @frame_number)
   claim every method { identical(@settings(), (old self).settings()) }
+  // Wherever a held track is cut, none of its points is lost.
+  claim every method {
+    every detection: Detection {
+      if (old self).is_won(detection) { @is_won(detection) }
+    }
+  }
   claim every method except [end_frame] { identical(@night, old @night) }
   claim every method except [end_frame, finish, link_held] {
     identical(@tracker, old @tracker) and identical(@run, old @run)
@@ -93,6 +99,10 @@ fn Linker.settings(self) -> Settings { @tracker.ledger.settings }
 
 // Every track that this linker has returned.
 spec fn Linker.released(self) -> [Track] { @tracker.ledger.history }
+
+spec fn Linker.is_won(self, detection: Detection) -> Bool {
+  @tracker.ledger.holds(detection) or is_in_any(@released(), detection)
+}
 
 spec fn Linker.frames_kept(self) -> Int { @tracker.linked.size + @run.held.items().size }
 
@@ -116,6 +126,12 @@ pub proof fn cloud_is_never_a_miss(linker: Linker) {
     track.misses <= clear_after(track.last().frame, linker.night)
   } by {
     no_clear_frame_is_made_up(linker.tracker.linked, linker.night, track.last().frame)
+  }
+
+  claim every held in linker.tracker.ledger.held {
+    held.pass.misses <= clear_after(held.pass.last().frame, linker.night)
+  } by {
+    no_clear_frame_is_made_up(linker.tracker.linked, linker.night, held.pass.last().frame)
   }
 }
 
@@ -204,7 +220,10 @@ export fn Linker.finish(edit self) -> List<Track> fails Refusal {
   }
 
   claim if succeeds {
-    @open_points.is_empty() and @run.held.is_empty() and @tracker.live.is_empty()
+    @open_points.is_empty()
+      and @run.held.is_empty()
+      and @tracker.live.is_empty()
+      and @tracker.ledger.held.is_empty()
   }
 
   claim if old @run.frames_with_points >= @settings().min_length {

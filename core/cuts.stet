@@ -1,9 +1,8 @@
 // Decides when each held track is released, and which further points go with it.
 
-import ./frame { Frame }
 import ./held { Held }
 import ./ledger { Ledger, Track }
-import ./motion { Detection, DetectionId }
+import ./motion { Detection, DetectionId, is_drawn_from }
 import ./tentative { Tentative }
 
 // A track that is released with no further points keeps its cut where it is.
@@ -13,6 +12,8 @@ type Decision = hold | release_with(List<Detection>)
 type Bids { best: Map<DetectionId, F64> }
 
 fn Bids.new(ledger: Ledger) -> Bids {
+  claim every id, _ in result.best { is_followed(id, ledger) }
+
   var bids = Bids { best: Map() }
   for held in ledger.held {
     piece = ledger.last_piece(held) else continue
@@ -26,18 +27,42 @@ fn Bids.new(ledger: Ledger) -> Bids {
   bids
 }
 
+// A held track's pass goes through this detection.
+pub spec fn is_followed(id: DetectionId, ledger: Ledger) -> Bool {
+  any held in ledger.held {
+    any detection in held.pass.detections { detection.id() == id }
+  }
+}
+
+// It's no longer than a last piece, and one of those may want a point of its.
+pub spec fn could_be_beaten(track: Tentative, ledger: Ledger) -> Bool {
+  track.detections.size <= ledger.settings.min_length
+    and any detection in track.detections { is_followed(detection.id(), ledger) }
+}
+
 fn Bids.beat(self, detection: Detection, rms_residual: F64) -> Bool {
   @best.get(detection.id()) is some(best) and best < rms_residual
 }
 
 // Leaves out each track that loses a point to a last piece. A piece has just `min_length` points,
 // so it only beats a track of that length, which is then too short.
-pub fn unbeaten(tracks: [Tentative], ledger: Ledger) -> List<Tentative> {
+pub fn unbeaten(take tracks: List<Tentative>, ledger: Ledger) -> List<Tentative> {
+  claim every kept in result {
+    any track in old tracks { identical(kept, track) }
+  }
+
+  claim every track in old tracks {
+    could_be_beaten(track, ledger) or any kept in result { identical(kept, track) }
+  }
+
   bids = Bids(ledger)
-  tracks.filter(track => {
-    track.detections.size > ledger.settings.min_length
-      or not track.detections.any(detection => bids.beat(detection, track.rms_residual()))
+  tracks.retain(track => {
+    if track.detections.size > ledger.settings.min_length { return true }
+    rms_residual = track.rms_residual()
+    not track.detections.any(detection => bids.beat(detection, rms_residual))
   })
+
+  tracks
 }
 
 // Releases the held tracks whose movers have given enough points for another track. That track is
@@ -45,22 +70,33 @@ pub fn unbeaten(tracks: [Tentative], ledger: Ledger) -> List<Tentative> {
 pub fn release_continued(
   edit ledger: Ledger,
   edit live: List<Tentative>,
-  frame: Frame,
+  frame_number: Int,
 ) -> List<Track> {
+  claim has_let_go(ledger, result, old ledger)
+  claim every detection: Detection { ledger.is_free(detection) == (old ledger).is_free(detection) }
+  claim live.size >= old live.size and identical(live[..old live.size], old live)
+  claim every track in live[old live.size..] {
+    any held in old ledger.held { held.leads_to(track, old ledger) }
+  }
+
   min_length = ledger.settings.min_length
   var decisions = List<Decision>()
   for at, next in successors(ledger, live) {
+    invariant every decision in decisions { not decision.has_points() }
+
     held = ledger.held[at]
-    has_continued = held.further(ledger).size >= min_length
-      or next.any(
-        track => track.detections.size >= min_length and track.last().frame == frame.number
-      )
-    if not has_continued {
+
+    // A successor counts only as it grows, so that a far speck in cloud can't bring this forward.
+    has_grown = next.any(track => {
+      track.detections.size >= min_length and track.last().frame == frame_number
+    })
+
+    if held.further(ledger).size < min_length and not has_grown {
       decisions.push(:hold)
       continue
     }
 
-    if next.is_empty() and held.pass.without_released(ledger) is some(track) { live.push(track) }
+    if next.is_empty() and held.next_track(ledger) is some(track) { live.push(track) }
     decisions.push(:release_with([]))
   }
 
@@ -76,9 +112,22 @@ pub fn release_ended(
   reserved: Set<DetectionId>,
   is_last: Bool,
 ) -> List<Track> {
+  claim has_let_go(ledger, result, old ledger)
+  claim if is_last { ledger.held.is_empty() }
+  claim every held in old ledger.held {
+    is_last
+      or held.has_lost_mover(ledger.settings)
+      or any kept in ledger.held { identical(kept, held) }
+  }
+
   bids = Bids(ledger)
   var decisions = List<Decision>()
   for at, next in successors(ledger, live) {
+    invariant if is_last { decisions.count(decision => decision is :hold) == 0 }
+    invariant decisions.size == at and every done in 0..at {
+      is_last or ledger.held[done].has_lost_mover(ledger.settings) or decisions[done] is :hold
+    }
+
     held = ledger.held[at]
     has_ended =
       held.has_lost_mover(ledger.settings) and next.all(track => track.is_finished(ledger.settings))
@@ -98,10 +147,54 @@ pub fn release_ended(
   carry_out(edit ledger, decisions)
 }
 
+// It has released these tracks from passes that it held before, and has left the others alone.
+pub spec fn has_let_go(ledger: Ledger, released: [Track], before: Ledger) -> Bool {
+  ledger.has_released(released, before)
+    and (every kept in ledger.held {
+      any held in before.held { identical(kept, held) }
+    })
+    and every track in released {
+      any held in before.held { is_drawn_from(track.detections, held.pass.detections) }
+    }
+}
+
+spec fn Decision.has_points(self) -> Bool { self is :release_with(further) and further.size > 0 }
+
 // There is a decision for each held track, in order.
+spec fn are_for(decisions: [Decision], held: [Held]) -> Bool {
+  decisions.size == held.size and every at, decision in decisions {
+    if decision is :release_with(further) { held[at].could_end_with(further) }
+  }
+}
+
 fn carry_out(edit ledger: Ledger, decisions: [Decision]) -> List<Track> {
+  proved require are_for(decisions, ledger.held)
+
+  claim has_let_go(ledger, result, old ledger)
+  claim ledger.held.size == decisions.count(decision => decision is :hold)
+  claim every at, decision in decisions {
+    if decision is :hold {
+      any kept in ledger.held { identical(kept, (old ledger.held)[at]) }
+    }
+  }
+
+  claim if every decision in decisions { not decision.has_points() } {
+    every detection: Detection { ledger.is_free(detection) == (old ledger).is_free(detection) }
+  }
+
   var released = List<Track>(), still_held = 0
-  for decision in decisions {
+  for at, decision in decisions {
+    invariant still_held == decisions[..at].count(done => done is :hold)
+    invariant 0 <= still_held <= ledger.held.size
+      and identical(ledger.held[still_held..], (old ledger.held)[at..])
+    invariant every done in 0..at {
+      if decisions[done] is :hold {
+        any kept in ledger.held[..still_held] { identical(kept, (old ledger.held)[done]) }
+      }
+    }
+
+    invariant has_let_go(ledger, released, old ledger)
+
     match decision {
       :hold => still_held += 1
       :release_with(further) => released.append(ledger.release_held(still_held, further))
@@ -113,6 +206,8 @@ fn carry_out(edit ledger: Ledger, decisions: [Decision]) -> List<Track> {
 
 // For each held track, returns the live ones that begin after it and have all its further points.
 fn successors(ledger: Ledger, live: [Tentative]) -> List<List<Tentative>> {
+  claim result.size == ledger.held.size
+
   var through = Map<DetectionId, List<Tentative>>()
   for held in ledger.held {
     if held.further(ledger).first() is some(first) { through[first.id()] = [] }

@@ -1,7 +1,7 @@
 // Every track is released from here, so this is where the rules about released tracks are kept.
 
 import ./frame { Frame }
-import ./held { Held }
+import ./held { Held, come_after }
 import ./motion {
   Detection, DetectionId, Motion, fit, is_drawn_from, is_in_frame_order, is_steady, trim_to_fit,
 }
@@ -102,19 +102,34 @@ pub type Ledger {
   // Every track that has been released.
   pub readonly history: ProofOnly<List<Track>> = proof_only([]),
 }
+  claim @settings.max_length >= 3
   claim every track in @history { is_sound(track, @settings) }
   claim every track in @history {
     every detection in track.detections { not @is_free(detection) }
   }
-  // In an open frame, only the released detections are taken.
+  // In an open frame, only the released and held detections are taken.
   claim every detection: Detection {
-    @is_free(detection) or detection.frame < @first_open_frame or is_in_any(@history, detection)
+    @is_free(detection)
+      or detection.frame < @first_open_frame
+      or is_in_any(@history, detection)
+      or @holds(detection)
   }
   claim every i in 0..@history.size {
     every j in 0..i { share_nothing(@history[j], @history[i]) }
   }
+  // So a held track can be released at any time.
+  claim every held in @held {
+    is_sound(held.full, @settings)
+      and (every detection in held.full.detections { not @is_free(detection) })
+      and every track in @history { share_nothing(track, held.full) }
+  }
+  claim every i in 0..@held.size {
+    every j in 0..i { share_nothing(@held[j].full, @held[i].full) }
+  }
 
 pub fn Ledger.new(settings: Settings) -> Ledger {
+  proved require settings.max_length >= 3
+
   claim identical(result.settings, settings) and result.history.size == 0
 
   Ledger { settings }
@@ -127,6 +142,23 @@ pub fn Ledger.is_free(self, detection: Detection) -> Bool {
 
 pub spec fn Ledger.are_free(self, detections: [Detection]) -> Bool {
   every detection in detections { @is_free(detection) }
+}
+
+pub spec fn Ledger.holds(self, detection: Detection) -> Bool {
+  any held in @held { has_id_of(held.full.detections, detection) }
+}
+
+// It has released just these tracks since `before`. Each detection that it has taken since then, or
+// that it held then, is either in one of them or is held now.
+pub spec fn Ledger.has_released(self, tracks: [Track], before: Ledger) -> Bool {
+  identical(@settings, before.settings)
+    and @first_open_frame == before.first_open_frame
+    and identical(@history, before.history + tracks)
+    and every detection: Detection {
+      is_won = is_in_any(tracks, detection) or @holds(detection)
+      @is_free(detection) == (before.is_free(detection) and not is_won)
+        and if before.holds(detection) { is_won }
+    }
 }
 
 // Returns whether `release` would make a track from these detections.
@@ -145,6 +177,7 @@ pub fn Ledger.release(edit self, claimed: [Detection]) -> Track? {
   proved require is_in_frame_order(claimed)
 
   claim identical(@settings, old @settings) and @first_open_frame == old @first_open_frame
+  claim identical(@held, old @held)
   claim if result is some(track) {
     identical(@history, old @history + [track]) and is_drawn_from(track.detections, claimed)
   } else {
@@ -171,6 +204,27 @@ pub fn Ledger.release(edit self, claimed: [Detection]) -> Track? {
 // Takes the detections that `release` would, but holds their track. `claimed` are some of a full
 // track's. One with no point to spare can't be cut, so it's released at once, and returned.
 pub fn Ledger.hold(edit self, track: Tentative, claimed: [Detection]) -> Track? {
+  proved require is_in_frame_order(claimed)
+
+  claim if result is some(full) {
+    @has_released([full], old self)
+      and identical(@held, old @held)
+      and is_drawn_from(full.detections, claimed)
+  } else {
+    @has_released([], old self)
+  }
+
+  claim identical(@held, old @held)
+    or (@held.last() is some(held)
+      and identical(@held, old @held + [held])
+      and is_drawn_from(held.pass.detections, claimed)
+      and held.pass.misses == track.misses)
+
+  claim if is_good_enough(claimed, @settings) and (old self).are_free(claimed) {
+    (result is some(full) and identical(full.detections, claimed))
+      or any held in @held { identical(held.full.detections, claimed) }
+  }
+
   full = try make_track(claimed.filter(detection => @is_free(detection)), @settings)
   if full.detections.size == @settings.min_length { return @release(claimed) }
 
@@ -180,34 +234,57 @@ pub fn Ledger.hold(edit self, track: Tentative, claimed: [Detection]) -> Track? 
 }
 
 pub fn Ledger.follow_held(edit self, frame: Frame) {
+  proved require every held in @held { held.pass.last().frame < frame.number }
+
+  claim identical(self, Ledger { ..old self, held: @held }) and @has_released([], old self)
+  claim @held.size == old @held.size
+    and every at, held in @held { held.follows((old @held)[at], frame) }
+
   @held = @held.map(held => held.followed(frame, self))
 }
 
 // Returns the last piece that a held track would have if its mover ended now, with no rival.
 pub fn Ledger.last_piece(self, held: Held) -> Track? {
+  proved require held.full.detections.size >= @settings.min_length
+
   (try move_cut(held.full, held.further(self), @settings)).1
 }
 
 // Releases a held track. Its cut moves to make a last piece with the further points that are free,
 // if both pieces can be released whole.
 pub fn Ledger.release_held(edit self, at: Int, further: [Detection]) -> List<Track> {
+  proved require 0 <= at < @held.size and @held[at].could_end_with(further)
+
+  spec held = (old @held)[at]
+
+  claim @has_released(result, old self)
+  claim identical(@held, (old @held)[..at] + (old @held)[at + 1..])
+  claim every track in result { is_drawn_from(track.detections, held.pass.detections) }
+  claim if further.is_empty() { identical(@taken, old @taken) }
+
   full = @held[at].full
   free = further.filter(detection => @is_free(detection))
+  var pieces: List<Track> = [full]
   if move_cut(full, free, @settings) is some((first, last)) {
-    for detection in free { @taken.add(detection.id()) }
-    _ = @held.remove(at)
-    @history = proof_only(@history + [first, last])
-    return [first, last]
+    pieces = [first, last]
+    @taken.extend(free.map(detection => detection.id()))
+  }
+
+  prove every detection: Detection {
+    is_in_any(pieces, detection)
+      == (has_id_of(full.detections, detection)
+        or (pieces.size == 2 and has_id_of(free, detection)))
   }
 
   _ = @held.remove(at)
-  @history = proof_only(@history + [full])
-  [full]
+  @history = proof_only(@history + pieces)
+  pieces
 }
 
 // Gives up the free detections before a frame, so that the taken ones needn't be remembered.
 pub fn Ledger.close_frames_before(edit self, frame: Int) {
   claim identical(@settings, old @settings) and identical(@history, old @history)
+  claim identical(@held, old @held)
   claim @first_open_frame == max(old @first_open_frame, frame)
   claim every detection: Detection {
     @is_free(detection) == ((old self).is_free(detection) and detection.frame >= frame)
@@ -220,6 +297,38 @@ pub fn Ledger.close_frames_before(edit self, frame: Int) {
 
 // Cuts a full track and a few further points in two, so that the last piece has `min_length`.
 fn move_cut(full: Track, further: [Detection], settings: Settings) -> (Track, Track)? {
+  proved require is_in_frame_order(full.detections) and come_after(further, full.detections)
+  proved require full.detections.size >= settings.min_length
+
+  spec pass = full.detections + further
+  spec last_cut = pass.size - settings.min_length
+
+  claim if result is some((first, last)) {
+    is_sound(first, settings)
+      and is_sound(last, settings)
+      and identical(first.detections + last.detections, pass)
+      and last.detections.size == settings.min_length
+  }
+
+  claim if result is some((first, last)) {
+    share_nothing(first, last)
+      and is_drawn_from(first.detections, pass)
+      and is_drawn_from(last.detections, pass)
+  }
+
+  claim if result is some((first, last)) {
+    every detection: Detection {
+      is_in_any([first, last], detection)
+        == (has_id_of(full.detections, detection) or has_id_of(further, detection))
+    }
+  }
+
+  claim if 0 < further.size < settings.min_length
+      and is_good_enough(pass[..last_cut], settings)
+      and is_good_enough(pass[last_cut..], settings) {
+    result is not none
+  }
+
   if not 0 < further.size < settings.min_length { return none }
 
   all = full.detections + further
@@ -228,6 +337,12 @@ fn move_cut(full: Track, further: [Detection], settings: Settings) -> (Track, Tr
 }
 
 fn make_whole_track(detections: [Detection], settings: Settings) -> Track? {
+  proved require is_in_frame_order(detections)
+
+  claim if result is some(track) {
+    is_sound(track, settings) and identical(track.detections, detections)
+  }
+
   track = try make_track(detections, settings)
   if track.detections.size == detections.size { track } else { none }
 }
@@ -237,6 +352,10 @@ fn make_track(claimed: [Detection], settings: Settings) -> Track? {
 
   claim if result is some(track) { is_sound(track, settings) }
   claim if result is some(track) { is_drawn_from(track.detections, claimed) }
+  claim if result is some(track) {
+    track.detections.size < claimed.size or identical(track.detections, claimed)
+  }
+
   claim if is_good_enough(claimed, settings) {
     result is some(track) and identical(track.detections, claimed)
   }

@@ -118,6 +118,7 @@ pub fn trim_to_fit(edit detections: List<Detection>, tolerance: F64) -> Motion? 
   proved require is_in_frame_order(detections)
 
   claim is_in_frame_order(detections) and is_drawn_from(detections, old detections)
+  claim detections.size < old detections.size or identical(detections, old detections)
   claim if result is some(motion) { detections.size >= 3 and motion.fits(detections, tolerance) }
   claim if result is some(motion) { identical(motion, fit(detections)) }
   claim if is_steady(old detections, tolerance) {

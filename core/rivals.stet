@@ -1,7 +1,7 @@
 // Settles the claims of tracks that want the same detections.
 
-import ./ledger { Ledger, Track, has_id_of, is_good_enough, is_in_any }
-import ./motion { Detection, DetectionId }
+import ./ledger { Ledger, Track, has_id_of, is_good_enough }
+import ./motion { Detection, DetectionId, is_drawn_from }
 import ./settings { Settings }
 import ./tentative { Tentative }
 
@@ -17,15 +17,16 @@ pub fn settle(
 ) -> (List<Track>, Set<DetectionId>) {
   proved require every track in tracks { ledger.are_free(track.detections) }
 
-  claim has_winners(result.0, tracks, ledger.settings, is_last)
-  claim identical(ledger.settings, old ledger.settings)
-  claim identical(ledger.history, old ledger.history + result.0)
-  claim every winner in result.0 { are_claimed(winner.detections, tracks) }
-  claim ledger.first_open_frame == old ledger.first_open_frame
-  claim every detection: Detection {
-    ledger.is_free(detection)
-      == ((old ledger).is_free(detection) and not is_in_any(result.0, detection))
+  claim every track in tracks {
+    if is_clear_winner(track, tracks, ledger.settings, is_last) {
+      is_won_whole(track, result.0, ledger)
+    }
   }
+
+  claim ledger.has_released(result.0, old ledger)
+  claim every winner in result.0 { are_claimed(winner.detections, tracks) }
+  claim has_held_some_of(ledger, tracks, old ledger)
+  claim if is_last { identical(ledger.held, old ledger.held) }
 
   claim every track in tracks {
     if is_last { not is_left_over(track, ledger) }
@@ -55,10 +56,15 @@ pub fn settle(
 
   for at, track in contenders {
     invariant every done in contenders[..at] {
-      if is_clear_winner(done, tracks, settings, is_last) { has_whole(released, done) }
+      if is_clear_winner(done, tracks, settings, is_last) { is_won_whole(done, released, ledger) }
     }
 
-    invariant if is_last { reserved.is_empty() }
+    invariant ledger.has_released(released, old ledger)
+    invariant has_held_some_of(ledger, tracks, old ledger)
+    invariant if is_last {
+      reserved.is_empty() and identical(ledger.held, old ledger.held)
+    }
+
     invariant every done in contenders[..at] {
       if is_last { not is_left_over(done, ledger) }
     }
@@ -73,8 +79,8 @@ pub fn settle(
     invariant every winner in released { are_claimed(winner.detections, tracks) }
 
     claimed = track.detections.filter(detection => not reserved.has(detection.id()))
-    spec must_win =
-      is_clear_winner(track, tracks, settings, is_last) and not has_whole(released, track)
+    spec must_win = is_clear_winner(track, tracks, settings, is_last)
+      and not is_won_whole(track, released, ledger)
     prove if must_win {
       identical(claimed, track.detections) and ledger.are_free(claimed)
     } by {
@@ -109,20 +115,21 @@ spec fn are_claimed(detections: [Detection], tracks: [Tentative]) -> Bool {
   }
 }
 
-// Each clear winner among the tracks is released, with all of its points.
-pub spec fn has_winners(
-  released: [Track],
-  tracks: [Tentative],
-  settings: Settings,
-  is_last: Bool,
-) -> Bool {
-  every track in tracks {
-    if is_clear_winner(track, tracks, settings, is_last) { has_whole(released, track) }
-  }
+// It still holds what it held before, and anything else that it holds was one of these tracks.
+spec fn has_held_some_of(ledger: Ledger, tracks: [Tentative], before: Ledger) -> Bool {
+  ledger.held.size >= before.held.size
+    and identical(ledger.held[..before.held.size], before.held)
+    and every held in ledger.held[before.held.size..] {
+      any track in tracks {
+        is_drawn_from(held.pass.detections, track.detections)
+          and held.pass.misses == track.misses
+          and track.misses <= ledger.settings.max_misses
+      }
+    }
 }
 
 // It's finished, good enough, and longer than any rival that wants one of its points.
-spec fn is_clear_winner(
+pub spec fn is_clear_winner(
   track: Tentative,
   tracks: [Tentative],
   settings: Settings,
@@ -137,6 +144,8 @@ spec fn is_clear_winner(
     }
 }
 
-spec fn has_whole(released: [Track], track: Tentative) -> Bool {
-  any winner in released { identical(winner.detections, track.detections) }
+// It's released or held, with all of its points.
+pub spec fn is_won_whole(track: Tentative, released: [Track], ledger: Ledger) -> Bool {
+  (any winner in released { identical(winner.detections, track.detections) })
+    or any held in ledger.held { identical(held.full.detections, track.detections) }
 }

@@ -56,12 +56,13 @@ pub spec fn Tentative.has(self, detection: Detection) -> Bool {
 // Takes the frame's point that is nearest to the track's prediction, if the track still fits with
 // it.
 pub fn Tentative.follow(edit self, frame: Frame, settings: Settings) {
-  proved require @last().frame < frame.number
+  proved require @last().frame < frame.number and settings.max_length >= 3
 
   spec before = old self
 
   claim @follows(before, frame)
-  claim if is_steady(before.detections, settings.fit_tolerance) {
+  claim if is_steady(before.detections, settings.fit_tolerance)
+      and not before.is_finished(settings) {
     is_steady(@detections, settings.fit_tolerance)
   }
 
@@ -100,7 +101,11 @@ pub spec fn Tentative.has_to_grow(self, frame: Frame, settings: Settings) -> Boo
   (frame.sky is :clear or @clear_points() >= 4 or @cloudy_looks < settings.max_cloudy_looks)
     and frame.nearest(predicted, settings.search_radius) is some(next)
     and @detections.size < Size.max_items()
-    and is_steady(@detections + [next], settings.fit_tolerance)
+    and is_steady(latest(@detections + [next], settings.max_length), settings.fit_tolerance)
+}
+
+spec fn latest(detections: [Detection], count: Int) -> [Detection] {
+  if 0 <= count < detections.size { detections[detections.size - count..] } else { detections }
 }
 
 // It has gained one of the frame's points, or else a miss just if the frame is clear.
@@ -115,11 +120,11 @@ pub spec fn Tentative.follows(self, before: Tentative, frame: Frame) -> Bool {
 
 // A held track goes on past `max_length`, but no more points than that ever have to fit one line.
 fn Tentative.extended(self, next: Detection, settings: Settings) -> Tentative? {
-  proved require @last().frame < next.frame
+  proved require @last().frame < next.frame and settings.max_length >= 3
 
   detections = @detections + [next]
-  latest = detections.last_items(settings.max_length)
-  if not fit(latest).fits(latest, settings.fit_tolerance) { return none }
+  recent = detections.last_items(settings.max_length)
+  if not fit(recent).fits(recent, settings.fit_tolerance) { return none }
   Tentative { motion: fit(detections), detections, clear_frames: @clear_frames }
 }
 

@@ -1,10 +1,10 @@
 // Follows the tentative tracks from frame to frame, and settles their rival claims.
 
-import ./cuts { release_continued, release_ended, unbeaten }
+import ./cuts { could_be_beaten, release_continued, release_ended, unbeaten }
 import ./frame { Frame, are_in_number_order }
-import ./ledger { Ledger, Track, is_good_enough, is_in_any }
+import ./ledger { Ledger, Track, has_id_of, is_good_enough, is_in_any }
 import ./motion { Detection, is_drawn_from, is_steady }
-import ./rivals { has_winners, settle }
+import ./rivals { is_clear_winner, is_won_whole, settle }
 import ./settings { Settings }
 import ./stars { Sky }
 import ./starts { Link, Window, has_link }
@@ -26,9 +26,14 @@ pub type Tracker {
   claim every track in @ledger.history { are_from(track.detections, @linked) }
   claim every track in @live { is_steady(track.detections, @ledger.settings.fit_tolerance) }
   claim every track in @live { has_only_clear_misses(track, @linked) }
-  // No frame is closed that a live track has a point in, that a track could still start from, or
-  // that is yet to come.
+  claim every held in @ledger.held { are_from(held.pass.detections, @linked) }
+  claim every held in @ledger.held { has_only_clear_misses(held.pass, @linked) }
+  // No frame is closed that a live or held track has a point in, that a track could still start
+  // from, or that is yet to come.
   claim every track in @live { @ledger.are_free(track.detections) }
+  claim every held in @ledger.held {
+    every detection in held.pass.detections { detection.frame >= @ledger.first_open_frame }
+  }
   claim every recent in @window.recent { recent.frame.number >= @ledger.first_open_frame }
   claim @ledger.first_open_frame == 0
     or any frame in @linked { frame.number >= @ledger.first_open_frame }
@@ -46,13 +51,29 @@ pub spec fn has_only_clear_misses(track: Tentative, frames: [Frame]) -> Bool {
   }
 }
 
-spec fn is_untouched_by(released: [Track], track: Tentative) -> Bool {
-  every detection in track.detections { not is_in_any(released, detection) }
+spec fn is_untouched_by(released: [Track], ledger: Ledger, track: Tentative) -> Bool {
+  every detection in track.detections {
+    not is_in_any(released, detection) and not ledger.holds(detection)
+  }
 }
 
-pub fn Tracker.new(settings: Settings) -> Tracker { Tracker { ledger: Ledger(settings) } }
+// It's longer than a last piece, or has no point that a held track has found or could find in this
+// frame.
+spec fn is_clear_of_held(track: Tentative, ledger: Ledger, frame: Frame) -> Bool {
+  track.detections.size > ledger.settings.min_length or every held in ledger.held {
+    every detection in track.detections {
+      detection.frame != frame.number and not has_id_of(held.pass.detections, detection)
+    }
+  }
+}
 
-// Links the next frame, and returns the tracks that it finishes.
+pub fn Tracker.new(settings: Settings) -> Tracker {
+  proved require settings.max_length >= 3
+
+  Tracker { ledger: Ledger(settings) }
+}
+
+// Links the next frame, and returns the tracks that are ready.
 pub fn Tracker.link(edit self, take frame: Frame) -> List<Track> {
   proved require frame.number >= 0
   proved require every earlier in @linked { earlier.number < frame.number }
@@ -67,25 +88,36 @@ pub fn Tracker.link(edit self, take frame: Frame) -> List<Track> {
 
   claim is_blank or @window.has_added(old frame, old @window, @ledger.settings.max_misses)
 
-  // No good track is held back when it's finished.
-  claim is_blank or has_winners(result, in_play, @ledger.settings, is_last: false)
+  // A good track wins all its points when it's finished, unless a rival is as long.
+  claim is_blank or every track in in_play {
+    if is_clear_winner(track, in_play, @ledger.settings, is_last: false)
+        and is_clear_of_held(track, old @ledger, old frame) {
+      is_won_whole(track, result, @ledger)
+    }
+  }
 
-  // No good track is given up, unless a track is released with one of its points.
+  // Each point of a held track stays held until it's released.
+  claim every detection: Detection {
+    if (old @ledger).holds(detection) { @ledger.holds(detection) or is_in_any(result, detection) }
+  }
+
+  // No good track is given up, unless a track is released or held with one of its points.
   claim is_blank or every track in candidates {
-    if is_good_enough(track.detections, @ledger.settings) and is_untouched_by(result, track) {
+    if is_good_enough(track.detections, @ledger.settings)
+        and is_untouched_by(result, @ledger, track) {
       any kept in @live { identical(kept, track) }
     }
   }
 
   // A track outlasts any cloudy frame, and a clear one if it has a miss to spare, unless that frame
-  // fills it or a rival is released with one of its points.
+  // fills it or a rival is released or held with one of its points.
   claim every at, before in old @live {
     after = candidates[at]
     if (frame.sky is :cloudy or before.misses < @ledger.settings.max_misses)
         and not is_blank
         and not before.is_finished(@ledger.settings)
         and after.detections.size < @ledger.settings.max_length
-        and is_untouched_by(result, after) {
+        and is_untouched_by(result, @ledger, after) {
       after.follows(before, frame) and any track in @live { identical(track, after) }
     }
   }
@@ -95,35 +127,137 @@ pub fn Tracker.link(edit self, take frame: Frame) -> List<Track> {
     result.is_empty() and identical(self, Tracker { ..old self, linked: @linked })
   }
 
-  @linked = proof_only(@linked + [frame])
-  if frame.sky is :cloudy and frame.detections.is_empty() { return [] }
+  if frame.sky is :cloudy and frame.detections.is_empty() {
+    @linked = proof_only(@linked + [frame])
+    return []
+  }
 
-  settings = @ledger.settings
+  (number, sky) = (frame.number, frame.sky)
+  @follow(frame)
+  spec followed = @ledger
+  prove every track in in_play {
+    if is_clear_of_held(track, old @ledger, old frame) { not could_be_beaten(track, followed) }
+  }
+
+  continued = release_continued(edit @ledger, edit @live, number)
+  spec rivals = contenders(@live, sky, @ledger.settings)
+  prove every track in candidates {
+    any own in @live { identical(own, track) }
+  }
+
+  prove every track in in_play {
+    any own in rivals { identical(own, track) }
+  }
+
+  prove every rival in rivals {
+    (any track in in_play { identical(rival, track) })
+      or any held in followed.held { held.leads_to(rival, followed) }
+  }
+
+  prove every track in in_play {
+    if is_clear_winner(track, in_play, @ledger.settings, is_last: false)
+        and not could_be_beaten(track, followed) {
+      is_clear_winner(track, rivals, @ledger.settings, is_last: false)
+        and not could_be_beaten(track, @ledger)
+    }
+  }
+
+  settled = @settle_claims(sky)
+  prove every track in candidates {
+    if is_untouched_by(continued + settled, @ledger, track) { @ledger.are_free(track.detections) }
+  }
+
+  @close_unused_frames()
+  continued + settled
+}
+
+// Lets the live and held tracks search a frame, and starts new ones in it.
+fn Tracker.follow(edit self, take frame: Frame) {
+  proved require frame.number >= 0
+  proved require every earlier in @linked { earlier.number < frame.number }
+
+  claim identical(@linked, old @linked + [frame])
+  claim identical(@live, grown(old @live, old @window, old frame, old @ledger))
+  claim @window.has_added(old frame, old @window, @ledger.settings.max_misses)
+  claim @ledger.has_released([], old @ledger)
+  claim every held in @ledger.held {
+    any before in old @ledger.held { held.follows(before, old frame) }
+  }
+
+  @linked = proof_only(@linked + [frame])
   @live = grown(replace(edit @live, []), @window, frame, @ledger)
   prove every track in @live { are_from(track.detections, @linked) }
   prove every track in @live { has_only_clear_misses(track, @linked) }
   @ledger.follow_held(frame)
-  var released = release_continued(edit @ledger, edit @live, frame)
-  @window.add(frame, settings.max_misses)
+  @window.add(frame, @ledger.settings.max_misses)
+}
+
+// Gives the finished tracks their points, and returns those that aren't held.
+fn Tracker.settle_claims(edit self, sky: Sky) -> List<Track> {
+  spec in_play = contenders(old @live, sky, old @ledger.settings)
+
+  claim identical(@linked, old @linked) and identical(@window, old @window)
+  claim @ledger.has_released(result, old @ledger)
+  claim every track in in_play {
+    if is_clear_winner(track, in_play, @ledger.settings, is_last: false)
+        and not could_be_beaten(track, old @ledger) {
+      is_won_whole(track, result, @ledger)
+    }
+  }
+
+  claim every track in old @live {
+    if @ledger.are_free(track.detections)
+        and (is_good_enough(track.detections, @ledger.settings)
+          or not track.is_finished(@ledger.settings)) {
+      any kept in @live { identical(kept, track) }
+    }
+  }
 
   held_count = @ledger.held.size
-  rivals = unbeaten(contenders(@live, frame.sky, settings), @ledger)
+  rivals = unbeaten(contenders(@live, sky, @ledger.settings), @ledger)
   (winners, reserved) = settle(edit @ledger, rivals, is_last: false)
-  released.append(winners)
+  has_winner = winners.size > 0 or @ledger.held.size > held_count
+  spec settled = @ledger
+  prove every track in in_play {
+    if is_clear_winner(track, in_play, @ledger.settings, is_last: false)
+        and not could_be_beaten(track, old @ledger) {
+      is_won_whole(track, winners, settled)
+    }
+  }
 
   // Only a clear frame can end a pass, or a far speck would change when its rivals are judged.
-  if frame.sky is :clear {
-    released.append(release_ended(edit @ledger, @live, reserved, is_last: false))
+  var ended = List<Track>()
+  if sky is :clear {
+    ended = release_ended(edit @ledger, @live, reserved, is_last: false)
   }
 
-  prove every track in candidates {
-    if is_untouched_by(released, track) { @ledger.are_free(track.detections) }
+  prove every track in winners { are_from(track.detections, @linked) }
+  prove every held in settled.held { are_from(held.pass.detections, @linked) }
+  prove every track in ended { are_from(track.detections, @linked) }
+
+  has_taken = has_winner or ended.size > 0
+  prove every track in in_play {
+    if is_won_whole(track, winners, settled) { is_won_whole(track, winners + ended, @ledger) }
+  } by {
+    prove (old @ledger).is_free(track.detections[0])
+    prove every held in old @ledger.held { not identical(held.full.detections, track.detections) }
   }
 
-  has_taken = not released.is_empty() or @ledger.held.size > held_count
+  prove if not has_taken {
+    every track in @live { @ledger.are_free(track.detections) }
+  } by {
+    prove identical(settled.held, old @ledger.held)
+    prove every detection: Detection {
+      if @ledger.holds(detection) { (old @ledger).holds(detection) }
+    }
+
+    prove every detection: Detection {
+      if (old @ledger).is_free(detection) { @ledger.is_free(detection) }
+    }
+  }
+
   @live = survivors(replace(edit @live, []), @ledger, has_taken)
-  @close_unused_frames()
-  released
+  winners + ended
 }
 
 // Finishes every track, and returns those that are good enough. Later frames start afresh.
@@ -131,11 +265,23 @@ pub fn Tracker.finish(edit self) -> List<Track> {
   claim identical(@linked, old @linked)
   claim identical(@ledger.settings, old @ledger.settings)
   claim identical(@ledger.history, old @ledger.history + result)
-  claim has_winners(result, old @live, @ledger.settings, is_last: true)
+  claim every track in old @live {
+    if is_clear_winner(track, old @live, @ledger.settings, is_last: true)
+        and not could_be_beaten(track, old @ledger) {
+      is_won_whole(track, result, @ledger)
+    }
+  }
+
+  // Each point of a held track is released.
+  claim @ledger.held.is_empty()
+  claim every detection: Detection {
+    if (old @ledger).holds(detection) { is_in_any(result, detection) }
+  }
 
   // No good track is given up, unless a track is released with one of its points.
   claim every track in old @live {
-    not (is_good_enough(track.detections, @ledger.settings) and is_untouched_by(result, track))
+    not (is_good_enough(track.detections, @ledger.settings)
+      and is_untouched_by(result, @ledger, track))
   }
 
   (winners, reserved) = settle(edit @ledger, unbeaten(@live, @ledger), is_last: true)
@@ -144,6 +290,15 @@ pub fn Tracker.finish(edit self) -> List<Track> {
   // A track may have lost to a last piece that wasn't released after all.
   untouched = @live.filter(track => track.detections.all(detection => @ledger.is_free(detection)))
   (late, _) = settle(edit @ledger, untouched, is_last: true)
+  prove every track in winners { are_from(track.detections, @linked) }
+  prove every track in ended { are_from(track.detections, @linked) }
+  prove every track in late { are_from(track.detections, @linked) }
+  prove @ledger.has_released(winners + ended + late, old @ledger)
+  prove every track in @live {
+    if is_untouched_by(winners + ended + late, @ledger, track) {
+      @ledger.are_free(track.detections) and any kept in untouched { identical(kept, track) }
+    }
+  }
 
   @live.clear()
   @window = Window()
@@ -201,7 +356,9 @@ fn grown(
 // cloudy frames, or a speck anywhere in the field would give it an extra turn.
 fn contenders(tracks: [Tentative], sky: Sky, settings: Settings) -> List<Tentative> {
   claim every kept in result {
-    any track in tracks { identical(kept, track) }
+    kept.detections.size >= settings.min_length
+      and (sky is :clear or kept.misses <= settings.max_misses)
+      and any track in tracks { identical(kept, track) }
   }
 
   claim every track in tracks {
@@ -257,6 +414,7 @@ fn Tracker.close_unused_frames(edit self) {
   claim identical(self, Tracker { ..old self, ledger: @ledger })
   claim identical(@ledger.settings, old @ledger.settings)
   claim identical(@ledger.history, old @ledger.history)
+    and identical(@ledger.held, old @ledger.held)
 
   var first = @window.first_frame() else return
   for at, track in @live {
