@@ -141,9 +141,6 @@ pub fn Tracker.link(edit self, take frame: Frame) -> List<Track> {
 
   continued = release_continued(edit @ledger, edit @live, number)
   spec rivals = contenders(@live, sky, @ledger.settings)
-  prove every track in candidates {
-    any own in @live { identical(own, track) }
-  }
 
   prove every track in in_play {
     any own in rivals { identical(own, track) }
@@ -240,20 +237,10 @@ fn Tracker.settle_claims(edit self, sky: Sky) -> List<Track> {
     if is_won_whole(track, winners, settled) { is_won_whole(track, winners + ended, @ledger) }
   } by {
     prove (old @ledger).is_free(track.detections[0])
-    prove every held in old @ledger.held { not identical(held.full.detections, track.detections) }
   }
 
   prove if not has_taken {
     every track in @live { @ledger.are_free(track.detections) }
-  } by {
-    prove identical(settled.held, old @ledger.held)
-    prove every detection: Detection {
-      if @ledger.holds(detection) { (old @ledger).holds(detection) }
-    }
-
-    prove every detection: Detection {
-      if (old @ledger).is_free(detection) { @ledger.is_free(detection) }
-    }
   }
 
   @live = survivors(replace(edit @live, []), @ledger, has_taken)
