@@ -261,6 +261,13 @@ pub fn Ledger.release_held(edit self, at: Int, further: [Detection]) -> List<Tra
   claim identical(@held, (old @held)[..at] + (old @held)[at + 1..])
   claim every track in result { is_drawn_from(track.detections, held.pass.detections) }
   claim if further.is_empty() { identical(@taken, old @taken) }
+  claim if (old self).are_free(further) {
+    if move_cut(held.full, further, @settings) is some((first, last)) {
+      identical(result, [first, last])
+    } else {
+      identical(result, [held.full])
+    }
+  }
 
   full = @held[at].full
   free = further.filter(detection => @is_free(detection))
