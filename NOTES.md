@@ -1,33 +1,6 @@
 # Notes
 
 ## Open questions
-SPEC.md is a short brief, so these are decided here until the lab says otherwise.
-
-- **Are the frames registered to the stars?** We assume so: points come in one flat coordinate
-  system in which stars stay put. A mount that lets the stars trail needs its points converted first.
-  A drift of 0.1 pixel per frame does no harm, but 0.5 makes tracks of a few stars in a hundred.
-- **Is "fit tolerance" a limit on each point, or on their RMS?** On each point, which is stricter.
-- **Do points in a cloudy frame count?** Yes, within the two limits under Cloud, below. Those limits
-  treat speckled cloud much like misses, which SPEC.md may not allow:
-  - A mover seen in two clear frames, once in the middle of seven cloudy ones, and in two more clear
-    ones isn't reported. Letting a start skip nine cloudy frames would cost about 3 false tracks in an
-    hour of cloud at 300 specks a frame, and nine times the time.
-- **Should a track look farther after a long cloud?** It doesn't. With 0.3 pixel of noise, a mover with
-  three points before 60 cloudy frames and two after is lost four times in five. A `search_radius` of 30
-  finds 94% of those, but lets a track take a speck from that far off.
-- **Who gets a detection that two tracks claim?** The longer track, and then the one that fits better.
-- **Can two movers that pass close together swap a point?** Yes, if the other's point fits, which is
-  likelier across a long cloud. Side by side and 3 pixels apart, a quarter of pairs mix across 60 cloudy
-  frames. Rule 6 is for a mover whose points no rival can use.
-- **Should a track give back a speck that it took?** It doesn't, so a speck 2 to 4 pixels from a mover's
-  path can bend the track until the mover's own points don't fit. Up to 0.2% of five-point movers are
-  lost that way at 300 specks a frame, and 1.3% at 2,000. The cure is to follow both choices.
-- **Do several movers share one path, as a train of satellites does?** We assume not. A place where three
-  are seen within `star_memory` frames of each other becomes a star, so the third can be lost, and the
-  second if they're slow. A lower `star_memory` helps, but forgets faint stars sooner.
-- **How faint is the faintest star?** Rule 5 is for one that is learned before its frame is linked. Until
-  then it's a speck, and three such can line up by chance. A field with just one clear frame may have no
-  star learned at all.
 - **How slow is the slowest asteroid?** The defaults need about a pixel per frame, or 1.5 with
   0.3 pixel of noise. README.md says how to go slower.
 
@@ -39,9 +12,9 @@ SPEC.md is a short brief, so these are decided here until the lab says otherwise
    tolerance of the motion that is released with it. That motion is the least-squares fit to just
    those points, and `rms_residual` is theirs.
 4. A frame marked cloudy doesn't count as a miss.
-5. A fixed star is never reported as a moving object.
+5. A fixed star that is learned before its frame is linked is never reported as a moving object.
 6. An object that moves steadily, in plain view and within the settings, is reported with the points
-   that were pushed for it.
+   that were pushed for it, if no rival can use them.
 7. A finished track that is good enough to release is given up only if another wins one of its points.
 8. A call that is refused changes nothing.
 9. Once a track has four points from clear frames, far specks in cloudy frames don't change which
@@ -55,7 +28,8 @@ SPEC.md is a short brief, so these are decided here until the lab says otherwise
 ### Stars
 - Every point within `star_radius` of a star is set aside, so a mover that crosses a star misses that frame.
 - Stars are learned from cloudy frames too, but forgotten only in clear ones.
-- At `finish`, a place that was in every clear frame is a star too, if there were two or more.
+- At `finish`, a place that was in every clear frame is a star too, if there were two or more. A field
+  with just one may have no star learned at all.
 - `finish` forgets the stars and the last time. Frame numbers carry on.
 
 ### Tracks
@@ -78,12 +52,14 @@ SPEC.md is a short brief, so these are decided here until the lab says otherwise
 - `min_length` further points are the next track, even if they couldn't have started one.
 - A track that begins after the held one, and has all its further points, is taken for the same mover. The
   hold lasts until that track ends or has `min_length` points. So a mover that turns keeps its next track.
-- With fewer than `min_length`, the cut moves earlier, so that the last piece has exactly `min_length` points. If either
-  piece couldn't be released whole, the full track is released as it is. Earlier cuts stay.
+- With fewer than `min_length`, the cut moves earlier, so that the last piece has exactly `min_length`
+  points. If either piece couldn't be released whole, the full track is released as it is.
+- Only a pass's last cut moves.
 - Against rivals, further points count as that last piece, and not as the whole pass. The cut is moved for
   those that it keeps.
 
 ### Rivals
+- A detection that two tracks claim goes to the longer, and then to the one that fits better.
 - A rival that is still growing is judged by the points that it has when the other finishes.
 - The loser gives up only the contested points, and is fitted again, without any point that then
   doesn't fit. So its gaps may be longer than `max_misses`. It's released if it's still long enough.
@@ -94,7 +70,7 @@ SPEC.md is a short brief, so these are decided here until the lab says otherwise
 - No length of cloud ends a track. Afterward, the object has to be within `search_radius` of the
   prediction, or it starts a new track.
 - A cloudy frame with nothing but stars in it is invisible to tracks. The two limits below count only
-  the others, and keep a long cloud's specks from being linked by chance.
+  the others, and keep a long cloud's specks from being linked by chance. Neither ends a track.
 - A track with four or more points from clear frames looks in every cloudy frame. Points that a rival
   has taken don't count, and nor do those in earlier tracks of the same pass.
 - After `max_cloudy_looks` cloudy frames without a point, any other track takes none until a clear frame
