@@ -1,12 +1,11 @@
 # Notes
 
 ## Open questions
-- **How slow is the slowest asteroid?** The defaults need about a pixel per frame, or 1.5 with
-  0.3 pixel of noise. README.md says how to go slower.
+None.
 
 ## Rules that must always hold
-1. No detection appears in two released tracks. Each is one point that was pushed, with that point's
-   position and its frame's time.
+1. No detection appears in two released tracks of any kind. Each is one point that was pushed, with that
+   point's position and its frame's time.
 2. A track has at most one point per frame.
 3. Every released track has at least the minimum length, and each of its points is within the fit
    tolerance of the motion that is released with it. That motion is the least-squares fit to just
@@ -22,8 +21,15 @@
 10. A lone, steady mover in plain view loses no point to the `max_length` cut, where both pieces of a
     moved cut can be released.
 11. Moving a cut never loses a point of the full track. No track exceeds `max_length`.
+12. Turning slow tracks on never changes an ordinary track, or the call that returns it. So a slow track
+    never has a detection that an ordinary track has, or later takes.
+13. A fixed star in plain view is never in a slow track.
+
+Rules 1 to 4 and `max_length` hold for both kinds of track. Rules 6, 7 and 9 to 11 are otherwise about
+ordinary ones.
 
 ## Other rules
+The sections before "Slow tracks" are about ordinary tracks.
 
 ### Stars
 - Every point within `star_radius` of a star is set aside, so a mover that crosses a star misses that frame.
@@ -77,3 +83,25 @@
   gives it one.
 - Among a track's first three points, one from a cloudy frame has at most `max_misses` frames between
   it and its neighbor.
+
+### Slow tracks
+- `slow_window` counts clear frames. 0 turns slow tracks off, and a negative one is refused.
+- A slow mover moves steadily, by at most half of `star_radius` a frame. If no rival can use its points,
+  it's reported when, within `slow_window` clear frames, it covers 6 × `star_radius` during clear frames,
+  is seen in at least half of them and at least `min_length`, and is never missed in more than
+  `star_wait` in a row. `max_misses` doesn't apply.
+- A faster mover that covers as much, and is seen in every clear frame, comes out in tracks of either kind
+  or both, up to `max_speed`.
+- A slow track has a selection of its mover's detections, spread over the whole stretch. For a lone, exact
+  mover, its ends are within `star_radius` of the stretch's first and last sightings.
+- It spans at most `slow_window` clear frames, and is released at most `slow_window` + `star_wait` clear
+  frames after its first point, or by `finish`.
+- A lone pass that fits one window is one track. A longer one is cut into tracks of a window each, and no
+  cut moves. Only a remainder that covers less than 6 × `star_radius` may go unreported.
+- Cloudy frames neither use up the window nor count as misses. No length of cloud ends a slow track, but a
+  mover that isn't where its motion predicts afterward may start another.
+- A slow mover that passes a fixed star stays one track, and takes none of that star's detections. Frames
+  that it spends within `star_radius` of the star aren't misses.
+- When 20 or more stars move together, and are most of those in view, the field is drifting, and none of
+  them is reported as slow.
+- `finish` forgets slow movers as it does stars.
