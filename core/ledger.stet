@@ -8,6 +8,10 @@ import ./motion {
 import ./settings { Settings }
 import ./tentative { Tentative }
 
+// An ordinary track has a point from each frame that showed its mover. A slow one has a selection
+// of them, from up to `slow_window` clear frames.
+pub type Kind = ordinary | slow
+
 // A moving object, as seen in a few frames.
 pub data Track {
   // The least-squares fit to the detections.
@@ -16,6 +20,7 @@ pub data Track {
   rms_residual: F64,
   // In order of their frames, with at most one from each.
   detections: List<Detection>,
+  kind: Kind = :ordinary,
 }
 
 pub spec fn share_nothing(a: Track, b: Track) -> Bool {

@@ -28,6 +28,9 @@ pub data Settings {
   // A pass is cut into tracks of this many points. The last cut moves earlier if that gives the
   // last piece `min_length`. At least `min_length`.
   max_length: Int = 20,
+  // The most clear frames that a slow track spans. A slow mover is found if it covers six times
+  // `star_radius` in that many. At least 0, which turns slow tracks off.
+  slow_window: Int = 360,
 }
 
 // Returns settings for points in pixels that are good to about a third of a pixel.
@@ -46,6 +49,7 @@ pub type BadSetting =
   | max_cloudy_looks
   | min_length
   | max_length
+  | slow_window
 
 pub fn Settings.first_bad(self) -> BadSetting? {
   if not is_positive(@star_radius) { return :star_radius }
@@ -56,6 +60,7 @@ pub fn Settings.first_bad(self) -> BadSetting? {
   if @max_cloudy_looks < 1 { return :max_cloudy_looks }
   if @min_length < 3 { return :min_length }
   if @max_length < @min_length { return :max_length }
+  if @slow_window < 0 { return :slow_window }
 
   // Otherwise a run could be long enough to link stars into tracks, but too short to learn them.
   if not 2 <= @star_sightings <= @min_length { return :star_sightings }

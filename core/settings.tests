@@ -9,6 +9,7 @@ test "the smallest counts are accepted" {
     max_cloudy_looks: 1,
     min_length: 3,
     max_length: 3,
+    slow_window: 0,
   }
 
   expect smallest.first_bad() is none
@@ -30,4 +31,5 @@ test "a count that is just out of range is named" {
   expect Settings { star_sightings: each(1, 6) }.first_bad() == :star_sightings
   expect Settings { star_wait: 2 }.first_bad() == :star_wait
   expect Settings { star_memory: 9 }.first_bad() == :star_memory
+  expect Settings { slow_window: -1 }.first_bad() == :slow_window
 }

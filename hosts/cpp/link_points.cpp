@@ -15,7 +15,8 @@ namespace {
 void print(const std::vector<skylink::Track> &tracks) {
   for (const auto &track : tracks) {
     const skylink::Motion &motion = track.motion;
-    std::printf("track t=%.3f x=%.2f y=%.2f vx=%.4f vy=%.4f rms=%.2f points", motion.time,
+    const char *kind = track.kind == skylink::Kind::slow ? "slow" : "track";
+    std::printf("%s t=%.3f x=%.2f y=%.2f vx=%.4f vy=%.4f rms=%.2f points", kind, motion.time,
                 motion.position.x, motion.position.y, motion.vx, motion.vy, track.rms_residual);
     for (const auto &detection : track.detections) {
       std::printf(" %lld:%lld", (long long)detection.frame, (long long)detection.index);

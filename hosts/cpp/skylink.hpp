@@ -22,10 +22,13 @@ using Settings = skylink_Settings;
 
 enum class Sky : skylink_Sky { clear = skylink_Sky_clear, cloudy = skylink_Sky_cloudy };
 
+enum class Kind : skylink_Kind { ordinary = skylink_Kind_ordinary, slow = skylink_Kind_slow };
+
 struct Track {
   Motion motion;
   double rms_residual;
   std::vector<Detection> detections;
+  Kind kind = Kind::ordinary;
 
   Point position_at(double time) const { return skylink_Motion_position_at(&motion, time); }
 };
@@ -144,7 +147,8 @@ class Linker {
     for (size_t i = 0; i < result.ok.size; i++) {
       const skylink_Track &track = result.ok.data[i];
       const Detection *first = track.detections.data;
-      tracks.push_back({track.motion, track.rms_residual, {first, first + track.detections.size}});
+      tracks.push_back(
+          {track.motion, track.rms_residual, {first, first + track.detections.size}, Kind(track.kind)});
     }
     check(skylink_try_drop_TrackList(heap(), &result.ok));
     return tracks;

@@ -52,7 +52,7 @@ void a_track_outlives_its_linker() {
 
   const Track &track = tracks[0];
   EXPECT(track.motion.time == 48 && track.motion.vx == 3 && track.motion.vy == -0.5);
-  EXPECT(track.rms_residual == 0);
+  EXPECT(track.rms_residual == 0 && track.kind == Kind::ordinary);
   EXPECT(track.position_at(200).x == 600 && track.position_at(200).y == 0);
 
   const Detection &last = track.detections[4];
@@ -109,6 +109,10 @@ void refusals_say_why_and_change_nothing() {
   Settings settings = default_settings();
   settings.min_length = 2;
   EXPECT(thrown_by<Refused>([&] { Linker bad(settings); }) == "min_length is out of range");
+  settings = default_settings();
+  EXPECT(settings.slow_window == 360);
+  settings.slow_window = -1;
+  EXPECT(thrown_by<Refused>([&] { Linker bad(settings); }) == "slow_window is out of range");
 
   Linker linker;
   linker.push(nullptr, 0);
