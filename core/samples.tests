@@ -2,6 +2,7 @@
 
 import ./frame { Frame }
 import ./motion { Detection, Point }
+import ./sightings { Sighting }
 import ./stars { Sky }
 
 // Returns one detection from each frame, of an object that moves 10 along x per frame. Frames are
@@ -28,4 +29,10 @@ pub fn frame_with(number: Int, sky: Sky, places: [(F64, F64)]) -> Frame {
       position: Point { x: places[index].0, y: places[index].1 },
     }
   }))
+}
+
+// Returns a sighting from a night with no cloud.
+pub fn sighting_at(frame: Size, x: F64, y: F64 = 0.0, index: Int = 0) -> Sighting {
+  detection = Detection { frame, index, time: 10.0 * F64(frame), position: Point { x, y } }
+  Sighting { detection, clear: frame }
 }

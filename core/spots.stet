@@ -1,0 +1,166 @@
+// Remembers what has been seen at each place, for as long as a slow track could need it.
+//
+// A window's detections wouldn't fit in memory, but nearly all of them are the same stars over and
+// over. So a place that is seen often keeps only a sample of its sightings.
+
+import ./motion { Detection, Point }
+import ./settings { Settings }
+import ./sightings { Sighting, thin }
+
+// Sightings that are within about `star_radius` of each other. A star makes one spot, and a slow
+// mover leaves a row of them.
+type Spot {
+  // The mean of its sightings.
+  position: Point,
+  // Oldest first. The last is always the latest that was added, whatever the spacing.
+  sightings: List<Sighting>,
+  // The clear frames between the sightings that it keeps. While this is 0, it keeps them all.
+  spacing: Size = 0,
+}
+  claim @sightings.size >= 1
+
+// A square of the sky, known by the bits of its column and row. They're floats, since the sky has
+// no edge.
+type Cell = (u64, u64)
+
+// In units of `star_radius`. It's wide enough for any search to stay within two rows and columns.
+const cell_width = 16.0
+pub const widest_search = 7.0
+
+pub type Spots {
+  radius: F64,
+  // A spot that is thinned keeps this many sightings.
+  sample_size: Int,
+  // A spot stays in the cell where it began, and its sightings are within `radius` of that cell.
+  cells: Map<Cell, List<Spot>> = Map(),
+}
+
+pub fn Spots.new(settings: Settings) -> Spots {
+  Spots { radius: settings.star_radius, sample_size: max(settings.min_length, 8) }
+}
+
+// Returns whether the sighting's spot has grown enough for it to be worth asking again if it moves.
+// That's ever less often, so a star soon costs nothing.
+pub fn Spots.add(edit self, sighting: Sighting) -> Bool {
+  position = sighting.position()
+  var nearest: (Cell, Size)? = none, reach = @radius
+  (cells, count) = @cells_near(position, @radius)
+  for cell in cells[..count] {
+    spots = @cells.get(cell) else continue
+    for at, spot in spots {
+      distance = spot.position.distance_to(position)
+      if distance <= reach {
+        nearest = (cell, at)
+        reach = distance
+      }
+    }
+  }
+
+  if nearest is some((cell, at)) { return @cells[cell][at].add(sighting, @sample_size) }
+
+  home = (@line_of(position.x), @line_of(position.y))
+  @cells.get_or_insert(home, []).push(Spot { position, sightings: [sighting] })
+  true
+}
+
+// Forgets a detection that a mover accounts for.
+pub fn Spots.remove(edit self, detection: Detection) {
+  (cells, count) = @cells_near(detection.position, @radius)
+  for cell in cells[..count] {
+    edit spots = @cells.get(cell) else continue
+    for at in 0..spots.size {
+      if spots[at].position.distance_to(detection.position) > 3.0 * @radius { continue }
+      own = spots[at].sightings.find_where(seen => seen.detection.id() == detection.id())
+        else continue
+
+      if spots[at].sightings.size == 1 { _ = spots.remove(at) } else { spots[at].remove(own) }
+      return
+    }
+  }
+}
+
+// Forgets the sightings from before a clear frame. A spot that has been seen since keeps the latest
+// of them, to show that it was already there.
+pub fn Spots.forget_before(edit self, clear: Int) {
+  for _, edit spots in @cells {
+    spots.retain(spot => spot.last().clear >= clear)
+    for edit spot in spots {
+      while spot.sightings.size >= 2 and spot.sightings[1].clear < clear { spot.remove(0) }
+    }
+  }
+
+  @cells.retain((_, spots) => not spots.is_empty())
+}
+
+// Returns the sightings that it has kept within `reach` of a place. That's at most `widest_search`
+// times `star_radius`.
+pub fn Spots.within(self, place: Point, reach: F64) -> List<Sighting> {
+  var found = List<Sighting>()
+  (cells, count) = @cells_near(place, reach + @radius)
+  for cell in cells[..count] {
+    spots = @cells.get(cell) else continue
+    for spot in spots {
+      if spot.position.distance_to(place) > reach + 2.0 * @radius { continue }
+      for seen in spot.sightings {
+        if seen.position().distance_to(place) <= reach { found.push(seen) }
+      }
+    }
+  }
+
+  found
+}
+
+// Returns the cells that are within `reach` of a place, and how many there are.
+fn Spots.cells_near(self, place: Point, reach: F64) -> ([Cell; 4], Size) {
+  claim result.1 <= 4
+
+  (left, right) = (@line_of(place.x - reach), @line_of(place.x + reach))
+  (low, high) = (@line_of(place.y - reach), @line_of(place.y + reach))
+  if left == right {
+    ([(left, low), (left, high), (left, low), (left, low)], if low == high { 1 } else { 2 })
+  } else {
+    ([(left, low), (right, low), (left, high), (right, high)], if low == high { 2 } else { 4 })
+  }
+}
+
+// Adding zero turns -0 into 0.
+fn Spots.line_of(self, coordinate: F64) -> u64 {
+  ((coordinate / (cell_width * @radius)).floor() + 0.0).bits()
+}
+
+fn Spot.last(self) -> Sighting { @sightings[@sightings.size - 1] }
+
+fn Spot.add(edit self, sighting: Sighting, sample_size: Int) -> Bool {
+  size = @sightings.size
+  if size >= 2 and @sightings[size - 1].clear - @sightings[size - 2].clear < @spacing {
+    @sightings[size - 1] = sighting
+    return false
+  }
+
+  is_full = size / 2 >= sample_size
+  if is_full {
+    thin(edit @sightings, sample_size)
+    @spacing = max(sighting.clear - @sightings[0].clear, 0) / @sightings.size
+  }
+
+  @sightings.push(sighting)
+  @position = mean_position(@sightings)
+  is_full or (@spacing == 0 and (size < 4 or size % 4 == 3))
+}
+
+fn Spot.remove(edit self, at: Size) {
+  proved require at < @sightings.size and @sightings.size >= 2
+
+  _ = @sightings.remove(at)
+  @position = mean_position(@sightings)
+}
+
+fn mean_position(sightings: [Sighting]) -> Point {
+  var x = 0.0, y = 0.0
+  for seen in sightings {
+    x += seen.position().x
+    y += seen.position().y
+  }
+
+  Point { x: x / F64(sightings.size), y: y / F64(sightings.size) }
+}
