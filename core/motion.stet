@@ -40,6 +40,8 @@ export fn Motion.position_at(self, time: F64) -> Point {
   Point { x: @position.x + @vx * (time - @time), y: @position.y + @vy * (time - @time) }
 }
 
+pub fn Motion.speed(self) -> F64 { @vx.hypot(@vy) }
+
 // Returns how far a detection is from where this motion puts it.
 pub fn Motion.residual(self, detection: Detection) -> F64 {
   detection.position.distance_to(@position_at(detection.time))

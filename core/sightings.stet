@@ -1,14 +1,23 @@
 // The detections that slow tracks are made from. They all come from clear frames.
 
-import ./motion { Detection, Point }
+import ./motion { Detection, Motion, Point, fit }
+
+// A clear frame. `clear` counts those before it, since the last `finish`.
+pub data Tick { frame: Int, clear: Size, time: F64 }
 
 pub data Sighting {
   detection: Detection,
-  // How many clear frames came before its own, since the last `finish`.
+  // That of its frame's tick.
   clear: Size,
 }
 
 pub fn Sighting.position(self) -> Point { @detection.position }
+
+pub fn motion_of(sightings: [Sighting]) -> Motion {
+  proved require sightings.size >= 2
+
+  fit(sightings.map(seen => seen.detection))
+}
 
 // Drops sightings until at most `count` are left, spread evenly over the clear frames. The first
 // and the last always stay.

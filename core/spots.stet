@@ -110,6 +110,36 @@ pub fn Spots.within(self, place: Point, reach: F64) -> List<Sighting> {
   found
 }
 
+// Returns whether a sighting that a frame had near a place could have been dropped by thinning.
+pub fn Spots.is_thinned_at(self, place: Point, clear: Int) -> Bool {
+  (cells, count) = @cells_near(place, 2.0 * @radius)
+  cells[..count].any(cell => {
+    spots = @cells.get(cell) else return false
+    spots.any(spot => {
+      spot.position.distance_to(place) <= 1.5 * @radius
+        and spot.spacing > 0
+        and spot.sightings[0].clear <= clear <= spot.last().clear
+    })
+  })
+}
+
+// Returns the sightings that lead up to this one in its spot, with at most `max_gap` frames missed
+// between any two. Returns none of them if it isn't a spot's latest.
+pub fn Spots.leading_to(self, latest: Sighting, max_gap: Int) -> List<Sighting> {
+  (cells, count) = @cells_near(latest.position(), @radius)
+  for cell in cells[..count] {
+    spots = @cells.get(cell) else continue
+    for spot in spots {
+      if spot.position.distance_to(latest.position()) <= 2.0 * @radius
+          and spot.last().detection.id() == latest.detection.id() {
+        return spot.latest_run(max_gap)
+      }
+    }
+  }
+
+  []
+}
+
 // Returns the cells that are within `reach` of a place, and how many there are.
 fn Spots.cells_near(self, place: Point, reach: F64) -> ([Cell; 4], Size) {
   claim result.1 <= 4
@@ -129,6 +159,17 @@ fn Spots.line_of(self, coordinate: F64) -> u64 {
 }
 
 fn Spot.last(self) -> Sighting { @sightings[@sightings.size - 1] }
+
+fn Spot.latest_run(self, max_gap: Int) -> List<Sighting> {
+  var first = @sightings.size - 1
+  while first > 0 {
+    missed = @sightings[first].clear - @sightings[first - 1].clear - 1
+    if missed < 0 or missed - 3 * @spacing > max_gap { break }
+    first -= 1
+  }
+
+  copy @sightings[first..]
+}
 
 fn Spot.add(edit self, sighting: Sighting, sample_size: Int) -> Bool {
   size = @sightings.size

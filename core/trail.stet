@@ -1,0 +1,155 @@
+// The stretch of a slow mover that one slow track will be chosen from.
+//
+// It takes many frames to see that a slow mover has moved at all. So a trail is first traced back
+// through the spots that its mover has left, and is then followed from frame to frame.
+
+import ./motion { Motion }
+import ./settings { Settings }
+import ./sightings { Sighting, Tick, motion_of, thin }
+import ./spots { Spots }
+
+// The distances here are in units of `star_radius`.
+//
+// Two sightings of one star are at most 2 apart.
+const starting_distance = 2.5
+const starting_length = 5
+
+// A line's first two sightings can be this far apart.
+const seed_reach = 3.0
+
+// However unsure a prediction is, as after a long cloud, a trail looks no farther than this.
+const widest_gate = 6.0
+
+pub type Trail {
+  // Oldest first. The older ones are thinned as it grows.
+  pub readonly sightings: List<Sighting>,
+  pub readonly motion: Motion,
+  // The clear frames in a row that have missed its mover.
+  misses: Int = 0,
+}
+  claim @sightings.size >= 2
+
+// What a frame has for a trail. If it's hidden, the mover may have been there.
+type Look = seen(Sighting) | hidden | missed
+
+// Starts a trail that ends with a sighting from the last of the ticks, and takes its sightings out
+// of the spots.
+pub fn Trail.start(
+  latest: Sighting,
+  edit spots: Spots,
+  ticks: [Tick],
+  settings: Settings,
+) -> Trail? {
+  for seed in seeds(latest, spots, settings) {
+    trail = traced_back(seed, spots, ticks, settings) else continue
+    for seen in trail.sightings { spots.remove(seen.detection) }
+    return trail
+  }
+
+  none
+}
+
+// Returns first guesses at a line. The slowest movers have one within a spot, and the fastest have
+// a spot for each sighting.
+fn seeds(latest: Sighting, spots: Spots, settings: Settings) -> List<Trail> {
+  run = spots.leading_to(latest, settings.star_wait)
+  if run.size >= 2 { return [Trail(run)] }
+  if run.is_empty() { return [] }
+
+  spots.within(latest.position(), seed_reach * settings.star_radius)
+    .filter(earlier => 0 <= latest.clear - earlier.clear - 1 <= settings.star_wait)
+    .sorted_by(earlier => -earlier.clear)
+    .first_items(3)
+    .map(earlier => Trail([earlier, latest]))
+}
+
+fn Trail.new(take sightings: List<Sighting>) -> Trail {
+  proved require sightings.size >= 2
+
+  Trail { motion: motion_of(sightings), sightings }
+}
+
+fn traced_back(take seed: Trail, spots: Spots, ticks: [Tick], settings: Settings) -> Trail? {
+  least = starting_distance * settings.star_radius
+  history = (try ticks.last()).time - ticks[0].time
+  if not seed.motion.speed() * history > least { return none }
+
+  var guess = seed, found = List<Sighting>(), misses = 0
+  for tick in reverse ticks {
+    match guess.look(tick, spots, settings) {
+      :seen(sighting) => {
+        found.push(sighting)
+        misses = 0
+        if sighting.clear < guess.first().clear { guess = Trail([sighting] + guess.sightings) }
+      }
+      :hidden => misses = 0
+      :missed => misses += 1
+    }
+
+    if found.is_empty() or misses > settings.star_wait { break }
+  }
+
+  if found.size < starting_length { return none }
+  trail = Trail(found.reversed())
+  if trail.covered(ticks, settings) > least { trail } else { none }
+}
+
+pub fn Trail.first(self) -> Sighting { @sightings[0] }
+
+pub fn Trail.last(self) -> Sighting { @sightings[@sightings.size - 1] }
+
+// Looks for its mover in the latest frame, unless that has ended or the window is full.
+pub fn Trail.follow(edit self, tick: Tick, edit spots: Spots, settings: Settings) {
+  if @misses > settings.star_wait or tick.clear - @first().clear >= settings.slow_window { return }
+
+  match @look(tick, spots, settings) {
+    :seen(sighting) => {
+      spots.remove(sighting.detection)
+      self = Trail(with_room(@sightings, settings) + [sighting])
+    }
+    :hidden => @misses = 0
+    :missed => @misses += 1
+  }
+}
+
+// The latest sightings aren't thinned, since ordinary tracks may still want the very last ones.
+fn with_room(sightings: [Sighting], settings: Settings) -> List<Sighting> {
+  count = max(settings.max_length, 20)
+  if sightings.size / 3 < count { return copy sightings }
+
+  var older = copy sightings[..sightings.size - count]
+  thin(edit older, count)
+  older + sightings[sightings.size - count..]
+}
+
+fn Trail.look(self, tick: Tick, spots: Spots, settings: Settings) -> Look {
+  place = @motion.position_at(tick.time)
+  gate = settings.star_radius * min(@uncertainty(tick.time), widest_gate)
+  near = spots.within(place, gate).filter(seen => seen.detection.frame == tick.frame)
+  if near.min_by(seen => seen.position().distance_to(place)) is some(nearest) {
+    return :seen(nearest)
+  }
+
+  if spots.is_thinned_at(place, tick.clear) { :hidden } else { :missed }
+}
+
+// Returns the standard error of a prediction for this time, in units of a point's own.
+fn Trail.uncertainty(self, time: F64) -> F64 {
+  var squares = 0.0
+  for seen in @sightings { squares += (seen.detection.time - @motion.time).powi(2) }
+  (1.0 + 1.0 / F64(@sightings.size) + (time - @motion.time).powi(2) / squares).sqrt()
+}
+
+// Returns how far its mover went during clear frames. The way from each to the next counts for at
+// most `star_radius`, since a jump across cloud doesn't show that anything has moved.
+pub fn Trail.covered(self, ticks: [Tick], settings: Settings) -> F64 {
+  (speed, first, last) = (@motion.speed(), @first().clear, @last().clear)
+  var distance = 0.0
+  for at in 1..ticks.size {
+    if first < ticks[at].clear <= last {
+      distance += min(speed * (ticks[at].time - ticks[at - 1].time), settings.star_radius)
+    }
+  }
+
+  distance
+}
