@@ -8,9 +8,10 @@ must only panic explicitly
 
 import ./core/exposure { Exposure, clear_after, no_clear_frame_is_made_up, was_ended, was_pushed }
 import ./core/frame { Frame }
-import ./core/ledger { Track, is_in_any, is_sound, share_nothing }
-import ./core/motion { Detection, Point }
+import ./core/ledger { Ledger, Track, is_in_any, is_sound, share_nothing }
+import ./core/motion { Detection, DetectionId, Point }
 import ./core/settings { BadSetting, Settings }
+import ./core/slow { SlowTracker, selection }
 import ./core/stars { Catalog, Sky }
 import ./core/tracker { Tracker }
 
@@ -59,6 +60,10 @@ pub type Linker {
   frame_number: Int = 0,
   run: Run,
   tracker: Tracker,
+  slow: SlowTracker,
+  // Every track that has been returned, of either kind. The tracker has a ledger of its own, so
+  // that no slow track can change an ordinary one.
+  returned: Ledger,
   // Every frame that has been ended.
   night: ProofOnly<List<Exposure>> = proof_only([]),
 }
@@ -146,7 +151,12 @@ export fn Linker.new(settings: Settings) -> Linker fails BadSetting {
   claim succeeds == (settings.first_bad() is none)
 
   if settings.first_bad() is some(setting) { fail setting }
-  Linker { run: Run { catalog: Catalog(settings) }, tracker: Tracker(settings) }
+  Linker {
+    run: Run { catalog: Catalog(settings) },
+    tracker: Tracker(settings),
+    slow: SlowTracker(settings),
+    returned: Ledger(settings),
+  }
 }
 
 // Adds points to the current frame. A frame's points may come in any number of batches.
@@ -197,9 +207,11 @@ export fn Linker.end_frame(edit self, time: F64, sky: Sky) -> List<Track> fails 
 
   @night = proof_only(@night + [Exposure { time, sky, points: @open_points }])
   @run.hold(@frame_number, time, sky, @open_points)
+  if sky is :clear { @slow.observe(@frame_number, time, @open_points) }
   @open_points.clear()
   @frame_number += 1
-  @link_held(@settings().star_wait)
+  ordinary = @link_held(@settings().star_wait)
+  @with_slow_tracks(ordinary, is_last: false)
 }
 
 // Drops the points that were pushed since the last frame ended. No frame number is used up.
@@ -209,8 +221,8 @@ export fn Linker.discard_frame(edit self) {
   @open_points.clear()
 }
 
-// Finishes every track, and returns those that are good enough. The linker then forgets the stars
-// and the time, and can be used for another field. Frame numbers carry on.
+// Finishes every track, and returns those that are good enough. The linker then forgets the stars,
+// the slow movers and the time, and can be used for another field. Frame numbers carry on.
 export fn Linker.finish(edit self) -> List<Track> fails Refusal {
   claim succeeds == (old @open_points).is_empty()
   claim if fails {
@@ -239,7 +251,8 @@ export fn Linker.finish(edit self) -> List<Track> fails Refusal {
   @run.catalog.finish(@run.clear_count)
   from_held = @link_held(wait: 0)
   @run = Run { catalog: Catalog(settings) }
-  from_held + @tracker.finish()
+  ordinary = from_held + @tracker.finish()
+  @with_slow_tracks(ordinary, is_last: true)
 }
 
 // Returns the mean positions of the stars that are known now.
@@ -293,4 +306,25 @@ fn Linker.link_held(edit self, wait: Int) -> List<Track> {
   while @run.next_frame(wait) is some(frame) { released.append(@tracker.link(frame)) }
 
   released
+}
+
+// Returns the ordinary tracks that have just been released, and then the slow ones that are due.
+fn Linker.with_slow_tracks(edit self, take ordinary: List<Track>, is_last: Bool) -> List<Track> {
+  @returned.record(ordinary)
+  for track in ordinary { @slow.forget(track.detections) }
+
+  var tracks = ordinary
+  movers = @slow.end_trails(is_last)
+  wanted = if movers.is_empty() { Set<DetectionId>() } else { @tracker.wanted() }
+  for sightings in movers {
+    free = sightings.filter(seen => {
+      @returned.is_free(seen.detection) and not wanted.has(seen.detection.id())
+    })
+
+    if @returned.release(selection(free, @settings()), :slow) is some(track) { tracks.push(track) }
+  }
+
+  if is_last { @slow = SlowTracker(@settings()) }
+  @returned.close_frames_before(@slow.first_frame() else @frame_number)
+  tracks
 }

@@ -85,9 +85,13 @@ test "a mover that passes over a star loses that point" {
   expect frames_in(linker.finish()) == [[0, 1, 2, 4, 5, 6]]
 }
 
-test "a slow mover is found once a star needs more sightings" {
+test "a slow mover is in ordinary tracks, and no slow one, once a star needs more sightings" {
   patient = Settings { star_sightings: 30, star_wait: 30, min_length: 30, max_length: 40 }
-  cases: [(Settings, List<Int>)] = [(Settings {}, []), (patient, [40, 40])]
+  cases: [(Settings, List<Int>)] = [
+    (Settings { slow_window: 0 }, []),
+    (Settings {}, [20]),
+    (patient, [40, 40]),
+  ]
   for (limits, lengths) in cases {
     var linker = Linker(limits), tracks = List<Track>()
     for frame in 0..80 {

@@ -178,7 +178,7 @@ pub fn Ledger.could_release(self, claimed: [Detection]) -> Bool {
 
 // Makes a track from those of the detections that are still free, and takes them. Returns none, and
 // takes nothing, if they don't make a good enough track.
-pub fn Ledger.release(edit self, claimed: [Detection]) -> Track? {
+pub fn Ledger.release(edit self, claimed: [Detection], kind: Kind = :ordinary) -> Track? {
   proved require is_in_frame_order(claimed)
 
   claim identical(@settings, old @settings) and @first_open_frame == old @first_open_frame
@@ -200,10 +200,19 @@ pub fn Ledger.release(edit self, claimed: [Detection]) -> Track? {
         and not (result is some(track) and has_id_of(track.detections, detection)))
   }
 
-  track = try make_track(claimed.filter(detection => @is_free(detection)), @settings)
+  track = try make_track(claimed.filter(detection => @is_free(detection)), @settings, kind)
   for detection in track.detections { @taken.add(detection.id()) }
   @history = proof_only(@history + [track])
   track
+}
+
+// Takes the detections of tracks that another ledger has released.
+pub fn Ledger.record(edit self, tracks: [Track]) {
+  for track in tracks {
+    for detection in track.detections { @taken.add(detection.id()) }
+  }
+
+  @history = proof_only(@history + tracks)
 }
 
 // Takes the detections that `release` would, but holds their track. `claimed` are some of a full
@@ -359,7 +368,7 @@ fn make_whole_track(detections: [Detection], settings: Settings) -> Track? {
   if track.detections.size == detections.size { track } else { none }
 }
 
-fn make_track(claimed: [Detection], settings: Settings) -> Track? {
+fn make_track(claimed: [Detection], settings: Settings, kind: Kind = :ordinary) -> Track? {
   proved require is_in_frame_order(claimed)
 
   claim if result is some(track) { is_sound(track, settings) }
@@ -377,7 +386,7 @@ fn make_track(claimed: [Detection], settings: Settings) -> Track? {
   if detections.size < settings.min_length { return none }
   if not is_moving(detections, settings.star_radius) { return none }
 
-  Track { motion, rms_residual: motion.rms_residual(detections), detections }
+  Track { motion, rms_residual: motion.rms_residual(detections), detections, kind }
 }
 
 // Returns false for detections that could be one star, or one star and then another.

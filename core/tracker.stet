@@ -3,7 +3,7 @@
 import ./cuts { could_be_beaten, release_continued, release_ended, unbeaten }
 import ./frame { Frame, are_in_number_order }
 import ./ledger { Ledger, Track, has_id_of, is_good_enough, is_in_any }
-import ./motion { Detection, is_drawn_from, is_steady }
+import ./motion { Detection, DetectionId, is_drawn_from, is_steady }
 import ./rivals { is_clear_winner, is_won_whole, settle }
 import ./settings { Settings }
 import ./stars { Sky }
@@ -290,6 +290,24 @@ pub fn Tracker.finish(edit self) -> List<Track> {
   @live.clear()
   @window = Window()
   winners + ended + late
+}
+
+// Returns the detections of linked frames that could still be released in a track.
+pub fn Tracker.wanted(self) -> Set<DetectionId> {
+  var ids = Set<DetectionId>()
+  for track in @live {
+    ids.extend(track.detections.map(detection => detection.id()))
+  }
+
+  for held in @ledger.held {
+    ids.extend(held.pass.detections.map(detection => detection.id()))
+  }
+
+  for recent in @window.recent {
+    ids.extend(recent.frame.detections.map(detection => detection.id()))
+  }
+
+  ids
 }
 
 // Returns the tracks after they have followed a frame, and then those that start in it.

@@ -3,7 +3,7 @@
 // It takes many frames to see that a slow mover has moved at all. So a trail is first traced back
 // through the spots that its mover has left, and is then followed from frame to frame.
 
-import ./motion { Motion }
+import ./motion { Motion, Point }
 import ./settings { Settings }
 import ./sightings { Sighting, Tick, motion_of, thin }
 import ./spots { Spots }
@@ -19,6 +19,9 @@ const seed_reach = 3.0
 
 // However unsure a prediction is, as after a long cloud, a trail looks no farther than this.
 const widest_gate = 6.0
+
+// A sighting this far from where a mover was at the time isn't that mover's.
+const elsewhere = 1.25
 
 pub type Trail {
   // Oldest first. The older ones are thinned as it grows.
@@ -126,11 +129,26 @@ fn Trail.look(self, tick: Tick, spots: Spots, settings: Settings) -> Look {
   place = @motion.position_at(tick.time)
   gate = settings.star_radius * min(@uncertainty(tick.time), widest_gate)
   near = spots.within(place, gate).filter(seen => seen.detection.frame == tick.frame)
-  if near.min_by(seen => seen.position().distance_to(place)) is some(nearest) {
-    return :seen(nearest)
+  for seen in near.sorted_by(each => each.position().distance_to(place)) {
+    if not @has_star_at(seen.position(), spots, settings) { return :seen(seen) }
   }
 
-  if spots.is_thinned_at(place, tick.clear) { :hidden } else { :missed }
+  is_hidden = spots.is_thinned_at(place, tick.clear)
+    or near.any(seen => seen.position().distance_to(place) <= settings.star_radius)
+    or @has_star_at(place, spots, settings)
+  if is_hidden { :hidden } else { :missed }
+}
+
+// The catalog can't say, since it takes a slow mover for a row of stars. What sets a fixed star
+// apart is that it's also seen while the mover is somewhere else. Once could be a speck.
+fn Trail.has_star_at(self, place: Point, spots: Spots, settings: Settings) -> Bool {
+  near = spots.within(place, settings.star_radius)
+  near.count(seen => @motion.residual(seen.detection) > elsewhere * settings.star_radius) >= 2
+}
+
+// Returns its sightings but for those at stars, which may have been learned since they were taken.
+pub fn Trail.clear_of_stars(self, spots: Spots, settings: Settings) -> List<Sighting> {
+  @sightings.filter(seen => not @has_star_at(seen.position(), spots, settings))
 }
 
 // Returns the standard error of a prediction for this time, in units of a point's own.

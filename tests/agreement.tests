@@ -1,4 +1,5 @@
 // The linker gives the plain model's tracks, from the same calls, in fields where rivals abound.
+// The model knows nothing of slow tracks, so they can't have changed an ordinary one.
 
 import random
 import ../core/ledger { Track }
@@ -27,11 +28,12 @@ fn expect_agreement(seed: Int) -> Int {
       (call, points.map(seen => Detection { ..seen, frame: night.size + seen.frame }))
     })
 
-    expect found.map(((call, track)) => (call, track.detections)) == expected
+    ordinary = found.filter(((_, track)) => track.kind is :ordinary)
+    expect ordinary.map(((call, track)) => (call, track.detections)) == expected
 
     night += field
     expect_rules(night, limits, found.map(((_, track)) => track))
-    total += found.size
+    total += ordinary.size
   }
 
   total
@@ -75,6 +77,7 @@ fn any_settings(edit rng: random.Rng) -> Settings {
     max_cloudy_looks: rng.between(1, 4),
     min_length,
     max_length: min_length + rng.below(10),
+    slow_window: rng.below(80),
   }
 }
 

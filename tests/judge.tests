@@ -9,14 +9,42 @@ import ../skylink { Linker }
 pub data Exposure { time: F64, sky: Sky, points: List<Point> }
 
 pub fn link(night: [Exposure], limits: Settings) -> List<Track> {
-  var linker = Linker(limits), tracks = List<Track>()
-  for exposure in night {
+  link_by_call(night, limits).map(((_, track)) => track)
+}
+
+// Returns each track after the number of the frame whose end returned it. `finish` counts as one
+// more frame.
+pub fn link_by_call(night: [Exposure], limits: Settings) -> List<(Int, Track)> {
+  var linker = Linker(limits), found = List<(Int, Track)>()
+  for call, exposure in night {
     linker.push(exposure.points)
-    tracks += linker.end_frame(exposure.time, exposure.sky)
+    found += linker.end_frame(exposure.time, exposure.sky).map(track => (call, track))
   }
 
-  tracks + linker.finish()
+  found + linker.finish().map(track => (night.size, track))
 }
+
+// Links a night, and checks its tracks. The ordinary ones have to be those of a linker that has no
+// slow ones, and each slow one has to come within its window and in time.
+pub fn link_both_kinds(night: [Exposure], limits: Settings = Settings {}) -> List<Track> {
+  found = link_by_call(night, limits)
+  expect found.filter(((_, track)) => track.kind is :ordinary)
+    == link_by_call(night, Settings { ..limits, slow_window: 0 })
+
+  for (call, track) in found {
+    if track.kind is :ordinary { continue }
+    (first, last) = (track.detections[0].frame, track.detections[track.detections.size - 1].frame)
+    expect clear_count(night[first..=last]) <= limits.slow_window
+    expect clear_count(night[first + 1..min(call + 1, night.size)]) - limits.star_wait
+      <= limits.slow_window
+  }
+
+  tracks = found.map(((_, track)) => track)
+  expect_rules(night, limits, tracks)
+  tracks
+}
+
+fn clear_count(frames: [Exposure]) -> Int { frames.count(exposure => exposure.sky is :clear) }
 
 // SPEC.md's rules, that each detection is one that was pushed, and that each fit is the best one.
 pub fn expect_rules(night: [Exposure], limits: Settings, tracks: [Track]) {

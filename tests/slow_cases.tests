@@ -1,0 +1,141 @@
+// Slow movers, in nights that are spelled out. Frames are 10 seconds apart.
+
+import random
+import ../core/ledger { Track }
+import ../core/motion { Point }
+import ../core/settings { Settings }
+import ../skylink { Linker }
+import ./judge { Exposure, link_both_kinds, link_by_call }
+
+// Returns a clear night. `places` is given each frame's number.
+fn night_of(frame_count: Int, places: fn(F64) -> List<(F64, F64)>) -> List<Exposure> {
+  List.filled_by(frame_count, frame => {
+    points = places(F64(frame)).map(((x, y)) => Point { x, y })
+    Exposure { time: 10.0 * F64(frame), sky: :clear, points }
+  })
+}
+
+fn asteroid(f: F64) -> List<(F64, F64)> { [(0.1 * f, 0.0)] }
+
+fn only_if(is_seen: Bool, take places: List<(F64, F64)>) -> List<(F64, F64)> {
+  if is_seen { places } else { [] }
+}
+
+fn cloud_over(edit night: List<Exposure>, first: Int, last: Int) {
+  for frame in first..=last {
+    night[frame] = Exposure { ..night[frame], sky: :cloudy, points: [] }
+  }
+}
+
+fn frames_of(track: Track) -> List<Int> { track.detections.map(seen => seen.frame) }
+
+fn ends_of(track: Track) -> (Int, Int) {
+  (track.detections[0].frame, track.detections[track.detections.size - 1].frame)
+}
+
+// Returns the night's only track, which has to be slow.
+fn only_track(night: [Exposure], limits: Settings = Settings {}) -> Track {
+  tracks = link_both_kinds(night, limits)
+  expect tracks.map(track => track.kind) == [:slow]
+  tracks[0]
+}
+
+fn expect_asteroid(track: Track) {
+  expect track.kind is :slow and track.detections.size == 20 and ends_of(track) == (0, 119)
+  expect (track.motion.vx - 0.01).abs() < 1e-12 and track.motion.vy == 0.0
+  expect frames_of(track).any(frame => 40 <= frame <= 79)
+}
+
+test "a slow mover is one slow track, from end to end" {
+  expect_asteroid(only_track(night_of(120, asteroid)))
+
+  faster = only_track(night_of(120, f => [(0.5 * f, 0.0)]))
+  expect (faster.motion.vx - 0.05).abs() < 1e-12 and ends_of(faster) == (0, 119)
+}
+
+test "there's no track if it hardly moves, or slow tracks are off" {
+  expect link_both_kinds(night_of(120, f => [(0.02 * f, 0.0)])) == []
+  expect link_both_kinds(night_of(120, asteroid), Settings { slow_window: 0 }) == []
+  expect Linker(Settings { slow_window: -1 }) fails :slow_window
+}
+
+test "an asteroid and debris come from one linker" {
+  night = night_of(120, f => {
+    asteroid(f) + [(0.0, 500.0)] + only_if(10.0 <= f <= 33.0, [(50.0 * f, 100.0)])
+  })
+
+  expect link_by_call(night, Settings {}).map(((call, track)) => (call, track.kind, ends_of(track)))
+    == [(46, :ordinary, (10, 28)), (46, :ordinary, (29, 33)), (120, :slow, (0, 119))]
+  expect_asteroid(link_both_kinds(night)[2])
+}
+
+test "a long pass is cut into tracks of a window each" {
+  night = night_of(1000, asteroid)
+  expect link_both_kinds(night).all(track => track.kind is :slow)
+  expect link_by_call(night, Settings {}).map(((call, track)) => (call, ends_of(track)))
+    == [(370, (0, 359)), (730, (360, 719)), (1000, (720, 999))]
+}
+
+test "a pass that fits one window is one track, however late or slow it is" {
+  late = night_of(420, f => only_if(f >= 300.0, asteroid(f)) + [(0.0, 500.0)])
+  expect ends_of(only_track(late)) == (300, 419)
+  expect ends_of(only_track(night_of(360, f => [(0.026 * f, 0.0)]))) == (0, 359)
+}
+
+test "a slow track crosses any cloud, and misses that would end an ordinary one" {
+  var clouded = night_of(620, asteroid)
+  cloud_over(edit clouded, 60, 559)
+  expect ends_of(only_track(clouded)) == (0, 619)
+
+  gappy = night_of(126, f => only_if(f.to_int_clamped(0, 125) % 10 <= 5, asteroid(f)))
+  expect ends_of(only_track(gappy)) == (0, 125)
+}
+
+test "finish forgets slow movers" {
+  var linker = Linker(Settings {}), ends = List<(Int, Int)>()
+  for frame, Exposure { time, sky, points } in night_of(240, asteroid) {
+    linker.push(points)
+    expect linker.end_frame(time, sky) == []
+    if frame is 19 | 139 | 239 { ends += linker.finish().map(ends_of) }
+  }
+
+  expect ends == [(20, 139), (140, 239)]
+}
+
+test "a slow track leaves out the points that an ordinary track has, or takes later" {
+  // The asteroid is missed but for one frame, where it's in line with debris. That has been
+  // released when the slow track is due, or is held, or is growing, or is yet to start.
+  (meeting, start) = each((30, 28), (59, 42), (59, 50), (59, 59))
+  night = night_of(100, f => {
+    step = f - F64(meeting)
+    is_near = 0.0 < step.abs() <= 6.0
+    only_if(not is_near, [(0.7 * f, 0.0)])
+      + only_if(step != 0.0 and 0.0 <= f - F64(start) < 22.0, [(0.7 * F64(meeting), 50.0 * step)])
+  })
+
+  tracks = link_both_kinds(night, Settings { slow_window: 60 })
+  expect tracks.filter(track => frames_of(track).has(meeting)).map(track => track.kind)
+    == [:ordinary]
+  expect tracks.count(track => track.kind is :slow) == 2
+}
+
+test "a slow mover that passes a star stays one track, and takes none of the star's points" {
+  // The star may outshine it.
+  is_outshone = each(false, true)
+  track = only_track(night_of(300, f => {
+    [(15.0, 0.5)] + only_if(not (is_outshone and 136.0 <= f <= 164.0), asteroid(f))
+  }))
+
+  expect ends_of(track) == (0, 299) and track.detections.all(seen => seen.index == 1)
+}
+
+test "a row of blinking stars isn't a slow mover" (seed: u32) {
+  var rng = random.new(seed)
+  night = night_of(400, _ => {
+    List
+      .filled_by(6, at => (2.0 * F64(at) + 0.3 * rng.normal(), 0.3 * rng.normal()))
+      .filter(_ => rng.chance(0.5))
+  })
+
+  expect link_both_kinds(night).all(track => track.kind is :ordinary)
+}
