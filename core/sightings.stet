@@ -34,3 +34,42 @@ pub fn thin(edit sightings: List<Sighting>, count: Int) {
     _ = sightings.remove(crowded)
   }
 }
+
+// Drops the first or last sighting if the others don't lead to it. One speck that is far out, as
+// beyond a cloud, fits any line by bending it.
+pub fn drop_loose_ends(edit sightings: List<Sighting>, radius: F64) {
+  if sightings.size >= 4 and motion_of(sightings[1..]).residual(sightings[0].detection) > radius {
+    _ = sightings.remove(0)
+  }
+
+  last = sightings.size - 1
+  if last >= 3 and motion_of(sightings[..last]).residual(sightings[last].detection) > radius {
+    _ = sightings.remove(last)
+  }
+}
+
+// Returns whether staying in one place explains some sightings much better than a motion's
+// velocity.
+pub fn stand_still(sightings: [Sighting], motion: Motion) -> Bool {
+  offsets = sightings.map(seen => {
+    expected = motion.position_at(seen.detection.time)
+    Point { x: seen.position().x - expected.x, y: seen.position().y - expected.y }
+  })
+
+  // Noise often makes two or three look still, so fewer sightings need a wider margin.
+  margin = 1.25 + 4.0 / F64(sightings.size - 1).powi(2)
+  sightings.size >= 2
+    and scatter(offsets) > margin * scatter(sightings.map(seen => seen.position()))
+}
+
+fn scatter(points: [Point]) -> F64 {
+  var x = 0.0, y = 0.0, squares = 0.0
+  for point in points {
+    x += point.x
+    y += point.y
+  }
+
+  mean = Point { x: x / F64(points.size), y: y / F64(points.size) }
+  for point in points { squares += point.distance_to(mean).powi(2) }
+  squares
+}

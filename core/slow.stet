@@ -73,7 +73,7 @@ pub fn SlowTracker.end_trails(edit self, is_last: Bool) -> List<List<Sighting>> 
   now = @ticks.last()?.clear else return []
   due = @trails.filter(trail => is_last or is_due(trail.first().clear, now, @settings))
   @trails.retain(trail => not (is_last or is_due(trail.first().clear, now, @settings)))
-  due.map(trail => trail.clear_of_stars(@spots, @settings))
+  due.filter_map(trail => trail.confirmed(@spots, @ticks, @settings))
 }
 
 // Returns the detections for a track: up to `max_length` that fit, spread over the whole stretch.

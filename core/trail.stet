@@ -5,7 +5,7 @@
 
 import ./motion { Motion, Point }
 import ./settings { Settings }
-import ./sightings { Sighting, Tick, motion_of, thin }
+import ./sightings { Sighting, Tick, drop_loose_ends, motion_of, stand_still, thin }
 import ./spots { Spots }
 
 // The distances here are in units of `star_radius`.
@@ -13,6 +13,12 @@ import ./spots { Spots }
 // Two sightings of one star are at most 2 apart.
 const starting_distance = 2.5
 const starting_length = 5
+
+// Less than the 6 that has to be reported, since a star near one end hides more than 2 of those.
+const reported_distance = 3.5
+
+// Ordinary tracks find anything that goes farther than this from one clear frame to the next.
+const longest_step = 2.0
 
 // A line's first two sightings can be this far apart.
 const seed_reach = 3.0
@@ -92,9 +98,17 @@ fn traced_back(take seed: Trail, spots: Spots, ticks: [Tick], settings: Settings
     if found.is_empty() or misses > settings.star_wait { break }
   }
 
-  if found.size < starting_length { return none }
-  trail = Trail(found.reversed())
+  trail = try tidied(found.reversed(), guess.motion, settings.star_radius)
   if trail.covered(ticks, settings) > least { trail } else { none }
+}
+
+// Makes a trail of the sightings that move together with the rest, if there are enough of them.
+fn tidied(sightings: [Sighting], motion: Motion, radius: F64) -> Trail? {
+  if sightings.size < starting_length { return none }
+
+  var moving = without_pauses(sightings, motion, radius)
+  drop_loose_ends(edit moving, radius)
+  if moving.size >= starting_length { Trail(moving) } else { none }
 }
 
 pub fn Trail.first(self) -> Sighting { @sightings[0] }
@@ -146,11 +160,6 @@ fn Trail.has_star_at(self, place: Point, spots: Spots, settings: Settings) -> Bo
   near.count(seen => @motion.residual(seen.detection) > elsewhere * settings.star_radius) >= 2
 }
 
-// Returns its sightings but for those at stars, which may have been learned since they were taken.
-pub fn Trail.clear_of_stars(self, spots: Spots, settings: Settings) -> List<Sighting> {
-  @sightings.filter(seen => not @has_star_at(seen.position(), spots, settings))
-}
-
 // Returns the standard error of a prediction for this time, in units of a point's own.
 fn Trail.uncertainty(self, time: F64) -> F64 {
   var squares = 0.0
@@ -160,7 +169,7 @@ fn Trail.uncertainty(self, time: F64) -> F64 {
 
 // Returns how far its mover went during clear frames. The way from each to the next counts for at
 // most `star_radius`, since a jump across cloud doesn't show that anything has moved.
-pub fn Trail.covered(self, ticks: [Tick], settings: Settings) -> F64 {
+fn Trail.covered(self, ticks: [Tick], settings: Settings) -> F64 {
   (speed, first, last) = (@motion.speed(), @first().clear, @last().clear)
   var distance = 0.0
   for at in 1..ticks.size {
@@ -170,4 +179,54 @@ pub fn Trail.covered(self, ticks: [Tick], settings: Settings) -> F64 {
   }
 
   distance
+}
+
+// Returns the sightings that are its mover's, or none if they don't show that there was one. Stars
+// are looked for again, since more is known of them by now.
+pub fn Trail.confirmed(self, spots: Spots, ticks: [Tick], settings: Settings) -> List<Sighting>? {
+  apart = @sightings.filter(seen => not @has_star_at(seen.position(), spots, settings))
+  trail = try tidied(apart, @motion, settings.star_radius)
+  if could_be_chance(trail.sightings) { return none }
+
+  has_moved = trail.covered(ticks, settings) >= reported_distance * settings.star_radius
+  if has_moved and trail.is_slow(settings) { trail.sightings } else { none }
+}
+
+// Leaves out each run of sightings that stays in one place, when it should have been moving. Stars
+// that come and go one after another can line up, without one being seen at another's time.
+fn without_pauses(sightings: [Sighting], motion: Motion, radius: F64) -> List<Sighting> {
+  var kept = List<Sighting>(), run = List<Sighting>()
+  for seen in sightings {
+    if run.first() is some(first) and first.position().distance_to(seen.position()) > radius {
+      if not stand_still(run, motion) { kept.extend(run) }
+      run.clear()
+    }
+
+    run.push(seen)
+  }
+
+  if stand_still(run, motion) { kept } else { kept + run }
+}
+
+// A few specks line up now and then, but seldom in frames that are close together. A mover that is
+// seen half of the time always has a dozen sightings, or five within 15 frames.
+fn could_be_chance(sightings: [Sighting]) -> Bool {
+  for at in 4..sightings.size {
+    if sightings[at].clear - sightings[at - 4].clear < 15 { return false }
+  }
+
+  sightings.size < 12
+}
+
+// `max_speed` rules out only what is too fast to be taken for a star.
+fn Trail.is_slow(self, settings: Settings) -> Bool {
+  speed = @motion.speed()
+  limit = settings.star_radius * if speed <= settings.max_speed { longest_step } else { 1.0 }
+  for at in 1..@sightings.size {
+    (earlier, later) = (@sightings[at - 1], @sightings[at])
+    step = speed * (later.detection.time - earlier.detection.time)
+    if step <= limit * F64(later.clear - earlier.clear) { return true }
+  }
+
+  false
 }

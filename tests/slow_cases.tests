@@ -139,3 +139,32 @@ test "a row of blinking stars isn't a slow mover" (seed: u32) {
 
   expect link_both_kinds(night).all(track => track.kind is :ordinary)
 }
+
+test "stars that come and go one after another aren't a slow mover" {
+  (gap, stay) = (each(1.6, 2.0, 2.9, 4.0), each(3.0, 10.0, 40.0))
+  night = night_of(200, f => [(gap * (f / stay).floor(), 0.0)])
+  expect link_both_kinds(night).all(track => track.kind is :ordinary)
+}
+
+test "a mover whose positions are rounded to whole pixels is still one" {
+  expect only_track(night_of(200, f => [((0.1 * f).round(), 0.0)])).detections.size == 20
+}
+
+test "five specks in line, far apart in time, aren't a slow mover" {
+  night = night_of(40, f => only_if([0.0, 11.0, 22.0, 33.0, 35.0].has(f), [(0.5 * f, 0.0)]))
+  expect link_both_kinds(night) == []
+}
+
+test "a speck beyond a long cloud isn't a slow track's end" {
+  var night = night_of(1060, asteroid)
+  speck = each(0, 1059)
+  if speck == 0 { cloud_over(edit night, 1, 999) } else { cloud_over(edit night, 60, 1058) }
+  night[speck].points[0].y = 5.0
+  expect ends_of(only_track(night)) == if speck == 0 { (1000, 1059) } else { (0, 59) }
+}
+
+test "max_speed rules out a fast mover, but not a slow one" {
+  limits = Settings { max_speed: 0.001 }
+  expect link_both_kinds(night_of(40, f => [(2.0 * f, 0.0)]), limits) == []
+  expect_asteroid(only_track(night_of(120, asteroid), limits))
+}
