@@ -3,6 +3,7 @@
 // It sees every point of each clear frame as soon as that is ended, and nothing of cloudy ones. It
 // only proposes tracks, and the ordinary tracker never hears of it.
 
+import ./drift { end_of_drift }
 import ./motion { Detection, Point, trim_to_fit }
 import ./settings { Settings }
 import ./sightings { Sighting, Tick, thin }
@@ -19,6 +20,8 @@ pub type SlowTracker {
   ticks: List<Tick> = [],
   // A trail stays here until it's due, even if its mover has ended.
   trails: List<Trail> = [],
+  // The field was drifting in this clear frame, so no sighting up to then is used.
+  last_drift: Int = -1,
 }
 
 pub fn SlowTracker.new(settings: Settings) -> SlowTracker {
@@ -72,8 +75,21 @@ pub fn SlowTracker.forget(edit self, detections: [Detection]) {
 pub fn SlowTracker.end_trails(edit self, is_last: Bool) -> List<List<Sighting>> {
   now = @ticks.last()?.clear else return []
   due = @trails.filter(trail => is_last or is_due(trail.first().clear, now, @settings))
+  @look_for_drift(due.map(trail => (trail.first().clear, trail.last().clear)))
   @trails.retain(trail => not (is_last or is_due(trail.first().clear, now, @settings)))
-  due.filter_map(trail => trail.confirmed(@spots, @ticks, @settings))
+  due.filter_map(trail => trail.confirmed(@last_drift, @spots, @ticks, @settings))
+}
+
+// Looks in the middle of what is left of each stretch of clear frames.
+fn SlowTracker.look_for_drift(edit self, stretches: [(Size, Size)]) {
+  var tried = Set<Int>()
+  for (first, last) in stretches {
+    if last <= @last_drift { continue }
+    middle = (max(first, @last_drift) + last) / 2
+    if tried.add(middle) and end_of_drift(middle, @trails, @spots, @settings) is some(end) {
+      @last_drift = max(@last_drift, end)
+    }
+  }
 }
 
 // Returns the detections for a track: up to `max_length` that fit, spread over the whole stretch.

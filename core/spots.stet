@@ -3,9 +3,9 @@
 // A window's detections wouldn't fit in memory, but nearly all of them are the same stars over and
 // over. So a place that is seen often keeps only a sample of its sightings.
 
-import ./motion { Detection, Point }
+import ./motion { Detection, Motion, Point }
 import ./settings { Settings }
-import ./sightings { Sighting, thin }
+import ./sightings { Sighting, stand_still, thin }
 
 // Sightings that are within about `star_radius` of each other. A star makes one spot, and a slow
 // mover leaves a row of them.
@@ -140,6 +140,18 @@ pub fn Spots.leading_to(self, latest: Sighting, max_gap: Int) -> List<Sighting> 
   []
 }
 
+// Returns whether at least `count` stars were in view around a clear frame, and didn't share a
+// motion.
+pub fn Spots.has_fixed_stars(self, count: Int, clear: Int, motion: Motion) -> Bool {
+  var found = 0
+  for _, spots in @cells {
+    found += spots.count(spot => spot.is_in_view(clear) and stand_still(spot.sightings, motion))
+    if found >= count { return true }
+  }
+
+  false
+}
+
 // Returns the cells that are within `reach` of a place, and how many there are.
 fn Spots.cells_near(self, place: Point, reach: F64) -> ([Cell; 4], Size) {
   claim result.1 <= 4
@@ -159,6 +171,17 @@ fn Spots.line_of(self, coordinate: F64) -> u64 {
 }
 
 fn Spot.last(self) -> Sighting { @sightings[@sightings.size - 1] }
+
+// It was seen before and after the frame, and often. Two movers that cross one place at different
+// times leave a long gap.
+fn Spot.is_in_view(self, clear: Int) -> Bool {
+  (first, last) = (@sightings[0].clear, @last().clear)
+  for at in 1..@sightings.size {
+    if 2 * (@sightings[at].clear - @sightings[at - 1].clear) >= last - first { return false }
+  }
+
+  first < clear < last
+}
 
 fn Spot.latest_run(self, max_gap: Int) -> List<Sighting> {
   var first = @sightings.size - 1

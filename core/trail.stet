@@ -183,8 +183,17 @@ fn Trail.covered(self, ticks: [Tick], settings: Settings) -> F64 {
 
 // Returns the sightings that are its mover's, or none if they don't show that there was one. Stars
 // are looked for again, since more is known of them by now.
-pub fn Trail.confirmed(self, spots: Spots, ticks: [Tick], settings: Settings) -> List<Sighting>? {
-  apart = @sightings.filter(seen => not @has_star_at(seen.position(), spots, settings))
+pub fn Trail.confirmed(
+  self,
+  last_drift: Int,
+  spots: Spots,
+  ticks: [Tick],
+  settings: Settings,
+) -> List<Sighting>? {
+  apart = @sightings.filter(seen => {
+    seen.clear > last_drift and not @has_star_at(seen.position(), spots, settings)
+  })
+
   trail = try tidied(apart, @motion, settings.star_radius)
   if could_be_chance(trail.sightings) { return none }
 

@@ -168,3 +168,62 @@ test "max_speed rules out a fast mover, but not a slow one" {
   expect link_both_kinds(night_of(40, f => [(2.0 * f, 0.0)]), limits) == []
   expect_asteroid(only_track(night_of(120, asteroid), limits))
 }
+
+// Returns up to a hundred stars, 100 apart and moved along x.
+fn lattice(count: Int, shift: F64) -> List<(F64, F64)> {
+  List.filled_by(count, at => (100.0 * F64(1 + at % 10) + shift, 100.0 * F64(1 + at / 10)))
+}
+
+fn convoy(count: Int, f: F64) -> List<(F64, F64)> {
+  List.filled_by(count, k => (0.1 * f, 20.0 * F64(k)))
+}
+
+fn slow_count(night: [Exposure], limits: Settings = Settings {}) -> Int {
+  link_both_kinds(night, limits).count(track => track.kind is :slow)
+}
+
+test "a drifting field has no slow track" {
+  expect link_both_kinds(night_of(400, f => lattice(100, 0.05 * f))) == []
+}
+
+test "movers that go the same way among fixed stars are each a track" {
+  tracks = link_both_kinds(night_of(120, f => lattice(100, 0.0) + convoy(30, f)))
+  expect tracks.map(track => track.detections[0].index).sorted() == List.filled_by(30, k => 100 + k)
+  for track in tracks {
+    expect_asteroid(track)
+    expect track.detections.all(seen => seen.index == track.detections[0].index)
+  }
+}
+
+test "it takes 20 stars to drift, and they have to be most of those in view" {
+  expect slow_count(night_of(120, f => convoy(19, f))) == 19
+  expect slow_count(night_of(120, f => convoy(20, f))) == 0
+  expect slow_count(night_of(120, f => convoy(20, f) + lattice(19, 0.0))) == 0
+  expect slow_count(night_of(120, f => convoy(20, f) + lattice(20, 0.0))) == 20
+}
+
+test "movers at different speeds aren't a drift, nor are the successive tracks of a few" {
+  spread = night_of(120, f => List.filled_by(30, k => ((0.1 + 0.01 * F64(k)) * f, 20.0 * F64(k))))
+  expect slow_count(spread) == 30
+  expect slow_count(night_of(300, f => convoy(15, f)), Settings { slow_window: 100 }) == 45
+}
+
+test "a drift may start and stop, and a mover is found afterward" {
+  night = night_of(500, f => {
+    lattice(25, 0.2 * (f.clamp(100.0, 250.0) - 100.0)) + only_if(f >= 300.0, asteroid(f))
+  })
+
+  expect ends_of(only_track(night, Settings { slow_window: each(200, 360) })) == (300, 499)
+}
+
+test "faint stars that drift aren't reported either, whenever their trails begin" (seed: u32) {
+  var rng = random.new(seed)
+  speed = 0.1 + 1.5 * rng.float()
+  night = night_of(250, f => {
+    List
+      .filled_by(25, k => (speed * f + 0.3 * rng.normal(), 20.0 * F64(k) + 0.3 * rng.normal()))
+      .filter(_ => rng.chance(0.55))
+  })
+
+  expect slow_count(night, Settings { slow_window: 100 }) == 0
+}
