@@ -140,6 +140,23 @@ pub fn Spots.leading_to(self, latest: Sighting, max_gap: Int) -> List<Sighting> 
   []
 }
 
+// Returns the latest run of each spot near a sighting that was last seen before it.
+pub fn Spots.runs_before(self, later: Sighting, max_gap: Int) -> List<List<Sighting>> {
+  var runs = List<List<Sighting>>()
+  reach = widest_search * @radius
+  (cells, count) = @cells_near(later.position(), reach)
+  for cell in cells[..count] {
+    spots = @cells.get(cell) else continue
+    for spot in spots {
+      if spot.position.distance_to(later.position()) <= reach and spot.last().clear < later.clear {
+        runs.push(spot.latest_run(max_gap))
+      }
+    }
+  }
+
+  runs
+}
+
 // Returns whether at least `count` stars were in view around a clear frame, and didn't share a
 // motion.
 pub fn Spots.has_fixed_stars(self, count: Int, clear: Int, motion: Motion) -> Bool {
@@ -209,7 +226,7 @@ fn Spot.add(edit self, sighting: Sighting, sample_size: Int) -> Bool {
 
   @sightings.push(sighting)
   @position = mean_position(@sightings)
-  is_full or (@spacing == 0 and (size < 4 or size % 4 == 3))
+  is_full or size < 4 or size % 4 == 3
 }
 
 fn Spot.remove(edit self, at: Size) {

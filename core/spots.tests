@@ -15,7 +15,7 @@ test "a star keeps a small, even sample of its sightings, with the first and the
     for at in 1..kept.size { expect kept[at] - kept[at - 1] <= 1 + frame / 4 }
   }
 
-  expect asked < 20
+  expect asked == 25
 }
 
 test "a search finds what a look at every sighting does, until that is removed" (seed: u32) {

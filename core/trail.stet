@@ -11,11 +11,12 @@ import ./spots { Spots }
 // The distances here are in units of `star_radius`.
 //
 // Two sightings of one star are at most 2 apart.
-const starting_distance = 2.5
+const starting_distance = 2.25
 const starting_length = 5
 
-// Less than the 6 that has to be reported, since a star near one end hides more than 2 of those.
-const reported_distance = 3.5
+// This includes what stars hide. It leaves room for noise below the 6 that has to be reported. And
+// by the time that one drifting star has gone so far, the others have trails too.
+const reported_distance = 4.0
 
 // Ordinary tracks find anything that goes farther than this from one clear frame to the next.
 const longest_step = 2.0
@@ -35,6 +36,9 @@ pub type Trail {
   pub readonly motion: Motion,
   // The clear frames in a row that have missed its mover.
   misses: Int = 0,
+  // The first and last clear frames in which its mover was seen or hidden.
+  began: Size,
+  ended: Size,
 }
   claim @sightings.size >= 2
 
@@ -58,24 +62,30 @@ pub fn Trail.start(
   none
 }
 
-// Returns first guesses at a line. The slowest movers have one within a spot, and the fastest have
-// a spot for each sighting.
+// Returns first guesses at a line: the sightings that lead up to the latest in its own spot, alone
+// and with those of a spot that the mover could have come from.
 fn seeds(latest: Sighting, spots: Spots, settings: Settings) -> List<Trail> {
   run = spots.leading_to(latest, settings.star_wait)
-  if run.size >= 2 { return [Trail(run)] }
-  if run.is_empty() { return [] }
+  first = run.first() else return []
 
-  spots.within(latest.position(), seed_reach * settings.star_radius)
-    .filter(earlier => 0 <= latest.clear - earlier.clear - 1 <= settings.star_wait)
-    .sorted_by(earlier => -earlier.clear)
-    .first_items(3)
-    .map(earlier => Trail([earlier, latest]))
+  // Several sightings on each side are worth joining even across a star that hides the mover.
+  earlier_runs = spots.runs_before(first, settings.star_wait).filter(earlier => {
+    last = earlier.last() else return false
+    (earlier.size >= 2 and run.size >= 2)
+      or (first.clear - last.clear - 1 <= settings.star_wait
+        and last.position().distance_to(first.position()) <= seed_reach * settings.star_radius)
+  })
+
+  most_recent = earlier_runs.sorted_by(earlier => earlier.last().map(last => -last.clear) else 0)
+  lines = [run] + most_recent.first_items(3).map(earlier => earlier + run)
+  lines.filter_map(line => if line.size >= 2 { Trail(line) } else { none })
 }
 
 fn Trail.new(take sightings: List<Sighting>) -> Trail {
   proved require sightings.size >= 2
 
-  Trail { motion: motion_of(sightings), sightings }
+  (began, ended) = (sightings[0].clear, sightings[sightings.size - 1].clear)
+  Trail { motion: motion_of(sightings), sightings, began, ended }
 }
 
 fn traced_back(take seed: Trail, spots: Spots, ticks: [Tick], settings: Settings) -> Trail? {
@@ -83,7 +93,7 @@ fn traced_back(take seed: Trail, spots: Spots, ticks: [Tick], settings: Settings
   history = (try ticks.last()).time - ticks[0].time
   if not seed.motion.speed() * history > least { return none }
 
-  var guess = seed, found = List<Sighting>(), misses = 0
+  var began = seed.ended, guess = seed, found = List<Sighting>(), misses = 0
   for tick in reverse ticks {
     match guess.look(tick, spots, settings) {
       :seen(sighting) => {
@@ -96,10 +106,11 @@ fn traced_back(take seed: Trail, spots: Spots, ticks: [Tick], settings: Settings
     }
 
     if found.is_empty() or misses > settings.star_wait { break }
+    if misses == 0 { began = tick.clear }
   }
 
   trail = try tidied(found.reversed(), guess.motion, settings.star_radius)
-  if trail.covered(ticks, settings) > least { trail } else { none }
+  if trail.covered(ticks, settings) > least { Trail { ..trail, began } } else { none }
 }
 
 // Makes a trail of the sightings that move together with the rest, if there are enough of them.
@@ -122,9 +133,12 @@ pub fn Trail.follow(edit self, tick: Tick, edit spots: Spots, settings: Settings
   match @look(tick, spots, settings) {
     :seen(sighting) => {
       spots.remove(sighting.detection)
-      self = Trail(with_room(@sightings, settings) + [sighting])
+      self = Trail { ..Trail(with_room(@sightings, settings) + [sighting]), began: @began }
     }
-    :hidden => @misses = 0
+    :hidden => {
+      @misses = 0
+      @ended = tick.clear
+    }
     :missed => @misses += 1
   }
 }
@@ -157,7 +171,11 @@ fn Trail.look(self, tick: Tick, spots: Spots, settings: Settings) -> Look {
 // apart is that it's also seen while the mover is somewhere else. Once could be a speck.
 fn Trail.has_star_at(self, place: Point, spots: Spots, settings: Settings) -> Bool {
   near = spots.within(place, settings.star_radius)
-  near.count(seen => @motion.residual(seen.detection) > elsewhere * settings.star_radius) >= 2
+  meanwhile =
+    near.filter(seen => @motion.residual(seen.detection) <= elsewhere * settings.star_radius)
+
+  // A mover that has never been far from a star would otherwise take its points, and stay with it.
+  near.size - meanwhile.size >= 2 or (meanwhile.size >= 6 and stand_still(meanwhile, @motion))
 }
 
 // Returns the standard error of a prediction for this time, in units of a point's own.
@@ -170,10 +188,10 @@ fn Trail.uncertainty(self, time: F64) -> F64 {
 // Returns how far its mover went during clear frames. The way from each to the next counts for at
 // most `star_radius`, since a jump across cloud doesn't show that anything has moved.
 fn Trail.covered(self, ticks: [Tick], settings: Settings) -> F64 {
-  (speed, first, last) = (@motion.speed(), @first().clear, @last().clear)
+  speed = @motion.speed()
   var distance = 0.0
   for at in 1..ticks.size {
-    if first < ticks[at].clear <= last {
+    if @began < ticks[at].clear <= @ended {
       distance += min(speed * (ticks[at].time - ticks[at - 1].time), settings.star_radius)
     }
   }
@@ -197,7 +215,9 @@ pub fn Trail.confirmed(
   trail = try tidied(apart, @motion, settings.star_radius)
   if could_be_chance(trail.sightings) { return none }
 
-  has_moved = trail.covered(ticks, settings) >= reported_distance * settings.star_radius
+  whole = Trail { ..trail, began: @began, ended: @ended }
+  has_moved = trail.covered(ticks, settings) > starting_distance * settings.star_radius
+    and whole.covered(ticks, settings) >= reported_distance * settings.star_radius
   if has_moved and trail.is_slow(settings) { trail.sightings } else { none }
 }
 

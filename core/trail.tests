@@ -25,7 +25,7 @@ test "a trail starts soon after its mover has left one spot, and goes back to it
     panic("no trail")
   }
 
-  expect started == 4 or 3.75 < speed * F64(started) <= 6.0
+  expect started == 4 or 3.375 < speed * F64(started) <= 5.25
   expect (trail.first().clear, trail.last().clear) == (0, 299) and trail.sightings.size <= 60
   expect (10.0 * trail.motion.vx - speed).abs() < 1e-12
 }

@@ -227,3 +227,18 @@ test "faint stars that drift aren't reported either, whenever their trails begin
 
   expect slow_count(night, Settings { slow_window: 100 }) == 0
 }
+
+test "a mover that starts beside a star doesn't stay with it" {
+  track = only_track(night_of(360, f => {
+    is_seen = (f >= 180.0 or (f / 4.0).floor() == f / 4.0) and (0.0656 * f - 2.44).abs() > 1.48
+    [(2.44, -0.21)] + only_if(is_seen, [(0.0656 * f, 0.0)])
+  }))
+
+  expect ends_of(track) == (0, 359) and track.detections.all(seen => seen.index == 1)
+}
+
+test "a short pass is reported though a star hides a third of it, wherever that is" {
+  star = 0.5 * F64(each(0..=18))
+  track = only_track(night_of(91, f => [(star, 0.0)] + asteroid(f)))
+  expect track.detections.all(seen => seen.index == 1)
+}
