@@ -74,22 +74,29 @@ pub fn SlowTracker.forget(edit self, detections: [Detection]) {
 // Ends the trails that are due, or all of them, and returns the sightings of each that is a mover.
 pub fn SlowTracker.end_trails(edit self, is_last: Bool) -> List<List<Sighting>> {
   now = @ticks.last()?.clear else return []
-  due = @trails.filter(trail => is_last or is_due(trail.first().clear, now, @settings))
-  @look_for_drift(due.map(trail => (trail.first().clear, trail.last().clear)))
+  due = @trails
+    .filter(trail => is_last or is_due(trail.first().clear, now, @settings))
+    .filter_map(trail => trail.cleaned(@last_drift, @spots, @settings))
+  @last_drift = @latest_drift(due)
   @trails.retain(trail => not (is_last or is_due(trail.first().clear, now, @settings)))
-  due.filter_map(trail => trail.confirmed(@last_drift, @spots, @ticks, @settings))
+  due
+    .filter_map(trail => trail.cleaned(@last_drift, @spots, @settings))
+    .filter(trail => trail.is_convincing(@ticks, @settings))
+    .map(trail => trail.sightings)
 }
 
-// Looks in the middle of what is left of each stretch of clear frames.
-fn SlowTracker.look_for_drift(edit self, stretches: [(Size, Size)]) {
-  var tried = Set<Int>()
-  for (first, last) in stretches {
-    if last <= @last_drift { continue }
-    middle = (max(first, @last_drift) + last) / 2
+// Looks for drift in the middle of each trail, leaving out what is already known to have drifted.
+fn SlowTracker.latest_drift(self, due: [Trail]) -> Int {
+  var latest = @last_drift, tried = Set<Int>()
+  for trail in due {
+    if trail.last().clear <= latest { continue }
+    middle = (max(trail.first().clear, latest) + trail.last().clear) / 2
     if tried.add(middle) and end_of_drift(middle, @trails, @spots, @settings) is some(end) {
-      @last_drift = max(@last_drift, end)
+      latest = max(latest, end)
     }
   }
+
+  latest
 }
 
 // Returns the detections for a track: up to `max_length` that fit, spread over the whole stretch.

@@ -199,26 +199,23 @@ fn Trail.covered(self, ticks: [Tick], settings: Settings) -> F64 {
   distance
 }
 
-// Returns the sightings that are its mover's, or none if they don't show that there was one. Stars
-// are looked for again, since more is known of them by now.
-pub fn Trail.confirmed(
-  self,
-  last_drift: Int,
-  spots: Spots,
-  ticks: [Tick],
-  settings: Settings,
-) -> List<Sighting>? {
+// Returns what is left of it after a clear frame, and away from stars. More is known of those by
+// now than when its sightings were taken.
+pub fn Trail.cleaned(self, after: Int, spots: Spots, settings: Settings) -> Trail? {
   apart = @sightings.filter(seen => {
-    seen.clear > last_drift and not @has_star_at(seen.position(), spots, settings)
+    seen.clear > after and not @has_star_at(seen.position(), spots, settings)
   })
 
-  trail = try tidied(apart, @motion, settings.star_radius)
-  if could_be_chance(trail.sightings) { return none }
+  Trail { ..try tidied(apart, @motion, settings.star_radius), began: @began, ended: @ended }
+}
 
-  whole = Trail { ..trail, began: @began, ended: @ended }
-  has_moved = trail.covered(ticks, settings) > starting_distance * settings.star_radius
-    and whole.covered(ticks, settings) >= reported_distance * settings.star_radius
-  if has_moved and trail.is_slow(settings) { trail.sightings } else { none }
+// Returns whether it shows a slow mover well enough to be reported.
+pub fn Trail.is_convincing(self, ticks: [Tick], settings: Settings) -> Bool {
+  in_view = Trail(@sightings)
+  in_view.covered(ticks, settings) > starting_distance * settings.star_radius
+    and @covered(ticks, settings) >= reported_distance * settings.star_radius
+    and not could_be_chance(@sightings)
+    and @is_slow(settings)
 }
 
 // Leaves out each run of sightings that stays in one place, when it should have been moving. Stars

@@ -242,3 +242,14 @@ test "a short pass is reported though a star hides a third of it, wherever that 
   track = only_track(night_of(91, f => [(star, 0.0)] + asteroid(f)))
   expect track.detections.all(seen => seen.index == 1)
 }
+
+test "no noisy star is reported from a drift that begins late" {
+  var rng = random.new(each(0..6))
+  night = night_of(170, f => {
+    lattice(100, 0.1 * max(f - 100.0, 0.0))
+      .filter(_ => rng.chance(0.6))
+      .map(((x, y)) => (x + 0.3 * rng.normal(), y + 0.3 * rng.normal()))
+  })
+
+  expect slow_count(night) == 0
+}
