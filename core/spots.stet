@@ -16,6 +16,9 @@ type Spot {
   sightings: List<Sighting>,
   // The clear frames between the sightings that it keeps. While this is 0, it keeps them all.
   spacing: Size = 0,
+  // Until this clear frame, a new sighting replaces the last. Working that out from the sightings
+  // would cost a cache miss for each star in each frame.
+  replaces_until: Int = 0,
 }
   claim @sightings.size >= 1
 
@@ -59,7 +62,11 @@ pub fn Spots.add(edit self, sighting: Sighting) -> Bool {
   if nearest is some((cell, at)) { return @cells[cell][at].add(sighting, @sample_size) }
 
   home = (@line_of(position.x), @line_of(position.y))
-  @cells.get_or_insert(home, []).push(Spot { position, sightings: [sighting] })
+  edit spots = @cells.get_or_insert(home, [])
+  spots.push(Spot { position, sightings: [sighting] })
+
+  // Otherwise each cell would keep room for the most specks that it has ever had.
+  spots.shrink_to_fit()
   true
 }
 
@@ -213,7 +220,7 @@ fn Spot.latest_run(self, max_gap: Int) -> List<Sighting> {
 
 fn Spot.add(edit self, sighting: Sighting, sample_size: Int) -> Bool {
   size = @sightings.size
-  if size >= 2 and @sightings[size - 1].clear - @sightings[size - 2].clear < @spacing {
+  if sighting.clear < @replaces_until {
     @sightings[size - 1] = sighting
     return false
   }
@@ -225,6 +232,7 @@ fn Spot.add(edit self, sighting: Sighting, sample_size: Int) -> Bool {
   }
 
   @sightings.push(sighting)
+  @replaces_until = sighting.clear + @spacing
   @position = mean_position(@sightings)
   is_full or size < 4 or size % 4 == 3
 }
@@ -233,6 +241,7 @@ fn Spot.remove(edit self, at: Size) {
   proved require at < @sightings.size and @sightings.size >= 2
 
   _ = @sightings.remove(at)
+  @replaces_until = 0
   @position = mean_position(@sightings)
 }
 
