@@ -2,7 +2,8 @@
 //
 //   test_night FRAMES CLOUD_LENGTH
 //
-// Frames are 10 seconds apart, and a cloud comes after every 200 clear ones.
+// Frames are 10 seconds apart, and a cloud comes after every 200 clear ones. A second linker, with
+// slow tracks off, has to give the same ordinary tracks.
 #include <algorithm>
 #include <chrono>
 #include <cmath>
@@ -126,23 +127,28 @@ void check_rules(const std::vector<Track> &tracks, const Settings &settings) {
   }
 }
 
-// A track is true if more than half of its points are one mover's.
+// A track is true if more than half of its points are one mover's. Returns that mover, or
+// `not_a_mover`, and how many of the points are its.
+std::pair<int, int> main_source(const Track &track, const Night &night) {
+  std::map<int, int> votes;
+  for (const Detection &seen : track.detections) votes[night.source_of(seen)]++;
+  const auto [source, count] = *std::max_element(votes.begin(), votes.end(), [](auto a, auto b) {
+    return a.second < b.second;
+  });
+  return {2 * count > int(track.detections.size()) ? source : not_a_mover, count};
+}
+
 void check_score(const std::vector<Track> &tracks, const Night &night) {
   std::set<int> found;
   int false_tracks = 0, right_points = 0, wrong_points = 0;
   for (const Track &track : tracks) {
-    std::map<int, int> votes;
-    for (const Detection &seen : track.detections) votes[night.source_of(seen)]++;
-    const auto [source, count] = *std::max_element(votes.begin(), votes.end(), [](auto a, auto b) {
-      return a.second < b.second;
-    });
-    const int size = track.detections.size();
-    if (source == not_a_mover || 2 * count <= size) {
+    const auto [source, count] = main_source(track, night);
+    if (source == not_a_mover) {
       false_tracks++;
     } else {
       found.insert(source);
       right_points += count;
-      wrong_points += size - count;
+      wrong_points += track.detections.size() - count;
     }
   }
 
@@ -153,12 +159,46 @@ void check_score(const std::vector<Track> &tracks, const Night &night) {
     missed += !found.count(id);
   }
 
-  std::printf("%zu tracks, of which %d are false. The others have %d right points and %d wrong ones.\n",
+  std::printf("%zu ordinary tracks, of which %d are false. The others have %d right points and %d wrong ones.\n",
               tracks.size(), false_tracks, right_points, wrong_points);
   std::printf("%d movers were in 8 or more clear frames, and %d of them were missed.\n", visible, missed);
   expect(visible > 0 && missed * 100 <= visible, "99% of the movers are found");
   expect(false_tracks * 100 <= int(tracks.size()), "99% of the tracks are true");
   expect(wrong_points * 100 <= right_points, "99% of their points are right");
+}
+
+// A linker, and what it has cost and returned.
+struct Run {
+  Linker linker;
+  std::vector<Track> tracks, ordinary;
+  double total_seconds = 0, slowest = 0;
+  size_t most_memory = 0;
+
+  explicit Run(const Settings &settings) : linker(settings) {}
+
+  template <class Call>
+  void timed(Call call) {
+    const auto start = std::chrono::steady_clock::now();
+    const std::vector<Track> returned = call(linker);
+    const double seconds = std::chrono::duration<double>(std::chrono::steady_clock::now() - start).count();
+    total_seconds += seconds;
+    slowest = std::max(slowest, seconds);
+    most_memory = std::max(most_memory, linker.memory_used());
+    for (const Track &track : returned) {
+      tracks.push_back(track);
+      if (track.kind == Kind::ordinary) ordinary.push_back(track);
+    }
+  }
+
+  void print_cost(const char *name, int frames) const {
+    std::printf("%s: %.1f ms a frame, and the slowest call %.0f ms. It held at most %.1f MB.\n", name,
+                1e3 * total_seconds / frames, 1e3 * slowest, most_memory / 1e6);
+  }
+};
+
+bool have_same_points(const Track &a, const Track &b) {
+  return std::equal(a.detections.begin(), a.detections.end(), b.detections.begin(), b.detections.end(),
+                    [](const Detection &p, const Detection &q) { return p.frame == q.frame && p.index == q.index; });
 }
 
 }  // namespace
@@ -168,28 +208,33 @@ int main(int argc, char **argv) {
   const int frames = std::stoi(argv[1]), cloud_length = std::stoi(argv[2]);
 
   Night night;
-  Linker linker;
-  std::vector<Track> tracks;
-  double total_seconds = 0, slowest = 0;
-  size_t most_memory = 0;
-  auto timed = [&](auto call) {
-    const auto start = std::chrono::steady_clock::now();
-    for (Track &track : call()) tracks.push_back(std::move(track));
-    const double seconds = std::chrono::duration<double>(std::chrono::steady_clock::now() - start).count();
-    total_seconds += seconds;
-    slowest = std::max(slowest, seconds);
-    most_memory = std::max(most_memory, linker.memory_used());
+  Settings without_slow = default_settings();
+  without_slow.slow_window = 0;
+  Run on(default_settings()), off(without_slow);
+  auto call_both = [&](auto call) {
+    on.timed(call);
+    off.timed(call);
+    expect(on.ordinary.size() == off.tracks.size(), "slow tracks don't change when an ordinary one comes");
   };
 
   for (int frame = 0; frame < frames; frame++) {
     const Sky sky = frame % (clear_length + cloud_length) < clear_length ? Sky::clear : Sky::cloudy;
-    linker.push(night.expose(sky));
-    timed([&] { return linker.end_frame(start_time + 10.0 * frame, sky); });
+    const std::vector<Point> points = night.expose(sky);
+    on.linker.push(points);
+    off.linker.push(points);
+    call_both([&](Linker &linker) { return linker.end_frame(start_time + 10.0 * frame, sky); });
   }
-  timed([&] { return linker.finish(); });
+  call_both([](Linker &linker) { return linker.finish(); });
 
-  std::printf("%d frames took %.1f ms each, and the slowest call %.0f ms. It held at most %.1f MB.\n", frames,
-              1e3 * total_seconds / frames, 1e3 * slowest, most_memory / 1e6);
-  check_rules(tracks, default_settings());
-  check_score(tracks, night);
+  on.print_cost("With slow tracks", frames);
+  off.print_cost("Without", frames);
+  check_rules(on.tracks, default_settings());
+  check_score(on.ordinary, night);
+  expect(std::equal(on.ordinary.begin(), on.ordinary.end(), off.tracks.begin(), have_same_points),
+         "slow tracks don't change an ordinary one");
+
+  std::printf("%zu slow tracks.\n", on.tracks.size() - on.ordinary.size());
+  for (const Track &track : on.tracks) {
+    expect(track.kind == Kind::ordinary || main_source(track, night).first != not_a_mover, "slow tracks are true");
+  }
 }
