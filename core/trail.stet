@@ -206,7 +206,8 @@ pub fn Trail.cleaned(self, after: Int, spots: Spots, settings: Settings) -> Trai
     seen.clear > after and not @has_star_at(seen.position(), spots, settings)
   })
 
-  Trail { ..try tidied(apart, @motion, settings.star_radius), began: @began, ended: @ended }
+  trail = try tidied(apart, @motion, settings.star_radius)
+  Trail { ..trail, began: max(@began, after), ended: @ended }
 }
 
 // Returns whether it shows a slow mover well enough to be reported.
