@@ -13,7 +13,7 @@ import ./core/motion { Detection, DetectionId, Point }
 import ./core/settings { BadSetting, Settings }
 import ./core/slow { SlowTracker, selection }
 import ./core/stars { Catalog, Sky }
-import ./core/tracker { Tracker }
+import ./core/tracker { Tracker, are_from }
 
 // Why a call was refused. It has changed nothing.
 pub type Refusal =
@@ -81,6 +81,25 @@ pub type Linker {
     @run.clear_count - frame.clear_count == clear_after(frame.number, @night)
   }
   claim are_in_order(@tracker.linked, @run.held.items(), @frame_number)
+  claim identical(@returned.settings, @tracker.ledger.settings) and @returned.held.is_empty()
+  claim @slow.is_before(@frame_number) and every detection: Detection {
+    if @slow.has(detection) { was_pushed(detection, @night) }
+  }
+  claim every track in @returned.history {
+    every detection in track.detections { was_pushed(detection, @night) }
+  }
+  // Every ordinary track is returned by the call that releases it.
+  claim every track in @tracker.ledger.history {
+    any own in @returned.history { identical(own, track) }
+  }
+  // No ordinary track can come to have a slow track's detection.
+  claim every detection: Detection {
+    if is_in_any(@returned.history, detection) {
+      is_in_any(@tracker.ledger.history, detection)
+        or (detection.frame < @frame_number - @run.held.items().size
+          and not @tracker.wants(detection))
+    }
+  }
   claim every method { identical(@settings(), (old self).settings()) }
   // Wherever a held track is cut, none of its points is lost.
   claim every method {
@@ -89,7 +108,7 @@ pub type Linker {
     }
   }
   claim every method except [end_frame] { identical(@night, old @night) }
-  claim every method except [end_frame, finish, link_held] {
+  claim every method except [end_frame, finish, link_held, link_next] {
     identical(@tracker, old @tracker) and identical(@run, old @run)
   }
 
@@ -103,7 +122,7 @@ spec fn are_in_order(linked: [Frame], held: [HeldFrame], frame_count: Int) -> Bo
 fn Linker.settings(self) -> Settings { @tracker.ledger.settings }
 
 // Every track that this linker has returned.
-spec fn Linker.released(self) -> [Track] { @tracker.ledger.history }
+spec fn Linker.released(self) -> [Track] { @returned.history }
 
 spec fn Linker.is_won(self, detection: Detection) -> Bool {
   @tracker.ledger.holds(detection) or is_in_any(@released(), detection)
@@ -211,7 +230,7 @@ export fn Linker.end_frame(edit self, time: F64, sky: Sky) -> List<Track> fails 
   @open_points.clear()
   @frame_number += 1
   ordinary = @link_held(@settings().star_wait)
-  @with_slow_tracks(ordinary, is_last: false)
+  ordinary + @release_slow(is_last: false)
 }
 
 // Drops the points that were pushed since the last frame ended. No frame number is used up.
@@ -251,8 +270,13 @@ export fn Linker.finish(edit self) -> List<Track> fails Refusal {
   @run.catalog.finish(@run.clear_count)
   from_held = @link_held(wait: 0)
   @run = Run { catalog: Catalog(settings) }
-  ordinary = from_held + @tracker.finish()
-  @with_slow_tracks(ordinary, is_last: true)
+  last = @tracker.finish()
+  @returned.record(last)
+  prove if old @run.frames_with_points >= settings.min_length {
+    @frames_kept() == (old self).frames_kept()
+  }
+
+  from_held + last + @release_slow(is_last: true)
 }
 
 // Returns the mean positions of the stars that are known now.
@@ -303,28 +327,61 @@ fn Linker.link_held(edit self, wait: Int) -> List<Track> {
   claim every frame in @run.held.items() { clear_after(frame.number, @night) < wait }
 
   var released = List<Track>()
-  while @run.next_frame(wait) is some(frame) { released.append(@tracker.link(frame)) }
+  while @link_next(wait) is some(tracks) { released.append(tracks) }
 
   released
 }
 
-// Returns the ordinary tracks that have just been released, and then the slow ones that are due.
-fn Linker.with_slow_tracks(edit self, take ordinary: List<Track>, is_last: Bool) -> List<Track> {
-  @returned.record(ordinary)
-  for track in ordinary { @slow.forget(track.detections) }
-
-  var tracks = ordinary
-  movers = @slow.end_trails(is_last)
-  wanted = if movers.is_empty() { Set<DetectionId>() } else { @tracker.wanted() }
-  for sightings in movers {
-    free = sightings.filter(seen => {
-      @returned.is_free(seen.detection) and not wanted.has(seen.detection.id())
-    })
-
-    if @returned.release(selection(free, @settings()), :slow) is some(track) { tracks.push(track) }
+// Links the oldest held frame, if `wait` clear frames have followed it.
+fn Linker.link_next(edit self, wait: Int) -> List<Track>? {
+  claim @frames_kept() == (old self).frames_kept()
+  claim if result is some(tracks) {
+    identical(@released(), (old self).released() + tracks)
+  } else {
+    identical(@released(), (old self).released())
+      and every frame in @run.held.items() { clear_after(frame.number, @night) < wait }
   }
 
-  if is_last { @slow = SlowTracker(@settings()) }
-  @returned.close_frames_before(@slow.first_frame() else @frame_number)
+  tracks = @tracker.link(try @run.next_frame(wait))
+  prove every frame in @tracker.linked {
+    every detection in frame.detections { was_pushed(detection, @night) }
+  }
+
+  prove every track in tracks { are_from(track.detections, @tracker.linked) }
+  prove every track in tracks {
+    every detection in track.detections { was_pushed(detection, @night) }
+  }
+
+  @returned.record(tracks)
+  @slow.forget(tracks.flat_map(track => track.detections))
   tracks
+}
+
+// Returns the slow tracks that are due. It leaves the ordinary tracker and its stars alone.
+fn Linker.release_slow(edit self, is_last: Bool) -> List<Track> {
+  claim identical(@released(), (old self).released() + result)
+  claim identical(self, Linker { ..old self, slow: @slow, returned: @returned })
+  claim every track in result {
+    track.kind is :slow and track.detections.size <= @settings().max_length
+  }
+
+  movers = @slow.end_trails(is_last)
+  wanted = if movers.is_empty() { Set<DetectionId>() } else { @tracker.wanted() }
+  first_held = @run.held.first()?.number else @frame_number
+  settings = @settings()
+
+  var released = List<Track>()
+  for sightings in movers {
+    free = sightings.filter(seen => {
+      seen.detection.frame < first_held
+        and not wanted.has(seen.detection.id())
+        and @returned.is_free(seen.detection)
+    })
+
+    if @returned.release(selection(free, settings), :slow) is some(track) { released.push(track) }
+  }
+
+  if is_last { @slow = SlowTracker(settings) }
+  @returned.close_frames_before(@slow.first_frame() else @frame_number)
+  released
 }

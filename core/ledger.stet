@@ -189,6 +189,7 @@ pub fn Ledger.release(edit self, claimed: [Detection], kind: Kind = :ordinary) -
     identical(self, old self)
   }
 
+  claim if result is some(track) { track.kind == kind and track.detections.size <= claimed.size }
   claim if is_good_enough(claimed, @settings) and (old self).are_free(claimed) {
     result is some(track) and identical(track.detections, claimed)
   }
@@ -208,6 +209,15 @@ pub fn Ledger.release(edit self, claimed: [Detection], kind: Kind = :ordinary) -
 
 // Takes the detections of tracks that another ledger has released.
 pub fn Ledger.record(edit self, tracks: [Track]) {
+  proved require @held.is_empty() and every track in tracks { is_sound(track, @settings) }
+  proved require every i in 0..tracks.size {
+    (every j in 0..i { share_nothing(tracks[j], tracks[i]) })
+      and every earlier in @history { share_nothing(earlier, tracks[i]) }
+  }
+
+  claim identical(@settings, old @settings) and @held.is_empty()
+  claim identical(@history, old @history + tracks)
+
   for track in tracks {
     for detection in track.detections { @taken.add(detection.id()) }
   }
@@ -371,7 +381,7 @@ fn make_whole_track(detections: [Detection], settings: Settings) -> Track? {
 fn make_track(claimed: [Detection], settings: Settings, kind: Kind = :ordinary) -> Track? {
   proved require is_in_frame_order(claimed)
 
-  claim if result is some(track) { is_sound(track, settings) }
+  claim if result is some(track) { is_sound(track, settings) and track.kind == kind }
   claim if result is some(track) { is_drawn_from(track.detections, claimed) }
   claim if result is some(track) {
     track.detections.size < claimed.size or identical(track.detections, claimed)

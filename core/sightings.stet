@@ -13,6 +13,31 @@ pub data Sighting {
 
 pub fn Sighting.position(self) -> Point { @detection.position }
 
+pub spec fn has_detection(sightings: [Sighting], detection: Detection) -> Bool {
+  any seen in sightings { identical(seen.detection, detection) }
+}
+
+pub spec fn are_among(some_of: [Sighting], all_of: [Sighting]) -> Bool {
+  every seen in some_of { has_detection(all_of, seen.detection) }
+}
+
+pub spec fn are_in_frame_order(sightings: [Sighting]) -> Bool {
+  every i in 0..sightings.size {
+    every j in 0..i { sightings[j].detection.frame < sightings[i].detection.frame }
+  }
+}
+
+// They're some of the others, and are still in order if those were.
+pub spec fn are_picked_from(some_of: [Sighting], all_of: [Sighting]) -> Bool {
+  are_among(some_of, all_of) and if are_in_frame_order(all_of) { are_in_frame_order(some_of) }
+}
+
+pub spec fn are_ticks_in_order(ticks: [Tick]) -> Bool {
+  every i in 0..ticks.size {
+    every j in 0..i { ticks[j].frame < ticks[i].frame }
+  }
+}
+
 pub fn motion_of(sightings: [Sighting]) -> Motion {
   proved require sightings.size >= 2
 
@@ -22,6 +47,9 @@ pub fn motion_of(sightings: [Sighting]) -> Motion {
 // Drops sightings until at most `count` are left, spread evenly over the clear frames. The first
 // and the last always stay.
 pub fn thin(edit sightings: List<Sighting>, count: Int) {
+  claim are_picked_from(sightings, old sightings)
+  claim sightings.size == min(old sightings.size, max(count, 2))
+
   while sightings.size > max(count, 2) {
     var crowded = 1
     for at in 2..sightings.size - 1 {
@@ -38,6 +66,8 @@ pub fn thin(edit sightings: List<Sighting>, count: Int) {
 // Drops the first or last sighting if the others don't lead to it. One speck that is far out, as
 // beyond a cloud, fits any line by bending it.
 pub fn drop_loose_ends(edit sightings: List<Sighting>, radius: F64) {
+  claim are_picked_from(sightings, old sightings)
+
   if sightings.size >= 4 and motion_of(sightings[1..]).residual(sightings[0].detection) > radius {
     _ = sightings.remove(0)
   }

@@ -4,9 +4,11 @@
 // only proposes tracks, and the ordinary tracker never hears of it.
 
 import ./drift { end_of_drift }
-import ./motion { Detection, Point, trim_to_fit }
+import ./motion { Detection, Point, is_in_frame_order, trim_to_fit }
 import ./settings { Settings }
-import ./sightings { Sighting, Tick, thin }
+import ./sightings {
+  Sighting, Tick, are_in_frame_order, are_picked_from, are_ticks_in_order, has_detection, thin,
+}
 import ./spots { Spots }
 import ./trail { Trail }
 
@@ -18,21 +20,61 @@ pub type SlowTracker {
   spots: Spots,
   // The clear frames that a trail can have a sighting from, oldest first.
   ticks: List<Tick> = [],
+  clear_count: Size = 0,
   // A trail stays here until it's due, even if its mover has ended.
   trails: List<Trail> = [],
   // The field was drifting in this clear frame, so no sighting up to then is used.
   last_drift: Int = -1,
 }
+  claim are_ticks_in_order(@ticks)
+  claim every trail in @trails { are_in_frame_order(trail.sightings) }
+
+pub spec fn SlowTracker.has(self, detection: Detection) -> Bool {
+  @spots.has(detection) or any trail in @trails { has_detection(trail.sightings, detection) }
+}
+
+// All that it knows is from before this frame.
+pub spec fn SlowTracker.is_before(self, frame: Int) -> Bool {
+  (every tick in @ticks { tick.frame < frame }) and every detection: Detection {
+    if @has(detection) { detection.frame < frame }
+  }
+}
+
+pub spec fn SlowTracker.has_nothing_new(self, before: SlowTracker) -> Bool {
+  identical(@ticks, before.ticks) and every detection: Detection {
+    if @has(detection) { before.has(detection) }
+  }
+}
+
+spec fn is_point_of(detection: Detection, frame: Int, time: F64, points: [Point]) -> Bool {
+  detection.frame == frame
+    and identical(detection.time, time)
+    and points.get(detection.index) is some(point)
+    and identical(detection.position, point)
+}
 
 pub fn SlowTracker.new(settings: Settings) -> SlowTracker {
+  claim every detection: Detection { not result.has(detection) }
+  claim every frame: Int { result.is_before(frame) }
+
   SlowTracker { settings, spots: Spots(settings) }
 }
 
 // Learns from all the points of a clear frame.
 pub fn SlowTracker.observe(edit self, frame: Int, time: F64, points: [Point]) {
-  if @settings.slow_window == 0 { return }
+  proved require @is_before(frame)
 
-  tick = Tick { frame, clear: @ticks.last().map(last => last.clear + 1) else 0, time }
+  claim @is_before(frame + 1)
+  claim every detection: Detection {
+    if @has(detection) {
+      (old self).has(detection) or is_point_of(detection, frame, time, points)
+    }
+  }
+
+  if @settings.slow_window <= 0 { return }
+
+  tick = Tick { frame, clear: @clear_count, time }
+  @clear_count += 1
   @forget_old(tick.clear)
   @ticks.push(tick)
 
@@ -51,6 +93,11 @@ pub fn SlowTracker.observe(edit self, frame: Int, time: F64, points: [Point]) {
 }
 
 fn SlowTracker.forget_old(edit self, now: Size) {
+  claim @spots.has_nothing_new(old @spots) and identical(@trails, old @trails)
+  claim every tick in @ticks {
+    any before in old @ticks { tick.frame == before.frame }
+  }
+
   @ticks.retain(tick => not is_due(tick.clear, now - 1, @settings))
   if now % sweep_interval == 0 and @ticks.first() is some(first) {
     @spots.forget_before(first.clear)
@@ -60,7 +107,7 @@ fn SlowTracker.forget_old(edit self, now: Size) {
 // By then every frame of a window that began at `first` has been linked, and the stars along its
 // trail are as well known as they can be.
 fn is_due(first: Size, now: Int, settings: Settings) -> Bool {
-  now - first >= settings.slow_window and now - first - settings.slow_window >= settings.star_wait
+  i128(now) >= i128(first) + i128(settings.slow_window) + i128(settings.star_wait)
 }
 
 // Returns the oldest frame that a slow track could still have a point from.
@@ -68,21 +115,32 @@ pub fn SlowTracker.first_frame(self) -> Int? { @ticks.first()?.frame }
 
 // Forgets the detections of ordinary tracks, which would only take up room and look like stars.
 pub fn SlowTracker.forget(edit self, detections: [Detection]) {
+  claim @has_nothing_new(old self)
+
   for detection in detections { @spots.remove(detection) }
 }
 
 // Ends the trails that are due, or all of them, and returns the sightings of each that is a mover.
 pub fn SlowTracker.end_trails(edit self, is_last: Bool) -> List<List<Sighting>> {
-  now = @ticks.last()?.clear else return []
-  due = @trails
-    .filter(trail => is_last or is_due(trail.first().clear, now, @settings))
-    .filter_map(trail => trail.cleaned(@last_drift, @spots, @settings))
-  @last_drift = @latest_drift(due)
+  claim @has_nothing_new(old self)
+  claim every sightings in result {
+    are_in_frame_order(sightings) and every seen in sightings { (old self).has(seen.detection) }
+  }
+
+  now = @clear_count - 1
+  ended = @trails.filter(trail => is_last or is_due(trail.first().clear, now, @settings))
+  @last_drift =
+    @latest_drift(ended.filter_map(trail => trail.cleaned(@last_drift, @spots, @settings)))
+  movers = ended.filter_map(trail => @mover_in(trail))
   @trails.retain(trail => not (is_last or is_due(trail.first().clear, now, @settings)))
-  due
-    .filter_map(trail => trail.cleaned(@last_drift, @spots, @settings))
-    .filter(trail => trail.is_convincing(@ticks, @settings))
-    .map(trail => trail.sightings)
+  movers
+}
+
+fn SlowTracker.mover_in(self, trail: Trail) -> List<Sighting>? {
+  claim if result is some(sightings) { are_picked_from(sightings, trail.sightings) }
+
+  cleaned = try trail.cleaned(@last_drift, @spots, @settings)
+  if cleaned.is_convincing(@ticks, @settings) { cleaned.sightings } else { none }
 }
 
 // Looks for drift in the middle of each trail, leaving out what is already known to have drifted.
@@ -101,6 +159,11 @@ fn SlowTracker.latest_drift(self, due: [Trail]) -> Int {
 
 // Returns the detections for a track: up to `max_length` that fit, spread over the whole stretch.
 pub fn selection(sightings: [Sighting], settings: Settings) -> List<Detection> {
+  proved require are_in_frame_order(sightings)
+
+  claim is_in_frame_order(result) and result.size <= max(settings.max_length, 2)
+  claim every detection in result { has_detection(sightings, detection) }
+
   var fitting = sightings.map(seen => seen.detection)
   _ = trim_to_fit(edit fitting, settings.fit_tolerance)
 

@@ -5,7 +5,7 @@
 
 import ./motion { Detection, Motion, Point }
 import ./settings { Settings }
-import ./sightings { Sighting, stand_still, thin }
+import ./sightings { Sighting, are_among, has_detection, stand_still, thin }
 
 // Sightings that are within about `star_radius` of each other. A star makes one spot, and a slow
 // mover leaves a row of them.
@@ -38,13 +38,33 @@ pub type Spots {
   cells: Map<Cell, List<Spot>> = Map(),
 }
 
+pub spec fn Spots.has(self, detection: Detection) -> Bool {
+  any _, spots in @cells {
+    any spot in spots { has_detection(spot.sightings, detection) }
+  }
+}
+
+pub spec fn Spots.has_nothing_new(self, before: Spots) -> Bool {
+  every detection: Detection {
+    if @has(detection) { before.has(detection) }
+  }
+}
+
 pub fn Spots.new(settings: Settings) -> Spots {
+  claim every detection: Detection { not result.has(detection) }
+
   Spots { radius: settings.star_radius, sample_size: max(settings.min_length, 8) }
 }
 
 // Returns whether the sighting's spot has grown enough for it to be worth asking again if it moves.
 // That's ever less often, so a star soon costs nothing.
 pub fn Spots.add(edit self, sighting: Sighting) -> Bool {
+  claim every detection: Detection {
+    if @has(detection) {
+      (old self).has(detection) or identical(detection, sighting.detection)
+    }
+  }
+
   position = sighting.position()
   var nearest: (Cell, Size)? = none, reach = @radius
   (cells, count) = @cells_near(position, @radius)
@@ -72,6 +92,8 @@ pub fn Spots.add(edit self, sighting: Sighting) -> Bool {
 
 // Forgets a detection that a mover accounts for.
 pub fn Spots.remove(edit self, detection: Detection) {
+  claim @has_nothing_new(old self)
+
   (cells, count) = @cells_near(detection.position, @radius)
   for cell in cells[..count] {
     edit spots = @cells.get(cell) else continue
@@ -89,6 +111,8 @@ pub fn Spots.remove(edit self, detection: Detection) {
 // Forgets the sightings from before a clear frame. A spot that has been seen since keeps the latest
 // of them, to show that it was already there.
 pub fn Spots.forget_before(edit self, clear: Int) {
+  claim @has_nothing_new(old self)
+
   for _, edit spots in @cells {
     spots.retain(spot => spot.last().clear >= clear)
     for edit spot in spots {
@@ -102,6 +126,8 @@ pub fn Spots.forget_before(edit self, clear: Int) {
 // Returns the sightings that it has kept within `reach` of a place. That's at most `widest_search`
 // times `star_radius`.
 pub fn Spots.within(self, place: Point, reach: F64) -> List<Sighting> {
+  claim every seen in result { @has(seen.detection) }
+
   var found = List<Sighting>()
   (cells, count) = @cells_near(place, reach + @radius)
   for cell in cells[..count] {
@@ -166,9 +192,11 @@ pub fn Spots.runs_before(self, later: Sighting, max_gap: Int) -> List<List<Sight
 
 // Returns whether at least `count` stars were in view around a clear frame, and didn't share a
 // motion.
-pub fn Spots.has_fixed_stars(self, count: Int, clear: Int, motion: Motion) -> Bool {
+pub fn Spots.has_fixed_stars(self, count: Size, clear: Int, motion: Motion) -> Bool {
   var found = 0
   for _, spots in @cells {
+    invariant 0 <= found <= count
+
     found += spots.count(spot => spot.is_in_view(clear) and stand_still(spot.sightings, motion))
     if found >= count { return true }
   }
@@ -219,6 +247,8 @@ fn Spot.latest_run(self, max_gap: Int) -> List<Sighting> {
 }
 
 fn Spot.add(edit self, sighting: Sighting, sample_size: Int) -> Bool {
+  claim are_among(@sightings, old @sightings + [sighting])
+
   size = @sightings.size
   if sighting.clear < @replaces_until {
     @sightings[size - 1] = sighting
@@ -239,6 +269,8 @@ fn Spot.add(edit self, sighting: Sighting, sample_size: Int) -> Bool {
 
 fn Spot.remove(edit self, at: Size) {
   proved require at < @sightings.size and @sightings.size >= 2
+
+  claim are_among(@sightings, old @sightings)
 
   _ = @sightings.remove(at)
   @replaces_until = 0

@@ -67,6 +67,27 @@ spec fn is_clear_of_held(track: Tentative, ledger: Ledger, frame: Frame) -> Bool
   }
 }
 
+// A live or held track has it, or one could start from it. No other detection from a linked frame
+// can be released any more.
+pub spec fn Tracker.wants(self, detection: Detection) -> Bool {
+  (any track in @live { has_id_of(track.detections, detection) })
+    or (any held in @ledger.held { has_id_of(held.pass.detections, detection) })
+    or any recent in @window.recent { has_id_of(recent.frame.detections, detection) }
+}
+
+spec fn Tracker.wants_all(self, detections: [Detection]) -> Bool {
+  every detection in detections { @wants(detection) }
+}
+
+// Since `before`, it has released or come to want only what it wanted then, or is in this frame.
+pub spec fn Tracker.is_no_greedier(self, before: Tracker, released: [Track], frame: Int?) -> Bool {
+  every detection: Detection {
+    if @wants(detection) or is_in_any(released, detection) {
+      before.wants(detection) or frame == detection.frame
+    }
+  }
+}
+
 pub fn Tracker.new(settings: Settings) -> Tracker {
   proved require settings.max_length >= 3
 
@@ -86,6 +107,7 @@ pub fn Tracker.link(edit self, take frame: Frame) -> List<Track> {
   claim identical(@ledger.settings, old @ledger.settings)
   claim identical(@ledger.history, old @ledger.history + result)
 
+  claim @is_no_greedier(old self, result, (old frame).number)
   claim is_blank or @window.has_added(old frame, old @window, @ledger.settings.max_misses)
 
   // A good track wins all its points when it's finished, unless a rival is as long.
@@ -177,6 +199,7 @@ fn Tracker.follow(edit self, take frame: Frame) {
   claim identical(@live, grown(old @live, old @window, old frame, old @ledger))
   claim @window.has_added(old frame, old @window, @ledger.settings.max_misses)
   claim @ledger.has_released([], old @ledger)
+  claim @is_no_greedier(old self, [], (old frame).number)
   claim every held in @ledger.held {
     any before in old @ledger.held { held.follows(before, old frame) }
   }
@@ -195,6 +218,7 @@ fn Tracker.settle_claims(edit self, sky: Sky) -> List<Track> {
 
   claim identical(@linked, old @linked) and identical(@window, old @window)
   claim @ledger.has_released(result, old @ledger)
+  claim @is_no_greedier(old self, result, none)
   claim every track in in_play {
     if is_clear_winner(track, in_play, @ledger.settings, is_last: false)
         and not could_be_beaten(track, old @ledger) {
@@ -231,6 +255,9 @@ fn Tracker.settle_claims(edit self, sky: Sky) -> List<Track> {
   prove every track in winners { are_from(track.detections, @linked) }
   prove every held in settled.held { are_from(held.pass.detections, @linked) }
   prove every track in ended { are_from(track.detections, @linked) }
+  prove every track in winners { (old self).wants_all(track.detections) }
+  prove every held in settled.held { (old self).wants_all(held.pass.detections) }
+  prove every track in ended { (old self).wants_all(track.detections) }
 
   has_taken = has_winner or ended.size > 0
   prove every track in in_play {
@@ -244,6 +271,8 @@ fn Tracker.settle_claims(edit self, sky: Sky) -> List<Track> {
   }
 
   @live = survivors(replace(edit @live, []), @ledger, has_taken)
+  prove every track in @live { (old self).wants_all(track.detections) }
+  prove every held in @ledger.held { (old self).wants_all(held.pass.detections) }
   winners + ended
 }
 
@@ -252,6 +281,7 @@ pub fn Tracker.finish(edit self) -> List<Track> {
   claim identical(@linked, old @linked)
   claim identical(@ledger.settings, old @ledger.settings)
   claim identical(@ledger.history, old @ledger.history + result)
+  claim @is_no_greedier(old self, result, none)
   claim every track in old @live {
     if is_clear_winner(track, old @live, @ledger.settings, is_last: true)
         and not could_be_beaten(track, old @ledger) {
@@ -280,6 +310,9 @@ pub fn Tracker.finish(edit self) -> List<Track> {
   prove every track in winners { are_from(track.detections, @linked) }
   prove every track in ended { are_from(track.detections, @linked) }
   prove every track in late { are_from(track.detections, @linked) }
+  prove every track in winners { (old self).wants_all(track.detections) }
+  prove every track in ended { (old self).wants_all(track.detections) }
+  prove every track in late { (old self).wants_all(track.detections) }
   prove @ledger.has_released(winners + ended + late, old @ledger)
   prove every track in @live {
     if is_untouched_by(winners + ended + late, @ledger, track) {
@@ -289,11 +322,21 @@ pub fn Tracker.finish(edit self) -> List<Track> {
 
   @live.clear()
   @window = Window()
+  prove every detection: Detection { not @wants(detection) }
+  prove every track in winners + ended + late { (old self).wants_all(track.detections) }
+  prove every detection: Detection {
+    if is_in_any(winners + ended + late, detection) { (old self).wants(detection) }
+  }
+
   winners + ended + late
 }
 
 // Returns the detections of linked frames that could still be released in a track.
 pub fn Tracker.wanted(self) -> Set<DetectionId> {
+  claim every detection: Detection {
+    if @wants(detection) { result.has(detection.id()) }
+  }
+
   var ids = Set<DetectionId>()
   for track in @live {
     ids.extend(track.detections.map(detection => detection.id()))

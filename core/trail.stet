@@ -5,7 +5,10 @@
 
 import ./motion { Motion, Point }
 import ./settings { Settings }
-import ./sightings { Sighting, Tick, drop_loose_ends, motion_of, stand_still, thin }
+import ./sightings {
+  Sighting, Tick, are_among, are_in_frame_order, are_picked_from, are_ticks_in_order, has_detection,
+  drop_loose_ends, motion_of, stand_still, thin,
+}
 import ./spots { Spots }
 
 // The distances here are in units of `star_radius`.
@@ -53,6 +56,11 @@ pub fn Trail.start(
   ticks: [Tick],
   settings: Settings,
 ) -> Trail? {
+  proved require are_ticks_in_order(ticks)
+
+  claim spots.has_nothing_new(old spots)
+  claim if result is some(trail) { trail.is_found_in(old spots, ticks) }
+
   for seed in seeds(latest, spots, settings) {
     trail = traced_back(seed, spots, ticks, settings) else continue
     for seen in trail.sightings { spots.remove(seen.detection) }
@@ -60,6 +68,12 @@ pub fn Trail.start(
   }
 
   none
+}
+
+pub spec fn Trail.is_found_in(self, spots: Spots, ticks: [Tick]) -> Bool {
+  are_in_frame_order(@sightings) and every seen in @sightings {
+    spots.has(seen.detection) and any tick in ticks { seen.detection.frame == tick.frame }
+  }
 }
 
 // Returns first guesses at a line: the sightings that lead up to the latest in its own spot, alone
@@ -89,12 +103,25 @@ fn Trail.new(take sightings: List<Sighting>) -> Trail {
 }
 
 fn traced_back(take seed: Trail, spots: Spots, ticks: [Tick], settings: Settings) -> Trail? {
+  proved require are_ticks_in_order(ticks)
+
+  claim if result is some(trail) { trail.is_found_in(spots, ticks) }
+
   least = starting_distance * settings.star_radius
   history = (try ticks.last()).time - ticks[0].time
   if not seed.motion.speed() * history > least { return none }
 
   var began = seed.ended, guess = seed, found = List<Sighting>(), misses = 0
-  for tick in reverse ticks {
+  for at, tick in reverse ticks {
+    invariant every seen in found {
+      spots.has(seen.detection)
+        and any done in at..ticks.size { seen.detection.frame == ticks[done].frame }
+    }
+
+    invariant every i in 0..found.size {
+      every j in 0..i { found[i].detection.frame < found[j].detection.frame }
+    }
+
     match guess.look(tick, spots, settings) {
       :seen(sighting) => {
         found.push(sighting)
@@ -115,6 +142,8 @@ fn traced_back(take seed: Trail, spots: Spots, ticks: [Tick], settings: Settings
 
 // Makes a trail of the sightings that move together with the rest, if there are enough of them.
 fn tidied(sightings: [Sighting], motion: Motion, radius: F64) -> Trail? {
+  claim if result is some(trail) { are_picked_from(trail.sightings, sightings) }
+
   if sightings.size < starting_length { return none }
 
   var moving = without_pauses(sightings, motion, radius)
@@ -128,6 +157,15 @@ pub fn Trail.last(self) -> Sighting { @sightings[@sightings.size - 1] }
 
 // Looks for its mover in the latest frame, unless that has ended or the window is full.
 pub fn Trail.follow(edit self, tick: Tick, edit spots: Spots, settings: Settings) {
+  proved require are_in_frame_order(@sightings)
+  proved require every seen in @sightings { seen.detection.frame < tick.frame }
+
+  claim spots.has_nothing_new(old spots) and are_in_frame_order(@sightings)
+  claim every seen in @sightings {
+    has_detection(old @sightings, seen.detection)
+      or ((old spots).has(seen.detection) and seen.detection.frame == tick.frame)
+  }
+
   if @misses > settings.star_wait or tick.clear - @first().clear >= settings.slow_window { return }
 
   match @look(tick, spots, settings) {
@@ -145,6 +183,8 @@ pub fn Trail.follow(edit self, tick: Tick, edit spots: Spots, settings: Settings
 
 // The latest sightings aren't thinned, since ordinary tracks may still want the very last ones.
 fn with_room(sightings: [Sighting], settings: Settings) -> List<Sighting> {
+  claim are_picked_from(result, sightings) and result.size >= min(sightings.size, 2)
+
   count = max(settings.max_length, 20)
   if sightings.size / 3 < count { return copy sightings }
 
@@ -154,6 +194,10 @@ fn with_room(sightings: [Sighting], settings: Settings) -> List<Sighting> {
 }
 
 fn Trail.look(self, tick: Tick, spots: Spots, settings: Settings) -> Look {
+  claim if result is :seen(seen) {
+    spots.has(seen.detection) and seen.detection.frame == tick.frame
+  }
+
   place = @motion.position_at(tick.time)
   gate = settings.star_radius * min(@uncertainty(tick.time), widest_gate)
   near = spots.within(place, gate).filter(seen => seen.detection.frame == tick.frame)
@@ -202,6 +246,8 @@ fn Trail.covered(self, ticks: [Tick], settings: Settings) -> F64 {
 // Returns what is left of it after a clear frame, and away from stars. More is known of those by
 // now than when its sightings were taken.
 pub fn Trail.cleaned(self, after: Int, spots: Spots, settings: Settings) -> Trail? {
+  claim if result is some(trail) { are_picked_from(trail.sightings, @sightings) }
+
   apart = @sightings.filter(seen => {
     seen.clear > after and not @has_star_at(seen.position(), spots, settings)
   })
@@ -222,17 +268,21 @@ pub fn Trail.is_convincing(self, ticks: [Tick], settings: Settings) -> Bool {
 // Leaves out each run of sightings that stays in one place, when it should have been moving. Stars
 // that come and go one after another can line up, without one being seen at another's time.
 fn without_pauses(sightings: [Sighting], motion: Motion, radius: F64) -> List<Sighting> {
-  var kept = List<Sighting>(), run = List<Sighting>()
-  for seen in sightings {
-    if run.first() is some(first) and first.position().distance_to(seen.position()) > radius {
-      if not stand_still(run, motion) { kept.extend(run) }
-      run.clear()
-    }
+  claim are_picked_from(result, sightings)
 
-    run.push(seen)
+  var kept = List<Sighting>(), start = 0
+  while start < sightings.size {
+    invariant 0 <= start <= sightings.size and are_among(kept, sightings[..start])
+    invariant if are_in_frame_order(sightings) { are_in_frame_order(kept) }
+
+    (place, later) = (sightings[start].position(), sightings[start + 1..])
+    more = later.find_where(seen => seen.position().distance_to(place) > radius) else later.size
+    run = sightings[start..=start + more]
+    if not stand_still(run, motion) { kept.extend(run) }
+    start += run.size
   }
 
-  if stand_still(run, motion) { kept } else { kept + run }
+  kept
 }
 
 // A few specks line up now and then, but seldom in frames that are close together. A mover that is
