@@ -39,6 +39,7 @@ pub type Trail {
   pub readonly motion: Motion,
   // The clear frames in a row that have missed its mover.
   misses: Int = 0,
+  has_turned: Bool = false,
   // The first and last clear frames in which its mover was seen or hidden.
   began: Size,
   ended: Size,
@@ -155,7 +156,7 @@ pub fn Trail.first(self) -> Sighting { @sightings[0] }
 
 pub fn Trail.last(self) -> Sighting { @sightings[@sightings.size - 1] }
 
-// Looks for its mover in the latest frame, unless that has ended or the window is full.
+// Looks for its mover in the latest frame, unless that has ended or turned, or the window is full.
 pub fn Trail.follow(edit self, tick: Tick, edit spots: Spots, settings: Settings) {
   proved require are_in_frame_order(@sightings)
   proved require every seen in @sightings { seen.detection.frame < tick.frame }
@@ -166,12 +167,18 @@ pub fn Trail.follow(edit self, tick: Tick, edit spots: Spots, settings: Settings
       or ((old spots).has(seen.detection) and seen.detection.frame == tick.frame)
   }
 
-  if @misses > settings.star_wait or tick.clear - @first().clear >= settings.slow_window { return }
+  if @has_turned or @misses > settings.star_wait { return }
+  if tick.clear - @first().clear >= settings.slow_window { return }
 
   match @look(tick, spots, settings) {
     :seen(sighting) => {
-      spots.remove(sighting.detection)
-      self = Trail { ..Trail(with_room(@sightings, settings) + [sighting]), began: @began }
+      longer = Trail(with_room(@sightings, settings) + [sighting])
+      if longer.has_left_its_start(settings.star_radius) {
+        @has_turned = true
+      } else {
+        spots.remove(sighting.detection)
+        self = Trail { ..longer, began: @began }
+      }
     }
     :hidden => {
       @misses = 0
@@ -181,16 +188,23 @@ pub fn Trail.follow(edit self, tick: Tick, edit spots: Spots, settings: Settings
   }
 }
 
-// The latest sightings aren't thinned, since ordinary tracks may still want the very last ones.
+// On a curve, the fit follows the mover. The trail has to end before that costs it its beginning.
+fn Trail.has_left_its_start(self, radius: F64) -> Bool {
+  @sightings.first_items(3).all(seen => @motion.residual(seen.detection) > 0.75 * radius)
+}
+
+// Keeps twice as many sightings as a track can have, since stars and rivals may take some. The last
+// few stay too, as ordinary tracks may still want the very last. More would pull the fit to that
+// end.
 fn with_room(sightings: [Sighting], settings: Settings) -> List<Sighting> {
   claim are_picked_from(result, sightings) and result.size >= min(sightings.size, 2)
 
-  count = max(settings.max_length, 20)
-  if sightings.size / 3 < count { return copy sightings }
+  (count, recent) = (max(settings.max_length, 20), max(sightings.size - 6, 0))
+  if recent / 2 < count { return copy sightings }
 
-  var older = copy sightings[..sightings.size - count]
-  thin(edit older, count)
-  older + sightings[sightings.size - count..]
+  var older = copy sightings[..recent]
+  thin(edit older, 2 * count)
+  older + sightings[recent..]
 }
 
 fn Trail.look(self, tick: Tick, spots: Spots, settings: Settings) -> Look {

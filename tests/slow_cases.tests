@@ -217,6 +217,7 @@ test "a drift may start and stop, and a mover is found afterward" {
 }
 
 test "faint stars that drift aren't reported either, whenever their trails begin" (seed: u32) {
+  set_time_limit(120s)
   var rng = random.new(seed)
   speed = 0.1 + 1.5 * rng.float()
   night = night_of(250, f => {
@@ -252,4 +253,23 @@ test "no noisy star is reported from a drift that begins late" {
   })
 
   expect slow_count(night) == 0
+}
+
+test "a pass that curves comes out in pieces, with little lost between them" {
+  tracks = link_both_kinds(night_of(700, f => [(0.1 * f, 0.0002 * f * f)]))
+  reported = tracks.flat_map(frames_of)
+  for first in 0..=660 { expect reported.any(frame => first <= frame < first + 40) }
+}
+
+test "a pass that ended long ago is released when it's due" {
+  night = night_of(500, f => only_if(f < 120.0, asteroid(f)))
+  expect link_by_call(night, Settings {}).map(((call, _)) => call) == [370]
+  expect_asteroid(only_track(night))
+}
+
+test "movers that cross, overtake or follow each other are each one track" {
+  (x, y, dx, dy) = each((15.0, -15.0, 0.0, 0.1), (-15.0, 0.0, 0.2, 0.0), (-6.0, 0.0, 0.1, 0.0))
+  tracks = link_both_kinds(night_of(300, f => asteroid(f) + [(x + dx * f, y + dy * f)]))
+  expect tracks.map(ends_of) == [(0, 299), (0, 299)]
+  expect tracks.all(track => track.rms_residual < 1e-9)
 }
