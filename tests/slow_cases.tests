@@ -273,3 +273,28 @@ test "movers that cross, overtake or follow each other are each one track" {
   expect tracks.map(ends_of) == [(0, 299), (0, 299)]
   expect tracks.all(track => track.rms_residual < 1e-9)
 }
+
+test "fixed stars still count against a drift after several windows" {
+  night = night_of(800, f => convoy(20, f) + lattice(20, 0.0))
+  expect slow_count(night) == 60
+  expect slow_count(night, Settings { slow_window: 100 }) == 160
+}
+
+test "the units don't matter, and no count is too large" {
+  (space, pace) = (each(1e-100, 1.0, 1e100), each(1e-100, 1.0, 1e100))
+  night = night_of(120, f => [(0.1 * f * space, 0.0), (6.0 * space, 0.0)])
+    .map(exposure => Exposure { ..exposure, time: exposure.time * pace })
+  limits = Settings {
+    star_radius: 1.5 * space,
+    star_wait: Int.max_value(),
+    star_memory: Int.max_value(),
+    max_speed: 10.0 * space / pace,
+    search_radius: 8.0 * space,
+    fit_tolerance: 1.5 * space,
+    max_length: Int.max_value(),
+    slow_window: Int.max_value(),
+  }
+
+  track = only_track(night, limits)
+  expect ends_of(track) == (0, 119) and track.detections.all(seen => seen.index == 0)
+}
