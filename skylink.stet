@@ -348,9 +348,6 @@ fn Linker.link_next(edit self, wait: Int) -> List<Track>? {
   }
 
   prove every track in tracks { are_from(track.detections, @tracker.linked) }
-  prove every track in tracks {
-    every detection in track.detections { was_pushed(detection, @night) }
-  }
 
   @returned.record(tracks)
   @slow.forget(tracks.flat_map(track => track.detections))

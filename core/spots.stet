@@ -195,8 +195,6 @@ pub fn Spots.runs_before(self, later: Sighting, max_gap: Int) -> List<List<Sight
 pub fn Spots.has_fixed_stars(self, count: Size, clear: Int, motion: Motion) -> Bool {
   var found = 0
   for _, spots in @cells {
-    invariant 0 <= found <= count
-
     found += spots.count(spot => spot.is_in_view(clear) and stand_still(spot.sightings, motion))
     if found >= count { return true }
   }

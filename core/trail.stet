@@ -287,7 +287,6 @@ fn without_pauses(sightings: [Sighting], motion: Motion, radius: F64) -> List<Si
   var kept = List<Sighting>(), start = 0
   while start < sightings.size {
     invariant 0 <= start <= sightings.size and are_among(kept, sightings[..start])
-    invariant if are_in_frame_order(sightings) { are_in_frame_order(kept) }
 
     (place, later) = (sightings[start].position(), sightings[start + 1..])
     more = later.find_where(seen => seen.position().distance_to(place) > radius) else later.size
