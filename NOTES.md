@@ -1,7 +1,12 @@
 # Notes
 
 ## Open questions
-None.
+- **Should slow tracks use points from cloudy frames?** The ticket says that they may be used. They
+  aren't, so a stretch's first and last sightings are those in clear frames.
+- **May a slow track come a few frames later?** When it's due, ordinary tracks can still start from its
+  window's last few frames. It leaves out any point that they could take, as rule 12 requires. So a pass
+  that fills its window and ends in isolated sightings can end more than `star_radius` early, and under a
+  window of about 20 frames can be left too short. Waiting 2 × (`max_misses` + 1) more would mend most.
 
 ## Rules that must always hold
 1. No detection appears in two released tracks of any kind. Each is one point that was pushed, with that
@@ -92,16 +97,26 @@ The sections before "Slow tracks" are about ordinary tracks.
   `star_wait` in a row. `max_misses` doesn't apply.
 - A faster mover that covers as much, and is seen in every clear frame, comes out in tracks of either kind
   or both, up to `max_speed`.
+- One that falls short may be reported if it covers 4 × `star_radius`, counting what stars hide. It needs
+  five sightings within 15 clear frames, or twelve in all.
+- A mover has no slow track if all its steps between clear frames are over 2 × `star_radius`, or are over
+  `star_radius` and it's faster than `max_speed`.
+- A mover that ordinary tracks report may also get a slow track, of the points that they left.
 - A slow track has a selection of its mover's detections, spread over the whole stretch. For a lone, exact
   mover, its ends are within `star_radius` of the stretch's first and last sightings.
-- It spans at most `slow_window` clear frames, and is released at most `slow_window` + `star_wait` clear
-  frames after its first point, or by `finish`.
+- It spans at most `slow_window` clear frames. It's released `slow_window` + `star_wait` clear frames after
+  its stretch began, even if its mover ended long before, or by `finish`. It comes after that call's
+  ordinary tracks.
 - A lone pass that fits one window is one track. A longer one is cut into tracks of a window each, and no
   cut moves. Only a remainder that covers less than 6 × `star_radius` may go unreported.
 - Cloudy frames neither use up the window nor count as misses. No length of cloud ends a slow track, but a
   mover that isn't where its motion predicts afterward may start another.
 - A slow mover that passes a fixed star stays one track, and takes none of that star's detections. Frames
   that it spends within `star_radius` of the star aren't misses.
+- For a slow track, a star is a place that was seen twice while the mover was elsewhere, or whose
+  sightings stand still. The list of known stars plays no part, and still has the places of slow movers.
 - When 20 or more stars move together, and are most of those in view, the field is drifting, and none of
-  them is reported as slow.
+  them is reported as slow. Stars move together if they stray from their median motion by at most
+  `star_radius`, or a tenth of the way. No slow track that is still to come uses a point from before the
+  drift's end.
 - `finish` forgets slow movers as it does stars.

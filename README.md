@@ -3,7 +3,8 @@
 Links points of light from successive telescope frames into short tracks. It's a library for a C++
 pipeline, written in Stet. You push each frame's points and end the frame. It sets the stars aside,
 follows what moves steadily, settles rival claims, and returns each finished track with its fitted
-motion and its detections.
+motion and its detections. Asteroids that are too slow to tell from stars in a few frames come out as
+[slow tracks](#slow-tracks), from the same calls.
 
 ## Build and run
 
@@ -11,7 +12,8 @@ motion and its detections.
     hosts/cpp/build.sh out
     out/link_points < hosts/cpp/sample.txt
 
-That runs the small caller, [link_points.cpp](hosts/cpp/link_points.cpp). Each point is `frame:index`.
+That runs the small caller, [link_points.cpp](hosts/cpp/link_points.cpp). Each point is `frame:index`,
+and a slow track's line begins with `slow`.
 
     track t=40.000 x=340.08 y=300.03 vx=5.9986 vy=2.5034 rms=0.13 points 0:2 1:2 2:2 6:2 7:2 8:2
     track t=40.000 x=892.00 y=644.02 vx=-0.1976 vy=0.1019 rms=0.20 points 0:3 1:3 2:3 6:3 7:3 8:3
@@ -47,7 +49,8 @@ int main() {
 
 - Points are in any flat coordinates in which the stars stay still, and times are in seconds.
 - A detection is known by its frame's number and its place in the order of pushing, both from 0.
-- A long pass is cut into tracks of `max_length`. If that would leave an end too short to report, the last
+- A track's `kind` is `skylink::Kind::ordinary` or `slow`.
+- A long pass is cut into ordinary tracks of `max_length`. If that would leave too short an end, the last
   cut moves earlier where it can, so 24 points come out as 19 and 5. For that, a full track is held until
   its mover has ended or has given `min_length` more points. A `max_length` of at least
   2 × `min_length` − 1 leaves room for any end.
@@ -68,17 +71,44 @@ int main() {
 | `max_misses` | 2 | Clear frames in a row that a track can miss |
 | `max_cloudy_looks` | 10 | Cloudy frames that a track searches in vain before it waits for a clear one, unless it has four points from clear frames |
 | `min_length`, `max_length` | 5, 20 | Points in a track |
+| `slow_window` | 360 | The most clear frames that a slow track spans. 0 turns slow tracks off |
 
-out/skylink.h gives their ranges. An object that moves less than about
-2 × `star_radius` / `star_sightings` per frame is taken for a star, which by default is a pixel. With
-noise, one loses points up to about 1.5 times that. For slower asteroids, raise `star_sightings`, with
-`min_length` and `max_length`. Keep `star_wait` about three times `star_sightings`, and stay on each field
-for that many clear frames, or faint stars aren't learned in time. They then make chance tracks, and
-across a cloud can take half a minute and a gigabyte.
-[NOTES.md](NOTES.md) has the finer rules.
+out/skylink.h gives their ranges, and [NOTES.md](NOTES.md) has the finer rules. If you raise
+`star_sightings`, keep `star_wait` about three times as large, and stay on each field for that many clear
+frames, or faint stars aren't learned in time. They then make chance tracks, and across a cloud can take
+half a minute and a gigabyte.
+
+## Slow tracks
+
+Ordinary tracks take an object for a star if it moves less than about 2 × `star_radius` / `star_sightings`
+per frame, which by default is a pixel. Slow tracks find those, and overlap with ordinary ones so that no
+speed is left out. They never change an ordinary track, and get only the points that those leave.
+
+A slow mover is reported if, within `slow_window` clear frames, it covers 6 × `star_radius` and is seen in
+half of them, with no more than `star_wait` misses in a row. Its track has up to `max_length` of its
+points, spread over the whole stretch. It comes `slow_window` + `star_wait` clear frames after the stretch
+began, or from `finish`. A longer pass is cut into a track for each window.
+
+**The slowest speed** is 6 × `star_radius` / `slow_window` per frame. By default that's 0.025 pixel, or
+9 pixels an hour at a frame every 10 seconds. Movers down to two thirds of it are usually reported too.
+
+**To go slower,** raise `slow_window`, and stay on the field for that many clear frames. Tracks then come
+that much later, and a mover has to keep to a straight line for that long. The time per frame hardly
+changes, but every speck is remembered for a window. With 20,000 stars and 300 specks a frame:
+
+| `slow_window` | Slowest speed, in pixels a frame | Memory |
+|-|-|-|
+| 0 | about 1 | 7 MB |
+| 360 | 0.025 | 50 MB |
+| 720 | 0.0125 | 65 MB |
+| 1,800 | 0.005 | 120 MB |
+
+A smaller `star_radius` goes slower at no such cost, but keep it about five times your noise. A
+`min_length` above 8 takes more memory, since each star keeps that many sightings or up to twice as many.
 
 ## Limits
 
+Of ordinary tracks:
 - Among a track's first three points, one from a cloudy frame has at most `max_misses` frames between it
   and its neighbor, not counting empty cloudy ones. Raising that helps, but costs time and false tracks.
 - A track with fewer than four points from clear frames stops looking in a long, speckled cloud. Raising
@@ -94,32 +124,52 @@ across a cloud can take half a minute and a gigabyte.
 - Stars that drift, or are too faint to be learned in time, can be in chance tracks. Register the frames to
   the stars first. A larger `star_radius` helps with drift, and a longer `star_wait` with faint stars.
 
+Of slow tracks:
+- A field that rotates, or sways back and forth, may not be seen to drift, and its stars then come out as
+  slow tracks. So can those of a drifting field with fewer than 20 stars that are bright enough to follow.
+  Register the frames to the stars first.
+- Real movers are lost while the field drifts, and up to a window before. A drifting field of 20,000 stars
+  took 90 ms a frame and 150 MB.
+- A mover that nearly keeps pace with another, within about 3 × `star_radius`, can lose the start of its
+  pass or be lost altogether, since each looks like a star to the other. Within about `star_radius`, they
+  may swap points.
+- A star hides a little more than `star_radius` of a noisy mover's way on each side. With 0.3 pixel of
+  noise, about one in 100 passes near the least distance was lost when a star was on it.
+- A star that is seen fewer than twice while the mover is elsewhere can't be told from a speck, and one of
+  its points may be in the track. So can a point of a star that strays beyond `star_radius`.
+- Points in cloudy frames aren't used. After a cloud, a track looks up to 6 × `star_radius` from its
+  prediction. So a noisy mover can be lost if clear spells of a few frames are hundreds of frames apart.
+- A pass that curves comes out in pieces, with some of it left out between them.
+
 ## What's proved
 
 For every sequence of calls on a linker:
-- No detection is in two released tracks. Each is a point that you pushed and didn't discard, with that
-  point's frame, index and position, and its frame's time.
+- No detection is in two released tracks, of either kind. Each is a point that you pushed and didn't
+  discard, with that point's frame, index and position, and its frame's time.
 - A released track has at most one point per frame.
 - A released track has the minimum length, and each point is within the tolerance of the track's
   motion. Its points aren't all within 2 × `star_radius` of each other, nor in two runs that each stay
   within `star_radius`, as two stars' would. Each track is checked for these before it's released.
-- A finished track that is good enough to release is given up only if a track is released or held with
-  one of its points.
+- Those three hold for slow tracks too, and a slow track has at most `max_length` points.
+- Releasing slow tracks leaves the ordinary ones, the stars and the held frames as they were. Every
+  ordinary track that is released is returned.
+- A finished ordinary track that is good enough to release is given up only if a track is released or
+  held with one of its points.
 - Moving a cut loses no point of the full track. Each stays held until it's released, and nothing is held
   after `finish`.
 - A track's motion and `rms_residual` are worked out from just the points that are released with it,
   whatever a rival took. That those two formulas are right is only tested.
-- A track never has more misses than you have marked frames clear since its last point. Cloud can
-  still cost a mover in other ways, which are under Limits.
+- An ordinary track never has more misses than you have marked frames clear since its last point. Cloud
+  can still cost a mover in other ways, which are under Limits.
 - Frames are linked in order, each with your time and mark, and none is held past `star_wait` clear
   frames. None is dropped, except by `finish` if fewer than `min_length` frames had points.
-- No frame is closed while a track has a point in it, or could still start from it.
+- No frame is closed to ordinary tracks while one has a point in it, or could still start from it.
 - `push`, `end_frame` and `finish` refuse just a point or time that isn't finite, a time that isn't
   later than the last, or an unended frame. A refused call changes nothing.
 - No index is out of range. Counts, such as that of frames, are checked for overflow at run time, but
   hold 2^56 or more. Memory can still run out.
 
-Of each step from a point to a track:
+Of each step from a point to an ordinary track:
 - A point is set aside just if it's within `star_radius` of a known star.
 - Two unreleased points start a track if the nearest one in line with them in an earlier frame fits,
   within the limits on speed, search radius and gaps. They needn't if a track already joins them.
@@ -149,7 +199,13 @@ three points, which are only tested. They leave out distances too small to squar
 - That a lone mover loses no point to the cut, and that far specks in cloud cost a track with four clear
   points nothing. [nights.tests](tests/nights.tests) draws nights for both. [cases.tests](tests/cases.tests)
   has examples, and checks how long a full track is held.
-- That no track exceeds `max_length`.
+- That no ordinary track exceeds `max_length`.
+- That turning slow tracks on changes no ordinary track, nor its call. The tests of slow tracks link their
+  nights both ways, and the plain model below has no slow tracks.
+- All of finding slow movers: which are reported, their windows and deadlines, that no fixed star is in
+  one, and drift. [slow_cases.tests](tests/slow_cases.tests) has examples,
+  [slow_passes.tests](tests/slow_passes.tests) draws settings, weather and misses for a lone mover, and
+  [slow_field.tests](tests/slow_field.tests) has 60 movers among 7,000 stars.
 - That the fit is least squares, and `rms_residual` the root mean square. The whole-night tests check
   both by the normal equations, in Stet and in C++.
 - Which of two equally long rivals wins, what a loser keeps, how a track starts across cloud, when it
@@ -161,7 +217,8 @@ three points, which are only tested. They leave out distances too small to squar
 
 `out/test_night 3600 20` simulates ten hours of a field 4,096 pixels square, with 20,000 stars, 300
 specks in each frame and passing clouds. It found all 3,256 movers that were in 8 or more clear frames,
-with no false track, in about 8 ms a frame and 7 MB. Chance tracks grow quickly with the specks: at
+with no false track of either kind, in about 13 ms a frame and 50 MB. With slow tracks off, it took 8 ms
+and 7 MB. slow/ten_hours.sh checks those costs. Chance ordinary tracks grow quickly with the specks: at
 2,000 a frame there was about one in 13 frames, and under cloud 1,000 a frame gave one in 7. So raise
 `min_length` for such data. Frames are held through cloud, so after a nine-hour cloud one call took
-3 seconds, and the linker held 76 MB.
+4 seconds, and the linker held 111 MB.
