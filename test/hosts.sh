@@ -37,5 +37,9 @@ expect_refusal 'end 5 clear\nend 5 clear\n' "line 2: the frame's time isn't late
 expect_refusal 'point 1 2\n' "line 1: points were pushed, but their frame wasn't ended"
 
 # Short clouds, and then a cloud of nearly three hours, whose specks once made false tracks.
-$built/test_night 500 20
-$built/test_night 1500 1000
+$built/test_night 500 20 &
+short_clouds=$!
+long_status=0
+$built/test_night 1500 1000 || long_status=$?
+wait $short_clouds
+exit $long_status
