@@ -1,12 +1,7 @@
 # Notes
 
 ## Open questions
-- **Should slow tracks use points from cloudy frames?** The ticket says that they may be used. They
-  aren't, so a stretch's first and last sightings are those in clear frames.
-- **May a slow track come a few frames later?** When it's due, ordinary tracks can still start from its
-  window's last few frames. It leaves out any point that they could take, as rule 12 requires. So a pass
-  that fills its window and ends in isolated sightings can end more than `star_radius` early, and under a
-  window of about 20 frames can be left too short. Waiting 2 × (`max_misses` + 1) more would mend most.
+None.
 
 ## Rules that must always hold
 1. No detection appears in two released tracks of any kind. Each is one point that was pushed, with that
@@ -18,7 +13,8 @@
 4. A frame marked cloudy doesn't count as a miss.
 5. A fixed star that is learned before its frame is linked is never reported as a moving object.
 6. An object that moves steadily, in plain view and within the settings, is reported with the points
-   that were pushed for it, if no rival can use them.
+   that were pushed for it, if no rival can use them. After `release_now` has reported it, the rest
+   have to be enough for a track.
 7. A finished track that is good enough to release is given up only if another wins one of its points.
 8. A call that is refused changes nothing.
 9. Once a track has four points from clear frames, far specks in cloudy frames don't change which
@@ -29,6 +25,9 @@
 12. Turning slow tracks on never changes an ordinary track, or the call that returns it. So a slow track
     never has a detection that an ordinary track has, or later takes.
 13. A fixed star in plain view is never in a slow track.
+14. A `release_now` that returns no track changes nothing.
+15. `release_now` never changes the list of known stars, and gives no track a point from a frame that is
+    still waiting for its stars.
 
 Rules 1 to 4 and `max_length` hold for both kinds of track. Rules 6, 7 and 9 to 11 are otherwise about
 ordinary ones.
@@ -49,15 +48,15 @@ The sections before "Slow tracks" are about ordinary tracks.
 - A track starts from three points that fit. `max_speed` applies to the step from the second to the third.
 - In each frame a track tries only the point nearest to its prediction.
 - A track is released `star_wait` clear frames after the frame that finishes it or ends its hold, or by
-  `finish`.
+  `release_now` or `finish`.
 - A track whose ends are within 2 × `star_radius` of each other isn't reported. Nor is one that can be cut
   into two parts that each move `star_radius` or less, since those could be two stars.
 - Two points pushed at the same place are two detections.
 
 ### The end of a pass
 - A track that reaches `max_length` wins its points in that frame. It's then held until its mover has
-  ended, by misses or by `finish`, or has given `min_length` further points. One that won just
-  `min_length` points can't be cut, and isn't held.
+  ended, by misses or by `finish`, or has given `min_length` further points, or until `release_now`. One
+  that won just `min_length` points can't be cut, and isn't held.
 - A held track looks for further points as any track does, with all its points counted. Each has to fit
   one line with the points just before it, `max_length` in all.
 - `min_length` further points are the next track, even if they couldn't have started one.
@@ -65,7 +64,7 @@ The sections before "Slow tracks" are about ordinary tracks.
   hold lasts until that track ends or has `min_length` points. So a mover that turns keeps its next track.
 - With fewer than `min_length`, the cut moves earlier, so that the last piece has exactly `min_length`
   points. If either piece couldn't be released whole, the full track is released as it is.
-- Only a pass's last cut moves.
+- Only a pass's last cut moves, or the last one before a `release_now`.
 - Against rivals, further points count as that last piece, and not as the whole pass. The cut is moved for
   those that it keeps.
 
@@ -91,6 +90,7 @@ The sections before "Slow tracks" are about ordinary tracks.
 
 ### Slow tracks
 - `slow_window` counts clear frames. 0 turns slow tracks off, and a negative one is refused.
+- Points in cloudy frames aren't used, so a stretch's first and last sightings are those in clear frames.
 - A slow mover moves steadily, by at most half of `star_radius` a frame. If no rival can use its points,
   it's reported when, within `slow_window` clear frames, it covers 6 × `star_radius` during clear frames,
   is seen in at least half of them and at least `min_length`, and is never missed in more than
@@ -103,10 +103,11 @@ The sections before "Slow tracks" are about ordinary tracks.
   `star_radius` and it's faster than `max_speed`.
 - A mover that ordinary tracks report may also get a slow track, of the points that they left.
 - A slow track has a selection of its mover's detections, spread over the whole stretch. For a lone, exact
-  mover, its ends are within `star_radius` of the stretch's first and last sightings.
+  mover, its ends are within `star_radius` of the stretch's first and last sightings. But it leaves out
+  any point that an ordinary track could still take, as rule 12 requires, and doesn't wait for them.
 - It spans at most `slow_window` clear frames. It's released `slow_window` + `star_wait` clear frames after
-  its stretch began, even if its mover ended long before, or by `finish`. It comes after that call's
-  ordinary tracks.
+  its stretch began, even if its mover ended long before, or by `release_now` or `finish`. It comes after
+  that call's ordinary tracks.
 - A lone pass that fits one window is one track. A longer one is cut into tracks of a window each, and no
   cut moves. Only a remainder that covers less than 6 × `star_radius` may go unreported.
 - Cloudy frames neither use up the window nor count as misses. No length of cloud ends a slow track, but a
@@ -120,3 +121,16 @@ The sections before "Slow tracks" are about ordinary tracks.
   `star_radius`, or a tenth of the way. No slow track that is still to come uses a point from before the
   drift's end.
 - `finish` forgets slow movers as it does stars.
+
+### Releasing on request
+- `release_now` judges each mover on the frames that aren't waiting, by the usual rules for its kind. What
+  the waiting frames show of stars and drift counts too.
+- It settles rival claims as `finish` does, as they stand. A loser that is left too short goes on growing,
+  and so does any other track that isn't good enough. They give up only the points that were released.
+- A held track's cut moves as if its mover had ended, which rule 10 requires. So 22 points come as 17 and 5.
+- The mover of an ordinary track that it returns is followed as a held track's is. `min_length` further
+  points are its next track, even if they couldn't have started one. Until then they have no claim against
+  a rival, and if the mover ends first they aren't reported.
+- A slow mover's next stretch begins with its first sighting after the track that was returned, and has a
+  whole window. That stretch alone has to be good enough to report. It ends early if the mover leaves the
+  line of the two together.
