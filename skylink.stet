@@ -2,6 +2,7 @@
 //
 // For each frame, call `push` with its points and then `end_frame`, which returns the tracks that
 // are ready. Call `finish` at the end of the night, or before the telescope turns to another field.
+// Between two frames, `release_now` returns the tracks that are still in progress.
 
 // A panic would lose the night's linker.
 must only panic explicitly
@@ -108,7 +109,7 @@ pub type Linker {
     }
   }
   claim every method except [end_frame] { identical(@night, old @night) }
-  claim every method except [end_frame, finish, link_held, link_next] {
+  claim every method except [end_frame, release_now, finish, link_held, link_next] {
     identical(@tracker, old @tracker) and identical(@run, old @run)
   }
 
@@ -238,6 +239,29 @@ export fn Linker.discard_frame(edit self) {
   claim identical(self, Linker { ..old self, open_points: [] })
 
   @open_points.clear()
+}
+
+// Returns a track for each mover that is good enough to report so far, and each full track that is
+// being held. Frames that are waiting for their stars give them no points. The night goes on, and
+// what a mover does afterward is another track, if it's enough for one.
+export fn Linker.release_now(edit self) -> List<Track> fails Refusal {
+  claim succeeds == (old @open_points).is_empty()
+  claim if fails or result.is_empty() {
+    identical(self, old self)
+  } else {
+    identical(@released(), (old self).released() + result)
+  }
+
+  // The stars, the time, the frame numbers and the waiting frames are as they were.
+  claim identical(self, Linker { ..old self, tracker: @tracker, slow: @slow, returned: @returned })
+  claim if succeeds { @tracker.ledger.held.is_empty() }
+
+  if not @open_points.is_empty() { fail :frame_not_ended }
+
+  ordinary = @tracker.release_now()
+  @returned.record(ordinary)
+  @slow.forget(ordinary.flat_map(track => track.detections))
+  ordinary
 }
 
 // Finishes every track, and returns those that are good enough. The linker then forgets the stars,

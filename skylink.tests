@@ -120,6 +120,7 @@ test "refused calls and discarded frames leave no trace" {
   for frame in 0..5 {
     linker.push(star_row())
     expect linker.finish() fails :frame_not_ended
+    expect linker.release_now() fails :frame_not_ended
     linker.discard_frame()
 
     bad = each(nan, F64.infinity())

@@ -301,33 +301,52 @@ pub fn Tracker.finish(edit self) -> List<Track> {
       and is_untouched_by(result, @ledger, track))
   }
 
-  (winners, reserved) = settle(edit @ledger, unbeaten(@live, @ledger), is_last: true)
-  ended = release_ended(edit @ledger, @live, reserved, is_last: true)
-
-  // A track may have lost to a last piece that wasn't released after all.
-  untouched = @live.filter(track => track.detections.all(detection => @ledger.is_free(detection)))
-  (late, _) = settle(edit @ledger, untouched, is_last: true)
-  prove every track in winners { are_from(track.detections, @linked) }
-  prove every track in ended { are_from(track.detections, @linked) }
-  prove every track in late { are_from(track.detections, @linked) }
-  prove every track in winners { (old self).wants_all(track.detections) }
-  prove every track in ended { (old self).wants_all(track.detections) }
-  prove every track in late { (old self).wants_all(track.detections) }
-  prove @ledger.has_released(winners + ended + late, old @ledger)
-  prove every track in @live {
-    if is_untouched_by(winners + ended + late, @ledger, track) {
-      @ledger.are_free(track.detections) and any kept in untouched { identical(kept, track) }
-    }
-  }
-
+  released = release_all(edit @ledger, @live)
   @live.clear()
   @window = Window()
   prove every detection: Detection { not @wants(detection) }
-  prove every track in winners + ended + late { (old self).wants_all(track.detections) }
-  prove every detection: Detection {
-    if is_in_any(winners + ended + late, detection) { (old self).wants(detection) }
-  }
+  released
+}
 
+// Returns the tracks that `finish` would, but leaves the others growing.
+pub fn Tracker.release_now(edit self) -> List<Track> {
+  claim identical(@linked, old @linked)
+  claim identical(@ledger.settings, old @ledger.settings)
+  claim identical(@ledger.history, old @ledger.history + result)
+  claim @is_no_greedier(old self, result, none)
+  claim if result.is_empty() { identical(self, old self) }
+  claim @has_released_all(result, old self)
+
+  released = release_all(edit @ledger, @live)
+  if released.is_empty() { return [] }
+
+  @live = survivors(replace(edit @live, []), @ledger, has_taken: true)
+  released
+}
+
+// Each track that was good enough has been released, unless another has one of its points. So has
+// each point of a held track.
+spec fn Tracker.has_released_all(self, released: [Track], before: Tracker) -> Bool {
+  @ledger.held.is_empty()
+    and (every detection: Detection {
+      if before.ledger.holds(detection) { is_in_any(released, detection) }
+    })
+    and every track in before.live {
+      not (is_good_enough(track.detections, @ledger.settings)
+        and is_untouched_by(released, @ledger, track))
+    }
+}
+
+// Settles every claim as it stands, and releases the winners and the held tracks.
+fn release_all(edit ledger: Ledger, live: [Tentative]) -> List<Track> {
+  proved require every track in live { ledger.are_free(track.detections) }
+
+  (winners, reserved) = settle(edit ledger, unbeaten(live, ledger), is_last: true)
+  ended = release_ended(edit ledger, live, reserved, is_last: true)
+
+  // A track may have lost to a last piece that wasn't released after all.
+  untouched = live.filter(track => track.detections.all(detection => ledger.is_free(detection)))
+  (late, _) = settle(edit ledger, untouched, is_last: true)
   winners + ended + late
 }
 

@@ -8,28 +8,28 @@ import ../skylink { Linker }
 import ./judge { Exposure, link_both_kinds, link_by_call }
 
 // Returns a clear night. `places` is given each frame's number.
-fn night_of(frame_count: Int, places: fn(F64) -> List<(F64, F64)>) -> List<Exposure> {
+pub fn night_of(frame_count: Int, places: fn(F64) -> List<(F64, F64)>) -> List<Exposure> {
   List.filled_by(frame_count, frame => {
     points = places(F64(frame)).map(((x, y)) => Point { x, y })
     Exposure { time: 10.0 * F64(frame), sky: :clear, points }
   })
 }
 
-fn asteroid(f: F64) -> List<(F64, F64)> { [(0.1 * f, 0.0)] }
+pub fn asteroid(f: F64) -> List<(F64, F64)> { [(0.1 * f, 0.0)] }
 
-fn only_if(is_seen: Bool, take places: List<(F64, F64)>) -> List<(F64, F64)> {
+pub fn only_if(is_seen: Bool, take places: List<(F64, F64)>) -> List<(F64, F64)> {
   if is_seen { places } else { [] }
 }
 
-fn cloud_over(edit night: List<Exposure>, first: Int, last: Int) {
+pub fn cloud_over(edit night: List<Exposure>, first: Int, last: Int) {
   for frame in first..=last {
     night[frame] = Exposure { ..night[frame], sky: :cloudy, points: [] }
   }
 }
 
-fn frames_of(track: Track) -> List<Int> { track.detections.map(seen => seen.frame) }
+pub fn frames_of(track: Track) -> List<Int> { track.detections.map(seen => seen.frame) }
 
-fn ends_of(track: Track) -> (Int, Int) {
+pub fn ends_of(track: Track) -> (Int, Int) {
   (track.detections[0].frame, track.detections[track.detections.size - 1].frame)
 }
 
