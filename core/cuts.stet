@@ -1,4 +1,5 @@
-// Decides when each held track is released, and which further points go with it.
+// Decides when each held track is released, and which further points go with it. Also finds the
+// next track of a pass that was cut on request.
 
 import ./held { Held }
 import ./ledger { Ledger, Track }
@@ -79,19 +80,12 @@ pub fn release_continued(
     any held in old ledger.held { held.leads_to(track, old ledger) }
   }
 
-  min_length = ledger.settings.min_length
   var decisions = List<Decision>()
-  for at, next in successors(ledger, live) {
+  for at, next in successors(ledger.held, ledger, live) {
     invariant every decision in decisions { not decision.has_points() }
 
     held = ledger.held[at]
-
-    // A successor counts only as it grows, so that a far speck in cloud can't bring this forward.
-    has_grown = next.any(track => {
-      track.detections.size >= min_length and track.last().frame == frame_number
-    })
-
-    if held.further(ledger).size < min_length and not has_grown {
+    if not has_continued(held, next, ledger, frame_number) {
       decisions.push(:hold)
       continue
     }
@@ -101,6 +95,56 @@ pub fn release_continued(
   }
 
   carry_out(edit ledger, decisions)
+}
+
+// Returns whether its mover has given enough points for another track. `next` are its successors.
+fn has_continued(held: Held, next: [Tentative], ledger: Ledger, frame_number: Int) -> Bool {
+  min_length = ledger.settings.min_length
+
+  // A successor counts only as it grows, so that a far speck in cloud can't bring this forward.
+  held.further(ledger).size >= min_length
+    or next.any(track => track.detections.size >= min_length and track.last().frame == frame_number)
+}
+
+// Returns a pass for each track that was released on request, from the live track that it was.
+pub fn passes_of(released: [Track], live: [Tentative]) -> List<Held> {
+  var starting_at = Map<DetectionId, Track>()
+  for track in released { starting_at[track.detections[0].id()] = track }
+
+  var passes = List<Held>()
+  for own in live {
+    for detection in own.detections {
+      track = starting_at.get(detection.id()) else continue
+      if track.detections.all(won => own.detections.has(won)) {
+        passes.push(Held(track, own))
+        _ = starting_at.swap_remove(detection.id())
+      }
+    }
+  }
+
+  passes
+}
+
+// Returns those of the passes that were cut on request whose movers have neither ended nor given
+// enough points for another track. That track is added to the live ones if it couldn't start by
+// itself.
+pub fn still_followed(
+  passes: [Held],
+  ledger: Ledger,
+  edit live: List<Tentative>,
+  frame_number: Int,
+) -> List<Held> {
+  var kept = List<Held>()
+  for at, next in successors(passes, ledger, live) {
+    pass = passes[at]
+    if has_continued(pass, next, ledger, frame_number) {
+      if next.is_empty() and pass.next_track(ledger) is some(track) { live.push(track) }
+    } else if not pass.has_lost_mover(ledger.settings) {
+      kept.push(pass)
+    }
+  }
+
+  kept
 }
 
 // Releases the held tracks whose movers have ended, with the further points that no better rival
@@ -122,7 +166,7 @@ pub fn release_ended(
 
   bids = Bids(ledger)
   var decisions = List<Decision>()
-  for at, next in successors(ledger, live) {
+  for at, next in successors(ledger.held, ledger, live) {
     invariant if is_last { decisions.count(decision => decision is :hold) == 0 }
     invariant decisions.size == at and every done in 0..at {
       is_last or ledger.held[done].has_lost_mover(ledger.settings) or decisions[done] is :hold
@@ -204,12 +248,12 @@ fn carry_out(edit ledger: Ledger, decisions: [Decision]) -> List<Track> {
   released
 }
 
-// For each held track, returns the live ones that begin after it and have all its further points.
-fn successors(ledger: Ledger, live: [Tentative]) -> List<List<Tentative>> {
-  claim result.size == ledger.held.size
+// For each pass, returns the live tracks that begin after its own and have all its further points.
+fn successors(passes: [Held], ledger: Ledger, live: [Tentative]) -> List<List<Tentative>> {
+  claim result.size == passes.size
 
   var through = Map<DetectionId, List<Tentative>>()
-  for held in ledger.held {
+  for held in passes {
     if held.further(ledger).first() is some(first) { through[first.id()] = [] }
   }
 
@@ -219,7 +263,7 @@ fn successors(ledger: Ledger, live: [Tentative]) -> List<List<Tentative>> {
     }
   }
 
-  ledger.held.map(held => {
+  passes.map(held => {
     further = held.further(ledger)
     first = further.first() else return List<Tentative>()
     tracks = through.get(first.id()) else return []

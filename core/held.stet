@@ -1,4 +1,5 @@
 // A full track that has won its points, and follows its mover to see where it should be cut.
+// A track that was released on request follows its mover in the same way, to find the next one.
 
 import ./frame { Frame }
 import ./ledger { Ledger, Track }

@@ -1,7 +1,10 @@
 // Follows the tentative tracks from frame to frame, and settles their rival claims.
 
-import ./cuts { could_be_beaten, release_continued, release_ended, unbeaten }
+import ./cuts {
+  could_be_beaten, passes_of, release_continued, release_ended, still_followed, unbeaten,
+}
 import ./frame { Frame, are_in_number_order }
+import ./held { Held }
 import ./ledger { Ledger, Track, has_id_of, is_good_enough, is_in_any }
 import ./motion { Detection, DetectionId, is_drawn_from, is_steady }
 import ./rivals { is_clear_winner, is_won_whole, settle }
@@ -15,6 +18,8 @@ pub type Tracker {
   window: Window = Window(),
   // The tracks that are growing, and the finished ones that wait for a rival.
   pub readonly live: List<Tentative> = [],
+  // The passes whose tracks were released on request, and whose movers have no next track yet.
+  pub readonly reported: List<Held> = [],
   // Every frame that it has been given.
   pub readonly linked: ProofOnly<List<Frame>> = proof_only([]),
 }
@@ -67,11 +72,12 @@ spec fn is_clear_of_held(track: Tentative, ledger: Ledger, frame: Frame) -> Bool
   }
 }
 
-// A live or held track has it, or one could start from it. No other detection from a linked frame
-// can be released any more.
+// A live, held or reported track has it, or one could start from it. No other detection from a
+// linked frame can be released any more.
 pub spec fn Tracker.wants(self, detection: Detection) -> Bool {
   (any track in @live { has_id_of(track.detections, detection) })
     or (any held in @ledger.held { has_id_of(held.pass.detections, detection) })
+    or (any held in @reported { has_id_of(held.pass.detections, detection) })
     or any recent in @window.recent { has_id_of(recent.frame.detections, detection) }
 }
 
@@ -186,11 +192,12 @@ pub fn Tracker.link(edit self, take frame: Frame) -> List<Track> {
     if is_untouched_by(continued + settled, @ledger, track) { @ledger.are_free(track.detections) }
   }
 
+  @reported = still_followed(@reported, @ledger, edit @live, number)
   @close_unused_frames()
   continued + settled
 }
 
-// Lets the live and held tracks search a frame, and starts new ones in it.
+// Lets the live, held and reported tracks search a frame, and starts new ones in it.
 fn Tracker.follow(edit self, take frame: Frame) {
   proved require frame.number >= 0
   proved require every earlier in @linked { earlier.number < frame.number }
@@ -209,6 +216,7 @@ fn Tracker.follow(edit self, take frame: Frame) {
   prove every track in @live { are_from(track.detections, @linked) }
   prove every track in @live { has_only_clear_misses(track, @linked) }
   @ledger.follow_held(frame)
+  @reported = @reported.map(held => held.followed(frame, @ledger))
   @window.add(frame, @ledger.settings.max_misses)
 }
 
@@ -303,12 +311,13 @@ pub fn Tracker.finish(edit self) -> List<Track> {
 
   released = release_all(edit @ledger, @live)
   @live.clear()
+  @reported.clear()
   @window = Window()
   prove every detection: Detection { not @wants(detection) }
   released
 }
 
-// Returns the tracks that `finish` would, but leaves the others growing.
+// Returns the tracks that `finish` would, but follows their movers, and leaves the others growing.
 pub fn Tracker.release_now(edit self) -> List<Track> {
   claim identical(@linked, old @linked)
   claim identical(@ledger.settings, old @ledger.settings)
@@ -317,9 +326,11 @@ pub fn Tracker.release_now(edit self) -> List<Track> {
   claim if result.is_empty() { identical(self, old self) }
   claim @has_released_all(result, old self)
 
+  held = @ledger.held
   released = release_all(edit @ledger, @live)
   if released.is_empty() { return [] }
 
+  @reported += held + passes_of(released, @live)
   @live = survivors(replace(edit @live, []), @ledger, has_taken: true)
   released
 }
@@ -362,6 +373,10 @@ pub fn Tracker.wanted(self) -> Set<DetectionId> {
   }
 
   for held in @ledger.held {
+    ids.extend(held.pass.detections.map(detection => detection.id()))
+  }
+
+  for held in @reported {
     ids.extend(held.pass.detections.map(detection => detection.id()))
   }
 
@@ -493,6 +508,7 @@ fn Tracker.close_unused_frames(edit self) {
   }
 
   for held in @ledger.held { first = min(first, held.pass.detections[0].frame) }
+  for held in @reported { first = min(first, held.pass.detections[0].frame) }
 
   @ledger.close_frames_before(first)
 }

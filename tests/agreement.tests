@@ -12,19 +12,25 @@ import ./model { plain_tracks }
 
 test "the linker agrees with the plain model" (seed: u32) { _ = expect_agreement(seed) }
 
+test "it agrees when tracks are released on request, seldom or often" (seed: u32) {
+  _ = expect_agreement(seed, request_chance: 1.0 / F64(1 + seed % 20))
+}
+
 test "the drawn fields have plenty of tracks to agree on" {
   expect List.filled_by(20, seed => expect_agreement(seed)).sum() > 200
 }
 
 // Links two fields with one linker, and returns how many tracks they had.
-fn expect_agreement(seed: Int) -> Int {
+fn expect_agreement(seed: Int, request_chance: F64 = 0.0) -> Int {
+  var asking = random.new(seed + 1)
   var rng = random.new(seed)
   limits = any_settings(edit rng)
   var linker = Linker(limits), night = List<Exposure>(), total = 0
   for _ in 0..2 {
     field = busy_field(edit rng, frames: if rng.chance(0.3) { rng.below(8) } else { rng.below(60) })
-    found = link_untidily(edit linker, field, edit rng)
-    expected = plain_tracks(field, limits).map(((call, points)) => {
+    requests = List.filled_by(field.size, call => call).filter(_ => asking.chance(request_chance))
+    found = link_untidily(edit linker, field, requests, edit rng)
+    expected = plain_tracks(field, limits, requests).map(((call, points)) => {
       (call, points.map(seen => Detection { ..seen, frame: night.size + seen.frame }))
     })
 
@@ -43,6 +49,7 @@ fn expect_agreement(seed: Int) -> Int {
 fn link_untidily(
   edit linker: Linker,
   field: [Exposure],
+  requests: [Int],
   edit rng: random.Rng,
 ) -> List<(Int, Track)> {
   var found = List<(Int, Track)>()
@@ -56,6 +63,7 @@ fn link_untidily(
     linker.push(points[..cut])
     linker.push(points[cut..])
     found += linker.end_frame(time, sky).map(track => (call, track))
+    if requests.has(call) { found += linker.release_now().map(track => (call, track)) }
   }
 
   found + linker.finish().map(track => (field.size, track))

@@ -34,12 +34,16 @@ fn night_of(spells: [(View, Int)]) -> List<Exposure> {
 }
 
 // Returns the frames of each track.
-fn tracks_of(spells: [(View, Int)], limits: Settings = Settings {}) -> List<List<Int>> {
-  tracks_in(night_of(spells), limits)
+fn tracks_of(
+  spells: [(View, Int)],
+  limits: Settings = Settings {},
+  requests: [Int] = [],
+) -> List<List<Int>> {
+  tracks_in(night_of(spells), limits, requests)
 }
 
-fn tracks_in(night: [Exposure], limits: Settings) -> List<List<Int>> {
-  tracks = link(night, limits)
+fn tracks_in(night: [Exposure], limits: Settings, requests: [Int] = []) -> List<List<Int>> {
+  tracks = link(night, limits, requests)
   expect_rules(night, limits, tracks)
   tracks.map(track => track.detections.map(seen => seen.frame))
 }
@@ -97,6 +101,30 @@ fn release_frames(spells: [(View, Int)]) -> List<Int> {
 test "five further points are the next track, though they're too far apart in cloud to start one" {
   glimpses = List.filled(6, 0).flat_map(_ => [(View.speckled, 4), (View.glimpsed, 1)])
   expect tracks_of([(View.seen, 20)] + glimpses) == [span(0, 19), [24, 29, 34, 39, 44, 49]]
+}
+
+test "a mover is still followed after a request, though its points couldn't start a track" {
+  // Its track is growing, or held, or held with a cut to move. The request comes just after the
+  // cloud, whose frames are still waiting.
+  seen = each(8, 20, 22)
+  glimpses = List.filled(6, 0).flat_map(_ => [(View.speckled, 4), (View.glimpsed, 1)])
+  spells = [(View.seen, seen), (View.missed, 2)] + glimpses + [(View.missed, 9)]
+  limits = Settings { star_wait: 3 }
+  tracks = tracks_of(spells, limits, requests: [seen + 32])
+  expect tracks.flat_map(frames => frames)
+    == span(0, seen - 1) + List.filled_by(6, at => seen + 6 + 5 * at)
+  expect tracks.last()?.size == 6
+}
+
+test "what a mover does after a request is reported if it has five points" {
+  expect tracks_of([(:seen, 12), (:missed, 6)], requests: [17]) == [span(0, 7)]
+  expect tracks_of([(:seen, 13), (:missed, 5)], requests: [17]) == [span(0, 7), span(8, 12)]
+  expect tracks_of([(:seen, 30)], requests: [17]) == [span(0, 7), span(8, 24), span(25, 29)]
+}
+
+test "asking after every frame gives tracks of five points" {
+  expect tracks_of([(:seen, 30)], requests: span(0, 29))
+    == [span(0, 4), span(5, 9), span(10, 14), span(15, 19), span(20, 29)]
 }
 
 // Returns the frames of each track, for a mover that is seen in every frame, at these places.

@@ -8,28 +8,54 @@ import ../skylink { Linker }
 
 pub data Exposure { time: F64, sky: Sky, points: List<Point> }
 
-pub fn link(night: [Exposure], limits: Settings) -> List<Track> {
-  link_by_call(night, limits).map(((_, track)) => track)
+// `release_now` is called after each of the frames in `requests`.
+pub fn link(night: [Exposure], limits: Settings, requests: [Int] = []) -> List<Track> {
+  link_by_call(night, limits, requests).map(((_, track)) => track)
 }
 
-// Returns each track after the number of the frame whose end returned it. `finish` counts as one
-// more frame.
-pub fn link_by_call(night: [Exposure], limits: Settings) -> List<(Int, Track)> {
+// Returns each track after the number of the frame whose end returned it, or the request just after
+// that. `finish` counts as one more frame.
+pub fn link_by_call(
+  night: [Exposure],
+  limits: Settings,
+  requests: [Int] = [],
+) -> List<(Int, Track)> {
   var linker = Linker(limits), found = List<(Int, Track)>()
   for call, exposure in night {
     linker.push(exposure.points)
     found += linker.end_frame(exposure.time, exposure.sky).map(track => (call, track))
+    if requests.has(call) {
+      found += request(edit linker, night[..=call], limits).map(track => (call, track))
+    }
   }
 
   found + linker.finish().map(track => (night.size, track))
 }
 
+// Calls `release_now`, and checks what holds of any such call.
+fn request(edit linker: Linker, so_far: [Exposure], limits: Settings) -> List<Track> {
+  stars = linker.stars()
+  tracks = linker.release_now()
+  expect linker.stars() == stars
+  expect tracks.map(track => track.kind is :slow).is_sorted()
+  for track in tracks {
+    last = track.detections[track.detections.size - 1].frame
+    expect clear_count(so_far[last + 1..]) >= limits.star_wait
+  }
+
+  tracks
+}
+
 // Links a night, and checks its tracks. The ordinary ones have to be those of a linker that has no
 // slow ones, and each slow one has to come within its window and in time.
-pub fn link_both_kinds(night: [Exposure], limits: Settings = Settings {}) -> List<Track> {
-  found = link_by_call(night, limits)
+pub fn link_both_kinds(
+  night: [Exposure],
+  limits: Settings = Settings {},
+  requests: [Int] = [],
+) -> List<Track> {
+  found = link_by_call(night, limits, requests)
   expect found.filter(((_, track)) => track.kind is :ordinary)
-    == link_by_call(night, Settings { ..limits, slow_window: 0 })
+    == link_by_call(night, Settings { ..limits, slow_window: 0 }, requests)
 
   for (call, track) in found {
     if track.kind is :ordinary { continue }

@@ -19,19 +19,32 @@ type Model {
   views: List<View> = [],
   guesses: List<Guess> = [],
   passes: List<Pass> = [],
+  // Those whose tracks a request has released.
+  reported: List<Pass> = [],
   taken: Set<(Int, Int)> = Set(),
 }
 
 // Returns each track's points, after the number of the frame whose end releases it. `finish` counts
-// as one more frame.
-pub fn plain_tracks(night: [Exposure], limits: Settings) -> List<(Int, List<Detection>)> {
+// as one more frame. A request follows each of the frames in `requests`, and counts with it.
+pub fn plain_tracks(
+  night: [Exposure],
+  limits: Settings,
+  requests: [Int],
+) -> List<(Int, List<Detection>)> {
   stars_after = learn_stars(night, limits)
   var model = Model { limits }, tracks = List<(Int, List<Detection>)>()
+  var to_come = copy requests
   for frame, Exposure { time, sky, points } in night {
     var due = frame
     while due < night.size
         and night[frame + 1..=due].count(later => later.sky is :clear) < limits.star_wait {
       due += 1
+    }
+
+    // This frame was waiting, or hadn't come, when these requests were made.
+    while to_come.first() is some(call) and call < due {
+      tracks += model.release_now().map(track => (call, track))
+      _ = to_come.remove(0)
     }
 
     stars = stars_after[frame] + stars_after[due]
@@ -45,13 +58,48 @@ pub fn plain_tracks(night: [Exposure], limits: Settings) -> List<(Int, List<Dete
     model.start()
     tracks += model.continue_passes(frame).map(track => (due, track))
     tracks += model.settle(is_last: false).map(track => (due, track))
+    model.resume_reported(frame)
   }
 
-  guesses = model.guesses
-  var last = model.settle(is_last: true)
-  model.guesses = guesses.filter(guess => model.free(guess.points) == guess.points)
-  last += model.settle(is_last: true)
-  tracks + last.map(track => (night.size, track))
+  tracks + model.settle_all().map(track => (night.size, track))
+}
+
+fn Model.settle_all(edit self) -> List<List<Detection>> {
+  guesses = @guesses
+  var tracks = @settle(is_last: true)
+  @guesses = guesses.filter(guess => @free(guess.points) == guess.points)
+  tracks + @settle(is_last: true)
+}
+
+// Gives what the end of the night would, but keeps following every mover.
+fn Model.release_now(edit self) -> List<List<Detection>> {
+  (guesses, passes) = (@guesses, @passes)
+  tracks = @settle_all()
+  @reported += passes
+  for at, guess in guesses {
+    for full in tracks {
+      if guesses.find_where(own => full.all(point => own.points.has(point))) == at {
+        @reported.push(Pass { full, guess: Guess { ..guess, points: full } })
+      }
+    }
+  }
+
+  @guesses = guesses
+  @give_up_taken()
+  tracks
+}
+
+fn Model.resume_reported(edit self, frame: Int) {
+  var started = List<Guess>()
+  for pass in replace(edit @reported, []) {
+    if @has_continued(pass, frame) {
+      if @next_guess(pass) is some(guess) { started.push(guess) }
+    } else if pass.guess.misses <= @limits.max_misses {
+      @reported.push(pass)
+    }
+  }
+
+  @guesses += started
 }
 
 // Returns the stars that are known after each frame, and then at `finish`.
@@ -99,11 +147,14 @@ fn Model.extend(edit self, night: [Exposure]) {
     if not guess.is_over(limits) { guess.look(view, night, limits) }
   }
 
-  @passes = @passes.map(pass => {
-    var guess = Guess { ..pass.guess, points: pass.full + @free(pass.guess.points) }
-    if guess.misses <= limits.max_misses { guess.look(view, night, limits) }
-    Pass { full: pass.full, guess }
-  })
+  @passes = @passes.map(pass => @followed(pass, view, night))
+  @reported = @reported.map(pass => @followed(pass, view, night))
+}
+
+fn Model.followed(self, pass: Pass, view: View, night: [Exposure]) -> Pass {
+  var guess = Guess { ..pass.guess, points: pass.full + @free(pass.guess.points) }
+  if guess.misses <= @limits.max_misses { guess.look(view, night, @limits) }
+  Pass { full: pass.full, guess }
 }
 
 fn Guess.look(edit self, view: View, night: [Exposure], limits: Settings) {
@@ -184,33 +235,45 @@ fn Model.settle(edit self, is_last: Bool) -> List<List<Detection>> {
 
   if is_last or @views.last()?.sky == :clear { tracks += @end_passes(reserved, is_last) }
 
+  @give_up_taken()
+  tracks
+}
+
+fn Model.give_up_taken(edit self) {
+  limits = @limits
   @guesses = @guesses
     .filter(guess => {
       not guess.is_over(limits) or is_reportable(trimmed(@free(guess.points), limits), limits)
     })
     .map(guess => Guess { ..guess, points: trimmed(@free(guess.points), limits) })
     .filter(guess => guess.points.size >= 3)
-  tracks
 }
 
 fn Model.continue_passes(edit self, frame: Int) -> List<List<Detection>> {
   var tracks = List<List<Detection>>(), started = List<Guess>()
   for pass in replace(edit @passes, []) {
-    further = @free(pass.guess.points)
-    just_grown = @successors(pass).filter(next => next.points.last()?.frame == frame)
-    if further.size < @limits.min_length
-        and just_grown.all(next => next.points.size < @limits.min_length) {
+    if not @has_continued(pass, frame) {
       @passes.push(pass)
       continue
     }
 
     tracks.push(pass.full)
-    points = trimmed(further, @limits)
-    if @successors(pass).is_empty() and points.size >= 3 { started.push(Guess { points }) }
+    if @next_guess(pass) is some(guess) { started.push(guess) }
   }
 
   @guesses += started
   tracks
+}
+
+fn Model.has_continued(self, pass: Pass, frame: Int) -> Bool {
+  just_grown = @successors(pass).filter(next => next.points.last()?.frame == frame)
+  @free(pass.guess.points).size >= @limits.min_length
+    or just_grown.any(next => next.points.size >= @limits.min_length)
+}
+
+fn Model.next_guess(self, pass: Pass) -> Guess? {
+  points = trimmed(@free(pass.guess.points), @limits)
+  if @successors(pass).is_empty() and points.size >= 3 { Guess { points } } else { none }
 }
 
 fn Model.successors(self, pass: Pass) -> List<Guess> {
