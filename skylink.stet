@@ -12,6 +12,7 @@ import ./core/frame { Frame }
 import ./core/ledger { Ledger, Track, is_in_any, is_sound, share_nothing }
 import ./core/motion { Detection, DetectionId, Point }
 import ./core/settings { BadSetting, Settings }
+import ./core/sightings { Sighting, are_in_frame_order }
 import ./core/slow { SlowTracker, selection }
 import ./core/stars { Catalog, Sky }
 import ./core/tracker { Tracker, are_from }
@@ -121,6 +122,9 @@ spec fn are_in_order(linked: [Frame], held: [HeldFrame], frame_count: Int) -> Bo
 }
 
 fn Linker.settings(self) -> Settings { @tracker.ledger.settings }
+
+// The number of the first frame that hasn't been linked.
+fn Linker.first_held(self) -> Int { @run.held.first()?.number else @frame_number }
 
 // Every track that this linker has returned.
 spec fn Linker.released(self) -> [Track] { @returned.history }
@@ -242,8 +246,9 @@ export fn Linker.discard_frame(edit self) {
 }
 
 // Returns a track for each mover that is good enough to report so far, and each full track that is
-// being held. Frames that are waiting for their stars give them no points. The night goes on, and
-// what a mover does afterward is another track, if it's enough for one.
+// being held. The ordinary ones come first. Frames that are waiting for their stars give them no
+// points. The night goes on, and what a mover does afterward is another track, if it's enough for
+// one.
 export fn Linker.release_now(edit self) -> List<Track> fails Refusal {
   claim succeeds == (old @open_points).is_empty()
   claim if fails or result.is_empty() {
@@ -261,7 +266,10 @@ export fn Linker.release_now(edit self) -> List<Track> fails Refusal {
   ordinary = @tracker.release_now()
   @returned.record(ordinary)
   @slow.forget(ordinary.flat_map(track => track.detections))
-  ordinary
+
+  slow = @release_movers(@slow.movers_before(@first_held()))
+  @slow.cut_after(Set.of(slow.filter_map(track => track.detections.last()?.id())))
+  ordinary + slow
 }
 
 // Finishes every track, and returns those that are good enough. The linker then forgets the stars,
@@ -386,9 +394,27 @@ fn Linker.release_slow(edit self, is_last: Bool) -> List<Track> {
     track.kind is :slow and track.detections.size <= @settings().max_length
   }
 
-  movers = @slow.end_trails(is_last)
+  released = @release_movers(@slow.end_trails(is_last))
+  if is_last { @slow = SlowTracker(@settings()) }
+  @returned.close_frames_before(@slow.first_frame() else @frame_number)
+  released
+}
+
+// Makes a slow track for each mover, from the sightings that no ordinary track has or could take.
+fn Linker.release_movers(edit self, movers: [List<Sighting>]) -> List<Track> {
+  proved require every sightings in movers {
+    are_in_frame_order(sightings) and every seen in sightings { was_pushed(seen.detection, @night) }
+  }
+
+  claim identical(@released(), (old self).released() + result)
+  claim identical(self, Linker { ..old self, returned: @returned })
+  claim if result.is_empty() { identical(self, old self) }
+  claim every track in result {
+    track.kind is :slow and track.detections.size <= @settings().max_length
+  }
+
   wanted = if movers.is_empty() { Set<DetectionId>() } else { @tracker.wanted() }
-  first_held = @run.held.first()?.number else @frame_number
+  first_held = @first_held()
   settings = @settings()
 
   var released = List<Track>()
@@ -402,7 +428,5 @@ fn Linker.release_slow(edit self, is_last: Bool) -> List<Track> {
     if @returned.release(selection(free, settings), :slow) is some(track) { released.push(track) }
   }
 
-  if is_last { @slow = SlowTracker(settings) }
-  @returned.close_frames_before(@slow.first_frame() else @frame_number)
   released
 }

@@ -4,7 +4,7 @@
 // only proposes tracks, and the ordinary tracker never hears of it.
 
 import ./drift { end_of_drift }
-import ./motion { Detection, Point, is_in_frame_order, trim_to_fit }
+import ./motion { Detection, DetectionId, Point, is_in_frame_order, trim_to_fit }
 import ./settings { Settings }
 import ./sightings {
   Sighting, Tick, are_in_frame_order, are_picked_from, are_ticks_in_order, has_detection, thin,
@@ -128,11 +128,11 @@ pub fn SlowTracker.end_trails(edit self, is_last: Bool) -> List<List<Sighting>> 
   }
 
   now = @clear_count - 1
-  ended = @trails.filter(trail => is_last or is_due(trail.first().clear, now, @settings))
+  ended = @trails.filter(trail => is_last or is_due(trail.stretch_start(), now, @settings))
   @last_drift =
     @latest_drift(ended.filter_map(trail => trail.cleaned(@last_drift, @spots, @settings)))
   movers = ended.filter_map(trail => @mover_in(trail))
-  @trails.retain(trail => not (is_last or is_due(trail.first().clear, now, @settings)))
+  @trails.retain(trail => not (is_last or is_due(trail.stretch_start(), now, @settings)))
   movers
 }
 
@@ -141,6 +141,32 @@ fn SlowTracker.mover_in(self, trail: Trail) -> List<Sighting>? {
 
   cleaned = try trail.cleaned(@last_drift, @spots, @settings)
   if cleaned.is_convincing(@ticks, @settings) { cleaned.sightings } else { none }
+}
+
+// Returns the sightings of each trail that is a mover, judged by those from before a frame. What
+// has been seen of stars and drift since then counts too.
+pub fn SlowTracker.movers_before(self, frame: Int) -> List<List<Sighting>> {
+  claim every sightings in result {
+    are_in_frame_order(sightings) and every seen in sightings { @has(seen.detection) }
+  }
+
+  ticks = @ticks.filter(tick => tick.frame < frame)
+  drift = @latest_drift(@trails.filter_map(trail => trail.cleaned(@last_drift, @spots, @settings)))
+  @trails.filter_map(trail => {
+    cleaned = try trail.unthinned().cleaned(drift, @spots, @settings)
+    so_far = try cleaned.up_to(ticks, @spots, @settings)
+    if so_far.is_convincing(ticks, @settings) { so_far.sightings } else { none }
+  })
+}
+
+// Begins a new stretch after each of these detections, which end tracks released on request.
+pub fn SlowTracker.cut_after(edit self, ends: Set<DetectionId>) {
+  claim @has_nothing_new(old self)
+  claim if ends.is_empty() { identical(self, old self) }
+
+  for edit trail in @trails {
+    if trail.rest_after(ends) is some(rest) { trail = rest }
+  }
 }
 
 // Looks for drift in the middle of each trail, leaving out what is already known to have drifted.

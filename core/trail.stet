@@ -3,7 +3,7 @@
 // It takes many frames to see that a slow mover has moved at all. So a trail is first traced back
 // through the spots that its mover has left, and is then followed from frame to frame.
 
-import ./motion { Motion, Point }
+import ./motion { DetectionId, Motion, Point }
 import ./settings { Settings }
 import ./sightings {
   Sighting, Tick, are_among, are_in_frame_order, are_picked_from, are_ticks_in_order, has_detection,
@@ -33,9 +33,18 @@ const widest_gate = 6.0
 // A sighting this far from where a mover was at the time isn't that mover's.
 const elsewhere = 1.25
 
+// This many of the last sightings before a track's end are never thinned, as ordinary tracks may
+// still want the very last. More would pull the fit to that end.
+const unthinned_length = 6
+
 pub type Trail {
   // Oldest first. The older ones are thinned as it grows.
   pub readonly sightings: List<Sighting>,
+  // How many of them are from a stretch that was released on request. Those only guide the motion.
+  reported: Size = 0,
+  // Its latest sightings, with none left out. A request ends a track just before the waiting
+  // frames.
+  recent: List<Sighting> = [],
   pub readonly motion: Motion,
   // The clear frames in a row that have missed its mover.
   misses: Int = 0,
@@ -44,7 +53,7 @@ pub type Trail {
   began: Size,
   ended: Size,
 }
-  claim @sightings.size >= 2
+  claim @sightings.size >= 2 and @reported <= @sightings.size
 
 // What a frame has for a trail. If it's hidden, the mover may have been there.
 type Look = seen(Sighting) | hidden | missed
@@ -156,6 +165,9 @@ pub fn Trail.first(self) -> Sighting { @sightings[0] }
 
 pub fn Trail.last(self) -> Sighting { @sightings[@sightings.size - 1] }
 
+// Returns the clear frame from which its window and its deadline are counted.
+pub fn Trail.stretch_start(self) -> Size { (@sightings.get(@reported) else @last()).clear }
+
 // Looks for its mover in the latest frame, unless that has ended or turned, or the window is full.
 pub fn Trail.follow(edit self, tick: Tick, edit spots: Spots, settings: Settings) {
   proved require are_in_frame_order(@sightings)
@@ -168,16 +180,19 @@ pub fn Trail.follow(edit self, tick: Tick, edit spots: Spots, settings: Settings
   }
 
   if @has_turned or @misses > settings.star_wait { return }
-  if tick.clear - @first().clear >= settings.slow_window { return }
+  if tick.clear - @stretch_start() >= settings.slow_window { return }
 
   match @look(tick, spots, settings) {
     :seen(sighting) => {
-      longer = Trail(with_room(@sightings, settings) + [sighting])
+      kept = @sightings[..@reported] + with_room(@sightings[@reported..], settings)
+      longer = Trail(kept + [sighting])
       if longer.has_left_its_start(settings.star_radius) {
         @has_turned = true
       } else {
         spots.remove(sighting.detection)
-        self = Trail { ..longer, began: @began }
+        var recent = replace(edit @recent, []) + [sighting]
+        if recent.size - unthinned_length > settings.star_wait { _ = recent.remove(0) }
+        self = Trail { ..longer, reported: @reported, recent, began: @began }
       }
     }
     :hidden => {
@@ -193,13 +208,12 @@ fn Trail.has_left_its_start(self, radius: F64) -> Bool {
   @sightings.first_items(3).all(seen => @motion.residual(seen.detection) > 0.75 * radius)
 }
 
-// Keeps twice as many sightings as a track can have, since stars and rivals may take some. The last
-// few stay too, as ordinary tracks may still want the very last. More would pull the fit to that
-// end.
+// Keeps twice as many sightings as a track can have, since stars and rivals may take some, and the
+// last few too.
 fn with_room(sightings: [Sighting], settings: Settings) -> List<Sighting> {
   claim are_picked_from(result, sightings) and result.size >= min(sightings.size, 2)
 
-  (count, recent) = (max(settings.max_length, 20), max(sightings.size - 6, 0))
+  (count, recent) = (max(settings.max_length, 20), max(sightings.size - unthinned_length, 0))
   if recent / 2 < count { return copy sightings }
 
   var older = copy sightings[..recent]
@@ -257,17 +271,53 @@ fn Trail.covered(self, ticks: [Tick], settings: Settings) -> F64 {
   distance
 }
 
-// Returns what is left of it after a clear frame, and away from stars. More is known of those by
-// now than when its sightings were taken.
+// Returns what is left to report after a clear frame, and away from stars. More is known of those
+// by now than when its sightings were taken.
 pub fn Trail.cleaned(self, after: Int, spots: Spots, settings: Settings) -> Trail? {
   claim if result is some(trail) { are_picked_from(trail.sightings, @sightings) }
 
-  apart = @sightings.filter(seen => {
+  apart = @sightings[@reported..].filter(seen => {
     seen.clear > after and not @has_star_at(seen.position(), spots, settings)
   })
 
   trail = try tidied(apart, @motion, settings.star_radius)
   Trail { ..trail, began: max(@began, after), ended: @ended }
+}
+
+// Returns it with all of its recent sightings.
+pub fn Trail.unthinned(self) -> Trail {
+  oldest = @recent.first() else return self
+  older = @sightings.filter(seen => seen.detection.frame < oldest.detection.frame)
+  Trail { ..self, sightings: older + @recent }
+}
+
+// Returns the part of a cleaned trail that goes up to the last of the ticks.
+pub fn Trail.up_to(self, ticks: [Tick], spots: Spots, settings: Settings) -> Trail? {
+  claim if result is some(trail) { are_picked_from(trail.sightings, @sightings) }
+
+  end = (try ticks.last()).clear
+  if @ended <= end { return self }
+
+  sightings = @sightings.filter(seen => seen.clear <= end)
+  if sightings.size < starting_length { return none }
+
+  part = Trail(sightings)
+  hidden = ticks.last_where(tick => {
+    tick.clear > part.ended and @look(tick, spots, settings) is not :missed
+  })
+
+  Trail { ..part, began: @began, ended: hidden?.clear else part.ended }
+}
+
+// If one of these detections is its own, returns it with a new stretch that begins after that one.
+pub fn Trail.rest_after(self, ends: Set<DetectionId>) -> Trail? {
+  stretch = @unthinned().sightings[@reported..]
+  at = try stretch.find_where(seen => ends.has(seen.detection.id()))
+  if stretch.size < 2 { return none }
+
+  var rest = Trail { ..self, sightings: stretch, reported: at + 1, recent: stretch[at + 1..] }
+  rest.began = rest.stretch_start()
+  rest
 }
 
 // Returns whether it shows a slow mover well enough to be reported.

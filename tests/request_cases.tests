@@ -4,8 +4,8 @@ import ../core/ledger { Track }
 import ../core/motion { Point }
 import ../core/settings { Settings }
 import ../skylink { Linker }
-import ./judge { Exposure, link }
-import ./slow_cases { cloud_over, ends_of, frames_of, night_of, only_if }
+import ./judge { Exposure, link, link_both_kinds, link_by_call }
+import ./slow_cases { asteroid, cloud_over, ends_of, frames_of, night_of, only_if }
 
 fn debris(f: F64) -> List<(F64, F64)> { [(50.0 * f, 100.0)] }
 
@@ -85,4 +85,75 @@ test "a rival that is left too short goes on without the point that it lost" {
   var linker = linker_after(night)
   expect linker.release_now().map(frames_of) == [span(0, 7)]
   expect linker.finish().map(ends_of) == [(3, 17), (8, 17)]
+}
+
+fn expect_asteroid_so_far(track: Track) {
+  expect track.kind is :slow and ends_of(track) == (0, 139)
+  expect (track.motion.vx - 0.01).abs() < 1e-12 and track.motion.vy == 0.0
+}
+
+test "a slow track is released, up to the frames that are waiting" {
+  var linker = linker_after(night_of(150, asteroid))
+  [track] = linker.release_now() else panic("expected one track")
+  expect_asteroid_so_far(track)
+  expect linker.release_now() == [] and linker.finish() == []
+}
+
+test "a slow mover that hasn't gone far enough is left as it is" {
+  // By frame 69 it has gone four times `star_radius`, but only by counting the waiting frames.
+  (night, last) = (night_of(150, asteroid), each(29, 69))
+  var linker = linker_after(night[..=last])
+  expect linker.release_now() == [] and show(edit linker, night[last + 1..]) == []
+
+  tracks = linker.finish()
+  expect tracks.size == 1 and tracks == link(night, Settings {})
+}
+
+test "frames that missed a slow mover add nothing to how far it has gone so far" {
+  night = night_of(26, f => only_if(f <= 7.0 or f >= 16.0, [(0.5 * f, 0.0)]))
+  var linker = linker_after(night)
+  expect linker.release_now() == []
+}
+
+test "ordinary tracks come first, and the stars are kept" {
+  night = night_of(150, f => asteroid(f) + [(0.0, 500.0)] + only_if(f >= 130.0, debris(f)))
+  var linker = linker_after(night)
+  stars = linker.stars()
+  [ordinary, slow] = linker.release_now() else panic("expected two tracks")
+  expect ordinary.kind is :ordinary and frames_of(ordinary) == span(130, 139)
+  expect_asteroid_so_far(slow)
+  expect stars.has(Point { x: 0.0, y: 500.0 }) and linker.stars() == stars
+}
+
+// Returns the call and the ends of each track.
+fn calls_and_ends(night: [Exposure], requests: [Int]) -> List<(Int, (Int, Int))> {
+  _ = link_both_kinds(night, Settings {}, requests)
+  link_by_call(night, Settings {}, requests).map(((call, track)) => (call, ends_of(track)))
+}
+
+test "a slow mover's next stretch begins where its track ended, and has a whole window" {
+  step = each(0.05, 0.1, 0.75)
+  expect calls_and_ends(night_of(700, f => [(step * f, 0.0)]), [149])
+    == [(149, (0, 139)), (510, (140, 499)), (700, (500, 699))]
+}
+
+test "a slow pass that ended long ago is released on request, and not again when it's due" {
+  night = night_of(600, f => only_if(f < 120.0, asteroid(f)))
+  expect calls_and_ends(night, [200]) == [(200, (0, 119))]
+}
+
+test "a slow mover is followed through a cloud that comes just after a request" {
+  var night = night_of(760, asteroid)
+  cloud_over(edit night, 150, 649)
+  expect calls_and_ends(night, [149, 400]) == [(149, (0, 139)), (760, (140, 759))]
+}
+
+test "a slow mover is followed past a star that hides it during a request" {
+  night = night_of(300, f => [(15.0, 0.5)] + only_if(not 136.0 <= f <= 164.0, asteroid(f)))
+  expect calls_and_ends(night, [155]) == [(155, (0, 135)), (300, (165, 299))]
+}
+
+test "asking after every frame gives slow tracks of four times star_radius" {
+  expect calls_and_ends(night_of(200, f => [(0.11 * f, 0.0)]), span(0, 199))
+    == [(65, (0, 55)), (121, (56, 111)), (177, (112, 167))]
 }
