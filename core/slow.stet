@@ -164,9 +164,34 @@ pub fn SlowTracker.cut_after(edit self, ends: Set<DetectionId>) {
   claim @has_nothing_new(old self)
   claim if ends.is_empty() { identical(self, old self) }
 
-  for edit trail in @trails {
-    if trail.rest_after(ends) is some(rest) { trail = rest }
+  var at = 0
+  while at < @trails.size {
+    if @trails[at].rest_after(ends) is some(rest) { @resume(at, rest) }
+    at += 1
   }
+}
+
+// Replaces a trail with its rest. If the trail's window was full, the rest looks in the frames that
+// have come since. A later trail that has taken up the mover there gives its sightings back.
+fn SlowTracker.resume(edit self, at: Size, take rest: Trail) {
+  proved require at < @trails.size and are_in_frame_order(rest.sightings)
+  proved require every seen in rest.sightings { @has(seen.detection) }
+
+  claim @has_nothing_new(old self)
+
+  before = @trails[at]
+  skipped = @ticks.filter(tick => before.is_full_by(tick, @settings))
+  if not skipped.is_empty()
+      and not rest.has_lost_mover(@settings)
+      and @trails[at + 1..].find_where(next => rest.leads_to(next, @settings)) is some(later) {
+    for seen in @trails.remove(at + 1 + later).sightings { _ = @spots.add(seen) }
+  }
+
+  for tick in skipped {
+    if tick.frame > rest.last().detection.frame { rest.follow(tick, edit @spots, @settings) }
+  }
+
+  @trails[at] = rest
 }
 
 // Looks for drift in the middle of each trail, leaving out what is already known to have drifted.

@@ -179,8 +179,7 @@ pub fn Trail.follow(edit self, tick: Tick, edit spots: Spots, settings: Settings
       or ((old spots).has(seen.detection) and seen.detection.frame == tick.frame)
   }
 
-  if @has_turned or @misses > settings.star_wait { return }
-  if tick.clear - @stretch_start() >= settings.slow_window { return }
+  if @has_lost_mover(settings) or @is_full_by(tick, settings) { return }
 
   match @look(tick, spots, settings) {
     :seen(sighting) => {
@@ -201,6 +200,21 @@ pub fn Trail.follow(edit self, tick: Tick, edit spots: Spots, settings: Settings
     }
     :missed => @misses += 1
   }
+}
+
+pub fn Trail.has_lost_mover(self, settings: Settings) -> Bool {
+  @has_turned or @misses > settings.star_wait
+}
+
+pub fn Trail.is_full_by(self, tick: Tick, settings: Settings) -> Bool {
+  tick.clear - @stretch_start() >= settings.slow_window
+}
+
+// Returns whether another trail goes on along its line, from the end of its window.
+pub fn Trail.leads_to(self, next: Trail, settings: Settings) -> Bool {
+  next.first().clear > @last().clear and [next.first(), next.last()].all(seen => {
+    @motion.residual(seen.detection) <= elsewhere * settings.star_radius
+  })
 }
 
 // On a curve, the fit follows the mover. The trail has to end before that costs it its beginning.

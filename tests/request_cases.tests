@@ -137,6 +137,18 @@ test "a slow mover's next stretch begins where its track ended, and has a whole 
     == [(149, (0, 139)), (510, (140, 499)), (700, (500, 699))]
 }
 
+test "a request between a window's end and its deadline loses nothing" {
+  // The faster mover has begun another trail by the later of these frames.
+  (step, call) = (each(0.1, 0.75), each(358..=369))
+  expect calls_and_ends(night_of(500, f => [(step * f, 0.0)]), [call])
+    == [(call, (0, call - 10)), (500, (call - 9, 499))]
+}
+
+test "the waiting frames on both sides of a window's end make one stretch" {
+  night = night_of(400, f => only_if(f <= 365.0, [(0.75 * f, 0.0)]))
+  expect calls_and_ends(night, [365]) == [(365, (0, 355)), (400, (356, 365))]
+}
+
 test "a slow pass that ended long ago is released on request, and not again when it's due" {
   night = night_of(600, f => only_if(f < 120.0, asteroid(f)))
   expect calls_and_ends(night, [200]) == [(200, (0, 119))]
