@@ -7,7 +7,8 @@ import ../core/ledger { Track }
 import ../core/motion { Point }
 import ../core/settings { Settings }
 import ../core/stars { Sky }
-import ./judge { Exposure, link_both_kinds }
+import ../skylink { Linker }
+import ./judge { Exposure, link_both_kinds, link_by_call }
 
 // `step` is per frame. The mover is the last point of each frame that it's in.
 type Pass { limits: Settings, step: F64, heading: F64, night: List<Exposure>, seen: List<Int> }
@@ -31,6 +32,40 @@ test "a lone mover that has to be reported is one track, from end to end" {
   expect slow_count > 150
 }
 
+test "each request has what a lone mover has done since its last track, if that has to be reported" {
+  set_time_limit(120s)
+  var requested = 0, afterward = 0
+  for seed in 0..700 {
+    var rng = random.new(seed)
+    pass = Pass(edit rng, share_seen: 0.7 + 0.6 * rng.float(), farthest: 8.0)
+    requests = pass.any_requests(edit rng)
+    if link_both_kinds(pass.night, pass.limits, requests).any(track => track.kind is :ordinary) {
+      continue
+    }
+
+    (found, contested) = (link_by_call(pass.night, pass.limits, requests), pass.contested_calls())
+    var reported = -1, previous = -1
+    for call in requests + [pass.night.size] {
+      so_far = pass.so_far(after: reported, call)
+      tracks = found.filter(((own, _)) => previous < own <= call).map(((_, track)) => track)
+      if so_far.has_to_be_reported() and not contested.has(call) {
+        expect tracks.size == 1
+        so_far.expect_whole(tracks[0])
+        if call < pass.night.size { requested += 1 }
+        if reported >= 0 { afterward += 1 }
+      }
+
+      previous = call
+      for track in tracks {
+        expect track.detections.all(seen => so_far.seen.has(seen.frame))
+        reported = track.detections[track.detections.size - 1].frame
+      }
+    }
+  }
+
+  expect requested > 100 and afterward > 100
+}
+
 test "no speed falls between the two kinds of track" (seed: u32) {
   var rng = random.new(seed)
   limits = any_settings(edit rng)
@@ -52,9 +87,10 @@ test "a star in every clear frame is in no slow track, wherever it is on the way
     if exposure.sky is :clear { exposure.points.insert(0, star) }
   }
 
-  for track in link_both_kinds(pass.night, pass.limits) {
-    expect track.detections.all(seen => seen.index == 1)
-  }
+  requests = pass.any_requests(edit rng)
+  tracks =
+    link_both_kinds(pass.night, pass.limits) + link_both_kinds(pass.night, pass.limits, requests)
+  for track in tracks { expect track.detections.all(seen => seen.index == 1) }
 }
 
 fn any_settings(edit rng: random.Rng) -> Settings {
@@ -78,11 +114,11 @@ fn any_settings(edit rng: random.Rng) -> Settings {
 }
 
 // The pass ends a little short of a window. Ordinary tracks could still want its last points if it
-// didn't, and they come first.
-fn Pass.new(edit rng: random.Rng, share_seen: F64) -> Pass {
+// didn't, and they come first. It goes up to `farthest` times the least distance.
+fn Pass.new(edit rng: random.Rng, share_seen: F64, farthest: F64 = 3.0) -> Pass {
   limits = any_settings(edit rng)
   clear_frames = rng.between(13, limits.slow_window - 2 * (limits.max_misses + 1))
-  radii = 6.0 * (1.0 + 2.0 * rng.float().powi(2)) / F64(clear_frames - 1)
+  radii = 6.0 * (1.0 + (farthest - 1.0) * rng.float().powi(2)) / F64(clear_frames - 1)
   step = limits.star_radius * min(radii, 0.5)
   var pass = Pass { limits, step, heading: tau * rng.float(), night: [], seen: [] }
 
@@ -105,6 +141,46 @@ fn Pass.new(edit rng: random.Rng, share_seen: F64) -> Pass {
 
 fn Pass.add_frame(edit self, sky: Sky) {
   @night.push(Exposure { time: 1.8e9 + 10.0 * F64(@night.size), sky, points: [] })
+}
+
+// Returns the frames that a request follows, from a few to all of them.
+fn Pass.any_requests(self, edit rng: random.Rng) -> List<Int> {
+  chance = 0.01.pow(rng.float().sqrt())
+  List.filled_by(@night.size, frame => frame).filter(_ => rng.chance(chance))
+}
+
+// Returns it with just the sightings after a frame that aren't waiting at a request, or at
+// `finish`.
+fn Pass.so_far(self, after: Int, call: Int) -> Pass {
+  seen = @seen.filter(frame => {
+    after < frame <= call
+      and (call == @night.size or @clear_between(frame + 1, call + 1) >= @limits.star_wait)
+  })
+
+  Pass { ..self, seen }
+}
+
+// Returns the frames after which an ordinary track could still take one of the mover's points. That
+// is so for a while after a point is linked without having been taken for a star.
+fn Pass.contested_calls(self) -> Set<Int> {
+  var linker = Linker(@limits), clear = List<Int>(), calls = Set<Int>(), frames_left = 0
+  for call, Exposure { time, sky, points } in @night {
+    linker.push(points)
+    _ = linker.end_frame(time, sky)
+    if sky is :clear {
+      clear.push(call)
+      frames_left -= 1
+      if clear.get(clear.size - 1 - @limits.star_wait) is some(linked)
+          and @seen.has(linked)
+          and linker.stars().all(star => star.distance_to(@place(linked)) > @limits.star_radius) {
+        frames_left = 2 * (@limits.max_misses + 1)
+      }
+    }
+
+    if frames_left > 0 { calls.add(call) }
+  }
+
+  calls
 }
 
 fn Pass.place(self, frame: Int) -> Point {
