@@ -124,7 +124,8 @@ The sections before "Slow tracks" are about ordinary tracks.
 
 ### Releasing on request
 - `release_now` judges each mover on the frames that aren't waiting, by the usual rules for its kind. What
-  the waiting frames show of stars and drift counts too.
+  the waiting frames show of stars and drift counts too. What a star hid of a slow mover's start counts
+  only if that star has been seen since, as one that starts to drift would otherwise be reported.
 - It settles rival claims as `finish` does, as they stand. A loser that is left too short goes on growing,
   and so does any other track that isn't good enough. They give up only the points that were released.
 - A held track's cut moves as if its mover had ended, which rule 10 requires. So 22 points come as 17 and 5.

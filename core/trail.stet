@@ -310,17 +310,38 @@ pub fn Trail.up_to(self, ticks: [Tick], spots: Spots, settings: Settings) -> Tra
   claim if result is some(trail) { are_picked_from(trail.sightings, @sightings) }
 
   end = (try ticks.last()).clear
-  if @ended <= end { return self }
-
   sightings = @sightings.filter(seen => seen.clear <= end)
   if sightings.size < starting_length { return none }
 
-  part = Trail(sightings)
-  hidden = ticks.last_where(tick => {
-    tick.clear > part.ended and @look(tick, spots, settings) is not :missed
-  })
+  var part = Trail(sightings)
+  if @began_at_fixed_star(ticks, part.ended, spots, settings) { part.began = @began }
 
-  Trail { ..part, began: @began, ended: hidden?.clear else part.ended }
+  if @ended <= end {
+    part.ended = @ended
+  } else {
+    hidden = ticks.last_where(tick => {
+      tick.clear > part.ended and @look(tick, spots, settings) is not :missed
+    })
+
+    part.ended = hidden?.clear else part.ended
+  }
+
+  part
+}
+
+// Returns whether the place where it began has been seen after a clear frame. A star that starts to
+// drift seems to come out from behind itself, and would have gone far enough before the others have
+// trails. But it leaves that place empty.
+fn Trail.began_at_fixed_star(
+  self,
+  ticks: [Tick],
+  after: Int,
+  spots: Spots,
+  settings: Settings,
+) -> Bool {
+  first = ticks.first_where(tick => tick.clear >= @began) else return false
+  near = spots.within(@motion.position_at(first.time), 2.0 * settings.star_radius)
+  near.any(seen => seen.clear > after)
 }
 
 // If one of these detections is its own, returns it with a new stretch that begins after that one.

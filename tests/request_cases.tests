@@ -1,11 +1,12 @@
 // Tracks that are released on request, in nights that are spelled out. Frames are 10 seconds apart.
 
+import random
 import ../core/ledger { Track }
 import ../core/motion { Point }
 import ../core/settings { Settings }
 import ../skylink { Linker }
 import ./judge { Exposure, link, link_both_kinds, link_by_call }
-import ./slow_cases { asteroid, cloud_over, ends_of, frames_of, night_of, only_if }
+import ./slow_cases { asteroid, cloud_over, convoy, ends_of, frames_of, lattice, night_of, only_if }
 
 fn debris(f: F64) -> List<(F64, F64)> { [(50.0 * f, 100.0)] }
 
@@ -168,4 +169,41 @@ test "a slow mover is followed past a star that hides it during a request" {
 test "asking after every frame gives slow tracks of four times star_radius" {
   expect calls_and_ends(night_of(200, f => [(0.11 * f, 0.0)]), span(0, 199))
     == [(65, (0, 55)), (121, (56, 111)), (177, (112, 167))]
+}
+
+// Returns the slow tracks of a night that has a request after every frame.
+fn always_asked(night: [Exposure]) -> List<Track> {
+  link_both_kinds(night, Settings {}, span(0, night.size - 1)).filter(track => track.kind is :slow)
+}
+
+test "a request reports no star of a drifting field, but does report movers among fixed stars" {
+  expect always_asked(night_of(120, f => lattice(25, 0.1 * f))) == []
+
+  var linker = linker_after(night_of(150, f => lattice(100, 0.0) + convoy(30, f)))
+  tracks = linker.release_now()
+  expect tracks.size == 30
+  for track in tracks { expect_asteroid_so_far(track) }
+}
+
+test "a noisy star that starts to drift isn't reported before the others have trails" {
+  var rng = random.new(each(0..8))
+  night = night_of(240, f => {
+    lattice(25, 0.05 * max(f - 100.0, 0.0))
+      .filter(_ => rng.chance(0.8))
+      .map(((x, y)) => (x + 0.3 * rng.normal(), y + 0.3 * rng.normal()))
+  })
+
+  expect always_asked(night) == []
+}
+
+test "stars that come and go one after another aren't a slow mover at any request" {
+  (gap, stay) = (each(1.6, 2.0, 2.9, 4.0), each(3.0, 10.0, 40.0))
+  expect always_asked(night_of(200, f => [(gap * (f / stay).floor(), 0.0)])) == []
+}
+
+test "a request reports a short pass though a star hides a third of it, wherever that is" {
+  star = 0.5 * F64(each(0..=18))
+  var linker = linker_after(night_of(101, f => [(star, 0.0)] + asteroid(f)))
+  [track] = linker.release_now() else panic("expected one track")
+  expect track.detections.all(seen => seen.index == 1)
 }

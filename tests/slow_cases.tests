@@ -170,11 +170,11 @@ test "max_speed rules out a fast mover, but not a slow one" {
 }
 
 // Returns up to a hundred stars, 100 apart and moved along x.
-fn lattice(count: Int, shift: F64) -> List<(F64, F64)> {
+pub fn lattice(count: Int, shift: F64) -> List<(F64, F64)> {
   List.filled_by(count, at => (100.0 * F64(1 + at % 10) + shift, 100.0 * F64(1 + at / 10)))
 }
 
-fn convoy(count: Int, f: F64) -> List<(F64, F64)> {
+pub fn convoy(count: Int, f: F64) -> List<(F64, F64)> {
   List.filled_by(count, k => (0.1 * f, 20.0 * F64(k)))
 }
 
