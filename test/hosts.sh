@@ -21,18 +21,28 @@ awk 'BEGIN { for (f = 0; f < 41; f++) print "point", f / 4, 7 "\nend", 10 * f, "
 grep -qx 'slow t=.* y=7.00 vx=0.0250 vy=0.0000 rms=0.00 points 0:0 .* 40:0' $built/slow.txt
 [ $(wc -l < $built/slow.txt) = 1 ]
 
+# The second track is from the end of the input.
+awk 'BEGIN { for (f = 0; f < 18; f++) print "point", 50 * f, 100 "\nend", 10 * f, "clear"; print "now" }' |
+  $built/link_points > $built/now.txt
+diff - $built/now.txt <<END
+track t=35.000 x=175.00 y=100.00 vx=5.0000 vy=0.0000 rms=0.00 points 0:0 1:0 2:0 3:0 4:0 5:0 6:0 7:0
+track t=125.000 x=625.00 y=100.00 vx=5.0000 vy=0.0000 rms=0.00 points 8:0 9:0 10:0 11:0 12:0 13:0 14:0 15:0 16:0 17:0
+END
+
 expect_refusal() {
   status=0
   message=$(printf "$1" | $built/link_points 2>&1) || status=$?
   [ "$status: $message" = "1: $2" ] || { echo "for $1, got $status: $message"; exit 1; }
 }
 
-usage='expected `point X Y` or `end TIME clear|cloudy`'
+usage='expected `point X Y`, `end TIME clear|cloudy` or `now`'
 expect_refusal 'point 1\n' "line 1: $usage"
 expect_refusal 'point 1 2 3\n' "line 1: $usage"
 expect_refusal 'point  512.251300.75\n' "line 1: $usage"
 expect_refusal '\nend 5 foggy\n' "line 2: $usage"
 expect_refusal 'end 5clear\n' "line 1: $usage"
+expect_refusal 'now 5\n' "line 1: $usage"
+expect_refusal 'point 1 2\nnow\nend 5 clear\n' "line 2: points were pushed, but their frame wasn't ended"
 expect_refusal 'end 5 clear\nend 5 clear\n' "line 2: the frame's time isn't later than the one before"
 expect_refusal 'point 1 2\n' "line 1: points were pushed, but their frame wasn't ended"
 

@@ -2,6 +2,7 @@
 //
 //   point X Y          a detected point
 //   end TIME clear     the end of a frame, which is clear or cloudy
+//   now                a request for the tracks in progress
 //
 // Blank lines and lines that begin with # are skipped. The settings are the defaults.
 #include <cstdio>
@@ -50,8 +51,10 @@ void handle(skylink::Linker &linker, const std::string &line) {
   } else if (command == "end" && read_number(words, time) && words >> sky &&
              (sky == "clear" || sky == "cloudy") && is_at_end(words)) {
     print(linker.end_frame(time, sky == "clear" ? skylink::Sky::clear : skylink::Sky::cloudy));
+  } else if (command == "now" && is_at_end(words)) {
+    print(linker.release_now());
   } else {
-    throw std::invalid_argument("expected `point X Y` or `end TIME clear|cloudy`");
+    throw std::invalid_argument("expected `point X Y`, `end TIME clear|cloudy` or `now`");
   }
 }
 

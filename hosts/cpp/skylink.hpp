@@ -96,6 +96,12 @@ class Linker {
 
   void discard_frame() { check(skylink_try_Linker_discard_frame(heap(), &linker_)); }
 
+  [[nodiscard]] std::vector<Track> release_now() {
+    skylink_TrackListOrRefusal result;
+    check(skylink_try_Linker_release_now(heap(), &linker_, &result));
+    return take_tracks(result);
+  }
+
   [[nodiscard]] std::vector<Track> finish() {
     skylink_TrackListOrRefusal result;
     check(skylink_try_Linker_finish(heap(), &linker_, &result));

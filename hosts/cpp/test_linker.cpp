@@ -60,6 +60,23 @@ void a_track_outlives_its_linker() {
   EXPECT(last.position.x == 330 && last.position.y == 45);
 }
 
+void a_request_returns_both_kinds_and_the_night_goes_on() {
+  Linker linker;
+  EXPECT(linker.release_now().empty());
+  for (int frame = 0; frame < 150; frame++) {
+    linker.push({{0.1 * frame, 0}, {0, 500}});
+    if (frame >= 130) linker.push(50.0 * frame, 100);
+    EXPECT(linker.end_frame(10.0 * frame).empty());
+  }
+
+  const auto tracks = linker.release_now();
+  EXPECT(tracks.size() == 2 && tracks[0].kind == Kind::ordinary && tracks[1].kind == Kind::slow);
+  for (const Track &track : tracks) EXPECT(track.detections.back().frame == 139);
+
+  const auto rest = linker.finish();
+  EXPECT(rest.size() == 1 && rest[0].detections.size() == 10 && rest[0].detections[0].frame == 140);
+}
+
 // Makes the same call in three frames, so that whatever it pushes becomes a star.
 template <class Push>
 std::vector<Point> stars_after(Push push) {
@@ -125,6 +142,8 @@ void refusals_say_why_and_change_nothing() {
          "the frame's time isn't later than the one before");
   EXPECT(thrown_by<Refused>([&] { (void)linker.finish(); }) ==
          "points were pushed, but their frame wasn't ended");
+  EXPECT(thrown_by<Refused>([&] { (void)linker.release_now(); }) ==
+         "points were pushed, but their frame wasn't ended");
 
   linker.discard_frame();
   const auto tracks = cloudy_pass(linker);
@@ -169,6 +188,7 @@ void linkers_run_side_by_side_and_leak_nothing() {
 
 int main() {
   a_track_outlives_its_linker();
+  a_request_returns_both_kinds_and_the_night_goes_on();
   a_literal_zero_is_a_coordinate();
   any_two_numbers_are_a_point<short, int, unsigned, long, size_t, float, double>();
   a_pointer_or_a_vector_is_a_batch();
