@@ -1,16 +1,23 @@
 #!/bin/sh
-# Checks the tracks, time and memory of README.md's ten-hour night, and of one twice as long. It takes
-# about five minutes, so the gate doesn't run it. Run it from the package's folder, on a quiet machine.
+# Checks the tracks, time and memory of README.md's ten-hour night, of one twice as long, and of one
+# with a request after every frame. It takes about seven minutes, so the gate doesn't run it. Run it from
+# the package's folder, on a quiet machine.
 set -eu
 
 built=dist/slow
 stet build --lib c skylink.stet -o $built
 hosts/cpp/build.sh $built
 
-for frames in 3600 7200; do
-  $built/test_night $frames 20 > $built/$frames.txt || { cat $built/$frames.txt; exit 1; }
-  cat $built/$frames.txt
-done
+run_night() {
+  output=$built/$1.txt
+  shift
+  $built/test_night "$@" > $output || { cat $output; exit 1; }
+  cat $output
+}
+
+run_night 3600 3600 20
+run_night 7200 7200 20
+run_night requests 3600 20 1
 
 grep -q '^5967 ordinary tracks, of which 0 are false' $built/3600.txt
 awk '
@@ -19,4 +26,4 @@ awk '
     print "FAILED: " FILENAME " took too much time or memory"
     exit 1
   }
-' $built/3600.txt $built/7200.txt
+' $built/3600.txt $built/7200.txt $built/requests.txt

@@ -46,10 +46,14 @@ expect_refusal 'point 1 2\nnow\nend 5 clear\n' "line 2: points were pushed, but 
 expect_refusal 'end 5 clear\nend 5 clear\n' "line 2: the frame's time isn't later than the one before"
 expect_refusal 'point 1 2\n' "line 1: points were pushed, but their frame wasn't ended"
 
-# Short clouds, and then a cloud of nearly three hours, whose specks once made false tracks.
+# Short clouds, with no request and with one after every frame, and then a cloud of nearly three hours,
+# whose specks once made false tracks.
 $built/test_night 500 20 &
 short_clouds=$!
-long_status=0
-$built/test_night 1500 1000 || long_status=$?
-wait $short_clouds
-exit $long_status
+$built/test_night 300 20 1 &
+requests=$!
+night_status=0
+$built/test_night 1500 1000 || night_status=$?
+wait $short_clouds || night_status=$?
+wait $requests
+exit $night_status

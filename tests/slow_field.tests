@@ -3,6 +3,7 @@
 import math { tau }
 import random
 import ../core/motion { Point }
+import ../core/settings { Settings }
 import ./judge { Exposure, link_both_kinds }
 
 const mover_count = 60
@@ -38,8 +39,9 @@ test "nearly every mover is found, and no slow track is mostly stars or specks" 
     movers_seen.push(movers)
   }
 
+  // There's no request, or one after every fifth frame.
   var found = Set<Int>()
-  for track in link_both_kinds(night) {
+  for track in link_both_kinds(night, Settings {}, List.filled_by(each(0, 60), at => 5 * at)) {
     ids = track.detections.filter_map(seen => movers_seen[seen.frame].get(seen.index))
     owner = ids.first_where(id => 2 * ids.count(other => other == id) > track.detections.size)
     expect owner is not none or track.kind is :ordinary

@@ -1,9 +1,10 @@
 // Simulates a busy night whose movers are known, and scores the tracks against them.
 //
-//   test_night FRAMES CLOUD_LENGTH
+//   test_night FRAMES CLOUD_LENGTH [FRAMES_PER_REQUEST]
 //
 // Frames are 10 seconds apart, and a cloud comes after every 200 clear ones. A second linker, with
-// slow tracks off, has to give the same ordinary tracks.
+// slow tracks off, has to give the same ordinary tracks. Without the last argument, `release_now` is
+// never called.
 #include <algorithm>
 #include <chrono>
 #include <cmath>
@@ -204,8 +205,9 @@ bool have_same_points(const Track &a, const Track &b) {
 }  // namespace
 
 int main(int argc, char **argv) {
-  expect(argc == 3, "usage: test_night FRAMES CLOUD_LENGTH");
+  expect(argc == 3 || argc == 4, "usage: test_night FRAMES CLOUD_LENGTH [FRAMES_PER_REQUEST]");
   const int frames = std::stoi(argv[1]), cloud_length = std::stoi(argv[2]);
+  const int frames_per_request = argc == 4 ? std::stoi(argv[3]) : 0;
 
   Night night;
   Settings without_slow = default_settings();
@@ -223,6 +225,9 @@ int main(int argc, char **argv) {
     on.linker.push(points);
     off.linker.push(points);
     call_both([&](Linker &linker) { return linker.end_frame(start_time + 10.0 * frame, sky); });
+    if (frames_per_request > 0 && (frame + 1) % frames_per_request == 0) {
+      call_both([](Linker &linker) { return linker.release_now(); });
+    }
   }
   call_both([](Linker &linker) { return linker.finish(); });
 
