@@ -133,6 +133,13 @@ spec fn Linker.is_won(self, detection: Detection) -> Bool {
   @tracker.ledger.holds(detection) or is_in_any(@released(), detection)
 }
 
+// None of the tracks has a point from a frame that is still waiting for its stars.
+spec fn Linker.are_linked(self, tracks: [Track]) -> Bool {
+  every track in tracks {
+    every detection in track.detections { detection.frame < @frame_number - @run.held.items().size }
+  }
+}
+
 spec fn Linker.frames_kept(self) -> Int { @tracker.linked.size + @run.held.items().size }
 
 // Whatever calls were made, the tracks that they returned keep the rules.
@@ -158,6 +165,12 @@ pub proof fn cloud_is_never_a_miss(linker: Linker) {
   }
 
   claim every held in linker.tracker.ledger.held {
+    held.pass.misses <= clear_after(held.pass.last().frame, linker.night)
+  } by {
+    no_clear_frame_is_made_up(linker.tracker.linked, linker.night, held.pass.last().frame)
+  }
+
+  claim every held in linker.tracker.reported {
     held.pass.misses <= clear_after(held.pass.last().frame, linker.night)
   } by {
     no_clear_frame_is_made_up(linker.tracker.linked, linker.night, held.pass.last().frame)
@@ -260,10 +273,13 @@ export fn Linker.release_now(edit self) -> List<Track> fails Refusal {
   // The stars, the time, the frame numbers and the waiting frames are as they were.
   claim identical(self, Linker { ..old self, tracker: @tracker, slow: @slow, returned: @returned })
   claim if succeeds { @tracker.ledger.held.is_empty() }
+  claim if succeeds { @are_linked(result) }
 
   if not @open_points.is_empty() { fail :frame_not_ended }
 
   ordinary = @tracker.release_now()
+  prove every track in ordinary { are_from(track.detections, @tracker.linked) }
+  prove (old self).are_linked(ordinary)
   @returned.record(ordinary)
   @slow.forget(ordinary.flat_map(track => track.detections))
 
@@ -409,6 +425,7 @@ fn Linker.release_movers(edit self, movers: [List<Sighting>]) -> List<Track> {
   claim identical(@released(), (old self).released() + result)
   claim identical(self, Linker { ..old self, returned: @returned })
   claim if result.is_empty() { identical(self, old self) }
+  claim @are_linked(result)
   claim every track in result {
     track.kind is :slow and track.detections.size <= @settings().max_length
   }

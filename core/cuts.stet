@@ -2,8 +2,8 @@
 // next track of a pass that was cut on request.
 
 import ./held { Held }
-import ./ledger { Ledger, Track }
-import ./motion { Detection, DetectionId, is_drawn_from }
+import ./ledger { Ledger, Track, has_id_of }
+import ./motion { Detection, DetectionId, is_drawn_from, is_in_frame_order }
 import ./tentative { Tentative }
 
 // A track that is released with no further points keeps its cut where it is.
@@ -108,14 +108,25 @@ fn has_continued(held: Held, next: [Tentative], ledger: Ledger, frame_number: In
 
 // Returns a pass for each track that was released on request, from the live track that it was.
 pub fn passes_of(released: [Track], live: [Tentative]) -> List<Held> {
-  var starting_at = Map<DetectionId, Track>()
-  for track in released { starting_at[track.detections[0].id()] = track }
+  proved require every track in released {
+    track.detections.size >= 3 and is_in_frame_order(track.detections)
+  }
+
+  claim every held in result { is_pass_of(held, released, live) }
+
+  var starting_at = Map<DetectionId, Int>()
+  for at, track in released { starting_at[track.detections[0].id()] = at }
 
   var passes = List<Held>()
   for own in live {
+    invariant every held in passes { is_pass_of(held, released, live) }
+
     for detection in own.detections {
-      track = starting_at.get(detection.id()) else continue
+      invariant every held in passes { is_pass_of(held, released, live) }
+
+      track = released[starting_at.get(detection.id()) else continue]
       if track.detections.all(won => own.detections.has(won)) {
+        prove every won in track.detections { has_id_of(own.detections, won) }
         passes.push(Held(track, own))
         _ = starting_at.swap_remove(detection.id())
       }
@@ -123,6 +134,15 @@ pub fn passes_of(released: [Track], live: [Tentative]) -> List<Held> {
   }
 
   passes
+}
+
+// It has a released track's points, and the misses of a live track that had them.
+pub spec fn is_pass_of(held: Held, released: [Track], live: [Tentative]) -> Bool {
+  (any track in released { identical(held.pass.detections, track.detections) })
+    and any own in live {
+      held.pass.misses == own.misses
+        and every detection in held.pass.detections { has_id_of(own.detections, detection) }
+    }
 }
 
 // Returns those of the passes that were cut on request whose movers have neither ended nor given
@@ -134,6 +154,15 @@ pub fn still_followed(
   edit live: List<Tentative>,
   frame_number: Int,
 ) -> List<Held> {
+  claim every kept in result {
+    any pass in passes { identical(kept, pass) }
+  }
+
+  claim live.size >= old live.size and identical(live[..old live.size], old live)
+  claim every track in live[old live.size..] {
+    any pass in passes { pass.leads_to(track, ledger) }
+  }
+
   var kept = List<Held>()
   for at, next in successors(passes, ledger, live) {
     pass = passes[at]
@@ -158,6 +187,7 @@ pub fn release_ended(
 ) -> List<Track> {
   claim has_let_go(ledger, result, old ledger)
   claim if is_last { ledger.held.is_empty() }
+  claim if result.is_empty() { identical(ledger, old ledger) }
   claim every held in old ledger.held {
     is_last
       or held.has_lost_mover(ledger.settings)
@@ -215,6 +245,7 @@ fn carry_out(edit ledger: Ledger, decisions: [Decision]) -> List<Track> {
   proved require are_for(decisions, ledger.held)
 
   claim has_let_go(ledger, result, old ledger)
+  claim if result.is_empty() { identical(ledger, old ledger) }
   claim ledger.held.size == decisions.count(decision => decision is :hold)
   claim every at, decision in decisions {
     if decision is :hold {
@@ -238,6 +269,7 @@ fn carry_out(edit ledger: Ledger, decisions: [Decision]) -> List<Track> {
     }
 
     invariant has_let_go(ledger, released, old ledger)
+    invariant if released.is_empty() { identical(ledger, old ledger) }
 
     match decision {
       :hold => still_held += 1

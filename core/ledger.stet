@@ -217,6 +217,7 @@ pub fn Ledger.record(edit self, tracks: [Track]) {
 
   claim identical(@settings, old @settings) and @held.is_empty()
   claim identical(@history, old @history + tracks)
+  claim if tracks.is_empty() { identical(self, old self) }
 
   for track in tracks {
     for detection in track.detections { @taken.add(detection.id()) }
@@ -281,7 +282,7 @@ pub fn Ledger.release_held(edit self, at: Int, further: [Detection]) -> List<Tra
 
   spec held = (old @held)[at]
 
-  claim @has_released(result, old self)
+  claim @has_released(result, old self) and not result.is_empty()
   claim identical(@held, (old @held)[..at] + (old @held)[at + 1..])
   claim every track in result { is_drawn_from(track.detections, held.pass.detections) }
   claim if further.is_empty() { identical(@taken, old @taken) }

@@ -27,6 +27,7 @@ pub fn settle(
   claim every winner in result.0 { are_claimed(winner.detections, tracks) }
   claim has_held_some_of(ledger, tracks, old ledger)
   claim if is_last { identical(ledger.held, old ledger.held) }
+  claim if is_last and result.0.is_empty() { identical(ledger, old ledger) }
 
   claim every track in tracks {
     if is_last { not is_left_over(track, ledger) }
@@ -61,6 +62,7 @@ pub fn settle(
 
     invariant ledger.has_released(released, old ledger)
     invariant has_held_some_of(ledger, tracks, old ledger)
+    invariant if is_last and released.is_empty() { identical(ledger, old ledger) }
     invariant if is_last {
       reserved.is_empty() and identical(ledger.held, old ledger.held)
     }

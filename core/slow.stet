@@ -27,10 +27,10 @@ pub type SlowTracker {
   last_drift: Int = -1,
 }
   claim are_ticks_in_order(@ticks)
-  claim every trail in @trails { are_in_frame_order(trail.sightings) }
+  claim every trail in @trails { trail.is_in_order() }
 
 pub spec fn SlowTracker.has(self, detection: Detection) -> Bool {
-  @spots.has(detection) or any trail in @trails { has_detection(trail.sightings, detection) }
+  @spots.has(detection) or any trail in @trails { trail.has(detection) }
 }
 
 // All that it knows is from before this frame.
@@ -116,6 +116,7 @@ pub fn SlowTracker.first_frame(self) -> Int? { @ticks.first()?.frame }
 // Forgets the detections of ordinary tracks, which would only take up room and look like stars.
 pub fn SlowTracker.forget(edit self, detections: [Detection]) {
   claim @has_nothing_new(old self)
+  claim if detections.is_empty() { identical(self, old self) }
 
   for detection in detections { @spots.remove(detection) }
 }
@@ -153,8 +154,7 @@ pub fn SlowTracker.movers_before(self, frame: Int) -> List<List<Sighting>> {
   ticks = @ticks.filter(tick => tick.frame < frame)
   drift = @latest_drift(@trails.filter_map(trail => trail.cleaned(@last_drift, @spots, @settings)))
   @trails.filter_map(trail => {
-    cleaned = try trail.unthinned().cleaned(drift, @spots, @settings)
-    so_far = try cleaned.up_to(ticks, @spots, @settings)
+    so_far = try trail.so_far(drift, ticks, @spots, @settings)
     if so_far.is_convincing(ticks, @settings) { so_far.sightings } else { none }
   })
 }
@@ -174,8 +174,10 @@ pub fn SlowTracker.cut_after(edit self, ends: Set<DetectionId>) {
 // Replaces a trail with its rest. If the trail's window was full, the rest looks in the frames that
 // have come since. A later trail that has taken up the mover there gives its sightings back.
 fn SlowTracker.resume(edit self, at: Size, take rest: Trail) {
-  proved require at < @trails.size and are_in_frame_order(rest.sightings)
-  proved require every seen in rest.sightings { @has(seen.detection) }
+  proved require at < @trails.size and rest.is_in_order()
+  proved require every detection: Detection {
+    if rest.has(detection) { @has(detection) }
+  }
 
   claim @has_nothing_new(old self)
 
@@ -188,7 +190,7 @@ fn SlowTracker.resume(edit self, at: Size, take rest: Trail) {
   }
 
   for tick in skipped {
-    if tick.frame > rest.last().detection.frame { rest.follow(tick, edit @spots, @settings) }
+    if rest.is_before(tick) { rest.follow(tick, edit @spots, @settings) }
   }
 
   @trails[at] = rest

@@ -33,10 +33,15 @@ pub type Tracker {
   claim every track in @live { has_only_clear_misses(track, @linked) }
   claim every held in @ledger.held { are_from(held.pass.detections, @linked) }
   claim every held in @ledger.held { has_only_clear_misses(held.pass, @linked) }
-  // No frame is closed that a live or held track has a point in, that a track could still start
-  // from, or that is yet to come.
+  claim every held in @reported { are_from(held.pass.detections, @linked) }
+  claim every held in @reported { has_only_clear_misses(held.pass, @linked) }
+  // No frame is closed that a live, held or reported track has a point in, that a track could still
+  // start from, or that is yet to come.
   claim every track in @live { @ledger.are_free(track.detections) }
   claim every held in @ledger.held {
+    every detection in held.pass.detections { detection.frame >= @ledger.first_open_frame }
+  }
+  claim every held in @reported {
     every detection in held.pass.detections { detection.frame >= @ledger.first_open_frame }
   }
   claim every recent in @window.recent { recent.frame.number >= @ledger.first_open_frame }
@@ -324,7 +329,25 @@ pub fn Tracker.release_now(edit self) -> List<Track> {
   claim identical(@ledger.history, old @ledger.history + result)
   claim @is_no_greedier(old self, result, none)
   claim if result.is_empty() { identical(self, old self) }
-  claim @has_released_all(result, old self)
+
+  // Each point of a held track is released.
+  claim @ledger.held.is_empty()
+  claim every detection: Detection {
+    if (old @ledger).holds(detection) { is_in_any(result, detection) }
+  }
+
+  // A good track is released, unless another is released with one of its points.
+  claim every track in old @live {
+    not (is_good_enough(track.detections, @ledger.settings)
+      and is_untouched_by(result, @ledger, track))
+  }
+
+  // A growing track that has no point released is left as it is.
+  claim every track in old @live {
+    if not track.is_finished(@ledger.settings) and is_untouched_by(result, @ledger, track) {
+      any kept in @live { identical(kept, track) }
+    }
+  }
 
   held = @ledger.held
   released = release_all(edit @ledger, @live)
@@ -335,22 +358,24 @@ pub fn Tracker.release_now(edit self) -> List<Track> {
   released
 }
 
-// Each track that was good enough has been released, unless another has one of its points. So has
-// each point of a held track.
-spec fn Tracker.has_released_all(self, released: [Track], before: Tracker) -> Bool {
-  @ledger.held.is_empty()
-    and (every detection: Detection {
-      if before.ledger.holds(detection) { is_in_any(released, detection) }
-    })
-    and every track in before.live {
-      not (is_good_enough(track.detections, @ledger.settings)
-        and is_untouched_by(released, @ledger, track))
-    }
-}
-
 // Settles every claim as it stands, and releases the winners and the held tracks.
 fn release_all(edit ledger: Ledger, live: [Tentative]) -> List<Track> {
   proved require every track in live { ledger.are_free(track.detections) }
+
+  claim ledger.has_released(result, old ledger) and ledger.held.is_empty()
+  claim if result.is_empty() { identical(ledger, old ledger) }
+  claim every track in result { are_live_or_held(track.detections, live, old ledger) }
+  claim every track in live {
+    if is_clear_winner(track, live, ledger.settings, is_last: true)
+        and not could_be_beaten(track, old ledger) {
+      is_won_whole(track, result, ledger)
+    }
+  }
+
+  claim every track in live {
+    not (is_good_enough(track.detections, ledger.settings)
+      and is_untouched_by(result, ledger, track))
+  }
 
   (winners, reserved) = settle(edit ledger, unbeaten(live, ledger), is_last: true)
   ended = release_ended(edit ledger, live, reserved, is_last: true)
@@ -358,7 +383,24 @@ fn release_all(edit ledger: Ledger, live: [Tentative]) -> List<Track> {
   // A track may have lost to a last piece that wasn't released after all.
   untouched = live.filter(track => track.detections.all(detection => ledger.is_free(detection)))
   (late, _) = settle(edit ledger, untouched, is_last: true)
+  prove every track in winners { are_live_or_held(track.detections, live, old ledger) }
+  prove every track in ended { are_live_or_held(track.detections, live, old ledger) }
+  prove every track in late { are_live_or_held(track.detections, live, old ledger) }
+  prove ledger.has_released(winners + ended + late, old ledger)
+  prove every track in live {
+    if is_untouched_by(winners + ended + late, ledger, track) {
+      ledger.are_free(track.detections) and any kept in untouched { identical(kept, track) }
+    }
+  }
+
   winners + ended + late
+}
+
+spec fn are_live_or_held(detections: [Detection], live: [Tentative], ledger: Ledger) -> Bool {
+  every detection in detections {
+    (any track in live { track.has(detection) })
+      or any held in ledger.held { held.pass.has(detection) }
+  }
 }
 
 // Returns the detections of linked frames that could still be released in a track.
@@ -507,8 +549,16 @@ fn Tracker.close_unused_frames(edit self) {
     first = min(first, track.detections[0].frame)
   }
 
-  for held in @ledger.held { first = min(first, held.pass.detections[0].frame) }
-  for held in @reported { first = min(first, held.pass.detections[0].frame) }
+  @ledger.close_frames_before(earliest(@reported, earliest(@ledger.held, first)))
+}
 
-  @ledger.close_frames_before(first)
+// Returns the first frame in which one of the passes has a point, if that's before `limit`.
+fn earliest(passes: [Held], limit: Int) -> Int {
+  claim result <= limit and every held in passes {
+    every detection in held.pass.detections { result <= detection.frame }
+  }
+
+  var first = limit
+  for held in passes { first = min(first, held.pass.detections[0].frame) }
+  first
 }

@@ -3,7 +3,7 @@
 // It takes many frames to see that a slow mover has moved at all. So a trail is first traced back
 // through the spots that its mover has left, and is then followed from frame to frame.
 
-import ./motion { DetectionId, Motion, Point }
+import ./motion { Detection, DetectionId, Motion, Point }
 import ./settings { Settings }
 import ./sightings {
   Sighting, Tick, are_among, are_in_frame_order, are_picked_from, are_ticks_in_order, has_detection,
@@ -44,7 +44,7 @@ pub type Trail {
   reported: Size = 0,
   // Its latest sightings, with none left out. A request ends a track just before the waiting
   // frames.
-  recent: List<Sighting> = [],
+  pub readonly recent: List<Sighting> = [],
   pub readonly motion: Motion,
   // The clear frames in a row that have missed its mover.
   misses: Int = 0,
@@ -54,6 +54,20 @@ pub type Trail {
   ended: Size,
 }
   claim @sightings.size >= 2 and @reported <= @sightings.size
+
+pub spec fn Trail.has(self, detection: Detection) -> Bool {
+  has_detection(@sightings, detection) or has_detection(@recent, detection)
+}
+
+pub spec fn Trail.is_in_order(self) -> Bool {
+  are_in_frame_order(@sightings) and are_in_frame_order(@recent)
+}
+
+// They're some of its sightings, and are in order if it is.
+pub spec fn Trail.gives(self, sightings: [Sighting]) -> Bool {
+  (every seen in sightings { @has(seen.detection) })
+    and if @is_in_order() { are_in_frame_order(sightings) }
+}
 
 // What a frame has for a trail. If it's hidden, the mover may have been there.
 type Look = seen(Sighting) | hidden | missed
@@ -81,7 +95,7 @@ pub fn Trail.start(
 }
 
 pub spec fn Trail.is_found_in(self, spots: Spots, ticks: [Tick]) -> Bool {
-  are_in_frame_order(@sightings) and every seen in @sightings {
+  @recent.is_empty() and are_in_frame_order(@sightings) and every seen in @sightings {
     spots.has(seen.detection) and any tick in ticks { seen.detection.frame == tick.frame }
   }
 }
@@ -152,7 +166,9 @@ fn traced_back(take seed: Trail, spots: Spots, ticks: [Tick], settings: Settings
 
 // Makes a trail of the sightings that move together with the rest, if there are enough of them.
 fn tidied(sightings: [Sighting], motion: Motion, radius: F64) -> Trail? {
-  claim if result is some(trail) { are_picked_from(trail.sightings, sightings) }
+  claim if result is some(trail) {
+    are_picked_from(trail.sightings, sightings) and trail.recent.is_empty()
+  }
 
   if sightings.size < starting_length { return none }
 
@@ -170,13 +186,16 @@ pub fn Trail.stretch_start(self) -> Size { (@sightings.get(@reported) else @last
 
 // Looks for its mover in the latest frame, unless that has ended or turned, or the window is full.
 pub fn Trail.follow(edit self, tick: Tick, edit spots: Spots, settings: Settings) {
-  proved require are_in_frame_order(@sightings)
-  proved require every seen in @sightings { seen.detection.frame < tick.frame }
+  proved require @is_in_order()
+  proved require every detection: Detection {
+    if @has(detection) { detection.frame < tick.frame }
+  }
 
-  claim spots.has_nothing_new(old spots) and are_in_frame_order(@sightings)
-  claim every seen in @sightings {
-    has_detection(old @sightings, seen.detection)
-      or ((old spots).has(seen.detection) and seen.detection.frame == tick.frame)
+  claim spots.has_nothing_new(old spots) and @is_in_order()
+  claim every detection: Detection {
+    if @has(detection) {
+      (old self).has(detection) or ((old spots).has(detection) and detection.frame == tick.frame)
+    }
   }
 
   if @has_lost_mover(settings) or @is_full_by(tick, settings) { return }
@@ -189,8 +208,13 @@ pub fn Trail.follow(edit self, tick: Tick, edit spots: Spots, settings: Settings
         @has_turned = true
       } else {
         spots.remove(sighting.detection)
-        var recent = replace(edit @recent, []) + [sighting]
-        if recent.size - unthinned_length > settings.star_wait { _ = recent.remove(0) }
+        var recent = replace(edit @recent, [])
+        if recent.size >= unthinned_length
+            and recent.size - unthinned_length >= settings.star_wait {
+          _ = recent.remove(0)
+        }
+
+        recent.push(sighting)
         self = Trail { ..longer, reported: @reported, recent, began: @began }
       }
     }
@@ -200,6 +224,11 @@ pub fn Trail.follow(edit self, tick: Tick, edit spots: Spots, settings: Settings
     }
     :missed => @misses += 1
   }
+}
+
+pub fn Trail.is_before(self, tick: Tick) -> Bool {
+  @sightings.all(seen => seen.detection.frame < tick.frame)
+    and @recent.all(seen => seen.detection.frame < tick.frame)
 }
 
 pub fn Trail.has_lost_mover(self, settings: Settings) -> Bool {
@@ -290,7 +319,19 @@ fn Trail.covered(self, ticks: [Tick], settings: Settings) -> F64 {
 pub fn Trail.cleaned(self, after: Int, spots: Spots, settings: Settings) -> Trail? {
   claim if result is some(trail) { are_picked_from(trail.sightings, @sightings) }
 
-  apart = @sightings[@reported..].filter(seen => {
+  @cleaned_from(@sightings[@reported..], after, spots, settings)
+}
+
+fn Trail.cleaned_from(
+  self,
+  stretch: [Sighting],
+  after: Int,
+  spots: Spots,
+  settings: Settings,
+) -> Trail? {
+  claim if result is some(trail) { are_picked_from(trail.sightings, stretch) }
+
+  apart = stretch.filter(seen => {
     seen.clear > after and not @has_star_at(seen.position(), spots, settings)
   })
 
@@ -298,15 +339,22 @@ pub fn Trail.cleaned(self, after: Int, spots: Spots, settings: Settings) -> Trai
   Trail { ..trail, began: max(@began, after), ended: @ended }
 }
 
-// Returns it with all of its recent sightings.
-pub fn Trail.unthinned(self) -> Trail {
-  oldest = @recent.first() else return self
-  older = @sightings.filter(seen => seen.detection.frame < oldest.detection.frame)
-  Trail { ..self, sightings: older + @recent }
+// Returns the sightings that haven't been reported, with all of the recent ones.
+fn Trail.stretch(self) -> List<Sighting> {
+  claim @gives(result)
+
+  oldest = @recent.first() else return copy @sightings[@reported..]
+  @sightings[@reported..].filter(seen => seen.detection.frame < oldest.detection.frame) + @recent
 }
 
-// Returns the part of a cleaned trail that goes up to the last of the ticks.
-pub fn Trail.up_to(self, ticks: [Tick], spots: Spots, settings: Settings) -> Trail? {
+// Returns what `cleaned` would leave, but only up to the last of the ticks.
+pub fn Trail.so_far(self, after: Int, ticks: [Tick], spots: Spots, settings: Settings) -> Trail? {
+  claim if result is some(trail) { @gives(trail.sightings) }
+
+  (try @cleaned_from(@stretch(), after, spots, settings)).up_to(ticks, spots, settings)
+}
+
+fn Trail.up_to(self, ticks: [Tick], spots: Spots, settings: Settings) -> Trail? {
   claim if result is some(trail) { are_picked_from(trail.sightings, @sightings) }
 
   end = (try ticks.last()).clear
@@ -346,7 +394,10 @@ fn Trail.began_at_fixed_star(
 
 // If one of these detections is its own, returns it with a new stretch that begins after that one.
 pub fn Trail.rest_after(self, ends: Set<DetectionId>) -> Trail? {
-  stretch = @unthinned().sightings[@reported..]
+  claim if ends.is_empty() { result is none }
+  claim if result is some(rest) { @gives(rest.sightings) and @gives(rest.recent) }
+
+  stretch = @stretch()
   at = try stretch.find_where(seen => ends.has(seen.detection.id()))
   if stretch.size < 2 { return none }
 
