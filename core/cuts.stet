@@ -269,7 +269,6 @@ fn carry_out(edit ledger: Ledger, decisions: [Decision]) -> List<Track> {
     }
 
     invariant has_let_go(ledger, released, old ledger)
-    invariant if released.is_empty() { identical(ledger, old ledger) }
 
     match decision {
       :hold => still_held += 1

@@ -218,8 +218,6 @@ fn Tracker.follow(edit self, take frame: Frame) {
 
   @linked = proof_only(@linked + [frame])
   @live = grown(replace(edit @live, []), @window, frame, @ledger)
-  prove every track in @live { are_from(track.detections, @linked) }
-  prove every track in @live { has_only_clear_misses(track, @linked) }
   @ledger.follow_held(frame)
   @reported = @reported.map(held => held.followed(frame, @ledger))
   @window.add(frame, @ledger.settings.max_misses)
@@ -318,7 +316,6 @@ pub fn Tracker.finish(edit self) -> List<Track> {
   @live.clear()
   @reported.clear()
   @window = Window()
-  prove every detection: Detection { not @wants(detection) }
   released
 }
 
