@@ -284,6 +284,14 @@ fn Tracker.settle_claims(edit self, sky: Sky) -> List<Track> {
   @live = survivors(replace(edit @live, []), @ledger, has_taken)
   prove every track in @live { (old self).wants_all(track.detections) }
   prove every held in @ledger.held { (old self).wants_all(held.pass.detections) }
+  prove every detection: Detection {
+    if @wants(detection) { (old self).wants(detection) }
+  }
+
+  prove every detection: Detection {
+    if is_in_any(winners + ended, detection) { (old self).wants(detection) }
+  }
+
   winners + ended
 }
 
@@ -411,19 +419,24 @@ pub fn Tracker.wanted(self) -> Set<DetectionId> {
     ids.extend(track.detections.map(detection => detection.id()))
   }
 
-  for held in @ledger.held {
-    ids.extend(held.pass.detections.map(detection => detection.id()))
-  }
-
-  for held in @reported {
-    ids.extend(held.pass.detections.map(detection => detection.id()))
-  }
-
+  add_passes(edit ids, @ledger.held)
+  add_passes(edit ids, @reported)
   for recent in @window.recent {
     ids.extend(recent.frame.detections.map(detection => detection.id()))
   }
 
   ids
+}
+
+fn add_passes(edit ids: Set<DetectionId>, passes: [Held]) {
+  claim every id in old ids { ids.has(id) }
+  claim every held in passes {
+    every detection in held.pass.detections { ids.has(detection.id()) }
+  }
+
+  for held in passes {
+    ids.extend(held.pass.detections.map(detection => detection.id()))
+  }
 }
 
 // Returns the tracks after they have followed a frame, and then those that start in it.

@@ -202,7 +202,8 @@ pub fn Trail.follow(edit self, tick: Tick, edit spots: Spots, settings: Settings
 
   match @look(tick, spots, settings) {
     :seen(sighting) => {
-      kept = @sightings[..@reported] + with_room(@sightings[@reported..], settings)
+      var kept = with_room(@sightings[@reported..], settings)
+      if @reported > 0 { kept = @sightings[..@reported] + kept }
       longer = Trail(kept + [sighting])
       if longer.has_left_its_start(settings.star_radius) {
         @has_turned = true
