@@ -108,8 +108,9 @@ The sections before "Slow tracks" are about ordinary tracks.
 - It spans at most `slow_window` clear frames. It's released `slow_window` + `star_wait` clear frames after
   its stretch began, even if its mover ended long before, or by `release_now` or `finish`. It comes after
   that call's ordinary tracks.
-- A lone pass that fits one window is one track. A longer one is cut into tracks of a window each, and no
-  cut moves. Only a remainder that covers less than 6 × `star_radius` may go unreported.
+- Unless `release_now` cuts it, a lone pass that fits one window is one track. A longer one is cut into
+  tracks of a window each, and no cut moves. Only a remainder that covers less than 6 × `star_radius` may go
+  unreported.
 - Cloudy frames neither use up the window nor count as misses. No length of cloud ends a slow track, but a
   mover that isn't where its motion predicts afterward may start another.
 - A slow mover that passes a fixed star stays one track, and takes none of that star's detections. Frames

@@ -4,7 +4,8 @@ Links points of light from successive telescope frames into short tracks. It's a
 pipeline, written in Stet. You push each frame's points and end the frame. It sets the stars aside,
 follows what moves steadily, settles rival claims, and returns each finished track with its fitted
 motion and its detections. Asteroids that are too slow to tell from stars in a few frames come out as
-[slow tracks](#slow-tracks), from the same calls.
+[slow tracks](#slow-tracks), from the same calls. You can also ask for the
+[tracks in progress](#tracks-in-progress) at any time between frames.
 
 ## Build and run
 
@@ -13,7 +14,7 @@ motion and its detections. Asteroids that are too slow to tell from stars in a f
     out/link_points < hosts/cpp/sample.txt
 
 That runs the small caller, [link_points.cpp](hosts/cpp/link_points.cpp). Each point is `frame:index`,
-and a slow track's line begins with `slow`.
+and a slow track's line begins with `slow`. An input line `now` calls `release_now`.
 
     track t=40.000 x=340.08 y=300.03 vx=5.9986 vy=2.5034 rms=0.13 points 0:2 1:2 2:2 6:2 7:2 8:2
     track t=40.000 x=892.00 y=644.02 vx=-0.1976 vy=0.1019 rms=0.20 points 0:3 1:3 2:3 6:3 7:3 8:3
@@ -87,7 +88,7 @@ speed is left out. They never change an ordinary track, and get only the points 
 A slow mover is reported if, within `slow_window` clear frames, it covers 6 × `star_radius` and is seen in
 half of them, with no more than `star_wait` misses in a row. Its track has up to `max_length` of its
 points, spread over the whole stretch. It comes `slow_window` + `star_wait` clear frames after the stretch
-began, or from `finish`. A longer pass is cut into a track for each window.
+began, or from `release_now` or `finish`. A longer pass is cut into a track for each window.
 
 **The slowest speed** is 6 × `star_radius` / `slow_window` per frame. By default that's 0.025 pixel, or
 9 pixels an hour at a frame every 10 seconds. Movers down to two thirds of it are usually reported too.
@@ -105,6 +106,43 @@ changes, but every speck is remembered for a window. With 20,000 stars and 300 s
 
 A smaller `star_radius` goes slower at no such cost, but keep it about five times your noise. A
 `min_length` above 8 takes more memory, since each star keeps that many sightings or up to twice as many.
+
+## Tracks in progress
+
+To turn another telescope on a mover while it's still near, call this between any two frames:
+
+```cpp
+report(linker.release_now());
+```
+
+It returns a track for each mover that is good enough to report so far, and each full track that is being
+held. The ordinary ones come first, and then the slow ones. Like `finish`, it's refused if points were
+pushed and their frame wasn't ended.
+
+- "So far" stops at the frames that are waiting for their stars, which go back `star_wait` clear frames.
+  Use the track's `position_at` to see where the mover is now.
+- A mover that isn't good enough yet is left as it is. A call that returns no track changes nothing.
+- The night goes on, with the same stars, time and frame numbers. Each mover is still followed, and what it
+  does afterward is another track, if it's enough for one. Nothing marks the two as the same mover.
+
+**Asking often** cuts every mover's pass, and not just the one that you're after:
+- Tracks are shorter, down to `min_length` points or 4 × `star_radius`, so their motions are less exact.
+  With 0.3 pixel of noise, the worst slow speed in 2,000 passes was off by 9% with no call, and by 37% with
+  one after every frame. A short track is also likelier to lose its mover in a long cloud.
+- The end of a pass is lost if it's too short for a track of its own: under `min_length` points, or for a
+  slow mover under 4 to 6 × `star_radius`. No cut is moved to save it.
+- Rivals are judged as they stand, so a point can go to a track that would later have lost it.
+- Drift has less time to show. When 25 noisy stars began to drift slowly, a call after every frame reported
+  one of them in about one night in 100.
+- Each call takes time, most of it for slow movers. In a drifting field of 20,000 stars, that was 0.3 s.
+
+In the ten-hour night at the end of this page, every mover was still found, with no false track:
+
+| A call after | Ordinary tracks | Movers' points in them | Time |
+|-|-|-|-|
+| no frame | 5,967 | 87,106 | |
+| every 30th frame | 7,138 | 85,857 | about the same |
+| every frame | 16,047 | 80,464 | about a tenth more |
 
 ## Limits
 
@@ -140,6 +178,10 @@ Of slow tracks:
 - Points in cloudy frames aren't used. After a cloud, a track looks up to 6 × `star_radius` from its
   prediction. So a noisy mover can be lost if clear spells of a few frames are hundreds of frames apart.
 - A pass that curves comes out in pieces, with some of it left out between them.
+- A pass that fills its window can end early. Its deadline doesn't move, so the track leaves out any of its
+  last points that an ordinary track could still take, such as isolated sightings. Under a window of about
+  20 frames, that can leave it too short to report. A track from `release_now` can end early, or have to
+  wait, in the same way, but those points go to the mover's next track.
 
 ## What's proved
 
@@ -156,7 +198,7 @@ For every sequence of calls on a linker:
 - A finished ordinary track that is good enough to release is given up only if a track is released or
   held with one of its points.
 - Moving a cut loses no point of the full track. Each stays held until it's released, and nothing is held
-  after `finish`.
+  after `release_now` or `finish`.
 - A track's motion and `rms_residual` are worked out from just the points that are released with it,
   whatever a rival took. That those two formulas are right is only tested.
 - An ordinary track never has more misses than you have marked frames clear since its last point. Cloud
@@ -164,8 +206,12 @@ For every sequence of calls on a linker:
 - Frames are linked in order, each with your time and mark, and none is held past `star_wait` clear
   frames. None is dropped, except by `finish` if fewer than `min_length` frames had points.
 - No frame is closed to ordinary tracks while one has a point in it, or could still start from it.
-- `push`, `end_frame` and `finish` refuse just a point or time that isn't finite, a time that isn't
-  later than the last, or an unended frame. A refused call changes nothing.
+- `push`, `end_frame`, `release_now` and `finish` refuse just a point or time that isn't finite, a time that
+  isn't later than the last, or an unended frame. A refused call changes nothing.
+- `release_now` changes nothing if it returns no track. It never changes the stars, the time, the frame
+  numbers or the waiting frames, and its tracks have no point from those frames.
+- `release_now` releases each ordinary track that is good enough, unless it releases another with one of
+  that track's points. Any other growing track that has no point released is left as it is.
 - No index is out of range. Counts, such as that of frames, are checked for overflow at run time, but
   hold 2^56 or more. Memory can still run out.
 
@@ -200,6 +246,9 @@ three points, which are only tested. They leave out distances too small to squar
   points nothing. [nights.tests](tests/nights.tests) draws nights for both. [cases.tests](tests/cases.tests)
   has examples, and checks how long a full track is held.
 - That no ordinary track exceeds `max_length`.
+- That a mover is still followed after `release_now`, which slow movers that call returns, and the order of
+  its tracks. [request_cases.tests](tests/request_cases.tests) has examples. The plain model below takes
+  requests too, and so do the drawn slow passes and the field of 60 movers.
 - That turning slow tracks on changes no ordinary track, nor its call. The tests of slow tracks link their
   nights both ways, and the plain model below has no slow tracks.
 - All of finding slow movers: which are reported, their windows and deadlines, that no fixed star is in
@@ -218,7 +267,8 @@ three points, which are only tested. They leave out distances too small to squar
 `out/test_night 3600 20` simulates ten hours of a field 4,096 pixels square, with 20,000 stars, 300
 specks in each frame and passing clouds. It found all 3,256 movers that were in 8 or more clear frames,
 with no false track of either kind, in about 13 ms a frame and 50 MB. With slow tracks off, it took 8 ms
-and 7 MB. slow/ten_hours.sh checks those costs. Chance ordinary tracks grow quickly with the specks: at
+and 7 MB. slow/ten_hours.sh checks those costs, and links it again with a request after every frame.
+Chance ordinary tracks grow quickly with the specks: at
 2,000 a frame there was about one in 13 frames, and under cloud 1,000 a frame gave one in 7. So raise
 `min_length` for such data. Frames are held through cloud, so after a nine-hour cloud one call took
 4 seconds, and the linker held 111 MB.
