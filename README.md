@@ -268,7 +268,6 @@ three points, which are only tested. They leave out distances too small to squar
 specks in each frame and passing clouds. It found all 3,256 movers that were in 8 or more clear frames,
 with no false track of either kind, in about 13 ms a frame and 50 MB. With slow tracks off, it took 8 ms
 and 7 MB. slow/ten_hours.sh checks those costs, and links it again with a request after every frame.
-Chance ordinary tracks grow quickly with the specks: at
-2,000 a frame there was about one in 13 frames, and under cloud 1,000 a frame gave one in 7. So raise
-`min_length` for such data. Frames are held through cloud, so after a nine-hour cloud one call took
-4 seconds, and the linker held 111 MB.
+Chance ordinary tracks grow quickly with the specks: at 2,000 a frame there was about one in 13 frames, and
+under cloud 1,000 a frame gave one in 7. So raise `min_length` for such data. Frames are held through cloud,
+so after a nine-hour cloud one call took 4 seconds, and the linker held 111 MB.
