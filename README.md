@@ -185,33 +185,32 @@ Of slow tracks:
 
 ## What's proved
 
-For every sequence of calls on a linker:
-- No detection is in two released tracks, of either kind. Each is a point that you pushed and didn't
-  discard, with that point's frame, index and position, and its frame's time.
+For every sequence of calls on a linker, and for tracks of both kinds unless one is named:
+- No detection is in two released tracks. Each is a point that you pushed and didn't discard, with that
+  point's frame, index and position, and its frame's time.
 - A released track has at most one point per frame.
 - A released track has the minimum length, and each point is within the tolerance of the track's
   motion. Its points aren't all within 2 × `star_radius` of each other, nor in two runs that each stay
-  within `star_radius`, as two stars' would. Each track is checked for these before it's released.
-- Those three hold for slow tracks too, and a slow track has at most `max_length` points.
-- Releasing slow tracks leaves the ordinary ones, the stars and the held frames as they were. Every
-  ordinary track that is released is returned.
-- A finished ordinary track that is good enough to release is given up only if a track is released or
-  held with one of its points.
-- Moving a cut loses no point of the full track. Each stays held until it's released, and nothing is held
-  after `release_now` or `finish`.
+  within `star_radius`, as two stars' would. Each track is checked for these before it's released, and
+  "good enough" below means that it passes that check.
+- A slow track has at most `max_length` points.
+- Releasing a slow track changes no ordinary track, known star or waiting frame, and never keeps an
+  ordinary track from being returned.
+- A finished ordinary track that is good enough is given up only if a track is released or held with one
+  of its points.
+- Moving a cut loses no point of the full track. Each point stays held until it's released, and no track
+  is held after `release_now` or `finish`.
 - A track's motion and `rms_residual` are worked out from just the points that are released with it,
   whatever a rival took. That those two formulas are right is only tested.
 - An ordinary track never has more misses than you have marked frames clear since its last point. Cloud
   can still cost a mover in other ways, which are under Limits.
-- Frames are linked in order, each with your time and mark, and none is held past `star_wait` clear
+- Frames are linked in order, each with your time and mark, and none waits past `star_wait` clear
   frames. None is dropped, except by `finish` if fewer than `min_length` frames had points.
-- No frame is closed to ordinary tracks while one has a point in it, or could still start from it.
+- Old frames are forgotten, but never while an ordinary track has a point in one or could start from it.
 - `push`, `end_frame`, `release_now` and `finish` refuse just a point or time that isn't finite, a time that
   isn't later than the last, or an unended frame. A refused call changes nothing.
 - `release_now` changes nothing if it returns no track. It never changes the stars, the time, the frame
   numbers or the waiting frames, and its tracks have no point from those frames.
-- `release_now` releases each ordinary track that is good enough, unless it releases another with one of
-  that track's points. Any other growing track that has no point released is left as it is.
 - No index is out of range. Counts, such as that of frames, are checked for overflow at run time, but
   hold 2^56 or more. Memory can still run out.
 
@@ -231,10 +230,14 @@ Of each step from a point to an ordinary track:
   happens in a clear frame or at `finish`.
 - Given a full track and fewer than `min_length` further points, the cut moves if both pieces are good
   enough. They then have just those points, and the last has `min_length` of them.
+- A request releases each track that is good enough, unless a rival wins one of its points. What's proved
+  is that at least one of its points is released. That it comes with all that it won is only tested.
+- A request leaves a growing track as it is, if none of its points is released.
 
-Those steps aren't joined into one proof that a mover is reported. Their claims share the code's
-formulas for a fit, a distance, being a star, being finished, and the gap allowed among a track's first
-three points, which are only tested. They leave out distances too small to square (about 1e-154).
+Those steps aren't joined into one proof that a mover is reported, by `release_now` or any other call. The
+claims in both lists share the code's formulas for a fit, a distance, being a star, being finished, and the
+gap allowed among a track's first three points, which are only tested. The steps leave out distances too
+small to square (about 1e-154).
 
 ## What's only tested
 
@@ -246,9 +249,10 @@ three points, which are only tested. They leave out distances too small to squar
   points nothing. [nights.tests](tests/nights.tests) draws nights for both. [cases.tests](tests/cases.tests)
   has examples, and checks how long a full track is held.
 - That no ordinary track exceeds `max_length`.
-- That a mover is still followed after `release_now`, which slow movers that call returns, and the order of
-  its tracks. [request_cases.tests](tests/request_cases.tests) has examples. The plain model below takes
-  requests too, and so do the drawn slow passes and the field of 60 movers.
+- That a mover is still followed after `release_now`, which slow movers that call returns, that it leaves
+  the others alone, and the order of its tracks. [request_cases.tests](tests/request_cases.tests) has
+  examples. The plain model below takes requests too, and so do the drawn slow passes and the field of 60
+  movers.
 - That turning slow tracks on changes no ordinary track, nor its call. The tests of slow tracks link their
   nights both ways, and the plain model below has no slow tracks.
 - All of finding slow movers: which are reported, their windows and deadlines, that no fixed star is in
