@@ -68,3 +68,70 @@ These are allowed by README.md or NOTES.md, but could hurt.
 - **A noisy mover between the two kinds can have holes in a long pass.** At 1.4 pixels a frame, with 0.3 of
   noise, and seen in all of 400 frames, 46 of 200 passes had 9 pixels or more that no track spans. The mover
   is still reported. README.md's limits don't mention this.
+
+## 2027-01-08, second review, at 0900c73
+
+I looked where the first review didn't, in about 150,000 nights, through the C++ class and the small caller.
+I found two more bugs. Both need a slow mover that is missed in the first clear frame after a cloud.
+
+These gave no panic and no bug:
+- double stars, rows and clusters of stars, and frames taken in bursts
+- fields of 100 stars whose drift speeds up, turns, stops or goes in steps, or has hot pixels or cloud
+- 20 to 40 asteroids that go the same way among fixed stars, for up to 1,500 frames, with requests
+- the same night turned, in Unix or negative time, or on a used linker, which gave the same tracks. Shifting
+  it, or shuffling each frame's points, changed some track in 1 to 2% of 2,000 crowded nights, but only once
+  changed what was found
+- ten hours under each of 19 choices of settings, and one linker's memory over 1,000 calls of `finish`
+
+Below, frame f has time 10f, settings are the defaults, and points are exact unless said.
+
+### Bug 3: two slow movers change places in a cloud, and both get a wrong motion
+
+Two asteroids are at (0.5f, 0) and (0.5f, 6) in frames 0–179. Frames 20–119 are cloudy and empty. The first
+asteroid is missed in frame 120.
+
+    awk 'BEGIN { for (f = 0; f < 180; f++) { cloud = f >= 20 && f < 120
+      if (!cloud && f != 120) print "point", 0.5 * f, 0
+      if (!cloud) print "point", 0.5 * f, 6
+      print "end", 10 * f, cloud ? "cloudy" : "clear" } }' | out/link_points
+
+Each should have a track of its own points, with vy = 0, as it does without that one miss. Both come out of
+the cloud just where their motions predict. They stay 4 × `star_radius` apart, and README.md says that slow
+movers may swap points within about one `star_radius`.
+
+**Each track has one asteroid's points before the cloud, and the other's after it.** They have vy = 0.004 and
+−0.004, so both headings are 4.6° off, and rms of 0.64 and 0.63.
+
+With 0.3 of noise, and one point in five missed at random, 124 of 1,000 such nights had a track with three or
+more points of each. At 8 pixels apart 37 did, and at 12 one did.
+
+### Bug 4: one speck after a cloud loses a whole slow pass
+
+An asteroid is at (0.1f, 0) in frames 0–199. Frames 40–139 are cloudy and empty. Frame 140 misses the
+asteroid, and has the night's only speck, at (14, 3).
+
+    awk 'BEGIN { for (f = 0; f < 200; f++) { cloud = f >= 40 && f < 140
+      if (!cloud) print "point", 0.1 * f, f == 140 ? 3 : 0
+      print "end", 10 * f, cloud ? "cloudy" : "clear" } }' | out/link_points
+
+There should be one slow track of 0–199, as there is when frame 140 is empty. NOTES.md says that such a mover
+is reported: it has no rival, covers more than 6 × `star_radius` during clear frames, and is seen in 99 of the
+100. README.md's limit on clouds is about noisy movers, and clear spells of a few frames.
+
+**The program prints no track.** A longer pass is cut in two at the cloud instead. Of 6,000 drawn passes with
+one speck near the mover just after a cloud, 8 were lost and 263 were cut.
+
+### For the owner to decide
+
+README.md's limits don't make these plain.
+
+- **A short slow pass can be lost when another mover crosses its start.** With (0.1f, 0) and
+  (3 − 0.1f, 0.1f − 3) in frames 0–119, the first covers 12 pixels and has no track. They come within
+  1.4 pixels, so they may count as rivals, but README.md warns only of movers that nearly keep pace.
+- **Seeing a mover through thin cloud can lose it.** One at (0.8f, 0) is seen in all of 1,000 frames, and
+  only every fourth is marked clear. It has no track. With the cloudy frames left empty, it has 13.
+- **A train of satellites gives tracks that go backward.** Thirty at (50f + 61.7i, 0), in 60 frames, gave 90
+  tracks with vx = 5, and over 30 false ones with vx = −1.17.
+- **A tight cloud of debris is costly.** Two hundred fragments leave (0, 0) at (20, 0) pixels a frame, with a
+  normal spread of 0.5 in each part of that velocity. Their 60 frames took 47 seconds and 2.1 GB, from
+  `stet build`.
