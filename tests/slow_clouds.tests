@@ -1,8 +1,10 @@
 // Slow movers that go behind a cloud, where a trail is least sure of the way.
 
+import math { tau }
 import random
 import ../core/ledger { Track }
-import ./judge { link_both_kinds }
+import ../core/motion { Detection, fit }
+import ./judge { Exposure, link_both_kinds }
 import ./slow_cases { cloud_over, ends_of, night_of }
 
 fn spans(track: Track, first: Int, last: Int) -> Bool {
@@ -31,4 +33,68 @@ test "a short, noisy pass is seldom lost across a long cloud" {
   }
 
   expect lost <= 10
+}
+
+// A steady mover. Its step is per frame, and it's at `place` in the first frame after the cloud.
+type Mover { place: (F64, F64) = (0.0, 0.0), step: F64, heading: F64 }
+
+// The first and last frames of a cloud, and the length of its night.
+type Cloud { first: Int, last: Int, frame_count: Int }
+
+fn Mover.at(self, f: F64, cloud: Cloud) -> (F64, F64) {
+  toward(@place, @step * (f - F64(cloud.last + 1)), @heading)
+}
+
+fn toward(from: (F64, F64), distance: F64, heading: F64) -> (F64, F64) {
+  (from.0 + distance * heading.cos(), from.1 + distance * heading.sin())
+}
+
+fn any_mover(edit rng: random.Rng) -> Mover {
+  Mover { step: 0.06 * 10.0.pow(rng.float()), heading: tau * rng.float() }
+}
+
+// The mover goes so far in clear frames before it, and so far after it.
+fn any_cloud(mover: Mover, before: F64, after: F64, edit rng: random.Rng) -> Cloud {
+  frames = [before, after].map(way => 2 + (way / mover.step).to_int_clamped(0, 1000))
+  last = frames[0] + rng.between(3, 300)
+  Cloud { first: frames[0], last, frame_count: last + 1 + frames[1] }
+}
+
+fn Cloud.night(self, places: fn(F64) -> List<(F64, F64)>) -> List<Exposure> {
+  var night = night_of(@frame_count, places)
+  cloud_over(edit night, @first, @last)
+  night
+}
+
+// Returns how far the first points of some frames are from predicting that of another.
+fn prediction_error(night: [Exposure], first: Int, last: Int, other: Int) -> F64 {
+  seen = List.filled_by(last + 1 - first, at => {
+    Exposure { time, points, .. } = night[first + at]
+    Detection { frame: first + at, index: 0, time, position: points[0] }
+  })
+
+  fit(seen).position_at(night[other].time).distance_to(night[other].points[0])
+}
+
+test "a noisy pass is one track across a cloud, if each side points near the other" {
+  set_time_limit(120s)
+  var off_course = 0
+  for seed in 0..400 {
+    var rng = random.new(seed)
+    mover = any_mover(edit rng)
+    before = 3.0 + 4.0 * rng.float()
+    cloud = any_cloud(mover, before, after: 11.0 - before, edit rng)
+    night = cloud.night(f => with_noise([mover.at(f, cloud)], edit rng))
+    error = max(
+      prediction_error(night, 0, cloud.first - 1, cloud.last + 1),
+      prediction_error(night, cloud.last + 1, night.size - 1, cloud.first - 1),
+    )
+
+    tracks = link_both_kinds(night)
+    if error > 6.0 or tracks.any(track => track.kind is :ordinary) { continue }
+    expect tracks.map(track => spans(track, cloud.first, cloud.last)) == [true]
+    if error > 2.0 { off_course += 1 }
+  }
+
+  expect off_course > 80
 }
