@@ -30,6 +30,11 @@ const seed_reach = 3.0
 // However unsure a prediction is, as after a long cloud, a trail looks no farther than this.
 const widest_gate = 6.0
 
+// A trail is unsure of the way when its `uncertainty` is over this, as it is after a long cloud.
+// With fewer sightings, it's only a guess at a line.
+const unsure_above = 1.5
+const unsure_length = 4
+
 // A sighting this far from where a mover was at the time isn't that mover's.
 const elsewhere = 1.25
 
@@ -150,7 +155,7 @@ fn traced_back(take seed: Trail, spots: Spots, ticks: [Tick], settings: Settings
       :seen(sighting) => {
         found.push(sighting)
         misses = 0
-        if sighting.clear < guess.first().clear { guess = Trail([sighting] + guess.sightings) }
+        if sighting.clear < guess.first().clear { guess = guess.plus(sighting) }
       }
       :hidden => misses = 0
       :missed => misses += 1
@@ -271,16 +276,45 @@ fn Trail.look(self, tick: Tick, spots: Spots, settings: Settings) -> Look {
   }
 
   place = @motion.position_at(tick.time)
-  gate = settings.star_radius * min(@uncertainty(tick.time), widest_gate)
+  uncertainty = @uncertainty(tick.time)
+  gate = settings.star_radius * min(uncertainty, widest_gate)
   near = spots.within(place, gate).filter(seen => seen.detection.frame == tick.frame)
   for seen in near.sorted_by(each => each.position().distance_to(place)) {
-    if not @has_star_at(seen.position(), spots, settings) { return :seen(seen) }
+    if @could_take(seen, uncertainty, spots, settings) { return :seen(seen) }
   }
 
   is_hidden = spots.is_thinned_at(place, tick.clear)
     or near.any(seen => seen.position().distance_to(place) <= settings.star_radius)
     or @has_star_at(place, spots, settings)
   if is_hidden { :hidden } else { :missed }
+}
+
+// Returns whether a sighting isn't a star's. A mover that is off an unsure line would seem to be
+// one, so it's then judged by the line that goes through it.
+fn Trail.could_take(
+  self,
+  seen: Sighting,
+  uncertainty: F64,
+  spots: Spots,
+  settings: Settings,
+) -> Bool {
+  if @is_unsure(uncertainty) {
+    return not @plus(seen).has_star_at(seen.position(), spots, settings)
+  }
+
+  not @has_star_at(seen.position(), spots, settings)
+}
+
+fn Trail.is_unsure(self, uncertainty: F64) -> Bool {
+  @sightings.size >= unsure_length and uncertainty > unsure_above
+}
+
+// Returns a guess at a line that also goes through a sighting from before or after its own.
+fn Trail.plus(take self, seen: Sighting) -> Trail {
+  at = if seen.clear < @first().clear { 0 } else { @sightings.size }
+  var sightings = take @sightings
+  sightings.insert(at, seen)
+  Trail(sightings)
 }
 
 // The catalog can't say, since it takes a slow mover for a row of stars. What sets a fixed star
