@@ -5,7 +5,7 @@ import random
 import ../core/ledger { Track }
 import ../core/motion { Detection, fit }
 import ./judge { Exposure, link_both_kinds }
-import ./slow_cases { cloud_over, ends_of, night_of }
+import ./slow_cases { asteroid, cloud_over, ends_of, frames_of, night_of }
 
 fn spans(track: Track, first: Int, last: Int) -> Bool {
   ends_of(track).0 <= first and ends_of(track).1 >= last
@@ -97,4 +97,13 @@ test "a noisy pass is one track across a cloud, if each side points near the oth
   }
 
   expect off_course > 80
+}
+
+test "a speck in the first frame after a cloud, which misses the mover, costs it nothing" {
+  end = each(199, 339)
+  var night = night_of(end + 1, f => if f == 140.0 { [(14.0, 3.0)] } else { asteroid(f) })
+  cloud_over(edit night, 40, 139)
+  [track] = link_both_kinds(night) else panic("expected one track")
+  expect track.kind is :slow and spans(track, 15, end - 15) and not frames_of(track).has(140)
+  expect (track.motion.vx - 0.01).abs() < 1e-12 and track.motion.vy == 0.0
 }
