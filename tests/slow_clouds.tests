@@ -5,7 +5,7 @@ import random
 import ../core/ledger { Track }
 import ../core/motion { Detection, fit }
 import ./judge { Exposure, link_both_kinds }
-import ./slow_cases { asteroid, cloud_over, ends_of, frames_of, night_of }
+import ./slow_cases { asteroid, cloud_over, ends_of, frames_of, night_of, only_if }
 
 fn spans(track: Track, first: Int, last: Int) -> Bool {
   ends_of(track).0 <= first and ends_of(track).1 >= last
@@ -106,4 +106,34 @@ test "a speck in the first frame after a cloud, which misses the mover, costs it
   [track] = link_both_kinds(night) else panic("expected one track")
   expect track.kind is :slow and spans(track, 15, end - 15) and not frames_of(track).has(140)
   expect (track.motion.vx - 0.01).abs() < 1e-12 and track.motion.vy == 0.0
+}
+
+// Returns the frames that miss a mover: fewer than `star_wait` in a row, from the cloud's end.
+fn Cloud.any_misses(self, edit rng: random.Rng) -> List<F64> {
+  count = min(if rng.chance(0.7) { 1 } else { rng.below(10) }, (@frame_count - @last) / 3)
+  List.filled_by(count, at => F64(@last + 1 + at))
+}
+
+// Returns a speck's frame and place, on one side of the cloud and near where a mover is then.
+fn Cloud.any_speck(self, mover: Mover, edit rng: random.Rng) -> (F64, (F64, F64)) {
+  f = F64(if rng.chance(0.8) { @last + 1 } else { @first - 1 })
+  (f, toward(mover.at(f, self), 9.0 * rng.float().powi(2), tau * rng.float()))
+}
+
+test "whatever is missed or stray beside a cloud, a pass is one track with its own motion" {
+  set_time_limit(120s)
+  for seed in 0..1000 {
+    var rng = random.new(seed)
+    mover = any_mover(edit rng)
+    cloud = any_cloud(mover, 2.0 + 6.0 * rng.float(), 7.0, edit rng)
+    missed = cloud.any_misses(edit rng)
+    (when, speck) = cloud.any_speck(mover, edit rng)
+    tracks = link_both_kinds(cloud.night(f => {
+      only_if(not missed.has(f) and f != when, [mover.at(f, cloud)]) + only_if(f == when, [speck])
+    }))
+
+    if tracks.any(track => track.kind is :ordinary) { continue }
+    expect tracks.map(track => spans(track, cloud.first, cloud.last)) == [true]
+    expect (10.0 * tracks[0].motion.speed() / mover.step - 1.0).abs() < 0.01
+  }
 }
