@@ -137,3 +137,39 @@ test "whatever is missed or stray beside a cloud, a pass is one track with its o
     expect (10.0 * tracks[0].motion.speed() / mover.step - 1.0).abs() < 0.01
   }
 }
+
+// Counts a track's points that are nearer to y = 0 than to y = 6.
+fn low_count(track: Track) -> Int { track.detections.count(seen => seen.position.y < 3.0) }
+
+test "two movers keep their own points, though one is missed just after a cloud" {
+  missed = each(0.0, 6.0)
+  var night = night_of(180, f => {
+    [(0.5 * f, 0.0), (0.5 * f, 6.0)].filter(((_, y)) => f != 120.0 or y != missed)
+  })
+
+  cloud_over(edit night, 20, 119)
+  tracks = link_both_kinds(night)
+  expect tracks.map(low_count).sorted() == [0, 20]
+  for track in tracks {
+    expect track.kind is :slow and spans(track, 19, 121)
+    expect (track.motion.vx - 0.05).abs() < 1e-12 and track.motion.vy.abs() < 1e-12
+  }
+}
+
+test "two noisy movers 6 pixels apart seldom change places in a cloud" {
+  set_time_limit(120s)
+  var mixed = 0
+  for seed in 0..1000 {
+    var rng = random.new(seed)
+    var night = night_of(180, f => {
+      with_noise([(0.5 * f, 0.0), (0.5 * f, 6.0)].filter(_ => rng.chance(0.8)), edit rng)
+    })
+
+    cloud_over(edit night, 20, 119)
+    if link_both_kinds(night).any(track => 3 <= low_count(track) <= track.detections.size - 3) {
+      mixed += 1
+    }
+  }
+
+  expect mixed <= 30
+}
