@@ -173,3 +173,52 @@ test "two noisy movers 6 pixels apart seldom change places in a cloud" {
 
   expect mixed <= 30
 }
+
+fn Mover.made(self, seen: Detection, cloud: Cloud) -> Bool {
+  @at(F64(seen.frame), cloud) == (seen.position.x, seen.position.y)
+}
+
+test "no slow track mixes two exact movers that stay four times star_radius apart" {
+  set_time_limit(120s)
+  for seed in 0..1000 {
+    var rng = random.new(seed)
+    one = any_mover(edit rng)
+    cloud = any_cloud(one, 1.0 + 9.0 * rng.float(), 8.0, edit rng)
+
+    // The other keeps to its own side, and may be there on only one side of the cloud.
+    other = Mover {
+      ..one,
+      place: toward(one.place, 6.0 + 3.0 * rng.float().powi(3), one.heading + tau / 4.0),
+      step: if rng.chance(0.6) { one.step } else { any_mover(edit rng).step },
+    }
+
+    (is_there_before, is_there_after) = (rng.chance(0.8), rng.chance(0.8))
+    (missed, others_missed) = (cloud.any_misses(edit rng), cloud.any_misses(edit rng))
+    (when, speck) = cloud.any_speck(one, edit rng)
+    (has_speck, is_first) = (rng.chance(0.3), rng.chance(0.5))
+    tracks = link_both_kinds(cloud.night(f => {
+      is_there = if f < F64(cloud.first) { is_there_before } else { is_there_after }
+      places = only_if(not missed.has(f), [one.at(f, cloud)])
+        + only_if(is_there and not others_missed[min(1, others_missed.size)..].has(f), [
+          other.at(f, cloud),
+        ])
+        + only_if(has_speck and f == when, [speck])
+      if is_first { places } else { places.reversed() }
+    }))
+
+    expect tracks.any(track => track.detections.any(seen => one.made(seen, cloud)))
+    for track in tracks.filter(each => each.kind is :slow) {
+      expect [one, other].count(mover => track.detections.any(seen => mover.made(seen, cloud))) == 1
+    }
+  }
+}
+
+test "a mover that ends in a cloud isn't joined to another that begins there" {
+  (step, before, after) = (each(0.1, 0.5), each(2.0, 5.0, 10.0), each(2.0, 5.0, 10.0))
+  var rng = random.new(0)
+  (one, other) = (Mover { step, heading: 0.0 }, Mover { place: (0.0, 6.0), step, heading: 0.0 })
+  cloud = any_cloud(one, before, after, edit rng)
+  night = cloud.night(f => [(if f < F64(cloud.first) { one } else { other }).at(f, cloud)])
+  slow = link_both_kinds(night).filter(track => track.kind is :slow)
+  expect slow.all(track => track.rms_residual < 1e-9)
+}
