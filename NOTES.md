@@ -113,6 +113,9 @@ The sections before "Slow tracks" are about ordinary tracks.
   unreported.
 - Cloudy frames neither use up the window nor count as misses. No length of cloud ends a slow track, but a
   mover that isn't where its motion predicts afterward may start another.
+- After a cloud, a slow track goes on with the object that is nearest to its prediction, judged by up to
+  `star_wait` more clear frames. One that is seen twice comes before a lone point.
+- A slow track leaves out a single point that is off its line, if all its others are far more exact.
 - A slow mover that passes a fixed star stays one track, and takes none of that star's detections. Frames
   that it spends within `star_radius` of the star aren't misses.
 - For a slow track, a star is a place that was seen twice while the mover was elsewhere, or whose

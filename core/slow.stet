@@ -84,7 +84,7 @@ pub fn SlowTracker.observe(edit self, frame: Int, time: F64, points: [Point]) {
     if @spots.add(sighting) { worth_trying.push(sighting) }
   }
 
-  for edit trail in @trails { trail.follow(tick, edit @spots, @settings) }
+  for edit trail in @trails { trail.follow(@ticks, edit @spots, @settings) }
 
   window = @ticks.last_items(@settings.slow_window)
   for latest in worth_trying {
@@ -126,6 +126,10 @@ pub fn SlowTracker.end_trails(edit self, is_last: Bool) -> List<List<Sighting>> 
   claim @has_nothing_new(old self)
   claim every sightings in result {
     are_in_frame_order(sightings) and every seen in sightings { (old self).has(seen.detection) }
+  }
+
+  if is_last {
+    for edit trail in @trails { trail.follow(@ticks, edit @spots, @settings, is_last) }
   }
 
   now = @clear_count - 1
@@ -181,18 +185,14 @@ fn SlowTracker.resume(edit self, at: Size, take rest: Trail) {
 
   claim @has_nothing_new(old self)
 
-  before = @trails[at]
-  skipped = @ticks.filter(tick => before.is_full_by(tick, @settings))
-  if not skipped.is_empty()
+  if @ticks.last() is some(now)
+      and @trails[at].is_full_by(now, @settings)
       and not rest.has_lost_mover(@settings)
       and @trails[at + 1..].find_where(next => rest.leads_to(next, @settings)) is some(later) {
     for seen in @trails.remove(at + 1 + later).sightings { _ = @spots.add(seen) }
   }
 
-  for tick in skipped {
-    if rest.is_before(tick) { rest.follow(tick, edit @spots, @settings) }
-  }
-
+  rest.follow(@ticks, edit @spots, @settings)
   @trails[at] = rest
 }
 

@@ -3,6 +3,9 @@
 // It takes many frames to see that a slow mover has moved at all. So a trail is first traced back
 // through the spots that its mover has left, and is then followed from frame to frame.
 
+part crossing
+
+import ./forecast { without_stray }
 import ./motion { Detection, DetectionId, Motion, Point }
 import ./settings { Settings }
 import ./sightings {
@@ -30,11 +33,6 @@ const seed_reach = 3.0
 // However unsure a prediction is, as after a long cloud, a trail looks no farther than this.
 const widest_gate = 6.0
 
-// A trail is unsure of the way when its `uncertainty` is over this, as it is after a long cloud.
-// With fewer sightings, it's only a guess at a line.
-const unsure_above = 1.5
-const unsure_length = 4
-
 // A sighting this far from where a mover was at the time isn't that mover's.
 const elsewhere = 1.25
 
@@ -57,6 +55,8 @@ pub type Trail {
   // The first and last clear frames in which its mover was seen or hidden.
   began: Size,
   ended: Size,
+  // The number of the last frame in which it has looked.
+  looked: Int,
 }
   claim @sightings.size >= 2 and @reported <= @sightings.size
 
@@ -65,7 +65,9 @@ pub spec fn Trail.has(self, detection: Detection) -> Bool {
 }
 
 pub spec fn Trail.is_in_order(self) -> Bool {
-  are_in_frame_order(@sightings) and are_in_frame_order(@recent)
+  are_in_frame_order(@sightings) and are_in_frame_order(@recent) and every detection: Detection {
+    if @has(detection) { detection.frame <= @looked }
+  }
 }
 
 // They're some of its sightings, and are in order if it is.
@@ -100,7 +102,7 @@ pub fn Trail.start(
 }
 
 pub spec fn Trail.is_found_in(self, spots: Spots, ticks: [Tick]) -> Bool {
-  @recent.is_empty() and are_in_frame_order(@sightings) and every seen in @sightings {
+  @recent.is_empty() and @is_in_order() and every seen in @sightings {
     spots.has(seen.detection) and any tick in ticks { seen.detection.frame == tick.frame }
   }
 }
@@ -127,8 +129,9 @@ fn seeds(latest: Sighting, spots: Spots, settings: Settings) -> List<Trail> {
 fn Trail.new(take sightings: List<Sighting>) -> Trail {
   proved require sightings.size >= 2
 
-  (began, ended) = (sightings[0].clear, sightings[sightings.size - 1].clear)
-  Trail { motion: motion_of(sightings), sightings, began, ended }
+  (began, last) = (sightings[0].clear, sightings[sightings.size - 1])
+  (ended, looked) = (last.clear, last.detection.frame)
+  Trail { motion: motion_of(sightings), sightings, began, ended, looked }
 }
 
 fn traced_back(take seed: Trail, spots: Spots, ticks: [Tick], settings: Settings) -> Trail? {
@@ -151,7 +154,14 @@ fn traced_back(take seed: Trail, spots: Spots, ticks: [Tick], settings: Settings
       every j in 0..i { found[i].detection.frame < found[j].detection.frame }
     }
 
-    match guess.look(tick, spots, settings) {
+    look = if guess.is_unsure(guess.uncertainty(tick.time)) {
+      beyond = ticks[..at].last_items(settings.star_wait).reversed()
+      guess.best_way(tick, beyond, spots, settings).line.look(tick, spots, settings)
+    } else {
+      guess.look(tick, spots, settings)
+    }
+
+    match look {
       :seen(sighting) => {
         found.push(sighting)
         misses = 0
@@ -165,19 +175,22 @@ fn traced_back(take seed: Trail, spots: Spots, ticks: [Tick], settings: Settings
     if misses == 0 { began = tick.clear }
   }
 
-  trail = try tidied(found.reversed(), guess.motion, settings.star_radius)
+  trail = try tidied(found.reversed(), guess.motion, settings)
   if trail.covered(ticks, settings) > least { Trail { ..trail, began } } else { none }
 }
 
 // Makes a trail of the sightings that move together with the rest, if there are enough of them.
-fn tidied(sightings: [Sighting], motion: Motion, radius: F64) -> Trail? {
+fn tidied(sightings: [Sighting], motion: Motion, settings: Settings) -> Trail? {
   claim if result is some(trail) {
     are_picked_from(trail.sightings, sightings) and trail.recent.is_empty()
   }
 
   if sightings.size < starting_length { return none }
 
-  var moving = without_pauses(sightings, motion, radius)
+  radius = settings.star_radius
+  has_one_to_spare = sightings.size > max(starting_length, settings.min_length)
+  steady = if has_one_to_spare { without_stray(sightings, radius) } else { copy sightings }
+  var moving = without_pauses(steady, motion, radius)
   drop_loose_ends(edit moving, radius)
   if moving.size >= starting_length { Trail(moving) } else { none }
 }
@@ -189,23 +202,55 @@ pub fn Trail.last(self) -> Sighting { @sightings[@sightings.size - 1] }
 // Returns the clear frame from which its window and its deadline are counted.
 pub fn Trail.stretch_start(self) -> Size { (@sightings.get(@reported) else @last()).clear }
 
-// Looks for its mover in the latest frame, unless that has ended or turned, or the window is full.
-pub fn Trail.follow(edit self, tick: Tick, edit spots: Spots, settings: Settings) {
+// Looks for its mover in the frames since its last look, until that has ended or turned, or the
+// window is full. Where it's unsure, it waits for up to `star_wait` more frames to settle the way,
+// unless none is to come. No track could have had a point from those frames yet.
+pub fn Trail.follow(
+  edit self,
+  ticks: [Tick],
+  edit spots: Spots,
+  settings: Settings,
+  is_last: Bool = false,
+) {
   proved require @is_in_order()
-  proved require every detection: Detection {
-    if @has(detection) { detection.frame < tick.frame }
+
+  claim spots.has_nothing_new(old spots) and @is_in_order()
+  claim every detection: Detection {
+    if @has(detection) { (old self).has(detection) or (old spots).has(detection) }
+  }
+
+  while not @has_lost_mover(settings) {
+    at = (ticks.find_last_where(tick => tick.frame <= @looked) else -1) + 1
+    tick = ticks.get(at) else return
+    if @is_full_by(tick, settings) { return }
+
+    look = if @is_unsure(@uncertainty(tick.time)) {
+      beyond = ticks[at + 1..].first_items(settings.star_wait)
+      way = @best_way(tick, beyond, spots, settings)
+      can_wait = beyond.size < settings.star_wait and not is_last
+      if can_wait and 0 < way.support < settling_length { return }
+      way.line.look(tick, spots, settings)
+    } else {
+      @look(tick, spots, settings)
+    }
+
+    @record(look, tick, edit spots, settings)
+  }
+}
+
+fn Trail.record(edit self, look: Look, tick: Tick, edit spots: Spots, settings: Settings) {
+  proved require @is_in_order() and @looked < tick.frame
+  proved require if look is :seen(seen) {
+    spots.has(seen.detection) and seen.detection.frame == tick.frame
   }
 
   claim spots.has_nothing_new(old spots) and @is_in_order()
   claim every detection: Detection {
-    if @has(detection) {
-      (old self).has(detection) or ((old spots).has(detection) and detection.frame == tick.frame)
-    }
+    if @has(detection) { (old self).has(detection) or (old spots).has(detection) }
   }
 
-  if @has_lost_mover(settings) or @is_full_by(tick, settings) { return }
-
-  match @look(tick, spots, settings) {
+  @looked = tick.frame
+  match look {
     :seen(sighting) => {
       var kept = with_room(@sightings[@reported..], settings)
       if @reported > 0 { kept = @sightings[..@reported] + kept }
@@ -230,11 +275,6 @@ pub fn Trail.follow(edit self, tick: Tick, edit spots: Spots, settings: Settings
     }
     :missed => @misses += 1
   }
-}
-
-pub fn Trail.is_before(self, tick: Tick) -> Bool {
-  @sightings.all(seen => seen.detection.frame < tick.frame)
-    and @recent.all(seen => seen.detection.frame < tick.frame)
 }
 
 pub fn Trail.has_lost_mover(self, settings: Settings) -> Bool {
@@ -277,8 +317,7 @@ fn Trail.look(self, tick: Tick, spots: Spots, settings: Settings) -> Look {
 
   place = @motion.position_at(tick.time)
   uncertainty = @uncertainty(tick.time)
-  gate = settings.star_radius * min(uncertainty, widest_gate)
-  near = spots.within(place, gate).filter(seen => seen.detection.frame == tick.frame)
+  near = @near(tick, uncertainty, spots, settings)
   for seen in near.sorted_by(each => each.position().distance_to(place)) {
     if @could_take(seen, uncertainty, spots, settings) { return :seen(seen) }
   }
@@ -287,6 +326,23 @@ fn Trail.look(self, tick: Tick, spots: Spots, settings: Settings) -> Look {
     or near.any(seen => seen.position().distance_to(place) <= settings.star_radius)
     or @has_star_at(place, spots, settings)
   if is_hidden { :hidden } else { :missed }
+}
+
+// Returns a frame's sightings that are as near to its prediction as its mover could be.
+fn Trail.near(
+  self,
+  tick: Tick,
+  uncertainty: F64,
+  spots: Spots,
+  settings: Settings,
+) -> List<Sighting> {
+  claim every seen in result {
+    spots.has(seen.detection) and seen.detection.frame == tick.frame
+  }
+
+  gate = settings.star_radius * min(uncertainty, widest_gate)
+  spots.within(@motion.position_at(tick.time), gate)
+    .filter(seen => seen.detection.frame == tick.frame)
 }
 
 // Returns whether a sighting isn't a star's. A mover that is off an unsure line would seem to be
@@ -303,10 +359,6 @@ fn Trail.could_take(
   }
 
   not @has_star_at(seen.position(), spots, settings)
-}
-
-fn Trail.is_unsure(self, uncertainty: F64) -> Bool {
-  @sightings.size >= unsure_length and uncertainty > unsure_above
 }
 
 // Returns a guess at a line that also goes through a sighting from before or after its own.
@@ -328,12 +380,7 @@ fn Trail.has_star_at(self, place: Point, spots: Spots, settings: Settings) -> Bo
   near.size - meanwhile.size >= 2 or (meanwhile.size >= 6 and stand_still(meanwhile, @motion))
 }
 
-// Returns the standard error of a prediction for this time, in units of a point's own.
-fn Trail.uncertainty(self, time: F64) -> F64 {
-  var squares = 0.0
-  for seen in @sightings { squares += (seen.detection.time - @motion.time).powi(2) }
-  (1.0 + 1.0 / F64(@sightings.size) + (time - @motion.time).powi(2) / squares).sqrt()
-}
+fn Trail.uncertainty(self, time: F64) -> F64 { forecast.uncertainty(@sightings, @motion, time) }
 
 // Returns how far its mover went during clear frames. The way from each to the next counts for at
 // most `star_radius`, since a jump across cloud doesn't show that anything has moved.
@@ -370,7 +417,7 @@ fn Trail.cleaned_from(
     seen.clear > after and not @has_star_at(seen.position(), spots, settings)
   })
 
-  trail = try tidied(apart, @motion, settings.star_radius)
+  trail = try tidied(apart, @motion, settings)
   Trail { ..trail, began: max(@began, after), ended: @ended }
 }
 

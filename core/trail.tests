@@ -10,7 +10,7 @@ fn follow_mover(frames: Int, limits: Settings, place: fn(Int) -> F64?) -> (Int, 
     sighting = place(frame).map(x => sighting_at(frame, x))
     is_worth_trying = sighting is some(seen) and spots.add(seen)
     if edit found is some(started) {
-      started.1.follow(tick, edit spots, limits)
+      started.1.follow(ticks, edit spots, limits)
     } else if is_worth_trying and sighting is some(seen) {
       found = Trail.start(seen, edit spots, ticks, limits).map(trail => (frame, trail))
     }
