@@ -28,6 +28,8 @@ None.
 14. A `release_now` that returns no track changes nothing.
 15. `release_now` never changes the list of known stars, and gives no track a point from a frame that is
     still waiting for its stars.
+16. A miss or a lone speck just after a cloud never mixes the points of two exact slow movers that stay
+    4 × `star_radius` apart, nor loses a pass that must be reported.
 
 Rules 1 to 4 and `max_length` hold for both kinds of track. Rules 6, 7 and 9 to 11 are otherwise about
 ordinary ones.
@@ -114,7 +116,10 @@ The sections before "Slow tracks" are about ordinary tracks.
 - Cloudy frames neither use up the window nor count as misses. No length of cloud ends a slow track, but a
   mover that isn't where its motion predicts afterward may start another.
 - After a cloud, a slow track goes on with the object that is nearest to its prediction, judged by up to
-  `star_wait` more clear frames. One that is seen twice comes before a lone point.
+  `star_wait` more clear frames. One that is seen twice comes before a lone point. If two tracks choose
+  the same one, the better prediction wins.
+- A slow track whose points are exact looks only 3.5 × `star_radius` from its prediction, and a noisy one
+  up to 6. If the points on one side of a gap rule out those on the other, it keeps the larger part.
 - A slow track leaves out a single point that is off its line, if all its others are far more exact.
 - A slow mover that passes a fixed star stays one track, and takes none of that star's detections. Frames
   that it spends within `star_radius` of the star aren't misses.

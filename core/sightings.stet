@@ -44,6 +44,12 @@ pub fn motion_of(sightings: [Sighting]) -> Motion {
   fit(sightings.map(seen => seen.detection))
 }
 
+// Returns the seconds from the first to the last.
+pub fn duration(sightings: [Sighting]) -> F64 {
+  [first, .., last] = sightings else return 0.0
+  last.detection.time - first.detection.time
+}
+
 // Drops sightings until at most `count` are left, spread evenly over the clear frames. The first
 // and the last always stay.
 pub fn thin(edit sightings: List<Sighting>, count: Int) {

@@ -84,12 +84,21 @@ pub fn SlowTracker.observe(edit self, frame: Int, time: F64, points: [Point]) {
     if @spots.add(sighting) { worth_trying.push(sighting) }
   }
 
-  for edit trail in @trails { trail.follow(@ticks, edit @spots, @settings) }
+  @follow_trails(is_last: false)
 
   window = @ticks.last_items(@settings.slow_window)
   for latest in worth_trying {
     if Trail.start(latest, edit @spots, window, @settings) is some(trail) { @trails.push(trail) }
   }
+}
+
+// If two trails are heading for one mover after a cloud, the one that predicted it better goes
+// first.
+fn SlowTracker.follow_trails(edit self, is_last: Bool) {
+  claim @has_nothing_new(old self)
+
+  order = List.filled_by(@trails.size, at => at).sorted_by(at => @trails[at].doubt)
+  for at in order { @trails[at].follow(@ticks, edit @spots, @settings, is_last) }
 }
 
 fn SlowTracker.forget_old(edit self, now: Size) {
@@ -128,9 +137,7 @@ pub fn SlowTracker.end_trails(edit self, is_last: Bool) -> List<List<Sighting>> 
     are_in_frame_order(sightings) and every seen in sightings { (old self).has(seen.detection) }
   }
 
-  if is_last {
-    for edit trail in @trails { trail.follow(@ticks, edit @spots, @settings, is_last) }
-  }
+  if is_last { @follow_trails(is_last) }
 
   now = @clear_count - 1
   ended = @trails.filter(trail => is_last or is_due(trail.stretch_start(), now, @settings))

@@ -5,7 +5,7 @@
 
 part crossing
 
-import ./forecast { without_stray }
+import ./forecast { drop_strangers, least_reach, reach, without_stray }
 import ./motion { Detection, DetectionId, Motion, Point }
 import ./settings { Settings }
 import ./sightings {
@@ -57,6 +57,8 @@ pub type Trail {
   ended: Size,
   // The number of the last frame in which it has looked.
   looked: Int,
+  // While it waits to settle a way, the offset of the best so far.
+  pub readonly doubt: F64 = 0.0,
 }
   claim @sightings.size >= 2 and @reported <= @sightings.size
 
@@ -191,6 +193,7 @@ fn tidied(sightings: [Sighting], motion: Motion, settings: Settings) -> Trail? {
   has_one_to_spare = sightings.size > max(starting_length, settings.min_length)
   steady = if has_one_to_spare { without_stray(sightings, radius) } else { copy sightings }
   var moving = without_pauses(steady, motion, radius)
+  drop_strangers(edit moving, radius)
   drop_loose_ends(edit moving, radius)
   if moving.size >= starting_length { Trail(moving) } else { none }
 }
@@ -228,7 +231,11 @@ pub fn Trail.follow(
       beyond = ticks[at + 1..].first_items(settings.star_wait)
       way = @best_way(tick, beyond, spots, settings)
       can_wait = beyond.size < settings.star_wait and not is_last
-      if can_wait and 0 < way.support < settling_length { return }
+      if can_wait and 0 < way.support < settling_length {
+        @doubt = way.offset
+        return
+      }
+
       way.line.look(tick, spots, settings)
     } else {
       @look(tick, spots, settings)
@@ -250,6 +257,7 @@ fn Trail.record(edit self, look: Look, tick: Tick, edit spots: Spots, settings: 
   }
 
   @looked = tick.frame
+  @doubt = 0.0
   match look {
     :seen(sighting) => {
       var kept = with_room(@sightings[@reported..], settings)
@@ -340,7 +348,12 @@ fn Trail.near(
     spots.has(seen.detection) and seen.detection.frame == tick.frame
   }
 
-  gate = settings.star_radius * min(uncertainty, widest_gate)
+  radius = settings.star_radius
+  var gate = radius * min(uncertainty, widest_gate)
+  if uncertainty > least_reach {
+    gate = min(gate, reach(@sightings, @motion, tick.time, radius))
+  }
+
   spots.within(@motion.position_at(tick.time), gate)
     .filter(seen => seen.detection.frame == tick.frame)
 }
