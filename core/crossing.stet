@@ -49,20 +49,22 @@ fn Trail.ways_through(
   spots: Spots,
   settings: Settings,
 ) -> List<Way> {
-  uncertainty = @uncertainty(tick.time)
+  (radius, uncertainty) = (settings.star_radius, @uncertainty(tick.time))
   @near(tick, uncertainty, spots, settings).filter_map(seen => {
     if not @could_take(seen, uncertainty, spots, settings) { return none }
 
     var line = @plus(seen), support = 1
     for other in others {
       if support == settling_length { break }
-      if other.clear != tick.clear and line.look(other, spots, settings) is :seen(next) {
+      if other.clear != tick.clear
+          and line.look(other, spots, settings) is :seen(next)
+          and @motion.residual(next.detection) <= reach(@sightings, @motion, other.time, radius) {
         line = line.plus(next)
         support += 1
       }
     }
 
     offset = @motion.residual(seen.detection) / uncertainty
-    Way { line, support, offset: max(offset, least_offset * settings.star_radius) }
+    Way { line, support, offset: max(offset, least_offset * radius) }
   })
 }

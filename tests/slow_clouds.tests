@@ -222,3 +222,12 @@ test "a mover that ends in a cloud isn't joined to another that begins there" {
   slow = link_both_kinds(night).filter(track => track.kind is :slow)
   expect slow.all(track => track.rms_residual < 1e-9)
 }
+
+test "a speck between two movers doesn't lead the one that ended in the cloud to the other" {
+  var night = night_of(104, f => {
+    only_if(f < 10.0, [(0.57 * f, 6.0)]) + [(0.57 * f, if f == 95.0 { 1.4 } else { 0.0 })]
+  })
+
+  cloud_over(edit night, 10, 94)
+  expect link_both_kinds(night).filter(track => low_count(track) > 0).map(ends_of) == [(0, 103)]
+}
