@@ -207,3 +207,15 @@ test "a request reports a short pass though a star hides a third of it, wherever
   [track] = linker.release_now() else panic("expected one track")
   expect track.detections.all(seen => seen.index == 1)
 }
+
+test "a request leaves no hole in a slow pass, though more than a window's frames are waiting" {
+  (limits, call) = (Settings { slow_window: 30, star_wait: 60 }, each(0..200))
+  night = night_of(200, f => [(0.75 * f, 0.0)])
+  ends = link_both_kinds(night, limits, [call]).map(ends_of)
+  if call == 68 {
+    expect link_by_call(night, limits, [call])[0].0 == 68 and ends[0] == (0, 8)
+  }
+
+  expect ends[0].0 == 0 and ends[ends.size - 1].1 >= 199 - 12
+  for at in 1..ends.size { expect ends[at].0 - ends[at - 1].1 - 1 < 12 }
+}
