@@ -66,6 +66,33 @@ test "each request has what a lone mover has done since its last track, if that 
   expect requested > 100 and afterward > 100
 }
 
+test "whatever the settings and requests, a long pass has no hole of six times star_radius" {
+  set_time_limit(120s)
+  for seed in 0..300 {
+    var rng = random.new(seed)
+    var limits = Settings { ..any_settings(edit rng), slow_window: rng.between(20, 80) }
+    limits.star_wait += rng.below(4 * limits.slow_window)
+    limits.star_memory += limits.star_wait
+
+    least = 6.0 / F64(limits.slow_window - 1)
+    step = limits.star_radius * (least + (0.5 - least) * rng.float())
+    var pass = Pass { limits, step, heading: tau * rng.float(), night: [], seen: [] }
+    for frame in 0..limits.star_wait + 3 * limits.slow_window {
+      pass.add_frame(:clear)
+      pass.night[frame].points.push(pass.place(frame))
+    }
+
+    var covered_to = 0
+    tracks = link_both_kinds(pass.night, limits, pass.any_requests(edit rng))
+    for track in tracks.sorted_by(each => each.detections[0].frame) {
+      expect step * F64(track.detections[0].frame - covered_to) < 6.0 * limits.star_radius
+      covered_to = max(covered_to, track.detections[track.detections.size - 1].frame)
+    }
+
+    expect step * F64(pass.night.size - 2 - covered_to) < 6.0 * limits.star_radius
+  }
+}
+
 test "no speed falls between the two kinds of track" (seed: u32) {
   var rng = random.new(seed)
   limits = any_settings(edit rng)
