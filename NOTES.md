@@ -30,6 +30,8 @@ None.
     still waiting for its stars.
 16. A miss or a lone speck just after a cloud never mixes the points of two exact slow movers that stay
     4 × `star_radius` apart, nor loses a pass that must be reported.
+17. `release_now` never leaves 6 × `star_radius` of a lone, exact slow mover's pass between its tracks, if
+    it's seen in every frame and all are clear.
 
 Rules 1 to 4 and `max_length` hold for both kinds of track. Rules 6, 7 and 9 to 11 are otherwise about
 ordinary ones.
@@ -143,4 +145,4 @@ The sections before "Slow tracks" are about ordinary tracks.
   a rival, and if the mover ends first they aren't reported.
 - A slow mover's next stretch begins with its first sighting after the track that was returned, and has a
   whole window. That stretch alone has to be good enough to report. It ends early if the mover leaves the
-  line of the two together.
+  line of the two together. If the waiting frames go beyond that window, they are cut into windows afresh.

@@ -182,25 +182,33 @@ pub fn SlowTracker.cut_after(edit self, ends: Set<DetectionId>) {
   }
 }
 
-// Replaces a trail with its rest. If the trail's window was full, the rest looks in the frames that
-// have come since. A later trail that has taken up the mover there gives its sightings back.
-fn SlowTracker.resume(edit self, at: Size, take rest: Trail) {
-  proved require at < @trails.size and rest.is_in_order()
+// Replaces a trail with its rest, which looks in any frames that have come since the trail's window
+// was full. With a long `star_wait`, those can fill its own window too, and another stretch
+// follows.
+fn SlowTracker.resume(edit self, first: Size, take first_rest: Trail) {
+  proved require first < @trails.size and first_rest.is_in_order()
   proved require every detection: Detection {
-    if rest.has(detection) { @has(detection) }
+    if first_rest.has(detection) { @has(detection) }
   }
 
   claim @has_nothing_new(old self)
 
-  if @ticks.last() is some(now)
-      and @trails[at].is_full_by(now, @settings)
-      and not rest.has_lost_mover(@settings)
-      and @trails[at + 1..].find_where(next => rest.leads_to(next, @settings)) is some(later) {
-    for seen in @trails.remove(at + 1 + later).sightings { _ = @spots.add(seen) }
-  }
+  var at = first, rest = first_rest
+  loop {
+    // A later trail that has taken up the mover in those frames gives its sightings back.
+    if @trails[at].is_outlasted(@ticks, @settings)
+        and @trails[at + 1..].find_where(next => rest.leads_to(next, @settings)) is some(later) {
+      for seen in @trails.remove(at + 1 + later).stretch() { _ = @spots.add(seen) }
+    }
 
-  rest.follow(@ticks, edit @spots, @settings)
-  @trails[at] = rest
+    rest.follow(@ticks, edit @spots, @settings)
+    @trails[at] = rest
+    if not rest.is_outlasted(@ticks, @settings) { return }
+
+    next = rest.rest_after(Set.of([rest.last().detection.id()])) else return
+    at += 1
+    @trails.insert(at, replace(edit rest, next))
+  }
 }
 
 // Looks for drift in the middle of each trail, leaving out what is already known to have drifted.

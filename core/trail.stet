@@ -43,7 +43,8 @@ const unthinned_length = 6
 pub type Trail {
   // Oldest first. The older ones are thinned as it grows.
   pub readonly sightings: List<Sighting>,
-  // How many of them are from a stretch that was released on request. Those only guide the motion.
+  // How many of them are from an earlier stretch, which a request ended. Those only guide the
+  // motion.
   reported: Size = 0,
   // Its latest sightings, with none left out. A request ends a track just before the waiting
   // frames.
@@ -285,17 +286,22 @@ fn Trail.record(edit self, look: Look, tick: Tick, edit spots: Spots, settings: 
   }
 }
 
-pub fn Trail.has_lost_mover(self, settings: Settings) -> Bool {
+fn Trail.has_lost_mover(self, settings: Settings) -> Bool {
   @has_turned or @misses > settings.star_wait
 }
 
-pub fn Trail.is_full_by(self, tick: Tick, settings: Settings) -> Bool {
+fn Trail.is_full_by(self, tick: Tick, settings: Settings) -> Bool {
   tick.clear - @stretch_start() >= settings.slow_window
+}
+
+// Returns whether it had its mover to the end of its window, and there have been frames since.
+pub fn Trail.is_outlasted(self, ticks: [Tick], settings: Settings) -> Bool {
+  not @has_lost_mover(settings) and ticks.last() is some(now) and @is_full_by(now, settings)
 }
 
 // Returns whether another trail goes on along its line, from the end of its window.
 pub fn Trail.leads_to(self, next: Trail, settings: Settings) -> Bool {
-  next.first().clear > @last().clear and [next.first(), next.last()].all(seen => {
+  next.stretch_start() >= @last().clear and [next.first(), next.last()].all(seen => {
     @motion.residual(seen.detection) <= elsewhere * settings.star_radius
   })
 }
@@ -435,7 +441,7 @@ fn Trail.cleaned_from(
 }
 
 // Returns the sightings that haven't been reported, with all of the recent ones.
-fn Trail.stretch(self) -> List<Sighting> {
+pub fn Trail.stretch(self) -> List<Sighting> {
   claim @gives(result)
 
   oldest = @recent.first() else return copy @sightings[@reported..]
