@@ -21,6 +21,10 @@ pub fn only_if(is_seen: Bool, take places: List<(F64, F64)>) -> List<(F64, F64)>
   if is_seen { places } else { [] }
 }
 
+pub fn with_noise(places: [(F64, F64)], edit rng: random.Rng) -> List<(F64, F64)> {
+  places.map(((x, y)) => (x + 0.3 * rng.normal(), y + 0.3 * rng.normal()))
+}
+
 pub fn cloud_over(edit night: List<Exposure>, first: Int, last: Int) {
   for frame in first..=last {
     night[frame] = Exposure { ..night[frame], sky: :cloudy, points: [] }

@@ -5,14 +5,10 @@ import random
 import ../core/ledger { Track }
 import ../core/motion { Detection, fit }
 import ./judge { Exposure, link_both_kinds }
-import ./slow_cases { asteroid, cloud_over, ends_of, frames_of, night_of, only_if }
+import ./slow_cases { asteroid, cloud_over, ends_of, frames_of, night_of, only_if, with_noise }
 
 fn spans(track: Track, first: Int, last: Int) -> Bool {
   ends_of(track).0 <= first and ends_of(track).1 >= last
-}
-
-fn with_noise(places: [(F64, F64)], edit rng: random.Rng) -> List<(F64, F64)> {
-  places.map(((x, y)) => (x + 0.3 * rng.normal(), y + 0.3 * rng.normal()))
 }
 
 test "a mover that comes out of a long cloud 2.4 pixels from its prediction is one track" {
