@@ -1,5 +1,6 @@
 // Fields that stand still before they drift, or after. slow_cases.tests has the simpler drifts.
 
+import math { tau }
 import random
 import ./judge { Exposure, link_both_kinds }
 import ../core/settings { Settings }
@@ -56,4 +57,73 @@ test "movers that set off together among fixed stars are each a track" {
     expect track.kind is :slow
     expect track.detections.all(seen => seen.index == track.detections[0].index)
   }
+}
+
+// Stars that stand, drift for some frames and stand again, among others that never move.
+type Field {
+  drifting: List<(F64, F64)>,
+  fixed: List<(F64, F64)>,
+  step: F64,
+  heading: F64,
+  start: Int,
+  length: Int,
+}
+
+// Half of these have only just enough stars, and half of the drifts are only just long enough for
+// one of them to make a track.
+fn any_field(edit rng: random.Rng) -> Field {
+  count = if rng.chance(0.5) { 20 } else { rng.between(21, 30) }
+  (columns, spacing) = (rng.between(1, 7), 15.0 + 85.0 * rng.float())
+  step = 0.025 * 30.0.pow(rng.float())
+  way = if rng.chance(0.5) { 3.0 + 9.0 * rng.float() } else { 12.0 * 15.0.pow(rng.float()) }
+  Field {
+    drifting: List.filled_by(
+      count,
+      at => (spacing * F64(at % columns), spacing * F64(at / columns)),
+    ),
+    fixed: column(if rng.chance(0.6) { 0 } else { count - rng.between(1, 3) }, -1000.0),
+    step,
+    heading: if rng.chance(0.5) { 0.0 } else { tau * rng.float() },
+    start: any_pause(edit rng),
+    length: (way / step).to_int_clamped(0, 450),
+  }
+}
+
+fn any_pause(edit rng: random.Rng) -> Int { 400.0.pow(rng.float()).to_int_clamped(1, 400) - 1 }
+
+fn Field.drifted(self, f: F64) -> List<(F64, F64)> {
+  way = @step * (f - F64(@start)).clamp(0.0, F64(@length))
+  @drifting.map(((x, y)) => (x + way * @heading.cos(), y + way * @heading.sin()))
+}
+
+test "no star is in a slow track, whenever its field's drift starts and stops" {
+  var rng = random.new(each(0..300))
+  field = any_field(edit rng)
+  (is_noisy, chance_seen) = (rng.chance(0.6), 0.8 + 0.4 * rng.float())
+  night = night_of(field.start + field.length + 1 + any_pause(edit rng), f => {
+    seen = (field.drifted(f) + field.fixed).filter(_ => rng.chance(chance_seen))
+    if is_noisy { with_noise(seen, edit rng) } else { seen }
+  })
+
+  chance_asked = if rng.chance(0.7) { 0.0 } else { 0.1 }
+  requests = List.filled_by(night.size, frame => frame).filter(_ => rng.chance(chance_asked))
+  expect slow_count(night, requests) == 0
+}
+
+test "the same movers are all reported if they're too few, or no more than the fixed stars" {
+  var rng = random.new(each(0..40))
+  var field = any_field(edit rng)
+  field.length = max(field.length, (10.0 / field.step).to_int_clamped(0, 400))
+  if rng.chance(0.5) {
+    field.fixed = column(field.drifting.size, -1000.0)
+  } else {
+    field.drifting.truncate(19)
+  }
+
+  night = night_of(field.start + field.length + 1, f => {
+    with_noise(only_if(f >= F64(field.start), field.drifted(f)) + field.fixed, edit rng)
+  })
+
+  found = link_both_kinds(night).map(track => track.detections[0].index)
+  expect Set.of(found).size == field.drifting.size
 }
