@@ -101,8 +101,9 @@ The sections before "Slow tracks" are about ordinary tracks.
   `star_wait` in a row. `max_misses` doesn't apply.
 - A faster mover that covers as much, and is seen in every clear frame, comes out in tracks of either kind
   or both, up to `max_speed`.
-- One that falls short may be reported if it covers 4 × `star_radius`, counting what stars hide. It needs
-  five sightings within 15 clear frames, or twelve in all.
+- One that falls short may be reported if it covers 4 × `star_radius`, counting what stars hide. At either
+  end that has to be a star that was also seen during the other half of the way. The mover needs five
+  sightings within 15 clear frames, or twelve in all.
 - A mover has no slow track if all its steps between clear frames are over 2 × `star_radius`, or are over
   `star_radius` and it's faster than `max_speed`.
 - A mover that ordinary tracks report may also get a slow track, of the points that they left.
@@ -135,8 +136,7 @@ The sections before "Slow tracks" are about ordinary tracks.
 
 ### Releasing on request
 - `release_now` judges each mover on the frames that aren't waiting, by the usual rules for its kind. What
-  the waiting frames show of stars and drift counts too. What a star hid of a slow mover's start counts
-  only if that star has been seen since, as one that starts to drift would otherwise be reported.
+  the waiting frames show of stars and drift counts too.
 - It settles rival claims as `finish` does, as they stand. A loser that is left too short goes on growing,
   and so does any other track that isn't good enough. They give up only the points that were released.
 - A held track's cut moves as if its mover had ended, which rule 10 requires. So 22 points come as 17 and 5.

@@ -152,7 +152,7 @@ fn SlowTracker.mover_in(self, trail: Trail) -> List<Sighting>? {
   claim if result is some(sightings) { are_picked_from(sightings, trail.sightings) }
 
   cleaned = try trail.cleaned(@last_drift, @spots, @settings)
-  if cleaned.is_convincing(@ticks, @settings) { cleaned.sightings } else { none }
+  if cleaned.is_convincing(@ticks, @spots, @settings) { cleaned.sightings } else { none }
 }
 
 // Returns the sightings of each trail that is a mover, judged by those from before a frame. What
@@ -166,7 +166,7 @@ pub fn SlowTracker.movers_before(self, frame: Int) -> List<List<Sighting>> {
   drift = @latest_drift(@trails.filter_map(trail => trail.cleaned(@last_drift, @spots, @settings)))
   @trails.filter_map(trail => {
     so_far = try trail.so_far(drift, ticks, @spots, @settings)
-    if so_far.is_convincing(ticks, @settings) { so_far.sightings } else { none }
+    if so_far.is_convincing(ticks, @spots, @settings) { so_far.sightings } else { none }
   })
 }
 

@@ -462,9 +462,7 @@ fn Trail.up_to(self, ticks: [Tick], spots: Spots, settings: Settings) -> Trail? 
   sightings = @sightings.filter(seen => seen.clear <= end)
   if sightings.size < starting_length { return none }
 
-  var part = Trail(sightings)
-  if @began_at_fixed_star(ticks, part.ended, spots, settings) { part.began = @began }
-
+  var part = Trail { ..Trail(sightings), began: @began }
   if @ended <= end {
     part.ended = @ended
   } else {
@@ -476,21 +474,6 @@ fn Trail.up_to(self, ticks: [Tick], spots: Spots, settings: Settings) -> Trail? 
   }
 
   part
-}
-
-// Returns whether the place where it began has been seen after a clear frame. A star that starts to
-// drift seems to come out from behind itself, and would have gone far enough before the others have
-// trails. But it leaves that place empty.
-fn Trail.began_at_fixed_star(
-  self,
-  ticks: [Tick],
-  after: Int,
-  spots: Spots,
-  settings: Settings,
-) -> Bool {
-  first = ticks.first_where(tick => tick.clear >= @began) else return false
-  near = spots.within(@motion.position_at(first.time), 2.0 * settings.star_radius)
-  near.any(seen => seen.clear > after)
 }
 
 // If one of these detections is its own, returns it with a new stretch that begins after that one.
@@ -508,12 +491,27 @@ pub fn Trail.rest_after(self, ends: Set<DetectionId>) -> Trail? {
 }
 
 // Returns whether it shows a slow mover well enough to be reported.
-pub fn Trail.is_convincing(self, ticks: [Tick], settings: Settings) -> Bool {
-  in_view = Trail(@sightings)
-  in_view.covered(ticks, settings) > starting_distance * settings.star_radius
-    and @covered(ticks, settings) >= reported_distance * settings.star_radius
+pub fn Trail.is_convincing(self, ticks: [Tick], spots: Spots, settings: Settings) -> Bool {
+  var way = Trail(@sightings)
+  in_view = way.covered(ticks, settings)
+  if @had_fixed_star(@began, ticks, spots, settings) { way.began = @began }
+  if @had_fixed_star(@ended, ticks, spots, settings) { way.ended = @ended }
+
+  in_view > starting_distance * settings.star_radius
+    and way.covered(ticks, settings) >= reported_distance * settings.star_radius
     and not could_be_chance(@sightings)
     and @is_slow(settings)
+}
+
+// Returns whether its place in a clear frame, at one end of its way, was also seen during the other
+// half. A star that drifts seems to come out from behind itself, or to go behind itself when it
+// stops, and would have gone far enough before the others have trails. But it leaves that place
+// empty.
+fn Trail.had_fixed_star(self, clear: Int, ticks: [Tick], spots: Spots, settings: Settings) -> Bool {
+  tick = ticks.first_where(each => each.clear >= clear) else return false
+  middle = (@first().clear + @last().clear) / 2
+  near = spots.within(@motion.position_at(tick.time), 2.0 * settings.star_radius)
+  near.any(seen => (seen.clear < middle) != (clear < middle))
 }
 
 // Leaves out each run of sightings that stays in one place, when it should have been moving. Stars

@@ -162,9 +162,9 @@ test "five specks in line, far apart in time, aren't a slow mover" {
 test "a speck beyond a long cloud isn't a slow track's end" {
   var night = night_of(1060, asteroid)
   speck = each(0, 1059)
-  if speck == 0 { cloud_over(edit night, 1, 999) } else { cloud_over(edit night, 60, 1058) }
+  if speck == 0 { cloud_over(edit night, 1, 959) } else { cloud_over(edit night, 100, 1058) }
   night[speck].points[0].y = 5.0
-  expect ends_of(only_track(night)) == if speck == 0 { (1000, 1059) } else { (0, 59) }
+  expect ends_of(only_track(night)) == if speck == 0 { (960, 1059) } else { (0, 99) }
 }
 
 test "max_speed rules out a fast mover, but not a slow one" {
