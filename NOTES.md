@@ -32,6 +32,8 @@ None.
     4 × `star_radius` apart, nor loses a pass that must be reported.
 17. `release_now` never leaves 6 × `star_radius` of a lone, exact slow mover's pass between its tracks, if
     it's seen in every frame and all are clear.
+18. When 20 or more stars move together, and are most of those in view, none is in a slow track, even if
+    they stood still before.
 
 Rules 1 to 4 and `max_length` hold for both kinds of track. Rules 6, 7 and 9 to 11 are otherwise about
 ordinary ones.
@@ -128,9 +130,8 @@ The sections before "Slow tracks" are about ordinary tracks.
   that it spends within `star_radius` of the star aren't misses.
 - For a slow track, a star is a place that was seen twice while the mover was elsewhere, or whose
   sightings stand still. The list of known stars plays no part, and still has the places of slow movers.
-- When 20 or more stars move together, and are most of those in view, the field is drifting, and none of
-  them is reported as slow. Stars move together if they stray from their median motion by at most
-  `star_radius`, or a tenth of the way. No slow track that is still to come uses a point from before the
+- The stars of rule 18 are a drifting field. They move together if they stray from their median motion by at
+  most `star_radius`, or a tenth of the way. No slow track that is still to come uses a point from before the
   drift's end.
 - `finish` forgets slow movers as it does stars.
 

@@ -163,11 +163,19 @@ pub fn SlowTracker.movers_before(self, frame: Int) -> List<List<Sighting>> {
   }
 
   ticks = @ticks.filter(tick => tick.frame < frame)
+
+  // Looking for drift can be slow, and most requests have nothing for it to rule out.
+  if @trails.all(trail => @mover_so_far(trail, @last_drift, ticks) is none) { return [] }
+
   drift = @latest_drift(@trails.filter_map(trail => trail.cleaned(@last_drift, @spots, @settings)))
-  @trails.filter_map(trail => {
-    so_far = try trail.so_far(drift, ticks, @spots, @settings)
-    if so_far.is_convincing(ticks, @spots, @settings) { so_far.sightings } else { none }
-  })
+  @trails.filter_map(trail => @mover_so_far(trail, drift, ticks))
+}
+
+fn SlowTracker.mover_so_far(self, trail: Trail, after: Int, ticks: [Tick]) -> List<Sighting>? {
+  claim if result is some(sightings) { trail.gives(sightings) }
+
+  so_far = try trail.so_far(after, ticks, @spots, @settings)
+  if so_far.is_convincing(ticks, @spots, @settings) { so_far.sightings } else { none }
 }
 
 // Begins a new stretch after each of these detections, which end tracks released on request.
@@ -211,13 +219,14 @@ fn SlowTracker.resume(edit self, first: Size, take first_rest: Trail) {
   }
 }
 
-// Looks for drift in the middle of each trail, leaving out what is already known to have drifted.
+// Looks for drift in the middle of each trail, and again in whatever is left of it after a drift.
 fn SlowTracker.latest_drift(self, due: [Trail]) -> Int {
   var latest = @last_drift, tried = Set<Int>()
   for trail in due {
-    if trail.last().clear <= latest { continue }
-    middle = (max(trail.first().clear, latest) + trail.last().clear) / 2
-    if tried.add(middle) and end_of_drift(middle, @trails, @spots, @settings) is some(end) {
+    while trail.last().clear > latest {
+      middle = (max(trail.first().clear, latest) + trail.last().clear + 1) / 2
+      if not tried.add(middle) { break }
+      end = end_of_drift(middle, latest, @trails, @spots, @settings) else break
       latest = max(latest, end)
     }
   }

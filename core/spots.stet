@@ -190,16 +190,46 @@ pub fn Spots.runs_before(self, later: Sighting, max_gap: Int) -> List<List<Sight
   runs
 }
 
-// Returns whether at least `count` stars were in view around a clear frame, and didn't share a
-// motion.
-pub fn Spots.has_fixed_stars(self, count: Size, clear: Int, motion: Motion) -> Bool {
-  var found = 0
+// Returns the sightings that it has kept from a range of clear frames.
+pub fn Spots.between(self, first: Int, last: Int) -> List<Sighting> {
+  var found = List<Sighting>()
   for _, spots in @cells {
-    found += spots.count(spot => spot.is_in_view(clear) and stand_still(spot.sightings, motion))
-    if found >= count { return true }
+    for spot in spots {
+      for seen in spot.sightings {
+        if first <= seen.clear <= last { found.push(seen) }
+      }
+    }
   }
 
-  false
+  found
+}
+
+// Returns the stars that were in view around a clear frame, and didn't share a motion. Their
+// sightings just before and after it have to be their own. It stops looking once it has `enough`.
+pub fn Spots.fixed_stars(
+  self,
+  clear: Int,
+  motion: Motion,
+  enough: Int,
+  is_own: fn(Sighting) -> Bool,
+) -> List<Point> {
+  var found = List<Point>()
+  for _, spots in @cells {
+    for spot in spots {
+      if spot.is_in_view(clear)
+          and stand_still(spot.sightings, motion)
+          and spot.sightings.last_where(seen => seen.clear < clear) is some(before)
+          and spot.sightings.first_where(seen => seen.clear > clear) is some(after)
+          and is_own(before)
+          and is_own(after) {
+        found.push(spot.position)
+      }
+    }
+
+    if found.size >= enough { break }
+  }
+
+  found
 }
 
 // Returns the cells that are within `reach` of a place, and how many there are.
