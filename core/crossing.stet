@@ -20,9 +20,15 @@ const least_offset = 0.01
 type Way {
   line: Trail,
   // How many sightings it has that the trail hasn't.
-  support: Int = 0,
+  support: Size = 0,
   // How far it is from the trail's prediction, for the uncertainty of that.
   offset: F64 = 0.0,
+}
+
+// Returns how many frames beyond an unsure one have a say. If its mover is still there, one of them
+// shows it.
+fn foresight(settings: Settings) -> Size {
+  Size.of(settings.star_wait) else panic("a negative star_wait is refused")
 }
 
 fn Trail.is_unsure(self, uncertainty: F64) -> Bool {

@@ -185,38 +185,56 @@ pub fn SlowTracker.cut_after(edit self, ends: Set<DetectionId>) {
 
   var at = 0
   while at < @trails.size {
-    if @trails[at].rest_after(ends) is some(rest) { @resume(at, rest) }
+    if @trails[at].rest_after(ends) is some(rest) {
+      @resume(at, rest)
+      while @add_stretch_after(at) { at += 1 }
+    }
+
     at += 1
   }
 }
 
-// Replaces a trail with its rest, which looks in any frames that have come since the trail's window
-// was full. With a long `star_wait`, those can fill its own window too, and another stretch
-// follows.
-fn SlowTracker.resume(edit self, first: Size, take first_rest: Trail) {
-  proved require first < @trails.size and first_rest.is_in_order()
+// Replaces a trail with its rest. If the trail's window was full, the rest looks in the frames that
+// have come since. A later trail that has taken up the mover there gives its sightings back.
+fn SlowTracker.resume(edit self, at: Size, take rest: Trail) {
+  proved require at < @trails.size and rest.is_in_order()
   proved require every detection: Detection {
-    if first_rest.has(detection) { @has(detection) }
+    if rest.has(detection) { @has(detection) }
   }
 
-  claim @has_nothing_new(old self)
+  claim @has_nothing_new(old self) and at < @trails.size
 
-  var at = first, rest = first_rest
-  loop {
-    // A later trail that has taken up the mover in those frames gives its sightings back.
-    if @trails[at].is_outlasted(@ticks, @settings)
-        and @trails[at + 1..].find_where(next => rest.leads_to(next, @settings)) is some(later) {
-      for seen in @trails.remove(at + 1 + later).stretch() { _ = @spots.add(seen) }
-    }
-
-    rest.follow(@ticks, edit @spots, @settings)
-    @trails[at] = rest
-    if not rest.is_outlasted(@ticks, @settings) { return }
-
-    next = rest.rest_after(Set.of([rest.last().detection.id()])) else return
-    at += 1
-    @trails.insert(at, replace(edit rest, next))
+  if @trails[at].is_outlasted(@ticks, @settings)
+      and @trails[at + 1..].find_where(next => rest.leads_to(next, @settings)) is some(later) {
+    @give_back(at + 1 + later)
   }
+
+  rest.follow(@ticks, edit @spots, @settings)
+  @trails[at] = rest
+}
+
+fn SlowTracker.give_back(edit self, at: Size) {
+  proved require at < @trails.size
+
+  claim @has_nothing_new(old self) and @trails.size == old @trails.size - 1
+
+  for seen in @trails.remove(at).stretch() { _ = @spots.add(seen) }
+}
+
+// With a long `star_wait`, the frames since a request's track can fill the next window too. Another
+// stretch then has to follow that one. Returns whether it did.
+fn SlowTracker.add_stretch_after(edit self, at: Size) -> Bool {
+  proved require at < @trails.size
+
+  claim @has_nothing_new(old self) and if result { at + 1 < @trails.size }
+
+  full = @trails[at]
+  if not full.is_outlasted(@ticks, @settings) { return false }
+
+  rest = full.rest_after(Set.of([full.last().detection.id()])) else return false
+  @trails.insert(at + 1, full)
+  @resume(at + 1, rest)
+  true
 }
 
 // Looks for drift in the middle of each trail, and again in whatever is left of it after a drift.

@@ -158,7 +158,7 @@ fn traced_back(take seed: Trail, spots: Spots, ticks: [Tick], settings: Settings
     }
 
     look = if guess.is_unsure(guess.uncertainty(tick.time)) {
-      beyond = ticks[..at].last_items(settings.star_wait).reversed()
+      beyond = ticks[..at].last_items(foresight(settings)).reversed()
       guess.best_way(tick, beyond, spots, settings).line.look(tick, spots, settings)
     } else {
       guess.look(tick, spots, settings)
@@ -229,9 +229,9 @@ pub fn Trail.follow(
     if @is_full_by(tick, settings) { return }
 
     look = if @is_unsure(@uncertainty(tick.time)) {
-      beyond = ticks[at + 1..].first_items(settings.star_wait)
+      beyond = ticks[at + 1..].first_items(foresight(settings))
       way = @best_way(tick, beyond, spots, settings)
-      can_wait = beyond.size < settings.star_wait and not is_last
+      can_wait = beyond.size < foresight(settings) and not is_last
       if can_wait and 0 < way.support < settling_length {
         @doubt = way.offset
         return
