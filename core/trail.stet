@@ -494,8 +494,9 @@ pub fn Trail.rest_after(self, ends: Set<DetectionId>) -> Trail? {
 pub fn Trail.is_convincing(self, ticks: [Tick], spots: Spots, settings: Settings) -> Bool {
   var way = Trail(@sightings)
   in_view = way.covered(ticks, settings)
-  if @had_fixed_star(@began, ticks, spots, settings) { way.began = @began }
-  if @had_fixed_star(@ended, ticks, spots, settings) { way.ended = @ended }
+  (before, after) = ((@began + way.began) / 2, (way.ended + @ended) / 2)
+  if @had_fixed_star(before, ticks, spots, settings) { way.began = @began }
+  if @had_fixed_star(after, ticks, spots, settings) { way.ended = @ended }
 
   in_view > starting_distance * settings.star_radius
     and way.covered(ticks, settings) >= reported_distance * settings.star_radius
@@ -503,10 +504,10 @@ pub fn Trail.is_convincing(self, ticks: [Tick], spots: Spots, settings: Settings
     and @is_slow(settings)
 }
 
-// Returns whether its place in a clear frame, at one end of its way, was also seen during the other
-// half. A star that drifts seems to come out from behind itself, or to go behind itself when it
-// stops, and would have gone far enough before the others have trails. But it leaves that place
-// empty.
+// Returns whether its place in a clear frame, in which it was hidden, was also seen during the
+// other half of its way. A star that drifts seems to come out from behind itself, or to go behind
+// itself when it stops, and would have gone far enough before the others have trails. But it leaves
+// that place empty.
 fn Trail.had_fixed_star(self, clear: Int, ticks: [Tick], spots: Spots, settings: Settings) -> Bool {
   tick = ticks.first_where(each => each.clear >= clear) else return false
   middle = (@first().clear + @last().clear) / 2
