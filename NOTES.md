@@ -1,7 +1,11 @@
 # Notes
 
 ## Open questions
-None.
+- Should rule 16 cover ordinary tracks? A mover near the top of the slow range can be in one, and rarely that
+  joins it to a neighbor across a cloud. Ordinary tracks were to stay as they are, so it's taken to be about
+  slow ones.
+- Are the rare exceptions to rules 16 and 18 acceptable? They have too few sightings to tell a neighbor by,
+  or to count the stars by. README.md gives them under Limits.
 
 ## Rules that must always hold
 1. No detection appears in two released tracks of any kind. Each is one point that was pushed, with that

@@ -120,7 +120,8 @@ held. The ordinary ones come first, and then the slow ones. Like `finish`, it's 
 pushed and their frame wasn't ended.
 
 - "So far" stops at the frames that are waiting for their stars, which go back `star_wait` clear frames.
-  Use the track's `position_at` to see where the mover is now.
+  Use the track's `position_at` to see where the mover is now. Frames go on waiting while thin cloud lasts,
+  so a request gives nothing from them. If you can trust their points, mark them clear.
 - A mover that isn't good enough yet is left as it is. A call that returns no track changes nothing.
 - The night goes on, with the same stars, time and frame numbers. Each mover is still followed, and what it
   does afterward is another track, if it's enough for one. Nothing marks the two as the same mover.
@@ -132,9 +133,7 @@ pushed and their frame wasn't ended.
 - The end of a pass is lost if it's too short for a track of its own: under `min_length` points, or for a
   slow mover under 4 to 6 × `star_radius`. No cut is moved to save it.
 - Rivals are judged as they stand, so a point can go to a track that would later have lost it.
-- Drift has less time to show. When 25 noisy stars began to drift slowly, a call after every frame reported
-  one of them in about one night in 100.
-- Each call takes time, most of it for slow movers. In a drifting field of 20,000 stars, that was 0.3 s.
+- Each call takes time, most of it for slow movers. In a drifting field of 20,000 stars, that was up to 0.7 s.
 
 In the ten-hour night at the end of this page, every mover was still found, with no false track:
 
@@ -161,22 +160,41 @@ Of ordinary tracks:
   is good enough.
 - Stars that drift, or are too faint to be learned in time, can be in chance tracks. Register the frames to
   the stars first. A larger `star_radius` helps with drift, and a longer `star_wait` with faint stars.
+- An evenly spaced train of satellites can give false tracks, even backward ones.
+- A tight cloud of fragments is costly: 200 from one place took about 50 seconds and 2 GB for 60 frames.
+  A lower `max_misses` or `fit_tolerance` cuts the time by half or more.
 
 Of slow tracks:
 - A field that rotates, or sways back and forth, may not be seen to drift, and its stars then come out as
   slow tracks. So can those of a drifting field with fewer than 20 stars that are bright enough to follow.
-  Register the frames to the stars first.
+  In a drift of a few frames or pixels, a star that is often missed may not be counted. Of drawn fields with
+  no star to spare, about one in 250 had a false track. Register the frames to the stars first.
 - Real movers are lost while the field drifts, and up to a window before. A drifting field of 20,000 stars
-  took 90 ms a frame and 150 MB.
+  took 100 ms a frame and up to 180 MB.
+- Twenty or more movers that outnumber the fixed stars, and go roughly the same way, can be taken for a
+  drift. Over a short way, such as the last few pixels before `finish`, their speeds can differ a good deal.
 - A mover that nearly keeps pace with another, within about 3 × `star_radius`, can lose the start of its
   pass or be lost altogether, since each looks like a star to the other. Within about `star_radius`, they
   may swap points.
+- Noise can swap two movers across a cloud. Too close is under about 5 times a prediction's error, which is
+  noise × cloud × √(12 / n³) for a mover seen in n frames before a cloud of that many frames. With 0.3 pixel of
+  noise, 20 frames before a cloud of 100 and one point in five missed, movers 4 pixels apart were mixed in one
+  night in 8, at 6 pixels in one in 200, and at 9 in none of 4,000. If only one of them is there on each side,
+  noisy ones can be joined from up to 6 × `star_radius` apart.
+- A mover with only one or two sightings before a cloud has no motion yet. If it's then missed, and there's
+  a speck beside it, it can very rarely be mixed with a neighbor, even with exact points.
+- A short pass can be lost when another mover crosses its start. A smaller `star_radius` helps.
+- A mover of a pixel a frame or less can be lost when it's seen through thin cloud and the clear frames come
+  singly. A higher `star_sightings` helps.
+- A noisy mover between the two kinds, at about 1.4 pixels a frame, can have holes in a long pass.
+  A higher `star_sightings` or a smaller `star_radius` helps.
 - A star hides a little more than `star_radius` of a noisy mover's way on each side. With 0.3 pixel of
   noise, about one in 100 passes near the least distance was lost when a star was on it.
 - A star that is seen fewer than twice while the mover is elsewhere can't be told from a speck, and one of
-  its points may be in the track. So can a point of a star that strays beyond `star_radius`.
+  its points may be in the track. So can a point of a star that strays beyond `star_radius`. What a faint
+  star hides at the end of a pass may not count toward its distance.
 - Points in cloudy frames aren't used. After a cloud, a track looks up to 6 × `star_radius` from its
-  prediction. So a noisy mover can be lost if clear spells of a few frames are hundreds of frames apart.
+  prediction, or 3.5 if its points are exact. So a noisy mover can be lost if clear spells of a few frames are hundreds of frames apart.
 - A pass that curves comes out in pieces, with some of it left out between them.
 - A pass that fills its window can end early. Its deadline doesn't move, so the track leaves out any of its
   last points that an ordinary track could still take, such as isolated sightings. Under a window of about
@@ -256,9 +274,11 @@ small to square (about 1e-154).
 - That turning slow tracks on changes no ordinary track, nor its call. The tests of slow tracks link their
   nights both ways, and the plain model below has no slow tracks.
 - All of finding slow movers: which are reported, their windows and deadlines, that no fixed star is in
-  one, and drift. [slow_cases.tests](tests/slow_cases.tests) has examples,
-  [slow_passes.tests](tests/slow_passes.tests) draws settings, weather and misses for a lone mover, and
+  one, how they cross a cloud, and drift. [slow_cases.tests](tests/slow_cases.tests) has examples, and
   [slow_field.tests](tests/slow_field.tests) has 60 movers among 7,000 stars.
+  [slow_passes.tests](tests/slow_passes.tests) draws settings, weather, misses and requests for a lone mover.
+  [slow_clouds.tests](tests/slow_clouds.tests) draws noise, specks and a second mover beside a cloud, and
+  [slow_drift.tests](tests/slow_drift.tests) draws fields that stand, drift and stand again.
 - That the fit is least squares, and `rms_residual` the root mean square. The whole-night tests check
   both by the normal equations, in Stet and in C++.
 - Which of two equally long rivals wins, what a loser keeps, how a track starts across cloud, when it
