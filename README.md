@@ -177,10 +177,10 @@ Of slow tracks:
   pass or be lost altogether, since each looks like a star to the other. Within about `star_radius`, they
   may swap points.
 - Noise can swap two movers across a cloud. Too close is under about 5 times a prediction's error, which is
-  noise × cloud × √(12 / n³) for a mover seen in n frames before a cloud of that many frames. With 0.3 pixel of
-  noise, 20 frames before a cloud of 100 and one point in five missed, movers 4 pixels apart were mixed in one
-  night in 8, at 6 pixels in one in 200, and at 9 in none of 4,000. If only one of them is there on each side,
-  noisy ones can be joined from up to 6 × `star_radius` apart.
+  noise × cloud × √(12 / n³) for a mover seen in n frames before a cloud of that many frames. With 0.3 pixel
+  of noise, 20 frames before a cloud of 100 and one point in five missed, movers 4 pixels apart were mixed
+  in one night in 8, at 6 pixels in one in 200, and at 9 in none of 4,000. If only one of them is there on
+  each side, noisy ones can be joined from up to 6 × `star_radius` apart.
 - A mover with only one or two sightings before a cloud has no motion yet. If it's then missed, and there's
   a speck beside it, it can very rarely be mixed with a neighbor, even with exact points.
 - A short pass can be lost when another mover crosses its start. A smaller `star_radius` helps.
@@ -194,7 +194,8 @@ Of slow tracks:
   its points may be in the track. So can a point of a star that strays beyond `star_radius`. What a faint
   star hides at the end of a pass may not count toward its distance.
 - Points in cloudy frames aren't used. After a cloud, a track looks up to 6 × `star_radius` from its
-  prediction, or 3.5 if its points are exact. So a noisy mover can be lost if clear spells of a few frames are hundreds of frames apart.
+  prediction, or 3.5 if its points are exact. So a noisy mover can be lost if clear spells of a few frames
+  are hundreds of frames apart.
 - A pass that curves comes out in pieces, with some of it left out between them.
 - A pass that fills its window can end early. Its deadline doesn't move, so the track leaves out any of its
   last points that an ordinary track could still take, such as isolated sightings. Under a window of about
