@@ -1,12 +1,5 @@
 # Notes
 
-## Open questions
-- Should rule 16 cover ordinary tracks? A mover near the top of the slow range can be in one, and rarely that
-  joins it to a neighbor across a cloud. Ordinary tracks were to stay as they are, so it's taken to be about
-  slow ones.
-- Are the rare exceptions to rules 16 and 18 acceptable? They have too few sightings to tell a neighbor by,
-  or to count the stars by. README.md gives them under Limits.
-
 ## Rules that must always hold
 1. No detection appears in two released tracks of any kind. Each is one point that was pushed, with that
    point's position and its frame's time.
@@ -32,12 +25,13 @@
 14. A `release_now` that returns no track changes nothing.
 15. `release_now` never changes the list of known stars, and gives no track a point from a frame that is
     still waiting for its stars.
-16. A miss or a lone speck just after a cloud never mixes the points of two exact slow movers that stay
-    4 × `star_radius` apart, nor loses a pass that must be reported.
+16. A miss or a lone speck just after a cloud never gives a slow track the points of two exact movers that
+    stay 4 × `star_radius` apart, nor loses a slow pass that must be reported. The rare exceptions are in
+    README.md's [limits](README.md#limits).
 17. `release_now` never leaves 6 × `star_radius` of a lone, exact slow mover's pass between its tracks, if
     it's seen in every frame and all are clear.
 18. When 20 or more stars move together, and are most of those in view, none is in a slow track, even if
-    they stood still before.
+    they stood still before. The rare exceptions are in README.md's [limits](README.md#limits).
 
 Rules 1 to 4 and `max_length` hold for both kinds of track. Rules 6, 7 and 9 to 11 are otherwise about
 ordinary ones.

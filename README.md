@@ -168,7 +168,10 @@ Of slow tracks:
 - A field that rotates, or sways back and forth, may not be seen to drift, and its stars then come out as
   slow tracks. So can those of a drifting field with fewer than 20 stars that are bright enough to follow.
   In a drift of a few frames or pixels, a star that is often missed may not be counted. Of drawn fields with
-  no star to spare, about one in 250 had a false track. Register the frames to the stars first.
+  no star to spare, about one in 250 had a false track. A field that creeps 3 to 7 pixels, with 0.3 pixel of
+  noise, can give a false slow track even with stars to spare and none missed. With 25 stars, that was 1
+  night in 1,000, or 9 in 500 with a request after every frame. With 2,000 stars it was 1 night in 24.
+  Register the frames to the stars first.
 - Real movers are lost while the field drifts, and up to a window before. A drifting field of 20,000 stars
   took 100 ms a frame and up to 180 MB.
 - Twenty or more movers that outnumber the fixed stars, and go roughly the same way, can be taken for a
