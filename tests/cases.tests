@@ -1,10 +1,11 @@
 // One mover, in nights that are spelled out frame by frame.
 
+import ../core/ledger { Track }
 import ../core/motion { Point }
 import ../core/settings { Settings }
 import ../core/stars { Sky }
 import ../skylink { Linker }
-import ./judge { Exposure, expect_rules, link }
+import ./judge { Exposure, expect_rules, link, link_both_kinds }
 
 // What a frame shows. The mover is at (50 × frame, 0), and a speck is far from it.
 table View | sky: Sky {
@@ -87,9 +88,15 @@ test "a full track is held only until its mover has ended, or has five more poin
   expect release_frames([(:seen, 24), (:missed, 30)]) == [36, 36]
 }
 
+test "a full track of just min_length points isn't held, and its cut doesn't move" {
+  (spells, limits) = ([(View.seen, 12), (View.missed, 18)], Settings { max_length: 5 })
+  expect tracks_of(spells, limits) == [span(0, 4), span(5, 9)]
+  expect release_frames(spells, limits) == [14, 19]
+}
+
 // Returns the frame at whose end each track is returned, without calling `finish`.
-fn release_frames(spells: [(View, Int)]) -> List<Int> {
-  var linker = Linker(Settings {}), frames = List<Int>()
+fn release_frames(spells: [(View, Int)], limits: Settings = Settings {}) -> List<Int> {
+  var linker = Linker(limits), frames = List<Int>()
   for frame, Exposure { time, sky, points } in night_of(spells) {
     linker.push(points)
     frames += linker.end_frame(time, sky).map(_ => frame)
@@ -159,4 +166,17 @@ test "the cut stays if the last piece moves too little to be told from a star" {
 test "a mover that turns just after the cut doesn't lose its next track to the last piece" {
   expect tracks_along(25, t => (50.0 * t, 5.0 * max(t - 20.0, 0.0))) == [span(0, 19), span(20, 24)]
   expect tracks_along(24, t => (50.0 * t, 5.0 * max(t - 20.0, 0.0))) == [span(0, 15), span(16, 20)]
+}
+
+test "max_speed applies to the step from a track's second point to its third, and not before" {
+  [track] = link_along_x([0.0, 101.0, 200.0, 300.0, 400.0]) else panic("expected one track")
+  expect track.kind is :ordinary and track.detections.size == 5
+  expect (track.motion.vx - 9.99).abs() < 1e-12
+  expect link_along_x([0.0, 99.0, 200.0, 301.0, 402.0]) == []
+}
+
+fn link_along_x(xs: [F64]) -> List<Track> {
+  link_both_kinds(List.filled_by(xs.size, frame => {
+    Exposure { time: 10.0 * F64(frame), sky: :clear, points: [Point { x: xs[frame], y: 0.0 }] }
+  }))
 }

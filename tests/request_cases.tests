@@ -6,7 +6,9 @@ import ../core/motion { Point }
 import ../core/settings { Settings }
 import ../skylink { Linker }
 import ./judge { Exposure, link, link_both_kinds, link_by_call }
-import ./slow_cases { asteroid, cloud_over, convoy, ends_of, frames_of, lattice, night_of, only_if }
+import ./slow_cases {
+  asteroid, calls_and_ends, cloud_over, convoy, ends_of, frames_of, lattice, night_of, only_if,
+}
 
 fn debris(f: F64) -> List<(F64, F64)> { [(50.0 * f, 100.0)] }
 
@@ -124,12 +126,6 @@ test "ordinary tracks come first, and the stars are kept" {
   expect ordinary.kind is :ordinary and frames_of(ordinary) == span(130, 139)
   expect_asteroid_so_far(slow)
   expect stars.has(Point { x: 0.0, y: 500.0 }) and linker.stars() == stars
-}
-
-// Returns the call and the ends of each track.
-fn calls_and_ends(night: [Exposure], requests: [Int]) -> List<(Int, (Int, Int))> {
-  _ = link_both_kinds(night, Settings {}, requests)
-  link_by_call(night, Settings {}, requests).map(((call, track)) => (call, ends_of(track)))
 }
 
 test "a slow mover's next stretch begins where its track ended, and has a whole window" {

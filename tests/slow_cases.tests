@@ -44,6 +44,12 @@ fn only_track(night: [Exposure], limits: Settings = Settings {}) -> Track {
   tracks[0]
 }
 
+// Returns the call and the ends of each track.
+pub fn calls_and_ends(night: [Exposure], requests: [Int] = []) -> List<(Int, (Int, Int))> {
+  _ = link_both_kinds(night, Settings {}, requests)
+  link_by_call(night, Settings {}, requests).map(((call, track)) => (call, ends_of(track)))
+}
+
 fn expect_asteroid(track: Track) {
   expect track.kind is :slow and track.detections.size == 20 and ends_of(track) == (0, 119)
   expect (track.motion.vx - 0.01).abs() < 1e-12 and track.motion.vy == 0.0
@@ -93,6 +99,42 @@ test "a slow track crosses any cloud, and misses that would end an ordinary one"
 
   gappy = night_of(126, f => only_if(f.to_int_clamped(0, 125) % 10 <= 5, asteroid(f)))
   expect ends_of(only_track(gappy)) == (0, 125)
+}
+
+test "a mover that goes on being seen in cloudy frames gets no point from them" {
+  var night = night_of(240, asteroid)
+  for frame, edit exposure in night {
+    if frame is 60..=119 | 200..=239 { exposure.sky = :cloudy }
+  }
+
+  track = only_track(night)
+  expect calls_and_ends(night) == [(240, (0, 199))]
+  expect track.detections.size == 20 and (track.motion.vx - 0.01).abs() < 1e-12
+  expect not frames_of(track).any(frame => 60 <= frame <= 119)
+}
+
+test "cloudy frames put off a slow track's deadline" {
+  var night = night_of(500, f => only_if(f < 120.0, asteroid(f)))
+  cloud_over(edit night, 200, 249)
+  expect_asteroid(only_track(night))
+  expect calls_and_ends(night) == [(420, (0, 119))]
+}
+
+test "a slow track leaves out a point that is off its exact line, though it's within tolerance" {
+  night = night_of(20, f => [(0.5 * f, if f == 10.0 { 1.0 } else { 0.0 })])
+  track = only_track(night)
+  expect calls_and_ends(night) == [(20, (0, 19))]
+  expect track.detections.size == 19 and not frames_of(track).has(10)
+  expect (track.motion.vx - 0.05).abs() < 1e-12 and track.motion.vy == 0.0
+}
+
+test "a frame's end returns its ordinary tracks before its slow ones" {
+  night = night_of(400, f => {
+    only_if(f < 120.0, asteroid(f)) + only_if(350.0 <= f <= 357.0, [(50.0 * (f - 350.0), 100.0)])
+  })
+
+  expect link_both_kinds(night).map(track => track.kind) == [:ordinary, :slow]
+  expect calls_and_ends(night) == [(370, (350, 357)), (370, (0, 119))]
 }
 
 test "finish forgets slow movers" {
