@@ -1,8 +1,8 @@
 import ./motion { Point }
-import ./samples { along_line, frames_of }
+import ./samples { along_line, frame_numbers }
 
 fn Ledger.released_frames(edit self, claimed: [Detection]) -> List<Int>? {
-  @release(claimed).map(track => frames_of(track.detections))
+  @release(claimed).map(track => frame_numbers(track.detections))
 }
 
 test "a track is released with its motion, and only once" {

@@ -14,7 +14,7 @@ pub fn along_line(frames: [Int], index: Int = 0, y: F64 = 0.0) -> List<Detection
   })
 }
 
-pub fn frames_of(detections: [Detection]) -> List<Int> {
+pub fn frame_numbers(detections: [Detection]) -> List<Int> {
   detections.map(detection => detection.frame)
 }
 

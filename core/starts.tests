@@ -1,4 +1,4 @@
-import ./samples { along_line, frame_with, frames_of }
+import ./samples { along_line, frame_with, frame_numbers }
 import ./settings { Settings }
 
 // Returns the frames of each track that starts in the last frame. There's a letter for each frame:
@@ -18,7 +18,7 @@ fn starts_after(
     window.add(frame, ledger.settings.max_misses)
   }
 
-  started.map(track => frames_of(track.detections))
+  started.map(track => frame_numbers(track.detections))
 }
 
 expect starts_after("oo") == []

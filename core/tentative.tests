@@ -1,4 +1,4 @@
-import ./samples { along_line, frame_with, frames_of }
+import ./samples { along_line, frame_with, frame_numbers }
 
 const limits = Settings { max_length: 7 }
 const all_clear = [Sky.clear; 3]
@@ -51,7 +51,8 @@ test "deep in a cloud a track stops looking, and goes on when it clears" {
   growing.follow(frame_with(20, :cloudy, [(200.0, 0.0)]), limits)
   growing.follow(frame_with(21, :clear, [(210.0, 0.0)]), limits)
   growing.follow(frame_with(22, :cloudy, [(220.0, 0.0)]), limits)
-  expect frames_of(growing.detections[3..]) == if vain_looks == 9 { [20, 21, 22] } else { [21, 22] }
+  expect frame_numbers(growing.detections[3..])
+    == if vain_looks == 9 { [20, 21, 22] } else { [21, 22] }
 }
 
 test "only misses in clear frames finish a track" {
@@ -73,7 +74,7 @@ test "a track goes on without its released points, while it has three" {
   var ledger = Ledger(limits)
   _ = ledger.release(along_line([0, 1, 2, 3, 4]))
   expect track(more: 4).without_released(ledger) is none
-  expect track(more: 5).without_released(ledger).map(left => frames_of(left.detections))
+  expect track(more: 5).without_released(ledger).map(left => frame_numbers(left.detections))
     == [5, 6, 7]
 }
 

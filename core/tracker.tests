@@ -1,4 +1,4 @@
-import ./samples { frame_with, frames_of }
+import ./samples { frame_with, frame_numbers }
 
 // An object that is in the frames from `first` to `last`, and is at (0, y) in frame `zero`. Its
 // step is per frame, and it zigzags in y by `wobble`.
@@ -24,11 +24,11 @@ fn run(
     }
 
     for track in tracker.link(frame_with(number, :clear, places)) {
-      found.push((number, frames_of(track.detections)))
+      found.push((number, frame_numbers(track.detections)))
     }
   }
 
-  for track in tracker.finish() { found.push((-1, frames_of(track.detections))) }
+  for track in tracker.finish() { found.push((-1, frame_numbers(track.detections))) }
   found
 }
 

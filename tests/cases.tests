@@ -5,7 +5,9 @@ import ../core/motion { Point }
 import ../core/settings { Settings }
 import ../core/stars { Sky }
 import ../skylink { Linker }
+import ./answers { frames_of, span }
 import ./judge { Exposure, expect_rules, link, link_both_kinds }
+import ./scenes { night_of }
 
 // What a frame shows. The mover is at (50 × frame, 0), and a speck is far from it.
 table View | sky: Sky {
@@ -27,7 +29,7 @@ fn View.points(self, frame: Int) -> List<Point> {
 }
 
 // Each spell is a view, and how many frames in a row show it.
-fn night_of(spells: [(View, Int)]) -> List<Exposure> {
+fn night_from_spells(spells: [(View, Int)]) -> List<Exposure> {
   views = spells.flat_map(((view, count)) => List.filled(count, view))
   List.filled_by(views.size, frame => {
     Exposure { time: 10.0 * F64(frame), sky: views[frame].sky, points: views[frame].points(frame) }
@@ -40,16 +42,14 @@ fn tracks_of(
   limits: Settings = Settings {},
   requests: [Int] = [],
 ) -> List<List<Int>> {
-  tracks_in(night_of(spells), limits, requests)
+  tracks_in(night_from_spells(spells), limits, requests)
 }
 
 fn tracks_in(night: [Exposure], limits: Settings, requests: [Int] = []) -> List<List<Int>> {
   tracks = link(night, limits, requests)
   expect_rules(night, limits, tracks)
-  tracks.map(track => track.detections.map(seen => seen.frame))
+  tracks.map(frames_of)
 }
-
-fn span(first: Int, last: Int) -> List<Int> { List.filled_by(last - first + 1, at => first + at) }
 
 test "a track with four clear points sees through any length of speckled cloud" {
   cloud = each(10, 500)
@@ -97,7 +97,7 @@ test "a full track of just min_length points isn't held, and its cut doesn't mov
 // Returns the frame at whose end each track is returned, without calling `finish`.
 fn release_frames(spells: [(View, Int)], limits: Settings = Settings {}) -> List<Int> {
   var linker = Linker(limits), frames = List<Int>()
-  for frame, Exposure { time, sky, points } in night_of(spells) {
+  for frame, Exposure { time, sky, points } in night_from_spells(spells) {
     linker.push(points)
     frames += linker.end_frame(time, sky).map(_ => frame)
   }
@@ -136,12 +136,7 @@ test "asking after every frame gives tracks of five points" {
 
 // Returns the frames of each track, for a mover that is seen in every frame, at these places.
 fn tracks_along(frame_count: Int, place: fn(F64) -> (F64, F64)) -> List<List<Int>> {
-  night = List.filled_by(frame_count, frame => {
-    (x, y) = place(F64(frame))
-    Exposure { time: 10.0 * F64(frame), sky: :clear, points: [Point { x, y }] }
-  })
-
-  tracks_in(night, Settings {})
+  tracks_in(night_of(frame_count, f => [place(f)]), Settings {})
 }
 
 test "a further point has to fit, and not just be within the search radius" {
@@ -176,7 +171,5 @@ test "max_speed applies to the step from a track's second point to its third, an
 }
 
 fn link_along_x(xs: [F64]) -> List<Track> {
-  link_both_kinds(List.filled_by(xs.size, frame => {
-    Exposure { time: 10.0 * F64(frame), sky: :clear, points: [Point { x: xs[frame], y: 0.0 }] }
-  }))
+  link_both_kinds(night_of(xs.size, f => [(xs[f.to_int() else never], 0.0)]))
 }

@@ -5,6 +5,7 @@ import ../core/ledger { Track }
 import ../core/motion { Point }
 import ../core/settings { Settings }
 import ../core/stars { Sky }
+import ./answers { frames_of }
 import ./judge { Exposure, expect_rules, link }
 
 // Returns a field so crowded that chance tracks fight over most of its points.
@@ -149,7 +150,7 @@ test "steady movers among stars are reported whole, and nothing else is" {
 
     tracks = link(night, Settings {}).sorted_by(track => track.motion.position.y)
     expect_rules(night, Settings {}, tracks)
-    expect tracks.map(track => track.detections.map(seen => seen.frame)) == truth
+    expect tracks.map(frames_of) == truth
     for lane, track in tracks {
       expect (track.motion.vx - speeds[lane]).abs() < 0.02 and track.motion.vy.abs() < 0.02
     }
@@ -182,7 +183,7 @@ test "a lone mover loses no point, if tracks of the allowed lengths can hold the
 
   tracks = link(night, limits)
   expect_rules(night, limits, tracks)
-  expect tracks.flat_map(track => track.detections.map(seen => seen.frame)) == sightings
+  expect tracks.flat_map(frames_of) == sightings
 }
 
 fn jittered(edit rng: random.Rng, x: F64, y: F64) -> Point {
@@ -227,7 +228,7 @@ test "a loser also drops a point that fitted only beside the one that it lost" {
 
   [winner, loser] = link(night, Settings {}) else panic("expected two tracks")
   expect_rules(night, Settings {}, [winner, loser])
-  expect loser.detections.map(seen => seen.frame) == [0, 1, 2, 5, 6, 7]
+  expect frames_of(loser) == [0, 1, 2, 5, 6, 7]
 }
 
 test "a curving pass comes out in pieces, though each piece fits better than the last" {
@@ -241,7 +242,7 @@ test "a curving pass comes out in pieces, though each piece fits better than the
   tracks = link(night, Settings {})
   expect_rules(night, Settings {}, tracks)
 
-  reported = tracks.flat_map(track => track.detections.map(seen => seen.frame))
+  reported = tracks.flat_map(frames_of)
   for first in 0..=35 { expect reported.any(frame => first <= frame < first + 5) }
 }
 

@@ -9,6 +9,7 @@ import ../core/motion { Point }
 import ../core/settings { Settings }
 import ../core/stars { Sky }
 import ./judge { Exposure, expect_rules, link }
+import ./scenes { moved }
 
 // A track's frames, each with the point that was pushed for it.
 type Sightings = List<(Int, Point)>
@@ -155,7 +156,3 @@ fn Night.add_stars_and_specks(edit self) {
 }
 
 fn Night.anywhere(edit self) -> Point { Point { x: 1e6 * @rng.float(), y: 1e6 * @rng.float() } }
-
-fn moved(from: Point, heading: F64, distance: F64) -> Point {
-  Point { x: from.x + distance * heading.cos(), y: from.y + distance * heading.sin() }
-}

@@ -5,14 +5,9 @@ import ../core/ledger { Track }
 import ../core/motion { Point }
 import ../core/settings { Settings }
 import ../skylink { Linker }
+import ./answers { calls_and_ends, ends_of, frames_of, span }
 import ./judge { Exposure, link, link_both_kinds, link_by_call }
-import ./slow_cases {
-  asteroid, calls_and_ends, cloud_over, convoy, ends_of, frames_of, lattice, night_of, only_if,
-}
-
-fn debris(f: F64) -> List<(F64, F64)> { [(50.0 * f, 100.0)] }
-
-fn span(first: Int, last: Int) -> List<Int> { List.filled_by(last - first + 1, at => first + at) }
+import ./scenes { asteroid, cloud_over, convoy, debris, lattice, night_of, only_if, with_noise }
 
 // Returns a linker that has been shown some frames, and has returned no track yet.
 fn linker_after(frames: [Exposure]) -> Linker {
@@ -184,9 +179,8 @@ test "a request reports no star of a drifting field, but does report movers amon
 test "a noisy star that starts to drift isn't reported before the others have trails" {
   var rng = random.new(each(0..8))
   night = night_of(240, f => {
-    lattice(25, 0.05 * max(f - 100.0, 0.0))
-      .filter(_ => rng.chance(0.8))
-      .map(((x, y)) => (x + 0.3 * rng.normal(), y + 0.3 * rng.normal()))
+    seen = lattice(25, 0.05 * max(f - 100.0, 0.0)).filter(_ => rng.chance(0.8))
+    with_noise(seen, edit rng)
   })
 
   expect always_asked(night) == []

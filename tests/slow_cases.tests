@@ -1,60 +1,11 @@
 // Slow movers, in nights that are spelled out. Frames are 10 seconds apart.
 
 import random
-import ../core/ledger { Track }
-import ../core/motion { Point }
 import ../core/settings { Settings }
 import ../skylink { Linker }
+import ./answers { calls_and_ends, ends_of, expect_asteroid, frames_of, only_track, slow_count }
 import ./judge { Exposure, link_both_kinds, link_by_call }
-
-// Returns a clear night. `places` is given each frame's number.
-pub fn night_of(frame_count: Int, places: fn(F64) -> List<(F64, F64)>) -> List<Exposure> {
-  List.filled_by(frame_count, frame => {
-    points = places(F64(frame)).map(((x, y)) => Point { x, y })
-    Exposure { time: 10.0 * F64(frame), sky: :clear, points }
-  })
-}
-
-pub fn asteroid(f: F64) -> List<(F64, F64)> { [(0.1 * f, 0.0)] }
-
-pub fn only_if(is_seen: Bool, take places: List<(F64, F64)>) -> List<(F64, F64)> {
-  if is_seen { places } else { [] }
-}
-
-pub fn with_noise(places: [(F64, F64)], edit rng: random.Rng) -> List<(F64, F64)> {
-  places.map(((x, y)) => (x + 0.3 * rng.normal(), y + 0.3 * rng.normal()))
-}
-
-pub fn cloud_over(edit night: List<Exposure>, first: Int, last: Int) {
-  for frame in first..=last {
-    night[frame] = Exposure { ..night[frame], sky: :cloudy, points: [] }
-  }
-}
-
-pub fn frames_of(track: Track) -> List<Int> { track.detections.map(seen => seen.frame) }
-
-pub fn ends_of(track: Track) -> (Int, Int) {
-  (track.detections[0].frame, track.detections[track.detections.size - 1].frame)
-}
-
-// Returns the night's only track, which has to be slow.
-fn only_track(night: [Exposure], limits: Settings = Settings {}) -> Track {
-  tracks = link_both_kinds(night, limits)
-  expect tracks.map(track => track.kind) == [:slow]
-  tracks[0]
-}
-
-// Returns the call and the ends of each track.
-pub fn calls_and_ends(night: [Exposure], requests: [Int] = []) -> List<(Int, (Int, Int))> {
-  _ = link_both_kinds(night, Settings {}, requests)
-  link_by_call(night, Settings {}, requests).map(((call, track)) => (call, ends_of(track)))
-}
-
-fn expect_asteroid(track: Track) {
-  expect track.kind is :slow and track.detections.size == 20 and ends_of(track) == (0, 119)
-  expect (track.motion.vx - 0.01).abs() < 1e-12 and track.motion.vy == 0.0
-  expect frames_of(track).any(frame => 40 <= frame <= 79)
-}
+import ./scenes { asteroid, cloud_over, convoy, lattice, night_of, only_if, with_noise }
 
 test "a slow mover is one slow track, from end to end" {
   expect_asteroid(only_track(night_of(120, asteroid)))
@@ -82,8 +33,7 @@ test "an asteroid and debris come from one linker" {
 test "a long pass is cut into tracks of a window each" {
   night = night_of(1000, asteroid)
   expect link_both_kinds(night).all(track => track.kind is :slow)
-  expect link_by_call(night, Settings {}).map(((call, track)) => (call, ends_of(track)))
-    == [(370, (0, 359)), (730, (360, 719)), (1000, (720, 999))]
+  expect calls_and_ends(night) == [(370, (0, 359)), (730, (360, 719)), (1000, (720, 999))]
 }
 
 test "a pass that fits one window is one track, however late or slow it is" {
@@ -178,9 +128,8 @@ test "a slow mover that passes a star stays one track, and takes none of the sta
 test "a row of blinking stars isn't a slow mover" (seed: u32) {
   var rng = random.new(seed)
   night = night_of(400, _ => {
-    List
-      .filled_by(6, at => (2.0 * F64(at) + 0.3 * rng.normal(), 0.3 * rng.normal()))
-      .filter(_ => rng.chance(0.5))
+    stars = List.filled_by(6, at => (2.0 * F64(at), 0.0))
+    with_noise(stars, edit rng).filter(_ => rng.chance(0.5))
   })
 
   expect link_both_kinds(night).all(track => track.kind is :ordinary)
@@ -213,19 +162,6 @@ test "max_speed rules out a fast mover, but not a slow one" {
   limits = Settings { max_speed: 0.001 }
   expect link_both_kinds(night_of(40, f => [(2.0 * f, 0.0)]), limits) == []
   expect_asteroid(only_track(night_of(120, asteroid), limits))
-}
-
-// Returns up to a hundred stars, 100 apart and moved along x.
-pub fn lattice(count: Int, shift: F64) -> List<(F64, F64)> {
-  List.filled_by(count, at => (100.0 * F64(1 + at % 10) + shift, 100.0 * F64(1 + at / 10)))
-}
-
-pub fn convoy(count: Int, f: F64) -> List<(F64, F64)> {
-  List.filled_by(count, k => (0.1 * f, 20.0 * F64(k)))
-}
-
-fn slow_count(night: [Exposure], limits: Settings = Settings {}) -> Int {
-  link_both_kinds(night, limits).count(track => track.kind is :slow)
 }
 
 test "a drifting field has no slow track" {
@@ -267,9 +203,8 @@ test "faint stars that drift aren't reported either, whenever their trails begin
   var rng = random.new(seed)
   speed = 0.1 + 1.5 * rng.float()
   night = night_of(250, f => {
-    List
-      .filled_by(25, k => (speed * f + 0.3 * rng.normal(), 20.0 * F64(k) + 0.3 * rng.normal()))
-      .filter(_ => rng.chance(0.55))
+    stars = List.filled_by(25, k => (speed * f, 20.0 * F64(k)))
+    with_noise(stars, edit rng).filter(_ => rng.chance(0.55))
   })
 
   expect slow_count(night, Settings { slow_window: 100 }) == 0
@@ -293,9 +228,8 @@ test "a short pass is reported though a star hides a third of it, wherever that 
 test "no noisy star is reported from a drift that begins late" {
   var rng = random.new(each(0..6))
   night = night_of(170, f => {
-    lattice(100, 0.1 * max(f - 100.0, 0.0))
-      .filter(_ => rng.chance(0.6))
-      .map(((x, y)) => (x + 0.3 * rng.normal(), y + 0.3 * rng.normal()))
+    seen = lattice(100, 0.1 * max(f - 100.0, 0.0)).filter(_ => rng.chance(0.6))
+    with_noise(seen, edit rng)
   })
 
   expect slow_count(night) == 0

@@ -3,9 +3,10 @@
 import math { tau }
 import random
 import ../core/ledger { Track }
-import ../core/motion { Detection, fit }
+import ../core/motion { Detection, Point, fit }
+import ./answers { ends_of, frames_of }
 import ./judge { Exposure, link_both_kinds }
-import ./slow_cases { asteroid, cloud_over, ends_of, frames_of, night_of, only_if, with_noise }
+import ./scenes { as_pair, asteroid, cloud_over, moved, night_of, only_if, with_noise }
 
 fn spans(track: Track, first: Int, last: Int) -> Bool {
   ends_of(track).0 <= first and ends_of(track).1 >= last
@@ -32,18 +33,16 @@ test "a short, noisy pass is seldom lost across a long cloud" {
 }
 
 // A steady mover. Its step is per frame, and it's at `place` in the first frame after the cloud.
-type Mover { place: (F64, F64) = (0.0, 0.0), step: F64, heading: F64 }
+type Mover { place: Point = Point { x: 0.0, y: 0.0 }, step: F64, heading: F64 }
 
 // The first and last frames of a cloud, and the length of its night.
 type Cloud { first: Int, last: Int, frame_count: Int }
 
-fn Mover.at(self, f: F64, cloud: Cloud) -> (F64, F64) {
-  toward(@place, @step * (f - F64(cloud.last + 1)), @heading)
+fn Mover.point_at(self, f: F64, cloud: Cloud) -> Point {
+  moved(@place, @heading, @step * (f - F64(cloud.last + 1)))
 }
 
-fn toward(from: (F64, F64), distance: F64, heading: F64) -> (F64, F64) {
-  (from.0 + distance * heading.cos(), from.1 + distance * heading.sin())
-}
+fn Mover.at(self, f: F64, cloud: Cloud) -> (F64, F64) { as_pair(@point_at(f, cloud)) }
 
 fn any_mover(edit rng: random.Rng) -> Mover {
   Mover { step: 0.06 * 10.0.pow(rng.float()), heading: tau * rng.float() }
@@ -113,7 +112,8 @@ fn Cloud.any_misses(self, edit rng: random.Rng) -> List<F64> {
 // Returns a speck's frame and place, on one side of the cloud and near where a mover is then.
 fn Cloud.any_speck(self, mover: Mover, edit rng: random.Rng) -> (F64, (F64, F64)) {
   f = F64(if rng.chance(0.8) { @last + 1 } else { @first - 1 })
-  (f, toward(mover.at(f, self), 9.0 * rng.float().powi(2), tau * rng.float()))
+  distance = 9.0 * rng.float().powi(2)
+  (f, as_pair(moved(mover.point_at(f, self), tau * rng.float(), distance)))
 }
 
 test "whatever is missed or stray beside a cloud, a pass is one track with its own motion" {
@@ -171,7 +171,7 @@ test "two noisy movers 6 pixels apart seldom change places in a cloud" {
 }
 
 fn Mover.made(self, seen: Detection, cloud: Cloud) -> Bool {
-  @at(F64(seen.frame), cloud) == (seen.position.x, seen.position.y)
+  @point_at(F64(seen.frame), cloud) == seen.position
 }
 
 test "no slow track mixes two exact movers that stay four times star_radius apart" {
@@ -184,7 +184,7 @@ test "no slow track mixes two exact movers that stay four times star_radius apar
     // The other keeps to its own side, and may be there on only one side of the cloud.
     other = Mover {
       ..one,
-      place: toward(one.place, 6.0 + 3.0 * rng.float().powi(3), one.heading + tau / 4.0),
+      place: moved(one.place, one.heading + tau / 4.0, 6.0 + 3.0 * rng.float().powi(3)),
       step: if rng.chance(0.6) { one.step } else { any_mover(edit rng).step },
     }
 
@@ -212,7 +212,8 @@ test "no slow track mixes two exact movers that stay four times star_radius apar
 test "a mover that ends in a cloud isn't joined to another that begins there" {
   (step, before, after) = (each(0.1, 0.5), each(2.0, 5.0, 10.0), each(2.0, 5.0, 10.0))
   var rng = random.new(0)
-  (one, other) = (Mover { step, heading: 0.0 }, Mover { place: (0.0, 6.0), step, heading: 0.0 })
+  one = Mover { step, heading: 0.0 }
+  other = Mover { ..one, place: Point { x: 0.0, y: 6.0 } }
   cloud = any_cloud(one, before, after, edit rng)
   night = cloud.night(f => [(if f < F64(cloud.first) { one } else { other }).at(f, cloud)])
   slow = link_both_kinds(night).filter(track => track.kind is :slow)

@@ -2,17 +2,10 @@
 
 import math { tau }
 import random
-import ./judge { Exposure, link_both_kinds }
-import ../core/settings { Settings }
-import ./slow_cases { convoy, lattice, night_of, only_if, with_noise }
-
-fn slow_count(night: [Exposure], requests: [Int] = []) -> Int {
-  link_both_kinds(night, Settings {}, requests).count(track => track.kind is :slow)
-}
-
-fn column(count: Int, shift: F64) -> List<(F64, F64)> {
-  List.filled_by(count, at => (shift, 100.0 * F64(at)))
-}
+import ../core/motion { Point }
+import ./answers { slow_count }
+import ./judge { link_both_kinds }
+import ./scenes { as_pair, column, convoy, lattice, moved, night_of, only_if, with_noise }
 
 test "blinking stars that start to drift aren't reported" {
   night = night_of(580, f => {
@@ -93,7 +86,7 @@ fn any_pause(edit rng: random.Rng) -> Int { 400.0.pow(rng.float()).to_int_clampe
 
 fn Field.drifted(self, f: F64) -> List<(F64, F64)> {
   way = @step * (f - F64(@start)).clamp(0.0, F64(@length))
-  @drifting.map(((x, y)) => (x + way * @heading.cos(), y + way * @heading.sin()))
+  @drifting.map(((x, y)) => as_pair(moved(Point { x, y }, @heading, way)))
 }
 
 test "no star is in a slow track, whenever its field's drift starts and stops" {
@@ -107,7 +100,7 @@ test "no star is in a slow track, whenever its field's drift starts and stops" {
 
   chance_asked = if rng.chance(0.7) { 0.0 } else { 0.1 }
   requests = List.filled_by(night.size, frame => frame).filter(_ => rng.chance(chance_asked))
-  expect slow_count(night, requests) == 0
+  expect slow_count(night, requests: requests) == 0
 }
 
 test "the same movers are all reported if they're too few, or no more than the fixed stars" {

@@ -5,6 +5,7 @@ import random
 import ../core/motion { Point }
 import ../core/settings { Settings }
 import ./judge { Exposure, link_both_kinds }
+import ./scenes { noisy }
 
 const mover_count = 60
 
@@ -28,10 +29,9 @@ test "nearly every mover is found, and no slow track is mostly stars or specks" 
     for id, source in sources {
       if not rng.chance(source.chance_seen) { continue }
       if id < mover_count { movers.push(id) }
-      points.push(Point {
-        x: source.start.x + source.dx * F64(frame) + 0.3 * rng.normal(),
-        y: source.start.y + source.dy * F64(frame) + 0.3 * rng.normal(),
-      })
+      Source { start, dx, dy, .. } = source
+      place = Point { x: start.x + dx * F64(frame), y: start.y + dy * F64(frame) }
+      points.push(noisy(place, edit rng))
     }
 
     points += List.filled_by(30, _ => anywhere(edit rng))

@@ -8,6 +8,7 @@ import ../core/motion { Point }
 import ../core/settings { Settings }
 import ../core/stars { Sky }
 import ../skylink { Linker }
+import ./answers { ends_of, frames_of }
 import ./judge { Exposure, link_both_kinds, link_by_call }
 
 // `step` is per frame. The mover is the last point of each frame that it's in.
@@ -58,7 +59,7 @@ test "each request has what a lone mover has done since its last track, if that 
       previous = call
       for track in tracks {
         expect track.detections.all(seen => so_far.seen.has(seen.frame))
-        reported = track.detections[track.detections.size - 1].frame
+        reported = ends_of(track).1
       }
     }
   }
@@ -84,9 +85,9 @@ test "whatever the settings and requests, a long pass has no hole of six times s
 
     var covered_to = 0
     tracks = link_both_kinds(pass.night, limits, pass.any_requests(edit rng))
-    for track in tracks.sorted_by(each => each.detections[0].frame) {
-      expect step * F64(track.detections[0].frame - covered_to) < 6.0 * limits.star_radius
-      covered_to = max(covered_to, track.detections[track.detections.size - 1].frame)
+    for track in tracks.sorted_by(each => ends_of(each).0) {
+      expect step * F64(ends_of(track).0 - covered_to) < 6.0 * limits.star_radius
+      covered_to = max(covered_to, ends_of(track).1)
     }
 
     expect step * F64(pass.night.size - 2 - covered_to) < 6.0 * limits.star_radius
@@ -235,7 +236,7 @@ fn Pass.has_to_be_reported(self) -> Bool {
 }
 
 fn Pass.expect_whole(self, track: Track) {
-  frames = track.detections.map(seen => seen.frame)
+  frames = frames_of(track)
   expect @step * F64(frames[0] - @seen[0]) <= @limits.star_radius
   expect @step * F64(@seen[@seen.size - 1] - frames[frames.size - 1]) <= @limits.star_radius
   expect (10.0 * track.motion.speed() - @step).abs() < 1e-9
