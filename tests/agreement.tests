@@ -12,7 +12,9 @@ import ./model { plain_tracks }
 
 test "the linker agrees with the plain model" (seed: u32) { _ = expect_agreement(seed) }
 
-test "it agrees when tracks are released on request, seldom or often" (seed: u32) {
+test "the linker agrees with the plain model when tracks are released on request, seldom or often" (
+  seed: u32,
+) {
   _ = expect_agreement(seed, request_chance: 1.0 / F64(1 + seed % 20))
 }
 

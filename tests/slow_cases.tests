@@ -1,11 +1,11 @@
-// Slow movers, in nights that are spelled out. Frames are 10 seconds apart.
+// Slow movers, in nights that are spelled out. slow_drift.tests has the fields that drift.
 
 import random
 import ../core/settings { Settings }
 import ../skylink { Linker }
-import ./answers { calls_and_ends, ends_of, expect_asteroid, frames_of, only_track, slow_count }
+import ./answers { calls_and_ends, ends_of, expect_asteroid, frames_of, only_track }
 import ./judge { Exposure, link_both_kinds, link_by_call }
-import ./scenes { asteroid, cloud_over, convoy, lattice, night_of, only_if, with_noise }
+import ./scenes { asteroid, cloud_over, night_of, only_if, with_noise }
 
 test "a slow mover is one slow track, from end to end" {
   expect_asteroid(only_track(night_of(120, asteroid)))
@@ -164,52 +164,6 @@ test "max_speed rules out a fast mover, but not a slow one" {
   expect_asteroid(only_track(night_of(120, asteroid), limits))
 }
 
-test "a drifting field has no slow track" {
-  expect link_both_kinds(night_of(400, f => lattice(100, 0.05 * f))) == []
-}
-
-test "movers that go the same way among fixed stars are each a track" {
-  tracks = link_both_kinds(night_of(120, f => lattice(100, 0.0) + convoy(30, f)))
-  expect tracks.map(track => track.detections[0].index).sorted() == List.filled_by(30, k => 100 + k)
-  for track in tracks {
-    expect_asteroid(track)
-    expect track.detections.all(seen => seen.index == track.detections[0].index)
-  }
-}
-
-test "it takes 20 stars to drift, and they have to be most of those in view" {
-  expect slow_count(night_of(120, f => convoy(19, f))) == 19
-  expect slow_count(night_of(120, f => convoy(20, f))) == 0
-  expect slow_count(night_of(120, f => convoy(20, f) + lattice(19, 0.0))) == 0
-  expect slow_count(night_of(120, f => convoy(20, f) + lattice(20, 0.0))) == 20
-}
-
-test "movers at different speeds aren't a drift, nor are the successive tracks of a few" {
-  spread = night_of(120, f => List.filled_by(30, k => ((0.1 + 0.01 * F64(k)) * f, 20.0 * F64(k))))
-  expect slow_count(spread) == 30
-  expect slow_count(night_of(300, f => convoy(15, f)), Settings { slow_window: 100 }) == 45
-}
-
-test "a drift may start and stop, and a mover is found afterward" {
-  night = night_of(500, f => {
-    lattice(25, 0.2 * (f.clamp(100.0, 250.0) - 100.0)) + only_if(f >= 300.0, asteroid(f))
-  })
-
-  expect ends_of(only_track(night, Settings { slow_window: each(200, 360) })) == (300, 499)
-}
-
-test "faint stars that drift aren't reported either, whenever their trails begin" (seed: u32) {
-  set_time_limit(120s)
-  var rng = random.new(seed)
-  speed = 0.1 + 1.5 * rng.float()
-  night = night_of(250, f => {
-    stars = List.filled_by(25, k => (speed * f, 20.0 * F64(k)))
-    with_noise(stars, edit rng).filter(_ => rng.chance(0.55))
-  })
-
-  expect slow_count(night, Settings { slow_window: 100 }) == 0
-}
-
 test "a mover that starts beside a star doesn't stay with it" {
   track = only_track(night_of(360, f => {
     is_seen = (f >= 180.0 or (f / 4.0).floor() == f / 4.0) and (0.0656 * f - 2.44).abs() > 1.48
@@ -223,16 +177,6 @@ test "a short pass is reported though a star hides a third of it, wherever that 
   star = 0.5 * F64(each(0..=18))
   track = only_track(night_of(91, f => [(star, 0.0)] + asteroid(f)))
   expect track.detections.all(seen => seen.index == 1)
-}
-
-test "no noisy star is reported from a drift that begins late" {
-  var rng = random.new(each(0..6))
-  night = night_of(170, f => {
-    seen = lattice(100, 0.1 * max(f - 100.0, 0.0)).filter(_ => rng.chance(0.6))
-    with_noise(seen, edit rng)
-  })
-
-  expect slow_count(night) == 0
 }
 
 test "a pass that curves comes out in pieces, with little lost between them" {
@@ -252,12 +196,6 @@ test "movers that cross, overtake or follow each other are each one track" {
   tracks = link_both_kinds(night_of(300, f => asteroid(f) + [(x + dx * f, y + dy * f)]))
   expect tracks.map(ends_of) == [(0, 299), (0, 299)]
   expect tracks.all(track => track.rms_residual < 1e-9)
-}
-
-test "fixed stars still count against a drift after several windows" {
-  night = night_of(800, f => convoy(20, f) + lattice(20, 0.0))
-  expect slow_count(night) == 60
-  expect slow_count(night, Settings { slow_window: 100 }) == 160
 }
 
 test "the units don't matter, and no count is too large" {

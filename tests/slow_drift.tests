@@ -1,11 +1,54 @@
-// Fields that stand still before they drift, or after. slow_cases.tests has the simpler drifts.
+// Fields that drift, and movers that could be taken for one. The examples come first, and then the
+// drawn fields.
 
 import math { tau }
 import random
 import ../core/motion { Point }
-import ./answers { slow_count }
+import ../core/settings { Settings }
+import ./answers { ends_of, expect_asteroid, only_track, slow_count }
 import ./judge { link_both_kinds }
-import ./scenes { as_pair, column, convoy, lattice, moved, night_of, only_if, with_noise }
+import ./scenes { as_pair, asteroid, column, convoy, lattice, moved, night_of, only_if, with_noise }
+
+test "a drifting field has no slow track" {
+  expect link_both_kinds(night_of(400, f => lattice(100, 0.05 * f))) == []
+}
+
+test "it takes 20 stars to drift, and they have to be most of those in view" {
+  expect slow_count(night_of(120, f => convoy(19, f))) == 19
+  expect slow_count(night_of(120, f => convoy(20, f))) == 0
+  expect slow_count(night_of(120, f => convoy(20, f) + lattice(19, 0.0))) == 0
+  expect slow_count(night_of(120, f => convoy(20, f) + lattice(20, 0.0))) == 20
+}
+
+test "faint stars that drift aren't reported, whenever their trails begin" (seed: u32) {
+  set_time_limit(120s)
+  var rng = random.new(seed)
+  speed = 0.1 + 1.5 * rng.float()
+  night = night_of(250, f => {
+    stars = List.filled_by(25, k => (speed * f, 20.0 * F64(k)))
+    with_noise(stars, edit rng).filter(_ => rng.chance(0.55))
+  })
+
+  expect slow_count(night, Settings { slow_window: 100 }) == 0
+}
+
+test "a drift may start and stop, and a mover is found afterward" {
+  night = night_of(500, f => {
+    lattice(25, 0.2 * (f.clamp(100.0, 250.0) - 100.0)) + only_if(f >= 300.0, asteroid(f))
+  })
+
+  expect ends_of(only_track(night, Settings { slow_window: each(200, 360) })) == (300, 499)
+}
+
+test "no noisy star is reported from a drift that begins late" {
+  var rng = random.new(each(0..6))
+  night = night_of(170, f => {
+    seen = lattice(100, 0.1 * max(f - 100.0, 0.0)).filter(_ => rng.chance(0.6))
+    with_noise(seen, edit rng)
+  })
+
+  expect slow_count(night) == 0
+}
 
 test "blinking stars that start to drift aren't reported" {
   night = night_of(580, f => {
@@ -16,11 +59,11 @@ test "blinking stars that start to drift aren't reported" {
   expect slow_count(night) == 0
 }
 
-test "nor is a grid that drifts along its rows, through its own old places" {
+test "a grid that drifts along its rows, through its own old places, isn't reported" {
   expect slow_count(night_of(600, f => lattice(100, 0.9 * max(f - 100.0, 0.0)))) == 0
 }
 
-test "nor are wobbling stars that have drifted only 7 pixels" {
+test "wobbling stars that have drifted only 7 pixels aren't reported" {
   night = night_of(171, f => {
     column(25, 0.1 * max(f - 100.0, 0.0)).map(((x, y)) => {
       angle = (y / 100.0 + 1.0) * f
@@ -31,13 +74,22 @@ test "nor are wobbling stars that have drifted only 7 pixels" {
   expect slow_count(night) == 0
 }
 
-test "nor are noisy ones, whether or not they then stand still" {
+test "noisy stars that drift only 7 pixels aren't reported, whether or not they then stand still" {
   var rng = random.new(each(0..100))
   night = night_of(each(171, 300), f => {
     with_noise(column(25, 0.1 * (f.clamp(100.0, 170.0) - 100.0)), edit rng)
   })
 
   expect slow_count(night) == 0
+}
+
+test "movers that go the same way among fixed stars are each a track" {
+  tracks = link_both_kinds(night_of(120, f => lattice(100, 0.0) + convoy(30, f)))
+  expect tracks.map(track => track.detections[0].index).sorted() == List.filled_by(30, k => 100 + k)
+  for track in tracks {
+    expect_asteroid(track)
+    expect track.detections.all(seen => seen.index == track.detections[0].index)
+  }
 }
 
 test "movers that set off together among fixed stars are each a track" {
@@ -50,6 +102,18 @@ test "movers that set off together among fixed stars are each a track" {
     expect track.kind is :slow
     expect track.detections.all(seen => seen.index == track.detections[0].index)
   }
+}
+
+test "movers at different speeds aren't a drift, nor are the successive tracks of a few" {
+  spread = night_of(120, f => List.filled_by(30, k => ((0.1 + 0.01 * F64(k)) * f, 20.0 * F64(k))))
+  expect slow_count(spread) == 30
+  expect slow_count(night_of(300, f => convoy(15, f)), Settings { slow_window: 100 }) == 45
+}
+
+test "fixed stars still count against a drift after several windows" {
+  night = night_of(800, f => convoy(20, f) + lattice(20, 0.0))
+  expect slow_count(night) == 60
+  expect slow_count(night, Settings { slow_window: 100 }) == 160
 }
 
 // Stars that stand, drift for some frames and stand again, among others that never move.
@@ -103,7 +167,7 @@ test "no star is in a slow track, whenever its field's drift starts and stops" {
   expect slow_count(night, requests: requests) == 0
 }
 
-test "the same movers are all reported if they're too few, or no more than the fixed stars" {
+test "movers that go together are all reported if they're too few, or no more than the fixed stars" {
   var rng = random.new(each(0..40))
   var field = any_field(edit rng)
   field.length = max(field.length, (10.0 / field.step).to_int_clamped(0, 400))
