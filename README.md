@@ -64,7 +64,7 @@ int main() {
 |-|-|-|
 | `star_radius` | 1.5 | How close a point is to a star to be that star |
 | `star_sightings` | 3 | Frames in which a place is seen before it's a star |
-| `star_wait` | 10 | Clear frames for which a frame is held, so that its new stars are learned first |
+| `star_wait` | 10 | Clear frames for which a frame waits, so that its new stars are learned first |
 | `star_memory` | 100 | Clear frames in a row that a star can miss and be remembered |
 | `max_speed` | 10 | The fastest motion that starts a track, per second |
 | `search_radius` | 8 | How far from its prediction a track looks |
@@ -297,5 +297,5 @@ specks in each frame and passing clouds. It found all 3,256 movers that were in 
 with no false track of either kind, in about 13 ms a frame and 50 MB. With slow tracks off, it took 8 ms
 and 7 MB. slow/ten_hours.sh checks those costs, and links it again with a request after every frame.
 Chance ordinary tracks grow quickly with the specks: at 2,000 a frame there was about one in 13 frames, and
-under cloud 1,000 a frame gave one in 7. So raise `min_length` for such data. Frames are held through cloud,
-so after a nine-hour cloud one call took 4 seconds, and the linker held 111 MB.
+under cloud 1,000 a frame gave one in 7. So raise `min_length` for such data. Frames wait through cloud,
+so after a nine-hour cloud one call took 4 seconds, and the linker used 111 MB.

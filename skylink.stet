@@ -37,7 +37,7 @@ export fn Refusal.message(self) -> Text {
 export fn describe_bad_setting(setting: BadSetting) -> Text { "{setting.name} is out of range" }
 
 // A frame that waits for its stars to be learned.
-type HeldFrame {
+type WaitingFrame {
   number: Int,
   time: F64,
   sky: Sky,
@@ -50,7 +50,7 @@ type HeldFrame {
 // What is known of the frames since the last `finish`.
 type Run {
   catalog: Catalog,
-  held: Deque<HeldFrame> = Deque(),
+  waiting: Deque<WaitingFrame> = Deque(),
   clear_count: Size = 0,
   frames_with_points: Int = 0,
   last_time: F64? = none,
@@ -70,8 +70,8 @@ pub type Linker {
   night: ProofOnly<List<Exposure>> = proof_only([]),
 }
   claim @night.size == @frame_number and identical(@run.catalog.settings, @tracker.ledger.settings)
-  // Each frame keeps its own time, mark and points while it's held, and when it's linked.
-  claim every frame in @run.held.items() {
+  // Each frame keeps its own time, mark and points while it waits, and when it's linked.
+  claim every frame in @run.waiting.items() {
     was_ended(frame.number, frame.time, frame.sky, @night)
       and every detection in frame.detections { was_pushed(detection, @night) }
   }
@@ -79,10 +79,10 @@ pub type Linker {
     was_ended(frame.number, frame.time, frame.sky, @night)
       and every detection in frame.detections { was_pushed(detection, @night) }
   }
-  claim every frame in @run.held.items() {
+  claim every frame in @run.waiting.items() {
     @run.clear_count - frame.clear_count == clear_after(frame.number, @night)
   }
-  claim are_in_order(@tracker.linked, @run.held.items(), @frame_number)
+  claim are_in_order(@tracker.linked, @run.waiting.items(), @frame_number)
   claim identical(@returned.settings, @tracker.ledger.settings) and @returned.held.is_empty()
   claim @slow.is_before(@frame_number) and every detection: Detection {
     if @slow.has(detection) { was_pushed(detection, @night) }
@@ -98,7 +98,7 @@ pub type Linker {
   claim every detection: Detection {
     if is_in_any(@returned.history, detection) {
       is_in_any(@tracker.ledger.history, detection)
-        or (detection.frame < @frame_number - @run.held.items().size
+        or (detection.frame < @frame_number - @run.waiting.items().size
           and not @tracker.wants(detection))
     }
   }
@@ -110,21 +110,22 @@ pub type Linker {
     }
   }
   claim every method except [end_frame] { identical(@night, old @night) }
-  claim every method except [end_frame, release_now, finish, link_held, link_next] {
+  claim every method except [end_frame, release_now, finish, link_waiting, link_next] {
     identical(@tracker, old @tracker) and identical(@run, old @run)
   }
 
-// The held frames are the last ones that were ended, and all of the linked ones came before them.
-spec fn are_in_order(linked: [Frame], held: [HeldFrame], frame_count: Int) -> Bool {
-  first_held = frame_count - held.size
-  (every frame in linked { frame.number < first_held })
-    and every at, frame in held { frame.number == first_held + at }
+// The waiting frames are the last ones that were ended, and all of the linked ones came before
+// them.
+spec fn are_in_order(linked: [Frame], waiting: [WaitingFrame], frame_count: Int) -> Bool {
+  first_waiting = frame_count - waiting.size
+  (every frame in linked { frame.number < first_waiting })
+    and every at, frame in waiting { frame.number == first_waiting + at }
 }
 
 fn Linker.settings(self) -> Settings { @tracker.ledger.settings }
 
 // The number of the first frame that hasn't been linked.
-fn Linker.first_held(self) -> Int { @run.held.first()?.number else @frame_number }
+fn Linker.first_waiting(self) -> Int { @run.waiting.first()?.number else @frame_number }
 
 // Every track that this linker has returned.
 spec fn Linker.released(self) -> [Track] { @returned.history }
@@ -136,11 +137,13 @@ spec fn Linker.is_won(self, detection: Detection) -> Bool {
 // None of the tracks has a point from a frame that is still waiting for its stars.
 spec fn Linker.are_linked(self, tracks: [Track]) -> Bool {
   every track in tracks {
-    every detection in track.detections { detection.frame < @frame_number - @run.held.items().size }
+    every detection in track.detections {
+      detection.frame < @frame_number - @run.waiting.items().size
+    }
   }
 }
 
-spec fn Linker.frames_kept(self) -> Int { @tracker.linked.size + @run.held.items().size }
+spec fn Linker.frames_kept(self) -> Int { @tracker.linked.size + @run.waiting.items().size }
 
 // Whatever calls were made, the tracks that they returned keep the rules.
 pub proof fn released_tracks_keep_the_rules(linker: Linker) {
@@ -228,10 +231,12 @@ export fn Linker.end_frame(edit self, time: F64, sky: Sky) -> List<Track> fails 
     identical(@released(), (old self).released() + result)
   }
 
-  // No frame is lost, none is held for longer than `star_wait`, and no track is cut short.
+  // No frame is lost, none waits for longer than `star_wait`, and no track is cut short.
   claim if succeeds { @frames_kept() == (old self).frames_kept() + 1 }
   claim if succeeds {
-    every frame in @run.held.items() { clear_after(frame.number, @night) < @settings().star_wait }
+    every frame in @run.waiting.items() {
+      clear_after(frame.number, @night) < @settings().star_wait
+    }
   }
 
   claim Tracker.finish never called
@@ -243,11 +248,11 @@ export fn Linker.end_frame(edit self, time: F64, sky: Sky) -> List<Track> fails 
   if @run.last_time is some(last) and time <= last { fail :time_not_later }
 
   @night = proof_only(@night + [Exposure { time, sky, points: @open_points }])
-  @run.hold(@frame_number, time, sky, @open_points)
+  @run.add_frame(@frame_number, time, sky, @open_points)
   if sky is :clear { @slow.observe(@frame_number, time, @open_points) }
   @open_points.clear()
   @frame_number += 1
-  ordinary = @link_held(@settings().star_wait)
+  ordinary = @link_waiting(@settings().star_wait)
   ordinary + @release_slow(is_last: false)
 }
 
@@ -283,7 +288,7 @@ export fn Linker.release_now(edit self) -> List<Track> fails Refusal {
   @returned.record(ordinary)
   @slow.forget(ordinary.flat_map(track => track.detections))
 
-  slow = @release_movers(@slow.movers_before(@first_held()))
+  slow = @release_movers(@slow.movers_before(@first_waiting()))
   @slow.cut_after(Set.of(slow.filter_map(track => track.detections.last()?.id())))
   ordinary + slow
 }
@@ -300,7 +305,7 @@ export fn Linker.finish(edit self) -> List<Track> fails Refusal {
 
   claim if succeeds {
     @open_points.is_empty()
-      and @run.held.is_empty()
+      and @run.waiting.is_empty()
       and @tracker.live.is_empty()
       and @tracker.ledger.held.is_empty()
   }
@@ -313,10 +318,10 @@ export fn Linker.finish(edit self) -> List<Track> fails Refusal {
 
   // So short a run has no track in it, and trying all its unlearned stars could take minutes.
   settings = @settings()
-  if @run.frames_with_points < settings.min_length { @run.held.clear() }
+  if @run.frames_with_points < settings.min_length { @run.waiting.clear() }
 
   @run.catalog.finish(@run.clear_count)
-  from_held = @link_held(wait: 0)
+  from_waiting = @link_waiting(wait: 0)
   @run = Run { catalog: Catalog(settings) }
   last = @tracker.finish()
   @returned.record(last)
@@ -324,15 +329,15 @@ export fn Linker.finish(edit self) -> List<Track> fails Refusal {
     @frames_kept() == (old self).frames_kept()
   }
 
-  from_held + last + @release_slow(is_last: true)
+  from_waiting + last + @release_slow(is_last: true)
 }
 
 // Returns the mean positions of the stars that are known now.
 export fn Linker.stars(self) -> List<Point> { @run.catalog.stars() }
 
-fn Run.hold(edit self, number: Int, time: F64, sky: Sky, points: [Point]) {
+fn Run.add_frame(edit self, number: Int, time: F64, sky: Sky, points: [Point]) {
   // Just the points that are at a known star are set aside.
-  claim @held.items().last() is some(frame) and every index, point in points {
+  claim @waiting.items().last() is some(frame) and every index, point in points {
     @catalog.has_star_at(point) != any detection in frame.detections { detection.index == index }
   }
 
@@ -341,7 +346,7 @@ fn Run.hold(edit self, number: Int, time: F64, sky: Sky, points: [Point]) {
   if sky is :clear { @clear_count += 1 }
   if not points.is_empty() { @frames_with_points += 1 }
 
-  // Known stars are left out now, so that frames held through a long cloud take little memory.
+  // Known stars are left out now, so that frames that wait through a long cloud take little memory.
   var detections = List<Detection>()
   for index, position in points {
     if not @catalog.has_star_at(position) {
@@ -349,30 +354,30 @@ fn Run.hold(edit self, number: Int, time: F64, sky: Sky, points: [Point]) {
     }
   }
 
-  @held.push_back(HeldFrame { number, time, sky, detections, clear_count: @clear_count })
+  @waiting.push_back(WaitingFrame { number, time, sky, detections, clear_count: @clear_count })
 }
 
-// Takes the oldest held frame, without its stars, if `wait` clear frames have followed it.
+// Takes the oldest waiting frame, without its stars, if `wait` clear frames have followed it.
 fn Run.next_frame(edit self, wait: Int) -> Frame? {
   claim if result is some(frame) {
-    (old @held).items().first() is some(held)
-      and @clear_count - held.clear_count >= wait
-      and every detection in held.detections {
+    (old @waiting).items().first() is some(oldest)
+      and @clear_count - oldest.clear_count >= wait
+      and every detection in oldest.detections {
         frame.has(detection) == not @catalog.has_star_at(detection.position)
       }
   }
 
-  if @clear_count - (try @held.first()).clear_count < wait { return none }
+  if @clear_count - (try @waiting.first()).clear_count < wait { return none }
 
-  held = try @held.pop_front()
-  moving = held.detections.filter(detection => not @catalog.has_star_at(detection.position))
-  Frame(held.number, held.time, held.sky, moving)
+  oldest = try @waiting.pop_front()
+  moving = oldest.detections.filter(detection => not @catalog.has_star_at(detection.position))
+  Frame(oldest.number, oldest.time, oldest.sky, moving)
 }
 
-fn Linker.link_held(edit self, wait: Int) -> List<Track> {
+fn Linker.link_waiting(edit self, wait: Int) -> List<Track> {
   claim identical(@released(), (old self).released() + result)
   claim @frames_kept() == (old self).frames_kept()
-  claim every frame in @run.held.items() { clear_after(frame.number, @night) < wait }
+  claim every frame in @run.waiting.items() { clear_after(frame.number, @night) < wait }
 
   var released = List<Track>()
   while @link_next(wait) is some(tracks) { released.append(tracks) }
@@ -380,14 +385,14 @@ fn Linker.link_held(edit self, wait: Int) -> List<Track> {
   released
 }
 
-// Links the oldest held frame, if `wait` clear frames have followed it.
+// Links the oldest waiting frame, if `wait` clear frames have followed it.
 fn Linker.link_next(edit self, wait: Int) -> List<Track>? {
   claim @frames_kept() == (old self).frames_kept()
   claim if result is some(tracks) {
     identical(@released(), (old self).released() + tracks)
   } else {
     identical(@released(), (old self).released())
-      and every frame in @run.held.items() { clear_after(frame.number, @night) < wait }
+      and every frame in @run.waiting.items() { clear_after(frame.number, @night) < wait }
   }
 
   tracks = @tracker.link(try @run.next_frame(wait))
@@ -431,13 +436,13 @@ fn Linker.release_movers(edit self, movers: [List<Sighting>]) -> List<Track> {
   }
 
   wanted = if movers.is_empty() { Set<DetectionId>() } else { @tracker.wanted() }
-  first_held = @first_held()
+  first_waiting = @first_waiting()
   settings = @settings()
 
   var released = List<Track>()
   for sightings in movers {
     free = sightings.filter(seen => {
-      seen.detection.frame < first_held
+      seen.detection.frame < first_waiting
         and not wanted.has(seen.detection.id())
         and @returned.is_free(seen.detection)
     })
