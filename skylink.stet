@@ -168,15 +168,15 @@ pub proof fn cloud_is_never_a_miss(linker: Linker) {
   }
 
   claim every held in linker.tracker.ledger.held {
-    held.pass.misses <= clear_after(held.pass.last().frame, linker.night)
+    held.path.misses <= clear_after(held.path.last().frame, linker.night)
   } by {
-    no_clear_frame_is_made_up(linker.tracker.linked, linker.night, held.pass.last().frame)
+    no_clear_frame_is_made_up(linker.tracker.linked, linker.night, held.path.last().frame)
   }
 
-  claim every held in linker.tracker.reported {
-    held.pass.misses <= clear_after(held.pass.last().frame, linker.night)
+  claim every pass in linker.tracker.requested {
+    pass.path.misses <= clear_after(pass.path.last().frame, linker.night)
   } by {
-    no_clear_frame_is_made_up(linker.tracker.linked, linker.night, held.pass.last().frame)
+    no_clear_frame_is_made_up(linker.tracker.linked, linker.night, pass.path.last().frame)
   }
 }
 

@@ -1,7 +1,7 @@
 // Decides when each held track is released, and which further points go with it. Also finds the
-// next track of a pass that was cut on request.
+// next track of a requested pass.
 
-import ./held { Held }
+import ./pass { Pass }
 import ./ledger { Ledger, Track, has_id_of }
 import ./motion { Detection, DetectionId, is_drawn_from, is_in_frame_order }
 import ./tentative { Tentative }
@@ -31,7 +31,7 @@ fn Bids.new(ledger: Ledger) -> Bids {
 // A held track's pass goes through this detection.
 pub spec fn is_followed(id: DetectionId, ledger: Ledger) -> Bool {
   any held in ledger.held {
-    any detection in held.pass.detections { detection.id() == id }
+    any detection in held.path.detections { detection.id() == id }
   }
 }
 
@@ -98,36 +98,36 @@ pub fn release_continued(
 }
 
 // Returns whether its mover has given enough points for another track. `next` are its successors.
-fn has_continued(held: Held, next: [Tentative], ledger: Ledger, frame_number: Int) -> Bool {
+fn has_continued(pass: Pass, next: [Tentative], ledger: Ledger, frame_number: Int) -> Bool {
   min_length = ledger.settings.min_length
 
   // A successor counts only as it grows, so that a far speck in cloud can't bring this forward.
-  held.further(ledger).size >= min_length
+  pass.further(ledger).size >= min_length
     or next.any(track => track.detections.size >= min_length and track.last().frame == frame_number)
 }
 
 // Returns a pass for each track that was released on request, from the live track that it was.
-pub fn passes_of(released: [Track], live: [Tentative]) -> List<Held> {
+pub fn passes_of(released: [Track], live: [Tentative]) -> List<Pass> {
   proved require every track in released {
     track.detections.size >= 3 and is_in_frame_order(track.detections)
   }
 
-  claim every held in result { is_pass_of(held, released, live) }
+  claim every pass in result { is_pass_of(pass, released, live) }
 
   var starting_at = Map<DetectionId, Int>()
   for at, track in released { starting_at[track.detections[0].id()] = at }
 
-  var passes = List<Held>()
+  var passes = List<Pass>()
   for own in live {
-    invariant every held in passes { is_pass_of(held, released, live) }
+    invariant every pass in passes { is_pass_of(pass, released, live) }
 
     for detection in own.detections {
-      invariant every held in passes { is_pass_of(held, released, live) }
+      invariant every pass in passes { is_pass_of(pass, released, live) }
 
       track = released[starting_at.get(detection.id()) else continue]
       if track.detections.all(won => own.detections.has(won)) {
         prove every won in track.detections { has_id_of(own.detections, won) }
-        passes.push(Held(track, own))
+        passes.push(Pass(track, own))
         _ = starting_at.swap_remove(detection.id())
       }
     }
@@ -137,23 +137,23 @@ pub fn passes_of(released: [Track], live: [Tentative]) -> List<Held> {
 }
 
 // It has a released track's points, and the misses of a live track that had them.
-pub spec fn is_pass_of(held: Held, released: [Track], live: [Tentative]) -> Bool {
-  (any track in released { identical(held.pass.detections, track.detections) })
+pub spec fn is_pass_of(pass: Pass, released: [Track], live: [Tentative]) -> Bool {
+  (any track in released { identical(pass.path.detections, track.detections) })
     and any own in live {
-      held.pass.misses == own.misses
-        and every detection in held.pass.detections { has_id_of(own.detections, detection) }
+      pass.path.misses == own.misses
+        and every detection in pass.path.detections { has_id_of(own.detections, detection) }
     }
 }
 
-// Returns those of the passes that were cut on request whose movers have neither ended nor given
+// Returns those of the requested passes whose movers have neither ended nor given
 // enough points for another track. That track is added to the live ones if it couldn't start by
 // itself.
 pub fn still_followed(
-  passes: [Held],
+  passes: [Pass],
   ledger: Ledger,
   edit live: List<Tentative>,
   frame_number: Int,
-) -> List<Held> {
+) -> List<Pass> {
   claim every kept in result {
     any pass in passes { identical(kept, pass) }
   }
@@ -163,7 +163,7 @@ pub fn still_followed(
     any pass in passes { pass.leads_to(track, ledger) }
   }
 
-  var kept = List<Held>()
+  var kept = List<Pass>()
   for at, next in successors(passes, ledger, live) {
     pass = passes[at]
     if has_continued(pass, next, ledger, frame_number) {
@@ -228,14 +228,14 @@ pub spec fn has_let_go(ledger: Ledger, released: [Track], before: Ledger) -> Boo
       any held in before.held { identical(kept, held) }
     })
     and every track in released {
-      any held in before.held { is_drawn_from(track.detections, held.pass.detections) }
+      any held in before.held { is_drawn_from(track.detections, held.path.detections) }
     }
 }
 
 spec fn Decision.has_points(self) -> Bool { self is :release_with(further) and further.size > 0 }
 
 // There is a decision for each held track, in order.
-spec fn are_for(decisions: [Decision], held: [Held]) -> Bool {
+spec fn are_for(decisions: [Decision], held: [Pass]) -> Bool {
   decisions.size == held.size and every at, decision in decisions {
     if decision is :release_with(further) { held[at].could_end_with(further) }
   }
@@ -280,12 +280,12 @@ fn carry_out(edit ledger: Ledger, decisions: [Decision]) -> List<Track> {
 }
 
 // For each pass, returns the live tracks that begin after its own and have all its further points.
-fn successors(passes: [Held], ledger: Ledger, live: [Tentative]) -> List<List<Tentative>> {
+fn successors(passes: [Pass], ledger: Ledger, live: [Tentative]) -> List<List<Tentative>> {
   claim result.size == passes.size
 
   var through = Map<DetectionId, List<Tentative>>()
-  for held in passes {
-    if held.further(ledger).first() is some(first) { through[first.id()] = [] }
+  for pass in passes {
+    if pass.further(ledger).first() is some(first) { through[first.id()] = [] }
   }
 
   for track in live {
@@ -294,12 +294,12 @@ fn successors(passes: [Held], ledger: Ledger, live: [Tentative]) -> List<List<Te
     }
   }
 
-  passes.map(held => {
-    further = held.further(ledger)
+  passes.map(pass => {
+    further = pass.further(ledger)
     first = further.first() else return List<Tentative>()
     tracks = through.get(first.id()) else return []
     tracks.filter(track => {
-      held.full.detections.all(own => own.frame < track.detections[0].frame)
+      pass.track.detections.all(own => own.frame < track.detections[0].frame)
         and further.all(detection => track.detections.has(detection))
     })
   })

@@ -1,7 +1,7 @@
 // Every track is released from here, so this is where the rules about released tracks are kept.
 
 import ./frame { Frame }
-import ./held { Held, come_after }
+import ./pass { Pass, come_after }
 import ./motion {
   Detection, DetectionId, Motion, fit, is_drawn_from, is_in_frame_order, is_steady, trim_to_fit,
 }
@@ -103,7 +103,7 @@ pub type Ledger {
   // No detection from an earlier frame can be released any more.
   pub readonly first_open_frame: Int = 0,
   // The full tracks that have won their points, but whose cuts could still move.
-  pub readonly held: List<Held> = [],
+  pub readonly held: List<Pass> = [],
   // Every track that has been released.
   pub readonly history: ProofOnly<List<Track>> = proof_only([]),
 }
@@ -124,12 +124,12 @@ pub type Ledger {
   }
   // So a held track can be released at any time.
   claim every held in @held {
-    is_sound(held.full, @settings)
-      and (every detection in held.full.detections { not @is_free(detection) })
-      and every track in @history { share_nothing(track, held.full) }
+    is_sound(held.track, @settings)
+      and (every detection in held.track.detections { not @is_free(detection) })
+      and every track in @history { share_nothing(track, held.track) }
   }
   claim every i in 0..@held.size {
-    every j in 0..i { share_nothing(@held[j].full, @held[i].full) }
+    every j in 0..i { share_nothing(@held[j].track, @held[i].track) }
   }
 
 pub fn Ledger.new(settings: Settings) -> Ledger {
@@ -150,7 +150,7 @@ pub spec fn Ledger.are_free(self, detections: [Detection]) -> Bool {
 }
 
 pub spec fn Ledger.holds(self, detection: Detection) -> Bool {
-  any held in @held { has_id_of(held.full.detections, detection) }
+  any held in @held { has_id_of(held.track.detections, detection) }
 }
 
 // It has released just these tracks since `before`. Each detection that it has taken since then, or
@@ -242,24 +242,24 @@ pub fn Ledger.hold(edit self, track: Tentative, claimed: [Detection]) -> Track? 
   claim identical(@held, old @held)
     or (@held.last() is some(held)
       and identical(@held, old @held + [held])
-      and is_drawn_from(held.pass.detections, claimed)
-      and held.pass.misses == track.misses)
+      and is_drawn_from(held.path.detections, claimed)
+      and held.path.misses == track.misses)
 
   claim if is_good_enough(claimed, @settings) and (old self).are_free(claimed) {
     (result is some(full) and identical(full.detections, claimed))
-      or any held in @held { identical(held.full.detections, claimed) }
+      or any held in @held { identical(held.track.detections, claimed) }
   }
 
   full = try make_track(claimed.filter(detection => @is_free(detection)), @settings)
   if full.detections.size == @settings.min_length { return @release(claimed) }
 
   for detection in full.detections { @taken.add(detection.id()) }
-  @held.push(Held(full, track))
+  @held.push(Pass(full, track))
   none
 }
 
 pub fn Ledger.follow_held(edit self, frame: Frame) {
-  proved require every held in @held { held.pass.last().frame < frame.number }
+  proved require every held in @held { held.path.last().frame < frame.number }
 
   claim identical(self, Ledger { ..old self, held: @held }) and @has_released([], old self)
   claim @held.size == old @held.size
@@ -269,10 +269,10 @@ pub fn Ledger.follow_held(edit self, frame: Frame) {
 }
 
 // Returns the last piece that a held track would have if its mover ended now, with no rival.
-pub fn Ledger.last_piece(self, held: Held) -> Track? {
-  proved require held.full.detections.size >= @settings.min_length
+pub fn Ledger.last_piece(self, held: Pass) -> Track? {
+  proved require held.track.detections.size >= @settings.min_length
 
-  (try move_cut(held.full, held.further(self), @settings)).1
+  (try move_cut(held.track, held.further(self), @settings)).1
 }
 
 // Releases a held track. Its cut moves to make a last piece with the further points that are free,
@@ -284,17 +284,17 @@ pub fn Ledger.release_held(edit self, at: Int, further: [Detection]) -> List<Tra
 
   claim @has_released(result, old self) and not result.is_empty()
   claim identical(@held, (old @held)[..at] + (old @held)[at + 1..])
-  claim every track in result { is_drawn_from(track.detections, held.pass.detections) }
+  claim every track in result { is_drawn_from(track.detections, held.path.detections) }
   claim if further.is_empty() { identical(@taken, old @taken) }
   claim if (old self).are_free(further) {
-    if move_cut(held.full, further, @settings) is some((first, last)) {
+    if move_cut(held.track, further, @settings) is some((first, last)) {
       identical(result, [first, last])
     } else {
-      identical(result, [held.full])
+      identical(result, [held.track])
     }
   }
 
-  full = @held[at].full
+  full = @held[at].track
   free = further.filter(detection => @is_free(detection))
   var pieces: List<Track> = [full]
   if move_cut(full, free, @settings) is some((first, last)) {

@@ -123,8 +123,8 @@ spec fn has_held_some_of(ledger: Ledger, tracks: [Tentative], before: Ledger) ->
     and identical(ledger.held[..before.held.size], before.held)
     and every held in ledger.held[before.held.size..] {
       any track in tracks {
-        is_drawn_from(held.pass.detections, track.detections)
-          and held.pass.misses == track.misses
+        is_drawn_from(held.path.detections, track.detections)
+          and held.path.misses == track.misses
           and track.misses <= ledger.settings.max_misses
       }
     }
@@ -149,5 +149,5 @@ pub spec fn is_clear_winner(
 // It's released or held, with all of its points.
 pub spec fn is_won_whole(track: Tentative, released: [Track], ledger: Ledger) -> Bool {
   (any winner in released { identical(winner.detections, track.detections) })
-    or any held in ledger.held { identical(held.full.detections, track.detections) }
+    or any held in ledger.held { identical(held.track.detections, track.detections) }
 }

@@ -4,7 +4,7 @@ import ./cuts {
   could_be_beaten, passes_of, release_continued, release_ended, still_followed, unbeaten,
 }
 import ./frame { Frame, are_in_number_order }
-import ./held { Held }
+import ./pass { Pass }
 import ./ledger { Ledger, Track, has_id_of, is_good_enough, is_in_any }
 import ./motion { Detection, DetectionId, is_drawn_from, is_steady }
 import ./rivals { is_clear_winner, is_won_whole, settle }
@@ -19,7 +19,7 @@ pub type Tracker {
   // The tracks that are growing, and the finished ones that wait for a rival.
   pub readonly live: List<Tentative> = [],
   // The passes whose tracks were released on request, and whose movers have no next track yet.
-  pub readonly reported: List<Held> = [],
+  pub readonly requested: List<Pass> = [],
   // Every frame that it has been given.
   pub readonly linked: ProofOnly<List<Frame>> = proof_only([]),
 }
@@ -31,18 +31,18 @@ pub type Tracker {
   claim every track in @ledger.history { are_from(track.detections, @linked) }
   claim every track in @live { is_steady(track.detections, @ledger.settings.fit_tolerance) }
   claim every track in @live { has_only_clear_misses(track, @linked) }
-  claim every held in @ledger.held { are_from(held.pass.detections, @linked) }
-  claim every held in @ledger.held { has_only_clear_misses(held.pass, @linked) }
-  claim every held in @reported { are_from(held.pass.detections, @linked) }
-  claim every held in @reported { has_only_clear_misses(held.pass, @linked) }
-  // No frame is closed that a live, held or reported track has a point in, that a track could still
+  claim every held in @ledger.held { are_from(held.path.detections, @linked) }
+  claim every held in @ledger.held { has_only_clear_misses(held.path, @linked) }
+  claim every pass in @requested { are_from(pass.path.detections, @linked) }
+  claim every pass in @requested { has_only_clear_misses(pass.path, @linked) }
+  // No frame is closed that a live track or a pass has a point in, that a track could still
   // start from, or that is yet to come.
   claim every track in @live { @ledger.are_free(track.detections) }
   claim every held in @ledger.held {
-    every detection in held.pass.detections { detection.frame >= @ledger.first_open_frame }
+    every detection in held.path.detections { detection.frame >= @ledger.first_open_frame }
   }
-  claim every held in @reported {
-    every detection in held.pass.detections { detection.frame >= @ledger.first_open_frame }
+  claim every pass in @requested {
+    every detection in pass.path.detections { detection.frame >= @ledger.first_open_frame }
   }
   claim every recent in @window.recent { recent.frame.number >= @ledger.first_open_frame }
   claim @ledger.first_open_frame == 0
@@ -72,17 +72,17 @@ spec fn is_untouched_by(released: [Track], ledger: Ledger, track: Tentative) -> 
 spec fn is_clear_of_held(track: Tentative, ledger: Ledger, frame: Frame) -> Bool {
   track.detections.size > ledger.settings.min_length or every held in ledger.held {
     every detection in track.detections {
-      detection.frame != frame.number and not has_id_of(held.pass.detections, detection)
+      detection.frame != frame.number and not has_id_of(held.path.detections, detection)
     }
   }
 }
 
-// A live, held or reported track has it, or one could start from it. No other detection from a
+// A live track or a pass has it, or a track could start from it. No other detection from a
 // linked frame can be released any more.
 pub spec fn Tracker.wants(self, detection: Detection) -> Bool {
   (any track in @live { has_id_of(track.detections, detection) })
-    or (any held in @ledger.held { has_id_of(held.pass.detections, detection) })
-    or (any held in @reported { has_id_of(held.pass.detections, detection) })
+    or (any held in @ledger.held { has_id_of(held.path.detections, detection) })
+    or (any pass in @requested { has_id_of(pass.path.detections, detection) })
     or any recent in @window.recent { has_id_of(recent.frame.detections, detection) }
 }
 
@@ -197,12 +197,12 @@ pub fn Tracker.link(edit self, take frame: Frame) -> List<Track> {
     if is_untouched_by(continued + settled, @ledger, track) { @ledger.are_free(track.detections) }
   }
 
-  @reported = still_followed(@reported, @ledger, edit @live, number)
+  @requested = still_followed(@requested, @ledger, edit @live, number)
   @close_unused_frames()
   continued + settled
 }
 
-// Lets the live, held and reported tracks search a frame, and starts new ones in it.
+// Lets the live tracks and the passes search a frame, and starts new tracks in it.
 fn Tracker.follow(edit self, take frame: Frame) {
   proved require frame.number >= 0
   proved require every earlier in @linked { earlier.number < frame.number }
@@ -219,7 +219,7 @@ fn Tracker.follow(edit self, take frame: Frame) {
   @linked = proof_only(@linked + [frame])
   @live = grown(replace(edit @live, []), @window, frame, @ledger)
   @ledger.follow_held(frame)
-  @reported = @reported.map(held => held.followed(frame, @ledger))
+  @requested = @requested.map(pass => pass.followed(frame, @ledger))
   @window.add(frame, @ledger.settings.max_misses)
 }
 
@@ -264,10 +264,10 @@ fn Tracker.settle_claims(edit self, sky: Sky) -> List<Track> {
   }
 
   prove every track in winners { are_from(track.detections, @linked) }
-  prove every held in settled.held { are_from(held.pass.detections, @linked) }
+  prove every held in settled.held { are_from(held.path.detections, @linked) }
   prove every track in ended { are_from(track.detections, @linked) }
   prove every track in winners { (old self).wants_all(track.detections) }
-  prove every held in settled.held { (old self).wants_all(held.pass.detections) }
+  prove every held in settled.held { (old self).wants_all(held.path.detections) }
   prove every track in ended { (old self).wants_all(track.detections) }
 
   has_taken = has_winner or ended.size > 0
@@ -283,7 +283,7 @@ fn Tracker.settle_claims(edit self, sky: Sky) -> List<Track> {
 
   @live = survivors(replace(edit @live, []), @ledger, has_taken)
   prove every track in @live { (old self).wants_all(track.detections) }
-  prove every held in @ledger.held { (old self).wants_all(held.pass.detections) }
+  prove every held in @ledger.held { (old self).wants_all(held.path.detections) }
   prove every detection: Detection {
     if @wants(detection) { (old self).wants(detection) }
   }
@@ -322,7 +322,7 @@ pub fn Tracker.finish(edit self) -> List<Track> {
 
   released = release_all(edit @ledger, @live)
   @live.clear()
-  @reported.clear()
+  @requested.clear()
   @window = Window()
   released
 }
@@ -358,7 +358,7 @@ pub fn Tracker.release_now(edit self) -> List<Track> {
   released = release_all(edit @ledger, @live)
   if released.is_empty() { return [] }
 
-  @reported += held + passes_of(released, @live)
+  @requested += held + passes_of(released, @live)
   @live = survivors(replace(edit @live, []), @ledger, has_taken: true)
   released
 }
@@ -404,7 +404,7 @@ fn release_all(edit ledger: Ledger, live: [Tentative]) -> List<Track> {
 spec fn are_live_or_held(detections: [Detection], live: [Tentative], ledger: Ledger) -> Bool {
   every detection in detections {
     (any track in live { track.has(detection) })
-      or any held in ledger.held { held.pass.has(detection) }
+      or any held in ledger.held { held.path.has(detection) }
   }
 }
 
@@ -420,7 +420,7 @@ pub fn Tracker.wanted(self) -> Set<DetectionId> {
   }
 
   add_passes(edit ids, @ledger.held)
-  add_passes(edit ids, @reported)
+  add_passes(edit ids, @requested)
   for recent in @window.recent {
     ids.extend(recent.frame.detections.map(detection => detection.id()))
   }
@@ -428,14 +428,14 @@ pub fn Tracker.wanted(self) -> Set<DetectionId> {
   ids
 }
 
-fn add_passes(edit ids: Set<DetectionId>, passes: [Held]) {
+fn add_passes(edit ids: Set<DetectionId>, passes: [Pass]) {
   claim every id in old ids { ids.has(id) }
-  claim every held in passes {
-    every detection in held.pass.detections { ids.has(detection.id()) }
+  claim every pass in passes {
+    every detection in pass.path.detections { ids.has(detection.id()) }
   }
 
-  for held in passes {
-    ids.extend(held.pass.detections.map(detection => detection.id()))
+  for pass in passes {
+    ids.extend(pass.path.detections.map(detection => detection.id()))
   }
 }
 
@@ -559,16 +559,16 @@ fn Tracker.close_unused_frames(edit self) {
     first = min(first, track.detections[0].frame)
   }
 
-  @ledger.close_frames_before(earliest(@reported, earliest(@ledger.held, first)))
+  @ledger.close_frames_before(earliest(@requested, earliest(@ledger.held, first)))
 }
 
 // Returns the first frame in which one of the passes has a point, if that's before `limit`.
-fn earliest(passes: [Held], limit: Int) -> Int {
-  claim result <= limit and every held in passes {
-    every detection in held.pass.detections { result <= detection.frame }
+fn earliest(passes: [Pass], limit: Int) -> Int {
+  claim result <= limit and every pass in passes {
+    every detection in pass.path.detections { result <= detection.frame }
   }
 
   var first = limit
-  for held in passes { first = min(first, held.pass.detections[0].frame) }
+  for pass in passes { first = min(first, pass.path.detections[0].frame) }
   first
 }

@@ -11,16 +11,17 @@ data Place { position: Point, sightings: List<Int>, misses: Int }
 data View { time: F64, sky: Sky, points: List<Detection> }
 data Guess { points: List<Detection>, misses: Int = 0, cloudy_looks: Int = 0 }
 
-// A full track's points, and a guess that goes on from them.
-data Pass { full: List<Detection>, guess: Guess }
+// The points that a track has won, and a guess that goes on from them.
+data Pass { won: List<Detection>, guess: Guess }
 
 type Model {
   limits: Settings,
   views: List<View> = [],
   guesses: List<Guess> = [],
-  passes: List<Pass> = [],
+  // Those of the full tracks that aren't released yet.
+  held: List<Pass> = [],
   // Those whose tracks a request has released.
-  reported: List<Pass> = [],
+  requested: List<Pass> = [],
   taken: Set<(Int, Int)> = Set(),
 }
 
@@ -56,9 +57,9 @@ pub fn plain_tracks(
     model.views.push(View { time, sky, points: moving })
     model.extend(night)
     model.start()
-    tracks += model.continue_passes(frame).map(track => (due, track))
+    tracks += model.continue_held(frame).map(track => (due, track))
     tracks += model.settle(is_last: false).map(track => (due, track))
-    model.resume_reported(frame)
+    model.resume_requested(frame)
   }
 
   tracks + model.settle_all().map(track => (night.size, track))
@@ -73,13 +74,13 @@ fn Model.settle_all(edit self) -> List<List<Detection>> {
 
 // Gives what the end of the night would, but keeps following every mover.
 fn Model.release_now(edit self) -> List<List<Detection>> {
-  (guesses, passes) = (@guesses, @passes)
+  (guesses, held) = (@guesses, @held)
   tracks = @settle_all()
-  @reported += passes
+  @requested += held
   for at, guess in guesses {
-    for full in tracks {
-      if guesses.find_where(own => full.all(point => own.points.has(point))) == at {
-        @reported.push(Pass { full, guess: Guess { ..guess, points: full } })
+    for won in tracks {
+      if guesses.find_where(own => won.all(point => own.points.has(point))) == at {
+        @requested.push(Pass { won, guess: Guess { ..guess, points: won } })
       }
     }
   }
@@ -89,13 +90,13 @@ fn Model.release_now(edit self) -> List<List<Detection>> {
   tracks
 }
 
-fn Model.resume_reported(edit self, frame: Int) {
+fn Model.resume_requested(edit self, frame: Int) {
   var started = List<Guess>()
-  for pass in replace(edit @reported, []) {
+  for pass in replace(edit @requested, []) {
     if @has_continued(pass, frame) {
       if @next_guess(pass) is some(guess) { started.push(guess) }
     } else if pass.guess.misses <= @limits.max_misses {
-      @reported.push(pass)
+      @requested.push(pass)
     }
   }
 
@@ -147,14 +148,14 @@ fn Model.extend(edit self, night: [Exposure]) {
     if not guess.is_over(limits) { guess.look(view, night, limits) }
   }
 
-  @passes = @passes.map(pass => @followed(pass, view, night))
-  @reported = @reported.map(pass => @followed(pass, view, night))
+  @held = @held.map(pass => @followed(pass, view, night))
+  @requested = @requested.map(pass => @followed(pass, view, night))
 }
 
 fn Model.followed(self, pass: Pass, view: View, night: [Exposure]) -> Pass {
-  var guess = Guess { ..pass.guess, points: pass.full + @free(pass.guess.points) }
+  var guess = Guess { ..pass.guess, points: pass.won + @free(pass.guess.points) }
   if guess.misses <= @limits.max_misses { guess.look(view, night, @limits) }
-  Pass { full: pass.full, guess }
+  Pass { won: pass.won, guess }
 }
 
 fn Guess.look(edit self, view: View, night: [Exposure], limits: Settings) {
@@ -207,7 +208,7 @@ fn Model.neighbors_before(self, later: Int) -> List<Int> {
 
 fn Model.settle(edit self, is_last: Bool) -> List<List<Detection>> {
   limits = @limits
-  last_pieces = @passes.filter_map(pass => @last_piece(pass))
+  last_pieces = @held.filter_map(pass => @last_piece(pass))
   var tracks = List<List<Detection>>(), reserved = List<Detection>()
   for guess in @guesses.sorted_by(each => rank(each.points)) {
     if guess.misses > limits.max_misses and not is_last and @views.last()?.sky == :cloudy {
@@ -226,14 +227,14 @@ fn Model.settle(edit self, is_last: Bool) -> List<List<Detection>> {
     if is_reportable(kept, limits) {
       @take_all(kept)
       if not is_last and guess.points.size == limits.max_length and kept.size > limits.min_length {
-        @passes.push(Pass { full: kept, guess: Guess { points: kept } })
+        @held.push(Pass { won: kept, guess: Guess { points: kept } })
       } else {
         tracks.push(kept)
       }
     }
   }
 
-  if is_last or @views.last()?.sky == :clear { tracks += @end_passes(reserved, is_last) }
+  if is_last or @views.last()?.sky == :clear { tracks += @end_held(reserved, is_last) }
 
   @give_up_taken()
   tracks
@@ -249,15 +250,15 @@ fn Model.give_up_taken(edit self) {
     .filter(guess => guess.points.size >= 3)
 }
 
-fn Model.continue_passes(edit self, frame: Int) -> List<List<Detection>> {
+fn Model.continue_held(edit self, frame: Int) -> List<List<Detection>> {
   var tracks = List<List<Detection>>(), started = List<Guess>()
-  for pass in replace(edit @passes, []) {
+  for pass in replace(edit @held, []) {
     if not @has_continued(pass, frame) {
-      @passes.push(pass)
+      @held.push(pass)
       continue
     }
 
-    tracks.push(pass.full)
+    tracks.push(pass.won)
     if @next_guess(pass) is some(guess) { started.push(guess) }
   }
 
@@ -279,29 +280,29 @@ fn Model.next_guess(self, pass: Pass) -> Guess? {
 fn Model.successors(self, pass: Pass) -> List<Guess> {
   further = @free(pass.guess.points)
   @guesses.filter(guess => {
-    guess.points[0].frame > pass.full[pass.full.size - 1].frame
+    guess.points[0].frame > pass.won[pass.won.size - 1].frame
       and 0 < further.size
       and further.all(point => guess.points.has(point))
   })
 }
 
-fn Model.end_passes(edit self, reserved: [Detection], is_last: Bool) -> List<List<Detection>> {
+fn Model.end_held(edit self, reserved: [Detection], is_last: Bool) -> List<List<Detection>> {
   before = self
   var tracks = List<List<Detection>>()
-  for pass in replace(edit @passes, []) {
+  for pass in replace(edit @held, []) {
     is_growing = pass.guess.misses <= @limits.max_misses
       or before.successors(pass).any(next => not next.is_over(@limits))
     if is_growing and not is_last {
-      @passes.push(pass)
+      @held.push(pass)
       continue
     }
 
     own = before.last_piece(pass)
-    better = before.passes
+    better = before.held
       .filter_map(other => before.last_piece(other))
       .filter(piece => not (own is some(points) and rank(points) <= rank(piece)))
     further = without(@free(pass.guess.points), better + [reserved])
-    for piece in pieces(pass.full, further, @limits) {
+    for piece in pieces(pass.won, further, @limits) {
       @take_all(piece)
       tracks.push(piece)
     }
@@ -311,7 +312,7 @@ fn Model.end_passes(edit self, reserved: [Detection], is_last: Bool) -> List<Lis
 }
 
 fn Model.last_piece(self, pass: Pass) -> List<Detection>? {
-  pieces(pass.full, @free(pass.guess.points), @limits).get(1)
+  pieces(pass.won, @free(pass.guess.points), @limits).get(1)
 }
 
 fn rank(points: [Detection]) -> (Int, F64) { (-points.size, errors(points).sum(e => e * e)) }
