@@ -66,8 +66,7 @@ pub fn unbeaten(take tracks: List<Tentative>, ledger: Ledger) -> List<Tentative>
   tracks
 }
 
-// Releases the held tracks whose movers have given enough points for another track. That track is
-// added to the live ones if it couldn't start by itself, as in a cloud.
+// Releases the held tracks whose movers have gone on to a next track.
 pub fn release_continued(
   edit ledger: Ledger,
   edit live: List<Tentative>,
@@ -80,21 +79,60 @@ pub fn release_continued(
     any held in old ledger.held { held.leads_to(track, old ledger) }
   }
 
-  var decisions = List<Decision>()
-  for at, next in successors(ledger.held, ledger, live) {
-    invariant every decision in decisions { not decision.has_points() }
+  continued = start_next_tracks(ledger.held, ledger, edit live, frame_number)
+  decisions = continued.map(has_next => if has_next { Decision.release_with([]) } else { :hold })
+  carry_out(edit ledger, decisions)
+}
 
-    held = ledger.held[at]
-    if not has_continued(held, next, ledger, frame_number) {
-      decisions.push(:hold)
-      continue
-    }
-
-    if next.is_empty() and held.next_track(ledger) is some(track) { live.push(track) }
-    decisions.push(:release_with([]))
+// Returns the requested passes whose movers have neither ended nor gone on to a next track.
+pub fn still_followed(
+  passes: [Pass],
+  ledger: Ledger,
+  edit live: List<Tentative>,
+  frame_number: Int,
+) -> List<Pass> {
+  claim every kept in result {
+    any pass in passes { identical(kept, pass) }
   }
 
-  carry_out(edit ledger, decisions)
+  claim live.size >= old live.size and identical(live[..old live.size], old live)
+  claim every track in live[old live.size..] {
+    any pass in passes { pass.leads_to(track, ledger) }
+  }
+
+  var kept = List<Pass>()
+  for at, has_next in start_next_tracks(passes, ledger, edit live, frame_number) {
+    if not has_next and not passes[at].has_lost_mover(ledger.settings) { kept.push(passes[at]) }
+  }
+
+  kept
+}
+
+// Returns, for each pass, whether its mover has given enough points for a next track. That track is
+// added to the live ones if it couldn't start by itself, as in a cloud.
+fn start_next_tracks(
+  passes: [Pass],
+  ledger: Ledger,
+  edit live: List<Tentative>,
+  frame_number: Int,
+) -> List<Bool> {
+  claim result.size == passes.size
+  claim live.size >= old live.size and identical(live[..old live.size], old live)
+  claim every track in live[old live.size..] {
+    any pass in passes { pass.leads_to(track, ledger) }
+  }
+
+  var continued = List<Bool>()
+  for at, next in successors(passes, ledger, live) {
+    has_next = has_continued(passes[at], next, ledger, frame_number)
+    if has_next and next.is_empty() and passes[at].next_track(ledger) is some(track) {
+      live.push(track)
+    }
+
+    continued.push(has_next)
+  }
+
+  continued
 }
 
 // Returns whether its mover has given enough points for another track. `next` are its successors.
@@ -143,37 +181,6 @@ pub spec fn is_pass_of(pass: Pass, released: [Track], live: [Tentative]) -> Bool
       pass.path.misses == own.misses
         and every detection in pass.path.detections { has_id_of(own.detections, detection) }
     }
-}
-
-// Returns those of the requested passes whose movers have neither ended nor given
-// enough points for another track. That track is added to the live ones if it couldn't start by
-// itself.
-pub fn still_followed(
-  passes: [Pass],
-  ledger: Ledger,
-  edit live: List<Tentative>,
-  frame_number: Int,
-) -> List<Pass> {
-  claim every kept in result {
-    any pass in passes { identical(kept, pass) }
-  }
-
-  claim live.size >= old live.size and identical(live[..old live.size], old live)
-  claim every track in live[old live.size..] {
-    any pass in passes { pass.leads_to(track, ledger) }
-  }
-
-  var kept = List<Pass>()
-  for at, next in successors(passes, ledger, live) {
-    pass = passes[at]
-    if has_continued(pass, next, ledger, frame_number) {
-      if next.is_empty() and pass.next_track(ledger) is some(track) { live.push(track) }
-    } else if not pass.has_lost_mover(ledger.settings) {
-      kept.push(pass)
-    }
-  }
-
-  kept
 }
 
 // Releases the held tracks whose movers have ended, with the further points that no better rival
