@@ -30,7 +30,11 @@ pub type SlowTracker {
   claim every trail in @trails { trail.is_in_order() }
 
 pub spec fn SlowTracker.has(self, detection: Detection) -> Bool {
-  @spots.has(detection) or any trail in @trails { trail.has(detection) }
+  @spots.has(detection) or any_has(@trails, detection)
+}
+
+spec fn any_has(trails: [Trail], detection: Detection) -> Bool {
+  any trail in trails { trail.has(detection) }
 }
 
 // All that it knows is from before this frame.
@@ -141,18 +145,10 @@ pub fn SlowTracker.end_trails(edit self, is_last: Bool) -> List<List<Sighting>> 
 
   now = @clear_count - 1
   ended = @trails.filter(trail => is_last or is_due(trail.stretch_start(), now, @settings))
-  @last_drift =
-    @latest_drift(ended.filter_map(trail => trail.cleaned(@last_drift, @spots, @settings)))
-  movers = ended.filter_map(trail => @mover_in(trail))
+  @last_drift = @latest_drift(ended)
+  movers = ended.filter_map(trail => @mover_in(trail, @last_drift, before: none))
   @trails.retain(trail => not (is_last or is_due(trail.stretch_start(), now, @settings)))
   movers
-}
-
-fn SlowTracker.mover_in(self, trail: Trail) -> List<Sighting>? {
-  claim if result is some(sightings) { are_picked_from(sightings, trail.sightings) }
-
-  cleaned = try trail.cleaned(@last_drift, @spots, @settings)
-  if cleaned.is_convincing(@ticks, @spots, @settings) { cleaned.sightings } else { none }
 }
 
 // Returns the sightings of each trail that is a mover, judged by those from before a frame. What
@@ -162,20 +158,26 @@ pub fn SlowTracker.movers_before(self, frame: Int) -> List<List<Sighting>> {
     are_in_frame_order(sightings) and every seen in sightings { @has(seen.detection) }
   }
 
-  ticks = @ticks.filter(tick => tick.frame < frame)
-
   // Looking for drift can be slow, and most requests have nothing for it to rule out.
-  if @trails.all(trail => @mover_so_far(trail, @last_drift, ticks) is none) { return [] }
+  if @trails.all(trail => @mover_in(trail, @last_drift, before: frame) is none) { return [] }
 
-  drift = @latest_drift(@trails.filter_map(trail => trail.cleaned(@last_drift, @spots, @settings)))
-  @trails.filter_map(trail => @mover_so_far(trail, drift, ticks))
+  drift = @latest_drift(@trails)
+  @trails.filter_map(trail => @mover_in(trail, drift, before: frame))
 }
 
-fn SlowTracker.mover_so_far(self, trail: Trail, after: Int, ticks: [Tick]) -> List<Sighting>? {
+// Returns a trail's sightings since the clear frame of a drift, if they show a mover. For a
+// request, `before` is the number of the first waiting frame.
+fn SlowTracker.mover_in(self, trail: Trail, drift: Int, before: Int?) -> List<Sighting>? {
   claim if result is some(sightings) { trail.gives(sightings) }
 
-  so_far = try trail.so_far(after, ticks, @spots, @settings)
-  if so_far.is_convincing(ticks, @spots, @settings) { so_far.sightings } else { none }
+  ticks = @ticks[..@ticks.partition_point(tick => before is not some(end) or tick.frame < end)]
+  stretch = try if before is none {
+    trail.cleaned(drift, @spots, @settings)
+  } else {
+    trail.so_far(drift, ticks, @spots, @settings)
+  }
+
+  if stretch.is_convincing(ticks, @spots, @settings) { stretch.sightings } else { none }
 }
 
 // Begins a new stretch after each of these detections, which end tracks released on request.
@@ -183,66 +185,71 @@ pub fn SlowTracker.cut_after(edit self, ends: Set<DetectionId>) {
   claim @has_nothing_new(old self)
   claim if ends.is_empty() { identical(self, old self) }
 
-  var at = 0
-  while at < @trails.size {
-    if @trails[at].rest_after(ends) is some(rest) {
-      @resume(at, rest)
-      while @add_stretch_after(at) { at += 1 }
+  if ends.is_empty() { return }
+
+  // Each trail waits here for its turn, with the oldest last, and then goes back into `trails`.
+  var later = replace(edit @trails, [])
+  later.reverse()
+  while later.pop() is some(trail) {
+    invariant identical(@ticks, old @ticks) and every each in later { each.is_in_order() }
+    invariant every detection: Detection {
+      if @has(detection) or any_has(later, detection) { (old self).has(detection) }
     }
 
-    at += 1
+    if trail.rest_after(ends) is some(rest) {
+      if trail.is_outlasted(@ticks, @settings) { @take_over(rest, edit later) }
+      @catch_up(rest, edit later)
+    } else {
+      @trails.push(trail)
+    }
   }
 }
 
-// Replaces a trail with its rest. If the trail's window was full, the rest looks in the frames that
-// have come since. A later trail that has taken up the mover there gives its sightings back.
-fn SlowTracker.resume(edit self, at: Size, take rest: Trail) {
-  proved require at < @trails.size and rest.is_in_order()
-  proved require every detection: Detection {
-    if rest.has(detection) { @has(detection) }
+// Lets the rest of a trail look in the frames that it hasn't yet, and keeps it. With a long
+// `star_wait` those can fill its window too, and another stretch then has to follow.
+fn SlowTracker.catch_up(edit self, take rest: Trail, edit later: List<Trail>) {
+  proved require rest.is_in_order() and every trail in later { trail.is_in_order() }
+
+  claim identical(@ticks, old @ticks) and every trail in later { trail.is_in_order() }
+  claim every detection: Detection {
+    if @has(detection) or any_has(later, detection) {
+      (old self).has(detection) or any_has(old later, detection) or (old rest).has(detection)
+    }
   }
 
-  claim @has_nothing_new(old self) and at < @trails.size
+  var trail = rest
+  loop {
+    trail.follow(@ticks, edit @spots, @settings)
+    next = trail.next_stretch(@ticks, @settings)
+    @trails.push(trail)
+    trail = next else return
+    @take_over(trail, edit later)
+  }
+}
 
-  if @trails[at].is_outlasted(@ticks, @settings)
-      and @trails[at + 1..].find_where(next => rest.leads_to(next, @settings)) is some(later) {
-    @give_back(at + 1 + later)
+// A later trail may have taken up the mover where a window was full. It's dropped, and its
+// sightings go back into the spots for `rest` to find.
+fn SlowTracker.take_over(edit self, rest: Trail, edit later: List<Trail>) {
+  claim identical(@ticks, old @ticks) and identical(@trails, old @trails)
+  claim every kept in later {
+    any trail in old later { identical(kept, trail) }
   }
 
-  rest.follow(@ticks, edit @spots, @settings)
-  @trails[at] = rest
-}
+  claim every detection: Detection {
+    if @spots.has(detection) { (old @spots).has(detection) or any_has(old later, detection) }
+  }
 
-fn SlowTracker.give_back(edit self, at: Size) {
-  proved require at < @trails.size
-
-  claim @has_nothing_new(old self) and @trails.size == old @trails.size - 1
-
-  for seen in @trails.remove(at).stretch() { _ = @spots.add(seen) }
-}
-
-// With a long `star_wait`, the frames since a request's track can fill the next window too. Another
-// stretch then has to follow that one. Returns whether it did.
-fn SlowTracker.add_stretch_after(edit self, at: Size) -> Bool {
-  proved require at < @trails.size
-
-  claim @has_nothing_new(old self) and if result { at + 1 < @trails.size }
-
-  full = @trails[at]
-  if not full.is_outlasted(@ticks, @settings) { return false }
-
-  rest = full.rest_after(Set.of([full.last().detection.id()])) else return false
-  @trails.insert(at + 1, full)
-  @resume(at + 1, rest)
-  true
+  at = later.find_last_where(next => rest.leads_to(next, @settings)) else return
+  for seen in later.remove(at).stretch() { _ = @spots.add(seen) }
 }
 
 // Looks for drift in the middle of each trail, and again in whatever is left of it after a drift.
-fn SlowTracker.latest_drift(self, due: [Trail]) -> Int {
+fn SlowTracker.latest_drift(self, trails: [Trail]) -> Int {
   var latest = @last_drift, tried = Set<Int>()
-  for trail in due {
-    while trail.last().clear > latest {
-      middle = (max(trail.first().clear, latest) + trail.last().clear + 1) / 2
+  for trail in trails {
+    stretch = trail.cleaned(@last_drift, @spots, @settings) else continue
+    while stretch.last().clear > latest {
+      middle = (max(stretch.first().clear, latest) + stretch.last().clear + 1) / 2
       if not tried.add(middle) { break }
       end = end_of_drift(middle, latest, @trails, @spots, @settings) else break
       latest = max(latest, end)

@@ -79,6 +79,13 @@ pub spec fn Trail.gives(self, sightings: [Sighting]) -> Bool {
     and if @is_in_order() { are_in_frame_order(sightings) }
 }
 
+// It has nothing that the other hasn't, and is in order if that is.
+pub spec fn Trail.is_part_of(self, whole: Trail) -> Bool {
+  (if whole.is_in_order() { @is_in_order() }) and every detection: Detection {
+    if @has(detection) { whole.has(detection) }
+  }
+}
+
 // What a frame has for a trail. If it's hidden, the mover may have been there.
 type Look = seen(Sighting) | hidden | missed
 
@@ -479,7 +486,7 @@ fn Trail.up_to(self, ticks: [Tick], spots: Spots, settings: Settings) -> Trail? 
 // If one of these detections is its own, returns it with a new stretch that begins after that one.
 pub fn Trail.rest_after(self, ends: Set<DetectionId>) -> Trail? {
   claim if ends.is_empty() { result is none }
-  claim if result is some(rest) { @gives(rest.sightings) and @gives(rest.recent) }
+  claim if result is some(rest) { rest.is_part_of(self) }
 
   stretch = @stretch()
   at = try stretch.find_where(seen => ends.has(seen.detection.id()))
@@ -488,6 +495,13 @@ pub fn Trail.rest_after(self, ends: Set<DetectionId>) -> Trail? {
   var rest = Trail { ..self, sightings: stretch, reported: at + 1, recent: stretch[at + 1..] }
   rest.began = rest.stretch_start()
   rest
+}
+
+// If its mover has outlasted its window, returns it with a new stretch that begins there.
+pub fn Trail.next_stretch(self, ticks: [Tick], settings: Settings) -> Trail? {
+  claim if result is some(rest) { rest.is_part_of(self) }
+
+  if @is_outlasted(ticks, settings) { @rest_after(Set.of([@last().detection.id()])) } else { none }
 }
 
 // Returns whether it shows a slow mover well enough to be reported.
