@@ -69,21 +69,6 @@ pub fn thin(edit sightings: List<Sighting>, count: Int) {
   }
 }
 
-// Drops the first or last sighting if the others don't lead to it. One speck that is far out, as
-// beyond a cloud, fits any line by bending it.
-pub fn drop_loose_ends(edit sightings: List<Sighting>, radius: F64) {
-  claim are_picked_from(sightings, old sightings)
-
-  if sightings.size >= 4 and motion_of(sightings[1..]).residual(sightings[0].detection) > radius {
-    _ = sightings.remove(0)
-  }
-
-  last = sightings.size - 1
-  if last >= 3 and motion_of(sightings[..last]).residual(sightings[last].detection) > radius {
-    _ = sightings.remove(last)
-  }
-}
-
 // Returns whether staying in one place explains some sightings much better than a motion's
 // velocity.
 pub fn stand_still(sightings: [Sighting], motion: Motion) -> Bool {

@@ -5,12 +5,13 @@
 
 part crossing
 
-import ./forecast { drop_strangers, least_reach, reach, without_stray }
+import ./forecast { least_reach, reach }
 import ./motion { Detection, DetectionId, Motion, Point }
+import ./outliers { without_outliers, without_stray }
 import ./settings { Settings }
 import ./sightings {
-  Sighting, Tick, are_among, are_in_frame_order, are_picked_from, are_ticks_in_order, has_detection,
-  drop_loose_ends, motion_of, stand_still, thin,
+  Sighting, Tick, are_in_frame_order, are_picked_from, are_ticks_in_order, has_detection, motion_of,
+  stand_still, thin,
 }
 import ./spots { Spots }
 
@@ -197,12 +198,8 @@ fn tidied(sightings: [Sighting], motion: Motion, settings: Settings) -> Trail? {
 
   if sightings.size < starting_length { return none }
 
-  radius = settings.star_radius
-  has_one_to_spare = sightings.size > max(starting_length, settings.min_length)
-  steady = if has_one_to_spare { without_stray(sightings, radius) } else { copy sightings }
-  var moving = without_pauses(steady, motion, radius)
-  drop_strangers(edit moving, radius)
-  drop_loose_ends(edit moving, radius)
+  needed = max(starting_length, settings.min_length)
+  moving = without_outliers(sightings, motion, settings.star_radius, needed)
   if moving.size >= starting_length { Trail(moving) } else { none }
 }
 
@@ -527,25 +524,6 @@ fn Trail.had_fixed_star(self, clear: Int, ticks: [Tick], spots: Spots, settings:
   middle = (@first().clear + @last().clear) / 2
   near = spots.within(@motion.position_at(tick.time), 2.0 * settings.star_radius)
   near.any(seen => (seen.clear < middle) != (clear < middle))
-}
-
-// Leaves out each run of sightings that stays in one place, when it should have been moving. Stars
-// that come and go one after another can line up, without one being seen at another's time.
-fn without_pauses(sightings: [Sighting], motion: Motion, radius: F64) -> List<Sighting> {
-  claim are_picked_from(result, sightings)
-
-  var kept = List<Sighting>(), start = 0
-  while start < sightings.size {
-    invariant 0 <= start <= sightings.size and are_among(kept, sightings[..start])
-
-    (place, later) = (sightings[start].position(), sightings[start + 1..])
-    more = later.find_where(seen => seen.position().distance_to(place) > radius) else later.size
-    run = sightings[start..=start + more]
-    if not stand_still(run, motion) { kept.extend(run) }
-    start += run.size
-  }
-
-  kept
 }
 
 // A few specks line up now and then, but seldom in frames that are close together. A mover that is
