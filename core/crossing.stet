@@ -3,22 +3,22 @@
 // One point there would swing the whole line, so the nearest won't do. It may be a speck or another
 // mover, in a frame that missed its own. The frames beyond it show which way to go.
 
-part of trail
+part of line
 
-// A trail is unsure of the way when its `uncertainty` is over this. With fewer sightings, it's only
-// a guess at a line.
+// A line is unsure of the way when its `uncertainty` is over this. With fewer sightings, it's too
+// rough to choose a way by.
 const unsure_above = 1.5
 const unsure_length = 4
 
 // This many sightings settle a way. With one more, they could start a trail of their own.
-const settling_length = starting_length - 1
+pub const settling_length = starting_length - 1
 
 // Offsets under this, in units of `star_radius`, are as good as each other.
 const least_offset = 0.01
 
 // A line that a trail could go on along.
-type Way {
-  line: Trail,
+pub data Way {
+  line: Line,
   // How many sightings it has that the trail hasn't.
   support: Size = 0,
   // How far it is from the trail's prediction, for the uncertainty of that.
@@ -27,18 +27,18 @@ type Way {
 
 // Returns how many frames beyond an unsure one have a say. If its mover is still there, one of them
 // shows it.
-fn foresight(settings: Settings) -> Size {
+pub fn foresight(settings: Settings) -> Size {
   Size.of(settings.star_wait) else panic("a negative star_wait is refused")
 }
 
-fn Trail.is_unsure(self, uncertainty: F64) -> Bool {
+pub fn Line.is_unsure(self, uncertainty: F64) -> Bool {
   @sightings.size >= unsure_length and uncertainty > unsure_above
 }
 
 // Returns the way to look along in a frame, given the frames that lie beyond it. That's the nearest
 // one with more than a lone sighting, if there is one. It has no support if the frame has nothing.
-fn Trail.best_way(self, tick: Tick, beyond: [Tick], spots: Spots, settings: Settings) -> Way {
-  own = Trail(without_stray(@sightings, settings.star_radius))
+pub fn Line.best_way(self, tick: Tick, beyond: [Tick], spots: Spots, settings: Settings) -> Way {
+  own = Line(without_stray(@sightings, settings.star_radius))
   var ways = own.ways_through(tick, beyond, spots, settings)
   if not ways.is_empty() {
     for other in beyond { ways += own.ways_through(other, beyond, spots, settings) }
@@ -48,7 +48,7 @@ fn Trail.best_way(self, tick: Tick, beyond: [Tick], spots: Spots, settings: Sett
 }
 
 // Returns a way through each sighting that it could take in a frame, with its support in others.
-fn Trail.ways_through(
+fn Line.ways_through(
   self,
   tick: Tick,
   others: [Tick],

@@ -3,6 +3,7 @@
 // The trails say how the field may be drifting. They aren't enough to count its stars by, since
 // some will have none yet, or one that is bent by the time when the star stood still.
 
+import ./line { Line }
 import ./motion { Motion, Point }
 import ./nearby { PointIndex }
 import ./settings { Settings }
@@ -29,7 +30,8 @@ pub fn end_of_drift(
 ) -> Int? {
   radius = settings.star_radius
   courses = trails.filter_map(trail => {
-    if trail.first().clear <= clear <= trail.last().clear { Course(trail, after) } else { none }
+    line = trail.line
+    if line.first().clear <= clear <= line.last().clear { Course(line, after) } else { none }
   })
 
   // If most of them move together, this is how.
@@ -69,9 +71,9 @@ fn is_drift(moving: Int, fixed: Int) -> Bool { moving >= fewest_drifting_stars a
 // What matters here of a trail.
 type Course { motion: Motion, seconds: F64, first: Sighting, last: Sighting }
 
-fn Course.new(trail: Trail, after: Int) -> Course {
-  first = trail.sightings.first_where(seen => seen.clear > after) else trail.last()
-  Course { motion: trail.motion, seconds: duration(trail.sightings), first, last: trail.last() }
+fn Course.new(line: Line, after: Int) -> Course {
+  first = line.sightings.first_where(seen => seen.clear > after) else line.last()
+  Course { motion: line.motion, seconds: duration(line.sightings), first, last: line.last() }
 }
 
 // In that time, it strays from the common motion by at most `radius`, or a tenth of the way.
@@ -108,7 +110,7 @@ fn Drift.count_fixed(self, drifting: [Point], spots: Spots, limit: Int) -> Int? 
 fn Drift.sightings_in(self, trails: [Trail], spots: Spots) -> List<Sighting> {
   (first, last) = (@first.clear, @last.clear)
   spots.between(first, last)
-    + trails.flat_map(trail => trail.sightings.filter(seen => first <= seen.clear <= last))
+    + trails.flat_map(trail => trail.line.sightings.filter(seen => first <= seen.clear <= last))
 }
 
 // Returns the places of the stars that some sightings show to share it, apart from the known ones.

@@ -177,7 +177,7 @@ fn SlowTracker.mover_in(self, trail: Trail, drift: Int, before: Int?) -> List<Si
     trail.so_far(drift, ticks, @spots, @settings)
   }
 
-  if stretch.is_convincing(ticks, @spots, @settings) { stretch.sightings } else { none }
+  if stretch.is_convincing(ticks, @spots, @settings) { stretch.line.sightings } else { none }
 }
 
 // Begins a new stretch after each of these detections, which end tracks released on request.
@@ -248,8 +248,8 @@ fn SlowTracker.latest_drift(self, trails: [Trail]) -> Int {
   var latest = @last_drift, tried = Set<Int>()
   for trail in trails {
     stretch = trail.cleaned(@last_drift, @spots, @settings) else continue
-    while stretch.last().clear > latest {
-      middle = (max(stretch.first().clear, latest) + stretch.last().clear + 1) / 2
+    while stretch.line.last().clear > latest {
+      middle = (max(stretch.line.first().clear, latest) + stretch.line.last().clear + 1) / 2
       if not tried.add(middle) { break }
       end = end_of_drift(middle, latest, @trails, @spots, @settings) else break
       latest = max(latest, end)

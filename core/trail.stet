@@ -3,15 +3,11 @@
 // It takes many frames to see that a slow mover has moved at all. So a trail is first traced back
 // through the spots that its mover has left, and is then followed from frame to frame.
 
-part crossing
-
-import ./forecast { least_reach, reach }
-import ./motion { Detection, DetectionId, Motion, Point }
-import ./outliers { without_outliers, without_stray }
+import ./line { Line, Look, elsewhere, foresight, settling_length, starting_length }
+import ./motion { Detection, DetectionId }
 import ./settings { Settings }
 import ./sightings {
-  Sighting, Tick, are_in_frame_order, are_picked_from, are_ticks_in_order, has_detection, motion_of,
-  stand_still, thin,
+  Sighting, Tick, are_in_frame_order, are_picked_from, are_ticks_in_order, has_detection, thin,
 }
 import ./spots { Spots }
 
@@ -19,7 +15,6 @@ import ./spots { Spots }
 //
 // Two sightings of one star are at most 2 apart.
 const starting_distance = 2.25
-const starting_length = 5
 
 // This includes what stars hide. It leaves room for noise below the 6 that has to be reported. And
 // by the time that one drifting star has gone so far, the others have trails too.
@@ -31,26 +26,19 @@ const longest_step = 2.0
 // A line's first two sightings can be this far apart.
 const seed_reach = 3.0
 
-// However unsure a prediction is, as after a long cloud, a trail looks no farther than this.
-const widest_gate = 6.0
-
-// A sighting this far from where a mover was at the time isn't that mover's.
-const elsewhere = 1.25
-
 // This many of the last sightings before a track's end are never thinned, as ordinary tracks may
 // still want the very last. More would pull the fit to that end.
 const unthinned_length = 6
 
 pub type Trail {
-  // Oldest first. The older ones are thinned as it grows.
-  pub readonly sightings: List<Sighting>,
-  // How many of them are from an earlier stretch, which a request ended. Those only guide the
+  // Its older sightings are thinned as it grows.
+  pub readonly line: Line,
+  // How many of those are from an earlier stretch, which a request ended. Those only guide the
   // motion.
   reported: Size = 0,
   // Its latest sightings, with none left out. A request ends a track just before the waiting
   // frames.
   pub readonly recent: List<Sighting> = [],
-  pub readonly motion: Motion,
   // The clear frames in a row that have missed its mover.
   misses: Int = 0,
   has_turned: Bool = false,
@@ -62,16 +50,18 @@ pub type Trail {
   // While it waits to settle a way, the offset of the best so far.
   pub readonly doubt: F64 = 0.0,
 }
-  claim @sightings.size >= 2 and @reported <= @sightings.size
+  claim @reported <= @line.sightings.size
 
 pub spec fn Trail.has(self, detection: Detection) -> Bool {
-  has_detection(@sightings, detection) or has_detection(@recent, detection)
+  has_detection(@line.sightings, detection) or has_detection(@recent, detection)
 }
 
 pub spec fn Trail.is_in_order(self) -> Bool {
-  are_in_frame_order(@sightings) and are_in_frame_order(@recent) and every detection: Detection {
-    if @has(detection) { detection.frame <= @looked }
-  }
+  are_in_frame_order(@line.sightings)
+    and are_in_frame_order(@recent)
+    and every detection: Detection {
+      if @has(detection) { detection.frame <= @looked }
+    }
 }
 
 // They're some of its sightings, and are in order if it is.
@@ -86,9 +76,6 @@ pub spec fn Trail.is_part_of(self, whole: Trail) -> Bool {
     if @has(detection) { whole.has(detection) }
   }
 }
-
-// What a frame has for a trail. If it's hidden, the mover may have been there.
-type Look = seen(Sighting) | hidden | missed
 
 // Starts a trail that ends with a sighting from the last of the ticks, and takes its sightings out
 // of the spots.
@@ -105,7 +92,7 @@ pub fn Trail.start(
 
   for seed in seeds(latest, spots, settings) {
     trail = traced_back(seed, spots, ticks, settings) else continue
-    for seen in trail.sightings { spots.remove(seen.detection) }
+    for seen in trail.line.sightings { spots.remove(seen.detection) }
     return trail
   }
 
@@ -113,14 +100,14 @@ pub fn Trail.start(
 }
 
 pub spec fn Trail.is_found_in(self, spots: Spots, ticks: [Tick]) -> Bool {
-  @recent.is_empty() and @is_in_order() and every seen in @sightings {
+  @recent.is_empty() and @is_in_order() and every seen in @line.sightings {
     spots.has(seen.detection) and any tick in ticks { seen.detection.frame == tick.frame }
   }
 }
 
 // Returns first guesses at a line: the sightings that lead up to the latest in its own spot, alone
 // and with those of a spot that the mover could have come from.
-fn seeds(latest: Sighting, spots: Spots, settings: Settings) -> List<Trail> {
+fn seeds(latest: Sighting, spots: Spots, settings: Settings) -> List<Line> {
   run = spots.leading_to(latest, settings.star_wait)
   first = run.first() else return []
 
@@ -133,19 +120,16 @@ fn seeds(latest: Sighting, spots: Spots, settings: Settings) -> List<Trail> {
   })
 
   most_recent = earlier_runs.sorted_by(earlier => earlier.last().map(last => -last.clear) else 0)
-  lines = [run] + most_recent.first_items(3).map(earlier => earlier + run)
-  lines.filter_map(line => if line.size >= 2 { Trail(line) } else { none })
+  runs = [run] + most_recent.first_items(3).map(earlier => earlier + run)
+  runs.filter_map(sightings => if sightings.size >= 2 { Line(sightings) } else { none })
 }
 
-fn Trail.new(take sightings: List<Sighting>) -> Trail {
-  proved require sightings.size >= 2
-
-  (began, last) = (sightings[0].clear, sightings[sightings.size - 1])
-  (ended, looked) = (last.clear, last.detection.frame)
-  Trail { motion: motion_of(sightings), sightings, began, ended, looked }
+fn Trail.new(take line: Line) -> Trail {
+  (began, last) = (line.first().clear, line.last())
+  Trail { line, began, ended: last.clear, looked: last.detection.frame }
 }
 
-fn traced_back(take seed: Trail, spots: Spots, ticks: [Tick], settings: Settings) -> Trail? {
+fn traced_back(take seed: Line, spots: Spots, ticks: [Tick], settings: Settings) -> Trail? {
   proved require are_ticks_in_order(ticks)
 
   claim if result is some(trail) { trail.is_found_in(spots, ticks) }
@@ -154,7 +138,7 @@ fn traced_back(take seed: Trail, spots: Spots, ticks: [Tick], settings: Settings
   history = (try ticks.last()).time - ticks[0].time
   if not seed.motion.speed() * history > least { return none }
 
-  var began = seed.ended, guess = seed, found = List<Sighting>(), misses = 0
+  var began = seed.last().clear, guess = seed, found = List<Sighting>(), misses = 0
   for at, tick in reverse ticks {
     invariant every seen in found {
       spots.has(seen.detection)
@@ -186,29 +170,14 @@ fn traced_back(take seed: Trail, spots: Spots, ticks: [Tick], settings: Settings
     if misses == 0 { began = tick.clear }
   }
 
-  trail = try tidied(found.reversed(), guess.motion, settings)
+  trail = Trail(try guess.refitted_to(found.reversed(), settings))
   if trail.covered(ticks, settings) > least { Trail { ..trail, began } } else { none }
 }
 
-// Makes a trail of the sightings that move together with the rest, if there are enough of them.
-fn tidied(sightings: [Sighting], motion: Motion, settings: Settings) -> Trail? {
-  claim if result is some(trail) {
-    are_picked_from(trail.sightings, sightings) and trail.recent.is_empty()
-  }
-
-  if sightings.size < starting_length { return none }
-
-  needed = max(starting_length, settings.min_length)
-  moving = without_outliers(sightings, motion, settings.star_radius, needed)
-  if moving.size >= starting_length { Trail(moving) } else { none }
-}
-
-pub fn Trail.first(self) -> Sighting { @sightings[0] }
-
-pub fn Trail.last(self) -> Sighting { @sightings[@sightings.size - 1] }
-
 // Returns the clear frame from which its window and its deadline are counted.
-pub fn Trail.stretch_start(self) -> Size { (@sightings.get(@reported) else @last()).clear }
+pub fn Trail.stretch_start(self) -> Size {
+  (@line.sightings.get(@reported) else @line.last()).clear
+}
 
 // Looks for its mover in the frames since its last look, until that has ended or turned, or the
 // window is full. Where it's unsure, it waits for up to `star_wait` more frames to settle the way,
@@ -232,9 +201,9 @@ pub fn Trail.follow(
     tick = ticks.get(at) else return
     if @is_full_by(tick, settings) { return }
 
-    look = if @is_unsure(@uncertainty(tick.time)) {
+    look = if @line.is_unsure(@line.uncertainty(tick.time)) {
       beyond = ticks[at + 1..].first_items(foresight(settings))
-      way = @best_way(tick, beyond, spots, settings)
+      way = @line.best_way(tick, beyond, spots, settings)
       can_wait = beyond.size < foresight(settings) and not is_last
       if can_wait and 0 < way.support < settling_length {
         @doubt = way.offset
@@ -243,7 +212,7 @@ pub fn Trail.follow(
 
       way.line.look(tick, spots, settings)
     } else {
-      @look(tick, spots, settings)
+      @line.look(tick, spots, settings)
     }
 
     @record(look, tick, edit spots, settings)
@@ -265,21 +234,22 @@ fn Trail.record(edit self, look: Look, tick: Tick, edit spots: Spots, settings: 
   @doubt = 0.0
   match look {
     :seen(sighting) => {
-      var kept = with_room(@sightings[@reported..], settings)
-      if @reported > 0 { kept = @sightings[..@reported] + kept }
-      longer = Trail(kept + [sighting])
-      if longer.has_left_its_start(settings.star_radius) {
+      var kept = with_room(@line.sightings[@reported..], settings)
+      if @reported > 0 { kept = @line.sightings[..@reported] + kept }
+      longer = Line(kept + [sighting])
+      if has_left_its_start(longer, settings.star_radius) {
         @has_turned = true
       } else {
         spots.remove(sighting.detection)
-        var recent = replace(edit @recent, [])
-        if recent.size >= unthinned_length
-            and recent.size - unthinned_length >= settings.star_wait {
-          _ = recent.remove(0)
+        if @recent.size >= unthinned_length
+            and @recent.size - unthinned_length >= settings.star_wait {
+          _ = @recent.remove(0)
         }
 
-        recent.push(sighting)
-        self = Trail { ..longer, reported: @reported, recent, began: @began }
+        @recent.push(sighting)
+        @line = longer
+        @misses = 0
+        @ended = sighting.clear
       }
     }
     :hidden => {
@@ -305,14 +275,14 @@ pub fn Trail.is_outlasted(self, ticks: [Tick], settings: Settings) -> Bool {
 
 // Returns whether another trail goes on along its line, from the end of its window.
 pub fn Trail.leads_to(self, next: Trail, settings: Settings) -> Bool {
-  next.stretch_start() >= @last().clear and [next.first(), next.last()].all(seen => {
-    @motion.residual(seen.detection) <= elsewhere * settings.star_radius
+  next.stretch_start() >= @line.last().clear and [next.line.first(), next.line.last()].all(seen => {
+    @line.motion.residual(seen.detection) <= elsewhere * settings.star_radius
   })
 }
 
 // On a curve, the fit follows the mover. The trail has to end before that costs it its beginning.
-fn Trail.has_left_its_start(self, radius: F64) -> Bool {
-  @sightings.first_items(3).all(seen => @motion.residual(seen.detection) > 0.75 * radius)
+fn has_left_its_start(line: Line, radius: F64) -> Bool {
+  line.sightings.first_items(3).all(seen => line.motion.residual(seen.detection) > 0.75 * radius)
 }
 
 // Keeps twice as many sightings as a track can have, since stars and rivals may take some, and the
@@ -328,87 +298,10 @@ fn with_room(sightings: [Sighting], settings: Settings) -> List<Sighting> {
   older + sightings[recent..]
 }
 
-fn Trail.look(self, tick: Tick, spots: Spots, settings: Settings) -> Look {
-  claim if result is :seen(seen) {
-    spots.has(seen.detection) and seen.detection.frame == tick.frame
-  }
-
-  place = @motion.position_at(tick.time)
-  uncertainty = @uncertainty(tick.time)
-  near = @near(tick, uncertainty, spots, settings)
-  for seen in near.sorted_by(each => each.position().distance_to(place)) {
-    if @could_take(seen, uncertainty, spots, settings) { return :seen(seen) }
-  }
-
-  is_hidden = spots.is_thinned_at(place, tick.clear)
-    or near.any(seen => seen.position().distance_to(place) <= settings.star_radius)
-    or @has_star_at(place, spots, settings)
-  if is_hidden { :hidden } else { :missed }
-}
-
-// Returns a frame's sightings that are as near to its prediction as its mover could be.
-fn Trail.near(
-  self,
-  tick: Tick,
-  uncertainty: F64,
-  spots: Spots,
-  settings: Settings,
-) -> List<Sighting> {
-  claim every seen in result {
-    spots.has(seen.detection) and seen.detection.frame == tick.frame
-  }
-
-  radius = settings.star_radius
-  var gate = radius * min(uncertainty, widest_gate)
-  if uncertainty > least_reach {
-    gate = min(gate, reach(@sightings, @motion, tick.time, radius))
-  }
-
-  spots.within(@motion.position_at(tick.time), gate)
-    .filter(seen => seen.detection.frame == tick.frame)
-}
-
-// Returns whether a sighting isn't a star's. A mover that is off an unsure line would seem to be
-// one, so it's then judged by the line that goes through it.
-fn Trail.could_take(
-  self,
-  seen: Sighting,
-  uncertainty: F64,
-  spots: Spots,
-  settings: Settings,
-) -> Bool {
-  if @is_unsure(uncertainty) {
-    return not @plus(seen).has_star_at(seen.position(), spots, settings)
-  }
-
-  not @has_star_at(seen.position(), spots, settings)
-}
-
-// Returns a guess at a line that also goes through a sighting from before or after its own.
-fn Trail.plus(take self, seen: Sighting) -> Trail {
-  at = if seen.clear < @first().clear { 0 } else { @sightings.size }
-  var sightings = take @sightings
-  sightings.insert(at, seen)
-  Trail(sightings)
-}
-
-// The catalog can't say, since it takes a slow mover for a row of stars. What sets a fixed star
-// apart is that it's also seen while the mover is somewhere else. Once could be a speck.
-fn Trail.has_star_at(self, place: Point, spots: Spots, settings: Settings) -> Bool {
-  near = spots.within(place, settings.star_radius)
-  meanwhile =
-    near.filter(seen => @motion.residual(seen.detection) <= elsewhere * settings.star_radius)
-
-  // A mover that has never been far from a star would otherwise take its points, and stay with it.
-  near.size - meanwhile.size >= 2 or (meanwhile.size >= 6 and stand_still(meanwhile, @motion))
-}
-
-fn Trail.uncertainty(self, time: F64) -> F64 { forecast.uncertainty(@sightings, @motion, time) }
-
 // Returns how far its mover went during clear frames. The way from each to the next counts for at
 // most `star_radius`, since a jump across cloud doesn't show that anything has moved.
 fn Trail.covered(self, ticks: [Tick], settings: Settings) -> F64 {
-  speed = @motion.speed()
+  speed = @line.motion.speed()
   var distance = 0.0
   for at in 1..ticks.size {
     if @began < ticks[at].clear <= @ended {
@@ -422,9 +315,9 @@ fn Trail.covered(self, ticks: [Tick], settings: Settings) -> F64 {
 // Returns what is left to report after a clear frame, and away from stars. More is known of those
 // by now than when its sightings were taken.
 pub fn Trail.cleaned(self, after: Int, spots: Spots, settings: Settings) -> Trail? {
-  claim if result is some(trail) { are_picked_from(trail.sightings, @sightings) }
+  claim if result is some(trail) { are_picked_from(trail.line.sightings, @line.sightings) }
 
-  @cleaned_from(@sightings[@reported..], after, spots, settings)
+  @cleaned_from(@line.sightings[@reported..], after, spots, settings)
 }
 
 fn Trail.cleaned_from(
@@ -434,13 +327,13 @@ fn Trail.cleaned_from(
   spots: Spots,
   settings: Settings,
 ) -> Trail? {
-  claim if result is some(trail) { are_picked_from(trail.sightings, stretch) }
+  claim if result is some(trail) { are_picked_from(trail.line.sightings, stretch) }
 
   apart = stretch.filter(seen => {
-    seen.clear > after and not @has_star_at(seen.position(), spots, settings)
+    seen.clear > after and not @line.has_star_at(seen.position(), spots, settings)
   })
 
-  trail = try tidied(apart, @motion, settings)
+  trail = Trail(try @line.refitted_to(apart, settings))
   Trail { ..trail, began: max(@began, after), ended: @ended }
 }
 
@@ -448,30 +341,31 @@ fn Trail.cleaned_from(
 pub fn Trail.stretch(self) -> List<Sighting> {
   claim @gives(result)
 
-  oldest = @recent.first() else return copy @sightings[@reported..]
-  @sightings[@reported..].filter(seen => seen.detection.frame < oldest.detection.frame) + @recent
+  oldest = @recent.first() else return copy @line.sightings[@reported..]
+  @line.sightings[@reported..].filter(seen => seen.detection.frame < oldest.detection.frame)
+    + @recent
 }
 
 // Returns what `cleaned` would leave, but only up to the last of the ticks.
 pub fn Trail.so_far(self, after: Int, ticks: [Tick], spots: Spots, settings: Settings) -> Trail? {
-  claim if result is some(trail) { @gives(trail.sightings) }
+  claim if result is some(trail) { @gives(trail.line.sightings) }
 
   (try @cleaned_from(@stretch(), after, spots, settings)).up_to(ticks, spots, settings)
 }
 
 fn Trail.up_to(self, ticks: [Tick], spots: Spots, settings: Settings) -> Trail? {
-  claim if result is some(trail) { are_picked_from(trail.sightings, @sightings) }
+  claim if result is some(trail) { are_picked_from(trail.line.sightings, @line.sightings) }
 
   end = (try ticks.last()).clear
-  sightings = @sightings.filter(seen => seen.clear <= end)
+  sightings = @line.sightings.filter(seen => seen.clear <= end)
   if sightings.size < starting_length { return none }
 
-  var part = Trail { ..Trail(sightings), began: @began }
+  var part = Trail { ..Trail(Line(sightings)), began: @began }
   if @ended <= end {
     part.ended = @ended
   } else {
     hidden = ticks.last_where(tick => {
-      tick.clear > part.ended and @look(tick, spots, settings) is not :missed
+      tick.clear > part.ended and @line.look(tick, spots, settings) is not :missed
     })
 
     part.ended = hidden?.clear else part.ended
@@ -489,7 +383,13 @@ pub fn Trail.rest_after(self, ends: Set<DetectionId>) -> Trail? {
   at = try stretch.find_where(seen => ends.has(seen.detection.id()))
   if stretch.size < 2 { return none }
 
-  var rest = Trail { ..self, sightings: stretch, reported: at + 1, recent: stretch[at + 1..] }
+  var rest = Trail {
+    ..self,
+    line: @line.resampled(stretch),
+    reported: at + 1,
+    recent: stretch[at + 1..],
+  }
+
   rest.began = rest.stretch_start()
   rest
 }
@@ -498,12 +398,16 @@ pub fn Trail.rest_after(self, ends: Set<DetectionId>) -> Trail? {
 pub fn Trail.next_stretch(self, ticks: [Tick], settings: Settings) -> Trail? {
   claim if result is some(rest) { rest.is_part_of(self) }
 
-  if @is_outlasted(ticks, settings) { @rest_after(Set.of([@last().detection.id()])) } else { none }
+  if @is_outlasted(ticks, settings) {
+    @rest_after(Set.of([@line.last().detection.id()]))
+  } else {
+    none
+  }
 }
 
 // Returns whether it shows a slow mover well enough to be reported.
 pub fn Trail.is_convincing(self, ticks: [Tick], spots: Spots, settings: Settings) -> Bool {
-  var way = Trail(@sightings)
+  var way = Trail(@line)
   in_view = way.covered(ticks, settings)
   (before, after) = ((@began + way.began) / 2, (way.ended + @ended) / 2)
   if @had_fixed_star(before, ticks, spots, settings) { way.began = @began }
@@ -511,7 +415,7 @@ pub fn Trail.is_convincing(self, ticks: [Tick], spots: Spots, settings: Settings
 
   in_view > starting_distance * settings.star_radius
     and way.covered(ticks, settings) >= reported_distance * settings.star_radius
-    and not could_be_chance(@sightings)
+    and not could_be_chance(@line.sightings)
     and @is_slow(settings)
 }
 
@@ -521,8 +425,8 @@ pub fn Trail.is_convincing(self, ticks: [Tick], spots: Spots, settings: Settings
 // that place empty.
 fn Trail.had_fixed_star(self, clear: Int, ticks: [Tick], spots: Spots, settings: Settings) -> Bool {
   tick = ticks.first_where(each => each.clear >= clear) else return false
-  middle = (@first().clear + @last().clear) / 2
-  near = spots.within(@motion.position_at(tick.time), 2.0 * settings.star_radius)
+  middle = (@line.first().clear + @line.last().clear) / 2
+  near = spots.within(@line.motion.position_at(tick.time), 2.0 * settings.star_radius)
   near.any(seen => (seen.clear < middle) != (clear < middle))
 }
 
@@ -538,10 +442,10 @@ fn could_be_chance(sightings: [Sighting]) -> Bool {
 
 // `max_speed` rules out only what is too fast to be taken for a star.
 fn Trail.is_slow(self, settings: Settings) -> Bool {
-  speed = @motion.speed()
+  speed = @line.motion.speed()
   limit = settings.star_radius * if speed <= settings.max_speed { longest_step } else { 1.0 }
-  for at in 1..@sightings.size {
-    (earlier, later) = (@sightings[at - 1], @sightings[at])
+  for at in 1..@line.sightings.size {
+    (earlier, later) = (@line.sightings[at - 1], @line.sightings[at])
     step = speed * (later.detection.time - earlier.detection.time)
     if step <= limit * F64(later.clear - earlier.clear) { return true }
   }

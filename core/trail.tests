@@ -26,8 +26,9 @@ test "a trail starts soon after its mover has left one spot, and goes back to it
   }
 
   expect started == 4 or 3.375 < speed * F64(started) <= 5.25
-  expect (trail.first().clear, trail.last().clear) == (0, 299) and trail.sightings.size <= 60
-  expect (10.0 * trail.motion.vx - speed).abs() < 1e-12
+  expect (trail.line.first().clear, trail.line.last().clear) == (0, 299)
+    and trail.line.sightings.size <= 60
+  expect (10.0 * trail.line.motion.vx - speed).abs() < 1e-12
 }
 
 expect follow_mover(300, Settings {}, _ => 7.0) is none
@@ -40,10 +41,10 @@ test "a trail outlasts star_wait misses in a row, and no more" {
   })
 
   expected = if missed == 10 { (0, 99) } else if gap_start == 2 { (13, 99) } else { (0, 59) }
-  expect found.map(((_, trail)) => (trail.first().clear, trail.last().clear)) == expected
+  expect found.map(((_, trail)) => (trail.line.first().clear, trail.line.last().clear)) == expected
 }
 
 test "a trail stops when its window is full" {
   found = follow_mover(100, Settings { slow_window: 50 }, frame => 0.2 * F64(frame))
-  expect found.map(((_, trail)) => trail.last().clear) == 49
+  expect found.map(((_, trail)) => trail.line.last().clear) == 49
 }
