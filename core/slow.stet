@@ -172,9 +172,9 @@ fn SlowTracker.mover_in(self, trail: Trail, drift: Int, before: Int?) -> List<Si
 
   ticks = @ticks[..@ticks.partition_point(tick => before is not some(end) or tick.frame < end)]
   stretch = try if before is none {
-    trail.cleaned(drift, @spots, @settings)
+    trail.whole_stretch(drift, @spots, @settings)
   } else {
-    trail.so_far(drift, ticks, @spots, @settings)
+    trail.stretch_so_far(drift, ticks, @spots, @settings)
   }
 
   if stretch.is_convincing(ticks, @spots, @settings) { stretch.line.sightings } else { none }
@@ -240,14 +240,14 @@ fn SlowTracker.take_over(edit self, rest: Trail, edit later: List<Trail>) {
   }
 
   at = later.find_last_where(next => rest.leads_to(next, @settings)) else return
-  for seen in later.remove(at).stretch() { _ = @spots.add(seen) }
+  for seen in later.remove(at).unreleased() { _ = @spots.add(seen) }
 }
 
 // Looks for drift in the middle of each trail, and again in whatever is left of it after a drift.
 fn SlowTracker.latest_drift(self, trails: [Trail]) -> Int {
   var latest = @last_drift, tried = Set<Int>()
   for trail in trails {
-    stretch = trail.cleaned(@last_drift, @spots, @settings) else continue
+    stretch = trail.whole_stretch(@last_drift, @spots, @settings) else continue
     while stretch.line.last().clear > latest {
       middle = (max(stretch.line.first().clear, latest) + stretch.line.last().clear + 1) / 2
       if not tried.add(middle) { break }

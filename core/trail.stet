@@ -3,25 +3,14 @@
 // It takes many frames to see that a slow mover has moved at all. So a trail is first traced back
 // through the spots that its mover has left, and is then followed from frame to frame.
 
-import ./line { Line, Look, elsewhere, foresight, settling_length, starting_length }
+import ./line { Line, Look, elsewhere, foresight, settling_length }
 import ./motion { Detection, DetectionId }
 import ./settings { Settings }
 import ./sightings {
   Sighting, Tick, are_in_frame_order, are_picked_from, are_ticks_in_order, has_detection, thin,
 }
 import ./spots { Spots }
-
-// The distances here are in units of `star_radius`.
-//
-// Two sightings of one star are at most 2 apart.
-const starting_distance = 2.25
-
-// This includes what stars hide. It leaves room for noise below the 6 that has to be reported. And
-// by the time that one drifting star has gone so far, the others have trails too.
-const reported_distance = 4.0
-
-// Ordinary tracks find anything that goes farther than this from one clear frame to the next.
-const longest_step = 2.0
+import ./stretch { Stretch, outruns_a_star, starting_distance }
 
 // A line's first two sightings can be this far apart.
 const seed_reach = 3.0
@@ -35,7 +24,7 @@ pub type Trail {
   pub readonly line: Line,
   // How many of those are from an earlier stretch, which a request ended. Those only guide the
   // motion.
-  reported: Size = 0,
+  earlier_count: Size = 0,
   // Its latest sightings, with none left out. A request ends a track just before the waiting
   // frames.
   pub readonly recent: List<Sighting> = [],
@@ -50,7 +39,7 @@ pub type Trail {
   // While it waits to settle a way, the offset of the best so far.
   pub readonly doubt: F64 = 0.0,
 }
-  claim @reported <= @line.sightings.size
+  claim @earlier_count <= @line.sightings.size
 
 pub spec fn Trail.has(self, detection: Detection) -> Bool {
   has_detection(@line.sightings, detection) or has_detection(@recent, detection)
@@ -124,11 +113,6 @@ fn seeds(latest: Sighting, spots: Spots, settings: Settings) -> List<Line> {
   runs.filter_map(sightings => if sightings.size >= 2 { Line(sightings) } else { none })
 }
 
-fn Trail.new(take line: Line) -> Trail {
-  (began, last) = (line.first().clear, line.last())
-  Trail { line, began, ended: last.clear, looked: last.detection.frame }
-}
-
 fn traced_back(take seed: Line, spots: Spots, ticks: [Tick], settings: Settings) -> Trail? {
   proved require are_ticks_in_order(ticks)
 
@@ -170,13 +154,16 @@ fn traced_back(take seed: Line, spots: Spots, ticks: [Tick], settings: Settings)
     if misses == 0 { began = tick.clear }
   }
 
-  trail = Trail(try guess.refitted_to(found.reversed(), settings))
-  if trail.covered(ticks, settings) > least { Trail { ..trail, began } } else { none }
+  line = try guess.refitted_to(found.reversed(), settings)
+  if not outruns_a_star(line, ticks, settings) { return none }
+
+  last = line.last()
+  Trail { line, began, ended: last.clear, looked: last.detection.frame }
 }
 
 // Returns the clear frame from which its window and its deadline are counted.
 pub fn Trail.stretch_start(self) -> Size {
-  (@line.sightings.get(@reported) else @line.last()).clear
+  (@line.sightings.get(@earlier_count) else @line.last()).clear
 }
 
 // Looks for its mover in the frames since its last look, until that has ended or turned, or the
@@ -234,8 +221,8 @@ fn Trail.record(edit self, look: Look, tick: Tick, edit spots: Spots, settings: 
   @doubt = 0.0
   match look {
     :seen(sighting) => {
-      var kept = with_room(@line.sightings[@reported..], settings)
-      if @reported > 0 { kept = @line.sightings[..@reported] + kept }
+      var kept = with_room(@line.sightings[@earlier_count..], settings)
+      if @earlier_count > 0 { kept = @line.sightings[..@earlier_count] + kept }
       longer = Line(kept + [sighting])
       if has_left_its_start(longer, settings.star_radius) {
         @has_turned = true
@@ -298,80 +285,51 @@ fn with_room(sightings: [Sighting], settings: Settings) -> List<Sighting> {
   older + sightings[recent..]
 }
 
-// Returns how far its mover went during clear frames. The way from each to the next counts for at
-// most `star_radius`, since a jump across cloud doesn't show that anything has moved.
-fn Trail.covered(self, ticks: [Tick], settings: Settings) -> F64 {
-  speed = @line.motion.speed()
-  var distance = 0.0
-  for at in 1..ticks.size {
-    if @began < ticks[at].clear <= @ended {
-      distance += min(speed * (ticks[at].time - ticks[at - 1].time), settings.star_radius)
-    }
-  }
+// Returns the stretch to judge when it's due, without the clear frames up to that of a drift.
+pub fn Trail.whole_stretch(self, drift: Int, spots: Spots, settings: Settings) -> Stretch? {
+  claim if result is some(stretch) { are_picked_from(stretch.line.sightings, @line.sightings) }
 
-  distance
+  @stretch_of(@line.sightings[@earlier_count..], drift, spots, settings)
 }
 
-// Returns what is left to report after a clear frame, and away from stars. More is known of those
-// by now than when its sightings were taken.
-pub fn Trail.cleaned(self, after: Int, spots: Spots, settings: Settings) -> Trail? {
-  claim if result is some(trail) { are_picked_from(trail.line.sightings, @line.sightings) }
-
-  @cleaned_from(@line.sightings[@reported..], after, spots, settings)
-}
-
-fn Trail.cleaned_from(
+// Returns the stretch to judge for a request, which also ends with the last of the ticks.
+pub fn Trail.stretch_so_far(
   self,
-  stretch: [Sighting],
-  after: Int,
+  drift: Int,
+  ticks: [Tick],
   spots: Spots,
   settings: Settings,
-) -> Trail? {
-  claim if result is some(trail) { are_picked_from(trail.line.sightings, stretch) }
+) -> Stretch? {
+  claim if result is some(stretch) { @gives(stretch.line.sightings) }
 
-  apart = stretch.filter(seen => {
-    seen.clear > after and not @line.has_star_at(seen.position(), spots, settings)
+  (try @stretch_of(@unreleased(), drift, spots, settings)).up_to(ticks, spots, settings)
+}
+
+// Makes a stretch of those of the sightings that come after a drift, and are away from stars. More
+// is known of those by now than when the sightings were taken.
+fn Trail.stretch_of(
+  self,
+  sightings: [Sighting],
+  drift: Int,
+  spots: Spots,
+  settings: Settings,
+) -> Stretch? {
+  claim if result is some(stretch) { are_picked_from(stretch.line.sightings, sightings) }
+
+  apart = sightings.filter(seen => {
+    seen.clear > drift and not @line.has_star_at(seen.position(), spots, settings)
   })
 
-  trail = Trail(try @line.refitted_to(apart, settings))
-  Trail { ..trail, began: max(@began, after), ended: @ended }
+  Stretch { line: try @line.refitted_to(apart, settings), began: max(@began, drift), ended: @ended }
 }
 
-// Returns the sightings that haven't been reported, with all of the recent ones.
-pub fn Trail.stretch(self) -> List<Sighting> {
+// Returns the sightings of its present stretch, with all of the recent ones.
+pub fn Trail.unreleased(self) -> List<Sighting> {
   claim @gives(result)
 
-  oldest = @recent.first() else return copy @line.sightings[@reported..]
-  @line.sightings[@reported..].filter(seen => seen.detection.frame < oldest.detection.frame)
-    + @recent
-}
-
-// Returns what `cleaned` would leave, but only up to the last of the ticks.
-pub fn Trail.so_far(self, after: Int, ticks: [Tick], spots: Spots, settings: Settings) -> Trail? {
-  claim if result is some(trail) { @gives(trail.line.sightings) }
-
-  (try @cleaned_from(@stretch(), after, spots, settings)).up_to(ticks, spots, settings)
-}
-
-fn Trail.up_to(self, ticks: [Tick], spots: Spots, settings: Settings) -> Trail? {
-  claim if result is some(trail) { are_picked_from(trail.line.sightings, @line.sightings) }
-
-  end = (try ticks.last()).clear
-  sightings = @line.sightings.filter(seen => seen.clear <= end)
-  if sightings.size < starting_length { return none }
-
-  var part = Trail { ..Trail(Line(sightings)), began: @began }
-  if @ended <= end {
-    part.ended = @ended
-  } else {
-    hidden = ticks.last_where(tick => {
-      tick.clear > part.ended and @line.look(tick, spots, settings) is not :missed
-    })
-
-    part.ended = hidden?.clear else part.ended
-  }
-
-  part
+  thinned = @line.sightings[@earlier_count..]
+  oldest = @recent.first() else return copy thinned
+  thinned.filter(seen => seen.detection.frame < oldest.detection.frame) + @recent
 }
 
 // If one of these detections is its own, returns it with a new stretch that begins after that one.
@@ -379,15 +337,15 @@ pub fn Trail.rest_after(self, ends: Set<DetectionId>) -> Trail? {
   claim if ends.is_empty() { result is none }
   claim if result is some(rest) { rest.is_part_of(self) }
 
-  stretch = @stretch()
-  at = try stretch.find_where(seen => ends.has(seen.detection.id()))
-  if stretch.size < 2 { return none }
+  sightings = @unreleased()
+  at = try sightings.find_where(seen => ends.has(seen.detection.id()))
+  if sightings.size < 2 { return none }
 
   var rest = Trail {
     ..self,
-    line: @line.resampled(stretch),
-    reported: at + 1,
-    recent: stretch[at + 1..],
+    line: @line.resampled(sightings),
+    earlier_count: at + 1,
+    recent: sightings[at + 1..],
   }
 
   rest.began = rest.stretch_start()
@@ -403,52 +361,4 @@ pub fn Trail.next_stretch(self, ticks: [Tick], settings: Settings) -> Trail? {
   } else {
     none
   }
-}
-
-// Returns whether it shows a slow mover well enough to be reported.
-pub fn Trail.is_convincing(self, ticks: [Tick], spots: Spots, settings: Settings) -> Bool {
-  var way = Trail(@line)
-  in_view = way.covered(ticks, settings)
-  (before, after) = ((@began + way.began) / 2, (way.ended + @ended) / 2)
-  if @had_fixed_star(before, ticks, spots, settings) { way.began = @began }
-  if @had_fixed_star(after, ticks, spots, settings) { way.ended = @ended }
-
-  in_view > starting_distance * settings.star_radius
-    and way.covered(ticks, settings) >= reported_distance * settings.star_radius
-    and not could_be_chance(@line.sightings)
-    and @is_slow(settings)
-}
-
-// Returns whether its place in a clear frame, in which it was hidden, was also seen during the
-// other half of its way. A star that drifts seems to come out from behind itself, or to go behind
-// itself when it stops, and would have gone far enough before the others have trails. But it leaves
-// that place empty.
-fn Trail.had_fixed_star(self, clear: Int, ticks: [Tick], spots: Spots, settings: Settings) -> Bool {
-  tick = ticks.first_where(each => each.clear >= clear) else return false
-  middle = (@line.first().clear + @line.last().clear) / 2
-  near = spots.within(@line.motion.position_at(tick.time), 2.0 * settings.star_radius)
-  near.any(seen => (seen.clear < middle) != (clear < middle))
-}
-
-// A few specks line up now and then, but seldom in frames that are close together. A mover that is
-// seen half of the time always has a dozen sightings, or five within 15 frames.
-fn could_be_chance(sightings: [Sighting]) -> Bool {
-  for at in 4..sightings.size {
-    if sightings[at].clear - sightings[at - 4].clear < 15 { return false }
-  }
-
-  sightings.size < 12
-}
-
-// `max_speed` rules out only what is too fast to be taken for a star.
-fn Trail.is_slow(self, settings: Settings) -> Bool {
-  speed = @line.motion.speed()
-  limit = settings.star_radius * if speed <= settings.max_speed { longest_step } else { 1.0 }
-  for at in 1..@line.sightings.size {
-    (earlier, later) = (@line.sightings[at - 1], @line.sightings[at])
-    step = speed * (later.detection.time - earlier.detection.time)
-    if step <= limit * F64(later.clear - earlier.clear) { return true }
-  }
-
-  false
 }
