@@ -1,7 +1,8 @@
-// The stretch of a slow mover that one slow track will be chosen from.
+// A slow mover that is being followed.
 //
 // It takes many frames to see that a slow mover has moved at all. So a trail is first traced back
-// through the spots that its mover has left, and is then followed from frame to frame.
+// through the spots that its mover has left, and is then followed from frame to frame. When
+// it's due, or on request, it gives a stretch to be judged.
 
 import ./line { Line, Look, elsewhere, foresight, settling_length }
 import ./motion { Detection, DetectionId }
@@ -10,10 +11,8 @@ import ./sightings {
   Sighting, Tick, are_in_frame_order, are_picked_from, are_ticks_in_order, has_detection, thin,
 }
 import ./spots { Spots }
-import ./stretch { Stretch, outruns_a_star, starting_distance }
-
-// A line's first two sightings can be this far apart.
-const seed_reach = 3.0
+import ./stretch { Stretch }
+import ./tracing { are_found_in, find_mover }
 
 // This many of the last sightings before a track's end are never thinned, as ordinary tracks may
 // still want the very last. More would pull the fit to that end.
@@ -22,14 +21,15 @@ const unthinned_length = 6
 pub type Trail {
   // Its older sightings are thinned as it grows.
   pub readonly line: Line,
-  // How many of those are from an earlier stretch, which a request ended. Those only guide the
-  // motion.
+  // How many of the line's sightings are from an earlier stretch, which a request ended. Those only
+  // guide the motion.
   earlier_count: Size = 0,
   // Its latest sightings, with none left out. A request ends a track just before the waiting
   // frames.
-  pub readonly recent: List<Sighting> = [],
+  recent: List<Sighting> = [],
   // The clear frames in a row that have missed its mover.
   misses: Int = 0,
+  // Its mover has curved away from where the line began.
   has_turned: Bool = false,
   // The first and last clear frames in which its mover was seen or hidden.
   began: Size,
@@ -79,86 +79,14 @@ pub fn Trail.start(
   claim spots.has_nothing_new(old spots)
   claim if result is some(trail) { trail.is_found_in(old spots, ticks) }
 
-  for seed in seeds(latest, spots, settings) {
-    trail = traced_back(seed, spots, ticks, settings) else continue
-    for seen in trail.line.sightings { spots.remove(seen.detection) }
-    return trail
-  }
-
-  none
+  found = try find_mover(latest, spots, ticks, settings)
+  Stretch { line, began, ended } = take found
+  for seen in line.sightings { spots.remove(seen.detection) }
+  Trail { looked: line.last().detection.frame, line, began, ended }
 }
 
 pub spec fn Trail.is_found_in(self, spots: Spots, ticks: [Tick]) -> Bool {
-  @recent.is_empty() and @is_in_order() and every seen in @line.sightings {
-    spots.has(seen.detection) and any tick in ticks { seen.detection.frame == tick.frame }
-  }
-}
-
-// Returns first guesses at a line: the sightings that lead up to the latest in its own spot, alone
-// and with those of a spot that the mover could have come from.
-fn seeds(latest: Sighting, spots: Spots, settings: Settings) -> List<Line> {
-  run = spots.leading_to(latest, settings.star_wait)
-  first = run.first() else return []
-
-  // Several sightings on each side are worth joining even across a star that hides the mover.
-  earlier_runs = spots.runs_before(first, settings.star_wait).filter(earlier => {
-    last = earlier.last() else return false
-    (earlier.size >= 2 and run.size >= 2)
-      or (first.clear - last.clear - 1 <= settings.star_wait
-        and last.position().distance_to(first.position()) <= seed_reach * settings.star_radius)
-  })
-
-  most_recent = earlier_runs.sorted_by(earlier => earlier.last().map(last => -last.clear) else 0)
-  runs = [run] + most_recent.first_items(3).map(earlier => earlier + run)
-  runs.filter_map(sightings => if sightings.size >= 2 { Line(sightings) } else { none })
-}
-
-fn traced_back(take seed: Line, spots: Spots, ticks: [Tick], settings: Settings) -> Trail? {
-  proved require are_ticks_in_order(ticks)
-
-  claim if result is some(trail) { trail.is_found_in(spots, ticks) }
-
-  least = starting_distance * settings.star_radius
-  history = (try ticks.last()).time - ticks[0].time
-  if not seed.motion.speed() * history > least { return none }
-
-  var began = seed.last().clear, guess = seed, found = List<Sighting>(), misses = 0
-  for at, tick in reverse ticks {
-    invariant every seen in found {
-      spots.has(seen.detection)
-        and any done in at..ticks.size { seen.detection.frame == ticks[done].frame }
-    }
-
-    invariant every i in 0..found.size {
-      every j in 0..i { found[i].detection.frame < found[j].detection.frame }
-    }
-
-    look = if guess.is_unsure(guess.uncertainty(tick.time)) {
-      beyond = ticks[..at].last_items(foresight(settings)).reversed()
-      guess.best_way(tick, beyond, spots, settings).line.look(tick, spots, settings)
-    } else {
-      guess.look(tick, spots, settings)
-    }
-
-    match look {
-      :seen(sighting) => {
-        found.push(sighting)
-        misses = 0
-        if sighting.clear < guess.first().clear { guess = guess.plus(sighting) }
-      }
-      :hidden => misses = 0
-      :missed => misses += 1
-    }
-
-    if found.is_empty() or misses > settings.star_wait { break }
-    if misses == 0 { began = tick.clear }
-  }
-
-  line = try guess.refitted_to(found.reversed(), settings)
-  if not outruns_a_star(line, ticks, settings) { return none }
-
-  last = line.last()
-  Trail { line, began, ended: last.clear, looked: last.detection.frame }
+  @recent.is_empty() and @is_in_order() and are_found_in(@line.sightings, spots, ticks)
 }
 
 // Returns the clear frame from which its window and its deadline are counted.
