@@ -26,9 +26,33 @@ type Spot {
 // no edge.
 type Cell = (u64, u64)
 
-// In units of `star_radius`. It's wide enough for any search to stay within two rows and columns.
+// The distances here are in units of `star_radius`.
+//
+// Geometry: a cell is at least twice as wide as any search reaches, so a search stays within two
+// rows and columns.
 const cell_width = 16.0
 pub const widest_search = 7.0
+
+// How far a search looks beyond its own reach: for cells, and for the means of the spots in them.
+//
+// A spot's cell is within 1 of all its sightings, so a search for sightings needs just that margin.
+// Its mean has no such limit, since that moves as sightings come and go.
+table Search  | cell_margin: F64 | mean_margin: F64 {
+  // Geometry: this is what makes a spot.
+  to_join     | 1.0              | 1.0
+  // Tuned: a sighting was within 1 of the mean when it joined, and the mean may move as far again.
+  to_read     | 1.0              | 2.0
+  // Tuned: it allows more, since a sighting that it overlooked would stay to be taken again.
+  to_remove   | 1.0              | 3.0
+  // A dropped sighting would have been within 1 of the place, so the 2 is geometry. The 1.5 is
+  // tuned. With more, a spot would excuse misses that are farther from it.
+  for_thinned | 2.0              | 1.5
+  // Tuned: a mover's last spot may be on the far side of a star that hid it.
+  for_earlier | widest_search    | widest_search
+}
+
+// A spot's cell, and its place in that cell's list.
+type Address = (Cell, Size)
 
 pub type Spots {
   radius: F64,
@@ -66,18 +90,13 @@ pub fn Spots.add(edit self, sighting: Sighting) -> Bool {
   }
 
   position = sighting.position()
-  var nearest: (Cell, Size)? = none, reach = @radius
-  (cells, count) = @cells_near(position, @radius)
-  for cell in cells[..count] {
-    spots = @cells.get(cell) else continue
-    for at, spot in spots {
-      distance = spot.position.distance_to(position)
-      if distance <= reach {
-        nearest = (cell, at)
-        reach = distance
-      }
+  var nearest: Address? = none, least = @radius
+  @each_near(position, :to_join, 0.0, (_, address, distance) => {
+    if distance <= least {
+      nearest = address
+      least = distance
     }
-  }
+  })
 
   if nearest is some((cell, at)) { return @cells[cell][at].add(sighting, @sample_size) }
 
@@ -94,18 +113,12 @@ pub fn Spots.add(edit self, sighting: Sighting) -> Bool {
 pub fn Spots.remove(edit self, detection: Detection) {
   claim @has_nothing_new(old self)
 
-  (cells, count) = @cells_near(detection.position, @radius)
-  for cell in cells[..count] {
-    edit spots = @cells.get(cell) else continue
-    for at in 0..spots.size {
-      if spots[at].position.distance_to(detection.position) > 3.0 * @radius { continue }
-      own = spots[at].sightings.find_where(seen => seen.detection.id() == detection.id())
-        else continue
+  ((cell, at), own) = @first_near(detection.position, :to_remove, 0.0, (spot, address, _) => {
+    (address, try spot.sightings.find_where(seen => seen.detection.id() == detection.id()))
+  }) else return
 
-      if spots[at].sightings.size == 1 { _ = spots.remove(at) } else { spots[at].remove(own) }
-      return
-    }
-  }
+  edit spots = @cells[cell]
+  if spots[at].sightings.size == 1 { _ = spots.remove(at) } else { spots[at].remove(own) }
 }
 
 // Forgets the sightings from before a clear frame. A spot that has been seen since keeps the latest
@@ -129,63 +142,40 @@ pub fn Spots.within(self, place: Point, reach: F64) -> List<Sighting> {
   claim every seen in result { @has(seen.detection) }
 
   var found = List<Sighting>()
-  (cells, count) = @cells_near(place, reach + @radius)
-  for cell in cells[..count] {
-    spots = @cells.get(cell) else continue
-    for spot in spots {
-      if spot.position.distance_to(place) > reach + 2.0 * @radius { continue }
-      for seen in spot.sightings {
-        if seen.position().distance_to(place) <= reach { found.push(seen) }
-      }
+  @each_near(place, :to_read, reach, (spot, _, _) => {
+    for seen in spot.sightings {
+      if seen.position().distance_to(place) <= reach { found.push(seen) }
     }
-  }
+  })
 
   found
 }
 
 // Returns whether a sighting that a frame had near a place could have been dropped by thinning.
 pub fn Spots.is_thinned_at(self, place: Point, clear: Int) -> Bool {
-  (cells, count) = @cells_near(place, 2.0 * @radius)
-  cells[..count].any(cell => {
-    spots = @cells.get(cell) else return false
-    spots.any(spot => {
-      spot.position.distance_to(place) <= 1.5 * @radius
-        and spot.spacing > 0
-        and spot.sightings[0].clear <= clear <= spot.last().clear
-    })
+  thinned = @first_near(place, :for_thinned, 0.0, (spot, address, _) => {
+    spans_frame = spot.spacing > 0 and spot.sightings[0].clear <= clear <= spot.last().clear
+    if spans_frame { some(address) } else { none }
   })
+
+  thinned is not none
 }
 
 // Returns the sightings that lead up to this one in its spot, with at most `max_gap` frames missed
 // between any two. Returns none of them if it isn't a spot's latest.
 pub fn Spots.leading_to(self, latest: Sighting, max_gap: Int) -> List<Sighting> {
-  (cells, count) = @cells_near(latest.position(), @radius)
-  for cell in cells[..count] {
-    spots = @cells.get(cell) else continue
-    for spot in spots {
-      if spot.position.distance_to(latest.position()) <= 2.0 * @radius
-          and spot.last().detection.id() == latest.detection.id() {
-        return spot.latest_run(max_gap)
-      }
-    }
-  }
-
-  []
+  @first_near(latest.position(), :to_read, 0.0, (spot, _, _) => {
+    if spot.last().detection.id() != latest.detection.id() { return none }
+    some(spot.latest_run(max_gap))
+  }) else []
 }
 
 // Returns the latest run of each spot near a sighting that was last seen before it.
 pub fn Spots.runs_before(self, later: Sighting, max_gap: Int) -> List<List<Sighting>> {
   var runs = List<List<Sighting>>()
-  reach = widest_search * @radius
-  (cells, count) = @cells_near(later.position(), reach)
-  for cell in cells[..count] {
-    spots = @cells.get(cell) else continue
-    for spot in spots {
-      if spot.position.distance_to(later.position()) <= reach and spot.last().clear < later.clear {
-        runs.push(spot.latest_run(max_gap))
-      }
-    }
-  }
+  @each_near(later.position(), :for_earlier, 0.0, (spot, _, _) => {
+    if spot.last().clear < later.clear { runs.push(spot.latest_run(max_gap)) }
+  })
 
   runs
 }
@@ -230,6 +220,35 @@ pub fn Spots.fixed_stars(
   }
 
   found
+}
+
+// Goes through the spots near a place, and returns the first answer that one gives. `ask` is also
+// told the spot's address, and the distance to its mean.
+fn Spots.first_near<T>(
+  self,
+  place: Point,
+  search: Search,
+  reach: F64,
+  ask: fn(Spot, Address, F64) -> T?,
+) -> T? {
+  farthest = reach + search.mean_margin * @radius
+  (cells, count) = @cells_near(place, reach + search.cell_margin * @radius)
+  for cell in cells[..count] {
+    spots = @cells.get(cell) else continue
+    for at, spot in spots {
+      distance = spot.position.distance_to(place)
+      if distance <= farthest and ask(spot, (cell, at), distance) is some(answer) { return answer }
+    }
+  }
+
+  none
+}
+
+fn Spots.each_near(self, place: Point, search: Search, reach: F64, visit: fn(Spot, Address, F64)) {
+  _ = @first_near<Bool>(place, search, reach, (spot, address, distance) => {
+    visit(spot, address, distance)
+    none
+  })
 }
 
 // Returns the cells that are within `reach` of a place, and how many there are.
