@@ -5,15 +5,15 @@
 
 part of line
 
-// A line is unsure of the way when its `uncertainty` is over this. With fewer sightings, it's too
-// rough to choose a way by.
+// Tuned: a line is unsure of the way when its `uncertainty` is over this. With fewer sightings,
+// it's too rough to choose a way by.
 const unsure_above = 1.5
 const unsure_length = 4
 
-// This many sightings settle a way. With one more, they could start a trail of their own.
+// Geometry: this many sightings settle a way. With one more, they could start their own trail.
 pub const settling_length = starting_length - 1
 
-// Offsets under this, in units of `star_radius`, are as good as each other.
+// Tuned: offsets under this, in units of `star_radius`, are as good as each other.
 const least_offset = 0.01
 
 // A line that a trail could go on along.

@@ -3,21 +3,34 @@
 // The trails say how the field may be drifting. They aren't enough to count its stars by, since
 // some will have none yet, or one that is bent by the time when the star stood still.
 
-import ./line { Line }
+import ./line { Line, starting_length }
 import ./motion { Motion, Point }
 import ./nearby { PointIndex }
 import ./settings { Settings }
-import ./sightings { Sighting, duration, motion_of, stand_still }
+import ./sightings { Sighting, duration, elsewhere, motion_of, stand_still, star_width }
 import ./spots { Spots }
 import ./trail { Trail }
 
+// This is NOTES.md's rule, and not a choice of the code's.
 const fewest_drifting_stars = 20
 
-// Looking for the stars that have no trail is slow, so it's done only if it could matter. Some
-// trail has to have gone nearly far enough to be reported, in units of `star_radius`. And there
-// can't be this many fixed stars for each one that does have a trail.
+// Tuned: looking for the stars that have no trail is slow, so it's done only if it could matter.
+// Some trail has to have gone nearly far enough to be reported, in units of `star_radius`. And
+// there can't be this many fixed stars for each one that does have a trail.
 const telling_distance = 3.5
 const hopeless_odds = 4
+
+// Tuned: a star keeps pace if it strays by no more than this share of the way.
+const pace_tolerance = 0.1
+
+// Tuned: a star with no trail needs a sighting for each so many clear frames of the drift, but no
+// more than would start a trail. They have to span at least a third of the drift's time.
+const frames_per_sighting = 4
+const span_divisor = 3.0
+
+// Tuned: with fewer sightings than this in and around a group, its pace can't be measured. That
+// happens in a brief drift, and it's then enough that the group doesn't stand still.
+const measurable_crowd = 5
 
 // If the field was drifting in a clear frame, returns the last one in which it's known to have
 // been. Sightings up to `after` aren't counted, as their trails may be gone.
@@ -76,10 +89,10 @@ fn Course.new(line: Line, after: Int) -> Course {
   Course { motion: line.motion, seconds: duration(line.sightings), first, last: line.last() }
 }
 
-// In that time, it strays from the common motion by at most `radius`, or a tenth of the way.
+// In that time, it strays from the common motion by at most `radius`, or a small share of the way.
 fn keeps_pace(motion: Motion, common: Motion, seconds: F64, radius: F64) -> Bool {
   difference = (motion.vx - common.vx).hypot(motion.vy - common.vy)
-  difference * seconds <= radius or difference <= 0.1 * common.speed()
+  difference * seconds <= radius or difference <= pace_tolerance * common.speed()
 }
 
 // How the field may have moved, from the frame of one sighting to that of another. A star that
@@ -96,7 +109,7 @@ fn Drift.place_of(self, seen: Sighting) -> Point {
 fn Drift.count_fixed(self, drifting: [Point], spots: Spots, limit: Int) -> Int? {
   index = PointIndex(drifting.filter(place => place.is_finite()))
   found = spots.fixed_stars((@first.clear + @last.clear) / 2, @motion, limit, seen => {
-    index.within(@place_of(seen), 1.25 * @radius).is_empty()
+    index.within(@place_of(seen), elsewhere * @radius).is_empty()
   })
 
   if found.size >= limit { return none }
@@ -120,15 +133,15 @@ fn Drift.other_stars(self, known: [Point], all: [Sighting]) -> List<Point> {
   index = PointIndex(places)
 
   var found = List<Point>()
-  var used = Set.of(known.flat_map(star => index.within(star, 2.0 * @radius)))
+  var used = Set.of(known.flat_map(star => index.within(star, star_width * @radius)))
   for at, place in places {
     if used.has(at) { continue }
 
     near = index.within(place, @radius).filter(each => not used.has(each))
     group = near.map(each => sightings[each]).sorted_by(seen => seen.clear)
-    if @star_in(group, index.within(place, 2.0 * @radius).size) is some(star) {
+    if @star_in(group, index.within(place, star_width * @radius).size) is some(star) {
       found.push(star)
-      used.extend(near + index.within(star, 2.0 * @radius))
+      used.extend(near + index.within(star, star_width * @radius))
     }
   }
 
@@ -139,13 +152,12 @@ fn Drift.other_stars(self, known: [Point], all: [Sighting]) -> List<Point> {
 // just around it too.
 fn Drift.star_in(self, group: [Sighting], crowd: Int) -> Point? {
   seconds = @last.detection.time - @first.detection.time
-  fewest = ((@last.clear - @first.clear) / 4).clamp(2, 5)
-  if group.size < fewest or 3.0 * duration(group) < seconds { return none }
+  fewest = ((@last.clear - @first.clear) / frames_per_sighting).clamp(2, starting_length)
+  if group.size < fewest or span_divisor * duration(group) < seconds { return none }
 
-  // A brief drift can leave a star too few sightings to measure its pace by.
   motion = motion_of(group)
-  is_star =
-    keeps_pace(motion, @motion, seconds, @radius) or (crowd < 5 and not stand_still(group, @motion))
+  is_star = keeps_pace(motion, @motion, seconds, @radius)
+    or (crowd < measurable_crowd and not stand_still(group, @motion))
   if is_star { motion.position_at(@motion.time) } else { none }
 }
 

@@ -6,18 +6,18 @@ import ./forecast { least_reach, reach }
 import ./motion { Motion, Point }
 import ./outliers { without_outliers, without_stray }
 import ./settings { Settings }
-import ./sightings { Sighting, Tick, are_picked_from, motion_of, stand_still }
+import ./sightings { Sighting, Tick, are_picked_from, elsewhere, motion_of, stand_still }
 import ./spots { Spots }
 
-// It takes this many sightings to start a trail, or to make a stretch.
+// Tuned: it takes this many sightings to start a trail, or to make a stretch.
 pub const starting_length = 5
 
-// However unsure a prediction is, as after a long cloud, a line looks no farther than this many
-// times `star_radius`.
+// Tuned: however unsure a prediction is, as after a long cloud, a line looks no farther than this
+// many times `star_radius`.
 const widest_gate = 6.0
 
-// A sighting this many times `star_radius` from where a mover was at the time isn't that mover's.
-pub const elsewhere = 1.25
+// Tuned: it takes this many sightings to tell that a place near the mover stands still.
+const still_length = 6
 
 pub type Line {
   // Oldest first.
@@ -132,7 +132,8 @@ pub fn Line.has_star_at(self, place: Point, spots: Spots, settings: Settings) ->
     near.filter(seen => @motion.residual(seen.detection) <= elsewhere * settings.star_radius)
 
   // A mover that has never been far from a star would otherwise take its points, and stay with it.
-  near.size - meanwhile.size >= 2 or (meanwhile.size >= 6 and stand_still(meanwhile, @motion))
+  near.size - meanwhile.size >= 2
+    or (meanwhile.size >= still_length and stand_still(meanwhile, @motion))
 }
 
 pub fn Line.uncertainty(self, time: F64) -> F64 { forecast.uncertainty(@sightings, @motion, time) }

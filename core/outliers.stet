@@ -5,6 +5,17 @@ import ./forecast { misfit, reach, spread }
 import ./motion { Motion }
 import ./sightings { Sighting, are_among, are_picked_from, duration, motion_of, stand_still }
 
+// Geometry: any two sightings fit a line, so it takes a third to show how good the line is.
+const telling_length = 3
+
+// Tuned: a stray is more than this many times `star_radius` off the others' line. With exact points
+// the next test alone would take a rounding error for one.
+const stray_offset = 0.1
+
+// Tuned: and the others' squared residuals are this many times smaller without it. That's far more
+// than ordinary noise gives, so noisy sightings are seldom left out.
+const stray_misfit_ratio = 1000.0
+
 // Applies all four filters. `motion` is the one that the sightings were gathered by. A stray stays
 // unless there are more than `needed`.
 pub fn without_outliers(
@@ -26,7 +37,7 @@ pub fn without_outliers(
 pub fn without_stray(take sightings: List<Sighting>, radius: F64) -> List<Sighting> {
   claim are_picked_from(result, old sightings) and result.size >= min(old sightings.size, 3)
 
-  if sightings.size < 4 { return sightings }
+  if sightings.size <= telling_length { return sightings }
 
   // A sighting near an end pulls the line toward itself, so its residual counts for more.
   motion = motion_of(sightings)
@@ -39,8 +50,8 @@ pub fn without_stray(take sightings: List<Sighting>, radius: F64) -> List<Sighti
   var others = copy sightings
   stray = others.remove(worst)
   line = motion_of(others)
-  is_stray = line.residual(stray.detection) > 0.1 * radius
-    and 1000.0 * misfit(others, line) < misfit(sightings, motion)
+  is_stray = line.residual(stray.detection) > stray_offset * radius
+    and stray_misfit_ratio * misfit(others, line) < misfit(sightings, motion)
   if is_stray { others } else { sightings }
 }
 
@@ -82,7 +93,8 @@ fn first_break(sightings: [Sighting], radius: F64) -> Size? {
     (before, after) = (sightings[..cut], sightings[cut..])
     (last, next) = (sightings[cut - 1], sightings[cut])
 
-    // Across a short gap, the fit itself would show a jump.
+    // Across a short gap, the fit itself would show a jump. A gap is long, by a tuned rule, if it
+    // lasts over half as long as the shorter side.
     gap = next.detection.time - last.detection.time
     if 2.0 * gap > min(duration(before), duration(after))
         and (rules_out(before, next, radius) or rules_out(after, last, radius)) {
@@ -94,7 +106,7 @@ fn first_break(sightings: [Sighting], radius: F64) -> Size? {
 }
 
 fn rules_out(side: [Sighting], other: Sighting, radius: F64) -> Bool {
-  if side.size < 3 { return false }
+  if side.size < telling_length { return false }
 
   steady = without_stray(side, radius)
   motion = motion_of(steady)
@@ -106,12 +118,14 @@ fn rules_out(side: [Sighting], other: Sighting, radius: F64) -> Bool {
 fn without_loose_ends(take sightings: List<Sighting>, radius: F64) -> List<Sighting> {
   claim are_picked_from(result, old sightings)
 
-  if sightings.size >= 4 and motion_of(sightings[1..]).residual(sightings[0].detection) > radius {
+  if sightings.size > telling_length
+      and motion_of(sightings[1..]).residual(sightings[0].detection) > radius {
     _ = sightings.remove(0)
   }
 
   last = sightings.size - 1
-  if last >= 3 and motion_of(sightings[..last]).residual(sightings[last].detection) > radius {
+  if last >= telling_length
+      and motion_of(sightings[..last]).residual(sightings[last].detection) > radius {
     _ = sightings.remove(last)
   }
 

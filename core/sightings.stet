@@ -1,6 +1,22 @@
 // The detections that slow tracks are made from. They all come from clear frames.
+//
+// Each number that slow tracks rest on has a comment that says where it comes from. "Geometry"
+// means that it follows from the settings or from another number. "Tuned" means that it was chosen,
+// and that only the drawn nights in tests/ show it to be good enough.
 
 import ./motion { Detection, Motion, Point, fit }
+
+// Geometry: two sightings of one star are at most this many times `star_radius` apart.
+pub const star_width = 2.0
+
+// Tuned: a sighting this many times `star_radius` from where a mover was at the time isn't that
+// mover's. It's a little over 1, since where the mover was is only known from a fit.
+pub const elsewhere = 1.25
+
+// Tuned: sightings stand still if a motion leaves this many times their own scatter. Noise often
+// makes two or three look still, so the second number widens that margin for so few.
+const still_margin = 1.25
+const few_sightings_margin = 4.0
 
 // A clear frame. `clear` counts those before it, since the last `finish`.
 pub data Tick { frame: Int, clear: Size, time: F64 }
@@ -77,8 +93,7 @@ pub fn stand_still(sightings: [Sighting], motion: Motion) -> Bool {
     Point { x: seen.position().x - expected.x, y: seen.position().y - expected.y }
   })
 
-  // Noise often makes two or three look still, so fewer sightings need a wider margin.
-  margin = 1.25 + 4.0 / F64(sightings.size - 1).powi(2)
+  margin = still_margin + few_sightings_margin / F64(sightings.size - 1).powi(2)
   sightings.size >= 2
     and scatter(offsets) > margin * scatter(sightings.map(seen => seen.position()))
 }

@@ -12,7 +12,7 @@ import ./sightings {
 import ./spots { Spots }
 import ./trail { Trail }
 
-// Looking through every spot for old sightings is too slow to do in each frame.
+// Tuned: looking through every spot for old sightings is too slow to do in each frame.
 const sweep_interval = 16
 
 pub type SlowTracker {

@@ -30,8 +30,20 @@ type Cell = (u64, u64)
 //
 // Geometry: a cell is at least twice as wide as any search reaches, so a search stays within two
 // rows and columns.
-const cell_width = 16.0
+const cell_width = 2.0 * (widest_search + 1.0)
+
+// Tuned: the most that a search may reach. It has to cover line.stet's `widest_gate`.
 pub const widest_search = 7.0
+
+// Tuned: a spot that is thinned keeps this many sightings, or `min_length` if that's more.
+const least_sample = 8
+
+// Tuned: a spot is worth trying for a trail at each sighting until it has this many, and then at
+// each multiple of it. Trying more often would cost time for every star.
+const retry_interval = 4
+
+// Tuned: thinning is uneven, so a gap of this many times a spot's spacing may have had no miss.
+const thinned_gap = 3
 
 // How far a search looks beyond its own reach: for cells, and for the means of the spots in them.
 //
@@ -77,7 +89,7 @@ pub spec fn Spots.has_nothing_new(self, before: Spots) -> Bool {
 pub fn Spots.new(settings: Settings) -> Spots {
   claim every detection: Detection { not result.has(detection) }
 
-  Spots { radius: settings.star_radius, sample_size: max(settings.min_length, 8) }
+  Spots { radius: settings.star_radius, sample_size: max(settings.min_length, least_sample) }
 }
 
 // Returns whether the sighting's spot has grown enough for it to be worth asking again if it moves.
@@ -272,7 +284,7 @@ fn Spots.line_of(self, coordinate: F64) -> u64 {
 fn Spot.last(self) -> Sighting { @sightings[@sightings.size - 1] }
 
 // It was seen before and after the frame, and often. Two movers that cross one place at different
-// times leave a long gap.
+// times leave a long gap, which is taken to be half of its span.
 fn Spot.is_in_view(self, clear: Int) -> Bool {
   (first, last) = (@sightings[0].clear, @last().clear)
   for at in 1..@sightings.size {
@@ -286,7 +298,7 @@ fn Spot.latest_run(self, max_gap: Int) -> List<Sighting> {
   var first = @sightings.size - 1
   while first > 0 {
     missed = @sightings[first].clear - @sightings[first - 1].clear - 1
-    if missed < 0 or missed - 3 * @spacing > max_gap { break }
+    if missed < 0 or missed - thinned_gap * @spacing > max_gap { break }
     first -= 1
   }
 
@@ -311,7 +323,7 @@ fn Spot.add(edit self, sighting: Sighting, sample_size: Int) -> Bool {
   @sightings.push(sighting)
   @replaces_until = sighting.clear + @spacing
   @position = mean_position(@sightings)
-  is_full or size < 4 or size % 4 == 3
+  is_full or @sightings.size <= retry_interval or @sightings.size % retry_interval == 0
 }
 
 fn Spot.remove(edit self, at: Size) {

@@ -2,20 +2,27 @@
 
 import ./line { Line, starting_length }
 import ./settings { Settings }
-import ./sightings { Sighting, Tick, are_picked_from }
+import ./sightings { Sighting, Tick, are_picked_from, star_width }
 import ./spots { Spots }
 
 // The distances here are in units of `star_radius`.
 //
-// Two sightings of one star are at most 2 apart.
-pub const starting_distance = 2.25
+// Tuned: a line has to go a little farther than one star's sightings could.
+pub const starting_distance = star_width + 0.25
 
-// This includes what stars hide. It leaves room for noise below the 6 that has to be reported. And
-// by the time that one drifting star has gone so far, the others have trails too.
+// Tuned: this includes what stars hide. It leaves room for noise below the 6 that has to be
+// reported. And by the time that one drifting star has gone so far, the others have trails too.
 const reported_distance = 4.0
 
-// Ordinary tracks find anything that goes farther than this from one clear frame to the next.
-const longest_step = 2.0
+// Geometry: ordinary tracks find anything that goes farther than this from one clear frame to the
+// next, since they can't take it for a star.
+const longest_step = star_width
+
+// Tuned: a few specks line up now and then, but seldom in frames that are close together. A mover
+// that is seen half of the time always has a dozen sightings, or five within 15 clear frames.
+const sure_length = 12
+const burst_length = 5
+const burst_frames = 15
 
 pub data Stretch {
   line: Line,
@@ -89,18 +96,17 @@ fn Stretch.had_fixed_star(
 ) -> Bool {
   tick = ticks.first_where(each => each.clear >= clear) else return false
   middle = (@line.first().clear + @line.last().clear) / 2
-  near = spots.within(@line.motion.position_at(tick.time), 2.0 * settings.star_radius)
+  near = spots.within(@line.motion.position_at(tick.time), star_width * settings.star_radius)
   near.any(seen => (seen.clear < middle) != (clear < middle))
 }
 
-// A few specks line up now and then, but seldom in frames that are close together. A mover that is
-// seen half of the time always has a dozen sightings, or five within 15 frames.
 fn could_be_chance(sightings: [Sighting]) -> Bool {
-  for at in 4..sightings.size {
-    if sightings[at].clear - sightings[at - 4].clear < 15 { return false }
+  for last in burst_length - 1..sightings.size {
+    first = last + 1 - burst_length
+    if sightings[last].clear - sightings[first].clear < burst_frames { return false }
   }
 
-  sightings.size < 12
+  sightings.size < sure_length
 }
 
 // `max_speed` rules out only what is too fast to be taken for a star.

@@ -6,8 +6,11 @@ import ./sightings { Sighting, Tick, are_in_frame_order, are_ticks_in_order }
 import ./spots { Spots }
 import ./stretch { Stretch, outruns_a_star, starting_distance }
 
-// A line's first two sightings can be this many times `star_radius` apart.
+// Tuned: a line's first two sightings can be this many times `star_radius` apart.
 const seed_reach = 3.0
+
+// Tuned: only this many of the spots that a mover could have come from are tried, to save time.
+const most_origins = 3
 
 // Returns the stretch that leads up to a sighting from the last of the ticks, if a mover made it.
 pub fn find_mover(latest: Sighting, spots: Spots, ticks: [Tick], settings: Settings) -> Stretch? {
@@ -43,7 +46,7 @@ fn seeds(latest: Sighting, spots: Spots, settings: Settings) -> List<Line> {
   })
 
   most_recent = earlier_runs.sorted_by(earlier => earlier.last().map(last => -last.clear) else 0)
-  runs = [run] + most_recent.first_items(3).map(earlier => earlier + run)
+  runs = [run] + most_recent.first_items(most_origins).map(earlier => earlier + run)
   runs.filter_map(sightings => if sightings.size >= 2 { Line(sightings) } else { none })
 }
 

@@ -4,19 +4,30 @@
 // through the spots that its mover has left, and is then followed from frame to frame. When
 // it's due, or on request, it gives a stretch to be judged.
 
-import ./line { Line, Look, elsewhere, foresight, settling_length }
+import ./line { Line, Look, foresight, settling_length }
 import ./motion { Detection, DetectionId }
 import ./settings { Settings }
 import ./sightings {
-  Sighting, Tick, are_in_frame_order, are_picked_from, are_ticks_in_order, has_detection, thin,
+  Sighting, Tick, are_in_frame_order, are_picked_from, are_ticks_in_order, elsewhere, has_detection,
+  thin,
 }
 import ./spots { Spots }
 import ./stretch { Stretch }
 import ./tracing { are_found_in, find_mover }
 
-// This many of the last sightings before a track's end are never thinned, as ordinary tracks may
-// still want the very last. More would pull the fit to that end.
+// Tuned: this many of the last sightings before a track's end are never thinned, as ordinary tracks
+// may still want the very last. More would pull the fit to that end.
 const unthinned_length = 6
+
+// Tuned: a trail has room for a track of at least this length, so that a small `max_length` doesn't
+// make its fit worse.
+const least_room = 20
+
+// Tuned: a line has left its start when this many of its first sightings are all off it, by this
+// many times `star_radius`. One or two could be noise. The distance is short of `elsewhere`, where
+// they would be taken for a star's.
+const start_length = 3
+const start_offset = 0.75
 
 pub type Trail {
   // Its older sightings are thinned as it grows.
@@ -197,7 +208,8 @@ pub fn Trail.leads_to(self, next: Trail, settings: Settings) -> Bool {
 
 // On a curve, the fit follows the mover. The trail has to end before that costs it its beginning.
 fn has_left_its_start(line: Line, radius: F64) -> Bool {
-  line.sightings.first_items(3).all(seen => line.motion.residual(seen.detection) > 0.75 * radius)
+  start = line.sightings.first_items(start_length)
+  start.all(seen => line.motion.residual(seen.detection) > start_offset * radius)
 }
 
 // Keeps twice as many sightings as a track can have, since stars and rivals may take some, and the
@@ -205,7 +217,8 @@ fn has_left_its_start(line: Line, radius: F64) -> Bool {
 fn with_room(sightings: [Sighting], settings: Settings) -> List<Sighting> {
   claim are_picked_from(result, sightings) and result.size >= min(sightings.size, 2)
 
-  (count, recent) = (max(settings.max_length, 20), max(sightings.size - unthinned_length, 0))
+  (count, recent) =
+    (max(settings.max_length, least_room), max(sightings.size - unthinned_length, 0))
   if recent / 2 < count { return copy sightings }
 
   var older = copy sightings[..recent]
