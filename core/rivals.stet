@@ -33,78 +33,117 @@ pub fn settle(
     if is_last { not is_left_over(track, ledger) }
   }
 
-  settings = ledger.settings
-  var contenders = tracks.filter(track => track.detections.size >= settings.min_length)
-  contenders.sort_by(track => track.rank())
-
+  contenders = ranked(tracks, ledger.settings)
   var released = List<Track>(), reserved = Set<DetectionId>()
-  prove every track in contenders { are_claimed(track.detections, tracks) }
-  prove every track in contenders {
-    any own in tracks { identical(track, own) }
-  }
-
-  prove every track in tracks {
-    if track.detections.size >= settings.min_length {
-      any own in contenders { identical(track, own) }
-    }
-  }
-
-  prove every i in 0..contenders.size {
-    every j in 0..i {
-      contenders[j].detections.size >= contenders[i].detections.size
-    }
-  }
-
   for at, track in contenders {
+    // For the claim that a clear winner is won whole. Only the tracks before it have used any
+    // points. Those are at least as long as it is, so they have none of its points.
     invariant every done in contenders[..at] {
-      if is_clear_winner(done, tracks, settings, is_last) { is_won_whole(done, released, ledger) }
-    }
-
-    invariant ledger.has_released(released, old ledger)
-    invariant has_held_some_of(ledger, tracks, old ledger)
-    invariant if is_last and released.is_empty() { identical(ledger, old ledger) }
-    invariant if is_last {
-      reserved.is_empty() and identical(ledger.held, old ledger.held)
-    }
-
-    invariant every done in contenders[..at] {
-      if is_last { not is_left_over(done, ledger) }
+      if is_clear_winner(done, tracks, ledger.settings, is_last) {
+        is_won_whole(done, released, ledger)
+      }
     }
 
     invariant every detection: Detection {
-      if (old ledger).is_free(detection)
-          and (reserved.has(detection.id()) or not ledger.is_free(detection)) {
+      if (old ledger).is_free(detection) and not is_open(detection, ledger, reserved) {
         any done in 0..at { has_id_of(contenders[done].detections, detection) }
       }
     }
 
+    // For the claims on what is released and held.
+    invariant ledger.has_released(released, old ledger)
     invariant every winner in released { are_claimed(winner.detections, tracks) }
+    invariant has_held_some_of(ledger, tracks, old ledger)
 
-    claimed = track.detections.filter(detection => not reserved.has(detection.id()))
-    spec must_win = is_clear_winner(track, tracks, settings, is_last)
-      and not is_won_whole(track, released, ledger)
-    prove if must_win {
-      identical(claimed, track.detections) and ledger.are_free(claimed)
-    } by {
-      prove every detection in track.detections {
-        ledger.is_free(detection) and not reserved.has(detection.id())
-      }
+    // For the claims on `is_last`.
+    invariant if is_last {
+      reserved.is_empty() and identical(ledger.held, old ledger.held)
     }
 
-    prove if is_last { identical(claimed, track.detections) }
-
-    if is_last or track.misses > settings.max_misses {
-      if ledger.release(claimed) is some(winner) { released.push(winner) }
-    } else if track.detections.size >= settings.max_length {
-      if ledger.hold(track, claimed) is some(winner) { released.push(winner) }
-    } else if claimed.count(detection => ledger.is_free(detection)) >= settings.min_length {
-      for detection in claimed { reserved.add(detection.id()) }
+    invariant if is_last and released.is_empty() { identical(ledger, old ledger) }
+    invariant every done in contenders[..at] {
+      if is_last { not is_left_over(done, ledger) }
     }
 
-    prove if is_last { not is_left_over(track, ledger) }
+    // For the first of these invariants: a clear winner's points are all open when its turn comes.
+    prove if is_clear_winner(track, tracks, ledger.settings, is_last)
+        and not is_won_whole(track, released, ledger) {
+      every detection in track.detections { is_open(detection, ledger, reserved) }
+    }
+
+    if take_turn(track, edit ledger, edit reserved, is_last) is some(winner) {
+      released.push(winner)
+    }
   }
 
   (released, reserved)
+}
+
+// Returns the tracks that are long enough to claim points, best first.
+fn ranked(tracks: [Tentative], settings: Settings) -> List<Tentative> {
+  claim every kept in result {
+    any track in tracks { identical(kept, track) }
+  }
+
+  claim every track in tracks {
+    track.detections.size < settings.min_length or any kept in result { identical(kept, track) }
+  }
+
+  claim every i in 0..result.size {
+    every j in 0..i { result[j].detections.size >= result[i].detections.size }
+  }
+
+  var contenders = tracks.filter(track => track.detections.size >= settings.min_length)
+  contenders.sort_by(track => track.rank())
+  contenders
+}
+
+// Gives a track the points that no better one has used. It's released if it has ended, and held if
+// it's full. One that is still growing reserves them, if they're enough for a track.
+fn take_turn(
+  track: Tentative,
+  edit ledger: Ledger,
+  edit reserved: Set<DetectionId>,
+  is_last: Bool,
+) -> Track? {
+  spec won = if result is some(winner) { [winner] } else { [] }
+
+  claim ledger.has_released(won, old ledger) and has_held_some_of(ledger, [track], old ledger)
+  claim if result is some(winner) { is_drawn_from(winner.detections, track.detections) }
+  claim if (is_last or track.is_finished(ledger.settings))
+      and is_good_enough(track.detections, ledger.settings)
+      and every detection in track.detections { is_open(detection, old ledger, old reserved) } {
+    is_won_whole(track, won, ledger)
+  }
+
+  claim every detection: Detection {
+    if is_open(detection, old ledger, old reserved) and not is_open(detection, ledger, reserved) {
+      has_id_of(track.detections, detection)
+    }
+  }
+
+  claim if is_last {
+    identical(reserved, old reserved) and identical(ledger.held, old ledger.held)
+  }
+
+  claim if is_last and result is none { identical(ledger, old ledger) }
+  claim if is_last and reserved.is_empty() { not is_left_over(track, ledger) }
+
+  settings = ledger.settings
+  claimed = track.detections.filter(detection => not reserved.has(detection.id()))
+  if is_last or track.misses > settings.max_misses { return ledger.release(claimed) }
+  if track.detections.size >= settings.max_length { return ledger.hold(track, claimed) }
+
+  if claimed.count(detection => ledger.is_free(detection)) >= settings.min_length {
+    for detection in claimed { reserved.add(detection.id()) }
+  }
+
+  none
+}
+
+// No track has won it or reserved it.
+spec fn is_open(detection: Detection, ledger: Ledger, reserved: Set<DetectionId>) -> Bool {
+  ledger.is_free(detection) and not reserved.has(detection.id())
 }
 
 spec fn is_left_over(track: Tentative, ledger: Ledger) -> Bool {

@@ -1,5 +1,7 @@
 // Follows the tentative tracks from frame to frame, and settles their rival claims.
 
+part proofs/tracker
+
 import ./cuts {
   could_be_beaten, passes_of, release_continued, release_ended, still_followed, unbeaten,
 }
@@ -168,31 +170,15 @@ pub fn Tracker.link(edit self, take frame: Frame) -> List<Track> {
   (number, sky) = (frame.number, frame.sky)
   @follow(frame)
   spec followed = @ledger
-  prove every track in in_play {
-    if is_clear_of_held(track, old @ledger, old frame) { not could_be_beaten(track, followed) }
-  }
-
   continued = release_continued(edit @ledger, edit @live, number)
+
+  // For the claim that a good track wins all its points.
   spec rivals = contenders(@live, sky, @ledger.settings)
-
-  prove every track in in_play {
-    any own in rivals { identical(own, track) }
-  }
-
-  prove every rival in rivals {
-    (any track in in_play { identical(rival, track) })
-      or any held in followed.held { held.leads_to(rival, followed) }
-  }
-
-  prove every track in in_play {
-    if is_clear_winner(track, in_play, @ledger.settings, is_last: false)
-        and not could_be_beaten(track, followed) {
-      is_clear_winner(track, rivals, @ledger.settings, is_last: false)
-        and not could_be_beaten(track, @ledger)
-    }
-  }
+  proof winners_stay_clear(in_play, rivals, old frame, old @ledger, followed, @ledger)
 
   settled = @settle_claims(sky)
+
+  // For the claims that no good track is given up, and that a track outlasts a frame.
   prove every track in candidates {
     if is_untouched_by(continued + settled, @ledger, track) { @ledger.are_free(track.detections) }
   }
@@ -250,12 +236,6 @@ fn Tracker.settle_claims(edit self, sky: Sky) -> List<Track> {
   (winners, reserved) = settle(edit @ledger, rivals, is_last: false)
   has_winner = winners.size > 0 or @ledger.held.size > held_count
   spec settled = @ledger
-  prove every track in in_play {
-    if is_clear_winner(track, in_play, @ledger.settings, is_last: false)
-        and not could_be_beaten(track, old @ledger) {
-      is_won_whole(track, winners, settled)
-    }
-  }
 
   // Only a clear frame can end a pass, or a far speck would change when its rivals are judged.
   var ended = List<Track>()
@@ -263,34 +243,21 @@ fn Tracker.settle_claims(edit self, sky: Sky) -> List<Track> {
     ended = release_ended(edit @ledger, @live, reserved, is_last: false)
   }
 
+  has_taken = has_winner or ended.size > 0
+
+  // For `survivors`, which looks for lost points only if some were taken.
+  prove has_taken or every track in @live { @ledger.are_free(track.detections) }
+
+  @live = survivors(replace(edit @live, []), @ledger, has_taken)
+
+  // For Tracker's own claims that its points are from linked frames.
   prove every track in winners { are_from(track.detections, @linked) }
   prove every held in settled.held { are_from(held.path.detections, @linked) }
   prove every track in ended { are_from(track.detections, @linked) }
-  prove every track in winners { (old self).wants_all(track.detections) }
-  prove every held in settled.held { (old self).wants_all(held.path.detections) }
-  prove every track in ended { (old self).wants_all(track.detections) }
 
-  has_taken = has_winner or ended.size > 0
-  prove every track in in_play {
-    if is_won_whole(track, winners, settled) { is_won_whole(track, winners + ended, @ledger) }
-  } by {
-    prove (old @ledger).is_free(track.detections[0])
-  }
-
-  prove if not has_taken {
-    every track in @live { @ledger.are_free(track.detections) }
-  }
-
-  @live = survivors(replace(edit @live, []), @ledger, has_taken)
-  prove every track in @live { (old self).wants_all(track.detections) }
-  prove every held in @ledger.held { (old self).wants_all(held.path.detections) }
-  prove every detection: Detection {
-    if @wants(detection) { (old self).wants(detection) }
-  }
-
-  prove every detection: Detection {
-    if is_in_any(winners + ended, detection) { (old self).wants(detection) }
-  }
+  // For the claims that a clear winner is won whole, and that the tracker is no greedier.
+  proof winners_stay_won(in_play, winners, ended, old @ledger, settled, @ledger)
+  proof takes_only_what_it_wanted(old self, winners, settled.held, ended, self)
 
   winners + ended
 }
