@@ -382,28 +382,41 @@ pub fn Tracker.wanted(self) -> Set<DetectionId> {
   }
 
   var ids = Set<DetectionId>()
-  for track in @live {
-    ids.extend(track.detections.map(detection => detection.id()))
+  for at, track in @live {
+    invariant every done in @live[..at] { has_ids(ids, done.detections) }
+
+    add_ids(edit ids, track.detections)
   }
 
   add_passes(edit ids, @ledger.held)
   add_passes(edit ids, @requested)
-  for recent in @window.recent {
-    ids.extend(recent.frame.detections.map(detection => detection.id()))
+
+  spec of_tracks = ids
+  for at, recent in @window.recent {
+    invariant every id in of_tracks { ids.has(id) }
+    invariant every done in @window.recent[..at] { has_ids(ids, done.frame.detections) }
+
+    add_ids(edit ids, recent.frame.detections)
   }
 
   ids
 }
 
+spec fn has_ids(ids: Set<DetectionId>, detections: [Detection]) -> Bool {
+  every detection in detections { ids.has(detection.id()) }
+}
+
+fn add_ids(edit ids: Set<DetectionId>, detections: [Detection]) {
+  claim has_ids(ids, detections) and every id in old ids { ids.has(id) }
+
+  ids.extend(detections.map(detection => detection.id()))
+}
+
 fn add_passes(edit ids: Set<DetectionId>, passes: [Pass]) {
   claim every id in old ids { ids.has(id) }
-  claim every pass in passes {
-    every detection in pass.path.detections { ids.has(detection.id()) }
-  }
+  claim every pass in passes { has_ids(ids, pass.path.detections) }
 
-  for pass in passes {
-    ids.extend(pass.path.detections.map(detection => detection.id()))
-  }
+  for pass in passes { add_ids(edit ids, pass.path.detections) }
 }
 
 // Returns the tracks after they have followed a frame, and then those that start in it.
