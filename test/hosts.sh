@@ -15,6 +15,12 @@ track t=40.000 x=340.08 y=300.03 vx=5.9986 vy=2.5034 rms=0.13 points 0:2 1:2 2:2
 track t=40.000 x=892.00 y=644.02 vx=-0.1976 vy=0.1019 rms=0.20 points 0:3 1:3 2:3 6:3 7:3 8:3
 END
 
+# README.md's program is its first block of C++.
+awk '/^```$/ { exit } is_code; /^```cpp$/ { is_code = 1 }' README.md > $built/readme.cpp
+c++ -std=c++17 -I hosts/cpp -I $built $built/readme.cpp \
+  $built/skylink_rt.o $built/skylink_try.o $built/libskylink.a -pthread -o $built/readme
+[ "$($built/readme)" = '8 points, vx = 15' ]
+
 # A quarter of a pixel a frame.
 awk 'BEGIN { for (f = 0; f < 41; f++) print "point", f / 4, 7 "\nend", 10 * f, "clear" }' |
   $built/link_points > $built/slow.txt
