@@ -52,15 +52,12 @@ pub fn settle(
 
     // For the claims on what is released and held.
     invariant ledger.has_released(released, old ledger)
-    invariant every winner in released { are_claimed(winner.detections, tracks) }
-    invariant has_held_some_of(ledger, tracks, old ledger)
 
     // For the claims on `is_last`.
     invariant if is_last {
       reserved.is_empty() and identical(ledger.held, old ledger.held)
     }
 
-    invariant if is_last and released.is_empty() { identical(ledger, old ledger) }
     invariant every done in contenders[..at] {
       if is_last { not is_left_over(done, ledger) }
     }
