@@ -169,6 +169,9 @@ pub fn SlowTracker.movers_before(self, frame: Int) -> List<List<Sighting>> {
 // request, `before` is the number of the first waiting frame.
 fn SlowTracker.mover_in(self, trail: Trail, drift: Int, before: Int?) -> List<Sighting>? {
   claim if result is some(sightings) { trail.gives(sightings) }
+  claim if before is none and result is some(sightings) {
+    are_picked_from(sightings, trail.line.sightings)
+  }
 
   ticks = @ticks[..@ticks.partition_point(tick => before is not some(end) or tick.frame < end)]
   stretch = try if before is none {

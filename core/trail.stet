@@ -1,8 +1,8 @@
 // A slow mover that is being followed.
 //
 // It takes many frames to see that a slow mover has moved at all. So a trail is first traced back
-// through the spots that its mover has left, and is then followed from frame to frame. When
-// it's due, or on request, it gives a stretch to be judged.
+// through the spots that its mover has left, and is then followed from frame to frame. When it's
+// due, or on request, it gives a stretch to be judged.
 
 import ./line { Line, Look, foresight, settling_length }
 import ./motion { Detection, DetectionId }
